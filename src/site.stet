@@ -1,0 +1,13 @@
+// What the platform has to put people in.
+
+// The name of a station, a cabin or the like. It's used in paths, so it has few kinds of character.
+pub type Code = Text
+  where 1 <= it.size <= 32 and it.bytes.all(is_code_byte),
+    "must be 1 to 32 lower-case letters, digits or hyphens"
+
+fn is_code_byte(byte: u8) -> Bool { byte is 'a'..='z' | '0'..='9' | '-' }
+
+pub type Places = Int where 1 <= it <= 1_000
+
+// A lifeboat station.
+pub data Station { places: Places }
