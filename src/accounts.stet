@@ -1,14 +1,25 @@
-// Logging in and out. Nobody can sign up: the manager's account comes from the server's settings.
-import server/http { Anyone, NoLimit, Request, Response, SignedIn }
+// Accounts. Nobody can sign up: the manager's account comes from the server's settings, and the
+// manager adds the planners.
+import error
+import json { Json }
+import server/account
+import server/http { Anyone, Created, NoLimit, Reply, Request, Response, SignedIn, Staff }
 import server/members
 import server/verbs { Verbs }
+import ./people { Planner }
+import ./site { Code }
 import ./state { database }
 
 pub fn add_routes(edit router: http.Router<Text>) {
   router.write("POST /logout", log_out)
+  router.write("DELETE /planners/:name", remove_planner)
 
-  // This hashes a password, so it gets a longer time limit.
-  router.with(members.slow, group => group.write("POST /login", log_in))
+  // These hash a password, so they get a longer time limit.
+  router.with(members.slow, group => {
+    group.write("POST /login", log_in)
+    group.write("POST /password", change_password)
+    group.write("POST /planners", add_planner)
+  })
 }
 
 // server/members limits this itself.
@@ -18,4 +29,39 @@ fn log_in(_: Anyone<NoLimit>, request: Request) -> Response {
 
 fn log_out(caller: SignedIn<Text>, request: Request) -> Response {
   members.log_out(request, caller, database)
+}
+
+data PasswordChange is Json { old_password: account.Password, new_password: account.Password }
+
+fn change_password(caller: SignedIn<Text>, request: Request, change: PasswordChange) -> Response {
+  members.new_password(
+    request,
+    caller,
+    change.old_password,
+    change.new_password,
+    database,
+    (_, member) => member.to_response(),
+  )
+}
+
+data NewPlanner is Json { name: Code, password: Text, department: Code }
+data PlannerView is Json { name: Text, department: Text }
+
+fn add_planner(manager: Staff<Text>, request: Request, new: NewPlanner) -> Response {
+  password = members.hash_password(new.password, database)
+  database.write(request, manager, (state, tx) => {
+    member = members.add_account(edit tx, new.name, password, database)
+    state.planners.put(member.id, Planner { department: new.department })
+    Created(PlannerView { name: member.name, department: new.department }).respond()
+  })
+}
+
+// Their jobs stay, since those belong to the department.
+fn remove_planner(manager: Staff<Text>, request: Request, name: Code) -> Response {
+  database.write(request, manager, (state, tx) => {
+    member = error.found(tx.members.by_name(name))
+    members.remove_account(edit tx, member.id, members.as_staff(manager), database)
+    state.planners.remove(member.id)
+    http.empty(204)
+  })
 }

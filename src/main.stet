@@ -8,13 +8,16 @@ import server/config
 import server/http
 import server/members
 import server/saved_state
+import ./access { manager_role }
 import ./accounts
 import ./site_routes
-import ./state { database, manager_role }
+import ./state { database }
+import ./worker_routes
 
 fn add_routes(edit router: http.Router<Text>) {
   accounts.add_routes(edit router)
   site_routes.add_routes(edit router)
+  worker_routes.add_routes(edit router)
   router.health("/healthz", () => true)
 }
 
@@ -26,7 +29,11 @@ pub fn main() {
   system.private_file_modes()  // so that this machine's other users can't read what it saves
   host = settings.host("HOST") else "127.0.0.1"
   port = settings.port("PORT") else 8080
-  http_config = http.Config { max_body: 65_536, staff_role: manager_role, logged_params: ["name"] }
+  http_config = http.Config {
+    max_body: 65_536,
+    staff_role: manager_role,
+    logged_params: ["name", "badge"],
+  }
 
   // Check the settings first, since opening the data may upgrade it, and that can't be undone.
   http_config.validate(host)

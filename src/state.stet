@@ -1,11 +1,16 @@
 // The stored data, and the rules that every change to it has to pass.
 import server/saved_state { Tx }
 import server/store
+import ./access
+import ./people { Planner, Worker }
 import ./site { Station }
 
-pub const manager_role = 1
+pub type State {
+  pub planners: store.Table<Text, Planner> = store.Table(),  // by member id
+  pub workers: store.Table<Text, Worker> = store.Table(),    // by badge
+  pub stations: store.Table<Text, Station> = store.Table(),  // by name
+}
 
-pub type State { pub stations: store.Table<Text, Station> = store.Table() }
 pub State is store.Tables
 
 pub const database = saved_state.Database<State>.new()
@@ -13,15 +18,39 @@ pub const database = saved_state.Database<State>.new()
 pub State is saved_state.Stored {
   keeps_members = true
 
+  // This runs after every change, whichever route made it. If a rule is broken, nothing is saved.
   fn rules(before: State, after: State, edit tx: Tx) {
-    State { stations } = after  // A new table won't compile until it's listed here.
+    // A new table won't compile until it's listed here. Give it a rule below.
+    State { planners: _, workers: _, stations: _ } = after
 
-    same_site = stations.all_changes(before.stations, (_, _, _) => false)
-    tx.guard_rule("only the manager changes the platform", same_site or tx.role >= manager_role)
-    tx.guard_rule(
-      "stations are limited",
-      stations.size() <= 20,
-      message: "The limit is 20 stations.",
-    )
+    guard_access(before, after, edit tx)
+    guard_quotas(after, edit tx)
   }
+}
+
+fn guard_access(before: State, after: State, edit tx: Tx) {
+  same_setup = after.planners.all_changes(before.planners, (_, _, _) => false)
+    and after.stations.all_changes(before.stations, (_, _, _) => false)
+  tx.guard_rule("only the manager sets up the platform", same_setup or access.is_manager(tx))
+
+  own_workers = after.workers.all_old_rows(
+    before.workers,
+    worker => access.acts_for(before, tx, worker.department),
+  )
+    and after.workers.all_new_values(
+      before.workers,
+      worker => worker.department,
+      department => access.acts_for(before, tx, department),
+    )
+  tx.guard_rule("a planner changes only their department's workers", own_workers)
+}
+
+// A request may break these. They have messages, so it then gets 409.
+fn guard_quotas(state: State, edit tx: Tx) {
+  tx.guard_rule(
+    "workers",
+    state.workers.size() <= 100_000,
+    message: "The limit is 100,000 workers.",
+  )
+  tx.guard_rule("stations", state.stations.size() <= 20, message: "The limit is 20 stations.")
 }

@@ -1,0 +1,20 @@
+// Who may do what. Everyone who is logged in may read everything. The manager may change anything,
+// and a planner may change only their own department's workers and jobs.
+import error
+import server/saved_state { Tx }
+import ./state { State }
+
+pub const manager_role = 1
+
+pub fn is_manager(tx: Tx) -> Bool { tx.role >= manager_role }
+
+pub fn acts_for(state: State, tx: Tx, department: Str) -> Bool {
+  is_manager(tx)
+    or (state.planners.get(tx.user_id) is some(planner) and planner.department == department)
+}
+
+pub fn require_department(state: State, tx: Tx, department: Str) {
+  if not acts_for(state, tx, department) {
+    fail error.forbidden("that belongs to another department", code: "other_department")
+  }
+}

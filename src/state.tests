@@ -1,0 +1,29 @@
+// These tests break the rules in `State.rules` on purpose. The routes never do, so nothing else
+// would notice if a rule were weakened or removed.
+
+// Returns the name of the rule that refuses this edit by the deck department's planner.
+fn broken_rule(make_edit: fn(edit State)) -> Text? {
+  var before = State {}
+  before.planners.put("dee", Planner { department: "deck" })
+  before.workers.put("wes", Worker { name: "Wes", department: "wells" })
+
+  var after = copy before, tx = saved_state.fake_tx("dee", Moment.epoch())
+  make_edit(edit after)
+  saved_state.run_rules(before, after, edit tx)
+  tx.broken_rule.map(e => "{e}")
+}
+
+test "only the manager sets up the platform" {
+  rule = "only the manager sets up the platform"
+  expect broken_rule(state => state.stations.put("east", Station { places: 9 })) == rule
+  expect broken_rule(state => state.planners.put("dee", Planner { department: "wells" })) == rule
+}
+
+test "a planner changes only their department's workers" {
+  rule = "a planner changes only their department's workers"
+  (deckhand, driller) =
+    (Worker { name: "A", department: "deck" }, Worker { name: "A", department: "wells" })
+  expect broken_rule(state => state.workers.put("ann", deckhand)) is none
+  expect broken_rule(state => state.workers.put("ann", driller)) == rule
+  expect broken_rule(state => state.workers.put("wes", deckhand)) == rule
+}

@@ -1,0 +1,15 @@
+import server/scenarios
+import ./scenes { new_planner, with_server }
+
+test "a planner registers only their own department's workers" with scenarios {
+  with_server(manager => {
+    (deck, wells) = (new_planner(manager, "deck"), new_planner(manager, "wells"))
+    expect deck.put("/workers/ann", `{"name":"Ann","department":"deck"}`).status() == 200
+    expect deck.put("/workers/bo", `{"name":"Bo","department":"wells"}`).status() == 403
+    expect wells.put("/workers/ann", `{"name":"Ann","department":"wells"}`).status() == 403
+    expect manager.put("/workers/ann", `{"name":"Ann","department":"wells"}`).status() == 200
+
+    listed = deck.get("/workers")
+    expect listed.int_at("items.size") == 1 and listed.text_at("items.0.department") == "wells"
+  })
+}
