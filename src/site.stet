@@ -11,3 +11,8 @@ pub type Places = Int where 1 <= it <= 1_000
 
 // A lifeboat station.
 pub data Station { places: Places }
+
+pub type Beds = Int where 1 <= it <= 16
+
+// Whoever sleeps in a cabin has their lifeboat place at its station.
+pub data Cabin { beds: Beds, station: Code }

@@ -3,12 +3,13 @@ import server/saved_state { Tx }
 import server/store
 import ./access
 import ./people { Planner, Worker }
-import ./site { Station }
+import ./site { Cabin, Station }
 
 pub type State {
   pub planners: store.Table<Text, Planner> = store.Table(),  // by member id
   pub workers: store.Table<Text, Worker> = store.Table(),    // by badge
   pub stations: store.Table<Text, Station> = store.Table(),  // by name
+  pub cabins: store.Table<Text, Cabin> = store.Table(),      // by name
 }
 
 pub State is store.Tables
@@ -21,9 +22,10 @@ pub State is saved_state.Stored {
   // This runs after every change, whichever route made it. If a rule is broken, nothing is saved.
   fn rules(before: State, after: State, edit tx: Tx) {
     // A new table won't compile until it's listed here. Give it a rule below.
-    State { planners: _, workers: _, stations: _ } = after
+    State { planners: _, workers: _, stations: _, cabins: _ } = after
 
     guard_access(before, after, edit tx)
+    guard_links(after, edit tx)
     guard_quotas(after, edit tx)
   }
 }
@@ -31,6 +33,7 @@ pub State is saved_state.Stored {
 fn guard_access(before: State, after: State, edit tx: Tx) {
   same_setup = after.planners.all_changes(before.planners, (_, _, _) => false)
     and after.stations.all_changes(before.stations, (_, _, _) => false)
+    and after.cabins.all_changes(before.cabins, (_, _, _) => false)
   tx.guard_rule("only the manager sets up the platform", same_setup or access.is_manager(tx))
 
   own_workers = after.workers.all_old_rows(
@@ -45,6 +48,11 @@ fn guard_access(before: State, after: State, edit tx: Tx) {
   tx.guard_rule("a planner changes only their department's workers", own_workers)
 }
 
+fn guard_links(state: State, edit tx: Tx) {
+  linked = state.cabins.all().all(row => state.stations.has(row.value().station))
+  tx.guard_rule("every cabin has a lifeboat station", linked)
+}
+
 // A request may break these. They have messages, so it then gets 409.
 fn guard_quotas(state: State, edit tx: Tx) {
   tx.guard_rule(
@@ -53,4 +61,6 @@ fn guard_quotas(state: State, edit tx: Tx) {
     message: "The limit is 100,000 workers.",
   )
   tx.guard_rule("stations", state.stations.size() <= 20, message: "The limit is 20 stations.")
+  beds = state.cabins.all().values().sum(cabin => Int(cabin.beds))
+  tx.guard_rule("beds", beds <= 1_000, message: "The limit is 1,000 beds.")
 }
