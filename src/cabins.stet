@@ -1,0 +1,163 @@
+// Shares out one night's cabins and lifeboat places.
+
+// When someone sleeps. Those who work at night sleep by day.
+pub type Shift = day | night
+
+// What can be used on one night. A cabin's `station` is a position in `stations`.
+pub data UsableCabin { name: Text, beds: Size, station: Size }
+pub data UsableStation { name: Text, places: Size }
+
+pub data Quarters { cabins: List<UsableCabin>, stations: List<UsableStation> }
+  where cabins.all(cabin => cabin.station < stations.size)
+
+// `wish` is the position of the cabin that they'd best stay in.
+pub data Sleeper { worker: Text, sleeps: Shift, wish: Size? = none }
+
+// `cabin` and `station` are positions in the Quarters.
+pub data Bunk { worker: Text, sleeps: Shift, cabin: Size, station: Size }
+
+// Returns a bunk for each sleeper, or none if they don't all fit. Where wishes clash, the earlier
+// sleeper wins.
+pub fn assign(quarters: Quarters, sleepers: [Sleeper]) -> List<Bunk>? {
+  claim if result is some(bunks) {
+    bunks.size == sleepers.size
+      and (every sleeper in sleepers { has_bunk(bunks, sleeper) })
+      and is_safe(quarters, bunks)
+  }
+
+  // The harm: there are never more people than beds, or than lifeboat places.
+  claim if result is not none {
+    sleepers.size <= quarters.cabins.sum(cabin => cabin.beds)
+      and sleepers.size <= quarters.stations.sum(station => station.places)
+  }
+
+  var filling = Filling.new(quarters)
+  if filling.place_all(sleepers) { filling.bunks } else { none }
+}
+
+spec fn has_bunk(bunks: [Bunk], sleeper: Sleeper) -> Bool {
+  any bunk in bunks {
+    bunk.worker == sleeper.worker and bunk.sleeps == sleeper.sleeps
+  }
+}
+
+spec fn is_safe(quarters: Quarters, bunks: [Bunk]) -> Bool {
+  (every at, cabin in quarters.cabins { bunks.count(bunk => bunk.cabin == at) <= cabin.beds })
+    and (every at, station in quarters.stations {
+      bunks.count(bunk => bunk.station == at) <= station.places
+    })
+    and (every bunk in bunks {
+      bunk.cabin < quarters.cabins.size and bunk.station == quarters.cabins[bunk.cabin].station
+    })
+    and (every one in bunks {
+      every other in bunks {
+        if one.cabin == other.cabin { one.sleeps == other.sleeps }
+      }
+    })
+}
+
+// A night's cabins as they fill up. A cabin takes the shift of the first person to be put in it.
+type Filling {
+  quarters: Quarters,
+  bunks: List<Bunk>,
+  free_beds: List<Size>,
+  free_places: List<Size>,
+  shifts: List<Shift?>,
+}
+  claim @free_beds.size == @quarters.cabins.size and @shifts.size == @quarters.cabins.size
+  claim @free_places.size == @quarters.stations.size
+  claim every at, cabin in @quarters.cabins {
+    @bunks.count(bunk => bunk.cabin == at) + @free_beds[at] == cabin.beds
+  }
+  claim every at, station in @quarters.stations {
+    @bunks.count(bunk => bunk.station == at) + @free_places[at] == station.places
+  }
+  claim @bunks.size + @free_beds.sum() == @quarters.cabins.sum(cabin => cabin.beds)
+  claim @bunks.size + @free_places.sum() == @quarters.stations.sum(station => station.places)
+  claim every bunk in @bunks {
+    bunk.cabin < @quarters.cabins.size
+      and bunk.station == @quarters.cabins[bunk.cabin].station
+      and @shifts[bunk.cabin] == some(bunk.sleeps)
+  }
+
+fn Filling.new(quarters: Quarters) -> Filling {
+  Filling {
+    quarters,
+    bunks: [],
+    free_beds: quarters.cabins.map(cabin => cabin.beds),
+    free_places: quarters.stations.map(station => station.places),
+    shifts: List<Shift?>.filled(quarters.cabins.size, none),
+  }
+}
+
+fn Filling.has_room(self, cabin: Size, sleeps: Shift) -> Bool {
+  cabin < @free_beds.size
+    and @free_beds[cabin] > 0
+    and @free_places[@quarters.cabins[cabin].station] > 0
+    and (@shifts[cabin] is none or @shifts[cabin] == some(sleeps))
+}
+
+// Returns false if the cabin can't take them.
+fn Filling.place(edit self, sleeper: Sleeper, cabin: Size) -> Bool {
+  claim @quarters == old @quarters
+  claim if result {
+    @bunks.size == (old @bunks).size + 1 and has_bunk(@bunks, sleeper)
+  } else {
+    @bunks == old @bunks
+  }
+
+  claim every other: Sleeper {
+    if has_bunk(old @bunks, other) { has_bunk(@bunks, other) }
+  }
+
+  if not @has_room(cabin, sleeper.sleeps) { return false }
+  station = @quarters.cabins[cabin].station
+  @bunks.push(Bunk { worker: sleeper.worker, sleeps: sleeper.sleeps, cabin, station })
+  @free_beds[cabin] -= 1
+  @free_places[station] -= 1
+  @shifts[cabin] = sleeper.sleeps
+  true
+}
+
+// Prefers a cabin that already has this shift, to keep the empty ones for either.
+fn Filling.best_cabin(self, sleeps: Shift) -> Size? {
+  var empty: Size? = none
+  for cabin, shift in @shifts {
+    if not @has_room(cabin, sleeps) { continue }
+    if shift is not none { return cabin }
+    if empty is none { empty = cabin }
+  }
+
+  empty
+}
+
+// Grants the wishes first, so that a newcomer doesn't take someone's bed. Returns false if anyone
+// is left over.
+fn Filling.place_all(edit self, sleepers: [Sleeper]) -> Bool {
+  claim @quarters == old @quarters
+  claim if result {
+    @bunks.size == (old @bunks).size + sleepers.size
+      and every sleeper in sleepers { has_bunk(@bunks, sleeper) }
+  }
+
+  var waiting = List<Sleeper>()
+  for done, sleeper in sleepers {
+    invariant @quarters == old @quarters
+    invariant @bunks.size + waiting.size == (old @bunks).size + done
+    invariant every seen in sleepers[..done] { has_bunk(@bunks, seen) or waiting.has(seen) }
+
+    is_placed = sleeper.wish is some(cabin) and @place(sleeper, cabin)
+    if not is_placed { waiting.push(sleeper) }
+  }
+
+  for done, sleeper in waiting {
+    invariant @quarters == old @quarters
+    invariant @bunks.size + waiting.size == (old @bunks).size + sleepers.size + done
+    invariant every seen in sleepers { has_bunk(@bunks, seen) or waiting[done..].has(seen) }
+
+    cabin = @best_cabin(sleeper.sleeps) else return false
+    if not @place(sleeper, cabin) { panic("the best cabin has room") }
+  }
+
+  true
+}
