@@ -1,4 +1,5 @@
 // Shares out one night's cabins and lifeboat places.
+import ./reshuffle { Division, Share }
 
 // When someone sleeps. Those who work at night sleep by day.
 pub type Shift = day | night
@@ -31,8 +32,18 @@ pub fn assign(quarters: Quarters, sleepers: [Sleeper]) -> List<Bunk>? {
       and sleepers.size <= quarters.stations.sum(station => station.places)
   }
 
-  var filling = Filling.new(quarters)
-  if filling.place_all(sleepers) { filling.bunks } else { none }
+  var first_try = Filling.new(quarters)
+  if first_try.place_all(sleepers) { return first_try.bunks }
+
+  wanted = Share {
+    day: sleepers.count(sleeper => sleeper.sleeps is :day),
+    night: sleepers.count(sleeper => sleeper.sleeps is :night),
+  }
+
+  var second_try =
+    Filling.divided(quarters, try reshuffle.divide(quarters, wanted, first_try.bunks))
+  if not second_try.place_all(sleepers) { panic("a division has room for everyone") }
+  second_try.bunks
 }
 
 spec fn has_bunk(bunks: [Bunk], sleeper: Sleeper) -> Bool {
@@ -56,13 +67,15 @@ spec fn is_safe(quarters: Quarters, bunks: [Bunk]) -> Bool {
     })
 }
 
-// A night's cabins as they fill up. A cabin takes the shift of the first person to be put in it.
+// A night's cabins as they fill up. A cabin with no shift takes that of the first person to be put
+// in it. `shares` is what each shift may still use of each station's free places.
 type Filling {
   quarters: Quarters,
   bunks: List<Bunk>,
   free_beds: List<Size>,
   free_places: List<Size>,
   shifts: List<Shift?>,
+  shares: List<Share>,
 }
   claim @free_beds.size == @quarters.cabins.size and @shifts.size == @quarters.cabins.size
   claim @free_places.size == @quarters.stations.size
@@ -87,13 +100,26 @@ fn Filling.new(quarters: Quarters) -> Filling {
     free_beds: quarters.cabins.map(cabin => cabin.beds),
     free_places: quarters.stations.map(station => station.places),
     shifts: List<Shift?>.filled(quarters.cabins.size, none),
+    shares: quarters.stations.map(station => Share { day: station.places, night: station.places }),
+  }
+}
+
+fn Filling.divided(quarters: Quarters, division: Division) -> Filling {
+  require division.shifts.size == quarters.cabins.size
+
+  Filling {
+    ..Filling.new(quarters),
+    shifts: division.shifts.map(shift => some(shift)),
+    shares: division.shares,
   }
 }
 
 fn Filling.has_room(self, cabin: Size, sleeps: Shift) -> Bool {
-  cabin < @free_beds.size
-    and @free_beds[cabin] > 0
-    and @free_places[@quarters.cabins[cabin].station] > 0
+  station = @quarters.cabins[cabin].station
+  share = if sleeps is :day { @shares[station].day } else { @shares[station].night }
+  @free_beds[cabin] > 0
+    and @free_places[station] > 0
+    and share > 0
     and (@shifts[cabin] is none or @shifts[cabin] == some(sleeps))
 }
 
@@ -116,6 +142,7 @@ fn Filling.place(edit self, sleeper: Sleeper, cabin: Size) -> Bool {
   @free_beds[cabin] -= 1
   @free_places[station] -= 1
   @shifts[cabin] = sleeper.sleeps
+  if sleeper.sleeps is :day { @shares[station].day -= 1 } else { @shares[station].night -= 1 }
   true
 }
 
@@ -146,7 +173,7 @@ fn Filling.place_all(edit self, sleepers: [Sleeper]) -> Bool {
     invariant @bunks.size + waiting.size == (old @bunks).size + done
     invariant every seen in sleepers[..done] { has_bunk(@bunks, seen) or waiting.has(seen) }
 
-    is_placed = sleeper.wish is some(cabin) and @place(sleeper, cabin)
+    is_placed = sleeper.wish is some(cabin) and cabin < @shifts.size and @place(sleeper, cabin)
     if not is_placed { waiting.push(sleeper) }
   }
 

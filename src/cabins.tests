@@ -35,3 +35,48 @@ test "a newcomer doesn't take a cabin that someone is staying in" {
   expect cabins_for(singles, [(:day, none), (:night, 0)]) == [1, 0]
   expect cabins_for(singles, [(:day, 1), (:day, 1)]) == [1, 0]
 }
+
+test "two half-empty cabins are merged to make room for the other shift, and only one person moves" {
+  quarters = quarters_of([(2, 0), (2, 0), (2, 0)], [9])
+  expect cabins_for(quarters, [(:day, 0), (:day, 0), (:day, 1), (:day, 2), (:night, none)])
+    == [0, 0, 1, 1, 2]
+}
+
+test "a small shift is moved out of the large cabin" {
+  quarters = quarters_of([(3, 0), (1, 0)], [9])
+  expect cabins_for(quarters, [(:day, 0), (:night, none), (:night, none)]) == [1, 0, 0]
+}
+
+// Tries every number of people of either shift in every cabin.
+fn could_fit(cabins: [(Size, Size)], places: [Size], day: Int, night: Int) -> Bool {
+  [(beds, station), ..] = cabins else return day <= 0 and night <= 0
+  for people in 0..=min(beds, places[station]) {
+    var left = copy places
+    left[station] -= people
+    if could_fit(cabins[1..], left, day - people, night)
+        or could_fit(cabins[1..], left, day, night - people) {
+      return true
+    }
+  }
+
+  false
+}
+
+type Few = Int where 0 <= it <= 4
+type Several = Int where 0 <= it <= 8
+
+test "people are turned away only if there's no way to fit them" (
+  beds: [(Few, Bool); 4],
+  places: [Several; 2],
+  people: List<(Shift, Few?)>,
+) {
+  cabins = beds.map<(Size, Size)>(((count, is_west)) => (count, if is_west { 1 } else { 0 }))
+  limits = places.map<Size>(count => count)
+  some_people = people.first_items(12).map<(Shift, Size?)>(
+    ((sleeps, wish)) => (sleeps, wish.map<Size>(cabin => cabin))
+  )
+  day = some_people.count(((sleeps, _)) => sleeps is :day)
+
+  fits = cabins_for(quarters_of(cabins, limits), some_people) is not none
+  expect fits == could_fit(cabins, limits, day, some_people.size - day)
+}
