@@ -18,3 +18,9 @@ pub fn require_department(state: State, tx: Tx, department: Str) {
     fail error.forbidden("that belongs to another department", code: "other_department")
   }
 }
+
+pub fn require_manager(tx: Tx) {
+  if not is_manager(tx) {
+    fail error.forbidden("only the manager may do that", code: "manager_only")
+  }
+}

@@ -11,6 +11,17 @@ pub data UsableStation { name: Text, places: Size }
 pub data Quarters { cabins: List<UsableCabin>, stations: List<UsableStation> }
   where cabins.all(cabin => cabin.station < stations.size)
 
+pub fn Quarters.beds(self) -> Int { @cabins.sum(cabin => cabin.beds) }
+
+// How many could sleep aboard if all were on one shift. A bed is no use without a place at its
+// station, and nor is a place without a bed.
+pub fn Quarters.capacity(self) -> Int {
+  var beds = List.filled(@stations.size, 0), total = 0
+  for cabin in @cabins { beds[cabin.station] += cabin.beds }
+  for at, station in @stations { total += min(beds[at], station.places) }
+  total
+}
+
 // `wish` is the position of the cabin that they'd best stay in.
 pub data Sleeper { worker: Text, sleeps: Shift, wish: Size? = none }
 

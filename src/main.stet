@@ -10,6 +10,9 @@ import server/members
 import server/saved_state
 import ./access { manager_role }
 import ./accounts
+import ./job_routes
+import ./night_routes
+import ./refusal
 import ./site_routes
 import ./state { database }
 import ./worker_routes
@@ -18,6 +21,8 @@ fn add_routes(edit router: http.Router<Text>) {
   accounts.add_routes(edit router)
   site_routes.add_routes(edit router)
   worker_routes.add_routes(edit router)
+  job_routes.add_routes(edit router)
+  night_routes.add_routes(edit router)
   router.health("/healthz", () => true)
 }
 
@@ -32,7 +37,7 @@ pub fn main() {
   http_config = http.Config {
     max_body: 65_536,
     staff_role: manager_role,
-    logged_params: ["name", "badge"],
+    logged_params: ["name", "badge", "id"],
   }
 
   // Check the settings first, since opening the data may upgrade it, and that can't be undone.
@@ -45,7 +50,7 @@ pub fn main() {
         port,
         http_config,
         sign_in,
-        http.coded_errors,
+        refusal.respond,
         add_routes,
         store: database.upkeep(),
       )

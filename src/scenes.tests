@@ -1,7 +1,7 @@
 // Helpers for the tests that run the real server on a simulated network, disk and clock. Each scene
 // starts on 2027-03-01, just after 09:00 UTC.
 import json
-import server/scenarios { TestClient, anonymous, as_user }
+import server/scenarios { Reply, TestClient, anonymous, as_user }
 import ./main
 
 // Starts the server, and gives the scene a client that's logged in as the manager.
@@ -24,4 +24,74 @@ pub fn new_planner(manager: TestClient, department: Str) -> TestClient {
     .finish()
   expect manager.post("/planners", body).status() == 201
   log_in(department)
+}
+
+pub fn march(day: Int) -> Text { "2027-03-{day.zero_pad(2)}" }
+
+// Runs a scene on a platform with two double cabins, `a` and `b`, whose station `east` has four
+// places. The deck department has the workers ann, bo, cy, di, ed and flo.
+pub fn with_platform(scene: fn(TestClient)) {
+  with_server(manager => {
+    expect manager.put("/stations/east", `{"places":4}`).status() == 200
+    for cabin in ["a", "b"] {
+      expect manager.put("/cabins/{cabin}", `{"beds":2,"station":"east"}`).status() == 200
+    }
+
+    for badge in "ann bo cy di ed flo".words() {
+      worker = json.object().put("name", badge.upper_ascii()).put("department", "deck").finish()
+      expect manager.put("/workers/{badge}", worker).status() == 200
+    }
+
+    scene(manager)
+  })
+}
+
+data TeamMember is json.Json { worker: Text, sleeps: Text, essential: Bool }
+
+// A deck job for days in March. In `team`, "ann bo? cy*" means that bo isn't essential, and that cy
+// sleeps by day.
+pub fn job_json(team: Str, arrive: Int, depart: Int, priority: Str = "normal") -> Text {
+  members = team.words().map(word => TeamMember {
+    worker: word.trim_chars(ascii_set("?*")),
+    sleeps: if word.has('*') { "day" } else { "night" },
+    essential: not word.has('?'),
+  })
+
+  json.object()
+    .put("title", team)
+    .put("department", "deck")
+    .put("priority", priority)
+    .put("arrive", march(arrive))
+    .put("depart", march(depart))
+    .put("team", members)
+    .finish()
+}
+
+pub fn request_job(
+  client: TestClient,
+  team: Str,
+  arrive: Int,
+  depart: Int,
+  priority: Str = "normal",
+) -> Reply {
+  client.post("/jobs", job_json(team, arrive, depart, priority))
+}
+
+// Returns the job's id.
+pub fn book(
+  client: TestClient,
+  team: Str,
+  arrive: Int,
+  depart: Int,
+  priority: Str = "normal",
+) -> Text {
+  reply = request_job(client, team, arrive, depart, priority)
+  expect reply.status() == 201
+  reply.text_at("id")
+}
+
+// Who is aboard on a night in March, as in "ann bo".
+pub fn aboard(client: TestClient, day: Int) -> Text {
+  list = client.get("/nights/{march(day)}")
+  List.filled_by(list.int_at("aboard"), n => list.text_at("people.{n}.worker")).sorted().join(" ")
 }

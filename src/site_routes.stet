@@ -3,6 +3,7 @@ import error
 import json { Json }
 import server/http { Request, Response, SignedIn, Staff }
 import server/verbs { Verbs }
+import ./schedule
 import ./site { Beds, Cabin, Code, Places, Station }
 import ./state { database }
 
@@ -36,9 +37,10 @@ fn show_platform(_: SignedIn<Text>, request: Request) -> PlatformView {
 data NewStation is Json { places: Places }
 
 fn put_station(manager: Staff<Text>, request: Request, name: Code, new: NewStation) -> Response {
-  database.write(request, manager, (state, _) => {
+  database.write(request, manager, (state, tx) => {
     station = Station { places: new.places }
     state.stations.put(name, station)
+    schedule.replan_all(edit state, tx.now)
     http.json_of(200, station_view(name, station))
   })
 }
@@ -58,7 +60,7 @@ fn remove_station(manager: Staff<Text>, request: Request, name: Code) -> Respons
 data NewCabin is Json { beds: Beds, station: Code }
 
 fn put_cabin(manager: Staff<Text>, request: Request, name: Code, new: NewCabin) -> Response {
-  database.write(request, manager, (state, _) => {
+  database.write(request, manager, (state, tx) => {
     error.check(
       state.stations.has(new.station),
       "there is no such station",
@@ -66,14 +68,16 @@ fn put_cabin(manager: Staff<Text>, request: Request, name: Code, new: NewCabin) 
     )
     cabin = Cabin { beds: new.beds, station: new.station }
     state.cabins.put(name, cabin)
+    schedule.replan_all(edit state, tx.now)
     http.json_of(200, cabin_view(name, cabin))
   })
 }
 
 fn remove_cabin(manager: Staff<Text>, request: Request, name: Code) -> Response {
-  database.write(request, manager, (state, _) => {
+  database.write(request, manager, (state, tx) => {
     if not state.cabins.has(name) { fail error.not_found() }
     state.cabins.remove(name)
+    schedule.replan_all(edit state, tx.now)
     http.empty(204)
   })
 }

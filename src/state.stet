@@ -2,17 +2,51 @@
 import server/saved_state { Tx }
 import server/store
 import ./access
+import ./calendar { Day, Span }
+import ./job { Job }
+import ./night { Night }
 import ./people { Planner, Worker }
 import ./site { Cabin, Station }
 
 pub type State {
   pub planners: store.Table<Text, Planner> = store.Table(),  // by member id
-  pub workers: store.Table<Text, Worker> = store.Table(),    // by badge
+  pub workers: store.Table<Text, Worker> = store.Table(),  // by badge
   pub stations: store.Table<Text, Station> = store.Table(),  // by name
-  pub cabins: store.Table<Text, Cabin> = store.Table(),      // by name
+  pub cabins: store.Table<Text, Cabin> = store.Table(),  // by name
+  pub jobs: store.Table<Text, Job, store.InMemory, JobIndexes> = store.Table(),  // by id
+  pub nights: store.Table<Day, Night> = store.Table(),  // only those with someone aboard
 }
 
 pub State is store.Tables
+
+pub data JobIndexes { end: store.Index<Day> }
+
+pub JobIndexes is store.Indexes<Text, Job> {
+  fn add_keys(edit self, _id: Text, job: Job) { @end.add(job.nights.end) }
+}
+
+pub fn State.worker(self, badge: Str) -> Worker {
+  @workers.get(badge) else panic("workers are never removed")
+}
+
+// The jobs that run on any of these nights, with their ids.
+pub fn State.jobs_during(self, nights: Span) -> List<(Text, Job)> {
+  var found = List<(Text, Job)>()
+  for row in @jobs.all_by(it => it.end).after(nights.first).through(nights.end + calendar.horizon) {
+    if row.value().nights.first < nights.end { found.push((row.key(), row.value())) }
+  }
+
+  found
+}
+
+pub fn State.night(self, day: Day) -> Night { @nights.get(day) else Night {} }
+
+// Returns false if the list was like that already.
+pub fn State.set_night(edit self, day: Day, take night: Night) -> Bool {
+  if night == @night(day) { return false }
+  if night.berths.is_empty() { @nights.remove(day) } else { @nights.put(day, night) }
+  true
+}
 
 pub const database = saved_state.Database<State>.new()
 
@@ -22,7 +56,7 @@ pub State is saved_state.Stored {
   // This runs after every change, whichever route made it. If a rule is broken, nothing is saved.
   fn rules(before: State, after: State, edit tx: Tx) {
     // A new table won't compile until it's listed here. Give it a rule below.
-    State { planners: _, workers: _, stations: _, cabins: _ } = after
+    State { planners: _, workers: _, stations: _, cabins: _, jobs: _, nights: _ } = after
 
     guard_access(before, after, edit tx)
     guard_links(after, edit tx)

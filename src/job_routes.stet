@@ -1,0 +1,125 @@
+// The routes for requesting jobs.
+import error
+import json { Json }
+import time { Date }
+import server/http { Created, Reply, Request, Response, SignedIn }
+import server/verbs { Verbs }
+import ./access
+import ./cabins { Shift }
+import ./calendar { Day, Span, date_of }
+import ./job { Job, Place, Priority }
+import ./people { Name }
+import ./refusal
+import ./schedule
+import ./site { Code }
+import ./state { database, State }
+
+pub fn add_routes(edit router: http.Router<Text>) {
+  router.read("GET /jobs/:id", show_job)
+  router.write("POST /jobs", request_job)
+}
+
+data PlaceView is Json { worker: Text, sleeps: Shift, essential: Bool, arrive: Date, depart: Date }
+
+data JobView is Json {
+  id: Text,
+  title: Text,
+  department: Text,
+  priority: Priority,
+  arrive: Date,
+  depart: Date,
+  team: List<PlaceView>,
+}
+
+fn job_view(id: Str, job: Job) -> JobView {
+  team = job.team.map(place => PlaceView {
+    worker: place.worker,
+    sleeps: place.sleeps,
+    essential: place.is_essential,
+    arrive: date_of(place.nights.first),
+    depart: date_of(place.nights.end),
+  })
+
+  JobView {
+    id,
+    title: job.title,
+    department: job.department,
+    priority: job.priority,
+    arrive: date_of(job.nights.first),
+    depart: date_of(job.nights.end),
+    team,
+  }
+}
+
+fn show_job(_: SignedIn<Text>, id: Str) -> JobView {
+  job_view(id, error.found(database.state().jobs.get(id)))
+}
+
+// Without dates of their own, a worker is there for the whole job.
+data NewPlace is Json {
+  worker: Code,
+  sleeps: Shift,
+  essential: Bool = true,
+  arrive: Date? = none,
+  depart: Date? = none,
+}
+
+type NewTeam = List<NewPlace> where 1 <= it.size <= 200, "must have 1 to 200 workers"
+
+data NewJob is Json {
+  title: Name,
+  department: Code,
+  priority: Priority = :normal,
+  arrive: Date,
+  depart: Date,
+  team: NewTeam,
+}
+
+fn NewJob.checked(self, state: State, today: Day) -> Job {
+  nights = calendar.span_ahead(@arrive, @depart, today)
+  var team = List<Place>()
+  for new in @team {
+    if not state.workers.has(new.worker) {
+      fail refusal.explain(
+        error.bad_request(code: "unknown_worker"),
+        "{new.worker} isn't a registered worker",
+      )
+    }
+
+    stay = calendar.span_ahead(new.arrive else @arrive, new.depart else @depart, today)
+    error.check(
+      nights.overlap(stay) == stay,
+      "a worker's dates must be within the job's",
+      code: "bad_dates",
+    )
+    is_repeat =
+      team.any(place => place.worker == new.worker and place.nights.overlap(stay) is not none)
+    error.check(not is_repeat, "a worker is in the team twice on one night", code: "bad_team")
+    team.push(Place {
+      worker: new.worker,
+      sleeps: new.sleeps,
+      is_essential: new.essential,
+      nights: stay,
+    })
+  }
+
+  error.check(
+    team.any(place => place.is_essential),
+    "a team needs an essential worker",
+    code: "bad_team",
+  )
+  Job { title: @title, department: @department, priority: @priority, nights, team }
+}
+
+fn request_job(caller: SignedIn<Text>, request: Request, new: NewJob) -> Response {
+  database.write(request, caller, (state, tx) => {
+    access.require_department(state, tx, new.department)
+    if new.priority is :urgent { access.require_manager(tx) }
+
+    job = new.checked(state, calendar.day_of(tx.now))
+    id = tx.new_id()
+    state.jobs.insert(id, job)
+    schedule.replan(edit state, tx.now, job.nights)
+    Created(job_view(id, job)).respond()
+  })
+}

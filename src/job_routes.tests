@@ -1,0 +1,56 @@
+import server/scenarios
+import ./scenes { aboard, book, job_json, new_planner, with_platform }
+
+test "a job is booked whole, or not at all" with scenarios {
+  with_platform(manager => {
+    id = book(manager, "ann bo cy", 2, 5)
+    expect manager.get("/jobs/{id}").text_at("team.2.depart") == "2027-03-05"
+
+    refused = scenes.request_job(manager, "di ed", 4, 8)
+    expect refused.status() == 409 and refused.text_at("error") == "no_beds"
+    expect refused.text_at("message") == "5 would be aboard on 2027-03-04, with usable beds for 4"
+    expect aboard(manager, 4) == "ann bo cy" and aboard(manager, 5) == ""
+
+    _ = book(manager, "di ed", 5, 8)          // A bed is free on the day that its sleeper leaves.
+    _ = book(manager, "ann bo cy flo", 3, 5)  // Three of these have beds already.
+  })
+}
+
+test "a refusal says what is short" with scenarios {
+  with_platform(manager => {
+    _ = book(manager, "ann bo cy", 2, 5)
+    expect scenes.request_job(manager, "di*", 2, 5).text_at("error") == "no_cabins_for_shifts"
+    expect scenes.request_job(manager, "ann*", 2, 5).text_at("error") == "two_shifts"
+    expect manager.put("/stations/east", `{"places":3}`).status() == 200
+    expect scenes.request_job(manager, "di", 2, 5).text_at("error") == "no_lifeboat_places"
+  })
+}
+
+test "a worker can join for part of a job" with scenarios {
+  with_platform(manager => {
+    whole = job_json("ann bo", 2, 6)
+    expect manager.post("/jobs", whole.replace(`"bo",`, `"bo","depart":"2027-03-07",`))
+        .text_at("error")
+      == "bad_dates"
+    expect manager.post("/jobs", whole.replace(`"bo",`, `"bo","arrive":"2027-03-04",`)).status()
+      == 201
+    expect aboard(manager, 3) == "ann" and aboard(manager, 4) == "ann bo"
+  })
+}
+
+test "a team is registered workers, each named once, of whom one is essential" with scenarios {
+  with_platform(manager => {
+    for team in ["", "zed", "ann ann", "ann?"] {
+      expect scenes.request_job(manager, team, 2, 5).status() == 400
+    }
+  })
+}
+
+test "a planner requests only their department's jobs, and no urgent ones" with scenarios {
+  with_platform(manager => {
+    (deck, wells) = (new_planner(manager, "deck"), new_planner(manager, "wells"))
+    expect scenes.request_job(wells, "ann", 2, 5).text_at("error") == "other_department"
+    expect scenes.request_job(deck, "ann", 2, 5, "urgent").text_at("error") == "manager_only"
+    expect scenes.request_job(deck, "ann", 2, 5, "high").status() == 201
+  })
+}

@@ -1,0 +1,8 @@
+// The list of everyone aboard on one night.
+import ./cabins { Shift }
+
+// The station is saved too, so that a past list stays right when its cabin is linked to another.
+pub data Berth { sleeps: Shift, cabin: Text, station: Text }
+
+// `berths` is by worker, so nobody has two.
+pub data Night { berths: Map<Text, Berth> = Map() }

@@ -1,0 +1,44 @@
+// The routes for the nightly lists of everyone aboard.
+import json { Json }
+import time { Date }
+import server/http { Request, SignedIn }
+import server/verbs { Verbs }
+import ./cabins { Shift }
+import ./calendar { Span }
+import ./state { database }
+
+pub fn add_routes(edit router: http.Router<Text>) { router.read("GET /nights/:date", show_night) }
+
+data PersonView is Json {
+  worker: Text,
+  name: Text,
+  sleeps: Shift,
+  cabin: Text,
+  station: Text,
+  jobs: List<Text>,
+}
+
+data NightView is Json { date: Date, aboard: Int, people: List<PersonView> }
+
+// People are listed by station and then by cabin, which is how they'd be mustered.
+fn show_night(_: SignedIn<Text>, request: Request, date: Date) -> NightView {
+  day = date.day_number()
+  database.read(request, state => {
+    jobs = state.jobs_during(Span { first: day, end: day + 1 })
+    var people = state.night(day).berths.map((worker, berth) => PersonView {
+      worker,
+      name: state.worker(worker).name,
+      sleeps: berth.sleeps,
+      cabin: berth.cabin,
+      station: berth.station,
+      jobs: jobs.filter_map(((id, job)) => if job.needs(worker, day) {
+        some(copy id)
+      } else {
+        none
+      }),
+    })
+
+    people.sort_by(person => (person.station[..], person.cabin[..], person.worker[..]))
+    NightView { date, aboard: people.size, people }
+  })
+}

@@ -1,0 +1,51 @@
+import server/scenarios { TestClient, day, wait }
+import ./scenes { book, march, with_platform }
+
+fn cabin_of(client: TestClient, worker: Str, night: Int) -> Text {
+  people =
+    json.parse(client.get("/nights/{march(night)}").body).at("people").decode<List<PersonView>>()
+  people.first_where(person => person.worker == worker)?.cabin else ""
+}
+
+test "a night's list has everyone's cabin, station and jobs" with scenarios {
+  with_platform(manager => {
+    (first, second) = (book(manager, "ann bo*", 2, 5), book(manager, "bo*", 3, 7))
+    list = manager.get("/nights/2027-03-03")
+    expect list.int_at("aboard") == 2
+    expect list.json_at("people.0") == json.encode(PersonView {
+      worker: "ann",
+      name: "ANN",
+      sleeps: :night,
+      cabin: "a",
+      station: "east",
+      jobs: [first],
+    })
+
+    expect list.text_at("people.1.cabin") == "b"
+    expect list.json_at("people.1.jobs") == json.encode([first, second])
+  })
+}
+
+test "people keep their cabins for a whole stay, in whatever order they were booked"
+    with scenarios {
+  with_platform(manager => {
+    _ = book(manager, "ann", 4, 9)
+    _ = book(manager, "bo*", 2, 6)
+    for night in 2..6 { expect cabin_of(manager, "bo", night) == "a" }
+    for night in 4..9 { expect cabin_of(manager, "ann", night) == "b" }
+  })
+}
+
+test "removing a cabin moves its people from tonight, unless they'd have nowhere to go"
+    with scenarios {
+  with_platform(manager => {
+    _ = book(manager, "ann bo", 1, 5)
+    wait(day)
+    expect manager.delete("/cabins/a").status() == 204
+    expect cabin_of(manager, "ann", 1) == "a" and cabin_of(manager, "ann", 2) == "b"
+
+    expect manager.delete("/cabins/b").text_at("error") == "no_beds"
+    expect manager.put("/cabins/b", `{"beds":1,"station":"east"}`).text_at("error") == "no_beds"
+    expect manager.put("/stations/east", `{"places":1}`).text_at("error") == "no_lifeboat_places"
+  })
+}

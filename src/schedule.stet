@@ -1,0 +1,114 @@
+// Keeps the nightly lists in step with the jobs and the platform. A route edits those, and then
+// calls `replan` in the same change, which is refused as a whole if the plan wouldn't work.
+import ./cabins { Quarters, Shift, Sleeper, UsableCabin, UsableStation }
+import ./calendar { Day, Span }
+import ./night { Berth, Night }
+import ./roster
+import ./state { State }
+import ./trouble { Cause, Trouble }
+
+// `nights` are those on which the people or the room for them may have changed.
+pub fn replan(edit state: State, now: Moment, nights: Span) {
+  housing = Housing.new(state, calendar.day_of(now))
+  settle(edit state, housing, nights) catch trouble { fail trouble.error() }
+  carry_cabins_forward(edit state, housing, nights.end) catch _ {
+    panic("those who fitted still fit")
+  }
+}
+
+// For a change to the platform itself.
+pub fn replan_all(edit state: State, now: Moment) {
+  replan(edit state, now, calendar.nights_ahead(calendar.day_of(now)))
+}
+
+fn settle(edit state: State, housing: Housing, nights: Span) {
+  jobs = state.jobs_during(nights).map(((_, job)) => job)
+  for day in max(nights.first, housing.today)..nights.end {
+    crew = roster.needed_for_jobs(jobs, day)
+    _ = state.set_night(day, Night { berths: housing.berths(state, day, crew) })
+  }
+}
+
+// The later nights have the same people as before, but one who now arrives earlier, or has moved,
+// should keep that cabin.
+fn carry_cabins_forward(edit state: State, housing: Housing, from: Day) {
+  var day = from
+  while state.nights.get(day) is some(night) {
+    crew = Map.of_pairs(night.berths.map((worker, berth) => (copy worker, berth.sleeps)))
+    if not state.set_night(day, Night { ..night, berths: housing.berths(state, day, crew) }) {
+      return
+    }
+
+    day += 1
+  }
+}
+
+// The platform's cabins and stations, with each cabin's position among them.
+type Housing { today: Day, quarters: Quarters, positions: Map<Text, Size> }
+
+fn Housing.new(state: State, today: Day) -> Housing {
+  stations =
+    state.stations.all().map(row => UsableStation { name: row.key(), places: row.value().places })
+  var all_cabins = List<UsableCabin>(), positions = Map<Text, Size>()
+  for (name, cabin) in state.cabins.all().to_list() {
+    station =
+      stations.find_where(it => it.name == cabin.station) else panic("every cabin has a station")
+    positions[name] = all_cabins.size
+    all_cabins.push(UsableCabin { name, beds: cabin.beds, station })
+  }
+
+  Housing { today, quarters: Quarters { cabins: all_cabins, stations }, positions }
+}
+
+fn Housing.berths(self, state: State, day: Day, crew: Map<Text, Shift>) -> Map<Text, Berth> {
+  if crew.is_empty() { return Map() }
+  quarters = @quarters
+  bunks = cabins.assign(quarters, @sleepers(state, day, crew))
+    else fail Trouble { day, cause: shortage(quarters, crew.size) }
+
+  Map.of(
+    bunks,
+    bunk => (
+      copy bunk.worker,
+      Berth {
+        sleeps: bunk.sleeps,
+        cabin: quarters.cabins[bunk.cabin].name,
+        station: quarters.stations[bunk.station].name,
+      },
+    ),
+  )
+}
+
+// Last night's cabin comes before the one that was planned, so that nobody moves during a stay.
+// Tonight it's the other way round, since people have been told where they sleep.
+fn Housing.sleepers(self, state: State, day: Day, crew: Map<Text, Shift>) -> List<Sleeper> {
+  (first, second) = if day == @today { (day, day - 1) } else { (day - 1, day) }
+  (first_choice, second_choice) = (state.night(first), state.night(second))
+  var settled = List<Sleeper>(), others = List<Sleeper>()
+  for worker, sleeps in crew {
+    if @cabin_of(first_choice, worker, sleeps) is some(cabin) {
+      settled.push(Sleeper { worker, sleeps, wish: cabin })
+    } else {
+      others.push(Sleeper { worker, sleeps, wish: @cabin_of(second_choice, worker, sleeps) })
+    }
+  }
+
+  settled + others
+}
+
+// Someone who changes shift gives up their cabin, so that they don't turn a cabin mate out.
+fn Housing.cabin_of(self, night: Night, worker: Str, sleeps: Shift) -> Size? {
+  berth = try night.berths.get(worker)
+  if berth.sleeps == sleeps { @positions.get(berth.cabin) } else { none }
+}
+
+fn shortage(quarters: Quarters, people: Int) -> Cause {
+  (beds, places) = (quarters.beds(), quarters.capacity())
+  if people > beds {
+    :no_beds(people, beds)
+  } else if people > places {
+    :no_lifeboat_places(people, places)
+  } else {
+    :no_cabins_for_shifts
+  }
+}
