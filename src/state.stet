@@ -2,6 +2,7 @@
 import server/saved_state { Tx }
 import server/store
 import ./access
+import ./audit
 import ./calendar { Day, Span }
 import ./job { Job }
 import ./night { Night }
@@ -60,6 +61,7 @@ pub State is saved_state.Stored {
 
     guard_access(before, after, edit tx)
     guard_links(after, edit tx)
+    audit.guard_plan(before, after, edit tx)
     guard_quotas(after, edit tx)
   }
 }
@@ -80,6 +82,14 @@ fn guard_access(before: State, after: State, edit tx: Tx) {
       department => access.acts_for(before, tx, department),
     )
   tx.guard_rule("a planner changes only their department's workers", own_workers)
+
+  may_request = after.jobs.all_changes(before.jobs, (_, was, now) => match (was, now) {
+    (none, some(job)) => access.acts_for(before, tx, job.department)
+      and (job.priority is not :urgent or access.is_manager(tx))
+    else => true
+  })
+
+  tx.guard_rule("a planner requests only their department's routine jobs", may_request)
 }
 
 fn guard_links(state: State, edit tx: Tx) {

@@ -27,3 +27,22 @@ test "a planner changes only their department's workers" {
   expect broken_rule(state => state.workers.put("ann", driller)) == rule
   expect broken_rule(state => state.workers.put("wes", deckhand)) == rule
 }
+
+test "a planner requests only their department's routine jobs" {
+  rule = "a planner requests only their department's routine jobs"
+  job = Job {
+    title: "Work",
+    department: "deck",
+    priority: :high,
+    nights: Span { first: 1, end: 2 },
+    team: [],
+  }
+
+  expect broken_rule(state => state.jobs.put("1", job)) is none
+  expect broken_rule(state => state.jobs.put("1", Job { ..job, department: "wells" })) == rule
+  expect broken_rule(state => state.jobs.put("1", Job { ..job, priority: :urgent })) == rule
+}
+
+test "the plan is audited" {
+  expect broken_rule(state => state.nights.put(-1, Night {})) == "a past night's list never changes"
+}

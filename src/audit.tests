@@ -1,0 +1,72 @@
+// These tests break each rule on purpose. The routes never do, so nothing else would notice if a
+// rule were weakened or removed.
+import ./job { Place }
+import ./night { Berth }
+import ./schedule
+import ./site { Cabin, Station }
+
+// It's noon on day 10. Ann sleeps by night in cabin a, and Bo by day in b, for the nights 9 to 12.
+const now = Moment.epoch() + 252h
+
+fn sound_state() -> State {
+  var state = State {}
+  state.stations.put("east", Station { places: 2 })
+  state.stations.put("west", Station { places: 2 })
+  for name in ["a", "b"] { state.cabins.put(name, Cabin { beds: 2, station: "east" }) }
+
+  nights = Span { first: 9, end: 13 }
+  team: List<Place> = [
+    Place { worker: "ann", sleeps: :night, is_essential: true, nights },
+    Place { worker: "bo", sleeps: :day, is_essential: true, nights },
+  ]
+
+  state.jobs.put("job", Job { title: "Work", department: "deck", priority: :low, nights, team })
+  schedule.replan_all(edit state, now - 48h)
+  state
+}
+
+fn broken_rule(make_edit: fn(edit State)) -> Text? {
+  before = sound_state()
+  var after = copy before, tx = saved_state.fake_tx("manager", now)
+  make_edit(edit after)
+  guard_plan(before, after, edit tx)
+  tx.broken_rule.map(e => "{e}")
+}
+
+fn State.put_up(
+  edit self,
+  day: Day,
+  worker: Str,
+  sleeps: Shift,
+  cabin: Str,
+  station: Str = "east",
+) {
+  _ = @nights.update(day, night => night.berths.put(worker, Berth { sleeps, cabin, station }))
+}
+
+test "a past night's list never changes" {
+  expect broken_rule(state => state.nights.remove(9)) == "a past night's list never changes"
+}
+
+test "everyone has a usable bed and lifeboat place" {
+  rule = "everyone has a usable bed and lifeboat place"
+  expect broken_rule(state => state.cabins.put("a", Cabin { beds: 1, station: "east" })) is none
+  expect broken_rule(state => state.cabins.remove("a")) == rule
+  expect broken_rule(state => state.stations.put("east", Station { places: 1 })) == rule
+  expect broken_rule(state => state.put_up(12, "ann", :night, "a", "west")) == rule
+  expect broken_rule(state => {
+    state.cabins.put("a", Cabin { beds: 1, station: "east" })
+    state.put_up(12, "bo", :day, "a")
+  }) == rule
+}
+
+test "a cabin has one sleeping shift" {
+  expect broken_rule(state => state.put_up(10, "bo", :day, "a")) == "a cabin has one sleeping shift"
+}
+
+test "just those who are needed are aboard" {
+  rule = "just those who are needed are aboard"
+  expect broken_rule(state => state.nights.remove(12)) == rule
+  expect broken_rule(state => state.jobs.remove("job")) == rule
+  expect broken_rule(state => state.put_up(11, "bo", :night, "b")) == rule
+}
