@@ -10,6 +10,7 @@ import server/members
 import server/saved_state
 import ./access { manager_role }
 import ./accounts
+import ./flight_routes
 import ./job_routes
 import ./night_routes
 import ./refusal
@@ -21,6 +22,7 @@ fn add_routes(edit router: http.Router<Text>) {
   accounts.add_routes(edit router)
   site_routes.add_routes(edit router)
   worker_routes.add_routes(edit router)
+  flight_routes.add_routes(edit router)
   job_routes.add_routes(edit router)
   night_routes.add_routes(edit router)
   router.health("/healthz", () => true)
@@ -37,7 +39,7 @@ pub fn main() {
   http_config = http.Config {
     max_body: 65_536,
     staff_role: manager_role,
-    logged_params: ["name", "badge", "id"],
+    logged_params: ["name", "badge", "id", "date"],
   }
 
   // Check the settings first, since opening the data may upgrade it, and that can't be undone.

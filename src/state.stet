@@ -4,6 +4,7 @@ import server/store
 import ./access
 import ./audit
 import ./calendar { Day, Span }
+import ./flight { Flight }
 import ./job { Job }
 import ./night { Night }
 import ./people { Planner, Worker }
@@ -14,6 +15,7 @@ pub type State {
   pub workers: store.Table<Text, Worker> = store.Table(),  // by badge
   pub stations: store.Table<Text, Station> = store.Table(),  // by name
   pub cabins: store.Table<Text, Cabin> = store.Table(),  // by name
+  pub flights: store.Table<(Day, Text), Flight> = store.Table(),  // by day and name
   pub jobs: store.Table<Text, Job, store.InMemory, JobIndexes> = store.Table(),  // by id
   pub nights: store.Table<Day, Night> = store.Table(),  // only those with someone aboard
 }
@@ -40,6 +42,12 @@ pub fn State.jobs_during(self, nights: Span) -> List<(Text, Job)> {
   found
 }
 
+// A day's flights and their names, earliest first.
+pub fn State.flights_on(self, day: Day) -> List<(Text, Flight)> {
+  flights = @flights.all().under(day).map(row => (copy row.key().1, row.value()))
+  flights.sorted_by(((_, flight)) => flight.time)
+}
+
 pub fn State.night(self, day: Day) -> Night { @nights.get(day) else Night {} }
 
 // Returns false if the list was like that already.
@@ -57,7 +65,8 @@ pub State is saved_state.Stored {
   // This runs after every change, whichever route made it. If a rule is broken, nothing is saved.
   fn rules(before: State, after: State, edit tx: Tx) {
     // A new table won't compile until it's listed here. Give it a rule below.
-    State { planners: _, workers: _, stations: _, cabins: _, jobs: _, nights: _ } = after
+    State { planners: _, workers: _, stations: _, cabins: _, flights: _, jobs: _, nights: _ } =
+      after
 
     guard_access(before, after, edit tx)
     guard_links(after, edit tx)
@@ -70,6 +79,10 @@ fn guard_access(before: State, after: State, edit tx: Tx) {
   same_setup = after.planners.all_changes(before.planners, (_, _, _) => false)
     and after.stations.all_changes(before.stations, (_, _, _) => false)
     and after.cabins.all_changes(before.cabins, (_, _, _) => false)
+    and after.flights.all_changes(
+      before.flights,
+      (_, was, now) => was?.time == now?.time and was?.seats == now?.seats,
+    )
   tx.guard_rule("only the manager sets up the platform", same_setup or access.is_manager(tx))
 
   own_workers = after.workers.all_old_rows(

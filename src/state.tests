@@ -1,6 +1,8 @@
 // These tests break the rules in `State.rules` on purpose. The routes never do, so nothing else
 // would notice if a rule were weakened or removed.
 
+import time
+
 // Returns the name of the rule that refuses this edit by the deck department's planner.
 fn broken_rule(make_edit: fn(edit State)) -> Text? {
   var before = State {}
@@ -16,6 +18,8 @@ fn broken_rule(make_edit: fn(edit State)) -> Text? {
 test "only the manager sets up the platform" {
   rule = "only the manager sets up the platform"
   expect broken_rule(state => state.stations.put("east", Station { places: 9 })) == rule
+  flight = Flight { time: time.time_of_day(Moment.epoch()), seats: 19 }
+  expect broken_rule(state => state.flights.put((1, "am"), flight)) == rule
   expect broken_rule(state => state.planners.put("dee", Planner { department: "wells" })) == rule
 }
 
