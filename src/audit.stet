@@ -1,5 +1,5 @@
-// Checks the rules in NOTES.md on every change, before it's saved. This reads only the stored rows,
-// and shares no code with the scheduler, so that a slip there can't also be a slip here.
+// Checks the rules in NOTES.md on every change, before it's saved. It works from the stored rows,
+// and calls none of the scheduler's functions, so that a slip there can't also be a slip here.
 import server/saved_state { Tx }
 import ./cabins { Shift }
 import ./calendar { Day, Span }
@@ -12,6 +12,13 @@ pub fn guard_plan(before: State, after: State, edit tx: Tx) {
   past_is_kept = after.nights.all_changes(before.nights, (day, _, _) => day >= today)
   tx.guard_rule("a past night's list never changes", past_is_kept)
 
+  flown_is_kept = after.flights.all_changes(before.flights, ((day, _), was, now) => {
+    not (was is some(one) and one.has_left(day, tx.now))
+      and not (now is some(other) and other.has_left(day, tx.now))
+  })
+
+  tx.guard_rule("a flight that has left never changes", flown_is_kept)
+
   days = affected_days(before, after, today) else return
   jobs = after.jobs_during(days).map(((_, job)) => job)
   for day in days.first..days.end {
@@ -20,6 +27,25 @@ pub fn guard_plan(before: State, after: State, edit tx: Tx) {
     tx.guard_rule("a cabin has one sleeping shift", keeps_shifts_apart(night))
     tx.guard_rule("just those who are needed are aboard", has_whole_teams(jobs, day, night))
   }
+
+  for day in days.first..=days.end { guard_flights(after, day, edit tx) }
+}
+
+// Flies the day's flights, starting with those who were aboard last night.
+fn guard_flights(state: State, day: Day, edit tx: Tx) {
+  var aboard = Set.of(state.night(day - 1).berths.keys()), is_seated = true
+  for (_, flight) in state.flights_on(day) {
+    for worker in flight.load.outbound {
+      if not aboard.add(worker) { is_seated = false }
+    }
+
+    for worker in flight.load.homebound {
+      if not aboard.swap_remove(worker) { is_seated = false }
+    }
+  }
+
+  is_seated = is_seated and aboard == Set.of(state.night(day).berths.keys())
+  tx.guard_rule("everyone who comes or goes has a seat", is_seated)
 }
 
 // A span that has every day to come on which the change could have broken a rule.
@@ -30,7 +56,12 @@ fn affected_days(before: State, after: State, today: Day) -> Span? {
   if not same_platform { spans.push(calendar.nights_ahead(today)) }
 
   _ = after.nights.all_changes(before.nights, (day, _, _) => {
-    spans.push(Span { first: day, end: day + 1 })
+    spans.push(Span.only(day))
+    true
+  })
+
+  _ = after.flights.all_changes(before.flights, ((day, _), _, _) => {
+    spans.push(Span.only(day))
     true
   })
 

@@ -1,5 +1,7 @@
 // These tests break each rule on purpose. The routes never do, so nothing else would notice if a
 // rule were weakened or removed.
+import time
+import ./flight { Flight, Load }
 import ./job { Place }
 import ./night { Berth }
 import ./schedule
@@ -8,11 +10,16 @@ import ./site { Cabin, Station }
 // It's noon on day 10. Ann sleeps by night in cabin a, and Bo by day in b, for the nights 9 to 12.
 const now = Moment.epoch() + 252h
 
+fn flight_at(hour: Duration, load: Load = Load {}) -> Flight {
+  Flight { time: time.time_of_day(Moment.epoch() + hour), seats: 4, load }
+}
+
 fn sound_state() -> State {
   var state = State {}
   state.stations.put("east", Station { places: 2 })
   state.stations.put("west", Station { places: 2 })
   for name in ["a", "b"] { state.cabins.put(name, Cabin { beds: 2, station: "east" }) }
+  for day in [9, 10, 13] { state.flights.put((day, "am"), flight_at(8h)) }
 
   nights = Span { first: 9, end: 13 }
   team: List<Place> = [
@@ -69,4 +76,23 @@ test "just those who are needed are aboard" {
   expect broken_rule(state => state.nights.remove(12)) == rule
   expect broken_rule(state => state.jobs.remove("job")) == rule
   expect broken_rule(state => state.put_up(11, "bo", :night, "b")) == rule
+}
+
+test "a flight that has left never changes" {
+  rule = "a flight that has left never changes"
+  expect broken_rule(state => state.flights.put((10, "pm"), flight_at(13h))) is none
+  expect broken_rule(state => state.flights.put((10, "pm"), flight_at(11h))) == rule
+  expect broken_rule(state => state.flights.put((10, "am"), flight_at(13h))) == rule
+}
+
+test "everyone who comes or goes has a seat" {
+  rule = "everyone who comes or goes has a seat"
+  expect broken_rule(state => state.flights.remove((13, "am"))) == rule
+  load = each(
+    Load { outbound: ["ann"] },
+    Load { outbound: ["cy"] },
+    Load { homebound: ["ann"] },
+    Load { homebound: ["cy"] },
+  )
+  expect broken_rule(state => state.flights.put((11, "am"), flight_at(8h, load))) == rule
 }

@@ -19,6 +19,8 @@ pub fn Span.of(first: Day, end: Day) -> Span? {
   if first < end { Span { first, end } } else { none }
 }
 
+pub fn Span.only(night: Day) -> Span { Span { first: night, end: night + 1 } }
+
 pub fn Span.has(self, night: Day) -> Bool { @first <= night < @end }
 
 pub fn Span.overlap(self, other: Span) -> Span? {

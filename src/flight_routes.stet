@@ -4,8 +4,9 @@ import json { Json }
 import time { Date, TimeOfDay }
 import server/http { Request, Response, SignedIn, Staff }
 import server/verbs { Verbs }
-import ./calendar { Day }
+import ./calendar { Day, Span }
 import ./flight { Flight, Seats }
+import ./schedule
 import ./site { Code }
 import ./state { database, State }
 
@@ -63,6 +64,7 @@ fn put_flight(
 
     state.flights.put((day, name), flight)
     if state.flights.count_under(day) > 50 { fail error.conflict("The limit is 50 flights a day.") }
+    schedule.replan(edit state, tx.now, Span.only(day))
     http.json_of(200, flight_view(name, error.found(state.flights.get((day, name)))))
   })
 }
@@ -72,6 +74,7 @@ fn remove_flight(manager: Staff<Text>, request: Request, date: Date, name: Code)
     day: Day = date.day_number()
     require_not_left(error.found(state.flights.get((day, name))), day, tx.now)
     state.flights.remove((day, name))
+    schedule.replan(edit state, tx.now, Span.only(day))
     http.empty(204)
   })
 }

@@ -1,5 +1,5 @@
 import server/scenarios { wait }
-import ./scenes { with_server }
+import ./scenes { book, request_job, set_flight, with_platform, with_server }
 
 test "a day's flights are listed by time, and can be changed until they leave" with scenarios {
   with_server(manager => {
@@ -15,5 +15,50 @@ test "a day's flights are listed by time, and can be changed until they leave" w
     expect manager.delete("/flights/2027-03-01/b").text_at("error") == "flight_left"
     expect manager.delete("/flights/2027-03-01/a").status() == 204
     expect manager.get("/flights/2027-03-01").int_at("flights.size") == 1
+  })
+}
+
+test "a job needs seats both ways" with scenarios {
+  with_platform(manager => {
+    expect request_job(manager, "ann", 11, 12).text_at("error") == "no_seats_out"
+    expect request_job(manager, "ann", 2, 11).text_at("message")
+      == "1 would fly home on 2027-03-11, with seats for 0"
+
+    _ = book(manager, "ann bo", 2, 4)
+    expect manager.get("/flights/2027-03-02").json_at("flights.0.outbound") == `["ann","bo"]`
+    expect manager.get("/flights/2027-03-04").json_at("flights.0.homebound") == `["ann","bo"]`
+  })
+}
+
+test "someone who goes straight on to another job stays aboard, and frees their seat"
+    with scenarios {
+  with_platform(manager => {
+    _ = book(manager, "ann bo", 2, 4)
+    _ = book(manager, "ann", 4, 6)
+    flights = manager.get("/flights/2027-03-04")
+    expect flights.json_at("flights.0.homebound") == `["bo"]`
+      and flights.json_at("flights.0.outbound") == "[]"
+  })
+}
+
+test "a flight loses seats only if its passengers fit on another" with scenarios {
+  with_platform(manager => {
+    _ = book(manager, "bo cy", 2, 4)
+    expect set_flight(manager, 2, "noon", "12:00", 1).text_at("error") == "no_seats_out"
+    expect manager.delete("/flights/2027-03-04/noon").text_at("error") == "no_seats_home"
+
+    expect set_flight(manager, 2, "late", "16:00", 4).status() == 200
+    expect set_flight(manager, 2, "noon", "12:00", 1).json_at("outbound") == `["bo"]`
+    _ = book(manager, "ann", 2, 4)
+    expect manager.get("/flights/2027-03-02").json_at("flights.1.outbound") == `["cy","ann"]`
+  })
+}
+
+test "nobody is booked on a flight that has left" with scenarios {
+  with_platform(manager => {
+    _ = book(manager, "ann", 1, 4)
+    wait(4h)
+    expect request_job(manager, "bo", 1, 4).text_at("error") == "no_seats_out"
+    _ = book(manager, "ann", 1, 5)  // She's there already.
   })
 }

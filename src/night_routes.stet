@@ -24,7 +24,7 @@ data NightView is Json { date: Date, aboard: Int, people: List<PersonView> }
 fn show_night(_: SignedIn<Text>, request: Request, date: Date) -> NightView {
   day = date.day_number()
   database.read(request, state => {
-    jobs = state.jobs_during(Span { first: day, end: day + 1 })
+    jobs = state.jobs_during(Span.only(day))
     var people = state.night(day).berths.map((worker, berth) => PersonView {
       worker,
       name: state.worker(worker).name,

@@ -29,7 +29,8 @@ pub fn new_planner(manager: TestClient, department: Str) -> TestClient {
 pub fn march(day: Int) -> Text { "2027-03-{day.zero_pad(2)}" }
 
 // Runs a scene on a platform with two double cabins, `a` and `b`, whose station `east` has four
-// places. The deck department has the workers ann, bo, cy, di, ed and flo.
+// places. The deck department has the workers ann, bo, cy, di, ed and flo. A flight `noon` with
+// four seats leaves on each of the first ten days of March.
 pub fn with_platform(scene: fn(TestClient)) {
   with_server(manager => {
     expect manager.put("/stations/east", `{"places":4}`).status() == 200
@@ -42,8 +43,19 @@ pub fn with_platform(scene: fn(TestClient)) {
       expect manager.put("/workers/{badge}", worker).status() == 200
     }
 
+    for day in 1..=10 {
+      expect set_flight(manager, day, "noon", "12:00", 4).status() == 200
+    }
+
     scene(manager)
   })
+}
+
+pub fn set_flight(manager: TestClient, day: Int, name: Str, time: Str, seats: Int) -> Reply {
+  manager.put(
+    "/flights/{march(day)}/{name}",
+    json.object().put("time", time).put("seats", seats).finish(),
+  )
 }
 
 data TeamMember is json.Json { worker: Text, sleeps: Text, essential: Bool }

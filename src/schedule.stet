@@ -1,16 +1,19 @@
-// Keeps the nightly lists in step with the jobs and the platform. A route edits those, and then
-// calls `replan` in the same change, which is refused as a whole if the plan wouldn't work.
+// Keeps the nightly lists and the passenger lists in step with the jobs and the platform. A route
+// edits those, and then calls `replan` in the same change, which is refused as a whole if the plan
+// wouldn't work.
 import ./cabins { Quarters, Shift, Sleeper, UsableCabin, UsableStation }
 import ./calendar { Day, Span }
+import ./flight { Flight }
 import ./night { Berth, Night }
 import ./roster
+import ./seating { Travel }
 import ./state { State }
 import ./trouble { Cause, Trouble }
 
 // `nights` are those on which the people or the room for them may have changed.
 pub fn replan(edit state: State, now: Moment, nights: Span) {
   housing = Housing.new(state, calendar.day_of(now))
-  settle(edit state, housing, nights) catch trouble { fail trouble.error() }
+  settle(edit state, housing, now, nights) catch trouble { fail trouble.error() }
   carry_cabins_forward(edit state, housing, nights.end) catch _ {
     panic("those who fitted still fit")
   }
@@ -21,12 +24,54 @@ pub fn replan_all(edit state: State, now: Moment) {
   replan(edit state, now, calendar.nights_ahead(calendar.day_of(now)))
 }
 
-fn settle(edit state: State, housing: Housing, nights: Span) {
+fn settle(edit state: State, housing: Housing, now: Moment, nights: Span) {
   jobs = state.jobs_during(nights).map(((_, job)) => job)
   for day in max(nights.first, housing.today)..nights.end {
     crew = roster.needed_for_jobs(jobs, day)
     _ = state.set_night(day, Night { berths: housing.berths(state, day, crew) })
+    seat_passengers(edit state, now, day)
   }
+
+  seat_passengers(edit state, now, nights.end)
+}
+
+// The flights that have left stay as they are. The rest take everyone from where those have put
+// them to where they're to be tonight.
+fn seat_passengers(edit state: State, now: Moment, day: Day) {
+  var aboard = Set.of(state.night(day - 1).berths.keys()), to_come = List<(Text, Flight)>()
+  for (name, flight) in state.flights_on(day) {
+    if flight.has_left(day, now) {
+      aboard.extend(flight.load.outbound)
+      for worker in flight.load.homebound { _ = aboard.swap_remove(worker) }
+    } else {
+      to_come.push((name, flight))
+    }
+  }
+
+  tonight = Set.of(state.night(day).berths.keys())
+  travel = Travel {
+    day,
+    arriving: in_turn(
+      tonight.difference(aboard),
+      to_come.flat_map(((_, flight)) => flight.load.outbound),
+    ),
+    leaving: in_turn(
+      aboard.difference(tonight),
+      to_come.flat_map(((_, flight)) => flight.load.homebound),
+    ),
+  }
+
+  for at, load in seating.seat(travel, to_come.map<Size>(((_, flight)) => flight.seats)) {
+    (name, flight) = to_come[at]
+    if load != flight.load { state.flights.put((day, name), Flight { ..flight, load }) }
+  }
+}
+
+// Those who have seats come first, so that a new booking doesn't push them onto a later flight.
+fn in_turn(passengers: Set<Text>, seated: [Text]) -> List<Text> {
+  var ordered = Set.of(seated.filter(worker => passengers.has(worker)))
+  ordered.extend(passengers.keys().sorted())
+  ordered.keys()
 }
 
 // The later nights have the same people as before, but one who now arrives earlier, or has moved,

@@ -10,6 +10,8 @@ pub type Cause =
   | no_beds(people: Int, beds: Int)
   | no_lifeboat_places(people: Int, places: Int)
   | no_cabins_for_shifts
+  | no_seats_out(passengers: List<Text>, seats: Int)
+  | no_seats_home(passengers: List<Text>, seats: Int)
 
 pub fn Trouble.error(self) -> error.Error {
   date = date_of(@day)
@@ -24,6 +26,12 @@ pub fn Trouble.error(self) -> error.Error {
     :no_cabins_for_shifts => conflict(
       "no_cabins_for_shifts",
       "day and night sleepers would have to share a cabin on {date}",
+    )
+    :no_seats_out(passengers, seats) =>
+      conflict("no_seats_out", "{passengers.size} would fly out on {date}, with seats for {seats}")
+    :no_seats_home(passengers, seats) => conflict(
+      "no_seats_home",
+      "{passengers.size} would fly home on {date}, with seats for {seats}",
     )
   }
 }
