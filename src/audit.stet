@@ -3,6 +3,7 @@
 import server/saved_state { Tx }
 import ./cabins { Shift }
 import ./calendar { Day, Span }
+import ./duty { Duty }
 import ./job { Job }
 import ./night { Night }
 import ./state { State }
@@ -21,11 +22,13 @@ pub fn guard_plan(before: State, after: State, edit tx: Tx) {
 
   days = affected_days(before, after, today) else return
   jobs = after.jobs_during(days).map(((_, job)) => job)
+  duties = after.duties.all().values()
   for day in days.first..days.end {
     night = after.night(day)
     tx.guard_rule("everyone has a usable bed and lifeboat place", has_room(after, night))
     tx.guard_rule("a cabin has one sleeping shift", keeps_shifts_apart(night))
     tx.guard_rule("just those who are needed are aboard", has_whole_teams(jobs, day, night))
+    tx.guard_rule("every duty is filled", has_duties_filled(duties, night))
   }
 
   for day in days.first..=days.end { guard_flights(after, day, edit tx) }
@@ -53,6 +56,7 @@ fn affected_days(before: State, after: State, today: Day) -> Span? {
   var spans = List<Span>()
   same_platform = after.stations.all_changes(before.stations, (_, _, _) => false)
     and after.cabins.all_changes(before.cabins, (_, _, _) => false)
+    and after.duties.all_changes(before.duties, (_, _, _) => false)
   if not same_platform { spans.push(calendar.nights_ahead(today)) }
 
   _ = after.nights.all_changes(before.nights, (day, _, _) => {
@@ -114,4 +118,9 @@ fn has_whole_teams(jobs: [Job], day: Day, night: Night) -> Bool {
   }
 
   night.berths.all((worker, _) => working.has(worker))
+}
+
+fn has_duties_filled(duties: [Duty], night: Night) -> Bool {
+  night.berths.is_empty()
+    or duties.all(duty => duty.holders.any(holder => night.berths.has(holder)))
 }

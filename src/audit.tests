@@ -8,6 +8,7 @@ import ./schedule
 import ./site { Cabin, Station }
 
 // It's noon on day 10. Ann sleeps by night in cabin a, and Bo by day in b, for the nights 9 to 12.
+// Ann is the medic.
 const now = Moment.epoch() + 252h
 
 fn flight_at(hour: Duration, load: Load = Load {}) -> Flight {
@@ -19,6 +20,7 @@ fn sound_state() -> State {
   state.stations.put("east", Station { places: 2 })
   state.stations.put("west", Station { places: 2 })
   for name in ["a", "b"] { state.cabins.put(name, Cabin { beds: 2, station: "east" }) }
+  state.duties.put("medic", Duty { holders: ["ann", "cy"] })
   for day in [9, 10, 13] { state.flights.put((day, "am"), flight_at(8h)) }
 
   nights = Span { first: 9, end: 13 }
@@ -95,4 +97,10 @@ test "everyone who comes or goes has a seat" {
     Load { homebound: ["cy"] },
   )
   expect broken_rule(state => state.flights.put((11, "am"), flight_at(8h, load))) == rule
+}
+
+test "every duty is filled" {
+  expect broken_rule(state => state.duties.put("medic", Duty { holders: ["bo"] })) is none
+  expect broken_rule(state => state.duties.put("medic", Duty { holders: ["cy"] }))
+    == "every duty is filled"
 }

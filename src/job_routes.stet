@@ -9,7 +9,6 @@ import ./cabins { Shift }
 import ./calendar { Day, Span, date_of }
 import ./job { Job, Place, Priority }
 import ./people { Name }
-import ./refusal
 import ./schedule
 import ./site { Code }
 import ./state { database, State }
@@ -79,13 +78,7 @@ fn NewJob.checked(self, state: State, today: Day) -> Job {
   nights = calendar.span_ahead(@arrive, @depart, today)
   var team = List<Place>()
   for new in @team {
-    if not state.workers.has(new.worker) {
-      fail refusal.explain(
-        error.bad_request(code: "unknown_worker"),
-        "{new.worker} isn't a registered worker",
-      )
-    }
-
+    state.require_worker(new.worker)
     stay = calendar.span_ahead(new.arrive else @arrive, new.depart else @depart, today)
     error.check(
       nights.overlap(stay) == stay,

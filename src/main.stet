@@ -10,6 +10,7 @@ import server/members
 import server/saved_state
 import ./access { manager_role }
 import ./accounts
+import ./duty_routes
 import ./flight_routes
 import ./job_routes
 import ./night_routes
@@ -22,6 +23,7 @@ fn add_routes(edit router: http.Router<Text>) {
   accounts.add_routes(edit router)
   site_routes.add_routes(edit router)
   worker_routes.add_routes(edit router)
+  duty_routes.add_routes(edit router)
   flight_routes.add_routes(edit router)
   job_routes.add_routes(edit router)
   night_routes.add_routes(edit router)

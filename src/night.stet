@@ -4,5 +4,5 @@ import ./cabins { Shift }
 // The station is saved too, so that a past list stays right when its cabin is linked to another.
 pub data Berth { sleeps: Shift, cabin: Text, station: Text }
 
-// `berths` is by worker, so nobody has two.
-pub data Night { berths: Map<Text, Berth> = Map() }
+// `berths` is by worker, so nobody has two. `on_duty` names a holder for each duty.
+pub data Night { berths: Map<Text, Berth> = Map(), on_duty: Map<Text, Text> = Map() }

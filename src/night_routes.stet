@@ -18,14 +18,20 @@ data PersonView is Json {
   jobs: List<Text>,
 }
 
-data NightView is Json { date: Date, aboard: Int, people: List<PersonView> }
+data NightView is Json {
+  date: Date,
+  aboard: Int,
+  duties: Map<Text, Text>,
+  people: List<PersonView>,
+}
 
 // People are listed by station and then by cabin, which is how they'd be mustered.
 fn show_night(_: SignedIn<Text>, request: Request, date: Date) -> NightView {
   day = date.day_number()
   database.read(request, state => {
     jobs = state.jobs_during(Span.only(day))
-    var people = state.night(day).berths.map((worker, berth) => PersonView {
+    night = state.night(day)
+    var people = night.berths.map((worker, berth) => PersonView {
       worker,
       name: state.worker(worker).name,
       sleeps: berth.sleeps,
@@ -39,6 +45,6 @@ fn show_night(_: SignedIn<Text>, request: Request, date: Date) -> NightView {
     })
 
     people.sort_by(person => (person.station[..], person.cabin[..], person.worker[..]))
-    NightView { date, aboard: people.size, people }
+    NightView { date, aboard: people.size, duties: night.on_duty, people }
   })
 }

@@ -1,6 +1,7 @@
 // Works out who has to be aboard on a night.
 import ./cabins { Shift }
 import ./calendar { Day }
+import ./duty { Duties }
 import ./job { Job }
 import ./trouble { Trouble }
 
@@ -25,4 +26,23 @@ pub fn needed_for_jobs(jobs: [Job], night: Day) -> Map<Text, Shift> {
   }
 
   crew
+}
+
+// Names a holder for each duty from among those aboard. An empty platform needs none.
+pub fn fill_duties(duties: Duties, aboard: Set<Text>, night: Day) -> Map<Text, Text> {
+  claim succeeds == (aboard.is_empty() or every _, duty in duties { duty.is_filled_by(aboard) })
+  claim if succeeds and not aboard.is_empty() {
+    every name, duty in duties {
+      result.get(name) is some(holder) and duty.holders.has(holder) and aboard.has(holder)
+    }
+  }
+
+  var on_duty = Map<Text, Text>()
+  if aboard.is_empty() { return on_duty }
+  for name, duty in duties {
+    on_duty[name] = duty.holders.first_where(holder => aboard.has(holder))
+      else fail Trouble { day: night, cause: :duty_unfilled(name) }
+  }
+
+  on_duty
 }

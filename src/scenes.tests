@@ -58,6 +58,13 @@ pub fn set_flight(manager: TestClient, day: Int, name: Str, time: Str, seats: In
   )
 }
 
+pub fn set_duty(manager: TestClient, name: Str, holders: Str) -> Reply {
+  manager.put(
+    "/duties/{name}",
+    json.object().put("holders", holders.words().map<Text>(word => word)).finish(),
+  )
+}
+
 data TeamMember is json.Json { worker: Text, sleeps: Text, essential: Bool }
 
 // A deck job for days in March. In `team`, "ann bo? cy*" means that bo isn't essential, and that cy

@@ -26,9 +26,11 @@ pub fn replan_all(edit state: State, now: Moment) {
 
 fn settle(edit state: State, housing: Housing, now: Moment, nights: Span) {
   jobs = state.jobs_during(nights).map(((_, job)) => job)
+  duties = state.duties.all().to_map()
   for day in max(nights.first, housing.today)..nights.end {
     crew = roster.needed_for_jobs(jobs, day)
-    _ = state.set_night(day, Night { berths: housing.berths(state, day, crew) })
+    on_duty = roster.fill_duties(duties, Set.of(crew.keys()), day)
+    _ = state.set_night(day, Night { berths: housing.berths(state, day, crew), on_duty })
     seat_passengers(edit state, now, day)
   }
 

@@ -1,13 +1,16 @@
 // The stored data, and the rules that every change to it has to pass.
+import error
 import server/saved_state { Tx }
 import server/store
 import ./access
 import ./audit
 import ./calendar { Day, Span }
+import ./duty { Duty }
 import ./flight { Flight }
 import ./job { Job }
 import ./night { Night }
 import ./people { Planner, Worker }
+import ./refusal
 import ./site { Cabin, Station }
 
 pub type State {
@@ -15,6 +18,7 @@ pub type State {
   pub workers: store.Table<Text, Worker> = store.Table(),  // by badge
   pub stations: store.Table<Text, Station> = store.Table(),  // by name
   pub cabins: store.Table<Text, Cabin> = store.Table(),  // by name
+  pub duties: store.Table<Text, Duty> = store.Table(),  // by name
   pub flights: store.Table<(Day, Text), Flight> = store.Table(),  // by day and name
   pub jobs: store.Table<Text, Job, store.InMemory, JobIndexes> = store.Table(),  // by id
   pub nights: store.Table<Day, Night> = store.Table(),  // only those with someone aboard
@@ -30,6 +34,15 @@ pub JobIndexes is store.Indexes<Text, Job> {
 
 pub fn State.worker(self, badge: Str) -> Worker {
   @workers.get(badge) else panic("workers are never removed")
+}
+
+pub fn State.require_worker(self, badge: Str) {
+  if not @workers.has(badge) {
+    fail refusal.explain(
+      error.bad_request(code: "unknown_worker"),
+      "{badge} isn't a registered worker",
+    )
+  }
 }
 
 // The jobs that run on any of these nights, with their ids.
@@ -65,8 +78,16 @@ pub State is saved_state.Stored {
   // This runs after every change, whichever route made it. If a rule is broken, nothing is saved.
   fn rules(before: State, after: State, edit tx: Tx) {
     // A new table won't compile until it's listed here. Give it a rule below.
-    State { planners: _, workers: _, stations: _, cabins: _, flights: _, jobs: _, nights: _ } =
-      after
+    State {
+      planners: _,
+      workers: _,
+      stations: _,
+      cabins: _,
+      duties: _,
+      flights: _,
+      jobs: _,
+      nights: _,
+    } = after
 
     guard_access(before, after, edit tx)
     guard_links(after, edit tx)
@@ -79,6 +100,7 @@ fn guard_access(before: State, after: State, edit tx: Tx) {
   same_setup = after.planners.all_changes(before.planners, (_, _, _) => false)
     and after.stations.all_changes(before.stations, (_, _, _) => false)
     and after.cabins.all_changes(before.cabins, (_, _, _) => false)
+    and after.duties.all_changes(before.duties, (_, _, _) => false)
     and after.flights.all_changes(
       before.flights,
       (_, was, now) => was?.time == now?.time and was?.seats == now?.seats,
@@ -118,6 +140,7 @@ fn guard_quotas(state: State, edit tx: Tx) {
     message: "The limit is 100,000 workers.",
   )
   tx.guard_rule("stations", state.stations.size() <= 20, message: "The limit is 20 stations.")
+  tx.guard_rule("duties", state.duties.size() <= 50, message: "The limit is 50 duties.")
   beds = state.cabins.all().values().sum(cabin => Int(cabin.beds))
   tx.guard_rule("beds", beds <= 1_000, message: "The limit is 1,000 beds.")
 }

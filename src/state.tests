@@ -18,6 +18,7 @@ fn broken_rule(make_edit: fn(edit State)) -> Text? {
 test "only the manager sets up the platform" {
   rule = "only the manager sets up the platform"
   expect broken_rule(state => state.stations.put("east", Station { places: 9 })) == rule
+  expect broken_rule(state => state.duties.put("medic", Duty { holders: ["wes"] })) == rule
   flight = Flight { time: time.time_of_day(Moment.epoch()), seats: 19 }
   expect broken_rule(state => state.flights.put((1, "am"), flight)) == rule
   expect broken_rule(state => state.planners.put("dee", Planner { department: "wells" })) == rule

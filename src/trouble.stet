@@ -10,6 +10,7 @@ pub type Cause =
   | no_beds(people: Int, beds: Int)
   | no_lifeboat_places(people: Int, places: Int)
   | no_cabins_for_shifts
+  | duty_unfilled(duty: Text)
   | no_seats_out(passengers: List<Text>, seats: Int)
   | no_seats_home(passengers: List<Text>, seats: Int)
 
@@ -27,6 +28,8 @@ pub fn Trouble.error(self) -> error.Error {
       "no_cabins_for_shifts",
       "day and night sleepers would have to share a cabin on {date}",
     )
+    :duty_unfilled(duty) =>
+      conflict("duty_unfilled", "nobody aboard would hold the duty {duty} on {date}")
     :no_seats_out(passengers, seats) =>
       conflict("no_seats_out", "{passengers.size} would fly out on {date}, with seats for {seats}")
     :no_seats_home(passengers, seats) => conflict(
