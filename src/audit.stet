@@ -31,13 +31,15 @@ pub fn guard_plan(before: State, after: State, edit tx: Tx) {
     tx.guard_rule("every duty is filled", has_duties_filled(duties, night))
   }
 
-  for day in days.first..=days.end { guard_flights(after, day, edit tx) }
+  for day in days.first..=days.end { guard_flights(after, duties, day, edit tx) }
 }
 
 // Flies the day's flights, starting with those who were aboard last night.
-fn guard_flights(state: State, day: Day, edit tx: Tx) {
+fn guard_flights(state: State, duties: [Duty], day: Day, edit tx: Tx) {
   var aboard = Set.of(state.night(day - 1).berths.keys()), is_seated = true
   for (_, flight) in state.flights_on(day) {
+    count_before = aboard.size
+    filled_before = duties.filter(duty => duty.holders.any(holder => aboard.has(holder)))
     for worker in flight.load.outbound {
       if not aboard.add(worker) { is_seated = false }
     }
@@ -45,6 +47,15 @@ fn guard_flights(state: State, day: Day, edit tx: Tx) {
     for worker in flight.load.homebound {
       if not aboard.swap_remove(worker) { is_seated = false }
     }
+
+    // One that has left was checked against the duties and the platform of its time.
+    if flight.has_left(day, tx.now) { continue }
+    still_filled = filled_before.all(duty => duty.holders.any(holder => aboard.has(holder)))
+    tx.guard_rule("no flight takes a duty's last holder", still_filled or aboard.is_empty())
+    tx.guard_rule(
+      "no flight overfills the platform",
+      aboard.size <= count_before or aboard.size <= most_aboard(state),
+    )
   }
 
   is_seated = is_seated and aboard == Set.of(state.night(day).berths.keys())
@@ -78,6 +89,11 @@ fn affected_days(before: State, after: State, today: Day) -> Span? {
   first = try spans.map(span => span.first).min()
   end = try spans.map(span => span.end).max()
   Span.of(max(first, today), end)
+}
+
+fn most_aboard(state: State) -> Int {
+  beds = state.cabins.all().values().sum(cabin => Int(cabin.beds))
+  min(beds, state.stations.all().values().sum(station => Int(station.places)))
 }
 
 fn has_room(state: State, night: Night) -> Bool {

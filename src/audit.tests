@@ -93,7 +93,7 @@ test "everyone who comes or goes has a seat" {
   load = each(
     Load { outbound: ["ann"] },
     Load { outbound: ["cy"] },
-    Load { homebound: ["ann"] },
+    Load { homebound: ["bo"] },
     Load { homebound: ["cy"] },
   )
   expect broken_rule(state => state.flights.put((11, "am"), flight_at(8h, load))) == rule
@@ -103,4 +103,21 @@ test "every duty is filled" {
   expect broken_rule(state => state.duties.put("medic", Duty { holders: ["bo"] })) is none
   expect broken_rule(state => state.duties.put("medic", Duty { holders: ["cy"] }))
     == "every duty is filled"
+}
+
+// One flight makes this trip, and a later one undoes it.
+fn State.fly_there_and_back(edit self, load: Load) {
+  @flights.put((11, "am"), flight_at(8h, load))
+  @flights.put((11, "pm"), flight_at(15h, Load {
+    outbound: load.homebound,
+    homebound: load.outbound,
+  }))
+}
+
+test "the rules hold between flights too" {
+  expect broken_rule(state => state.fly_there_and_back(Load { homebound: ["bo"] })) is none
+  expect broken_rule(state => state.fly_there_and_back(Load { homebound: ["ann"] }))
+    == "no flight takes a duty's last holder"
+  expect broken_rule(state => state.fly_there_and_back(Load { outbound: ["x", "y", "z"] }))
+    == "no flight overfills the platform"
 }

@@ -31,15 +31,15 @@ fn settle(edit state: State, housing: Housing, now: Moment, nights: Span) {
     crew = roster.needed_for_jobs(jobs, day)
     on_duty = roster.fill_duties(duties, Set.of(crew.keys()), day)
     _ = state.set_night(day, Night { berths: housing.berths(state, day, crew), on_duty })
-    seat_passengers(edit state, now, day)
+    seat_passengers(edit state, housing, now, day)
   }
 
-  seat_passengers(edit state, now, nights.end)
+  seat_passengers(edit state, housing, now, nights.end)
 }
 
 // The flights that have left stay as they are. The rest take everyone from where those have put
 // them to where they're to be tonight.
-fn seat_passengers(edit state: State, now: Moment, day: Day) {
+fn seat_passengers(edit state: State, housing: Housing, now: Moment, day: Day) {
   var aboard = Set.of(state.night(day - 1).berths.keys()), to_come = List<(Text, Flight)>()
   for (name, flight) in state.flights_on(day) {
     if flight.has_left(day, now) {
@@ -61,6 +61,9 @@ fn seat_passengers(edit state: State, now: Moment, day: Day) {
       aboard.difference(tonight),
       to_come.flat_map(((_, flight)) => flight.load.homebound),
     ),
+    aboard,
+    duties: state.duties.all().values(),
+    capacity: housing.quarters.capacity(),
   }
 
   for at, load in seating.seat(travel, to_come.map<Size>(((_, flight)) => flight.seats)) {

@@ -1,41 +1,133 @@
 // Shares out one day's helicopter seats.
 import ./calendar { Day }
+import ./duty { Duty }
 import ./flight { Load }
 import ./trouble { Trouble }
 
-// Who still has to fly on a day, in the order that they're to be seated.
-pub data Travel { day: Day, arriving: List<Text>, leaving: List<Text> }
+// Who is aboard before the flights, and who has to fly, in the order that they're to be seated.
+// `capacity` is how many the beds and the lifeboats can take.
+pub data Travel {
+  day: Day,
+  aboard: Set<Text>,
+  arriving: List<Text>,
+  leaving: List<Text>,
+  duties: List<Duty>,
+  capacity: Int,
+}
 
 // Returns a load for each flight, given their seats in order of time. The earliest flights are
 // filled first, both ways, so that the number aboard moves steadily from last night's to tonight's.
 pub fn seat(travel: Travel, seats: [Size]) -> List<Load> {
-  tested claim if succeeds {
-    result.size == seats.size
-      and (every at, load in result {
-        load.outbound.size <= seats[at] and load.homebound.size <= seats[at]
-      })
-      and result.flat_map(load => load.outbound) == travel.arriving
-      and every worker in travel.leaving {
-        any load in result { load.homebound.has(worker) }
-      }
+  claim if succeeds { are_within(result, seats) }
+  claim if succeeds {
+    every worker in travel.arriving {
+      any load in result { load.outbound.has(worker) }
+    }
   }
 
+  claim if succeeds {
+    every worker in travel.leaving {
+      any load in result { load.homebound.has(worker) }
+    }
+  }
+
+  day = travel.day
   total = seats.sum()
   if travel.arriving.size > total {
-    fail Trouble { day: travel.day, cause: :no_seats_out(travel.arriving, total) }
+    fail Trouble { day, cause: :no_seats_out(travel.arriving, total) }
   }
 
   if travel.leaving.size > total {
-    fail Trouble { day: travel.day, cause: :no_seats_home(travel.leaving, total) }
+    fail Trouble { day, cause: :no_seats_home(travel.leaving, total) }
   }
 
-  var loads = List<Load>(), arriving = travel.arriving[..], leaving = travel.leaving[..]
-  for count in seats {
-    load = Load { outbound: arriving.first_items(count), homebound: leaving.first_items(count) }
-    arriving = arriving[load.outbound.size..]
-    leaving = leaving[load.homebound.size..]
-    loads.push(load)
+  var arriving = reliefs_first(travel), leaving = travel.leaving, aboard = copy travel.aboard
+  var loads = List<Load>()
+  for done, count in seats {
+    invariant are_within(loads, seats[..done])
+    invariant every worker in travel.arriving {
+      arriving.has(worker) or any load in loads { load.outbound.has(worker) }
+    }
+
+    invariant every worker in travel.leaving {
+      leaving.has(worker) or any load in loads { load.homebound.has(worker) }
+    }
+
+    limit = max(aboard.size, travel.capacity)
+    outbound: List<Text> = arriving.first_items(count)
+    aboard.extend(outbound)
+    homebound = board_for_home(edit aboard, leaving, count, travel.duties)
+    if aboard.size > limit { fail Trouble { day, cause: :no_handover } }
+
+    arriving.retain(worker => not outbound.has(worker))
+    leaving.retain(worker => not homebound.has(worker))
+    loads.push(Load { outbound, homebound })
   }
 
+  if not arriving.is_empty() or not leaving.is_empty() { fail Trouble { day, cause: :no_handover } }
   loads
+}
+
+spec fn are_within(loads: [Load], seats: [Size]) -> Bool {
+  loads.size == seats.size and every at, load in loads {
+    load.outbound.size <= seats[at] and load.homebound.size <= seats[at]
+  }
+}
+
+// Puts one holder of each duty that would otherwise fall empty at the front of those arriving.
+fn reliefs_first(travel: Travel) -> List<Text> {
+  claim every worker in travel.arriving { result.has(worker) }
+
+  if travel.arriving.is_empty() { return [] }
+  var staying = travel.aboard.difference(Set.of(travel.leaving)), reliefs = List<Text>()
+  for duty in travel.duties {
+    if duty.is_filled_by(staying) { continue }
+    relief = travel.arriving.first_where(worker => duty.holders.has(worker)) else continue
+    staying.add(relief)
+    reliefs.push(relief)
+  }
+
+  reliefs + travel.arriving.filter(worker => not reliefs.has(worker))
+}
+
+// Takes as many of `leaving` off the platform as may go on one flight. A duty's last holder waits
+// for a later one, unless this takes everybody.
+fn board_for_home(
+  edit aboard: Set<Text>,
+  leaving: [Text],
+  seats: Size,
+  duties: [Duty],
+) -> List<Text> {
+  claim result.size <= seats
+  claim every worker: Text {
+    aboard.has(worker) == ((old aboard).has(worker) and not result.has(worker))
+  }
+
+  claim aboard.is_empty() or every duty in duties {
+    if duty.is_filled_by(old aboard) { duty.is_filled_by(aboard) }
+  }
+
+  if leaving.size <= seats and aboard.all(worker => leaving.has(worker)) {
+    aboard.clear()
+    return leaving
+  }
+
+  var passengers = List<Text>()
+  for worker in leaving {
+    invariant passengers.size <= seats
+    invariant every other: Text {
+      aboard.has(other) == ((old aboard).has(other) and not passengers.has(other))
+    }
+
+    invariant every duty in duties {
+      if duty.is_filled_by(old aboard) { duty.is_filled_by(aboard) }
+    }
+
+    if passengers.size == seats { break }
+    if duties.any(duty => duty.rests_on(worker, aboard)) { continue }
+    _ = aboard.swap_remove(worker)
+    passengers.push(worker)
+  }
+
+  passengers
 }

@@ -13,6 +13,7 @@ pub type Cause =
   | duty_unfilled(duty: Text)
   | no_seats_out(passengers: List<Text>, seats: Int)
   | no_seats_home(passengers: List<Text>, seats: Int)
+  | no_handover
 
 pub fn Trouble.error(self) -> error.Error {
   date = date_of(@day)
@@ -35,6 +36,10 @@ pub fn Trouble.error(self) -> error.Error {
     :no_seats_home(passengers, seats) => conflict(
       "no_seats_home",
       "{passengers.size} would fly home on {date}, with seats for {seats}",
+    )
+    :no_handover => conflict(
+      "no_handover",
+      "the flights on {date} are too small to keep every duty filled between them",
     )
   }
 }
