@@ -27,7 +27,7 @@ pub fn guard_plan(before: State, after: State, edit tx: Tx) {
     night = after.night(day)
     tx.guard_rule("everyone has a usable bed and lifeboat place", has_room(after, night))
     tx.guard_rule("a cabin has one sleeping shift", keeps_shifts_apart(night))
-    tx.guard_rule("just those who are needed are aboard", has_whole_teams(jobs, day, night))
+    tx.guard_rule("just those who are needed are aboard", has_whole_teams(jobs, duties, day, night))
     tx.guard_rule("every duty is filled", has_duties_filled(duties, night))
   }
 
@@ -122,10 +122,11 @@ fn keeps_shifts_apart(night: Night) -> Bool {
   true
 }
 
-fn has_whole_teams(jobs: [Job], day: Day, night: Night) -> Bool {
+fn has_whole_teams(jobs: [Job], duties: [Duty], day: Day, night: Night) -> Bool {
   var working = Set<Str>()
   for job in jobs {
     if day < job.nights.first or day >= job.nights.end { continue }
+    if job.stop is some(stop) and day >= stop.from { continue }
     for place in job.team {
       if day < place.nights.first or day >= place.nights.end { continue }
       if night.berths.get(place.worker)?.sleeps != place.sleeps { return false }
@@ -133,7 +134,14 @@ fn has_whole_teams(jobs: [Job], day: Day, night: Night) -> Bool {
     }
   }
 
-  night.berths.all((worker, _) => working.has(worker))
+  night.berths.all(
+    (worker, _) => working.has(worker)
+      or (not working.is_empty() and is_last_holder(duties, night, worker))
+  )
+}
+
+fn is_last_holder(duties: [Duty], night: Night, worker: Str) -> Bool {
+  duties.any(duty => duty.holders.filter(holder => night.berths.has(holder)) == [worker])
 }
 
 fn has_duties_filled(duties: [Duty], night: Night) -> Bool {

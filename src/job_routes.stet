@@ -7,8 +7,9 @@ import server/verbs { Verbs }
 import ./access
 import ./cabins { Shift }
 import ./calendar { Day, Span, date_of }
-import ./job { Job, Place, Priority }
+import ./job { Job, Place, Priority, Status }
 import ./people { Name }
+import ./release
 import ./schedule
 import ./site { Code }
 import ./state { database, State }
@@ -16,6 +17,7 @@ import ./state { database, State }
 pub fn add_routes(edit router: http.Router<Text>) {
   router.read("GET /jobs/:id", show_job)
   router.write("POST /jobs", request_job)
+  router.write("POST /jobs/:id/cancel", cancel_job)
 }
 
 data PlaceView is Json { worker: Text, sleeps: Shift, essential: Bool, arrive: Date, depart: Date }
@@ -28,6 +30,8 @@ data JobView is Json {
   arrive: Date,
   depart: Date,
   team: List<PlaceView>,
+  status: Status,
+  stopped_from: Date?,
 }
 
 fn job_view(id: Str, job: Job) -> JobView {
@@ -47,6 +51,8 @@ fn job_view(id: Str, job: Job) -> JobView {
     arrive: date_of(job.nights.first),
     depart: date_of(job.nights.end),
     team,
+    status: job.status(),
+    stopped_from: job.stop.map(stop => date_of(stop.from)),
   }
 }
 
@@ -114,5 +120,26 @@ fn request_job(caller: SignedIn<Text>, request: Request, new: NewJob) -> Respons
     state.jobs.insert(id, job)
     schedule.replan(edit state, tx.now, job.nights)
     Created(job_view(id, job)).respond()
+  })
+}
+
+// `from` is the day on which a team that's already aboard goes home, which is otherwise today.
+data Cancellation is http.Query { from: Date? = none }
+
+fn cancel_job(caller: SignedIn<Text>, request: Request, id: Str, wanted: Cancellation) -> Response {
+  database.write(request, caller, (state, tx) => {
+    booked = error.found(state.jobs.get(id))
+    access.require_department(state, tx, booked.department)
+    today = calendar.day_of(tx.now)
+    from = if wanted.from is some(date) { calendar.day_ahead(date, today) } else { today }
+    if booked.stop is none and from >= booked.nights.end {
+      fail error.conflict("the job is over by then", code: "job_over")
+    }
+
+    var job = copy booked
+    job.halt(from, today, :canceled)
+    state.jobs.put(id, job)
+    schedule.replan(edit state, tx.now, job.nights)
+    http.json_of(200, release.describe(state, id, booked))
   })
 }

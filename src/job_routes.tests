@@ -1,5 +1,5 @@
-import server/scenarios
-import ./scenes { aboard, book, job_json, new_planner, with_platform }
+import server/scenarios { day, wait }
+import ./scenes { aboard, book, job_json, new_planner, set_duty, set_flight, with_platform }
 
 test "a job is booked whole, or not at all" with scenarios {
   with_platform(manager => {
@@ -52,5 +52,57 @@ test "a planner requests only their department's jobs, and no urgent ones" with 
     expect scenes.request_job(wells, "ann", 2, 5).text_at("error") == "other_department"
     expect scenes.request_job(deck, "ann", 2, 5, "urgent").text_at("error") == "manager_only"
     expect scenes.request_job(deck, "ann", 2, 5, "high").status() == 201
+  })
+}
+
+test "a canceled job's team is released, except those on other jobs" with scenarios {
+  with_platform(manager => {
+    id = book(manager, "ann bo", 2, 6)
+    _ = book(manager, "bo", 4, 8)
+    expect new_planner(manager, "wells").post("/jobs/{id}/cancel", "").status() == 403
+
+    reply = new_planner(manager, "deck").post("/jobs/{id}/cancel", "")
+    expect reply.int_at("team.0.nights_released") == 4
+    expect reply.int_at("team.1.nights_released") == 2
+      and reply.int_at("team.1.nights_on_other_jobs") == 2
+    expect aboard(manager, 3) == "" and aboard(manager, 4) == "bo"
+    expect manager.get("/flights/2027-03-04").json_at("flights.0.outbound") == `["bo"]`
+    expect manager.get("/jobs/{id}").text_at("status") == "canceled"
+  })
+}
+
+test "a team that has landed needs a flight home" with scenarios {
+  with_platform(manager => {
+    id = book(manager, "ann", 1, 6)
+    wait(4h)
+    expect manager.post("/jobs/{id}/cancel", "").text_at("error") == "no_seats_home"
+    expect manager.post("/jobs/{id}/cancel?from=2027-03-06", "").text_at("error") == "job_over"
+    expect manager.post("/jobs/{id}/cancel?from=2027-03-03", "").status() == 200
+    expect aboard(manager, 2) == "ann" and aboard(manager, 3) == ""
+
+    expect set_flight(manager, 1, "late", "18:00", 4).status() == 200
+    expect manager.post("/jobs/{id}/cancel", "").status() == 200
+    flights = manager.get("/flights/2027-03-01")
+    expect flights.json_at("flights.0.outbound") == `["ann"]`
+      and flights.json_at("flights.1.homebound") == `["ann"]`
+  })
+}
+
+test "the last medic stays when her job is canceled, until she's replaced or everyone leaves"
+    with scenarios {
+  with_platform(manager => {
+    _ = set_duty(manager, "medic", "ann di")
+    id = book(manager, "ann bo", 1, 9)
+    _ = book(manager, "cy", 1, 7)
+    wait(day)
+    expect manager.post("/jobs/{id}/cancel", "").int_at("team.0.nights_kept_for_duty") == 5
+    expect aboard(manager, 1) == "ann bo cy"
+      and aboard(manager, 6) == "ann cy"
+      and aboard(manager, 7) == ""
+    expect manager.get("/nights/2027-03-02").json_at("people.0.kept_for_duty") == "true"
+
+    _ = book(manager, "di", 4, 7)
+    expect aboard(manager, 3) == "ann cy" and aboard(manager, 4) == "cy di"
+    expect manager.get("/flights/2027-03-04").json_at("flights.0.homebound") == `["ann"]`
   })
 }

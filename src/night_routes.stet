@@ -16,6 +16,7 @@ data PersonView is Json {
   cabin: Text,
   station: Text,
   jobs: List<Text>,
+  kept_for_duty: Bool,
 }
 
 data NightView is Json {
@@ -42,6 +43,7 @@ fn show_night(_: SignedIn<Text>, request: Request, date: Date) -> NightView {
       } else {
         none
       }),
+      kept_for_duty: night.kept_for_duty.has(worker),
     })
 
     people.sort_by(person => (person.station[..], person.cabin[..], person.worker[..]))

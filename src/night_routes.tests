@@ -19,6 +19,7 @@ test "a night's list has everyone's cabin, station and jobs" with scenarios {
       cabin: "a",
       station: "east",
       jobs: [first],
+      kept_for_duty: false,
     })
 
     expect list.text_at("people.1.cabin") == "b"

@@ -28,6 +28,37 @@ pub fn needed_for_jobs(jobs: [Job], night: Day) -> Map<Text, Shift> {
   crew
 }
 
+// Returns who is aboard: the `working`, and any of the `idle` who is a duty's last holder. The idle
+// are those who were booked for the night but have no job on it now, with the first to go first.
+pub fn with_last_holders(working: Set<Text>, idle: [Text], duties: Duties) -> Set<Text> {
+  claim every worker in working { result.has(worker) }
+  claim every worker in result {
+    working.has(worker)
+      or (idle.has(worker) and any _, duty in duties { duty.rests_on(worker, result) })
+  }
+
+  // The harm: letting the idle go never leaves a duty unfilled while anyone is still at work.
+  claim working.is_empty() or every _, duty in duties {
+    if idle.any(worker => duty.holders.has(worker)) { duty.is_filled_by(result) }
+  }
+
+  var aboard = copy working
+  if working.is_empty() { return aboard }
+  aboard.extend(idle)
+  for done, worker in idle {
+    invariant every kept in aboard {
+      working.has(kept)
+        or idle[done..].has(kept)
+        or (idle.has(kept) and any _, duty in duties { duty.rests_on(kept, aboard) })
+    }
+
+    if working.has(worker) or duties.any((_, duty) => duty.rests_on(worker, aboard)) { continue }
+    _ = aboard.swap_remove(worker)
+  }
+
+  aboard
+}
+
 // Names a holder for each duty from among those aboard. An empty platform needs none.
 pub fn fill_duties(duties: Duties, aboard: Set<Text>, night: Day) -> Map<Text, Text> {
   claim succeeds == (aboard.is_empty() or every _, duty in duties { duty.is_filled_by(aboard) })

@@ -1,4 +1,5 @@
 import ./calendar { Span }
+import ./duty { Duty }
 import ./job { Place }
 
 fn job_for(workers: [Str], first: Day, end: Day, sleeps: Shift = :night) -> Job {
@@ -18,4 +19,14 @@ test "nobody is on both shifts in one night" {
   jobs = [job_for(["ann"], 1, 3), job_for(["ann"], 2, 4, :day)]
   expect needed_for_jobs(jobs, 2) fails Trouble { day: 2, cause: :two_shifts("ann") }
   expect needed_for_jobs(jobs, 3).get("ann") == :day
+}
+
+test "of the idle, just enough are kept to fill the duties" {
+  duties: Duties = Map.of_pairs([
+    ("medic", Duty { holders: ["ann", "bo"] }),
+    ("coxswain", Duty { holders: ["bo", "cy"] }),
+  ])
+  idle: List<Text> = ["ann", "cy", "bo", "di"]
+  expect with_last_holders(Set<Text>.of(["ed"]), idle, duties) == Set<Text>.of(["ed", "bo"])
+  expect with_last_holders(Set(), idle, duties).is_empty()
 }

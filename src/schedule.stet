@@ -3,7 +3,9 @@
 // wouldn't work.
 import ./cabins { Quarters, Shift, Sleeper, UsableCabin, UsableStation }
 import ./calendar { Day, Span }
+import ./duty { Duties }
 import ./flight { Flight }
+import ./job { Job }
 import ./night { Berth, Night }
 import ./roster
 import ./seating { Travel }
@@ -28,13 +30,27 @@ fn settle(edit state: State, housing: Housing, now: Moment, nights: Span) {
   jobs = state.jobs_during(nights).map(((_, job)) => job)
   duties = state.duties.all().to_map()
   for day in max(nights.first, housing.today)..nights.end {
-    crew = roster.needed_for_jobs(jobs, day)
-    on_duty = roster.fill_duties(duties, Set.of(crew.keys()), day)
-    _ = state.set_night(day, Night { berths: housing.berths(state, day, crew), on_duty })
+    _ = state.set_night(day, plan_night(state, housing, jobs, duties, day))
     seat_passengers(edit state, housing, now, day)
   }
 
   seat_passengers(edit state, housing, now, nights.end)
+}
+
+fn plan_night(state: State, housing: Housing, jobs: [Job], duties: Duties, day: Day) -> Night {
+  var crew = roster.needed_for_jobs(jobs, day)
+
+  // Of two idle holders, the one to keep is whoever is there already.
+  (last_night, booked) = (state.night(day - 1), state.night(day))
+  idle = booked.berths.keys()
+    .filter(worker => not crew.has(worker))
+    .sorted_by(worker => (last_night.berths.has(worker), worker[..]))
+  aboard = roster.with_last_holders(Set.of(crew.keys()), idle, duties)
+  kept_for_duty = idle.filter(worker => aboard.has(worker)).sorted()
+  for worker in kept_for_duty { crew[worker] = booked.berths[worker].sleeps }
+
+  on_duty = roster.fill_duties(duties, aboard, day)
+  Night { berths: housing.berths(state, day, crew), on_duty, kept_for_duty }
 }
 
 // The flights that have left stay as they are. The rest take everyone from where those have put

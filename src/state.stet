@@ -125,6 +125,16 @@ fn guard_access(before: State, after: State, edit tx: Tx) {
   })
 
   tx.guard_rule("a planner requests only their department's routine jobs", may_request)
+
+  may_cancel = after.jobs.all_changes(before.jobs, (_, was, now) => {
+    job = was else return true
+    now is some(edited)
+      and (edited.status() is not :canceled
+        or job.status() is :canceled
+        or access.acts_for(before, tx, job.department))
+  })
+
+  tx.guard_rule("jobs are kept, and a planner cancels only their department's", may_cancel)
 }
 
 fn guard_links(state: State, edit tx: Tx) {

@@ -8,6 +8,13 @@ fn broken_rule(make_edit: fn(edit State)) -> Text? {
   var before = State {}
   before.planners.put("dee", Planner { department: "deck" })
   before.workers.put("wes", Worker { name: "Wes", department: "wells" })
+  before.jobs.put("well", Job {
+    title: "Work",
+    department: "wells",
+    priority: :low,
+    nights: Span.only(1),
+    team: [],
+  })
 
   var after = copy before, tx = saved_state.fake_tx("dee", Moment.epoch())
   make_edit(edit after)
@@ -46,6 +53,14 @@ test "a planner requests only their department's routine jobs" {
   expect broken_rule(state => state.jobs.put("1", job)) is none
   expect broken_rule(state => state.jobs.put("1", Job { ..job, department: "wells" })) == rule
   expect broken_rule(state => state.jobs.put("1", Job { ..job, priority: :urgent })) == rule
+}
+
+test "jobs are kept, and a planner cancels only their department's" {
+  rule = "jobs are kept, and a planner cancels only their department's"
+  expect broken_rule(state => state.jobs.remove("well")) == rule
+  expect broken_rule(state => {
+    _ = state.jobs.update("well", job => job.halt(1, 0, :canceled))
+  }) == rule
 }
 
 test "the plan is audited" {
