@@ -20,7 +20,15 @@ pub fn guard_plan(before: State, after: State, edit tx: Tx) {
 
   tx.guard_rule("a flight that has left never changes", flown_is_kept)
 
+  essentials_are_kept = after.jobs.all_changes(before.jobs, (_, was, now) => {
+    (some(job), some(edited)) = (was, now) else return true
+    essential_nights(job) == essential_nights(edited)
+  })
+
+  tx.guard_rule("an essential worker is never just dropped", essentials_are_kept)
+
   days = affected_days(before, after, today) else return
+  tx.guard_rule("nobody is aboard while away", keeps_absences(after, days))
   jobs = after.jobs_during(days).map(((_, job)) => job)
   duties = after.duties.all().values()
   for day in days.first..days.end {
@@ -72,6 +80,11 @@ fn affected_days(before: State, after: State, today: Day) -> Span? {
 
   _ = after.nights.all_changes(before.nights, (day, _, _) => {
     spans.push(Span.only(day))
+    true
+  })
+
+  _ = after.absences.all_changes(before.absences, (_, _, now) => {
+    if now is some(absence) { spans.push(absence.nights) }
     true
   })
 
@@ -147,4 +160,19 @@ fn is_last_holder(duties: [Duty], night: Night, worker: Str) -> Bool {
 fn has_duties_filled(duties: [Duty], night: Night) -> Bool {
   night.berths.is_empty()
     or duties.all(duty => duty.holders.any(holder => night.berths.has(holder)))
+}
+
+fn essential_nights(job: Job) -> Int {
+  job.team.sum(place => if place.is_essential { place.nights.end - place.nights.first } else { 0 })
+}
+
+fn keeps_absences(state: State, days: Span) -> Bool {
+  for row in state.absences.all_by(it => it.end).after(days.first) {
+    (badge, away) = (row.key().0, row.value().nights)
+    for day in max(away.first, days.first)..min(away.end, days.end) {
+      if state.nights.read(day, night => night.berths.has(badge)) == some(true) { return false }
+    }
+  }
+
+  true
 }

@@ -4,6 +4,7 @@ import time
 import ./flight { Flight, Load }
 import ./job { Place }
 import ./night { Berth }
+import ./people { Absence }
 import ./schedule
 import ./site { Cabin, Station }
 
@@ -120,4 +121,13 @@ test "the rules hold between flights too" {
     == "no flight takes a duty's last holder"
   expect broken_rule(state => state.fly_there_and_back(Load { outbound: ["x", "y", "z"] }))
     == "no flight overfills the platform"
+}
+
+test "a job never goes on without an essential worker" {
+  away = Absence { nights: Span { first: 12, end: 20 } }
+  expect broken_rule(state => state.absences.put(("cy", "1"), away)) is none
+  expect broken_rule(state => state.absences.put(("bo", "1"), away))
+    == "nobody is aboard while away"
+  expect broken_rule(state => { _ = state.jobs.update("job", job => job.team.truncate(1)) })
+    == "an essential worker is never just dropped"
 }

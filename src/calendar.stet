@@ -31,6 +31,11 @@ pub fn Span.overlap(self, other: Span) -> Span? {
   Span.of(max(@first, other.first), min(@end, other.end))
 }
 
+// The shortest span that has the nights of both.
+pub fn Span.joined(self, other: Span) -> Span {
+  Span { first: min(@first, other.first), end: max(@end, other.end) }
+}
+
 // Every night that can still be planned.
 pub fn nights_ahead(today: Day) -> Span { Span { first: today, end: today + horizon } }
 

@@ -14,7 +14,26 @@ pub table Priority | rank: Int {
 // One worker's part in a job, which may be for only some of its nights.
 pub data Place { worker: Text, sleeps: Shift, is_essential: Bool, nights: Span }
 
-pub type Reason = canceled
+// The parts of the place that are before and after those nights.
+fn Place.outside(self, away: Span) -> List<Place> {
+  claim every part in result { part == Place { ..self, nights: part.nights } }
+  claim every night: Day {
+    (any part in result { part.nights.has(night) }) == (@nights.has(night) and not away.has(night))
+  }
+
+  var parts = List<Place>()
+  if Span.of(@nights.first, min(@nights.end, away.first)) is some(nights) {
+    parts.push(Place { ..self, nights })
+  }
+
+  if Span.of(max(@nights.first, away.end), @nights.end) is some(nights) {
+    parts.push(Place { ..self, nights })
+  }
+
+  parts
+}
+
+pub type Reason = canceled | lost_worker(Text)
 
 // The job doesn't run on the night `from` or after it. The earlier nights stay on record.
 pub data Stop { from: Day, reason: Reason }
@@ -28,21 +47,35 @@ pub data Job {
   stop: Stop? = none,
 }
 
-pub type Status = booked | canceled
+pub type Status = booked | deferred | canceled
 
 pub fn Job.status(self) -> Status {
-  if @stop is none { :booked } else { :canceled }
+  stop = @stop else return :booked
+  if stop.reason is :canceled { :canceled } else { :deferred }
 }
+
+// The day on which the job ends, or is stopped.
+pub fn Job.end(self) -> Day { min(@nights.end, @stop?.from else @nights.end) }
 
 pub fn Job.runs_on(self, night: Day) -> Bool {
   claim result
     == (@nights.first <= night < @nights.end and not (@stop is some(stop) and stop.from <= night))
 
-  @nights.has(night) and night < (@stop?.from else @nights.end)
+  @nights.first <= night < @end()
 }
 
 pub fn Job.needs(self, worker: Str, night: Day) -> Bool {
   @runs_on(night) and @team.any(place => place.worker == worker and place.nights.has(night))
+}
+
+// The parts of `nights` for which the job needs the worker.
+pub fn Job.nights_of(self, worker: Str, nights: Span) -> List<Span> {
+  running = Span.of(nights.first, min(nights.end, @end())) else return []
+  @team.filter_map(place => if place.worker == worker {
+    place.nights.overlap(running)
+  } else {
+    none
+  })
 }
 
 // Stops the job for its whole team. One that's under way runs until the day `from`, and one that
@@ -55,5 +88,78 @@ pub fn Job.halt(edit self, from: Day, today: Day, take reason: Reason) {
   claim self == Job { ..old self, stop: @stop }
 
   wanted = if @nights.first > today { @nights.first } else { from }
-  @stop = Stop { from: min(wanted, @stop?.from else wanted), reason }
+  @stop = Stop {
+    from: min(wanted, @stop?.from else wanted),
+    reason: if @status() is :canceled { :canceled } else { reason },
+  }
+}
+
+// Takes a worker off the job for the nights that they're away. If they're essential on any of
+// those, the job is deferred.
+pub fn Job.lose(edit self, worker: Str, away: Span, today: Day) {
+  // The job never runs on a night when someone essential to it is away.
+  claim every night: Day {
+    if @runs_on(night) and away.has(night) { not (old self).depends_on(worker, night) }
+  }
+
+  // It isn't deferred for anyone else.
+  claim @stop == old @stop or any night: Day {
+    away.has(night) and night < (old self).end() and (old self).depends_on(worker, night)
+  }
+
+  // The worker is off it, and nobody else's part has changed.
+  claim every night: Day {
+    if away.has(night) { not @needs(worker, night) }
+  }
+
+  claim every place in old @team { place.worker == worker or @team.has(place) }
+
+  if @first_night_without(worker, away) is some(night) and night < @end() {
+    @halt(night, today, :lost_worker(worker))
+  }
+
+  // An essential place stays, as a record of who the job was waiting for.
+  @team = @team.flat_map(place => if place.worker == worker and not place.is_essential {
+    place.outside(away)
+  } else {
+    [place]
+  })
+}
+
+spec fn Job.depends_on(self, worker: Str, night: Day) -> Bool {
+  any place in @team {
+    place.worker == worker and place.is_essential and place.nights.has(night)
+  }
+}
+
+// The first of those nights on which the worker is essential.
+fn Job.first_night_without(self, worker: Str, away: Span) -> Day? {
+  claim if result is some(first) { away.has(first) and @depends_on(worker, first) }
+  claim every night: Day {
+    if away.has(night) and @depends_on(worker, night) { result is some(first) and first <= night }
+  }
+
+  var earliest: Day? = none
+  for place in @team {
+    if place.worker != worker or not place.is_essential { continue }
+    lost = place.nights.overlap(away) else continue
+    earliest = min(lost.first, earliest else lost.first)
+  }
+
+  earliest
+}
+
+// Gives the worker's part in the job to the replacement, for the nights that they're away.
+pub fn Job.hand_over(edit self, worker: Str, replacement: Str, away: Span) {
+  var team = List<Place>()
+  for place in @team {
+    if place.worker == worker and place.nights.overlap(away) is some(nights) {
+      team.append(place.outside(away))
+      team.push(Place { ..place, worker: replacement, nights })
+    } else {
+      team.push(place)
+    }
+  }
+
+  @team = team
 }

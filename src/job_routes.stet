@@ -32,6 +32,7 @@ data JobView is Json {
   team: List<PlaceView>,
   status: Status,
   stopped_from: Date?,
+  lost_worker: Text?,
 }
 
 fn job_view(id: Str, job: Job) -> JobView {
@@ -53,6 +54,7 @@ fn job_view(id: Str, job: Job) -> JobView {
     team,
     status: job.status(),
     stopped_from: job.stop.map(stop => date_of(stop.from)),
+    lost_worker: if job.stop?.reason is some(:lost_worker(badge)) { some(badge) } else { none },
   }
 }
 
@@ -84,7 +86,6 @@ fn NewJob.checked(self, state: State, today: Day) -> Job {
   nights = calendar.span_ahead(@arrive, @depart, today)
   var team = List<Place>()
   for new in @team {
-    state.require_worker(new.worker)
     stay = calendar.span_ahead(new.arrive else @arrive, new.depart else @depart, today)
     error.check(
       nights.overlap(stay) == stay,
@@ -94,6 +95,7 @@ fn NewJob.checked(self, state: State, today: Day) -> Job {
     is_repeat =
       team.any(place => place.worker == new.worker and place.nights.overlap(stay) is not none)
     error.check(not is_repeat, "a worker is in the team twice on one night", code: "bad_team")
+    state.require_available(new.worker, stay)
     team.push(Place {
       worker: new.worker,
       sleeps: new.sleeps,

@@ -8,6 +8,7 @@ import server/config
 import server/http
 import server/members
 import server/saved_state
+import ./absence_routes
 import ./access { manager_role }
 import ./accounts
 import ./duty_routes
@@ -23,6 +24,7 @@ fn add_routes(edit router: http.Router<Text>) {
   accounts.add_routes(edit router)
   site_routes.add_routes(edit router)
   worker_routes.add_routes(edit router)
+  absence_routes.add_routes(edit router)
   duty_routes.add_routes(edit router)
   flight_routes.add_routes(edit router)
   job_routes.add_routes(edit router)

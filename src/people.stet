@@ -1,4 +1,5 @@
 // Those who plan the work, and those who do it.
+import ./calendar { Span }
 import ./site { Code }
 
 pub type Name = Text
@@ -9,3 +10,6 @@ pub data Planner { department: Code }
 
 // Someone who can be sent offshore. Workers have no accounts, and are known by their badge.
 pub data Worker { name: Name, department: Code }
+
+// Nights on which a worker can't be aboard.
+pub data Absence { nights: Span }

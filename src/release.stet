@@ -29,12 +29,12 @@ pub fn describe(state: State, id: Str, booked: Job) -> Release {
   for day in stop.from..booked.nights.end {
     if not booked.runs_on(day) { continue }
     night = state.night(day)
-    for place in booked.team {
-      if not place.nights.has(day) { continue }
-      edit counts = team.get_or_insert(place.worker, WorkerRelease { worker: place.worker })
-      if night.kept_for_duty.has(place.worker) {
+    places = booked.team.filter(place => place.nights.has(day))
+    for worker in Set.of(places.map(place => place.worker)) {
+      edit counts = team.get_or_insert(worker, WorkerRelease { worker })
+      if night.kept_for_duty.has(worker) {
         counts.nights_kept_for_duty += 1
-      } else if night.berths.has(place.worker) {
+      } else if night.berths.has(worker) {
         counts.nights_on_other_jobs += 1
       } else {
         counts.nights_released += 1

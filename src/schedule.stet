@@ -43,7 +43,7 @@ fn plan_night(state: State, housing: Housing, jobs: [Job], duties: Duties, day: 
   // Of two idle holders, the one to keep is whoever is there already.
   (last_night, booked) = (state.night(day - 1), state.night(day))
   idle = booked.berths.keys()
-    .filter(worker => not crew.has(worker))
+    .filter(worker => not crew.has(worker) and not state.is_away(worker, Span.only(day)))
     .sorted_by(worker => (last_night.berths.has(worker), worker[..]))
   aboard = roster.with_last_holders(Set.of(crew.keys()), idle, duties)
   kept_for_duty = idle.filter(worker => aboard.has(worker)).sorted()

@@ -9,13 +9,15 @@ import ./duty { Duty }
 import ./flight { Flight }
 import ./job { Job }
 import ./night { Night }
-import ./people { Planner, Worker }
+import ./people { Absence, Planner, Worker }
 import ./refusal
 import ./site { Cabin, Station }
 
 pub type State {
   pub planners: store.Table<Text, Planner> = store.Table(),  // by member id
-  pub workers: store.Table<Text, Worker> = store.Table(),  // by badge
+  pub workers: store.Table<Text, Worker> = store.Table(),    // by badge
+  // by badge and id
+  pub absences: store.Table<(Text, Text), Absence, store.InMemory, AbsenceIndexes> = store.Table(),
   pub stations: store.Table<Text, Station> = store.Table(),  // by name
   pub cabins: store.Table<Text, Cabin> = store.Table(),  // by name
   pub duties: store.Table<Text, Duty> = store.Table(),  // by name
@@ -29,7 +31,15 @@ pub State is store.Tables
 pub data JobIndexes { end: store.Index<Day> }
 
 pub JobIndexes is store.Indexes<Text, Job> {
-  fn add_keys(edit self, _id: Text, job: Job) { @end.add(job.nights.end) }
+  fn add_keys(edit self, _id: Text, job: Job) {
+    if job.nights.first < job.end() { @end.add(job.end()) }
+  }
+}
+
+pub data AbsenceIndexes { end: store.Index<Day> }
+
+pub AbsenceIndexes is store.Indexes<(Text, Text), Absence> {
+  fn add_keys(edit self, _key: (Text, Text), absence: Absence) { @end.add(absence.nights.end) }
 }
 
 pub fn State.worker(self, badge: Str) -> Worker {
@@ -41,6 +51,21 @@ pub fn State.require_worker(self, badge: Str) {
     fail refusal.explain(
       error.bad_request(code: "unknown_worker"),
       "{badge} isn't a registered worker",
+    )
+  }
+}
+
+pub fn State.is_away(self, badge: Str, nights: Span) -> Bool {
+  @absences.all().under(badge).any(row => row.value().nights.overlap(nights) is not none)
+}
+
+// Checks a worker that a caller wants aboard on these nights.
+pub fn State.require_available(self, badge: Str, nights: Span) {
+  @require_worker(badge)
+  if @is_away(badge, nights) {
+    fail refusal.explain(
+      error.conflict(code: "worker_away"),
+      "{badge} is away on some of those nights",
     )
   }
 }
@@ -81,6 +106,7 @@ pub State is saved_state.Stored {
     State {
       planners: _,
       workers: _,
+      absences: _,
       stations: _,
       cabins: _,
       duties: _,
@@ -117,6 +143,12 @@ fn guard_access(before: State, after: State, edit tx: Tx) {
       department => access.acts_for(before, tx, department),
     )
   tx.guard_rule("a planner changes only their department's workers", own_workers)
+
+  own_absences = after.absences.all_changes(
+    before.absences,
+    ((badge, _), _, _) => access.acts_for(before, tx, after.worker(badge).department),
+  )
+  tx.guard_rule("a planner reports only their department's absences", own_absences)
 
   may_request = after.jobs.all_changes(before.jobs, (_, was, now) => match (was, now) {
     (none, some(job)) => access.acts_for(before, tx, job.department)

@@ -40,6 +40,12 @@ test "a planner changes only their department's workers" {
   expect broken_rule(state => state.workers.put("wes", deckhand)) == rule
 }
 
+test "a planner reports only their department's absences" {
+  absence = Absence { nights: Span.only(1) }
+  expect broken_rule(state => state.absences.put(("wes", "1"), absence))
+    == "a planner reports only their department's absences"
+}
+
 test "a planner requests only their department's routine jobs" {
   rule = "a planner requests only their department's routine jobs"
   job = Job {

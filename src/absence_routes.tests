@@ -1,0 +1,92 @@
+import server/scenarios { TestClient, day, wait }
+import ./scenes { aboard, book, march, new_planner, request_job, set_duty, with_platform }
+
+fn report(
+  client: TestClient,
+  badge: Str,
+  from: Int,
+  until: Int,
+  replacement: Text? = none,
+) -> scenarios.Reply {
+  body = json.object()
+    .put("from", march(from))
+    .put("until", march(until))
+    .put("replacement", replacement)
+  client.post("/workers/{badge}/absences", body.finish())
+}
+
+test "a job that loses an essential worker is deferred with its team, except those on other jobs"
+    with scenarios {
+  with_platform(manager => {
+    id = book(manager, "ann bo cy?", 2, 8)
+    _ = book(manager, "cy di", 3, 6)
+    expect report(manager, "ann", 7, 9).text_at("deferred.0.from") == "2027-03-02"
+    expect aboard(manager, 2) == "" and aboard(manager, 3) == "cy di" and aboard(manager, 6) == ""
+
+    job = manager.get("/jobs/{id}")
+    expect job.text_at("status") == "deferred" and job.text_at("lost_worker") == "ann"
+  })
+}
+
+test "a job that's under way goes on until the day that its essential worker leaves"
+    with scenarios {
+  with_platform(manager => {
+    _ = book(manager, "ann bo", 1, 8)
+    wait(day)
+    expect report(manager, "ann", 4, 5).status() == 201
+    expect aboard(manager, 3) == "ann bo" and aboard(manager, 4) == "" and aboard(manager, 5) == ""
+    expect manager.get("/flights/2027-03-04").json_at("flights.0.homebound") == `["ann","bo"]`
+  })
+}
+
+test "a job goes on without someone who isn't essential, or who is away only after it"
+    with scenarios {
+  with_platform(manager => {
+    _ = book(manager, "ann bo?", 2, 8)
+    expect report(manager, "ann", 8, 9).int_at("deferred.size") == 0
+    expect report(manager, "bo", 4, 6).int_at("deferred.size") == 0
+    expect aboard(manager, 3) == "ann bo"
+      and aboard(manager, 5) == "ann"
+      and aboard(manager, 6) == "ann bo"
+  })
+}
+
+test "the last medic can be away only if she's replaced, which needs no spare bed" with scenarios {
+  with_platform(manager => {
+    _ = set_duty(manager, "medic", "ann ed")
+    id = book(manager, "ann", 2, 8)
+    _ = book(manager, "bo cy di", 2, 8)
+    expect report(manager, "ann", 4, 6).text_at("error") == "duty_unfilled"
+    expect report(manager, "ann", 4, 6, "flo").text_at("error") == "duty_unfilled"
+    expect report(manager, "ann", 4, 6, "ann").text_at("error") == "worker_away"
+
+    expect report(manager, "ann", 4, 6, "ed").status() == 201
+    expect aboard(manager, 4) == "bo cy di ed" and aboard(manager, 6) == "ann bo cy di"
+    expect manager.get("/jobs/{id}").text_at("status") == "booked"
+  })
+}
+
+test "the last medic stays when her job loses someone else" with scenarios {
+  with_platform(manager => {
+    _ = set_duty(manager, "medic", "ann")
+    _ = book(manager, "ann bo cy", 2, 8)
+    _ = book(manager, "di", 2, 5)
+    expect report(manager, "bo", 2, 8).int_at("deferred.0.team.0.nights_kept_for_duty") == 3
+    expect aboard(manager, 4) == "ann di" and aboard(manager, 5) == ""
+    expect report(manager, "ann", 3, 4).text_at("error") == "duty_unfilled"
+  })
+}
+
+test "someone who is away can't be booked until their department takes that back" with scenarios {
+  with_platform(manager => {
+    (deck, wells) = (new_planner(manager, "deck"), new_planner(manager, "wells"))
+    expect report(wells, "ann", 3, 4).status() == 403
+    id = report(deck, "ann", 3, 4).text_at("id")
+    expect wells.get("/workers/ann/absences").text_at("absences.0.until") == "2027-03-04"
+    expect request_job(deck, "bo ann?", 2, 5).text_at("error") == "worker_away"
+
+    expect wells.delete("/workers/ann/absences/{id}").status() == 403
+    expect deck.delete("/workers/ann/absences/{id}").status() == 204
+    _ = book(deck, "bo ann?", 2, 5)
+  })
+}
