@@ -45,13 +45,20 @@ pub data Job {
   nights: Span,
   team: List<Place>,
   stop: Stop? = none,
+  rebooked_as: Text? = none,  // the id of the job that took its place, once it was deferred
 }
 
-pub type Status = booked | deferred | canceled
+pub type Status = booked | deferred | rebooked | canceled
 
 pub fn Job.status(self) -> Status {
   stop = @stop else return :booked
-  if stop.reason is :canceled { :canceled } else { :deferred }
+  if stop.reason is :canceled {
+    :canceled
+  } else if @rebooked_as is none {
+    :deferred
+  } else {
+    :rebooked
+  }
 }
 
 // The day on which the job ends, or is stopped.

@@ -3,11 +3,13 @@ import error
 import json { Json }
 import time { Date }
 import server/http { Created, Reply, Request, Response, SignedIn }
+import server/saved_state { Tx }
 import server/verbs { Verbs }
 import ./access
 import ./cabins { Shift }
 import ./calendar { Day, Span, date_of }
 import ./job { Job, Place, Priority, Status }
+import ./paging { Page, PageSize }
 import ./people { Name }
 import ./release
 import ./schedule
@@ -15,6 +17,7 @@ import ./site { Code }
 import ./state { database, State }
 
 pub fn add_routes(edit router: http.Router<Text>) {
+  router.read("GET /jobs", list_jobs)
   router.read("GET /jobs/:id", show_job)
   router.write("POST /jobs", request_job)
   router.write("POST /jobs/:id/cancel", cancel_job)
@@ -33,6 +36,7 @@ data JobView is Json {
   status: Status,
   stopped_from: Date?,
   lost_worker: Text?,
+  rebooked_as: Text?,
 }
 
 fn job_view(id: Str, job: Job) -> JobView {
@@ -55,7 +59,28 @@ fn job_view(id: Str, job: Job) -> JobView {
     status: job.status(),
     stopped_from: job.stop.map(stop => date_of(stop.from)),
     lost_worker: if job.stop?.reason is some(:lost_worker(badge)) { some(badge) } else { none },
+    rebooked_as: job.rebooked_as,
   }
+}
+
+data WantedJobs is http.Query {
+  status: Status = :booked,
+  department: Code? = none,
+  cursor: Text = "",
+  limit: PageSize = 50,
+}
+
+// Newest first.
+fn list_jobs(_: SignedIn<Text>, request: Request, wanted: WantedJobs) -> Page<JobView> {
+  database.read(request, state => {
+    rows = state.jobs.all_with_key(it => it.status, wanted.status.name).reversed()
+    page = rows.page(wanted.cursor, wanted.limit, (id, job) => {
+      if wanted.department is some(department) and job.department != department { return none }
+      job_view(id, job)
+    })
+
+    Page { items: page.items, next: page.next }
+  })
 }
 
 fn show_job(_: SignedIn<Text>, id: Str) -> JobView {
@@ -80,6 +105,7 @@ data NewJob is Json {
   arrive: Date,
   depart: Date,
   team: NewTeam,
+  replaces: Text? = none,  // a deferred job that this one rebooks
 }
 
 fn NewJob.checked(self, state: State, today: Day) -> Job {
@@ -120,9 +146,21 @@ fn request_job(caller: SignedIn<Text>, request: Request, new: NewJob) -> Respons
     job = new.checked(state, calendar.day_of(tx.now))
     id = tx.new_id()
     state.jobs.insert(id, job)
+    if new.replaces is some(earlier) { mark_rebooked(edit state, tx, earlier, id) }
     schedule.replan(edit state, tx.now, job.nights)
     Created(job_view(id, job)).respond()
   })
+}
+
+fn mark_rebooked(edit state: State, tx: Tx, earlier: Str, id: Str) {
+  job = state.jobs.get(earlier)
+    else fail error.bad_request("there is no such job to replace", code: "unknown_job")
+  access.require_department(state, tx, job.department)
+  if job.status() is not :deferred {
+    fail error.conflict("only a deferred job can be replaced", code: "not_deferred")
+  }
+
+  state.jobs.put(earlier, Job { ..job, rebooked_as: id })
 }
 
 // `from` is the day on which a team that's already aboard goes home, which is otherwise today.

@@ -106,3 +106,23 @@ test "the last medic stays when her job is canceled, until she's replaced or eve
     expect manager.get("/flights/2027-03-04").json_at("flights.0.homebound") == `["ann"]`
   })
 }
+
+test "a deferred job is listed until its planner rebooks it, which they can do once"
+    with scenarios {
+  with_platform(manager => {
+    deck = new_planner(manager, "deck")
+    id = book(deck, "ann bo", 2, 5)
+    again = job_json("ann bo", 6, 9).replace(`"title"`, "\"replaces\":\"{id}\",\"title\"")
+    expect deck.post("/jobs", again).text_at("error") == "not_deferred"
+
+    _ = deck.post("/workers/ann/absences", `{"from":"2027-03-02","until":"2027-03-04"}`)
+    expect deck.get("/jobs?status=deferred&department=deck").text_at("items.0.id") == id
+    expect deck.get("/jobs?status=deferred&department=wells").int_at("items.size") == 0
+
+    rebooked = deck.post("/jobs", again).text_at("id")
+    expect deck.get("/jobs?status=deferred").int_at("items.size") == 0
+    expect deck.get("/jobs?status=rebooked").text_at("items.0.rebooked_as") == rebooked
+    expect deck.get("/jobs").text_at("items.0.id") == rebooked
+    expect deck.post("/jobs", again).text_at("error") == "not_deferred"
+  })
+}

@@ -28,11 +28,12 @@ pub type State {
 
 pub State is store.Tables
 
-pub data JobIndexes { end: store.Index<Day> }
+pub data JobIndexes { end: store.Index<Day>, status: store.Index<Text> }
 
 pub JobIndexes is store.Indexes<Text, Job> {
   fn add_keys(edit self, _id: Text, job: Job) {
     if job.nights.first < job.end() { @end.add(job.end()) }
+    @status.add(job.status().name)
   }
 }
 
