@@ -1,6 +1,7 @@
 // Checks the rules in NOTES.md on every change, before it's saved. It works from the stored rows,
 // and calls none of the scheduler's functions, so that a slip there can't also be a slip here.
 import server/saved_state { Tx }
+import ./access
 import ./cabins { Shift }
 import ./calendar { Day, Span }
 import ./duty { Duty }
@@ -26,6 +27,17 @@ pub fn guard_plan(before: State, after: State, edit tx: Tx) {
   })
 
   tx.guard_rule("an essential worker is never just dropped", essentials_are_kept)
+
+  is_outranked = after.jobs.all_changes(before.jobs, (_, was, now) => {
+    job = now else return true
+    if job.stop == was?.stop { return true }
+    some(:bumped_by(id)) = job.stop?.reason else return true
+    access.is_manager(tx)
+      and after.jobs.get(id)?.priority == :urgent
+      and job.priority is not :urgent
+  })
+
+  tx.guard_rule("only the manager's urgent work bumps a job, of lower priority", is_outranked)
 
   days = affected_days(before, after, today) else return
   tx.guard_rule("nobody is aboard while away", keeps_absences(after, days))

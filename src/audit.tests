@@ -2,7 +2,7 @@
 // rule were weakened or removed.
 import time
 import ./flight { Flight, Load }
-import ./job { Place }
+import ./job { Place, Priority }
 import ./night { Berth }
 import ./people { Absence }
 import ./schedule
@@ -35,9 +35,9 @@ fn sound_state() -> State {
   state
 }
 
-fn broken_rule(make_edit: fn(edit State)) -> Text? {
+fn broken_rule(role: Int = access.manager_role, make_edit: fn(edit State)) -> Text? {
   before = sound_state()
-  var after = copy before, tx = saved_state.fake_tx("manager", now)
+  var after = copy before, tx = saved_state.fake_tx("someone", now, role)
   make_edit(edit after)
   guard_plan(before, after, edit tx)
   tx.broken_rule.map(e => "{e}")
@@ -130,4 +130,20 @@ test "a job never goes on without an essential worker" {
     == "nobody is aboard while away"
   expect broken_rule(state => { _ = state.jobs.update("job", job => job.team.truncate(1)) })
     == "an essential worker is never just dropped"
+}
+
+// Adds a job for the same team, which bumps the first.
+fn State.bump(edit self, priority: Priority, bumped_priority: Priority) {
+  var job = @jobs.get("job") else panic("it's in the sound state")
+  @jobs.put("other", Job { ..job, priority })
+  job.halt(11, 10, :bumped_by("other"))
+  @jobs.put("job", Job { ..job, priority: bumped_priority })
+}
+
+test "only the manager's urgent work bumps a job, of lower priority" {
+  rule = "only the manager's urgent work bumps a job, of lower priority"
+  expect broken_rule(state => state.bump(:urgent, :high)) is none
+  expect broken_rule(role: 0, state => state.bump(:urgent, :high)) == rule
+  expect broken_rule(state => state.bump(:urgent, :urgent)) == rule
+  expect broken_rule(state => state.bump(:high, :low)) == rule
 }

@@ -6,12 +6,13 @@ import server/http { Created, Reply, Request, Response, SignedIn }
 import server/saved_state { Tx }
 import server/verbs { Verbs }
 import ./access
+import ./bumping
 import ./cabins { Shift }
 import ./calendar { Day, Span, date_of }
 import ./job { Job, Place, Priority, Status }
 import ./paging { Page, PageSize }
 import ./people { Name }
-import ./release
+import ./release { Release }
 import ./schedule
 import ./site { Code }
 import ./state { database, State }
@@ -36,6 +37,7 @@ data JobView is Json {
   status: Status,
   stopped_from: Date?,
   lost_worker: Text?,
+  bumped_by: Text?,
   rebooked_as: Text?,
 }
 
@@ -59,6 +61,7 @@ fn job_view(id: Str, job: Job) -> JobView {
     status: job.status(),
     stopped_from: job.stop.map(stop => date_of(stop.from)),
     lost_worker: if job.stop?.reason is some(:lost_worker(badge)) { some(badge) } else { none },
+    bumped_by: if job.stop?.reason is some(:bumped_by(other)) { some(other) } else { none },
     rebooked_as: job.rebooked_as,
   }
 }
@@ -106,9 +109,15 @@ data NewJob is Json {
   depart: Date,
   team: NewTeam,
   replaces: Text? = none,  // a deferred job that this one rebooks
+  defer: List<Text> = [],  // the jobs that are to make room for an urgent one
 }
 
 fn NewJob.checked(self, state: State, today: Day) -> Job {
+  error.check(
+    @defer.is_empty() or @priority is :urgent,
+    "only urgent work defers other jobs",
+    code: "not_urgent",
+  )
   nights = calendar.span_ahead(@arrive, @depart, today)
   var team = List<Place>()
   for new in @team {
@@ -138,17 +147,19 @@ fn NewJob.checked(self, state: State, today: Day) -> Job {
   Job { title: @title, department: @department, priority: @priority, nights, team }
 }
 
+data Booked is Json { id: Text, deferred: List<Release> }
+
 fn request_job(caller: SignedIn<Text>, request: Request, new: NewJob) -> Response {
   database.write(request, caller, (state, tx) => {
     access.require_department(state, tx, new.department)
-    if new.priority is :urgent { access.require_manager(tx) }
+    if new.priority is :urgent or not new.defer.is_empty() { access.require_manager(tx) }
 
     job = new.checked(state, calendar.day_of(tx.now))
     id = tx.new_id()
     state.jobs.insert(id, job)
     if new.replaces is some(earlier) { mark_rebooked(edit state, tx, earlier, id) }
-    schedule.replan(edit state, tx.now, job.nights)
-    Created(job_view(id, job)).respond()
+    deferred = bumping.make_room(edit state, tx.now, :work(id, job.priority, job.nights), new.defer)
+    Created(Booked { id, deferred }).respond()
   })
 }
 

@@ -1,0 +1,70 @@
+// Defers whole jobs to make room for something that matters more.
+import error
+import ./calendar { Day, Span }
+import ./job { Job, Priority, Reason }
+import ./release { Release }
+import ./schedule
+import ./state { State }
+
+// What room is needed for. It's in the State already, but the nights haven't been replanned.
+pub type Need = work(id: Text, priority: Priority, nights: Span)
+
+fn Need.nights(self) -> Span {
+  match self {
+    :work(_, _, nights) => nights
+  }
+}
+
+fn Need.reason(self) -> Reason {
+  match self {
+    :work(id, _, _) => :bumped_by(id)
+  }
+}
+
+fn Need.may_defer(self, job: Job) -> Bool {
+  is_in_the_way = Span.of(job.nights.first, job.end())?.overlap(@nights()) is not none
+  match self {
+    :work(_, priority, _) => is_in_the_way and job.priority.rank < priority.rank
+  }
+}
+
+// The job as it would be once deferred. A team that's already at work goes home on the day that
+// the room is needed.
+fn Need.deferred(self, job: Job, today: Day) -> Job {
+  var stopped = copy job
+  stopped.halt(@nights().first, today, @reason())
+  stopped
+}
+
+// Defers just these jobs, and replans. It fails if that doesn't make enough room.
+pub fn make_room(edit state: State, now: Moment, need: Need, ids: [Text]) -> List<Release> {
+  var jobs = List<(Text, Job)>()
+  for id in Set.of(ids) {
+    job = state.jobs.get(id)
+      else fail error.bad_request("there is no such job to defer", code: "unknown_job")
+    if not need.may_defer(job) {
+      fail error.conflict(
+        "a job to defer must run on those nights, at a lower priority",
+        code: "cannot_defer",
+      )
+    }
+
+    jobs.push((id, job))
+  }
+
+  affected = defer_all(edit state, need, jobs, calendar.day_of(now))
+  schedule.replan(edit state, now, affected)
+  jobs.map(((id, job)) => release.describe(state, id, job))
+}
+
+// Returns the nights that need replanning.
+fn defer_all(edit state: State, need: Need, jobs: [(Text, Job)], today: Day) -> Span {
+  var affected = need.nights()
+  for (id, job) in jobs {
+    stopped = need.deferred(job, today)
+    affected = affected.joined(Span { first: stopped.end(), end: job.end() })
+    state.jobs.put(id, stopped)
+  }
+
+  affected
+}

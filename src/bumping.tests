@@ -1,0 +1,60 @@
+import json
+import server/scenarios { Reply, TestClient, day, wait }
+import ./scenes { aboard, book, job_json, new_planner, set_duty, with_platform }
+
+fn book_urgent(
+  client: TestClient,
+  team: Str,
+  arrive: Int,
+  depart: Int,
+  defer: [Text],
+  priority: Str = "urgent",
+) -> Reply {
+  client.post(
+    "/jobs",
+    job_json(team, arrive, depart, priority)
+      .replace(`"title"`, "\"defer\":{json.encode(defer)},\"title\""),
+  )
+}
+
+test "urgent work bumps a whole job, except those who are needed for other jobs" with scenarios {
+  with_platform(manager => {
+    painting = book(manager, "ann bo cy", 2, 8, "low")
+    _ = book(manager, "cy di", 2, 8)
+    expect book_urgent(manager, "ed", 4, 6, []).text_at("error") == "no_beds"
+
+    booked = book_urgent(manager, "ed", 4, 6, [painting])
+    expect booked.int_at("deferred.0.team.2.nights_on_other_jobs") == 6
+    expect aboard(manager, 2) == "cy di" and aboard(manager, 4) == "cy di ed"
+    expect manager.get("/jobs/{painting}").text_at("bumped_by") == booked.text_at("id")
+  })
+}
+
+test "a bumped team that's at work goes home on the flight that brings the urgent one"
+    with scenarios {
+  with_platform(manager => {
+    painting = book(manager, "ann bo cy di", 1, 8, "low")
+    wait(day)
+    expect book_urgent(manager, "ed flo", 4, 6, [painting]).status() == 201
+    expect aboard(manager, 3) == "ann bo cy di"
+      and aboard(manager, 4) == "ed flo"
+      and aboard(manager, 6) == ""
+    expect manager.get("/flights/2027-03-04").int_at("flights.0.homebound.size") == 4
+  })
+}
+
+test "nothing is deferred unless it's for the manager's urgent work, and makes enough room"
+    with scenarios {
+  with_platform(manager => {
+    _ = set_duty(manager, "medic", "ann")
+    (medic, repair) = (book(manager, "ann", 2, 9, "low"), book(manager, "bo cy", 2, 8, "urgent"))
+    (painting, later) = (book(manager, "di", 2, 8, "low"), book(manager, "di", 8, 9, "low"))
+    expect book_urgent(new_planner(manager, "deck"), "ed", 4, 6, [painting], "high").status() == 403
+    expect book_urgent(manager, "ed", 4, 6, [painting], "high").text_at("error") == "not_urgent"
+    expect book_urgent(manager, "ed", 4, 6, [repair]).text_at("error") == "cannot_defer"
+    expect book_urgent(manager, "ed", 4, 6, [painting, later]).text_at("error") == "cannot_defer"
+    expect book_urgent(manager, "ed flo", 4, 6, [painting]).text_at("error") == "no_beds"
+    expect book_urgent(manager, "ed", 4, 6, [medic]).text_at("error") == "no_beds"  // She'd stay.
+    expect manager.get("/jobs").int_at("items.size") == 4 and aboard(manager, 4) == "ann bo cy di"
+  })
+}
