@@ -9,7 +9,7 @@ import ./state { State }
 // What room is needed for. It's in the State already, but the nights haven't been replanned.
 pub type Need = work(id: Text, priority: Priority, nights: Span)
 
-fn Need.nights(self) -> Span {
+pub fn Need.nights(self) -> Span {
   match self {
     :work(_, _, nights) => nights
   }
@@ -21,7 +21,7 @@ fn Need.reason(self) -> Reason {
   }
 }
 
-fn Need.may_defer(self, job: Job) -> Bool {
+pub fn Need.may_defer(self, job: Job) -> Bool {
   is_in_the_way = Span.of(job.nights.first, job.end())?.overlap(@nights()) is not none
   match self {
     :work(_, priority, _) => is_in_the_way and job.priority.rank < priority.rank
@@ -30,7 +30,7 @@ fn Need.may_defer(self, job: Job) -> Bool {
 
 // The job as it would be once deferred. A team that's already at work goes home on the day that
 // the room is needed.
-fn Need.deferred(self, job: Job, today: Day) -> Job {
+pub fn Need.deferred(self, job: Job, today: Day) -> Job {
   var stopped = copy job
   stopped.halt(@nights().first, today, @reason())
   stopped
@@ -58,7 +58,7 @@ pub fn make_room(edit state: State, now: Moment, need: Need, ids: [Text]) -> Lis
 }
 
 // Returns the nights that need replanning.
-fn defer_all(edit state: State, need: Need, jobs: [(Text, Job)], today: Day) -> Span {
+pub fn defer_all(edit state: State, need: Need, jobs: [(Text, Job)], today: Day) -> Span {
   var affected = need.nights()
   for (id, job) in jobs {
     stopped = need.deferred(job, today)

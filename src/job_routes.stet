@@ -2,7 +2,7 @@
 import error
 import json { Json }
 import time { Date }
-import server/http { Created, Reply, Request, Response, SignedIn }
+import server/http { Created, Reply, Request, Response, SignedIn, Staff }
 import server/saved_state { Tx }
 import server/verbs { Verbs }
 import ./access
@@ -12,6 +12,7 @@ import ./calendar { Day, Span, date_of }
 import ./job { Job, Place, Priority, Status }
 import ./paging { Page, PageSize }
 import ./people { Name }
+import ./proposal { Proposal }
 import ./release { Release }
 import ./schedule
 import ./site { Code }
@@ -20,6 +21,7 @@ import ./state { database, State }
 pub fn add_routes(edit router: http.Router<Text>) {
   router.read("GET /jobs", list_jobs)
   router.read("GET /jobs/:id", show_job)
+  router.read("POST /jobs/proposal", propose_for_job)
   router.write("POST /jobs", request_job)
   router.write("POST /jobs/:id/cancel", cancel_job)
 }
@@ -145,6 +147,20 @@ fn NewJob.checked(self, state: State, today: Day) -> Job {
     code: "bad_team",
   )
   Job { title: @title, department: @department, priority: @priority, nights, team }
+}
+
+fn propose_for_job(_: Staff<Text>, request: Request, new: NewJob) -> Proposal {
+  error.check(new.priority is :urgent, "only urgent work defers other jobs", code: "not_urgent")
+  error.check(new.defer.is_empty(), "a proposal chooses the jobs to defer")
+  now = Clock.now()
+  database.read(request, state => {
+    job = new.checked(state, calendar.day_of(now))
+    var wished = copy state
+
+    // allow(lost-edit): a proposal is a dry run
+    wished.jobs.insert("proposed", job)
+    proposal.propose(wished, now, :work("proposed", job.priority, job.nights))
+  })
 }
 
 data Booked is Json { id: Text, deferred: List<Release> }

@@ -26,6 +26,15 @@ pub fn replan_all(edit state: State, now: Moment) {
   replan(edit state, now, calendar.nights_ahead(calendar.day_of(now)))
 }
 
+// Replans a copy of the State just far enough to tell whether the plan would work.
+pub fn try_out(edit trial: State, now: Moment, nights: Span) -> Trouble? {
+  settle(edit trial, Housing.new(trial, calendar.day_of(now)), now, nights) catch trouble {
+    return trouble
+  }
+
+  none
+}
+
 fn settle(edit state: State, housing: Housing, now: Moment, nights: Span) {
   jobs = state.jobs_during(nights).map(((_, job)) => job)
   duties = state.duties.all().to_map()

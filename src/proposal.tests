@@ -1,0 +1,83 @@
+import server/scenarios { Reply, TestClient, day, wait }
+import ./scenes { aboard, book, job_json, new_planner, set_duty, set_flight, with_platform }
+
+fn ask(client: TestClient, team: Str, arrive: Int, depart: Int) -> Reply {
+  client.post("/jobs/proposal", job_json(team, arrive, depart, "urgent"))
+}
+
+// The teams of the jobs that are proposed, as in "ann bo, cy".
+fn proposed(client: TestClient, team: Str, arrive: Int, depart: Int) -> Text {
+  reply = ask(client, team, arrive, depart)
+  List.filled_by(reply.int_at("defer.size"), n => reply.text_at("deferred.{n}.title")).join(", ")
+}
+
+test "the lowest priority goes first, and then the latest request" with scenarios {
+  with_platform(manager => {
+    _ = book(manager, "ann", 2, 8, "low")
+    _ = book(manager, "bo", 2, 8, "low")
+    _ = book(manager, "cy", 2, 8, "high")
+    expect proposed(manager, "ed", 4, 6) == ""
+    _ = book(manager, "di", 2, 8, "normal")
+    expect proposed(manager, "ed", 4, 6) == "bo"
+    expect proposed(manager, "ed flo", 4, 6) == "bo, ann"
+
+    expect aboard(manager, 4) == "ann bo cy di"  // A proposal changes nothing.
+    expect ask(new_planner(manager, "deck"), "ed", 4, 6).status() == 403
+  })
+}
+
+test "a job is spared if another has to go anyway" with scenarios {
+  with_platform(manager => {
+    _ = book(manager, "ann", 2, 8, "low")
+    _ = book(manager, "bo cy di", 2, 8, "high")
+    expect proposed(manager, "ed flo", 4, 6) == "bo cy di"
+  })
+}
+
+test "both of a worker's jobs have to go to free their bed" with scenarios {
+  with_platform(manager => {
+    _ = book(manager, "ann", 2, 8, "low")
+    _ = book(manager, "ann", 3, 7, "normal")
+    _ = book(manager, "bo cy di", 2, 8, "high")
+    expect proposed(manager, "ed", 4, 6) == "ann, ann"
+  })
+}
+
+test "the last medic's job isn't proposed for her bed, since she'd stay" with scenarios {
+  with_platform(manager => {
+    _ = set_duty(manager, "medic", "ann flo")
+    _ = book(manager, "ann", 2, 8, "low")
+    _ = book(manager, "bo cy di", 2, 8, "high")
+    expect proposed(manager, "ed", 4, 6) == "bo cy di"
+    expect proposed(manager, "flo", 4, 6) == "ann"
+  })
+}
+
+test "jobs are proposed for their seats, and for a worker who has to change shift" with scenarios {
+  with_platform(manager => {
+    _ = book(manager, "ann", 2, 8, "low")
+    _ = book(manager, "bo", 3, 7, "low")
+    for date in [2, 7] { _ = set_flight(manager, date, "noon", "12:00", 1) }
+    expect proposed(manager, "ed", 2, 5) == "ann"
+    expect proposed(manager, "ed", 4, 7) == "bo"
+    expect proposed(manager, "ann*", 4, 5) == "ann"
+  })
+}
+
+test "a team that has no seats home is passed over" with scenarios {
+  with_platform(manager => {
+    _ = book(manager, "ann bo cy", 1, 8, "low")
+    _ = book(manager, "di", 1, 8, "high")
+    wait(day)
+    _ = set_flight(manager, 4, "noon", "12:00", 2)
+    expect proposed(manager, "ed", 4, 6) == "di"
+    expect ask(manager, "ed flo", 4, 6).text_at("error") == "no_seats_home"
+  })
+}
+
+test "urgent work is never proposed" with scenarios {
+  with_platform(manager => {
+    _ = book(manager, "ann bo cy di", 2, 8, "urgent")
+    expect ask(manager, "ed", 4, 6).text_at("error") == "no_beds"
+  })
+}
