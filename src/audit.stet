@@ -7,6 +7,7 @@ import ./calendar { Day, Span }
 import ./duty { Duty }
 import ./job { Job }
 import ./night { Night }
+import ./site { Facility }
 import ./state { State }
 
 pub fn guard_plan(before: State, after: State, edit tx: Tx) {
@@ -45,7 +46,10 @@ pub fn guard_plan(before: State, after: State, edit tx: Tx) {
   duties = after.duties.all().values()
   for day in days.first..days.end {
     night = after.night(day)
-    tx.guard_rule("everyone has a usable bed and lifeboat place", has_room(after, night))
+    tx.guard_rule(
+      "everyone has a usable bed and lifeboat place",
+      has_room(after, limits_on(after, day), night),
+    )
     tx.guard_rule("a cabin has one sleeping shift", keeps_shifts_apart(night))
     tx.guard_rule("just those who are needed are aboard", has_whole_teams(jobs, duties, day, night))
     tx.guard_rule("every duty is filled", has_duties_filled(duties, night))
@@ -74,7 +78,7 @@ fn guard_flights(state: State, duties: [Duty], day: Day, edit tx: Tx) {
     tx.guard_rule("no flight takes a duty's last holder", still_filled or aboard.is_empty())
     tx.guard_rule(
       "no flight overfills the platform",
-      aboard.size <= count_before or aboard.size <= most_aboard(state),
+      aboard.size <= count_before or aboard.size <= most_aboard(state, day),
     )
   }
 
@@ -92,6 +96,11 @@ fn affected_days(before: State, after: State, today: Day) -> Span? {
 
   _ = after.nights.all_changes(before.nights, (day, _, _) => {
     spans.push(Span.only(day))
+    true
+  })
+
+  _ = after.outages.all_changes(before.outages, (_, _, now) => {
+    if now is some(outage) { spans.push(outage.nights) }
     true
   })
 
@@ -116,26 +125,48 @@ fn affected_days(before: State, after: State, today: Day) -> Span? {
   Span.of(max(first, today), end)
 }
 
-fn most_aboard(state: State) -> Int {
-  beds = state.cabins.all().values().sum(cabin => Int(cabin.beds))
-  min(beds, state.stations.all().values().sum(station => Int(station.places)))
+// The beds and places that are left, wherever there's an outage.
+type Limits = Map<(Facility, Text), Int>
+
+fn limits_on(state: State, day: Day) -> Limits {
+  var limits: Limits = Map()
+  for row in state.outages.all_by(it => it.end).after(day) {
+    outage = row.value()
+    if outage.nights.first > day { continue }
+    edit limit = limits.get_or_insert((outage.kind, outage.name), outage.usable)
+    limit = min(limit, outage.usable)
+  }
+
+  limits
 }
 
-fn has_room(state: State, night: Night) -> Bool {
+fn usable(limits: Limits, kind: Facility, name: Str, built: Int) -> Int {
+  min(built, limits.get((kind, name)) else built)
+}
+
+fn most_aboard(state: State, day: Day) -> Int {
+  limits = limits_on(state, day)
+  beds = state.cabins.all().map(row => usable(limits, :cabin, row.key(), row.value().beds))
+  places = state.stations.all().map(row => usable(limits, :station, row.key(), row.value().places))
+  min(beds.sum(), places.sum())
+}
+
+fn has_room(state: State, limits: Limits, night: Night) -> Bool {
   var in_cabin = Map<(Str, Str), Int>(), at_station = Map<Str, Int>()
   for _, berth in night.berths {
     in_cabin.increment((berth.cabin, berth.station))
     at_station.increment(berth.station)
   }
 
-  in_cabin.all(
-    ((name, station), people) => state.cabins.get(name) is some(cabin)
-      and cabin.station == station
-      and people <= cabin.beds
-  )
-    and at_station.all(
-      (name, people) => state.stations.get(name) is some(station) and people <= station.places
-    )
+  has_beds = in_cabin.all(((name, station), people) => {
+    cabin = state.cabins.get(name) else return false
+    cabin.station == station and people <= usable(limits, :cabin, name, cabin.beds)
+  })
+
+  has_beds and at_station.all((name, people) => {
+    station = state.stations.get(name) else return false
+    people <= usable(limits, :station, name, station.places)
+  })
 }
 
 fn keeps_shifts_apart(night: Night) -> Bool {

@@ -6,7 +6,7 @@ import ./job { Place, Priority }
 import ./night { Berth }
 import ./people { Absence }
 import ./schedule
-import ./site { Cabin, Station }
+import ./site { Cabin, Outage, Station }
 
 // It's noon on day 10. Ann sleeps by night in cabin a, and Bo by day in b, for the nights 9 to 12.
 // Ann is the medic.
@@ -146,4 +146,14 @@ test "only the manager's urgent work bumps a job, of lower priority" {
   expect broken_rule(role: 0, state => state.bump(:urgent, :high)) == rule
   expect broken_rule(state => state.bump(:urgent, :urgent)) == rule
   expect broken_rule(state => state.bump(:high, :low)) == rule
+}
+
+test "nobody has a bed or a place that's out of use" {
+  (kind, name, needed) = each((Facility.cabin, "a", 1), (Facility.station, "east", 2))
+  outage = Outage { kind, name, usable: needed - 1, nights: Span.only(12) }
+  expect broken_rule(state => state.outages.put("1", outage))
+    == "everyone has a usable bed and lifeboat place"
+  expect broken_rule(state => state.outages.put("1", Outage { ..outage, usable: needed })) is none
+  expect broken_rule(state => state.outages.put("1", Outage { ..outage, nights: Span.only(13) }))
+    is none
 }

@@ -7,17 +7,18 @@ import ./schedule
 import ./state { State }
 
 // What room is needed for. It's in the State already, but the nights haven't been replanned.
-pub type Need = work(id: Text, priority: Priority, nights: Span)
+pub type Need = work(id: Text, priority: Priority, nights: Span) | outage(id: Text, nights: Span)
 
 pub fn Need.nights(self) -> Span {
   match self {
-    :work(_, _, nights) => nights
+    :work(_, _, nights) | :outage(_, nights) => nights
   }
 }
 
 fn Need.reason(self) -> Reason {
   match self {
     :work(id, _, _) => :bumped_by(id)
+    :outage(id, _) => :outage(id)
   }
 }
 
@@ -25,6 +26,7 @@ pub fn Need.may_defer(self, job: Job) -> Bool {
   is_in_the_way = Span.of(job.nights.first, job.end())?.overlap(@nights()) is not none
   match self {
     :work(_, priority, _) => is_in_the_way and job.priority.rank < priority.rank
+    :outage(_, _) => is_in_the_way  // No job matters more than a bed or a lifeboat place.
   }
 }
 

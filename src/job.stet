@@ -33,7 +33,7 @@ fn Place.outside(self, away: Span) -> List<Place> {
   parts
 }
 
-pub type Reason = canceled | lost_worker(badge: Text) | bumped_by(job: Text)
+pub type Reason = canceled | lost_worker(badge: Text) | bumped_by(job: Text) | outage(id: Text)
 
 // The job doesn't run on the night `from` or after it. The earlier nights stay on record.
 pub data Stop { from: Day, reason: Reason }

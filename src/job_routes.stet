@@ -40,6 +40,7 @@ data JobView is Json {
   stopped_from: Date?,
   lost_worker: Text?,
   bumped_by: Text?,
+  outage: Text?,
   rebooked_as: Text?,
 }
 
@@ -64,6 +65,7 @@ fn job_view(id: Str, job: Job) -> JobView {
     stopped_from: job.stop.map(stop => date_of(stop.from)),
     lost_worker: if job.stop?.reason is some(:lost_worker(badge)) { some(badge) } else { none },
     bumped_by: if job.stop?.reason is some(:bumped_by(other)) { some(other) } else { none },
+    outage: if job.stop?.reason is some(:outage(cause)) { some(cause) } else { none },
     rebooked_as: job.rebooked_as,
   }
 }

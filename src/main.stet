@@ -15,6 +15,7 @@ import ./duty_routes
 import ./flight_routes
 import ./job_routes
 import ./night_routes
+import ./outage_routes
 import ./refusal
 import ./site_routes
 import ./state { database }
@@ -28,6 +29,7 @@ fn add_routes(edit router: http.Router<Text>) {
   duty_routes.add_routes(edit router)
   flight_routes.add_routes(edit router)
   job_routes.add_routes(edit router)
+  outage_routes.add_routes(edit router)
   night_routes.add_routes(edit router)
   router.health("/healthz", () => true)
 }

@@ -5,6 +5,7 @@ import server/http { Request, SignedIn }
 import server/verbs { Verbs }
 import ./cabins { Shift }
 import ./calendar { Span }
+import ./schedule
 import ./state { database }
 
 pub fn add_routes(edit router: http.Router<Text>) { router.read("GET /nights/:date", show_night) }
@@ -22,13 +23,14 @@ data PersonView is Json {
 data NightView is Json {
   date: Date,
   aboard: Int,
+  capacity: Int?,  // left out for a past night, since the platform may have changed
   duties: Map<Text, Text>,
   people: List<PersonView>,
 }
 
 // People are listed by station and then by cabin, which is how they'd be mustered.
 fn show_night(_: SignedIn<Text>, request: Request, date: Date) -> NightView {
-  day = date.day_number()
+  (day, today) = (date.day_number(), calendar.day_of(Clock.now()))
   database.read(request, state => {
     jobs = state.jobs_during(Span.only(day))
     night = state.night(day)
@@ -47,6 +49,7 @@ fn show_night(_: SignedIn<Text>, request: Request, date: Date) -> NightView {
     })
 
     people.sort_by(person => (person.station[..], person.cabin[..], person.worker[..]))
-    NightView { date, aboard: people.size, duties: night.on_duty, people }
+    capacity = if day >= today { some(schedule.capacity(state, day)) } else { none }
+    NightView { date, aboard: people.size, capacity, duties: night.on_duty, people }
   })
 }

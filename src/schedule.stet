@@ -9,6 +9,7 @@ import ./job { Job }
 import ./night { Berth, Night }
 import ./roster
 import ./seating { Travel }
+import ./site { Outage }
 import ./state { State }
 import ./trouble { Cause, Trouble }
 
@@ -88,7 +89,7 @@ fn seat_passengers(edit state: State, housing: Housing, now: Moment, day: Day) {
     ),
     aboard,
     duties: state.duties.all().values(),
-    capacity: housing.quarters.capacity(),
+    capacity: housing.usable(day).capacity(),
   }
 
   for at, load in seating.seat(travel, to_come.map<Size>(((_, flight)) => flight.seats)) {
@@ -118,8 +119,9 @@ fn carry_cabins_forward(edit state: State, housing: Housing, from: Day) {
   }
 }
 
-// The platform's cabins and stations, with each cabin's position among them.
-type Housing { today: Day, quarters: Quarters, positions: Map<Text, Size> }
+// The platform's cabins and stations, with each cabin's position among them, and the outages to
+// come.
+type Housing { today: Day, quarters: Quarters, positions: Map<Text, Size>, outages: List<Outage> }
 
 fn Housing.new(state: State, today: Day) -> Housing {
   stations =
@@ -132,12 +134,37 @@ fn Housing.new(state: State, today: Day) -> Housing {
     all_cabins.push(UsableCabin { name, beds: cabin.beds, station })
   }
 
-  Housing { today, quarters: Quarters { cabins: all_cabins, stations }, positions }
+  Housing {
+    today,
+    quarters: Quarters { cabins: all_cabins, stations },
+    positions,
+    outages: state.outages_from(today).map(((_, outage)) => outage),
+  }
 }
+
+fn Housing.usable(self, day: Day) -> Quarters {
+  var usable_cabins = copy @quarters.cabins, stations = copy @quarters.stations
+  for outage in @outages {
+    if not outage.nights.has(day) { continue }
+    match outage.kind {
+      :cabin => if @positions.get(outage.name) is some(at) {
+        usable_cabins[at].beds = min(usable_cabins[at].beds, outage.usable)
+      }
+      :station => for edit station in stations {
+        if station.name == outage.name { station.places = min(station.places, outage.usable) }
+      }
+    }
+  }
+
+  Quarters { cabins: usable_cabins, stations }
+}
+
+// How many the platform can take on a night to come.
+pub fn capacity(state: State, day: Day) -> Int { Housing.new(state, day).usable(day).capacity() }
 
 fn Housing.berths(self, state: State, day: Day, crew: Map<Text, Shift>) -> Map<Text, Berth> {
   if crew.is_empty() { return Map() }
-  quarters = @quarters
+  quarters = @usable(day)
   bunks = cabins.assign(quarters, @sleepers(state, day, crew))
     else fail Trouble { day, cause: shortage(quarters, crew.size) }
 

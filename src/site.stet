@@ -1,4 +1,5 @@
 // What the platform has to put people in.
+import ./calendar { Span }
 
 // The name of a station, a cabin or the like. It's used in paths, so it has few kinds of character.
 pub type Code = Text
@@ -16,3 +17,9 @@ pub type Beds = Int where 1 <= it <= 16
 
 // Whoever sleeps in a cabin has their lifeboat place at its station.
 pub data Cabin { beds: Beds, station: Code }
+
+pub type Facility = cabin | station
+pub type Usable = Int where 0 <= it <= 1_000
+
+// On these nights, at most `usable` of a cabin's beds or a station's places can be used.
+pub data Outage { kind: Facility, name: Code, usable: Usable, nights: Span }

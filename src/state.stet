@@ -11,7 +11,7 @@ import ./job { Job }
 import ./night { Night }
 import ./people { Absence, Planner, Worker }
 import ./refusal
-import ./site { Cabin, Station }
+import ./site { Cabin, Outage, Station }
 
 pub type State {
   pub planners: store.Table<Text, Planner> = store.Table(),  // by member id
@@ -20,6 +20,7 @@ pub type State {
   pub absences: store.Table<(Text, Text), Absence, store.InMemory, AbsenceIndexes> = store.Table(),
   pub stations: store.Table<Text, Station> = store.Table(),  // by name
   pub cabins: store.Table<Text, Cabin> = store.Table(),  // by name
+  pub outages: store.Table<Text, Outage, store.InMemory, OutageIndexes> = store.Table(),  // by id
   pub duties: store.Table<Text, Duty> = store.Table(),  // by name
   pub flights: store.Table<(Day, Text), Flight> = store.Table(),  // by day and name
   pub jobs: store.Table<Text, Job, store.InMemory, JobIndexes> = store.Table(),  // by id
@@ -41,6 +42,17 @@ pub data AbsenceIndexes { end: store.Index<Day> }
 
 pub AbsenceIndexes is store.Indexes<(Text, Text), Absence> {
   fn add_keys(edit self, _key: (Text, Text), absence: Absence) { @end.add(absence.nights.end) }
+}
+
+pub data OutageIndexes { end: store.Index<Day> }
+
+pub OutageIndexes is store.Indexes<Text, Outage> {
+  fn add_keys(edit self, _id: Text, outage: Outage) { @end.add(outage.nights.end) }
+}
+
+// The outages that aren't over by that night, with their ids.
+pub fn State.outages_from(self, night: Day) -> List<(Text, Outage)> {
+  @outages.all_by(it => it.end).after(night).to_list()
 }
 
 pub fn State.worker(self, badge: Str) -> Worker {
@@ -110,6 +122,7 @@ pub State is saved_state.Stored {
       absences: _,
       stations: _,
       cabins: _,
+      outages: _,
       duties: _,
       flights: _,
       jobs: _,
@@ -127,6 +140,7 @@ fn guard_access(before: State, after: State, edit tx: Tx) {
   same_setup = after.planners.all_changes(before.planners, (_, _, _) => false)
     and after.stations.all_changes(before.stations, (_, _, _) => false)
     and after.cabins.all_changes(before.cabins, (_, _, _) => false)
+    and after.outages.all_changes(before.outages, (_, _, _) => false)
     and after.duties.all_changes(before.duties, (_, _, _) => false)
     and after.flights.all_changes(
       before.flights,
