@@ -91,7 +91,9 @@ fn set_up_department(name: Str) -> Customer {
 test "no sequence of requests breaks a rule, panics or gets a 500" (seed: request_search.Seed)
     with scenarios {
   set_time_limit(5m)
-  request_search.run(with_server, seed, set_up_department)
+
+  // A replay doesn't know the password that's current. accounts.tests covers that route.
+  request_search.run(with_server, seed, set_up_department, except: ["POST /password"])
 }
 
 test "a stranger can read nothing, and only the manager sets up the platform" with scenarios {

@@ -1,0 +1,252 @@
+// Random days on the platform, through the server's routes.
+import json
+import random { Rng }
+import server/scenarios { Reply, TestClient, wait }
+import ./scenes { aboard, job_json, march, set_duty, set_flight, with_platform }
+
+const badges = ["ann", "bo", "cy", "di", "ed", "flo"]
+const medics = ["ann", "bo", "ed"]
+const day_sleepers = ["ed", "flo"]
+
+fn pick(edit rng: Rng, choices: [Str]) -> Text { copy choices[rng.below(choices.size)] }
+
+// A few nights from today on, before the last flight.
+fn some_dates(edit rng: Rng, today: Int) -> (Int, Int) {
+  first = today + rng.below(10 - today)
+  (first, min(first + 1 + rng.below(5), 10))
+}
+
+// A job as the model sees it. It runs on the nights from `first` to just before `end`.
+data Booking {
+  id: Text = "",
+  essential: List<Text>,
+  others: List<Text>,
+  first: Int,
+  end: Int,
+  is_urgent: Bool,
+}
+
+fn some_booking(edit rng: Rng, today: Int, is_urgent: Bool) -> Booking {
+  var team = badges.map<Text>(badge => badge)
+  rng.shuffle(edit team)
+  (first, end) = some_dates(edit rng, today)
+  Booking { essential: team[..1], others: team[1..1 + rng.below(3)], first, end, is_urgent }
+}
+
+fn Booking.body(self, edit rng: Rng) -> Text {
+  team = (@essential + @others).map(badge => {
+    "{badge}{if @others.has(badge) { "?" } else { "" }}{if day_sleepers.has(badge) { "*" } else { "" }}"
+  })
+
+  job_json(
+    team.join(" "),
+    @first,
+    @end,
+    if @is_urgent { "urgent" } else { pick(edit rng, ["low", "normal", "high"]) },
+  )
+}
+
+fn deferring(body: Str, ids: [Text]) -> Text { "\{\"defer\":{json.encode(copy ids)},{body[1..]}" }
+
+// Asks for a proposal, and accepts it. One that's given has to work, and has to need every job in
+// it.
+fn accept_proposal(manager: TestClient, path: Str, body: Str) -> (List<Text>, Reply) {
+  proposal = manager.post("{path}/proposal", body)
+  if proposal.status() != 200 {
+    expect manager.post(path, body).status() == proposal.status()
+    return ([], proposal)
+  }
+
+  ids = json.decode<List<Text>>(proposal.json_at("defer"))
+  for spared in ids {
+    expect manager.post(path, deferring(body, ids.filter(id => id != spared))).status() == 409
+  }
+
+  accepted = manager.post(path, deferring(body, ids))
+  expect accepted.status() == 201 and accepted.json_at("deferred") == proposal.json_at("deferred")
+  (ids, accepted)
+}
+
+fn absence(from: Int, until: Int) -> Text {
+  "\{\"from\":\"{march(from)}\",\"until\":\"{march(until)}\"}"
+}
+
+// The spec, for a platform of two double cabins that always has enough seats. `lists` is who was
+// aboard on each night before this step.
+data Model {
+  today: Int = 1,
+  jobs: List<Booking> = [],
+  away: Set<(Text, Int)> = Set(),
+  lists: List<List<Text>> = List<List<Text>>.filled(11, []),
+}
+
+fn Model.stop(edit self, id: Str, from: Int) {
+  for edit job in @jobs {
+    if job.id == id {
+      job.end = if job.first > @today { job.first } else { min(job.end, from) }
+    }
+  }
+}
+
+// Each list that would be right for the night. There's a choice only of which idle medic stays.
+fn Model.right_lists(self, night: Int) -> List<List<Text>> {
+  teams =
+    @jobs.filter(job => job.first <= night < job.end).flat_map(job => job.essential + job.others)
+  working = Set.of(teams).keys().filter(badge => not @away.has((badge, night))).sorted()
+  if working.is_empty() or working.any(badge => medics.has(badge)) { return [working] }
+  idle_medics = @lists[night].filter(badge => medics.has(badge) and not @away.has((badge, night)))
+  idle_medics.map(medic => (working + [medic]).sorted())
+}
+
+fn fits(list: [Text]) -> Bool {
+  by_day = list.count(badge => day_sleepers.has(badge))
+  by_day.ceil_div(2) + (list.size - by_day).ceil_div(2) <= 2
+}
+
+fn Model.works(self) -> Bool {
+  every night in @today..10 { @right_lists(night).any(list => fits(list)) }
+}
+
+// Takes one step on the server and in the model, and returns whether the server agreed to it.
+fn Model.step(edit self, edit rng: Rng, manager: TestClient) -> Bool {
+  match rng.below(8) {
+    0..=5 => {
+      var job = some_booking(edit rng, @today, is_urgent: rng.below(4) == 0)
+      team = job.essential + job.others
+      if @away.any(((badge, night)) => team.has(badge) and job.first <= night < job.end) {
+        return true
+      }
+
+      body = job.body(edit rng)
+      (ids, reply) = if job.is_urgent {
+        accept_proposal(manager, "/jobs", body)
+      } else {
+        (List<Text>(), manager.post("/jobs", body))
+      }
+
+      is_booked = reply.status() == 201
+      for other in copy @jobs {
+        // If there's no proposal, deferring everything that could be mustn't work either.
+        may_go = job.is_urgent
+          and not other.is_urgent
+          and max(other.first, job.first) < min(other.end, job.end)
+        expect may_go or not ids.has(other.id)
+        if ids.has(other.id) or (may_go and not is_booked) { @stop(other.id, job.first) }
+      }
+
+      if is_booked { job.id = reply.text_at("id") }
+      @jobs.push(job)
+      is_booked
+    }
+    6 => {
+      job = rng.choice(@jobs.filter(it => max(it.first, @today) < it.end)) else return true
+      @stop(job.id, @today)
+      manager.post("/jobs/{job.id}/cancel", "").status() == 200
+    }
+    else => {
+      (badge, (from, until)) = (pick(edit rng, badges), some_dates(edit rng, @today))
+      for night in from..until { @away.add((badge, night)) }
+      for job in copy @jobs {
+        if job.essential.has(badge) and max(from, job.first) < min(until, job.end) {
+          @stop(job.id, max(from, job.first))
+        }
+      }
+
+      manager.post("/workers/{badge}/absences", absence(from, until)).status() == 201
+    }
+  }
+}
+
+test "the server agrees with a plain model of the spec" (seed: u32) with scenarios {
+  set_time_limit(5m)
+  with_platform(manager => {
+    _ = set_duty(manager, "medic", medics.join(" "))
+    var rng = random.new(seed), model = Model {}
+    for step in 1..=40 {
+      var next = copy model
+      is_done = next.step(edit rng, manager)
+      expect is_done == next.works()
+      if is_done { model = next }
+
+      for night in 1..10 {
+        list = aboard(manager, night).words().map<Text>(badge => badge)
+        expect if is_done and night >= model.today {
+          model.right_lists(night).has(list)
+        } else {
+          list == model.lists[night]
+        }
+
+        model.lists[night] = list
+      }
+
+      if step % 10 == 0 {
+        wait(24h)
+        model.today += 1
+      }
+    }
+  })
+}
+
+fn some_outage(edit rng: Rng, from: Int, until: Int) -> Text {
+  name = pick(edit rng, ["a", "c", "east", "west"])
+  json.object()
+    .put("kind", if name.size == 1 { "cabin" } else { "station" })
+    .put("name", name)
+    .put("usable", rng.below(3))
+    .put("from", march(from))
+    .put("until", march(until))
+    .finish()
+}
+
+fn any_change(edit rng: Rng, manager: TestClient, today: Int) -> Reply {
+  (from, until) = some_dates(edit rng, today)
+  (badge, other) = (pick(edit rng, badges), pick(edit rng, badges))
+  (flight, hour) =
+    (pick(edit rng, ["noon", "early", "late"]), pick(edit rng, ["07:00", "12:00", "18:00"]))
+  match rng.below(14) {
+    0..=3 => {
+      job = some_booking(edit rng, today, is_urgent: false)
+      manager.post("/jobs", job.body(edit rng))
+    }
+    4 | 5 => {
+      job = some_booking(edit rng, today, is_urgent: true)
+      accept_proposal(manager, "/jobs", job.body(edit rng)).1
+    }
+    6 => accept_proposal(manager, "/outages", some_outage(edit rng, from, until)).1
+    7 => manager.post("/workers/{badge}/absences", absence(from, until))
+    8 => manager.post(
+      "/workers/{badge}/absences",
+      absence(from, until).replace("\{", "\{\"replacement\":\"{other}\","),
+    )
+    9 | 10 => set_flight(manager, from, flight, hour, 1 + rng.below(3))
+    11 => set_duty(manager, pick(edit rng, ["medic", "coxswain"]), "{badge} {other} ann")
+    12 => {
+      cabin =
+        json.object().put("beds", 1 + rng.below(3)).put("station", pick(edit rng, ["east", "west"]))
+      manager.put("/cabins/{pick(edit rng, ["a", "b", "c"])}", cabin.finish())
+    }
+    else => {
+      jobs = manager.get("/jobs")
+      if jobs.int_at("items.size") == 0 { return jobs }
+      id = jobs.text_at("items.{rng.below(jobs.int_at("items.size"))}.id")
+      manager.post("/jobs/{id}/cancel?from={march(from)}", "")
+    }
+  }
+}
+
+// A change that the audit has to stop gets a 500, so this fails if the scheduler ever breaks a
+// rule.
+test "no mix of small flights, outages, duties and passing hours breaks a rule" (seed: u32)
+    with scenarios {
+  set_time_limit(5m)
+  with_platform(manager => {
+    _ = manager.put("/stations/west", `{"places":2}`)
+    _ = manager.put("/cabins/c", `{"beds":3,"station":"west"}`)
+    var rng = random.new(seed)
+    for step in 0..100 {
+      status = any_change(edit rng, manager, today: 1 + (9 + step) / 24).status()
+      expect status is 200 | 201 | 409
+      wait(1h)
+    }
+  })
+}
