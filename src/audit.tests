@@ -51,7 +51,11 @@ fn State.put_up(
   cabin: Str,
   station: Str = "east",
 ) {
-  _ = @nights.update(day, night => night.berths.put(worker, Berth { sleeps, cabin, station }))
+  _ = @nights.update(day, row => row.edit_value(night => night.berths[worker] = Berth {
+    sleeps,
+    cabin,
+    station,
+  }))
 }
 
 test "a past night's list never changes" {

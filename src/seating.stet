@@ -41,7 +41,13 @@ pub fn seat(travel: Travel, seats: [Size]) -> List<Load> {
     fail Trouble { day, cause: :no_seats_home(travel.leaving, total) }
   }
 
-  var arriving = reliefs_first(travel), leaving = travel.leaving, aboard = copy travel.aboard
+  // The other duties have a holder who isn't flying.
+  staying = travel.aboard.difference(Set.of(travel.leaving))
+  at_risk = travel.duties.filter(duty => not duty.is_filled_by(staying))
+
+  var arriving = reliefs_first(travel.arriving, at_risk)
+  var leaving = travel.leaving
+  var aboard = copy travel.aboard
   var loads = List<Load>()
   for done, count in seats {
     invariant are_within(loads, seats[..done])
@@ -56,11 +62,12 @@ pub fn seat(travel: Travel, seats: [Size]) -> List<Load> {
     limit = max(aboard.size, travel.capacity)
     outbound: List<Text> = arriving.first_items(count)
     aboard.extend(outbound)
-    homebound = board_for_home(edit aboard, leaving, count, travel.duties)
+    homebound = board_for_home(edit aboard, leaving, count, at_risk)
     if aboard.size > limit { fail Trouble { day, cause: :no_handover } }
 
-    arriving.retain(worker => not outbound.has(worker))
-    leaving.retain(worker => not homebound.has(worker))
+    arriving = arriving.split_off(outbound.size)
+    gone = Set.of(homebound)
+    leaving.retain(worker => not gone.has(worker))
     loads.push(Load { outbound, homebound })
   }
 
@@ -74,20 +81,18 @@ spec fn are_within(loads: [Load], seats: [Size]) -> Bool {
   }
 }
 
-// Puts one holder of each duty that would otherwise fall empty at the front of those arriving.
-fn reliefs_first(travel: Travel) -> List<Text> {
-  claim every worker in travel.arriving { result.has(worker) }
+// Puts one holder of each of these duties at the front of those arriving.
+fn reliefs_first(arriving: [Text], duties: [Duty]) -> List<Text> {
+  claim every worker in arriving { result.has(worker) }
 
-  if travel.arriving.is_empty() { return [] }
-  var staying = travel.aboard.difference(Set.of(travel.leaving)), reliefs = List<Text>()
-  for duty in travel.duties {
-    if duty.is_filled_by(staying) { continue }
-    relief = travel.arriving.first_where(worker => duty.holders.has(worker)) else continue
-    staying.add(relief)
-    reliefs.push(relief)
+  var reliefs = Set<Text>()
+  for duty in duties {
+    if duty.is_filled_by(reliefs) { continue }
+    holders = Set.of(duty.holders)
+    if arriving.first_where(worker => holders.has(worker)) is some(relief) { reliefs.add(relief) }
   }
 
-  reliefs + travel.arriving.filter(worker => not reliefs.has(worker))
+  reliefs.keys() + arriving.filter(worker => not reliefs.has(worker))
 }
 
 // Takes as many of `leaving` off the platform as may go on one flight. A duty's last holder waits

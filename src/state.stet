@@ -24,7 +24,7 @@ pub type State {
   pub duties: store.Table<Text, Duty> = store.Table(),  // by name
   pub flights: store.Table<(Day, Text), Flight> = store.Table(),  // by day and name
   pub jobs: store.Table<Text, Job, store.InMemory, JobIndexes> = store.Table(),  // by id
-  pub nights: store.Table<Day, Night> = store.Table(),  // only those with someone aboard
+  pub nights: store.Table<Day, Frozen<Night>> = store.Table(),  // only those with someone aboard
 }
 
 pub State is store.Tables
@@ -99,12 +99,12 @@ pub fn State.flights_on(self, day: Day) -> List<(Text, Flight)> {
   flights.sorted_by(((_, flight)) => flight.time)
 }
 
-pub fn State.night(self, day: Day) -> Night { @nights.get(day) else Night {} }
+pub fn State.night(self, day: Day) -> Frozen<Night> { @nights.get(day) else Frozen.of(Night {}) }
 
 // Returns false if the list was like that already.
 pub fn State.set_night(edit self, day: Day, take night: Night) -> Bool {
-  if night == @night(day) { return false }
-  if night.berths.is_empty() { @nights.remove(day) } else { @nights.put(day, night) }
+  if night == @night(day).value { return false }
+  if night.berths.is_empty() { @nights.remove(day) } else { @nights.put(day, Frozen.of(night)) }
   true
 }
 

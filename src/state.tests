@@ -72,5 +72,6 @@ test "jobs are kept, and a planner cancels only their department's" {
 }
 
 test "the plan is audited" {
-  expect broken_rule(state => state.nights.put(-1, Night {})) == "a past night's list never changes"
+  expect broken_rule(state => state.nights.put(-1, Frozen.of(Night {})))
+    == "a past night's list never changes"
 }
