@@ -54,19 +54,13 @@ pub fn make_room(edit state: State, now: Moment, need: Need, ids: [Text]) -> Lis
     jobs.push((id, job))
   }
 
-  affected = defer_all(edit state, need, jobs, calendar.day_of(now))
-  schedule.replan(edit state, now, affected)
-  jobs.map(((id, job)) => release.describe(state, id, job))
-}
-
-// Returns the nights that need replanning.
-pub fn defer_all(edit state: State, need: Need, jobs: [(Text, Job)], today: Day) -> Span {
   var affected = need.nights()
   for (id, job) in jobs {
-    stopped = need.deferred(job, today)
+    stopped = need.deferred(job, calendar.day_of(now))
     affected = affected.joined(Span { first: stopped.end(), end: job.end() })
     state.jobs.put(id, stopped)
   }
 
-  affected
+  schedule.replan(edit state, now, affected)
+  jobs.map(((id, job)) => release.describe(state, id, job))
 }

@@ -11,3 +11,5 @@ pub data Night {
   on_duty: Map<Text, Text> = Map(),
   kept_for_duty: List<Text> = [],
 }
+
+pub fn Night.people(self) -> Set<Text> { Set.of(@berths.keys()) }

@@ -5,7 +5,7 @@ import server/http { Request, SignedIn }
 import server/verbs { Verbs }
 import ./cabins { Shift }
 import ./calendar { Span }
-import ./schedule
+import ./housing { Housing }
 import ./state { database }
 
 pub fn add_routes(edit router: http.Router<Text>) { router.read("GET /nights/:date", show_night) }
@@ -49,7 +49,7 @@ fn show_night(_: SignedIn<Text>, request: Request, date: Date) -> NightView {
     })
 
     people.sort_by(person => (person.station[..], person.cabin[..], person.worker[..]))
-    capacity = if day >= today { some(schedule.capacity(state, day)) } else { none }
+    capacity = if day >= today { some(Housing.new(state, today).capacity(day)) } else { none }
     NightView { date, aboard: people.size, capacity, duties: night.on_duty, people }
   })
 }

@@ -14,98 +14,135 @@ pub data Proposal is Json { defer: List<Text>, deferred: List<Release> }
 // Defers the least valuable job that bears on each trouble, until there's none. Then it spares any
 // that turn out not to matter. It fails with the trouble that it couldn't get past.
 pub fn propose(state: State, now: Moment, need: Need) -> Proposal {
-  search = Search.new(state, now, need)
-  chosen = search.spare(search.choose_enough() catch trouble { fail trouble.error() })
-  ids = chosen.map(at => search.candidates[at].0)
+  var search = Search.new(state, now, need)
+
+  // allow(lost-edit): a proposal is a dry run
+  search.choose_enough() catch trouble { fail trouble.error() }
+  search.spare()
+
+  ids = search.candidates.filter(it => it.fate is :chosen(_)).map(it => it.id)
   var trial = copy state
 
   // allow(lost-edit): a proposal is a dry run
   Proposal { deferred: bumping.make_room(edit trial, now, need, ids), defer: ids }
 }
 
-// `candidates` has the least valuable first. A choice is a list of positions in it.
-type Search {
-  state: read State,
-  now: Moment,
-  today: Day,
-  need: Need,
-  candidates: List<(Text, Job)>,
-}
+// A job is `chosen` for the trouble on some day.
+type Fate = untried | chosen(Day) | put_back
+
+// `freed` is the nights that the job gives up if it's deferred.
+data Candidate { id: Text, booked: Job, deferred: Job, freed: Span, fate: Fate = :untried }
+
+// `trial` has the chosen jobs deferred. `candidates` has the least valuable first.
+type Search { trial: State, now: Moment, need: Span, candidates: List<Candidate> }
 
 // Within a priority, a job that hasn't begun goes before one that has, and then the later request.
 fn Search.new(state: State, now: Moment, need: Need) -> Search {
   today = calendar.day_of(now)
-  candidates = state.jobs_during(need.nights())
-    .filter(((_, job)) => need.may_defer(job))
-    .sorted_by(((id, _)) => id[..])
-    .reversed()
-    .sorted_by(((_, job)) => (job.priority.rank, job.nights.first <= today))
-  Search { state, now, today, need, candidates }
+  var candidates = List<Candidate>()
+  for (id, booked) in state.jobs_during(need.nights()) {
+    if not need.may_defer(booked) { continue }
+    deferred = need.deferred(booked, today)
+    candidates.push(Candidate {
+      id,
+      booked,
+      deferred,
+      freed: Span { first: deferred.end(), end: booked.end() },
+    })
+  }
+
+  candidates.sort_by(it => it.id[..])
+  candidates.reverse()
+  candidates.sort_by(it => (it.booked.priority.rank, it.booked.nights.first <= today))
+  Search { trial: copy state, now, need: need.nights(), candidates }
 }
 
-fn Search.trouble_with(self, chosen: [Size]) -> Trouble? {
-  var trial = copy @state
+fn Search.decide(edit self, at: Size, fate: Fate) {
+  edit candidate = @candidates[at]
+  candidate.fate = fate
+  @trial.jobs.put(
+    candidate.id,
+    if fate is :chosen(_) { candidate.deferred } else { candidate.booked },
+  )
+}
 
-  // allow(lost-edit): a proposal is a dry run
-  affected = bumping.defer_all(edit trial, @need, chosen.map(at => @candidates[at]), @today)
-  schedule.try_out(edit trial, @now, affected)
+// Every night that the need or a chosen job has changed.
+fn Search.affected(self) -> Span {
+  var nights = @need
+  for it in @candidates {
+    if it.fate is :chosen(_) { nights = nights.joined(it.freed) }
+  }
+
+  nights
+}
+
+// The next trouble is most likely on the day of the last or after it, so it looks there first.
+fn Search.next_trouble(self, last: Day) -> Trouble? {
+  nights = @affected()
+  later = nights.overlap(Span { first: last - 1, end: max(last, nights.end) })
+  if later is some(rest) and schedule.trouble_in(@trial, @now, rest) is some(trouble) {
+    return trouble
+  }
+
+  if later == nights { none } else { schedule.trouble_in(@trial, @now, nights) }
 }
 
 // A deferral can cause trouble of its own, as when its team has no flight home. That job is then
 // put back, and not tried again.
-fn Search.choose_enough(self) -> List<Size> {
-  var chosen = List<Size>(), untried = List.filled_by<Size>(@candidates.size, at => at)
-  var side_effect: Trouble? = none
-  while @trouble_with(chosen) is some(trouble) {
-    if untried.find_where(at => @would_ease(@candidates[at].1, trouble)) is some(next) {
-      chosen.push(untried.remove(next))
-    } else if chosen.find_last_where(at => may_have_caused(@candidates[at].1, trouble))
-        is some(culprit) {
-      _ = chosen.remove(culprit)
+fn Search.choose_enough(edit self) {
+  var day = @need.first, side_effect: Trouble? = none
+  while @next_trouble(day) is some(trouble) {
+    day = trouble.day
+    if @candidates.find_where(it => it.fate is :untried and it.would_ease(trouble)) is some(next) {
+      @decide(next, :chosen(day))
+    } else if @candidates.find_last_where(
+      it => it.fate is :chosen(_) and it.may_have_caused(trouble)
+    ) is some(culprit) {
+      @decide(culprit, :put_back)
       side_effect = trouble
     } else {
       fail side_effect else trouble
     }
   }
-
-  chosen.sorted()
 }
 
-// Puts back every job that can be, starting with the most valuable.
-fn Search.spare(self, enough: [Size]) -> List<Size> {
-  var chosen = copy enough
-  loop {
-    count_before = chosen.size
-    for spared in chosen.reversed() {
-      fewer = chosen.filter(at => at != spared)
-      if @trouble_with(fewer) is none { chosen = fewer }
+// Puts back every job that can be, starting with the most valuable. One that's put back may bring
+// a holder or free a seat, so it goes round again until there are no more.
+fn Search.spare(edit self) {
+  var has_spared = true
+  while has_spared {
+    has_spared = false
+    for at in reverse 0..@candidates.size {
+      :chosen(day) = @candidates[at].fate else continue
+      @decide(at, :put_back)
+      is_needed = schedule.trouble_in(@trial, @now, Span.only(day)) is not none
+        or schedule.trouble_in(@trial, @now, @candidates[at].freed) is not none
+      if is_needed { @decide(at, :chosen(day)) } else { has_spared = true }
     }
-
-    // A job that's put back may bring a holder or free a seat, and so let another be spared.
-    if chosen.size == count_before { return chosen }
   }
 }
 
-fn Search.would_ease(self, job: Job, trouble: Trouble) -> Bool {
-  deferred = @need.deferred(job, @today)
+fn Candidate.would_ease(self, trouble: Trouble) -> Bool {
   day = trouble.day
   match trouble.cause {
-    :no_beds(_, _) | :no_lifeboat_places(_, _) | :no_cabins_for_shifts =>
-      job.runs_on(day) and not deferred.runs_on(day)
-    :two_shifts(worker) => job.needs(worker, day) and not deferred.runs_on(day)
-    :no_seats_out(passengers, _) =>
-      passengers.any(worker => job.needs(worker, day)) and not deferred.runs_on(day)
-    :no_seats_home(passengers, _) =>
-      passengers.any(worker => job.needs(worker, day - 1)) and not deferred.runs_on(day - 1)
+    :no_beds(_, _) | :no_lifeboat_places(_, _) | :no_cabins_for_shifts => @freed.has(day)
+    :two_shifts(worker) => @frees_any([worker], day)
+    :no_seats_out(passengers, _) => @frees_any(passengers, day)
+    :no_seats_home(passengers, _) => @frees_any(passengers, day - 1)
     :duty_unfilled(_) | :no_handover => false
   }
 }
 
-fn may_have_caused(job: Job, trouble: Trouble) -> Bool {
+fn Candidate.frees_any(self, workers: [Text], night: Day) -> Bool {
+  @freed.has(night) and workers.any(worker => @booked.needs(worker, night))
+}
+
+fn Candidate.may_have_caused(self, trouble: Trouble) -> Bool {
+  is_near = @freed.first <= trouble.day <= @freed.end
   match trouble.cause {
     :no_seats_out(passengers, _) | :no_seats_home(passengers, _) =>
-      job.team.any(place => passengers.has(place.worker))
-    :no_handover => job.nights.first <= trouble.day <= job.end()
+      is_near and @booked.team.any(place => passengers.has(place.worker))
+    :no_handover => is_near
     :no_beds(_, _)
       | :no_lifeboat_places(_, _)
       | :no_cabins_for_shifts
