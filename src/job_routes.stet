@@ -21,7 +21,7 @@ import ./state { database, State }
 pub fn add_routes(edit router: http.Router<Text>) {
   router.read("GET /jobs", list_jobs)
   router.read("GET /jobs/:id", show_job)
-  router.read("POST /jobs/proposal", propose_for_job)
+  router.with(proposal.route_options, group => group.read("POST /jobs/proposal", propose_for_job))
   router.write("POST /jobs", request_job)
   router.write("POST /jobs/:id/cancel", cancel_job)
 }

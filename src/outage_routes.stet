@@ -13,7 +13,10 @@ import ./state { database, State }
 
 pub fn add_routes(edit router: http.Router<Text>) {
   router.read("GET /outages", list_outages)
-  router.read("POST /outages/proposal", propose_for_outage)
+  router.with(
+    proposal.route_options,
+    group => group.read("POST /outages/proposal", propose_for_outage),
+  )
   router.write("POST /outages", add_outage)
   router.write("DELETE /outages/:id", remove_outage)
 }

@@ -1,6 +1,7 @@
 // Proposes which jobs to defer. A proposal changes nothing: the manager sends its jobs back with
 // the request, and they're checked again then.
 import json { Json }
+import server/http
 import ./bumping { Need }
 import ./calendar { Day, Span }
 import ./job { Job }
@@ -8,6 +9,9 @@ import ./release { Release }
 import ./schedule
 import ./state { State }
 import ./trouble { Trouble }
+
+// A search may replan the whole horizon several times.
+pub const route_options = http.Options { time_limit: 2m }
 
 pub data Proposal is Json { defer: List<Text>, deferred: List<Release> }
 

@@ -44,6 +44,8 @@ pub fn with_last_holders(working: Set<Text>, idle: [Text], duties: Duties) -> Se
 
   var aboard = copy working
   if working.is_empty() { return aboard }
+  at_risk =
+    duties.filter_map((_, duty) => if duty.is_filled_by(working) { none } else { some(duty) })
   aboard.extend(idle)
   for done, worker in idle {
     invariant every kept in aboard {
@@ -52,7 +54,7 @@ pub fn with_last_holders(working: Set<Text>, idle: [Text], duties: Duties) -> Se
         or (idle.has(kept) and any _, duty in duties { duty.rests_on(kept, aboard) })
     }
 
-    if working.has(worker) or duties.any((_, duty) => duty.rests_on(worker, aboard)) { continue }
+    if working.has(worker) or at_risk.any(duty => duty.rests_on(worker, aboard)) { continue }
     _ = aboard.swap_remove(worker)
   }
 

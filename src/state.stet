@@ -133,6 +133,7 @@ pub State is saved_state.Stored {
     guard_links(after, edit tx)
     audit.guard_plan(before, after, edit tx)
     guard_quotas(after, edit tx)
+    if after.jobs.size() > before.jobs.size() { guard_workload(after, edit tx) }
   }
 }
 
@@ -200,4 +201,20 @@ fn guard_quotas(state: State, edit tx: Tx) {
   tx.guard_rule("duties", state.duties.size() <= 50, message: "The limit is 50 duties.")
   beds = state.cabins.all().values().sum(cabin => Int(cabin.beds))
   tx.guard_rule("beds", beds <= 1_000, message: "The limit is 1,000 beds.")
+}
+
+// One person can be on any number of jobs, so the beds alone don't limit how long replanning takes.
+fn guard_workload(state: State, edit tx: Tx) {
+  var places = 0, nights = 0
+  for row in state.jobs.all_by(it => it.end).after(calendar.day_of(tx.now)) {
+    team = row.value().team
+    places += team.size
+    nights += team.sum(place => place.nights.end - place.nights.first)
+  }
+
+  tx.guard_rule(
+    "workload",
+    places <= 100_000 and nights <= 3_000_000,
+    message: "The limit is 100,000 places in teams, and 3,000,000 nights' work, in jobs that aren't over.",
+  )
 }

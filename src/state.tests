@@ -75,3 +75,22 @@ test "the plan is audited" {
   expect broken_rule(state => state.nights.put(-1, Frozen.of(Night {})))
     == "a past night's list never changes"
 }
+
+test "the work that's booked is limited" {
+  (most, nights) = each((100_000, 1), (5_000, 600))
+  span = Span { first: 1, end: 1 + nights }
+  place = job.Place { worker: "wes", sleeps: :day, is_essential: true, nights: span }
+  for size in [most, most + 1] {
+    var state = State {}, tx = saved_state.fake_tx("dee", Moment.epoch())
+    state.jobs.put("1", Job {
+      title: "Work",
+      department: "deck",
+      priority: :low,
+      nights: span,
+      team: List.filled(size, place),
+    })
+
+    guard_workload(state, edit tx)
+    expect (tx.broken_rule is none) == (size == most)
+  }
+}
