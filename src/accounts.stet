@@ -6,12 +6,14 @@ import server/account
 import server/http { Anyone, Created, NoLimit, Reply, Request, Response, SignedIn, Staff }
 import server/members
 import server/verbs { Verbs }
+import ./paging { Page, Wanted }
 import ./people { Planner }
 import ./site { Code }
 import ./state { database }
 
 pub fn add_routes(edit router: http.Router<Text>) {
   router.write("POST /logout", log_out)
+  router.read("GET /planners", list_planners)
   router.write("DELETE /planners/:name", remove_planner)
 
   // These hash a password, so they get a longer time limit.
@@ -46,6 +48,18 @@ fn change_password(caller: SignedIn<Text>, request: Request, change: PasswordCha
 
 data NewPlanner is Json { name: Code, password: Text, department: Code }
 data PlannerView is Json { name: Text, department: Text }
+
+fn list_planners(_: Staff<Text>, request: Request, wanted: Wanted) -> Page<PlannerView> {
+  accounts = database.members()
+  database.read(request, state => {
+    // A planner who was added just now may be missing from `accounts`.
+    page = state.planners.all().page(wanted.cursor, wanted.limit, (id, planner) => {
+      PlannerView { name: (try accounts.get(id)).name, department: planner.department }
+    })
+
+    Page { items: page.items, next: page.next }
+  })
+}
 
 fn add_planner(manager: Staff<Text>, request: Request, new: NewPlanner) -> Response {
   password = members.hash_password(new.password, database)

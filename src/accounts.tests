@@ -9,6 +9,9 @@ test "only the manager adds and removes planners" with scenarios {
     expect planner.delete("/planners/deck").status() == 403
     expect manager.delete("/planners/manager").status() == 403
 
+    expect planner.get("/planners").status() == 403
+    expect manager.get("/planners").json_at("items") == `[{"name":"deck","department":"deck"}]`
+
     expect manager.delete("/planners/deck").status() == 204
     expect planner.get("/workers").status() == 401
   })
