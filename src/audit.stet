@@ -92,7 +92,7 @@ fn affected_days(before: State, after: State, today: Day) -> Span? {
   same_platform = after.stations.all_changes(before.stations, (_, _, _) => false)
     and after.cabins.all_changes(before.cabins, (_, _, _) => false)
     and after.duties.all_changes(before.duties, (_, _, _) => false)
-  if not same_platform { spans.push(calendar.nights_ahead(today)) }
+  if not same_platform { spans.push(after.booked_nights(today)) }
 
   _ = after.nights.all_changes(before.nights, (day, _, _) => {
     spans.push(Span.only(day))

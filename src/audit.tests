@@ -31,7 +31,7 @@ fn sound_state() -> State {
   ]
 
   state.jobs.put("job", Job { title: "Work", department: "deck", priority: :low, nights, team })
-  schedule.replan_all(edit state, now - 48h)
+  schedule.replan(edit state, now - 48h, nights)
   state
 }
 

@@ -36,9 +36,6 @@ pub fn Span.joined(self, other: Span) -> Span {
   Span { first: min(@first, other.first), end: max(@end, other.end) }
 }
 
-// Every night that can still be planned.
-pub fn nights_ahead(today: Day) -> Span { Span { first: today, end: today + horizon } }
-
 // Checks a day that a caller asked for.
 pub fn day_ahead(date: Date, today: Day) -> Day {
   day = date.day_number()

@@ -2,7 +2,8 @@ fn date(text: Str) -> Date { Date.parse(text) else panic("that's a date") }
 
 test "dates run from today to the horizon, and cover at least one night" {
   today = date("2027-03-01").day_number()
-  expect span_ahead(date("2027-03-01"), date("2029-02-28"), today) == nights_ahead(today)
+  expect span_ahead(date("2027-03-01"), date("2029-02-28"), today)
+    == Span { first: today, end: today + 730 }
 
   (first, end) = each(
     ("2027-02-28", "2027-03-02"),

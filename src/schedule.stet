@@ -20,7 +20,7 @@ pub fn replan(edit state: State, now: Moment, nights: Span) {
 
 // For a change to the platform itself.
 pub fn replan_all(edit state: State, now: Moment) {
-  replan(edit state, now, calendar.nights_ahead(calendar.day_of(now)))
+  replan(edit state, now, state.booked_nights(calendar.day_of(now)))
 }
 
 // Returns the first trouble that replanning would meet on these nights, or on their flights. Who is

@@ -101,6 +101,13 @@ pub fn State.flights_on(self, day: Day) -> List<(Text, Flight)> {
 
 pub fn State.night(self, day: Day) -> Frozen<Night> { @nights.get(day) else Frozen.of(Night {}) }
 
+// From tonight to the last night that has anyone aboard. It always has tonight, for today's
+// flights.
+pub fn State.booked_nights(self, today: Day) -> Span {
+  last = @nights.all().from(today).reversed().limit(1).keys().first() else today
+  Span { first: today, end: last + 1 }
+}
+
 // Returns false if the list was like that already.
 pub fn State.set_night(edit self, day: Day, take night: Night) -> Bool {
   if night == @night(day).value { return false }
