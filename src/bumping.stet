@@ -23,6 +23,8 @@ fn Need.reason(self) -> Reason {
 }
 
 pub fn Need.may_defer(self, job: Job) -> Bool {
+  claim if result and self is :work(_, _, _) { job.priority is not :urgent }
+
   is_in_the_way = Span.of(job.nights.first, job.end())?.overlap(@nights()) is not none
   match self {
     :work(_, priority, _) => is_in_the_way and job.priority.rank < priority.rank

@@ -72,6 +72,11 @@ pub fn Job.runs_on(self, night: Day) -> Bool {
 }
 
 pub fn Job.needs(self, worker: Str, night: Day) -> Bool {
+  claim result
+    == (@runs_on(night) and any place in @team {
+      place.worker == worker and place.nights.first <= night < place.nights.end
+    })
+
   @runs_on(night) and @team.any(place => place.worker == worker and place.nights.has(night))
 }
 
@@ -158,8 +163,35 @@ fn Job.first_night_without(self, worker: Str, away: Span) -> Day? {
 
 // Gives the worker's part in the job to the replacement, for the nights that they're away.
 pub fn Job.hand_over(edit self, worker: Str, replacement: Str, away: Span) {
+  // Every place is still filled on each of its nights, on the same shift.
+  claim every place in old @team {
+    every night: Day {
+      if place.nights.has(night) {
+        is_filled(
+          @team,
+          place,
+          if place.worker == worker and away.has(night) { replacement } else { place.worker },
+          night,
+        )
+      }
+    }
+  }
+
   var team = List<Place>()
-  for place in @team {
+  for done, place in @team {
+    invariant every earlier in @team[..done] {
+      every night: Day {
+        if earlier.nights.has(night) {
+          is_filled(
+            team,
+            earlier,
+            if earlier.worker == worker and away.has(night) { replacement } else { earlier.worker },
+            night,
+          )
+        }
+      }
+    }
+
     if place.worker == worker and place.nights.overlap(away) is some(nights) {
       team.append(place.outside(away))
       team.push(Place { ..place, worker: replacement, nights })
@@ -169,4 +201,13 @@ pub fn Job.hand_over(edit self, worker: Str, replacement: Str, away: Span) {
   }
 
   @team = team
+}
+
+spec fn is_filled(team: [Place], place: Place, by: Str, night: Day) -> Bool {
+  any other in team {
+    other.worker == by
+      and other.nights.has(night)
+      and other.sleeps == place.sleeps
+      and other.is_essential == place.is_essential
+  }
 }
