@@ -51,6 +51,7 @@ fn report_absence(
       fail error.conflict("The limit is 1,000 absences a worker.")
     }
 
+    if new.replacement is some(other) { state.require_worker(other) }
     away = calendar.span_ahead(new.from, new.until, calendar.day_of(tx.now))
     id = tx.new_id()
     state.absences.insert((badge, id), Absence { nights: away })

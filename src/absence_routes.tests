@@ -90,3 +90,15 @@ test "someone who is away can't be booked until their department takes that back
     _ = book(deck, "bo ann?", 2, 5)
   })
 }
+
+test "a job is deferred from the first night lost, if its worker has several places in it"
+    with scenarios {
+  with_platform(manager => {
+    _ = book(manager, "ann bo", 1, 9)
+    expect report(manager, "ann", 4, 5, "zed").text_at("error") == "unknown_worker"
+    expect report(manager, "cy", 4, 5, "zed").text_at("error") == "unknown_worker"
+    expect report(manager, "ann", 4, 5, "ed").status() == 201
+    expect report(manager, "ann", 3, 7).text_at("deferred.0.from") == "2027-03-03"
+    expect aboard(manager, 2) == "ann bo" and aboard(manager, 4) == ""
+  })
+}

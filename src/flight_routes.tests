@@ -62,3 +62,25 @@ test "nobody is booked on a flight that has left" with scenarios {
     _ = book(manager, "ann", 1, 5)  // She's there already.
   })
 }
+
+test "the last two holders can't be flown home one at a time" with scenarios {
+  with_platform(manager => {
+    _ = scenes.set_duty(manager, "medic", "ann")
+    _ = scenes.set_duty(manager, "coxswain", "bo")
+    for (name, hour) in [("noon", "12:00"), ("late", "16:00")] {
+      _ = set_flight(manager, 4, name, hour, 1)
+    }
+
+    expect request_job(manager, "ann bo", 2, 4).text_at("error") == "no_handover"
+  })
+}
+
+test "a day has at most 50 flights" with scenarios {
+  with_server(manager => {
+    for n in 0..50 {
+      expect set_flight(manager, 2, "{n}", "12:00", 1).status() == 200
+    }
+
+    expect set_flight(manager, 2, "more", "12:00", 1).status() == 409
+  })
+}
