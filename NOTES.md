@@ -7,6 +7,13 @@
   team goes and that the last holder stays. The job is deferred, and the holder stays aboard for the
   duty alone, until another holder is booked.
 - **May the last holder leave when everyone does?** Taken as yes: an empty platform needs no duties.
+- **What if something happens that leaves no safe plan?** The spec says "never", so the change is
+  refused: the only medic falls ill, or a lifeboat is lost on a day with no flight. The refusal says
+  what's missing, and it can be recorded once that's been added, such as a replacement or a flight.
+- **Who really flew?** The spec has no check-in, so a flight counts as flown, with its listed
+  passengers, once its time passes. One that's held by weather has to be moved before then.
+- **Which time zone?** Days begin at midnight UTC.
+- **How many holders does a duty need?** One. One person may fill several duties, on either shift.
 
 ## Rules that must always hold
 1. Everyone aboard has a usable bed of their own and a usable place in their cabin's lifeboat, so the
@@ -19,3 +26,27 @@
    unreplaced.
 6. Urgent work defers only jobs of a lower priority, and only those that the manager agreed to.
 7. The list of a night that has passed, or of a flight that has left, never changes.
+
+## Other rules
+- A job that fits is booked at once, first come, first served. Only urgent work or an outage bumps.
+- A team has at least one essential worker. Someone may be on several jobs at once, on one shift.
+- Someone whose jobs follow on without a gap stays aboard, and takes no seats between them.
+- A job that hasn't begun is deferred or canceled altogether. One that has, as from its arrival day,
+  runs until the day that its worker is lost or its room is needed, and doesn't resume.
+- A deferred job isn't booked again by itself, even if its cause is removed. Its planner replaces it.
+- A worker who isn't essential just misses the nights that they're away.
+- An outage may defer a job of any priority. Of overlapping outages, the one that leaves least counts.
+- A proposal goes by lowest priority, then jobs that haven't begun, then the latest request. The
+  manager may send any other lower-priority jobs that run on those nights and make enough room.
+- A job that needs more nights than it booked is extended by requesting another.
+- Of several idle holders of a duty, the one whose badge sorts last is kept. A holder who is kept has
+  no job to hand over, so they're relieved by booking a job for another holder.
+- People keep their cabin for a whole stay, unless it goes out of use, they change shift, or moving
+  is the only way found to fit both shifts. Until they arrive, their cabin may change.
+- Seats are filled from the day's earliest flight, so passengers may be moved until theirs leaves.
+  A duty's relief flies out first, and its last holder waits for them. No flight takes the number
+  aboard above what that night's beds and lifeboats can take.
+- A flight can be removed or shrunk only if its passengers fit on that day's other flights.
+- Limits: 730 days ahead, 1,000 beds, 16 to a cabin, 20 stations of 1,000 places, 50 duties of 200
+  holders, 50 flights a day of 200 seats, 200 in a team, 100,000 workers with 1,000 absences each,
+  and 1,000 outages to come. Jobs that aren't over may have 100,000 places, for 3,000,000 nights.

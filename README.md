@@ -1,4 +1,102 @@
 # Beds on the Platform
 
 An HTTP service that books work teams onto an offshore platform against cabins, lifeboat places and
-flights. SPEC.md has the brief, and NOTES.md has the rules.
+flights. Planners request jobs, and each is booked whole or refused with the reason. When the manager
+adds urgent work or loses a cabin or a lifeboat, the service proposes jobs to defer. It keeps a list
+of everyone aboard for every night. NOTES.md has the rules, and the open questions.
+
+## Running it
+
+    stet build
+    MANAGER_NAME=manager MANAGER_PASSWORD='a long password' tmp/main
+
+It listens on 127.0.0.1:8080 (`HOST`, `PORT`), and keeps its data in data/ (`DATA`). The manager's
+account is made the first time that its name is seen. Starting with another name adds another manager.
+
+This sets up a platform of two beds, fills it, and then bumps that job for an urgent one:
+
+```sh
+json() { python3 -c "import json, sys; print(json.load(sys.stdin)$1)"; }
+token=$(curl -s 127.0.0.1:8080/login --json '{"name":"manager","password":"a long password"}' | json '["token"]')
+api() { curl -s -X "$1" "127.0.0.1:8080$2" -H "Authorization: Bearer $token" ${3:+--json "$3"}; echo; }
+out=$(date -u -d '+2 days' +%F) home=$(date -u -d '+9 days' +%F)
+
+api PUT /stations/east '{"places":20}'
+api PUT /cabins/101 '{"beds":2,"station":"east"}'
+for w in ann bo cy; do api PUT /workers/$w '{"name":"'$w'","department":"deck"}'; done
+for d in $out $home; do api PUT /flights/$d/am '{"time":"08:30","seats":19}'; done
+api PUT /duties/medic '{"holders":["ann"]}'
+
+when='"department":"deck","arrive":"'$out'","depart":"'$home'"'
+api POST /jobs '{"title":"Painting","priority":"low",'$when',"team":[
+  {"worker":"ann","sleeps":"night"},{"worker":"bo","sleeps":"night","essential":false}]}'
+
+leak='"title":"Leak","priority":"urgent",'$when',"team":[{"worker":"cy","sleeps":"night"}]'
+bumped=$(api POST /jobs/proposal "{$leak}" | json '["defer"][0]')
+api POST /jobs "{$leak,\"defer\":[\"$bumped\"]}"
+api GET /nights/$out    # Cy is aboard, and so is Ann, who is kept as the only medic.
+```
+
+## Routes
+
+Everyone who is logged in can read the plan. A planner changes their own department's workers,
+absences and jobs. Routes marked * are for the manager, who can also act for any department.
+
+| Route | Body, and what it does |
+|-|-|
+| `POST /login`, `POST /logout` | `name`, `password`. Send the `token` back as a bearer token |
+| `POST /password` | `old_password`, `new_password` |
+| `GET`*, `POST`* `/planners`, `DELETE`* `/planners/:name` | `name`, `password`, `department` |
+| `GET /platform` | The stations and cabins |
+| `PUT`*, `DELETE`* `/stations/:name` | `places` |
+| `PUT`*, `DELETE`* `/cabins/:name` | `beds`, `station` |
+| `GET /duties`, `PUT`*, `DELETE`* `/duties/:name` | `holders`, a list of badges |
+| `GET /flights/:date` | The day's flights, with who goes `outbound` and `homebound` |
+| `PUT`*, `DELETE`* `/flights/:date/:name` | `time`, `seats`. A flight is a round trip, with that many seats each way |
+| `GET /workers`, `PUT /workers/:badge` | `name`, `department` |
+| `GET`, `POST /workers/:badge/absences`, `DELETE …/:id` | `from`, `until`, and optionally a `replacement` who takes over their jobs for those nights |
+| `POST /jobs` | `title`, `department`, `priority`, `arrive`, `depart`, `team`, and optionally `replaces`, the id of a deferred job, and `defer`* |
+| `POST`* `/jobs/proposal` | An urgent job. Changes nothing, and replies with the ids to send as `defer` |
+| `GET /jobs/:id`, `GET /jobs?status=&department=` | The status is `booked` (the default), `deferred`, `rebooked` or `canceled` |
+| `POST /jobs/:id/cancel?from=` | `from` is the day that a team at work goes home, or else today |
+| `GET /outages`, `POST`* `/outages`, `DELETE`* `/outages/:id` | `kind` (`cabin` or `station`), `name`, `from`, `until`, and optionally `usable`, the beds or places left (0), and `defer` |
+| `POST`* `/outages/proposal` | An outage. Like a job's proposal |
+| `GET /nights/:date` | Everyone aboard, with their cabin, station and jobs, and who has each duty |
+
+- A priority is `low`, `normal` (the default), `high` or `urgent`*.
+- Each member of a `team` has `worker` and `sleeps` (`day` or `night`). They may have `essential`
+  (true by default), and an `arrive` and `depart` of their own within the job's.
+- Dates and times are in UTC. The night of `depart` or `until` isn't included.
+- Badges, departments, and the names in paths are up to 32 lower-case letters, digits or hyphens.
+- Jobs, workers and planners come in pages. Pass a page's `next` as `cursor`.
+- A change that would break a rule saves nothing. It gets 409, with a `message` that names the day
+  and an `error`: `no_beds`, `no_lifeboat_places`, `no_cabins_for_shifts`, `two_shifts`,
+  `duty_unfilled`, `no_seats_out`, `no_seats_home` or `no_handover`.
+
+## What's proved, and what isn't
+
+**Proved,** of the functions that make each decision:
+- When a night's cabins are assigned, everyone gets a bed. No cabin has more people than beds or has
+  both shifts, no station has more than its places, and so the number aboard is within both.
+- When a day's seats are assigned, everyone who has to fly is on a flight, and none is over its seats.
+- The workers counted for a night are exactly those whom a running job needs. Anyone who is kept
+  besides is the last holder of a duty, and a duty's last holder isn't let go while anyone is at work.
+- A night's duties are accepted exactly when each has a holder aboard, or nobody is aboard.
+- When a job loses a worker, it no longer runs on any night that they're essential and away. Losing
+  anyone else doesn't stop it. A replacement takes over each of the worker's places for those nights.
+- A job is stopped for its whole team: altogether if it hasn't begun, and otherwise from the day given.
+
+**Checked on every change,** before it's saved: the rules in NOTES.md, by src/audit.stet, which works
+from the stored rows. That covers the code between the proved functions, such as applying outages and
+working out who has to fly, and the hours between flights. src/state.stet checks who may set up the
+platform, register a worker, report an absence, and request or cancel a job.
+
+**Only tested:**
+- That nobody is turned away who could have been given a cabin, against a search of every way.
+- That bookings, cancellations, absences and bumps give the lists that a plain model of the spec does.
+- That a proposal works when it's accepted, needs every job in it, and starts with the lowest priority.
+  It's a greedy search: it may not be the fewest jobs, and when seats are short it may miss a way.
+- That just the jobs which the manager named are deferred.
+- The replies, simultaneous requests, crashes and full disks.
+- Size. With 1,000 beds full for two years, a two-week booking takes about 0.1 s, a change to all of
+  those nights or a proposal takes one or two seconds, and the server uses about 400 MB.

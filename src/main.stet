@@ -45,7 +45,7 @@ pub fn main() {
   http_config = http.Config {
     max_body: 65_536,
     staff_role: manager_role,
-    cpu: 20s,  // One change may replan two years of a full platform, which takes a few seconds.
+    cpu: 20s,  // One change may replan two years of a full platform, which takes a second or two.
     logged_params: ["name", "badge", "id", "date"],
   }
 
