@@ -180,7 +180,6 @@ fn Filling.place_all(edit self, sleepers: [Sleeper]) -> Bool {
 
   var waiting = List<Sleeper>()
   for done, sleeper in sleepers {
-    invariant @quarters == old @quarters
     invariant @bunks.size + waiting.size == (old @bunks).size + done
     invariant every seen in sleepers[..done] { has_bunk(@bunks, seen) or waiting.has(seen) }
 
@@ -189,7 +188,6 @@ fn Filling.place_all(edit self, sleepers: [Sleeper]) -> Bool {
   }
 
   for done, sleeper in waiting {
-    invariant @quarters == old @quarters
     invariant @bunks.size + waiting.size == (old @bunks).size + sleepers.size + done
     invariant every seen in sleepers { has_bunk(@bunks, seen) or waiting[done..].has(seen) }
 

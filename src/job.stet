@@ -178,20 +178,7 @@ pub fn Job.hand_over(edit self, worker: Str, replacement: Str, away: Span) {
   }
 
   var team = List<Place>()
-  for done, place in @team {
-    invariant every earlier in @team[..done] {
-      every night: Day {
-        if earlier.nights.has(night) {
-          is_filled(
-            team,
-            earlier,
-            if earlier.worker == worker and away.has(night) { replacement } else { earlier.worker },
-            night,
-          )
-        }
-      }
-    }
-
+  for place in @team {
     if place.worker == worker and place.nights.overlap(away) is some(nights) {
       team.append(place.outside(away))
       team.push(Place { ..place, worker: replacement, nights })

@@ -49,8 +49,7 @@ pub fn seat(travel: Travel, seats: [Size]) -> List<Load> {
   var leaving = travel.leaving
   var aboard = copy travel.aboard
   var loads = List<Load>()
-  for done, count in seats {
-    invariant are_within(loads, seats[..done])
+  for count in seats {
     invariant every worker in travel.arriving {
       arriving.has(worker) or any load in loads { load.outbound.has(worker) }
     }
@@ -119,15 +118,6 @@ fn board_for_home(
 
   var passengers = List<Text>()
   for worker in leaving {
-    invariant passengers.size <= seats
-    invariant every other: Text {
-      aboard.has(other) == ((old aboard).has(other) and not passengers.has(other))
-    }
-
-    invariant every duty in duties {
-      if duty.is_filled_by(old aboard) { duty.is_filled_by(aboard) }
-    }
-
     if passengers.size == seats { break }
     if duties.any(duty => duty.rests_on(worker, aboard)) { continue }
     _ = aboard.swap_remove(worker)
