@@ -5,6 +5,7 @@ import ./access
 import ./cabins { Shift }
 import ./calendar { Day, Span }
 import ./duty { Duty }
+import ./flight { Load }
 import ./job { Job }
 import ./night { Night }
 import ./site { Facility }
@@ -55,15 +56,41 @@ pub fn guard_plan(before: State, after: State, edit tx: Tx) {
     tx.guard_rule("every duty is filled", has_duties_filled(duties, night))
   }
 
-  for day in days.first..=days.end { guard_flights(after, duties, day, edit tx) }
+  for day in days.first..=days.end {
+    guard_flights(after, day, edit tx)
+
+    // A day that was saved with such a gap, by an earlier version, mustn't block unrelated changes.
+    tx.guard_rule(
+      "every duty is filled between flights",
+      fills_duties_all_day(after, duties, day, tx.now)
+        or not fills_duties_all_day(before, before.duties.all().values(), day, tx.now),
+    )
+  }
+}
+
+// Looks at who is aboard before each flight that hasn't left, which includes those aboard right
+// now.
+fn fills_duties_all_day(state: State, duties: [Duty], day: Day, now: Moment) -> Bool {
+  flights = state.flights_on(day)
+  if flights.all(((_, flight)) => flight.load == Load {}) { return true }  // The nights cover it.
+
+  var aboard = Set.of(state.night(day - 1).berths.keys())
+  for (_, flight) in flights {
+    is_filled =
+      aboard.is_empty() or duties.all(duty => duty.holders.any(holder => aboard.has(holder)))
+    if not is_filled and not flight.has_left(day, now) { return false }
+    aboard.extend(flight.load.outbound)
+    aboard.remove_all(Set.of(flight.load.homebound))
+  }
+
+  true
 }
 
 // Flies the day's flights, starting with those who were aboard last night.
-fn guard_flights(state: State, duties: [Duty], day: Day, edit tx: Tx) {
+fn guard_flights(state: State, day: Day, edit tx: Tx) {
   var aboard = Set.of(state.night(day - 1).berths.keys()), is_seated = true
   for (_, flight) in state.flights_on(day) {
     count_before = aboard.size
-    filled_before = duties.filter(duty => duty.holders.any(holder => aboard.has(holder)))
     for worker in flight.load.outbound {
       if not aboard.add(worker) { is_seated = false }
     }
@@ -72,10 +99,8 @@ fn guard_flights(state: State, duties: [Duty], day: Day, edit tx: Tx) {
       if not aboard.swap_remove(worker) { is_seated = false }
     }
 
-    // One that has left was checked against the duties and the platform of its time.
+    // One that has left was checked against the platform of its time.
     if flight.has_left(day, tx.now) { continue }
-    still_filled = filled_before.all(duty => duty.holders.any(holder => aboard.has(holder)))
-    tx.guard_rule("no flight takes a duty's last holder", still_filled or aboard.is_empty())
     tx.guard_rule(
       "no flight overfills the platform",
       aboard.size <= count_before or aboard.size <= most_aboard(state, day),

@@ -1,7 +1,7 @@
 // These tests break each rule on purpose. The routes never do, so nothing else would notice if a
 // rule were weakened or removed.
 import time
-import ./flight { Flight, Load }
+import ./flight { Flight }
 import ./job { Place, Priority }
 import ./night { Berth }
 import ./people { Absence }
@@ -110,6 +110,15 @@ test "every duty is filled" {
     == "every duty is filled"
 }
 
+test "a duty is filled by those who are aboard right now" {
+  var before = sound_state()
+  before.flights.put((10, "pm"), flight_at(13h, Load { outbound: ["cy"] }))
+  before.flights.put((10, "late"), flight_at(18h, Load { homebound: ["cy"] }))
+  expect fills_duties_all_day(before, [Duty { holders: ["ann"] }], 10, now)
+  expect not fills_duties_all_day(before, [Duty { holders: ["cy"] }], 10, now)
+  expect fills_duties_all_day(before, [Duty { holders: ["cy"] }], 10, now + 2h)
+}
+
 // One flight makes this trip, and a later one undoes it.
 fn State.fly_there_and_back(edit self, load: Load) {
   @flights.put((11, "am"), flight_at(8h, load))
@@ -122,9 +131,32 @@ fn State.fly_there_and_back(edit self, load: Load) {
 test "the rules hold between flights too" {
   expect broken_rule(state => state.fly_there_and_back(Load { homebound: ["bo"] })) is none
   expect broken_rule(state => state.fly_there_and_back(Load { homebound: ["ann"] }))
-    == "no flight takes a duty's last holder"
+    == "every duty is filled between flights"
   expect broken_rule(state => state.fly_there_and_back(Load { outbound: ["x", "y", "z"] }))
     == "no flight overfills the platform"
+}
+
+test "the first to land on an empty platform fill every duty" {
+  (first, second, is_safe) = each(("ann", "bo", true), ("bo", "ann", false))
+  broken = broken_rule(state => {
+    state.flights.put((11, "am"), flight_at(8h, Load { homebound: ["ann", "bo"] }))
+    state.flights.put((11, "noon"), flight_at(12h, Load { outbound: [first] }))
+    state.flights.put((11, "pm"), flight_at(15h, Load { outbound: [second] }))
+  })
+
+  expect broken == if is_safe { none } else { some("every duty is filled between flights") }
+}
+
+test "a gap in the duties that was saved before blocks no other change, and replanning mends it" {
+  var before = sound_state()
+  before.fly_there_and_back(Load { homebound: ["ann"] })
+  var after = copy before, tx = saved_state.fake_tx("someone", now, access.manager_role)
+  _ = after.jobs.update("job", job => job.title = "Renamed")
+  guard_plan(before, after, edit tx)
+  expect tx.broken_rule is none
+
+  schedule.replan_all(edit after, now)
+  expect fills_duties_all_day(after, after.duties.all().values(), 11, now)
 }
 
 test "a job never goes on without an essential worker" {

@@ -3,10 +3,12 @@ import error
 import json { Json }
 import server/http { Request, Response, SignedIn, Staff }
 import server/verbs { Verbs }
+import ./calendar
 import ./duty { Duty }
 import ./schedule
 import ./site { Code }
 import ./state { database }
+import ./trouble { Trouble }
 
 pub fn add_routes(edit router: http.Router<Text>) {
   router.read("GET /duties", list_duties)
@@ -32,7 +34,16 @@ fn put_duty(manager: Staff<Text>, request: Request, name: Code, new: NewDuty) ->
   database.write(request, manager, (state, tx) => {
     holders = Set.of(new.holders.map<Text>(badge => badge)).keys()
     for badge in holders { state.require_worker(badge) }
-    state.duties.put(name, Duty { holders })
+    duty = Duty { holders }
+
+    // Replanning looks at the nights and the flights to come, but not at this minute.
+    today = calendar.day_of(tx.now)
+    aboard = state.aboard_on(today, tx.now)
+    if not aboard.is_empty() and not duty.is_filled_by(aboard) {
+      fail Trouble { day: today, cause: :duty_unfilled(name) }.error()
+    }
+
+    state.duties.put(name, duty)
     schedule.replan_all(edit state, tx.now)
     http.json_of(200, DutyView { name, holders })
   })

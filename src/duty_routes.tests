@@ -1,4 +1,4 @@
-import server/scenarios
+import server/scenarios { day, wait }
 import ./scenes { book, request_job, set_duty, with_platform }
 
 test "nobody is booked for a night on which a duty would be unfilled" with scenarios {
@@ -27,5 +27,19 @@ test "a duty can't be added or taken from someone if that leaves it unfilled" wi
 
     expect manager.delete("/duties/medic").status() == 204
     expect manager.get("/nights/2027-03-02").json_at("duties") == `{}`
+  })
+}
+
+test "a duty can't be given only to someone who is still on their way out" with scenarios {
+  with_platform(manager => {
+    _ = set_duty(manager, "medic", "ann bo")
+    _ = book(manager, "ann", 1, 2)
+    _ = book(manager, "bo", 2, 5)
+    wait(day)  // Ann is aboard, and Bo relieves her at noon.
+    expect set_duty(manager, "medic", "bo").text_at("error") == "duty_unfilled"
+    expect set_duty(manager, "coxswain", "bo").text_at("error") == "duty_unfilled"
+
+    wait(4h)
+    expect set_duty(manager, "medic", "bo").status() == 200
   })
 }

@@ -75,6 +75,18 @@ test "the last two holders can't be flown home one at a time" with scenarios {
   })
 }
 
+test "the first two holders can't be flown out one at a time" with scenarios {
+  with_platform(manager => {
+    _ = scenes.set_duty(manager, "medic", "ann")
+    _ = scenes.set_duty(manager, "coxswain", "bo")
+    for (name, hour) in [("noon", "12:00"), ("late", "16:00")] {
+      _ = set_flight(manager, 2, name, hour, 1)
+    }
+
+    expect request_job(manager, "ann bo", 2, 4).text_at("error") == "no_handover"
+  })
+}
+
 test "a day has at most 50 flights" with scenarios {
   with_server(manager => {
     for n in 0..50 {

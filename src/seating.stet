@@ -62,7 +62,8 @@ pub fn seat(travel: Travel, seats: [Size]) -> List<Load> {
     outbound: List<Text> = arriving.first_items(count)
     aboard.extend(outbound)
     homebound = board_for_home(edit aboard, leaving, count, at_risk)
-    if aboard.size > limit { fail Trouble { day, cause: :no_handover } }
+    is_filled = aboard.is_empty() or at_risk.all(duty => duty.is_filled_by(aboard))
+    if aboard.size > limit or not is_filled { fail Trouble { day, cause: :no_handover } }
 
     arriving = arriving.split_off(outbound.size)
     gone = Set.of(homebound)

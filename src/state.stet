@@ -99,6 +99,19 @@ pub fn State.flights_on(self, day: Day) -> List<(Text, Flight)> {
   flights.sorted_by(((_, flight)) => flight.time)
 }
 
+// Who is aboard once the flights that have left by now have flown. For a day to come, that's those
+// of the night before.
+pub fn State.aboard_on(self, day: Day, now: Moment) -> Set<Text> {
+  var aboard = @night(day - 1).people()
+  for (_, flight) in @flights_on(day) {
+    if not flight.has_left(day, now) { continue }
+    aboard.extend(flight.load.outbound)
+    for worker in flight.load.homebound { _ = aboard.swap_remove(worker) }
+  }
+
+  aboard
+}
+
 pub fn State.night(self, day: Day) -> Frozen<Night> { @nights.get(day) else Frozen.of(Night {}) }
 
 // From tonight to the last night that has anyone aboard. It always has tonight, for today's
