@@ -22,8 +22,8 @@
 3. Nobody comes or goes without a helicopter seat, and no flight has more people than seats.
 4. A job never goes on without an essential worker. It is deferred with its whole team, except those
    who are needed for other jobs or under rule 5.
-5. While anyone is aboard, every emergency duty is filled, and its last holder never leaves
-   unreplaced.
+5. While anyone is aboard, by night or between flights, every emergency duty is filled, and its last
+   holder never leaves unreplaced.
 6. Urgent work defers only jobs of a lower priority, and only those that the manager agreed to.
 7. The list of a night that has passed, or of a flight that has left, never changes.
 
@@ -44,8 +44,11 @@
 - People keep their cabin for a whole stay, unless it goes out of use, they change shift, or moving
   is the only way found to fit both shifts. Until they arrive, their cabin may change.
 - Seats are filled from the day's earliest flight, so passengers may be moved until theirs leaves.
-  A duty's relief flies out first, and its last holder waits for them. No flight takes the number
-  aboard above what that night's beds and lifeboats can take.
+  No flight takes the number aboard above what that night's beds and lifeboats can take.
+- A duty's relief flies out first. If a duty would still be unfilled between flights, passengers are
+  moved or held back, even if a flight goes empty. The search for a way gives up after about half a
+  second's work, and the day is then refused. Flights at the same time count in order of name.
+- A duty can't be added or changed unless someone who is aboard at that moment holds it, or nobody is.
 - A flight can be removed or shrunk only if its passengers fit on that day's other flights.
 - Limits: 730 days ahead, 1,000 beds, 16 to a cabin, 20 stations of 1,000 places, 50 duties of 200
   holders, 50 flights a day of 200 seats, 200 in a team, 100,000 workers with 1,000 absences each,

@@ -87,6 +87,33 @@ test "the first two holders can't be flown out one at a time" with scenarios {
   })
 }
 
+test "nobody lands on an empty platform until a flight can bring a medic and a coxswain"
+    with scenarios {
+  with_platform(manager => {
+    _ = scenes.set_duty(manager, "medic", "ann")
+    _ = scenes.set_duty(manager, "coxswain", "bo")
+    _ = set_flight(manager, 11, "early", "08:00", 1)
+    _ = set_flight(manager, 11, "late", "17:00", 5)
+    _ = set_flight(manager, 12, "noon", "12:00", 5)
+    _ = book(manager, "ann bo cy", 11, 12)
+
+    flights = manager.get("/flights/2027-03-11")
+    expect flights.json_at("flights.0.outbound") == "[]"
+      and flights.json_at("flights.1.outbound") == `["ann","bo","cy"]`
+  })
+}
+
+test "the last flight home is kept for the one who holds both duties" with scenarios {
+  with_platform(manager => {
+    _ = scenes.set_duty(manager, "medic", "ann bo")
+    _ = scenes.set_duty(manager, "coxswain", "ann cy")
+    _ = set_flight(manager, 4, "noon", "12:00", 2)
+    _ = set_flight(manager, 4, "late", "16:00", 1)
+    _ = book(manager, "ann bo cy", 2, 4)
+    expect manager.get("/flights/2027-03-04").json_at("flights.1.homebound") == `["ann"]`
+  })
+}
+
 test "a day has at most 50 flights" with scenarios {
   with_server(manager => {
     for n in 0..50 {

@@ -219,7 +219,10 @@ fn any_change(edit rng: Rng, manager: TestClient, today: Int) -> Reply {
       absence(from, until).replace("\{", "\{\"replacement\":\"{other}\","),
     )
     9 | 10 => set_flight(manager, from, flight, hour, 1 + rng.below(3))
-    11 => set_duty(manager, pick(edit rng, ["medic", "coxswain"]), "{badge} {other} ann")
+    11 => {
+      third = pick(edit rng, ["ann", "bo"])  // so that nobody need hold both duties
+      set_duty(manager, pick(edit rng, ["medic", "coxswain"]), "{badge} {other} {third}")
+    }
     12 => {
       cabin =
         json.object().put("beds", 1 + rng.below(3)).put("station", pick(edit rng, ["east", "west"]))

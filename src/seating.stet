@@ -2,6 +2,7 @@
 import ./calendar { Day }
 import ./duty { Duty }
 import ./flight { Load }
+import ./handover { Gap, Pins, Search }
 import ./trouble { Trouble }
 
 // Who is aboard before the flights, and who has to fly, in the order that they're to be seated.
@@ -45,34 +46,18 @@ pub fn seat(travel: Travel, seats: [Size]) -> List<Load> {
   staying = travel.aboard.difference(Set.of(travel.leaving))
   at_risk = travel.duties.filter(duty => not duty.is_filled_by(staying))
 
-  var arriving = reliefs_first(travel.arriving, at_risk)
-  var leaving = travel.leaving
-  var aboard = copy travel.aboard
-  var loads = List<Load>()
-  for count in seats {
-    invariant every worker in travel.arriving {
-      arriving.has(worker) or any load in loads { load.outbound.has(worker) }
-    }
+  ordered = Travel { ..travel, arriving: reliefs_first(travel.arriving, at_risk), duties: at_risk }
 
-    invariant every worker in travel.leaving {
-      leaving.has(worker) or any load in loads { load.homebound.has(worker) }
-    }
-
-    limit = max(aboard.size, travel.capacity)
-    outbound: List<Text> = arriving.first_items(count)
-    aboard.extend(outbound)
-    homebound = board_for_home(edit aboard, leaving, count, at_risk)
-    is_filled = aboard.is_empty() or at_risk.all(duty => duty.is_filled_by(aboard))
-    if aboard.size > limit or not is_filled { fail Trouble { day, cause: :no_handover } }
-
-    arriving = arriving.split_off(outbound.size)
-    gone = Set.of(homebound)
-    leaving.retain(worker => not gone.has(worker))
-    loads.push(Load { outbound, homebound })
+  var attempt = board(ordered, seats, Pins {})
+  if attempt is :seated(loads) { return loads }
+  var search =
+    Search.new(at_risk, ordered.arriving, ordered.leaving, staying.is_empty(), seats.size)
+  while attempt is :left(gaps) and search.next(gaps) is some(pins) {
+    attempt = board(ordered, seats, pins)
+    if attempt is :seated(loads) { return loads }
   }
 
-  if not arriving.is_empty() or not leaving.is_empty() { fail Trouble { day, cause: :no_handover } }
-  loads
+  fail Trouble { day, cause: :no_handover }
 }
 
 spec fn are_within(loads: [Load], seats: [Size]) -> Bool {
@@ -83,7 +68,7 @@ spec fn are_within(loads: [Load], seats: [Size]) -> Bool {
 
 // Puts one holder of each of these duties at the front of those arriving.
 fn reliefs_first(arriving: [Text], duties: [Duty]) -> List<Text> {
-  claim every worker in arriving { result.has(worker) }
+  claim is_permutation(result, arriving)
 
   var reliefs = Set<Text>()
   for duty in duties {
@@ -92,38 +77,54 @@ fn reliefs_first(arriving: [Text], duties: [Duty]) -> List<Text> {
     if arriving.first_where(worker => holders.has(worker)) is some(relief) { reliefs.add(relief) }
   }
 
-  reliefs.keys() + arriving.filter(worker => not reliefs.has(worker))
+  arriving.sorted_by(worker => not reliefs.has(worker))
 }
 
-// Takes as many of `leaving` off the platform as may go on one flight. A duty's last holder waits
-// for a later one, unless this takes everybody.
-fn board_for_home(
-  edit aboard: Set<Text>,
-  leaving: [Text],
-  seats: Size,
-  duties: [Duty],
-) -> List<Text> {
-  claim result.size <= seats
-  claim every worker: Text {
-    aboard.has(worker) == ((old aboard).has(worker) and not result.has(worker))
+// No gaps are `left` if the flights couldn't be loaded at all.
+type Attempt = seated(List<Load>) | left(List<Gap>)
+
+fn board(travel: Travel, seats: [Size], pins: Pins) -> Attempt {
+  loads = fill(travel, seats, pins) else return :left([])
+  gaps = find_gaps(travel, loads)
+  if gaps.is_empty() { :seated(loads) } else { :left(gaps) }
+}
+
+// Flies everyone as early as the seats, the pins and the platform's room allow, starting with those
+// whose pins are tightest. If that can't keep to the pins, nothing can.
+fn fill(travel: Travel, seats: [Size], pins: Pins) -> List<Load>? {
+  arriving = travel.arriving.sorted_by(worker => pins.latest_out.get(worker) else seats.size)
+  leaving = travel.leaving.sorted_by(worker => pins.earliest_home.get(worker) else 0)
+  var loads = List<Load>(), landed = 0, gone = 0
+  for at, count in seats {
+    home = leaving[gone..].first_items(count).count(worker => pins.may_leave(worker, at))
+    aboard = travel.aboard.size + landed - gone
+    room = if pins.may_land(at) { max(travel.capacity - aboard, 0) + home } else { 0 }
+    out = min(arriving.size - landed, min(count, room))
+    loads.push(Load {
+      outbound: arriving[landed..landed + out],
+      homebound: leaving[gone..gone + home],
+    })
+
+    landed += out
+    gone += home
+    if pins.are_missed(at, arriving[landed..], leaving[gone..]) { return none }
   }
 
-  claim aboard.is_empty() or every duty in duties {
-    if duty.is_filled_by(old aboard) { duty.is_filled_by(aboard) }
+  if landed == arriving.size and gone == leaving.size { loads } else { none }
+}
+
+fn find_gaps(travel: Travel, loads: [Load]) -> List<Gap> {
+  var gaps = List<Gap>()
+  if travel.duties.is_empty() { return gaps }
+  var aboard = copy travel.aboard
+  for flight, load in loads {
+    aboard.extend(load.outbound)
+    for worker in load.homebound { _ = aboard.swap_remove(worker) }
+    if aboard.is_empty() { continue }
+    for at, duty in travel.duties {
+      if not duty.is_filled_by(aboard) { gaps.push(Gap { flight, duty: at, aboard: aboard.size }) }
+    }
   }
 
-  if leaving.size <= seats and aboard.all(worker => leaving.has(worker)) {
-    aboard.clear()
-    return leaving
-  }
-
-  var passengers = List<Text>()
-  for worker in leaving {
-    if passengers.size == seats { break }
-    if duties.any(duty => duty.rests_on(worker, aboard)) { continue }
-    _ = aboard.swap_remove(worker)
-    passengers.push(worker)
-  }
-
-  passengers
+  gaps
 }
