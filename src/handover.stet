@@ -17,6 +17,10 @@ pub data Pins {
   empty_after: List<Size> = [],
 }
 
+pub spec fn Pins.are_none(self) -> Bool {
+  @latest_out.is_empty() and @earliest_home.is_empty() and @empty_after.is_empty()
+}
+
 pub fn Pins.may_leave(self, worker: Str, flight: Size) -> Bool {
   (@earliest_home.get(worker) else 0) <= flight
 }

@@ -141,8 +141,8 @@ fn Planning.flights(
   }
 
   seated = to_come.map(((_, flight)) => flight.load)
-  arriving = in_turn(tonight.difference(aboard), seated.flat_map(load => load.outbound))
-  leaving = in_turn(aboard.difference(tonight), seated.flat_map(load => load.homebound))
+  arriving = seating.in_turn(tonight, aboard, seated.flat_map(load => load.outbound))
+  leaving = seating.in_turn(aboard, tonight, seated.flat_map(load => load.homebound))
   if arriving.is_empty() and leaving.is_empty() {
     return to_come.map(
       ((name, flight)) => (copy name, Flight { time: flight.time, seats: flight.seats })
@@ -163,13 +163,6 @@ fn Planning.flights(
   }
 
   to_come
-}
-
-// Those who have seats come first, so that a new booking doesn't push them onto a later flight.
-fn in_turn(passengers: Set<Text>, seated: [Text]) -> List<Text> {
-  var ordered = Set.of(seated.filter(worker => passengers.has(worker)))
-  ordered.extend(passengers.keys().sorted())
-  ordered.keys()
 }
 
 // The later nights have the same people as before, but one who now arrives earlier, or has moved,
