@@ -23,7 +23,18 @@ fn Need.reason(self) -> Reason {
 }
 
 pub fn Need.may_defer(self, job: Job) -> Bool {
+  // Just the jobs that run on one of the nights that are needed, and for work, at a lower priority.
+  claim result
+    == ((any night: Day { job.runs_on(night) and @nights().has(night) })
+      and if self is :work(_, priority, _) { Int(job.priority) < Int(priority) })
+
+  // The harm: urgent work never gives way to other work.
   claim if result and self is :work(_, _, _) { job.priority is not :urgent }
+
+  spec first_shared = max(job.nights.first, @nights().first)
+  prove if first_shared < min(job.end(), @nights().end) {
+    job.runs_on(first_shared) and @nights().has(first_shared)
+  }
 
   is_in_the_way = Span.of(job.nights.first, job.end())?.overlap(@nights()) is not none
   match self {
@@ -35,6 +46,13 @@ pub fn Need.may_defer(self, job: Job) -> Bool {
 // The job as it would be once deferred. A team that's already at work goes home on the day that
 // the room is needed.
 pub fn Need.deferred(self, job: Job, today: Day) -> Job {
+  claim every night: Day {
+    result.runs_on(night)
+      == (job.runs_on(night) and night < @nights().first and job.nights.first <= today)
+  }
+
+  claim result == Job { ..job, stop: result.stop }
+
   var stopped = copy job
   stopped.halt(@nights().first, today, @reason())
   stopped

@@ -126,6 +126,28 @@ pub fn Job.lose(edit self, worker: Str, away: Span, today: Day) {
 
   claim every place in old @team { place.worker == worker or @team.has(place) }
 
+  // The worker keeps their other nights, and any place that's essential.
+  claim every place in old @team {
+    every night: Day {
+      if place.nights.has(night) and (place.is_essential or not away.has(night)) {
+        is_filled(@team, place, place.worker, night)
+      }
+    }
+  }
+
+  // Nobody is added, and the job gains no nights.
+  claim every place in @team {
+    every night: Day {
+      if place.nights.has(night) { is_filled(old @team, place, place.worker, night) }
+    }
+  }
+
+  claim every night: Day {
+    if @runs_on(night) { (old self).runs_on(night) }
+  }
+
+  claim self == Job { ..old self, stop: @stop, team: @team }
+
   if @first_night_without(worker, away) is some(night) and night < @end() {
     @halt(night, today, :lost_worker(worker))
   }
@@ -176,6 +198,32 @@ pub fn Job.hand_over(edit self, worker: Str, replacement: Str, away: Span) {
       }
     }
   }
+
+  // The worker is off the job for those nights.
+  claim replacement == worker or every night: Day {
+    if away.has(night) { not @needs(worker, night) }
+  }
+
+  // Nobody else is added, and nobody is given a night, a shift or a part that they didn't have.
+  claim every place in @team {
+    every night: Day {
+      if place.nights.has(night) {
+        any earlier in old @team {
+          earlier.nights.has(night)
+            and earlier.sleeps == place.sleeps
+            and earlier.is_essential == place.is_essential
+            and place.worker
+              == if earlier.worker == worker and away.has(night) {
+                replacement
+              } else {
+                earlier.worker
+              }
+        }
+      }
+    }
+  }
+
+  claim self == Job { ..old self, team: @team }
 
   var team = List<Place>()
   for place in @team {

@@ -14,11 +14,34 @@ pub fn needed_for_jobs(jobs: [Job], night: Day) -> Map<Text, Shift> {
     }
   }
 
+  // Each of them sleeps when every one of their jobs says.
+  claim if succeeds {
+    every job in jobs {
+      every place in job.team {
+        if job.runs_on(night) and place.nights.has(night) {
+          result.get(place.worker) == some(place.sleeps)
+        }
+      }
+    }
+  }
+
+  // It refuses only a night on which someone is wanted on both shifts.
+  claim if fails {
+    any worker: Text {
+      is_wanted(jobs, worker, :day, night) and is_wanted(jobs, worker, :night, night)
+    }
+  }
+
   var crew = Map<Text, Shift>()
   for job in jobs {
+    invariant every worker, sleeps in crew { is_wanted(jobs, worker, sleeps, night) }
+
     if not job.runs_on(night) { continue }
     for place in job.team {
+      invariant every worker, sleeps in crew { is_wanted(jobs, worker, sleeps, night) }
+
       if not place.nights.has(night) { continue }
+      prove is_wanted(jobs, place.worker, place.sleeps, night)
       if crew.get_or_insert(place.worker, place.sleeps) != place.sleeps {
         fail Trouble { day: night, cause: :two_shifts(place.worker) }
       }
@@ -26,6 +49,14 @@ pub fn needed_for_jobs(jobs: [Job], night: Day) -> Map<Text, Shift> {
   }
 
   crew
+}
+
+spec fn is_wanted(jobs: [Job], worker: Str, sleeps: Shift, night: Day) -> Bool {
+  any job in jobs {
+    job.runs_on(night) and any place in job.team {
+      place.worker == worker and place.sleeps == sleeps and place.nights.has(night)
+    }
+  }
 }
 
 // Returns who is aboard: the `working`, and any of the `idle` who is a duty's last holder. The idle
