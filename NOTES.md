@@ -35,6 +35,8 @@
   runs until the day that its worker is lost or its room is needed, and doesn't resume.
 - A deferred job isn't booked again by itself, even if its cause is removed. Its planner replaces it.
 - A worker who isn't essential just misses the nights that they're away.
+- An essential worker's replacement can't be someone who is essential to the same job on one of those
+  nights, since the job would then be one short. Anyone else in the team may step up.
 - An outage may defer a job of any priority. Of overlapping outages, the one that leaves least counts.
 - A proposal goes by lowest priority, then jobs that haven't begun, then the latest request. The
   manager may send any other lower-priority jobs that run on those nights and make enough room.

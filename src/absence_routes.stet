@@ -76,6 +76,13 @@ fn take_off_jobs(
     var job = copy booked
     if replacement is some(other) {
       for nights in missed { state.require_available(other, nights) }
+      if job.depends_on_both(badge, other, away) {
+        fail error.conflict(
+          "the replacement is already essential to that job",
+          code: "already_essential",
+        )
+      }
+
       job.hand_over(badge, other, away)
     } else {
       job.lose(badge, away, calendar.day_of(now))

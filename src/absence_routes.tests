@@ -91,6 +91,20 @@ test "someone who is away can't be booked until their department takes that back
   })
 }
 
+test "one essential worker can't stand in for another on the same job" with scenarios {
+  with_platform(manager => {
+    _ = book(manager, "ann bo cy?", 2, 8)
+    expect report(manager, "ann", 4, 6, "bo").text_at("error") == "already_essential"
+    expect aboard(manager, 4) == "ann bo cy"
+
+    // Someone who isn't essential can step up, or be covered for.
+    expect report(manager, "ann", 4, 6, "cy").status() == 201 and aboard(manager, 4) == "bo cy"
+    expect report(manager, "bo", 5, 7, "cy").text_at("error") == "already_essential"
+    expect report(manager, "bo", 6, 7, "cy").status() == 201 and aboard(manager, 6) == "ann cy"
+    expect report(manager, "cy", 2, 3, "bo").status() == 201 and aboard(manager, 2) == "ann bo"
+  })
+}
+
 test "a job is deferred from the first night lost, if its worker has several places in it"
     with scenarios {
   with_platform(manager => {

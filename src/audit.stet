@@ -26,6 +26,7 @@ pub fn guard_plan(before: State, after: State, edit tx: Tx) {
   essentials_are_kept = after.jobs.all_changes(before.jobs, (_, was, now) => {
     (some(job), some(edited)) = (was, now) else return true
     essential_nights(job) == essential_nights(edited)
+      and (has_doubled_place(job) or not has_doubled_place(edited))
   })
 
   tx.guard_rule("an essential worker is never just dropped", essentials_are_kept)
@@ -232,6 +233,23 @@ fn has_duties_filled(duties: [Duty], night: Night) -> Bool {
 
 fn essential_nights(job: Job) -> Int {
   job.team.sum(place => if place.is_essential { place.nights.end - place.nights.first } else { 0 })
+}
+
+// Whether one worker has two essential places on a night that the job runs.
+fn has_doubled_place(job: Job) -> Bool {
+  var held = Map<Str, List<Span>>()
+  for place in job.team {
+    if not place.is_essential { continue }
+    edit earlier = held.get_or_insert(place.worker, [])
+    end = min(place.nights.end, job.stop?.from else place.nights.end)
+    if earlier.any(other => max(other.first, place.nights.first) < min(other.end, end)) {
+      return true
+    }
+
+    earlier.push(place.nights)
+  }
+
+  false
 }
 
 fn keeps_absences(state: State, days: Span) -> Bool {

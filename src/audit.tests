@@ -166,6 +166,9 @@ test "a job never goes on without an essential worker" {
     == "nobody is aboard while away"
   expect broken_rule(state => { _ = state.jobs.update("job", job => job.team.truncate(1)) })
     == "an essential worker is never just dropped"
+  expect broken_rule(state => {
+    _ = state.jobs.update("job", job => job.hand_over("bo", "ann", Span.only(12)))
+  }) == "an essential worker is never just dropped"
 }
 
 // Adds a job for the same team, which bumps the first.

@@ -183,6 +183,24 @@ fn Job.first_night_without(self, worker: Str, away: Span) -> Day? {
   earliest
 }
 
+// Whether both are essential on one of those nights, so that neither could stand in for the other.
+pub fn Job.depends_on_both(self, worker: Str, other: Str, nights: Span) -> Bool {
+  claim result == any night: Day {
+    nights.has(night)
+      and night < @end()
+      and @depends_on(worker, night)
+      and @depends_on(other, night)
+  }
+
+  for place in @team {
+    if place.worker != worker or not place.is_essential { continue }
+    both = place.nights.overlap(nights) else continue
+    if @first_night_without(other, both) is some(night) and night < @end() { return true }
+  }
+
+  false
+}
+
 // Gives the worker's part in the job to the replacement, for the nights that they're away.
 pub fn Job.hand_over(edit self, worker: Str, replacement: Str, away: Span) {
   // Every place is still filled on each of its nights, on the same shift.
