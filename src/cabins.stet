@@ -37,6 +37,9 @@ pub fn assign(quarters: Quarters, sleepers: [Sleeper]) -> List<Bunk>? {
       and is_safe(quarters, bunks)
   }
 
+  // Nobody else gets one.
+  claim if result is some(bunks) { are_for(bunks, sleepers) }
+
   // The harm: there are never more people than beds, or than lifeboat places.
   claim if result is not none {
     sleepers.size <= quarters.cabins.sum(cabin => cabin.beds)
@@ -60,6 +63,14 @@ pub fn assign(quarters: Quarters, sleepers: [Sleeper]) -> List<Bunk>? {
 spec fn has_bunk(bunks: [Bunk], sleeper: Sleeper) -> Bool {
   any bunk in bunks {
     bunk.worker == sleeper.worker and bunk.sleeps == sleeper.sleeps
+  }
+}
+
+spec fn are_for(bunks: [Bunk], sleepers: [Sleeper]) -> Bool {
+  every bunk in bunks {
+    any sleeper in sleepers {
+      bunk.worker == sleeper.worker and bunk.sleeps == sleeper.sleeps
+    }
   }
 }
 
@@ -147,6 +158,10 @@ fn Filling.place(edit self, sleeper: Sleeper, cabin: Size) -> Bool {
     if has_bunk(old @bunks, other) { has_bunk(@bunks, other) }
   }
 
+  claim every bunk in @bunks {
+    (old @bunks).has(bunk) or (bunk.worker == sleeper.worker and bunk.sleeps == sleeper.sleeps)
+  }
+
   if not @has_room(cabin, sleeper.sleeps) { return false }
   station = @quarters.cabins[cabin].station
   @bunks.push(Bunk { worker: sleeper.worker, sleeps: sleeper.sleeps, cabin, station })
@@ -177,6 +192,8 @@ fn Filling.place_all(edit self, sleepers: [Sleeper]) -> Bool {
     @bunks.size == (old @bunks).size + sleepers.size
       and every sleeper in sleepers { has_bunk(@bunks, sleeper) }
   }
+
+  claim if (old @bunks).is_empty() { are_for(@bunks, sleepers) }
 
   var waiting = List<Sleeper>()
   for done, sleeper in sleepers {

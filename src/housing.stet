@@ -55,6 +55,10 @@ fn Housing.usable(self, day: Day) -> Quarters {
 pub fn Housing.capacity(self, day: Day) -> Int { @usable(day).capacity() }
 
 pub fn Housing.berths(self, state: State, day: Day, crew: Map<Text, Shift>) -> Map<Text, Berth> {
+  claim if succeeds {
+    every worker: Text { result.get(worker)?.sleeps == crew.get(worker) }
+  }
+
   if crew.is_empty() { return Map() }
   quarters = @usable(day)
   bunks = cabins.assign(quarters, @sleepers(state, day, crew))
@@ -76,6 +80,11 @@ pub fn Housing.berths(self, state: State, day: Day, crew: Map<Text, Shift>) -> M
 // Last night's cabin comes before the one that was planned, so that nobody moves during a stay.
 // Tonight it's the other way round, since people have been told where they sleep.
 fn Housing.sleepers(self, state: State, day: Day, crew: Map<Text, Shift>) -> List<Sleeper> {
+  claim every sleeper in result { crew.get(sleeper.worker) == some(sleeper.sleeps) }
+  claim every worker, _ in crew {
+    any sleeper in result { sleeper.worker == worker }
+  }
+
   (first, second) = if day == @today { (day, day - 1) } else { (day - 1, day) }
   (first_choice, second_choice) = (state.night(first), state.night(second))
   var settled = List<Sleeper>(), others = List<Sleeper>()

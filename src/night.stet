@@ -13,3 +13,11 @@ pub data Night {
 }
 
 pub fn Night.people(self) -> Set<Text> { Set.of(@berths.keys()) }
+
+pub fn Night.shifts(self) -> Map<Text, Shift> {
+  claim every worker: Text { result.get(worker) == @berths.get(worker)?.sleeps }
+
+  var shifts = Map<Text, Shift>()
+  for worker, berth in @berths { shifts[worker] = berth.sleeps }
+  shifts
+}

@@ -15,7 +15,20 @@ import ./trouble { Trouble }
 
 // `nights` are those on which the people or the room for them may have changed.
 pub fn replan(edit state: State, now: Moment, nights: Span) {
+  claim if succeeds { is_replanned(state, old state, calendar.day_of(now), nights) }
+
   Planning.new(state, now, nights).settle(edit state) catch trouble { fail trouble.error() }
+}
+
+// Those nights are safe, any other to come is as safe as it was, and the past is untouched.
+pub spec fn is_replanned(state: State, was: State, today: Day, nights: Span) -> Bool {
+  state.has_same_plan(was) and every day: Day {
+    if day < today {
+      state.has_same_night(was, day)
+    } else {
+      if nights.has(day) or was.is_safe(day) { state.is_safe(day) }
+    }
+  }
 }
 
 // For a change to the platform itself.
@@ -41,7 +54,14 @@ type Planning {
   duties: Duties,
 }
 
+spec fn Planning.describes(self, state: State) -> Bool {
+  @today <= @first and every name: Text { identical(@duties.get(name), state.duties.row(name)) }
+}
+
 fn Planning.new(state: State, now: Moment, nights: Span) -> Planning {
+  claim result.describes(state) and result.today == calendar.day_of(now)
+  claim result.first == max(nights.first, result.today) and result.end == nights.end
+
   today = calendar.day_of(now)
   Planning {
     now,
@@ -55,28 +75,46 @@ fn Planning.new(state: State, now: Moment, nights: Span) -> Planning {
   }
 }
 
-fn Planning.settle(self, edit state: State) {
-  for day in @first..=@end {
-    if day < @end {
-      Crew { sleepers, on_duty, kept_for_duty, .. } = @crew(state, day)
-      _ = state.set_night(day, Night {
-        berths: @housing.berths(state, day, sleepers),
-        on_duty,
-        kept_for_duty,
-      })
+// The nights to come before `end` have been replanned.
+spec fn Planning.has_settled(self, state: State, was: State, end: Day) -> Bool {
+  state.has_same_plan(was) and every day: Day {
+    if day < @today {
+      state.has_same_night(was, day)
+    } else {
+      if @first <= day < min(end, @end) or was.is_safe(day) { state.is_safe(day) }
     }
+  }
+}
 
-    for (name, flight) in @flights(
-      state,
-      day,
-      state.night(day - 1).people(),
-      state.night(day).people(),
-    ) {
-      if state.flights.get((day, name)) != flight { state.flights.put((day, name), flight) }
-    }
+fn Planning.settle(self, edit state: State) {
+  proved require @describes(state)
+  claim if succeeds { @has_settled(state, old state, @end) }
+
+  for day in @first..@end + 1 {
+    invariant @has_settled(state, old state, day)
+
+    if day < @end { _ = state.set_night(day, @night(state, day)) }
+    @settle_flights(edit state, day)
   }
 
   @carry_cabins_forward(edit state)
+}
+
+fn Planning.night(self, state: State, day: Day) -> Night {
+  proved require @describes(state) and @first <= day < @end
+  claim if succeeds { state.allows(day, result.berths) }
+
+  Crew { sleepers, on_duty, kept_for_duty, .. } = @crew(state, day)
+  Night { berths: @housing.berths(state, day, sleepers), on_duty, kept_for_duty }
+}
+
+fn Planning.settle_flights(self, edit state: State, day: Day) {
+  claim identical(state, State { ..old state, flights: state.flights })
+
+  (last_night, tonight) = (state.night(day - 1).people(), state.night(day).people())
+  for (name, flight) in @flights(state, day, last_night, tonight) {
+    if state.flights.get((day, name)) != flight { state.flights.put((day, name), flight) }
+  }
 }
 
 fn Planning.rehearse(self, state: State) {
@@ -103,22 +141,47 @@ data Crew {
 }
 
 fn Planning.crew(self, state: State, day: Day) -> Crew {
+  claim if succeeds {
+    result.sleepers.is_empty() or every _, duty in @duties {
+      any holder in duty.holders { result.sleepers.has(holder) }
+    }
+  }
+
   var sleepers = roster.needed_for_jobs(@jobs, day)
   booked = state.night(day)
-  idle = booked.berths
-    .filter_map((worker, _) => {
-      if sleepers.has(worker) or state.is_away(worker, Span.only(day)) {
-        none
-      } else {
-        some(copy worker)
-      }
-    })
-    .sorted()
-
+  idle = idle_workers(state, day, booked, sleepers)
   people = roster.with_last_holders(Set.of(sleepers.keys()), idle, @duties)
   kept_for_duty = idle.filter(worker => people.has(worker))
-  for worker in kept_for_duty { sleepers[worker] = booked.berths[worker].sleeps }
+  spec working = sleepers
+  for done, worker in kept_for_duty {
+    invariant every anyone: Text {
+      sleepers.get(anyone)
+        == if kept_for_duty[..done].has(anyone) {
+          booked.berths.get(anyone)?.sleeps
+        } else {
+          working.get(anyone)
+        }
+    }
+
+    sleepers[worker] = booked.berths[worker].sleeps
+  }
+
+  prove every worker in kept_for_duty { booked.berths.has(worker) and not working.has(worker) }
+  prove every worker in people { working.has(worker) or kept_for_duty.has(worker) }
+  prove every worker: Text { sleepers.has(worker) == people.has(worker) }
   Crew { on_duty: roster.fill_duties(@duties, people, day), people, sleepers, kept_for_duty }
+}
+
+// Those who were booked for the night, and could be aboard but have no job on it now.
+fn idle_workers(state: State, day: Day, booked: Night, working: Map<Text, Shift>) -> List<Text> {
+  claim every worker in result { booked.berths.has(worker) and not working.has(worker) }
+
+  var idle = List<Text>()
+  for worker, _ in booked.berths {
+    if not working.has(worker) and not state.is_away(worker, Span.only(day)) { idle.push(worker) }
+  }
+
+  idle.sorted()
 }
 
 // Returns the day's flights that haven't left, loaded to take everyone from where the others have
@@ -168,13 +231,21 @@ fn Planning.flights(
 // The later nights have the same people as before, but one who now arrives earlier, or has moved,
 // should keep that cabin.
 fn Planning.carry_cabins_forward(self, edit state: State) {
+  proved require @describes(state)
+  claim if succeeds { @has_settled(state, old state, @first) }
+
   var day = max(@first, @end)
   while state.nights.get(day) is some(night) {
-    sleepers = Map.of_pairs(night.berths.map((worker, berth) => (copy worker, berth.sleeps)))
-    if not state.set_night(day, Night { ..night, berths: @housing.berths(state, day, sleepers) }) {
-      return
-    }
+    invariant day >= @first and @has_settled(state, old state, @first)
 
+    if not state.set_night(day, @rehoused(state, day, night)) { return }
     day += 1
   }
+}
+
+fn Planning.rehoused(self, state: State, day: Day, night: Night) -> Night {
+  proved require @describes(state) and day >= @today
+  claim if succeeds and state.allows(day, night.berths) { state.allows(day, result.berths) }
+
+  Night { ..night, berths: @housing.berths(state, day, night.shifts()) }
 }

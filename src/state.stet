@@ -1,4 +1,6 @@
 // The stored data, and the rules that every change to it has to pass.
+part safety
+
 import error
 import server/saved_state { Tx }
 import server/store
@@ -8,7 +10,7 @@ import ./calendar { Day, Span }
 import ./duty { Duty }
 import ./flight { Flight }
 import ./job { Job }
-import ./night { Night }
+import ./night { Berth, Night }
 import ./people { Absence, Planner, Worker }
 import ./refusal
 import ./site { Cabin, Outage, Station }
@@ -117,12 +119,19 @@ pub fn State.night(self, day: Day) -> Frozen<Night> { @nights.get(day) else Froz
 // From tonight to the last night that has anyone aboard. It always has tonight, for today's
 // flights.
 pub fn State.booked_nights(self, today: Day) -> Span {
+  claim every day: Day {
+    if day >= today and @nights.row(day) is not none { result.has(day) }
+  }
+
   last = @nights.all().from(today).reversed().limit(1).keys().first() else today
   Span { first: today, end: last + 1 }
 }
 
 // Returns false if the list was like that already.
 pub fn State.set_night(edit self, day: Day, take night: Night) -> Bool {
+  claim @has_same_plan(old self) and @berths_on(day) == night.berths
+  claim every other: Day { other == day or @has_same_night(old self, other) }
+
   if night == @night(day).value { return false }
   if night.berths.is_empty() { @nights.remove(day) } else { @nights.put(day, Frozen.of(night)) }
   true
@@ -154,6 +163,18 @@ pub State is saved_state.Stored {
     audit.guard_plan(before, after, edit tx)
     guard_quotas(after, edit tx)
     if after.jobs.size() > before.jobs.size() { guard_workload(after, edit tx) }
+
+    // These never run. They're proved of every route, including any that's added later.
+    if not tx.skips_proof {
+      today = calendar.day_of(tx.now)
+      proved require every day: Day {
+        if day < today {
+          after.has_same_night(before, day)
+        } else {
+          if before.is_safe(day) { after.is_safe(day) }
+        }
+      }
+    }
   }
 }
 
