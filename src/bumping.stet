@@ -60,6 +60,19 @@ pub fn Need.deferred(self, job: Job, today: Day) -> Job {
 
 // Defers just these jobs, and replans. It fails if that doesn't make enough room.
 pub fn make_room(edit state: State, now: Moment, need: Need, ids: [Text]) -> List<Release> {
+  claim if succeeds {
+    identical(state, State {
+      ..old state,
+      jobs: state.jobs,
+      nights: state.nights,
+      flights: state.flights,
+    })
+  }
+
+  claim if succeeds {
+    schedule.keeps_nights_safe(state, old state, calendar.day_of(now), need.nights())
+  }
+
   var jobs = List<(Text, Job)>()
   for id in Set.of(ids) {
     job = state.jobs.get(id)

@@ -1,9 +1,10 @@
 // Finds a night's people their berths, among the cabins and stations that are usable then.
-import ./cabins { Quarters, Shift, Sleeper, UsableCabin, UsableStation }
+import server/store
+import ./cabins { Bunk, Quarters, Shift, Sleeper, UsableCabin, UsableStation }
 import ./calendar { Day }
 import ./night { Berth, Night }
-import ./site { Outage }
-import ./state { State }
+import ./site { Cabin, Facility, Outage, Station }
+import ./state { Berths, State, applies, at_station, has_room, in_cabin, keeps_shifts_apart }
 import ./trouble { Cause, Trouble }
 
 // The platform's cabins and stations, with each cabin's position among them, and the outages to
@@ -14,12 +15,67 @@ pub type Housing {
   positions: Map<Text, Size>,
   outages: List<Outage>,
 }
+  claim @quarters.cabins.all_distinct(cabin => cabin.name)
+  claim @quarters.stations.all_distinct(station => station.name)
+  claim every at, cabin in @quarters.cabins { @positions.get(cabin.name) == some(at) }
+  claim every name, at in @positions {
+    at < @quarters.cabins.size and @quarters.cabins[at].name == name
+  }
+
+// It has just the stored cabins and stations, and every stored outage that isn't over.
+pub spec fn Housing.describes(self, state: State, today: Day) -> Bool {
+  lists_stations(@quarters.stations, state.stations)
+    and (every cabin in @quarters.cabins { is_stored(cabin, @quarters.stations, state.cabins) })
+    and (every name: Text { state.cabins.row(name) is none or @positions.has(name) })
+    and (every outage in @outages {
+      any id: Text { state.outages.row(id) == some(outage) }
+    })
+    and every id: Text {
+      if state.outages.row(id) is some(outage) and outage.nights.end > today {
+        @outages.has(outage)
+      }
+    }
+}
+
+spec fn lists_stations(stations: [UsableStation], stored: store.Table<Text, Station>) -> Bool {
+  (every station in stations {
+    stored.row(station.name) is some(row) and row.places == station.places
+  })
+    and every name: Text {
+      stored.row(name) is none or any station in stations { station.name == name }
+    }
+}
+
+spec fn is_stored(
+  cabin: UsableCabin,
+  stations: [UsableStation],
+  stored: store.Table<Text, Cabin>,
+) -> Bool {
+  stored.row(cabin.name) is some(row)
+    and row.beds == cabin.beds
+    and cabin.station < stations.size
+    and stations[cabin.station].name == row.station
+}
 
 pub fn Housing.new(state: State, today: Day) -> Housing {
-  stations =
-    state.stations.all().map(row => UsableStation { name: row.key(), places: row.value().places })
+  claim result.describes(state, today)
+
+  stations = state.stations.all()
+    .to_list()
+    .map(((name, station)) => UsableStation { name, places: station.places })
+  prove lists_stations(stations, state.stations) and stations.all_distinct(it => it.name)
   var all_cabins = List<UsableCabin>(), positions = Map<Text, Size>()
-  for (name, cabin) in state.cabins.all().to_list() {
+  rows = state.cabins.all().to_list()
+  prove rows.all_distinct(row => row.0)
+  for done, (name, cabin) in rows {
+    invariant all_cabins.size == done and every at, listed in all_cabins {
+      listed.name == rows[at].0
+        and positions.get(listed.name) == some(at)
+        and is_stored(listed, stations, state.cabins)
+    }
+
+    invariant every known, at in positions { at < all_cabins.size and all_cabins[at].name == known }
+
     station =
       stations.find_where(it => it.name == cabin.station) else panic("every cabin has a station")
     positions[name] = all_cabins.size
@@ -34,16 +90,65 @@ pub fn Housing.new(state: State, today: Day) -> Housing {
   }
 }
 
+// Whether `left` is what was `built`, or what that night's worst outage leaves if that's less.
+spec fn is_left(
+  left: Int,
+  built: Int,
+  outages: [Outage],
+  day: Day,
+  kind: Facility,
+  name: Str,
+) -> Bool {
+  left <= built
+    and (every outage in outages {
+      if applies(outage, day, kind, name) { left <= outage.usable }
+    })
+    and (left == built
+      or any outage in outages { applies(outage, day, kind, name) and left == outage.usable })
+}
+
+spec fn are_cabins_left(
+  left: [UsableCabin],
+  built: [UsableCabin],
+  outages: [Outage],
+  day: Day,
+) -> Bool {
+  left.size == built.size and every at, cabin in left {
+    cabin.name == built[at].name
+      and cabin.station == built[at].station
+      and is_left(cabin.beds, built[at].beds, outages, day, :cabin, cabin.name)
+  }
+}
+
+spec fn are_stations_left(
+  left: [UsableStation],
+  built: [UsableStation],
+  outages: [Outage],
+  day: Day,
+) -> Bool {
+  left.size == built.size and every at, station in left {
+    station.name == built[at].name
+      and is_left(station.places, built[at].places, outages, day, :station, station.name)
+  }
+}
+
 fn Housing.usable(self, day: Day) -> Quarters {
+  // Each cabin and station keeps just what that night's outages leave it.
+  claim are_cabins_left(result.cabins, @quarters.cabins, @outages, day)
+  claim are_stations_left(result.stations, @quarters.stations, @outages, day)
+
   var usable_cabins = copy @quarters.cabins, stations = copy @quarters.stations
-  for outage in @outages {
+  for done, outage in @outages {
+    invariant are_cabins_left(usable_cabins, @quarters.cabins, @outages[..done], day)
+    invariant are_stations_left(stations, @quarters.stations, @outages[..done], day)
+
     if not outage.nights.has(day) { continue }
     match outage.kind {
       :cabin => if @positions.get(outage.name) is some(at) {
         usable_cabins[at].beds = min(usable_cabins[at].beds, outage.usable)
       }
-      :station => for edit station in stations {
-        if station.name == outage.name { station.places = min(station.places, outage.usable) }
+      :station => if @quarters.stations.find_where(it => it.name == outage.name) is some(at) {
+        stations[at].places = min(stations[at].places, outage.usable)
       }
     }
   }
@@ -59,22 +164,59 @@ pub fn Housing.berths(self, state: State, day: Day, crew: Map<Text, Shift>) -> M
     every worker: Text { result.get(worker)?.sleeps == crew.get(worker) }
   }
 
+  claim if succeeds { keeps_shifts_apart(result) }
+  claim if succeeds and @describes(state, day) {
+    has_room(state.cabins, state.stations, state.outages, day, result)
+  }
+
   if crew.is_empty() { return Map() }
   quarters = @usable(day)
   bunks = cabins.assign(quarters, @sleepers(state, day, crew))
     else fail Trouble { day, cause: shortage(quarters, crew.size) }
 
-  Map.of(
-    bunks,
-    bunk => (
-      copy bunk.worker,
-      Berth {
-        sleeps: bunk.sleeps,
-        cabin: quarters.cabins[bunk.cabin].name,
-        station: quarters.stations[bunk.station].name,
-      },
-    ),
-  )
+  berths = by_name(quarters, bunks)
+  prove keeps_shifts_apart(berths)
+  berths
+}
+
+spec fn is_named(berth: Berth, bunk: Bunk, quarters: Quarters) -> Bool {
+  berth.sleeps == bunk.sleeps
+    and quarters.cabins.get(bunk.cabin)?.name == some(berth.cabin)
+    and quarters.stations.get(bunk.station)?.name == some(berth.station)
+}
+
+spec fn are_counted(berths: Berths, bunks: [Bunk], quarters: Quarters) -> Bool {
+  (every at, cabin in quarters.cabins {
+    in_cabin(berths, cabin.name) <= bunks.count(bunk => bunk.cabin == at)
+  })
+    and every at, station in quarters.stations {
+      at_station(berths, station.name) <= bunks.count(bunk => bunk.station == at)
+    }
+}
+
+// Gives each bunk's cabin and station by name, in place of by position.
+fn by_name(quarters: Quarters, bunks: [Bunk]) -> Berths {
+  proved require quarters.cabins.all_distinct(cabin => cabin.name)
+  proved require quarters.stations.all_distinct(station => station.name)
+  claim every bunk in bunks { result.has(bunk.worker) }
+  claim every worker, berth in result {
+    any bunk in bunks { bunk.worker == worker and is_named(berth, bunk, quarters) }
+  }
+
+  claim are_counted(result, bunks, quarters)
+
+  var berths: Berths = Map()
+  for done, bunk in bunks {
+    invariant are_counted(berths, bunks[..done], quarters)
+
+    berths[bunk.worker] = Berth {
+      sleeps: bunk.sleeps,
+      cabin: quarters.cabins[bunk.cabin].name,
+      station: quarters.stations[bunk.station].name,
+    }
+  }
+
+  berths
 }
 
 // Last night's cabin comes before the one that was planned, so that nobody moves during a stay.

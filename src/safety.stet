@@ -12,9 +12,159 @@ pub spec fn State.berths_on(self, day: Day) -> Berths {
 pub spec fn State.is_safe(self, day: Day) -> Bool { @allows(day, @berths_on(day)) }
 
 // Whether these berths would keep the rules on that night.
-pub spec fn State.allows(self, _day: Day, berths: Berths) -> Bool { fills_duties(@duties, berths) }
+pub spec fn State.allows(self, day: Day, berths: Berths) -> Bool {
+  has_room(@cabins, @stations, @outages, day, berths)
+    and keeps_shifts_apart(berths)
+    and fills_duties(@duties, berths)
+}
 
 pub proof fn new_state_is_safe(day: Day) { claim State {}.is_safe(day) }
+
+// ## Beds and lifeboat places
+
+pub type Outages = store.Table<Text, Outage, store.InMemory, OutageIndexes>
+
+pub spec fn in_cabin(berths: Berths, name: Str) -> Int {
+  berths.values().count(berth => berth.cabin == name)
+}
+
+pub spec fn at_station(berths: Berths, name: Str) -> Int {
+  berths.values().count(berth => berth.station == name)
+}
+
+pub spec fn applies(outage: Outage, day: Day, kind: Facility, name: Str) -> Bool {
+  outage.kind == kind and outage.name == name and outage.nights.first <= day < outage.nights.end
+}
+
+// Whether the outages on that night leave at least `needed` of the facility's beds or places.
+pub spec fn leave_usable(
+  outages: Outages,
+  day: Day,
+  kind: Facility,
+  name: Str,
+  needed: Int,
+) -> Bool {
+  every id: Text {
+    if outages.row(id) is some(outage) and applies(outage, day, kind, name) {
+      needed <= outage.usable
+    }
+  }
+}
+
+// Everyone is in a real cabin and at its station, and neither has more people than it can take.
+pub spec fn has_room(
+  cabins: store.Table<Text, Cabin>,
+  stations: store.Table<Text, Station>,
+  outages: Outages,
+  day: Day,
+  berths: Berths,
+) -> Bool {
+  every _, berth in berths {
+    cabins.row(berth.cabin) is some(cabin)
+      and stations.row(berth.station) is some(station)
+      and cabin.station == berth.station
+      and in_cabin(berths, berth.cabin) <= cabin.beds
+      and at_station(berths, berth.station) <= station.places
+      and leave_usable(outages, day, :cabin, berth.cabin, in_cabin(berths, berth.cabin))
+      and leave_usable(outages, day, :station, berth.station, at_station(berths, berth.station))
+  }
+}
+
+pub spec fn keeps_shifts_apart(berths: Berths) -> Bool {
+  every _, one in berths {
+    every _, other in berths {
+      if one.cabin == other.cabin { one.sleeps == other.sleeps }
+    }
+  }
+}
+
+// The brief's own words: the number aboard never exceeds the usable beds or lifeboat places.
+pub proof fn number_aboard_fits(state: State, day: Day) {
+  require state.is_safe(day)
+  claim state.berths_on(day).size <= usable_beds(state, day)
+  claim state.berths_on(day).size <= usable_places(state, day)
+
+  berths = state.berths_on(day)
+  outages = state.outages.entries()
+  prove every (name, cabin) in state.cabins.entries() {
+    in_cabin(berths, name) <= usable(outages, day, :cabin, name, cabin.beds)
+  }
+
+  prove every (name, station) in state.stations.entries() {
+    at_station(berths, name) <= usable(outages, day, :station, name, station.places)
+  }
+
+  groups_add_up(
+    berths.values(),
+    berth => berth.cabin,
+    state.cabins.entries(),
+    ((name, cabin)) => usable(outages, day, :cabin, name, cabin.beds),
+  )
+  groups_add_up(
+    berths.values(),
+    berth => berth.station,
+    state.stations.entries(),
+    ((name, station)) => usable(outages, day, :station, name, station.places),
+  )
+}
+
+spec fn usable_beds(state: State, day: Day) -> Int {
+  state.cabins.entries()
+    .sum(((name, cabin)) => usable(state.outages.entries(), day, :cabin, name, cabin.beds))
+}
+
+spec fn usable_places(state: State, day: Day) -> Int {
+  state.stations.entries()
+    .sum(((name, station)) => usable(state.outages.entries(), day, :station, name, station.places))
+}
+
+// What was `built`, or the least that one of that night's outages leaves.
+spec fn usable(outages: [(Text, Outage)], day: Day, kind: Facility, name: Str, built: Int) -> Int {
+  claim result == built
+    or any (_, outage) in outages { applies(outage, day, kind, name) and result == outage.usable }
+
+  (_, last) = outages.last() else return built
+  rest = usable(outages[..outages.size - 1], day, kind, name, built)
+  if applies(last, day, kind, name) { min(rest, last.usable) } else { rest }
+}
+
+// If everyone is in one of the groups, and no group is over its limit, then nor is the whole.
+proof fn groups_add_up<V: Exact>(
+  people: [Berth],
+  group_of: fn(Berth) -> Text,
+  groups: [(Text, V)],
+  limit: fn((Text, V)) -> Int,
+) {
+  require every one in people {
+    any group in groups { group.0 == group_of(one) }
+  }
+
+  require every group in groups {
+    people.count(one => group_of(one) == group.0) <= limit(group)
+  }
+
+  claim people.size <= groups.sum(limit)
+  decreases groups.size
+
+  if groups.last() is some(last) {
+    others = people.filter(one => group_of(one) != last.0)
+    prove others.size + people.count(one => group_of(one) == last.0) == people.size
+    prove every group in groups {
+      others.count(one => group_of(one) == group.0) <= people.count(one => group_of(one) == group.0)
+    }
+
+    groups_add_up(others, group_of, groups[..groups.size - 1], limit)
+  }
+}
+
+proof fn order_is_ignored(state: State, day: Day, one: Berths, other: Berths) {
+  require one == other
+  claim if state.allows(day, one) { state.allows(day, other) }
+
+  permutation_of_equal_maps(one, other)
+  prove every name: Text { in_cabin(one, name) == in_cabin(other, name) }
+  prove every name: Text { at_station(one, name) == at_station(other, name) }
+}
 
 // ## Duties
 

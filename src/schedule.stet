@@ -15,14 +15,17 @@ import ./trouble { Trouble }
 
 // `nights` are those on which the people or the room for them may have changed.
 pub fn replan(edit state: State, now: Moment, nights: Span) {
-  claim if succeeds { is_replanned(state, old state, calendar.day_of(now), nights) }
+  claim if succeeds { state.has_same_plan(old state) }
+  claim if succeeds {
+    keeps_nights_safe(state, old state, calendar.day_of(now), nights)
+  }
 
   Planning.new(state, now, nights).settle(edit state) catch trouble { fail trouble.error() }
 }
 
 // Those nights are safe, any other to come is as safe as it was, and the past is untouched.
-pub spec fn is_replanned(state: State, was: State, today: Day, nights: Span) -> Bool {
-  state.has_same_plan(was) and every day: Day {
+pub spec fn keeps_nights_safe(state: State, was: State, today: Day, nights: Span) -> Bool {
+  every day: Day {
     if day < today {
       state.has_same_night(was, day)
     } else {
@@ -55,7 +58,9 @@ type Planning {
 }
 
 spec fn Planning.describes(self, state: State) -> Bool {
-  @today <= @first and every name: Text { identical(@duties.get(name), state.duties.row(name)) }
+  @today <= @first
+    and @housing.describes(state, @today)
+    and every name: Text { identical(@duties.get(name), state.duties.row(name)) }
 }
 
 fn Planning.new(state: State, now: Moment, nights: Span) -> Planning {

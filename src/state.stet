@@ -13,7 +13,7 @@ import ./job { Job }
 import ./night { Berth, Night }
 import ./people { Absence, Planner, Worker }
 import ./refusal
-import ./site { Cabin, Outage, Station }
+import ./site { Cabin, Facility, Outage, Station }
 
 pub type State {
   pub planners: store.Table<Text, Planner> = store.Table(),  // by member id
@@ -54,6 +54,11 @@ pub OutageIndexes is store.Indexes<Text, Outage> {
 
 // The outages that aren't over by that night, with their ids.
 pub fn State.outages_from(self, night: Day) -> List<(Text, Outage)> {
+  claim every (id, outage) in result { @outages.row(id) == some(outage) }
+  claim every id: Text {
+    if @outages.row(id) is some(outage) and outage.nights.end > night { result.has((id, outage)) }
+  }
+
   @outages.all_by(it => it.end).after(night).to_list()
 }
 
@@ -129,10 +134,14 @@ pub fn State.booked_nights(self, today: Day) -> Span {
 
 // Returns false if the list was like that already.
 pub fn State.set_night(edit self, day: Day, take night: Night) -> Bool {
-  claim @has_same_plan(old self) and @berths_on(day) == night.berths
+  claim @has_same_plan(old self) and if (old self).allows(day, night.berths) { @is_safe(day) }
   claim every other: Day { other == day or @has_same_night(old self, other) }
 
-  if night == @night(day).value { return false }
+  if night == @night(day).value {
+    proof order_is_ignored(self, day, night.berths, @berths_on(day))
+    return false
+  }
+
   if night.berths.is_empty() { @nights.remove(day) } else { @nights.put(day, Frozen.of(night)) }
   true
 }
