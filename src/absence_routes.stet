@@ -5,13 +5,13 @@ import time { Date }
 import server/http { Created, Reply, Request, Response, SignedIn }
 import server/verbs { Verbs }
 import ./access
-import ./calendar { Span, date_of }
+import ./calendar { Day, Span, date_of }
 import ./job { Job }
 import ./people { Absence }
 import ./release { Release }
 import ./schedule
 import ./site { Code }
-import ./state { database, State }
+import ./state { database, State, have_same_crews, other_nights_stay_safe }
 
 pub fn add_routes(edit router: http.Router<Text>) {
   router.read("GET /workers/:badge/absences", list_absences)
@@ -68,8 +68,30 @@ fn take_off_jobs(
   away: Span,
   replacement: Code?,
 ) -> List<Release> {
+  claim if succeeds {
+    identical(state, State {
+      ..old state,
+      jobs: state.jobs,
+      nights: state.nights,
+      flights: state.flights,
+    })
+  }
+
+  claim if succeeds {
+    schedule.keeps_nights_safe(state, old state, calendar.day_of(now), away)
+  }
+
   var affected = away, deferred = List<(Text, Job)>()
   for (id, booked) in state.jobs_during(away) {
+    invariant identical(state, State { ..old state, jobs: state.jobs })
+    invariant every day: Day {
+      if away.has(day) { affected.has(day) }
+    }
+
+    invariant every day: Day {
+      affected.has(day) or have_same_crews(state.jobs, (old state).jobs, day)
+    }
+
     missed = booked.nights_of(badge, away)
     if missed.is_empty() { continue }
 
@@ -96,6 +118,7 @@ fn take_off_jobs(
     state.jobs.put(id, job)
   }
 
+  proof other_nights_stay_safe(state, old state, affected)
   schedule.replan(edit state, now, affected)
   deferred.map(((id, booked)) => release.describe(state, id, booked))
 }

@@ -4,7 +4,7 @@ import ./calendar { Day, Span }
 import ./job { Job, Priority, Reason }
 import ./release { Release }
 import ./schedule
-import ./state { State }
+import ./state { State, have_same_crews, other_nights_stay_safe }
 
 // What room is needed for. It's in the State already, but the nights haven't been replanned.
 pub type Need = work(id: Text, priority: Priority, nights: Span) | outage(id: Text, nights: Span)
@@ -73,6 +73,61 @@ pub fn make_room(edit state: State, now: Moment, need: Need, ids: [Text]) -> Lis
     schedule.keeps_nights_safe(state, old state, calendar.day_of(now), need.nights())
   }
 
+  // The jobs that were named are deferred, they're ones that may be, and no other is touched.
+  claim if succeeds {
+    every id: Text {
+      if ids.has(id) {
+        (old state).jobs.row(id) is some(job)
+          and need.may_defer(job)
+          and state.jobs.row(id) == some(need.deferred(job, calendar.day_of(now)))
+      } else {
+        state.jobs.row(id) == (old state).jobs.row(id)
+      }
+    }
+  }
+
+  today = calendar.day_of(now)
+  jobs = jobs_to_defer(state, need, ids)
+  var affected = need.nights()
+  for done, (id, job) in jobs {
+    invariant identical(state, State { ..old state, jobs: state.jobs })
+    invariant every day: Day {
+      if need.nights().has(day) { affected.has(day) }
+    }
+
+    invariant every day: Day {
+      affected.has(day) or have_same_crews(state.jobs, (old state).jobs, day)
+    }
+
+    invariant every (seen, booked) in jobs[..done] {
+      state.jobs.row(seen) == some(need.deferred(booked, today))
+    }
+
+    invariant every other: Text {
+      ids.has(other) or state.jobs.row(other) == (old state).jobs.row(other)
+    }
+
+    stopped = need.deferred(job, today)
+    affected = affected.joined(Span { first: stopped.end(), end: job.end() })
+    state.jobs.put(id, stopped)
+  }
+
+  proof other_nights_stay_safe(state, old state, affected)
+  schedule.replan(edit state, now, affected)
+  jobs.map(((id, job)) => release.describe(state, id, job))
+}
+
+// Checks the ids that the manager sent.
+fn jobs_to_defer(state: State, need: Need, ids: [Text]) -> List<(Text, Job)> {
+  claim if succeeds {
+    (every (id, job) in result {
+      ids.has(id) and state.jobs.row(id) == some(job) and need.may_defer(job)
+    })
+      and every id in ids {
+        any found in result { found.0 == id }
+      }
+  }
+
   var jobs = List<(Text, Job)>()
   for id in Set.of(ids) {
     job = state.jobs.get(id)
@@ -87,13 +142,5 @@ pub fn make_room(edit state: State, now: Moment, need: Need, ids: [Text]) -> Lis
     jobs.push((id, job))
   }
 
-  var affected = need.nights()
-  for (id, job) in jobs {
-    stopped = need.deferred(job, calendar.day_of(now))
-    affected = affected.joined(Span { first: stopped.end(), end: job.end() })
-    state.jobs.put(id, stopped)
-  }
-
-  schedule.replan(edit state, now, affected)
-  jobs.map(((id, job)) => release.describe(state, id, job))
+  jobs
 }

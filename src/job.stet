@@ -80,6 +80,20 @@ pub fn Job.needs(self, worker: Str, night: Day) -> Bool {
   @runs_on(night) and @team.any(place => place.worker == worker and place.nights.has(night))
 }
 
+pub spec fn Job.wants(self, worker: Str, sleeps: Shift, night: Day) -> Bool {
+  @runs_on(night) and any place in @team {
+    place.worker == worker and place.sleeps == sleeps and place.nights.has(night)
+  }
+}
+
+pub spec fn Job.has_same_crew(self, other: Job, night: Day) -> Bool {
+  every worker: Text {
+    every sleeps: Shift {
+      @wants(worker, sleeps, night) == other.wants(worker, sleeps, night)
+    }
+  }
+}
+
 // The parts of `nights` for which the job needs the worker.
 pub fn Job.nights_of(self, worker: Str, nights: Span) -> List<Span> {
   running = Span.of(nights.first, min(nights.end, @end())) else return []
@@ -147,6 +161,9 @@ pub fn Job.lose(edit self, worker: Str, away: Span, today: Day) {
   }
 
   claim self == Job { ..old self, stop: @stop, team: @team }
+  claim every night: Day {
+    if @stop == old @stop and not away.has(night) { @has_same_crew(old self, night) }
+  }
 
   if @first_night_without(worker, away) is some(night) and night < @end() {
     @halt(night, today, :lost_worker(worker))
@@ -242,6 +259,7 @@ pub fn Job.hand_over(edit self, worker: Str, replacement: Str, away: Span) {
   }
 
   claim self == Job { ..old self, team: @team }
+  claim every night: Day { away.has(night) or @has_same_crew(old self, night) }
 
   var team = List<Place>()
   for place in @team {

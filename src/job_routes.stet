@@ -16,7 +16,7 @@ import ./proposal { Proposal }
 import ./release { Release }
 import ./schedule
 import ./site { Code }
-import ./state { database, State }
+import ./state { database, State, other_nights_stay_safe }
 
 pub fn add_routes(edit router: http.Router<Text>) {
   router.read("GET /jobs", list_jobs)
@@ -174,8 +174,10 @@ fn request_job(caller: SignedIn<Text>, request: Request, new: NewJob) -> Respons
 
     job = new.checked(state, calendar.day_of(tx.now))
     id = tx.new_id()
+    spec was = state
     state.jobs.insert(id, job)
     if new.replaces is some(earlier) { mark_rebooked(edit state, tx, earlier, id) }
+    proof other_nights_stay_safe(state, was, job.nights)
     deferred = bumping.make_room(edit state, tx.now, :work(id, job.priority, job.nights), new.defer)
     Created(Booked { id, deferred }).respond()
   })
@@ -207,7 +209,9 @@ fn cancel_job(caller: SignedIn<Text>, request: Request, id: Str, wanted: Cancell
 
     var job = copy booked
     job.halt(from, today, :canceled)
+    spec was = state
     state.jobs.put(id, job)
+    proof other_nights_stay_safe(state, was, job.nights)
     schedule.replan(edit state, tx.now, job.nights)
     http.json_of(200, release.describe(state, id, booked))
   })

@@ -16,11 +16,9 @@ pub fn needed_for_jobs(jobs: [Job], night: Day) -> Map<Text, Shift> {
 
   // Each of them sleeps when every one of their jobs says.
   claim if succeeds {
-    every job in jobs {
-      every place in job.team {
-        if job.runs_on(night) and place.nights.has(night) {
-          result.get(place.worker) == some(place.sleeps)
-        }
+    every worker: Text {
+      every sleeps: Shift {
+        (result.get(worker) == some(sleeps)) == is_wanted(jobs, worker, sleeps, night)
       }
     }
   }
@@ -33,8 +31,15 @@ pub fn needed_for_jobs(jobs: [Job], night: Day) -> Map<Text, Shift> {
   }
 
   var crew = Map<Text, Shift>()
-  for job in jobs {
+  for done, job in jobs {
     invariant every worker, sleeps in crew { is_wanted(jobs, worker, sleeps, night) }
+    invariant every earlier in jobs[..done] {
+      every place in earlier.team {
+        if earlier.runs_on(night) and place.nights.has(night) {
+          crew.get(place.worker) == some(place.sleeps)
+        }
+      }
+    }
 
     if not job.runs_on(night) { continue }
     for place in job.team {
@@ -51,12 +56,8 @@ pub fn needed_for_jobs(jobs: [Job], night: Day) -> Map<Text, Shift> {
   crew
 }
 
-spec fn is_wanted(jobs: [Job], worker: Str, sleeps: Shift, night: Day) -> Bool {
-  any job in jobs {
-    job.runs_on(night) and any place in job.team {
-      place.worker == worker and place.sleeps == sleeps and place.nights.has(night)
-    }
-  }
+pub spec fn is_wanted(jobs: [Job], worker: Str, sleeps: Shift, night: Day) -> Bool {
+  any job in jobs { job.wants(worker, sleeps, night) }
 }
 
 // Returns who is aboard: the `working`, and any of the `idle` who is a duty's last holder. The idle
@@ -67,6 +68,8 @@ pub fn with_last_holders(working: Set<Text>, idle: [Text], duties: Duties) -> Se
     working.has(worker)
       or (idle.has(worker) and any _, duty in duties { duty.rests_on(worker, result) })
   }
+
+  claim if working.is_empty() { result.is_empty() }
 
   // The harm: letting the idle go never leaves a duty unfilled while anyone is still at work.
   claim working.is_empty() or every _, duty in duties {

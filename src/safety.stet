@@ -16,6 +16,7 @@ pub spec fn State.allows(self, day: Day, berths: Berths) -> Bool {
   has_room(@cabins, @stations, @outages, day, berths)
     and keeps_shifts_apart(berths)
     and fills_duties(@duties, berths)
+    and has_right_people(@jobs, @absences, @duties, day, berths)
 }
 
 pub proof fn new_state_is_safe(day: Day) { claim State {}.is_safe(day) }
@@ -172,6 +173,103 @@ pub spec fn fills_duties(duties: store.Table<Text, Duty>, berths: Berths) -> Boo
   berths.is_empty() or every name: Text {
     if duties.row(name) is some(duty) {
       any holder in duty.holders { berths.has(holder) }
+    }
+  }
+}
+
+// ## Teams
+
+pub type Jobs = store.Table<Text, Job, store.InMemory, JobIndexes>
+pub type Absences = store.Table<(Text, Text), Absence, store.InMemory, AbsenceIndexes>
+
+pub spec fn is_wanted(jobs: Jobs, day: Day, worker: Str, sleeps: Shift) -> Bool {
+  any id: Text { jobs.row(id) is some(job) and job.wants(worker, sleeps, day) }
+}
+
+pub spec fn is_absent(absences: Absences, day: Day, worker: Str) -> Bool {
+  any key: (Text, Text) {
+    key.0 == worker and absences.row(key) is some(absence) and absence.nights.has(day)
+  }
+}
+
+pub spec fn is_last_holder(duties: store.Table<Text, Duty>, berths: Berths, worker: Str) -> Bool {
+  any name: Text {
+    duties.row(name) is some(duty)
+      and duty.holders.has(worker)
+      and every holder in duty.holders { holder == worker or not berths.has(holder) }
+  }
+}
+
+// Every running job has its whole team, on their shifts. Anyone else is kept as a duty's last
+// holder, so the team of a job that's stopped is gone, but for them and those on other jobs.
+pub spec fn has_right_people(
+  jobs: Jobs,
+  absences: Absences,
+  duties: store.Table<Text, Duty>,
+  day: Day,
+  berths: Berths,
+) -> Bool {
+  (every worker: Text {
+    every sleeps: Shift {
+      if is_wanted(jobs, day, worker, sleeps) { berths.get(worker)?.sleeps == some(sleeps) }
+    }
+  })
+    and every worker, berth in berths {
+      is_wanted(jobs, day, worker, berth.sleeps)
+        or (is_last_holder(duties, berths, worker)
+          and not is_absent(absences, day, worker)
+          and any other, theirs in berths { is_wanted(jobs, day, other, theirs.sleeps) })
+    }
+}
+
+pub proof fn cabins_are_ignored(state: State, day: Day, one: Berths, other: Berths) {
+  require every worker: Text { one.get(worker)?.sleeps == other.get(worker)?.sleeps }
+  claim if fills_duties(state.duties, one) { fills_duties(state.duties, other) }
+  claim if has_right_people(state.jobs, state.absences, state.duties, day, one) {
+    has_right_people(state.jobs, state.absences, state.duties, day, other)
+  }
+
+  prove every worker: Text { one.has(worker) == other.has(worker) }
+  prove every worker, berth in one {
+    other.get(worker) is some(moved) and moved.sleeps == berth.sleeps
+  }
+
+  prove every worker, berth in other {
+    one.get(worker) is some(moved) and moved.sleeps == berth.sleeps
+  }
+
+  prove every worker: Text {
+    if is_last_holder(state.duties, one, worker) { is_last_holder(state.duties, other, worker) }
+  }
+}
+
+// Whether each job wants the same people on that night as it did.
+pub spec fn have_same_crews(jobs: Jobs, was: Jobs, day: Day) -> Bool {
+  every id: Text {
+    every worker: Text {
+      every sleeps: Shift {
+        (jobs.row(id) is some(job) and job.wants(worker, sleeps, day))
+          == (was.row(id) is some(earlier) and earlier.wants(worker, sleeps, day))
+      }
+    }
+  }
+}
+
+// A change to the jobs leaves a night as safe as it was, if no job's crew for it has changed.
+pub proof fn other_nights_stay_safe(state: State, was: State, changed: Span) {
+  require identical(state, State { ..was, jobs: state.jobs })
+  require every day: Day {
+    changed.has(day) or have_same_crews(state.jobs, was.jobs, day)
+  }
+
+  claim every day: Day {
+    if not changed.has(day) and was.is_safe(day) { state.is_safe(day) }
+  } by {
+    prove every worker: Text {
+      every sleeps: Shift {
+        changed.has(day)
+          or is_wanted(state.jobs, day, worker, sleeps) == is_wanted(was.jobs, day, worker, sleeps)
+      }
     }
   }
 }

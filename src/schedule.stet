@@ -10,7 +10,9 @@ import ./job { Job }
 import ./night { Night }
 import ./roster
 import ./seating { Travel }
-import ./state { State }
+import ./state {
+  Jobs, State, cabins_are_ignored, has_right_people, is_absent, is_last_holder, is_wanted,
+}
 import ./trouble { Trouble }
 
 // `nights` are those on which the people or the room for them may have changed.
@@ -60,7 +62,16 @@ type Planning {
 spec fn Planning.describes(self, state: State) -> Bool {
   @today <= @first
     and @housing.describes(state, @today)
-    and every name: Text { identical(@duties.get(name), state.duties.row(name)) }
+    and (every name: Text { identical(@duties.get(name), state.duties.row(name)) })
+    and every day in @first..@end { lists_jobs(@jobs, state.jobs, day) }
+}
+
+spec fn lists_jobs(jobs: [Job], stored: Jobs, day: Day) -> Bool {
+  every worker: Text {
+    every sleeps: Shift {
+      roster.is_wanted(jobs, worker, sleeps, day) == is_wanted(stored, day, worker, sleeps)
+    }
+  }
 }
 
 fn Planning.new(state: State, now: Moment, nights: Span) -> Planning {
@@ -110,7 +121,20 @@ fn Planning.night(self, state: State, day: Day) -> Night {
   claim if succeeds { state.allows(day, result.berths) }
 
   Crew { sleepers, on_duty, kept_for_duty, .. } = @crew(state, day)
-  Night { berths: @housing.berths(state, day, sleepers), on_duty, kept_for_duty }
+  berths = @housing.berths(state, day, sleepers)
+  prove every worker: Text { berths.has(worker) == sleepers.has(worker) }
+  prove every worker, berth in berths { sleepers.get(worker) == some(berth.sleeps) }
+  prove every worker, sleeps in sleepers {
+    berths.get(worker) is some(berth) and berth.sleeps == sleeps
+  }
+
+  prove every worker: Text {
+    if @is_last_holder(worker, sleepers) { is_last_holder(state.duties, berths, worker) }
+  }
+
+  prove lists_jobs(@jobs, state.jobs, day)
+  prove has_right_people(state.jobs, state.absences, state.duties, day, berths)
+  Night { berths, on_duty, kept_for_duty }
 }
 
 fn Planning.settle_flights(self, edit state: State, day: Day) {
@@ -152,6 +176,25 @@ fn Planning.crew(self, state: State, day: Day) -> Crew {
     }
   }
 
+  claim if succeeds {
+    every worker: Text {
+      every sleeps: Shift {
+        if roster.is_wanted(@jobs, worker, sleeps, day) {
+          result.sleepers.get(worker) == some(sleeps)
+        }
+      }
+    }
+  }
+
+  claim if succeeds {
+    every worker, sleeps in result.sleepers {
+      roster.is_wanted(@jobs, worker, sleeps, day)
+        or (@is_last_holder(worker, result.sleepers)
+          and not is_absent(state.absences, day, worker)
+          and any other, theirs in result.sleepers { roster.is_wanted(@jobs, other, theirs, day) })
+    }
+  }
+
   var sleepers = roster.needed_for_jobs(@jobs, day)
   booked = state.night(day)
   idle = idle_workers(state, day, booked, sleepers)
@@ -177,9 +220,17 @@ fn Planning.crew(self, state: State, day: Day) -> Crew {
   Crew { on_duty: roster.fill_duties(@duties, people, day), people, sleepers, kept_for_duty }
 }
 
+spec fn Planning.is_last_holder(self, worker: Str, sleepers: Map<Text, Shift>) -> Bool {
+  any _, duty in @duties {
+    duty.holders.has(worker)
+      and every holder in duty.holders { holder == worker or not sleepers.has(holder) }
+  }
+}
+
 // Those who were booked for the night, and could be aboard but have no job on it now.
 fn idle_workers(state: State, day: Day, booked: Night, working: Map<Text, Shift>) -> List<Text> {
   claim every worker in result { booked.berths.has(worker) and not working.has(worker) }
+  claim every worker in result { not is_absent(state.absences, day, worker) }
 
   var idle = List<Text>()
   for worker, _ in booked.berths {
@@ -252,5 +303,7 @@ fn Planning.rehoused(self, state: State, day: Day, night: Night) -> Night {
   proved require @describes(state) and day >= @today
   claim if succeeds and state.allows(day, night.berths) { state.allows(day, result.berths) }
 
-  Night { ..night, berths: @housing.berths(state, day, night.shifts()) }
+  berths = @housing.berths(state, day, night.shifts())
+  proof cabins_are_ignored(state, day, night.berths, berths)
+  Night { ..night, berths }
 }

@@ -6,6 +6,7 @@ import server/saved_state { Tx }
 import server/store
 import ./access
 import ./audit
+import ./cabins { Shift }
 import ./calendar { Day, Span }
 import ./duty { Duty }
 import ./flight { Flight }
@@ -76,6 +77,10 @@ pub fn State.require_worker(self, badge: Str) {
 }
 
 pub fn State.is_away(self, badge: Str, nights: Span) -> Bool {
+  claim every day: Day {
+    if nights.has(day) and is_absent(@absences, day, badge) { result }
+  }
+
   @absences.all().under(badge).any(row => row.value().nights.overlap(nights) is not none)
 }
 
@@ -90,10 +95,35 @@ pub fn State.require_available(self, badge: Str, nights: Span) {
   }
 }
 
-// The jobs that run on any of these nights, with their ids.
-pub fn State.jobs_during(self, nights: Span) -> List<(Text, Job)> {
+// The jobs that run on any of these nights, with their ids. To look at a night long past, pass the
+// latest day that they could end, which saves reading every job since.
+pub fn State.jobs_during(
+  self,
+  nights: Span,
+  latest_end: Day = Int.max_value(),
+) -> List<(Text, Job)> {
+  claim every (id, job) in result { @jobs.row(id) == some(job) }
+  claim every id: Text {
+    every day: Day {
+      if @jobs.row(id) is some(job)
+          and nights.has(day)
+          and job.runs_on(day)
+          and job.end() <= latest_end {
+        result.has((id, job))
+      }
+    }
+  }
+
   var found = List<(Text, Job)>()
-  for row in @jobs.all_by(it => it.end).after(nights.first).through(nights.end + calendar.horizon) {
+  for row in @jobs.all_by(it => it.end).after(nights.first).through(latest_end) {
+    invariant every id: Text {
+      if @jobs.row(id) is some(job)
+          and max(job.nights.first, nights.first) < min(job.end(), nights.end)
+          and job.end() <= latest_end {
+        found.has((id, job)) or _rest.rows_left().has(id)
+      }
+    }
+
     if row.value().nights.first < nights.end { found.push((row.key(), row.value())) }
   }
 
