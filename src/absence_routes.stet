@@ -11,7 +11,9 @@ import ./people { Absence }
 import ./release { Release }
 import ./schedule
 import ./site { Code }
-import ./state { database, State, have_same_crews, other_nights_stay_safe }
+import ./state {
+  database, Absences, State, has_essentials, have_same_crews, is_absent, other_nights_stay_safe,
+}
 
 pub fn add_routes(edit router: http.Router<Text>) {
   router.read("GET /workers/:badge/absences", list_absences)
@@ -68,6 +70,10 @@ fn take_off_jobs(
   away: Span,
   replacement: Code?,
 ) -> List<Release> {
+  proved require every day: Day {
+    if away.has(day) { is_absent(state.absences, day, badge) }
+  }
+
   claim if succeeds {
     identical(state, State {
       ..old state,
@@ -81,8 +87,20 @@ fn take_off_jobs(
     schedule.keeps_nights_safe(state, old state, calendar.day_of(now), away)
   }
 
+  claim if succeeds { state.keeps_essentials(old state) }
+  claim if succeeds {
+    every id: Text {
+      if state.jobs.row(id) is some(job) {
+        (old state).jobs.row(id) is some(booked)
+          and is_off(job, badge, away)
+          and adds_nobody_absent(job, booked, state.absences)
+      }
+    }
+  }
+
   var affected = away, deferred = List<(Text, Job)>()
-  for (id, booked) in state.jobs_during(away) {
+  during = state.jobs_during(away)
+  for done, (id, booked) in during {
     invariant identical(state, State { ..old state, jobs: state.jobs })
     invariant every day: Day {
       if away.has(day) { affected.has(day) }
@@ -92,24 +110,21 @@ fn take_off_jobs(
       affected.has(day) or have_same_crews(state.jobs, (old state).jobs, day)
     }
 
-    missed = booked.nights_of(badge, away)
-    if missed.is_empty() { continue }
-
-    var job = copy booked
-    if replacement is some(other) {
-      for nights in missed { state.require_available(other, nights) }
-      if job.depends_on_both(badge, other, away) {
-        fail error.conflict(
-          "the replacement is already essential to that job",
-          code: "already_essential",
-        )
-      }
-
-      job.hand_over(badge, other, away)
-    } else {
-      job.lose(badge, away, calendar.day_of(now))
+    invariant every any_id: Text {
+      state.jobs.row(any_id) == (old state).jobs.row(any_id)
+        or (state.jobs.row(any_id) is some(job)
+          and (old state).jobs.row(any_id) is some(earlier)
+          and is_off(job, badge, away)
+          and adds_nobody_absent(job, earlier, state.absences)
+          and has_essentials(job, earlier, state.absences))
     }
 
+    invariant every (seen, _) in during[..done] {
+      state.jobs.row(seen) is some(job) and is_off(job, badge, away)
+    }
+
+    if booked.nights_of(badge, away).is_empty() { continue }
+    job = without_worker(state, booked, badge, away, replacement, calendar.day_of(now))
     if job.stop != booked.stop {
       affected = affected.joined(job.nights)
       deferred.push((id, booked))
@@ -121,6 +136,75 @@ fn take_off_jobs(
   proof other_nights_stay_safe(state, old state, affected)
   schedule.replan(edit state, now, affected)
   deferred.map(((id, booked)) => release.describe(state, id, booked))
+}
+
+// The job as it is once the worker has been replaced or lost.
+fn without_worker(
+  state: State,
+  booked: Job,
+  badge: Str,
+  away: Span,
+  replacement: Code?,
+  today: Day,
+) -> Job {
+  proved require every day: Day {
+    if away.has(day) { is_absent(state.absences, day, badge) }
+  }
+
+  claim if succeeds {
+    is_off(result, badge, away) and adds_nobody_absent(result, booked, state.absences)
+  }
+
+  claim if succeeds {
+    has_essentials(result, booked, state.absences) and result.nights == booked.nights
+  }
+
+  claim every day: Day {
+    if succeeds and result.stop == booked.stop and not away.has(day) {
+      result.has_same_crew(booked, day)
+    }
+  }
+
+  var job = copy booked
+  other = replacement else {
+    job.lose(badge, away, today)
+    return job
+  }
+
+  for nights in booked.nights_of(badge, away) { state.require_available(other, nights) }
+  if job.depends_on_both(badge, other, away) {
+    fail error.conflict(
+      "the replacement is already essential to that job",
+      code: "already_essential",
+    )
+  }
+
+  prove every day: Day {
+    if away.has(day) and booked.needs(badge, day) { not is_absent(state.absences, day, other) }
+  }
+
+  job.hand_over(badge, other, away)
+  prove every day: Day {
+    if away.has(day) and booked.depends_on(badge, day) { job.depends_on(other, day) }
+  }
+
+  job
+}
+
+spec fn is_off(job: Job, badge: Str, away: Span) -> Bool {
+  every day: Day {
+    if away.has(day) { not job.needs(badge, day) }
+  }
+}
+
+spec fn adds_nobody_absent(job: Job, earlier: Job, absences: Absences) -> Bool {
+  every place in job.team {
+    every day: Day {
+      if job.runs_on(day) and place.nights.has(day) and is_absent(absences, day, place.worker) {
+        earlier.needs(place.worker, day)
+      }
+    }
+  }
 }
 
 // This lets the worker be booked again. It doesn't put them back on any job.

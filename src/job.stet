@@ -96,6 +96,12 @@ pub spec fn Job.has_same_crew(self, other: Job, night: Day) -> Bool {
 
 // The parts of `nights` for which the job needs the worker.
 pub fn Job.nights_of(self, worker: Str, nights: Span) -> List<Span> {
+  claim every night: Day {
+    if nights.has(night) and @needs(worker, night) {
+      any part in result { part.has(night) }
+    }
+  }
+
   running = Span.of(nights.first, min(nights.end, @end())) else return []
   @team.filter_map(place => if place.worker == worker {
     place.nights.overlap(running)
@@ -177,7 +183,7 @@ pub fn Job.lose(edit self, worker: Str, away: Span, today: Day) {
   })
 }
 
-spec fn Job.depends_on(self, worker: Str, night: Day) -> Bool {
+pub spec fn Job.depends_on(self, worker: Str, night: Day) -> Bool {
   any place in @team {
     place.worker == worker and place.is_essential and place.nights.has(night)
   }

@@ -16,7 +16,7 @@ import ./proposal { Proposal }
 import ./release { Release }
 import ./schedule
 import ./site { Code }
-import ./state { database, State, other_nights_stay_safe }
+import ./state { database, State, is_available, other_nights_stay_safe }
 
 pub fn add_routes(edit router: http.Router<Text>) {
   router.read("GET /jobs", list_jobs)
@@ -117,6 +117,10 @@ data NewJob is Json {
 }
 
 fn NewJob.checked(self, state: State, today: Day) -> Job {
+  claim every day: Day {
+    if succeeds { is_available(result, state.absences, day) }
+  }
+
   error.check(
     @defer.is_empty() or @priority is :urgent,
     "only urgent work defers other jobs",

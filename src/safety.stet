@@ -19,7 +19,9 @@ pub spec fn State.allows(self, day: Day, berths: Berths) -> Bool {
     and has_right_people(@jobs, @absences, @duties, day, berths)
 }
 
-pub proof fn new_state_is_safe(day: Day) { claim State {}.is_safe(day) }
+pub proof fn new_state_is_safe(day: Day) {
+  claim State {}.is_safe(day) and State {}.keeps_absences(day)
+}
 
 // ## Beds and lifeboat places
 
@@ -269,6 +271,45 @@ pub proof fn other_nights_stay_safe(state: State, was: State, changed: Span) {
       every sleeps: Shift {
         changed.has(day)
           or is_wanted(state.jobs, day, worker, sleeps) == is_wanted(was.jobs, day, worker, sleeps)
+      }
+    }
+  }
+}
+
+// ## Absences
+
+// No job runs with a place for someone who is away.
+pub spec fn State.keeps_absences(self, day: Day) -> Bool {
+  every id: Text {
+    if @jobs.row(id) is some(job) { is_available(job, @absences, day) }
+  }
+}
+
+pub spec fn is_available(job: Job, absences: Absences, day: Day) -> Bool {
+  every place in job.team {
+    if job.runs_on(day) and place.nights.has(day) { not is_absent(absences, day, place.worker) }
+  }
+}
+
+// So a job that loses an essential worker has to stop, since it can't drop their place either. That
+// only passes to someone else while they're away, and not to another who was essential already.
+pub spec fn State.keeps_essentials(self, was: State) -> Bool {
+  every id: Text {
+    if was.jobs.row(id) is some(earlier) {
+      @jobs.row(id) is some(job) and has_essentials(job, earlier, @absences)
+    }
+  }
+}
+
+pub spec fn has_essentials(job: Job, earlier: Job, absences: Absences) -> Bool {
+  every worker: Text {
+    every day: Day {
+      if earlier.runs_on(day)
+          and earlier.depends_on(worker, day)
+          and not job.depends_on(worker, day) {
+        is_absent(absences, day, worker) and any other: Text {
+          job.depends_on(other, day) and not earlier.depends_on(other, day)
+        }
       }
     }
   }

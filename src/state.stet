@@ -86,6 +86,10 @@ pub fn State.is_away(self, badge: Str, nights: Span) -> Bool {
 
 // Checks a worker that a caller wants aboard on these nights.
 pub fn State.require_available(self, badge: Str, nights: Span) {
+  claim every day: Day {
+    if succeeds and nights.has(day) { not is_absent(@absences, day, badge) }
+  }
+
   @require_worker(badge)
   if @is_away(badge, nights) {
     fail refusal.explain(
@@ -206,13 +210,16 @@ pub State is saved_state.Stored {
     // These never run. They're proved of every route, including any that's added later.
     if not tx.skips_proof {
       today = calendar.day_of(tx.now)
+      proved require every day: Day { day >= today or after.has_same_night(before, day) }
       proved require every day: Day {
-        if day < today {
-          after.has_same_night(before, day)
-        } else {
-          if before.is_safe(day) { after.is_safe(day) }
-        }
+        if day >= today and before.is_safe(day) { after.is_safe(day) }
       }
+
+      proved require every day: Day {
+        if before.keeps_absences(day) { after.keeps_absences(day) }
+      }
+
+      proved require after.keeps_essentials(before)
     }
   }
 }
