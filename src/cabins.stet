@@ -16,10 +16,31 @@ pub fn Quarters.beds(self) -> Int { @cabins.sum(cabin => cabin.beds) }
 // How many could sleep aboard if all were on one shift. A bed is no use without a place at its
 // station, and nor is a place without a bed.
 pub fn Quarters.capacity(self) -> Int {
+  claim result
+    == range_list(0, @stations.size).sum(at => min(beds_at(@cabins, at), @stations[at].places))
+  claim result <= @cabins.sum(cabin => cabin.beds)
+    and result <= @stations.sum(station => station.places)
+
   var beds = List.filled(@stations.size, 0), total = 0
-  for cabin in @cabins { beds[cabin.station] += cabin.beds }
-  for at, station in @stations { total += min(beds[at], station.places) }
+  for done, cabin in @cabins {
+    invariant beds.size == @stations.size and beds.sum() == @cabins[..done].sum(it => it.beds)
+    invariant every at, count in beds { count == beds_at(@cabins[..done], at) }
+
+    beds[cabin.station] += cabin.beds
+  }
+
+  for at, station in @stations {
+    invariant total == range_list(0, at).sum(n => min(beds_at(@cabins, n), @stations[n].places))
+    invariant total <= beds[..at].sum() and total <= @stations[..at].sum(it => it.places)
+
+    total += min(beds[at], station.places)
+  }
+
   total
+}
+
+spec fn beds_at(cabins: [UsableCabin], station: Int) -> Int {
+  cabins.sum(cabin => if cabin.station == station { cabin.beds } else { 0 })
 }
 
 // `wish` is the position of the cabin that they'd best stay in.

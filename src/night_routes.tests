@@ -27,6 +27,15 @@ test "a night's list has everyone's cabin, station and jobs" with scenarios {
   })
 }
 
+test "the longest job is on its first night's list" with scenarios {
+  with_platform(manager => {
+    _ = manager.put("/flights/2029-02-28/noon", `{"time":"12:00","seats":4}`)
+    longest = scenes.job_json("ann", 1, 2).replace("2027-03-02", "2029-02-28")
+    id = manager.post("/jobs", longest).text_at("id")
+    expect manager.get("/nights/2027-03-01").text_at("people.0.jobs.0") == id
+  })
+}
+
 test "people keep their cabins for a whole stay, in whatever order they were booked"
     with scenarios {
   with_platform(manager => {
