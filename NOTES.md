@@ -10,6 +10,10 @@
 - **What if something happens that leaves no safe plan?** The spec says "never", so the change is
   refused: the only medic falls ill, or a lifeboat is lost on a day with no flight. The refusal says
   what's missing, and it can be recorded once that's been added, such as a replacement or a flight.
+- **When do beds and lifeboat places count?** By the night. On the day that some are lost, those who
+  are aboard may outnumber them until that day's flights take them home, but nobody is added.
+- **May one of a job's essential workers replace another?** Taken as no, on a night when both are
+  essential, since the job would be one short. Anyone else in the team may step up.
 - **Who really flew?** The spec has no check-in, so a flight counts as flown, with its listed
   passengers, once its time passes. One that's held by weather has to be moved before then.
 - **Which time zone?** Days begin at midnight UTC.
@@ -35,8 +39,6 @@
   runs until the day that its worker is lost or its room is needed, and doesn't resume.
 - A deferred job isn't booked again by itself, even if its cause is removed. Its planner replaces it.
 - A worker who isn't essential just misses the nights that they're away.
-- An essential worker's replacement can't be someone who is essential to the same job on one of those
-  nights, since the job would then be one short. Anyone else in the team may step up.
 - An outage may defer a job of any priority. Of overlapping outages, the one that leaves least counts.
 - A proposal goes by lowest priority, then jobs that haven't begun, then the latest request. The
   manager may send any other lower-priority jobs that run on those nights and make enough room.

@@ -71,32 +71,69 @@ absences and jobs. Routes marked * are for the manager, who can also act for any
 - Jobs, workers and planners come in pages. Pass a page's `next` as `cursor`.
 - A change that would break a rule saves nothing. It gets 409, with a `message` that names the day
   and an `error`: `no_beds`, `no_lifeboat_places`, `no_cabins_for_shifts`, `two_shifts`,
-  `duty_unfilled`, `no_seats_out`, `no_seats_home` or `no_handover`.
+  `duty_unfilled`, `no_seats_out`, `no_seats_home` or `no_handover`. A replacement who can't stand in
+  gets `worker_away` or `already_essential`.
 
 ## What's proved, and what isn't
 
-**Proved,** of the functions that make each decision:
-- When a night's cabins are assigned, everyone gets a bed. No cabin has more people than beds or has
-  both shifts, no station has more than its places, and so the number aboard is within both.
-- When a day's seats are assigned, everyone who has to fly is on a flight, and none is over its seats.
-- The workers counted for a night are exactly those whom a running job needs. Anyone who is kept
-  besides is the last holder of a duty, and a duty's last holder isn't let go while anyone is at work.
-- A night's duties are accepted exactly when each has a holder aboard, or nobody is aboard.
-- When a job loses a worker, it no longer runs on any night that they're essential and away. Losing
-  anyone else doesn't stop it. A replacement takes over each of the worker's places for those nights.
-- A job is stopped for its whole team: altogether if it hasn't begun, and otherwise from the day given.
+**Proved of the saved data,** for every route, including any that's added later (src/safety.stet, and
+the end of `State.rules`). For tonight and every night to come:
+- The number aboard never exceeds the usable beds or lifeboat places. Everyone is in a cabin that
+  exists and at its station, and neither has more people than it was built for, or than an outage leaves.
+- No cabin has people of both shifts.
+- Every running job has its whole team aboard, each on their shift. Anyone else aboard is a duty's last
+  holder, isn't away, and is kept only while someone is at work. So a deferred job's team is gone, but
+  for them and those on other jobs.
+- No job runs with someone who is away. An essential place is never dropped: it passes to someone else
+  only while its worker is away, and not to another of the job's essential workers.
+- If anyone is aboard, every duty has a holder aboard.
 
-**Checked on every change,** before it's saved: the rules in NOTES.md, by src/audit.stet, which works
-from the stored rows. That covers the code between the proved functions, such as applying outages and
-working out who has to fly, and the hours between flights. src/state.stet checks who may set up the
-platform, register a worker, report an absence, and request or cancel a job.
+No change alters a past night's list, either. These proofs stop here:
+- They show that a new server starts that way, and that each change keeps it so. They trust the store,
+  and take "today" from a clock that isn't set back.
+- They're about nights. The saved passenger lists are only checked, as below.
+- They don't say that a request is accepted, that what's saved is what was asked for, or that a reply
+  shows what's saved. That's tested.
+
+**Proved of the functions that make each decision:**
+- Those who have to fly are just those who are aboard and not wanted, or wanted and not aboard. When a
+  day is seated, each of them flies once, nobody else does, and no flight is over its seats.
+- No flight takes the number aboard above the capacity, which is within the usable beds and lifeboat
+  places. A platform that starts the day above it, as when an outage begins, gains nobody while it is.
+- A day is never refused if it has enough seats and room, and every duty has a holder who isn't flying.
+- A cabin or a station keeps exactly what that night's worst outage leaves it.
+- A night is refused for `two_shifts` only if someone is wanted on both. Its duties are accepted exactly
+  when each has a holder aboard, or nobody is aboard, and a holder is named for each. Of those found to
+  be idle, a duty's last holder isn't let go while anyone is at work. Finding them all is only tested.
+- An absence stops a job only if the worker is essential to it on one of those nights. A replacement
+  takes over the worker's places for just those nights, the worker is off the job, and nobody else is
+  added or changed.
+- A job is stopped for its whole team: altogether if it hasn't begun, and otherwise from the day given.
+- Making room defers just the jobs that were named. A job may be named exactly when it runs on one of
+  the nights that are needed and, if the room is for work, has a lower priority.
+
+**Checked on every call,** with a proof that the check is right and is never skipped: after each flight
+of a day's seating, every duty has a holder aboard, or nobody is aboard.
+
+**Checked on every change,** before it's saved: src/audit.stet works through the rules in NOTES.md again
+from the stored rows. It's all that covers the code that feeds the seating and saves its answer. It
+checks that everyone who comes or goes has a seat, that the duties are filled right now and between the
+flights to come, that no flight overfills the platform, and that a flight which has left never changes.
+src/state.stet checks who may set up the platform, register a worker, report an absence, and request or
+cancel a job.
+
+A day that an earlier version saved with a duty unfilled between flights stays so until it's replanned.
+To replan every day, `PUT` any duty again as it is. That reseats them, or names a day that needs a flight.
 
 **Only tested:**
 - That nobody is turned away who could have been given a cabin, against a search of every way.
+- That a day is refused only if no seating keeps the duties filled, against a search of every seating
+  of up to six passengers. With many overlapping duties and small flights, the server's search may give
+  up and refuse a day that has a way.
 - That bookings, cancellations, absences and bumps give the lists that a plain model of the spec does.
 - That a proposal works when it's accepted, needs every job in it, and starts with the lowest priority.
   It's a greedy search: it may not be the fewest jobs, and when seats are short it may miss a way.
-- That just the jobs which the manager named are deferred.
+- That people keep their cabins.
 - The replies, simultaneous requests, crashes and full disks.
 - Size. With 1,000 beds full for two years, a two-week booking takes about 0.1 s, a change to all of
   those nights or a proposal takes one or two seconds, and the server uses about 400 MB.
