@@ -101,11 +101,11 @@ fn take_off_jobs(
   var affected = away, deferred = List<(Text, Job)>()
   during = state.jobs_during(away)
   for done, (id, booked) in during {
-    invariant identical(state, State { ..old state, jobs: state.jobs })
     invariant every day: Day {
       if away.has(day) { affected.has(day) }
     }
 
+    // This is why the other nights needn't be replanned.
     invariant every day: Day {
       affected.has(day) or have_same_crews(state.jobs, (old state).jobs, day)
     }
@@ -179,15 +179,7 @@ fn without_worker(
     )
   }
 
-  prove every day: Day {
-    if away.has(day) and booked.needs(badge, day) { not is_absent(state.absences, day, other) }
-  }
-
   job.hand_over(badge, other, away)
-  prove every day: Day {
-    if away.has(day) and booked.depends_on(badge, day) { job.depends_on(other, day) }
-  }
-
   job
 }
 

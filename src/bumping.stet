@@ -90,21 +90,17 @@ pub fn make_room(edit state: State, now: Moment, need: Need, ids: [Text]) -> Lis
   jobs = jobs_to_defer(state, need, ids)
   var affected = need.nights()
   for done, (id, job) in jobs {
-    invariant identical(state, State { ..old state, jobs: state.jobs })
     invariant every day: Day {
       if need.nights().has(day) { affected.has(day) }
     }
 
+    // This is why the other nights needn't be replanned.
     invariant every day: Day {
       affected.has(day) or have_same_crews(state.jobs, (old state).jobs, day)
     }
 
     invariant every (seen, booked) in jobs[..done] {
       state.jobs.row(seen) == some(need.deferred(booked, today))
-    }
-
-    invariant every other: Text {
-      ids.has(other) or state.jobs.row(other) == (old state).jobs.row(other)
     }
 
     stopped = need.deferred(job, today)

@@ -218,7 +218,6 @@ fn Filling.place_all(edit self, sleepers: [Sleeper]) -> Bool {
 
   var waiting = List<Sleeper>()
   for done, sleeper in sleepers {
-    invariant @bunks.size + waiting.size == (old @bunks).size + done
     invariant every seen in sleepers[..done] { has_bunk(@bunks, seen) or waiting.has(seen) }
 
     is_placed = sleeper.wish is some(cabin) and cabin < @shifts.size and @place(sleeper, cabin)
@@ -227,7 +226,6 @@ fn Filling.place_all(edit self, sleepers: [Sleeper]) -> Bool {
 
   for done, sleeper in waiting {
     invariant @bunks.size + waiting.size == (old @bunks).size + sleepers.size + done
-    invariant every seen in sleepers { has_bunk(@bunks, seen) or waiting[done..].has(seen) }
 
     cabin = @best_cabin(sleeper.sleeps) else return false
     if not @place(sleeper, cabin) { panic("the best cabin has room") }

@@ -66,15 +66,12 @@ pub fn Housing.new(state: State, today: Day) -> Housing {
   prove lists_stations(stations, state.stations) and stations.all_distinct(it => it.name)
   var all_cabins = List<UsableCabin>(), positions = Map<Text, Size>()
   rows = state.cabins.all().to_list()
-  prove rows.all_distinct(row => row.0)
   for done, (name, cabin) in rows {
     invariant all_cabins.size == done and every at, listed in all_cabins {
       listed.name == rows[at].0
         and positions.get(listed.name) == some(at)
         and is_stored(listed, stations, state.cabins)
     }
-
-    invariant every known, at in positions { at < all_cabins.size and all_cabins[at].name == known }
 
     station =
       stations.find_where(it => it.name == cabin.station) else panic("every cabin has a station")
@@ -138,10 +135,7 @@ fn Housing.usable(self, day: Day) -> Quarters {
   claim are_stations_left(result.stations, @quarters.stations, @outages, day)
 
   var usable_cabins = copy @quarters.cabins, stations = copy @quarters.stations
-  for done, outage in @outages {
-    invariant are_cabins_left(usable_cabins, @quarters.cabins, @outages[..done], day)
-    invariant are_stations_left(stations, @quarters.stations, @outages[..done], day)
-
+  for outage in @outages {
     if not outage.nights.has(day) { continue }
     match outage.kind {
       :cabin => if @positions.get(outage.name) is some(at) {

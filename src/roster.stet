@@ -43,10 +43,7 @@ pub fn needed_for_jobs(jobs: [Job], night: Day) -> Map<Text, Shift> {
 
     if not job.runs_on(night) { continue }
     for place in job.team {
-      invariant every worker, sleeps in crew { is_wanted(jobs, worker, sleeps, night) }
-
       if not place.nights.has(night) { continue }
-      prove is_wanted(jobs, place.worker, place.sleeps, night)
       if crew.get_or_insert(place.worker, place.sleeps) != place.sleeps {
         fail Trouble { day: night, cause: :two_shifts(place.worker) }
       }

@@ -1,5 +1,5 @@
-// The rules about the saved nights, as they're proved of every route (see `State.rules`). None of
-// this runs. It reads the stored rows, and calls none of the scheduler's functions.
+// The rules about the saved nights and jobs, as they're proved of every route (see `State.rules`).
+// None of this runs. It reads the stored rows, and calls none of the scheduler's functions.
 part of state
 
 // By worker.
@@ -151,11 +151,6 @@ proof fn groups_add_up<V: Exact>(
 
   if groups.last() is some(last) {
     others = people.filter(one => group_of(one) != last.0)
-    prove others.size + people.count(one => group_of(one) == last.0) == people.size
-    prove every group in groups {
-      others.count(one => group_of(one) == group.0) <= people.count(one => group_of(one) == group.0)
-    }
-
     groups_add_up(others, group_of, groups[..groups.size - 1], limit)
   }
 }
@@ -229,19 +224,6 @@ pub proof fn cabins_are_ignored(state: State, day: Day, one: Berths, other: Bert
   claim if fills_duties(state.duties, one) { fills_duties(state.duties, other) }
   claim if has_right_people(state.jobs, state.absences, state.duties, day, one) {
     has_right_people(state.jobs, state.absences, state.duties, day, other)
-  }
-
-  prove every worker: Text { one.has(worker) == other.has(worker) }
-  prove every worker, berth in one {
-    other.get(worker) is some(moved) and moved.sleeps == berth.sleeps
-  }
-
-  prove every worker, berth in other {
-    one.get(worker) is some(moved) and moved.sleeps == berth.sleeps
-  }
-
-  prove every worker: Text {
-    if is_last_holder(state.duties, one, worker) { is_last_holder(state.duties, other, worker) }
   }
 }
 

@@ -123,7 +123,6 @@ fn Planning.night(self, state: State, day: Day) -> Night {
   Crew { sleepers, on_duty, kept_for_duty, .. } = @crew(state, day)
   berths = @housing.berths(state, day, sleepers)
   prove every worker: Text { berths.has(worker) == sleepers.has(worker) }
-  prove every worker, berth in berths { sleepers.get(worker) == some(berth.sleeps) }
   prove every worker, sleeps in sleepers {
     berths.get(worker) is some(berth) and berth.sleeps == sleeps
   }

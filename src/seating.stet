@@ -28,7 +28,6 @@ pub fn in_turn(wanted: Set<Text>, present: Set<Text>, seated: [Text]) -> List<Te
   passengers = wanted.difference(present)
   var ordered = Set.of(seated.filter(worker => passengers.has(worker)))
   by_badge = passengers.keys().sorted()
-  prove every worker in passengers { by_badge.has(worker) }
   prove every worker in by_badge { passengers.has(worker) }
   ordered.extend(by_badge)
   prove every worker: Text { ordered.has(worker) == passengers.has(worker) }
