@@ -50,8 +50,8 @@
 - Seats are filled from the day's earliest flight, so passengers may be moved until theirs leaves.
   No flight takes the number aboard above what that night's beds and lifeboats can take.
 - A duty's relief flies out first. If a duty would still be unfilled between flights, passengers are
-  moved or held back, even if a flight goes empty. The search for a way gives up after about half a
-  second's work, and the day is then refused. Flights at the same time count in order of name.
+  moved or held back, even if a flight goes empty. The search for a way gives up after a fixed
+  amount of work, and the day is then refused. Flights at the same time count in order of name.
 - A duty can't be added or changed unless someone who is aboard at that moment holds it, or nobody is.
 - A flight can be removed or shrunk only if its passengers fit on that day's other flights.
 - Limits: 730 days ahead, 1,000 beds, 16 to a cabin, 20 stations of 1,000 places, 50 duties of 200

@@ -52,7 +52,7 @@ pub type Search {
   tries_left: Int,
 }
 
-// About half a second's work, counted in lookups of a worker.
+// How much work one day's search may do, counted roughly in lookups of a worker.
 const effort = 20_000_000
 
 // `duties` are those that nobody who stays aboard holds.
