@@ -126,3 +126,24 @@ test "a deferred job is listed until its planner rebooks it, which they can do o
     expect deck.post("/jobs", again).text_at("error") == "not_deferred"
   })
 }
+
+test "a job that was to stop early is deferred like any other, if it loses a worker before then"
+    with scenarios {
+  with_platform(manager => {
+    id = book(manager, "ann bo", 1, 9)
+    if each(true, false) {
+      expect manager.post("/jobs/{id}/cancel?from=2027-03-07", "").status() == 200
+    } else {
+      _ = manager.post("/workers/bo/absences", `{"from":"2027-03-07","until":"2027-03-08"}`)
+      rest = job_json("ann bo", 8, 10).replace(`"title"`, "\"replaces\":\"{id}\",\"title\"")
+      expect manager.post("/jobs", rest).status() == 201
+    }
+
+    _ = manager.post("/workers/ann/absences", `{"from":"2027-03-03","until":"2027-03-04"}`)
+    expect manager.get("/jobs/{id}").text_at("status") == "deferred"
+    expect manager.get("/jobs?status=deferred").text_at("items.0.lost_worker") == "ann"
+
+    again = job_json("ann bo", 4, 7).replace(`"title"`, "\"replaces\":\"{id}\",\"title\"")
+    expect manager.post("/jobs", again).status() == 201
+  })
+}
