@@ -52,6 +52,7 @@ pub fn Need.deferred(self, job: Job, today: Day) -> Job {
   }
 
   claim result == Job { ..job, stop: result.stop }
+  claim result.accounts_for_loss(job, @reason())
 
   var stopped = copy job
   stopped.halt(@nights().first, today, @reason())

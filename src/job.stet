@@ -110,6 +110,15 @@ pub fn Job.nights_of(self, worker: Str, nights: Span) -> List<Span> {
   })
 }
 
+// A job that has lost nights is listed as deferred, for that reason, so its planner can rebook it.
+pub spec fn Job.accounts_for_loss(self, was: Job, reason: Reason) -> Bool {
+  every night: Day {
+    if was.runs_on(night) and not @runs_on(night) {
+      @status() is :deferred and @stop?.reason == some(reason)
+    }
+  }
+}
+
 // Stops the job for its whole team. One that's under way runs until the day `from`, and one that
 // hasn't begun doesn't begin.
 pub fn Job.halt(edit self, from: Day, today: Day, take reason: Reason) {
@@ -138,6 +147,8 @@ pub fn Job.lose(edit self, worker: Str, away: Span, today: Day) {
   claim @stop == old @stop or any night: Day {
     away.has(night) and night < (old self).end() and (old self).depends_on(worker, night)
   }
+
+  claim @accounts_for_loss(old self, :lost_worker(worker))
 
   // The worker is off it, and nobody else's part has changed.
   claim every night: Day {
