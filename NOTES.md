@@ -38,6 +38,7 @@
 - A job that hasn't begun is deferred or canceled altogether. One that has, as from its arrival day,
   runs until the day that its worker is lost or its room is needed, and doesn't resume.
 - A deferred job isn't booked again by itself, even if its cause is removed. Its planner replaces it.
+- A job that was canceled or rebooked from a later day is deferred afresh if it loses earlier nights.
 - A worker who isn't essential just misses the nights that they're away.
 - An outage may defer a job of any priority. Of overlapping outages, the one that leaves least counts.
 - A proposal goes by lowest priority, then jobs that haven't begun, then the latest request. The

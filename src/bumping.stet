@@ -51,7 +51,7 @@ pub fn Need.deferred(self, job: Job, today: Day) -> Job {
       == (job.runs_on(night) and night < @nights().first and job.nights.first <= today)
   }
 
-  claim result == Job { ..job, stop: result.stop }
+  claim result == Job { ..job, stop: result.stop, rebooked_as: none }
   claim result.accounts_for_loss(job, @reason())
 
   var stopped = copy job

@@ -126,13 +126,13 @@ pub fn Job.halt(edit self, from: Day, today: Day, take reason: Reason) {
     @runs_on(night) == ((old self).runs_on(night) and night < from and @nights.first <= today)
   }
 
-  claim self == Job { ..old self, stop: @stop }
+  claim self == Job { ..old self, stop: @stop, rebooked_as: @rebooked_as }
 
   wanted = if @nights.first > today { @nights.first } else { from }
-  @stop = Stop {
-    from: min(wanted, @stop?.from else wanted),
-    reason: if @status() is :canceled { :canceled } else { reason },
-  }
+  @stop = Stop { from: min(wanted, @stop?.from else wanted), reason }
+
+  // An earlier rebooking didn't make up for the nights that are lost now.
+  if reason is not :canceled { @rebooked_as = none }
 }
 
 // Takes a worker off the job for the nights that they're away. If they're essential on any of
@@ -177,7 +177,7 @@ pub fn Job.lose(edit self, worker: Str, away: Span, today: Day) {
     if @runs_on(night) { (old self).runs_on(night) }
   }
 
-  claim self == Job { ..old self, stop: @stop, team: @team }
+  claim self == Job { ..old self, stop: @stop, rebooked_as: @rebooked_as, team: @team }
   claim every night: Day {
     if @stop == old @stop and not away.has(night) { @has_same_crew(old self, night) }
   }

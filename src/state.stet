@@ -265,7 +265,7 @@ fn guard_access(before: State, after: State, edit tx: Tx) {
     job = was else return true
     now is some(edited)
       and (edited.status() is not :canceled
-        or job.status() is :canceled
+        or edited.stop == job.stop
         or access.acts_for(before, tx, job.department))
   })
 

@@ -16,6 +16,15 @@ fn broken_rule(make_edit: fn(edit State)) -> Text? {
     team: [],
   })
 
+  before.jobs.put("shortened", Job {
+    title: "Work",
+    department: "wells",
+    priority: :low,
+    nights: Span { first: 0, end: 9 },
+    team: [],
+    stop: job.Stop { from: 5, reason: :canceled },
+  })
+
   var after = copy before, tx = saved_state.fake_tx("dee", Moment.epoch())
   make_edit(edit after)
   saved_state.run_rules(before, after, edit tx)
@@ -66,9 +75,9 @@ test "a planner requests only their department's routine jobs" {
 test "jobs are kept, and a planner cancels only their department's" {
   rule = "jobs are kept, and a planner cancels only their department's"
   expect broken_rule(state => state.jobs.remove("well")) == rule
-  expect broken_rule(state => {
-    _ = state.jobs.update("well", job => job.halt(1, 0, :canceled))
-  }) == rule
+  id = each("well", "shortened")
+  expect broken_rule(state => { _ = state.jobs.update(id, job => job.halt(1, 0, :canceled)) })
+    == rule
 }
 
 test "the plan is audited" {
