@@ -1,5 +1,5 @@
-import server/scenarios { day, wait }
-import ./scenes { aboard, book, job_json, new_planner, set_duty, set_flight, with_platform }
+import server/scenarios { TestClient, day, wait }
+import ./scenes { aboard, book, job_json, march, new_planner, set_duty, set_flight, with_platform }
 
 test "a job is booked whole, or not at all" with scenarios {
   with_platform(manager => {
@@ -145,5 +145,46 @@ test "a job that was to stop early is deferred like any other, if it loses a wor
 
     again = job_json("ann bo", 4, 7).replace(`"title"`, "\"replaces\":\"{id}\",\"title\"")
     expect manager.post("/jobs", again).status() == 201
+  })
+}
+
+// Books 500 jobs of 200 places, back to back from the 2nd of March. The first has three nights.
+fn fill_with_work(manager: TestClient, planner: TestClient) {
+  badges = List.filled_by(200, n => "w{n}")
+  _ = manager.put("/stations/east", `{"places":300}`)
+  for n in 0..13 {
+    _ = manager.put("/cabins/{n}", `{"beds":16,"station":"east"}`)
+  }
+
+  for badge in badges {
+    _ = planner.put("/workers/{badge}", `{"name":"A","department":"deck"}`)
+  }
+
+  _ = set_flight(manager, 2, "noon", "12:00", 200)
+  body = job_json(badges.join(" "), 2, 1).replace(badges.join(" "), "Work")
+  var arrive = calendar.day_of(Clock.now()) + 1
+  for n in 0..500 {
+    depart = arrive + if n == 0 { 3 } else { 1 }
+    _ = manager.put("/flights/{date_of(depart)}/noon", `{"time":"12:00","seats":200}`)
+    dated = body.replace(march(2), "{date_of(arrive)}").replace(march(1), "{date_of(depart)}")
+    expect planner.post("/jobs", dated).status() == 201
+    arrive = depart
+  }
+}
+
+test "planners can't pass the limit on booked work, and it doesn't hold up urgent work"
+    with scenarios {
+  set_time_limit(120s)
+  with_platform(manager => {
+    deck = new_planner(manager, "deck")
+    fill_with_work(manager, deck)
+    splitting = `{"from":"2027-03-03","until":"2027-03-04","replacement":"ann"}`
+    replies = [
+      scenes.request_job(deck, "bo", 3, 4),
+      deck.post("/workers/w0/absences", splitting),
+      scenes.request_job(manager, "bo", 3, 4, "urgent"),
+    ]
+
+    expect replies.map(reply => reply.status()) == [409, 409, 201]
   })
 }
