@@ -2,6 +2,7 @@
 // would notice if a rule were weakened or removed.
 
 import time
+import ./schedule
 
 // Returns the name of the rule that refuses this edit by the deck department's planner.
 fn broken_rule(make_edit: fn(edit State)) -> Text? {
@@ -85,21 +86,34 @@ test "the plan is audited" {
     == "a past night's list never changes"
 }
 
-test "the work that's booked is limited" {
-  (most, nights) = each((100_000, 1), (5_000, 600))
+// A job with this many places of this many nights each.
+fn with_work(places: Size, nights: Int) -> State {
   span = Span { first: 1, end: 1 + nights }
-  place = job.Place { worker: "wes", sleeps: :day, is_essential: true, nights: span }
-  for size in [most, most + 1] {
-    var state = State {}, tx = saved_state.fake_tx("dee", Moment.epoch())
-    state.jobs.put("1", Job {
-      title: "Work",
-      department: "deck",
-      priority: :low,
-      nights: span,
-      team: List.filled(size, place),
-    })
+  place = job.Place { worker: "wes", sleeps: :day, is_essential: false, nights: span }
+  var state = State {}
+  state.stations.put("east", Station { places: 1 })
+  state.cabins.put("a", Cabin { beds: 1, station: "east" })
+  for day in [span.first, span.end] {
+    state.flights.put((day, "am"), Flight { time: time.time_of_day(Moment.epoch()), seats: 1 })
+  }
 
-    guard_workload(state, edit tx)
-    expect (tx.broken_rule is none) == (size == most)
+  team = List.filled(places, place)
+  state.jobs.put("1", Job { title: "Work", department: "deck", priority: :low, nights: span, team })
+  schedule.replan(edit state, Moment.epoch(), span)
+  state
+}
+
+test "the limit on booked work refuses just a planner's change that adds work and ends over it" {
+  set_time_limit(120s)
+  (most, nights) = each((100_000, 1), (5_000, 600))
+  states = [most - 1, most, most + 1, most + 2].map(size => (size, with_work(size, nights)))
+  for (was, before) in states {
+    for (size, after) in states {
+      for role in [0, access.manager_role] {
+        var tx = saved_state.fake_tx("dee", Moment.epoch(), role)
+        saved_state.run_rules(before, after, edit tx)
+        expect (tx.broken_rule is not none) == (role == 0 and size > most and size > was)
+      }
+    }
   }
 }
