@@ -57,4 +57,5 @@
 - A flight can be removed or shrunk only if its passengers fit on that day's other flights.
 - Limits: 730 days ahead, 1,000 beds, 16 to a cabin, 20 stations of 1,000 places, 50 duties of 200
   holders, 50 flights a day of 200 seats, 200 in a team, 100,000 workers with 1,000 absences each,
-  and 1,000 outages to come. Jobs that aren't over may have 100,000 places, for 3,000,000 nights.
+  and 1,000 outages to come. Planners can take the jobs that aren't over up to 100,000 places, for
+  3,000,000 nights, and only the manager past that. An absence that splits a place adds to them.

@@ -205,7 +205,7 @@ pub State is saved_state.Stored {
     guard_links(after, edit tx)
     audit.guard_plan(before, after, edit tx)
     guard_quotas(after, edit tx)
-    if after.jobs.size() > before.jobs.size() { guard_workload(after, edit tx) }
+    guard_workload(before, after, edit tx)
 
     // These never run. They're proved of every route, including any that's added later.
     if not tx.skips_proof {
@@ -291,17 +291,27 @@ fn guard_quotas(state: State, edit tx: Tx) {
 }
 
 // One person can be on any number of jobs, so the beds alone don't limit how long replanning takes.
-fn guard_workload(state: State, edit tx: Tx) {
-  var places = 0, nights = 0
-  for row in state.jobs.all_by(it => it.end).after(calendar.day_of(tx.now)) {
-    team = row.value().team
-    places += team.size
-    nights += team.sum(place => place.nights.end - place.nights.first)
-  }
-
+// The manager isn't held to it, or routine work could shut out urgent work.
+fn guard_workload(before: State, after: State, edit tx: Tx) {
+  if access.is_manager(tx) or after.jobs.all_changes(before.jobs, (_, _, _) => false) { return }
+  today = calendar.day_of(tx.now)
+  (was, now) = (before.workload(today), after.workload(today))
   tx.guard_rule(
     "workload",
-    places <= 100_000 and nights <= 3_000_000,
+    now.places <= max(100_000, was.places) and now.nights <= max(3_000_000, was.nights),
     message: "The limit is 100,000 places in teams, and 3,000,000 nights' work, in jobs that aren't over.",
   )
+}
+
+data Workload { places: Int = 0, nights: Int = 0 }
+
+fn State.workload(self, today: Day) -> Workload {
+  var total = Workload {}
+  for row in @jobs.all_by(it => it.end).after(today) {
+    team = row.value().team
+    total.places += team.size
+    total.nights += team.sum(place => place.nights.end - place.nights.first)
+  }
+
+  total
 }
