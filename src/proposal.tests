@@ -1,5 +1,7 @@
 import server/scenarios { Reply, TestClient, day, wait }
-import ./scenes { aboard, book, job_json, new_planner, set_duty, set_flight, with_platform }
+import ./scenes {
+  aboard, book, job_json, new_planner, set_duty, set_flight, with_field, with_platform,
+}
 
 fn ask(client: TestClient, team: Str, arrive: Int, depart: Int) -> Reply {
   client.post("/jobs/proposal", job_json(team, arrive, depart, "urgent"))
@@ -79,5 +81,21 @@ test "urgent work is never proposed" with scenarios {
   with_platform(manager => {
     _ = book(manager, "ann bo cy di", 2, 8, "urgent")
     expect ask(manager, "ed", 4, 6).text_at("error") == "no_beds"
+  })
+}
+
+test "a proposal of thousands of jobs can be sent back" with scenarios {
+  with_platform(manager => {
+    ids = json.encode(List.filled(2_600, book(manager, "ann", 2, 8, "low")))
+    outage = `{"kind":"station","name":"east","from":"2027-03-04","until":"2027-03-06"}`
+    expect manager.post("/outages", with_field(outage, "defer", ids)).status() == 201
+  })
+}
+
+test "there's no proposal for work that replaces a job which isn't deferred" with scenarios {
+  with_platform(manager => {
+    id = json.quote(book(manager, "ann", 2, 8, "low"))
+    body = with_field(job_json("ed", 4, 6, "urgent"), "replaces", id)
+    expect manager.post("/jobs/proposal", body).status() == 409
   })
 }

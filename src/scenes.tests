@@ -86,6 +86,9 @@ pub fn job_json(team: Str, arrive: Int, depart: Int, priority: Str = "normal") -
     .finish()
 }
 
+// Adds a field to a JSON object. `value` is JSON too.
+pub fn with_field(body: Str, name: Str, value: Str) -> Text { "\{\"{name}\":{value},{body[1..]}" }
+
 pub fn request_job(
   client: TestClient,
   team: Str,
