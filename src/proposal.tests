@@ -99,3 +99,29 @@ test "there's no proposal for work that replaces a job which isn't deferred" wit
     expect manager.post("/jobs/proposal", body).status() == 409
   })
 }
+
+test "a request can name as many jobs as planners can book" with scenarios {
+  set_time_limit(120s)
+  with_platform(manager => {
+    ids = json.encode(List.filled(100_000, book(manager, "ann", 2, 8, "low")))
+    outage = `{"kind":"station","name":"east","from":"2027-03-04","until":"2027-03-06"}`
+    path = each("/jobs", "/outages")
+    body: Text = if path == "/jobs" { job_json("ed", 4, 6, "urgent") } else { outage }
+    expect manager.post(path, with_field(body, "defer", ids)).status() == 201
+  })
+}
+
+test "a proposal is refused just when its request is, whatever job it replaces" with scenarios {
+  with_platform(manager => {
+    ids = ["ann", "bo", "cy"].map(team => book(manager, team, 2, 8))
+    _ = manager.post("/jobs/{ids[0]}/cancel", "")
+    _ = manager.post("/workers/bo/absences", `{"from":"2027-03-02","until":"2027-03-04"}`)
+
+    // The deferred job has been rebooked by the second time round.
+    for id in ids + ids + ["unknown"] {
+      body = with_field(job_json("ed", 4, 6, "urgent"), "replaces", json.quote(id))
+      (asked, sent) = (manager.post("/jobs/proposal", body), manager.post("/jobs", body))
+      expect if sent.status() == 201 { asked.status() == 200 } else { asked.body == sent.body }
+    }
+  })
+}
