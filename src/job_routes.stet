@@ -22,7 +22,7 @@ pub fn add_routes(edit router: http.Router<Text>) {
   router.read("GET /jobs", list_jobs)
   router.read("GET /jobs/:id", show_job)
   router.with(proposal.route_options, group => group.read("POST /jobs/proposal", propose_for_job))
-  router.write("POST /jobs", request_job)
+  router.with(proposal.accept_options, group => group.write("POST /jobs", request_job))
   router.write("POST /jobs/:id/cancel", cancel_job)
 }
 
@@ -161,6 +161,7 @@ fn propose_for_job(_: Staff<Text>, request: Request, new: NewJob) -> Proposal {
   now = Clock.now()
   database.read(request, state => {
     job = new.checked(state, calendar.day_of(now))
+    if new.replaces is some(earlier) { _ = job_to_replace(state, earlier) }
     var wished = copy state
 
     // allow(lost-edit): a proposal is a dry run
@@ -188,14 +189,19 @@ fn request_job(caller: SignedIn<Text>, request: Request, new: NewJob) -> Respons
 }
 
 fn mark_rebooked(edit state: State, tx: Tx, earlier: Str, id: Str) {
-  job = state.jobs.get(earlier)
-    else fail error.bad_request("there is no such job to replace", code: "unknown_job")
+  job = job_to_replace(state, earlier)
   access.require_department(state, tx, job.department)
+  state.jobs.put(earlier, Job { ..job, rebooked_as: id })
+}
+
+fn job_to_replace(state: State, id: Str) -> Job {
+  job = state.jobs.get(id)
+    else fail error.bad_request("there is no such job to replace", code: "unknown_job")
   if job.status() is not :deferred {
     fail error.conflict("only a deferred job can be replaced", code: "not_deferred")
   }
 
-  state.jobs.put(earlier, Job { ..job, rebooked_as: id })
+  job
 }
 
 // `from` is the day on which a team that's already aboard goes home, which is otherwise today.

@@ -17,7 +17,7 @@ pub fn add_routes(edit router: http.Router<Text>) {
     proposal.route_options,
     group => group.read("POST /outages/proposal", propose_for_outage),
   )
-  router.write("POST /outages", add_outage)
+  router.with(proposal.accept_options, group => group.write("POST /outages", add_outage))
   router.write("DELETE /outages/:id", remove_outage)
 }
 

@@ -13,6 +13,9 @@ import ./trouble { Trouble }
 // A search may replan the whole horizon several times.
 pub const route_options = http.Options { time_limit: 2m }
 
+// For the routes that a proposal is sent back to. It may name 100,000 jobs.
+pub const accept_options = http.Options { max_body: 4_000_000 }
+
 pub data Proposal is Json { defer: List<Text>, deferred: List<Release> }
 
 // Defers the least valuable job that bears on each trouble, until there's none. Then it spares any

@@ -46,7 +46,9 @@ fn Booking.body(self, edit rng: Rng) -> Text {
   )
 }
 
-fn deferring(body: Str, ids: [Text]) -> Text { "\{\"defer\":{json.encode(copy ids)},{body[1..]}" }
+fn deferring(body: Str, ids: [Text]) -> Text {
+  scenes.with_field(body, "defer", json.encode(copy ids))
+}
 
 // Asks for a proposal, and accepts it. One that's given has to work, and has to need every job in
 // it.
