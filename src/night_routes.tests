@@ -59,3 +59,16 @@ test "removing a cabin moves its people from tonight, unless they'd have nowhere
     expect manager.put("/stations/east", `{"places":1}`).text_at("error") == "no_lifeboat_places"
   })
 }
+
+test "someone aboard isn't moved if the newcomers can be fitted around them" with scenarios {
+  with_platform(manager => {
+    _ = manager.put("/stations/west", `{"places":9}`)
+    _ = manager.put("/cabins/a", `{"beds":1,"station":"west"}`)
+    _ = manager.put("/cabins/b", `{"beds":3,"station":"east"}`)
+    _ = manager.put("/cabins/c", `{"beds":2,"station":"west"}`)
+    _ = book(manager, "ann", 1, 8)
+    for date in [3, 6] { _ = scenes.set_flight(manager, date, "noon", "12:00", 5) }
+    _ = book(manager, "bo cy di* ed* flo*", 3, 6)
+    expect cabin_of(manager, "ann", 2) == "a" and cabin_of(manager, "ann", 3) == "a"
+  })
+}

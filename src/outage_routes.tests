@@ -63,3 +63,14 @@ test "when a lifeboat is lost, jobs are sent home, lowest priority first, and th
     expect manager.get("/jobs/{painting}").text_at("outage") == added.text_at("id")
   })
 }
+
+test "nobody changes cabin for an outage that was called off" with scenarios {
+  with_platform(manager => {
+    _ = book(manager, "ann bo", 2, 8)
+    id = manager.post("/outages", outage("cabin", "a", 0, 4, 6)).text_at("id")
+    expect manager.delete("/outages/{id}").status() == 204
+    for night in 2..8 {
+      expect manager.get("/nights/{march(night)}").text_at("people.0.cabin") == "a"
+    }
+  })
+}
