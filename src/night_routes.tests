@@ -1,10 +1,15 @@
+import random
 import server/scenarios { TestClient, day, wait }
 import ./scenes { book, march, with_platform }
 
-fn cabin_of(client: TestClient, worker: Str, night: Int) -> Text {
+fn people_on(client: TestClient, night: Int) -> Map<Text, PersonView> {
   people =
     json.parse(client.get("/nights/{march(night)}").body).at("people").decode<List<PersonView>>()
-  people.first_where(person => person.worker == worker)?.cabin else ""
+  Map.of(people, person => (copy person.worker, copy person))
+}
+
+fn cabin_of(client: TestClient, worker: Str, night: Int) -> Text {
+  people_on(client, night).get(worker)?.cabin else ""
 }
 
 test "a night's list has everyone's cabin, station and jobs" with scenarios {
@@ -70,5 +75,62 @@ test "someone aboard isn't moved if the newcomers can be fitted around them" wit
     for date in [3, 6] { _ = scenes.set_flight(manager, date, "noon", "12:00", 5) }
     _ = book(manager, "bo cy di* ed* flo*", 3, 6)
     expect cabin_of(manager, "ann", 2) == "a" and cabin_of(manager, "ann", 3) == "a"
+  })
+}
+
+// Tries every way to give each cabin a shift. The cabins are named by their positions in `beds`.
+fn could_all_stay(beds: [Int], staying: [PersonView], tonight: [PersonView]) -> Bool {
+  for code in 0..1 << beds.size {
+    shifts =
+      List.filled_by<Shift>(beds.size, at => if ((code >> at) & 1) == 1 { :day } else { :night })
+    var day_beds = 0, night_beds = 0, all_stay = true
+    for at, count in beds {
+      if shifts[at] is :day { day_beds += count } else { night_beds += count }
+      inside = staying.filter(person => person.cabin == "{at}")
+      if inside.size > count or inside.any(person => person.sleeps != shifts[at]) {
+        all_stay = false
+      }
+    }
+
+    by_day = tonight.count(person => person.sleeps is :day)
+    if all_stay and by_day <= day_beds and tonight.size - by_day <= night_beds { return true }
+  }
+
+  false
+}
+
+test "someone changes cabin only on a night when they couldn't all have stayed" (seed: u32)
+    with scenarios {
+  set_time_limit(5m)
+  scenes.with_server(manager => {
+    var rng = random.new(seed)
+    beds = List.filled_by<Int>(5, _ => 1 + rng.below(4))
+    for name in ["s0", "s1"] { _ = manager.put("/stations/{name}", `{"places":20}`) }
+    for at, count in beds {
+      cabin = json.object().put("beds", count).put("station", "s{rng.below(2)}")
+      _ = manager.put("/cabins/{at}", cabin.finish())
+    }
+
+    for date in 1..=5 { _ = scenes.set_flight(manager, date, "noon", "12:00", 20) }
+    outage = json.object()
+      .put("kind", "cabin")
+      .put("name", "{rng.below(5)}")
+      .put("from", march(3))
+      .put("until", march(4))
+    called_off = manager.post("/outages", outage.finish()).text_at("id")
+    for n in 0..20 {
+      _ = manager.put("/workers/w{n}", `{"name":"A","department":"deck"}`)
+      team = "w{n}{if rng.below(2) == 0 { "*" } else { "" }}"
+      _ = scenes.request_job(manager, team, 1 + rng.below(3), 4 + rng.below(2))
+      if n == 8 { _ = manager.delete("/outages/{called_off}") }
+      if n != 8 and n != 19 { continue }
+
+      for night in 2..5 {
+        (before, tonight) = (people_on(manager, night - 1), people_on(manager, night))
+        staying = before.values().filter(person => tonight.has(person.worker))
+        expect staying.all(person => tonight[person.worker].cabin == person.cabin)
+          == could_all_stay(beds, staying, tonight.values())
+      }
+    }
   })
 }
