@@ -47,7 +47,7 @@
 - Of several idle holders of a duty, the one whose badge sorts last is kept. A holder who is kept has
   no job to hand over, so they're relieved by booking a job for another holder.
 - People keep their cabin for a whole stay, unless it goes out of use, they change shift, or moving
-  is the only way found to fit both shifts. Until they arrive, their cabin may change.
+  someone is the only way to fit both shifts. Until they arrive, their cabin may change.
 - Seats are filled from the day's earliest flight, so passengers may be moved until theirs leaves.
   No flight takes the number aboard above what that night's beds and lifeboats can take.
 - A duty's relief flies out first. If a duty would still be unfilled between flights, passengers are

@@ -43,8 +43,8 @@ spec fn beds_at(cabins: [UsableCabin], station: Int) -> Int {
   cabins.sum(cabin => if cabin.station == station { cabin.beds } else { 0 })
 }
 
-// `wish` is the position of the cabin that they'd best stay in.
-pub data Sleeper { worker: Text, sleeps: Shift, wish: Size? = none }
+// `wish` is the position of the cabin that they'd best stay in. One who is settled has moved in.
+pub data Sleeper { worker: Text, sleeps: Shift, wish: Size? = none, is_settled: Bool = false }
 
 // `cabin` and `station` are positions in the Quarters.
 pub data Bunk { worker: Text, sleeps: Shift, cabin: Size, station: Size }
@@ -75,10 +75,18 @@ pub fn assign(quarters: Quarters, sleepers: [Sleeper]) -> List<Bunk>? {
     night: sleepers.count(sleeper => sleeper.sleeps is :night),
   }
 
-  var second_try =
-    Filling.divided(quarters, try reshuffle.divide(quarters, wanted, first_try.bunks))
+  unmoved = settled_bunks(first_try.bunks, sleepers)
+  division = reshuffle.divide(quarters, wanted, first_try.bunks, fixed: unmoved)
+    else reshuffle.divide(quarters, wanted, first_try.bunks, fixed: [])
+  var second_try = Filling.divided(quarters, try division)
   if not second_try.place_all(sleepers) { panic("a division has room for everyone") }
   second_try.bunks
+}
+
+// The bunks of those who are settled, and are still in their own cabin.
+fn settled_bunks(bunks: [Bunk], sleepers: [Sleeper]) -> List<Bunk> {
+  homes = Map.of(sleepers.filter(it => it.is_settled), it => (copy it.worker, it.wish))
+  bunks.filter(bunk => homes.get(bunk.worker) is some(home) and home == some(bunk.cabin))
 }
 
 spec fn has_bunk(bunks: [Bunk], sleeper: Sleeper) -> Bool {

@@ -226,7 +226,7 @@ fn Housing.sleepers(self, state: State, day: Day, crew: Map<Text, Shift>) -> Lis
   var settled = List<Sleeper>(), others = List<Sleeper>()
   for worker, sleeps in crew {
     if @cabin_of(first_choice, worker, sleeps) is some(cabin) {
-      settled.push(Sleeper { worker, sleeps, wish: cabin })
+      settled.push(Sleeper { worker, sleeps, wish: cabin, is_settled: true })
     } else {
       others.push(Sleeper { worker, sleeps, wish: @cabin_of(second_choice, worker, sleeps) })
     }

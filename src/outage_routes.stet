@@ -8,6 +8,7 @@ import ./bumping
 import ./calendar { Day, date_of }
 import ./proposal { Proposal }
 import ./release { Release }
+import ./schedule
 import ./site { Code, Facility, Outage, Usable }
 import ./state { database, State }
 
@@ -100,11 +101,12 @@ fn add_outage(manager: Staff<Text>, request: Request, new: NewOutage) -> Respons
   })
 }
 
-// This only adds room, so nobody has to move.
+// It replans so that those who were to move for the outage keep their cabins.
 fn remove_outage(manager: Staff<Text>, request: Request, id: Str) -> Response {
-  database.write(request, manager, (state, _) => {
-    if not state.outages.has(id) { fail error.not_found() }
+  database.write(request, manager, (state, tx) => {
+    outage = error.found(state.outages.get(id))
     state.outages.remove(id)
+    schedule.replan(edit state, tx.now, outage.nights)
     http.empty(204)
   })
 }

@@ -9,8 +9,10 @@ pub data Share { day: Size, night: Size }
 pub data Division { shifts: List<Shift>, shares: List<Share> }
 
 // Returns a division with room for `wanted`. It stays close to `current`, so that few have to move.
-pub fn divide(quarters: Quarters, wanted: Share, current: [Bunk]) -> Division? {
-  blocks = List.filled_by(quarters.stations.size, station => Block.new(quarters, station, current))
+// Those of them that are `fixed` don't move at all.
+pub fn divide(quarters: Quarters, wanted: Share, current: [Bunk], fixed: [Bunk]) -> Division? {
+  blocks =
+    List.filled_by(quarters.stations.size, station => Block.new(quarters, station, current, fixed))
   capacity = blocks.sum(block => block.capacity)
   if wanted.day + wanted.night > capacity { return none }
   day_shares =
@@ -26,14 +28,14 @@ pub fn divide(quarters: Quarters, wanted: Share, current: [Bunk]) -> Division? {
   division
 }
 
-// `sleeps` and `occupants` are from the current bunks.
-data Room { cabin: Size, beds: Size, sleeps: Shift, occupants: Size }
+// `sleeps` and `occupants` are from the current bunks, and `fixed` of those have to stay.
+data Room { cabin: Size, beds: Size, sleeps: Shift, occupants: Size, fixed: Size }
 
 // One station's cabins, fullest first. They can take `capacity` people, which leaves `spare_beds`
 // that the lifeboat has no places for.
 type Block { rooms: List<Room>, capacity: Size, spare_beds: Size }
 
-fn Block.new(quarters: Quarters, station: Size, current: [Bunk]) -> Block {
+fn Block.new(quarters: Quarters, station: Size, current: [Bunk], fixed: [Bunk]) -> Block {
   bunks = current.filter(bunk => bunk.station == station)
   var rooms = List<Room>()
   for at, cabin in quarters.cabins {
@@ -44,6 +46,7 @@ fn Block.new(quarters: Quarters, station: Size, current: [Bunk]) -> Block {
       beds: cabin.beds,
       sleeps,
       occupants: bunks.count(bunk => bunk.cabin == at),
+      fixed: fixed.count(bunk => bunk.cabin == at),
     })
   }
 
@@ -56,7 +59,10 @@ fn Block.new(quarters: Quarters, station: Size, current: [Bunk]) -> Block {
 // For each room, the beds that it can give the day sleepers: all or none, with what it does now
 // first.
 fn Block.day_bed_options(self) -> List<List<Size>> {
-  @rooms.map<List<Size>>(room => if room.sleeps is :day { [room.beds, 0] } else { [0, room.beds] })
+  @rooms.map<List<Size>>(room => {
+    now: Size = if room.sleeps is :day { room.beds } else { 0 }
+    if room.fixed > 0 { [now] } else { [now, room.beds - now] }
+  })
 }
 
 // Every share of the capacity that the day sleepers can have while the night sleepers have the
@@ -64,7 +70,7 @@ fn Block.day_bed_options(self) -> List<List<Size>> {
 fn Block.day_shares(self) -> List<Size> {
   day_beds = reachable_sums(@day_bed_options(), @capacity + @spare_beds)[0]
   var shares = List<Size>()
-  for share in 0..=@capacity {
+  for share in @fixed_on(:day)..=@capacity - @fixed_on(:night) {
     if day_beds[share..=share + @spare_beds].has(true) { shares.push(share) }
   }
 
@@ -72,6 +78,10 @@ fn Block.day_shares(self) -> List<Size> {
   night_sleepers = @rooms.sum(room => if room.sleeps is :night { room.occupants } else { 0 })
   best = min(day_beds_now, @capacity - night_sleepers)
   shares.sorted_by(share => (share - best).abs())
+}
+
+fn Block.fixed_on(self, shift: Shift) -> Int {
+  @rooms.sum(room => if room.sleeps == shift { room.fixed } else { 0 })
 }
 
 fn Block.day_cabins(self, share: Size) -> List<Size> {
