@@ -116,3 +116,16 @@ test "a job is deferred from the first night lost, if its worker has several pla
     expect aboard(manager, 2) == "ann bo" and aboard(manager, 4) == ""
   })
 }
+
+test "the medic who is still aboard is kept, if the other would have no flight back out"
+    with scenarios {
+  with_platform(manager => {
+    _ = set_duty(manager, "medic", "ann bo")
+    _ = book(manager, "ann bo cy", 1, 8)
+    _ = book(manager, "ann", 1, 4)
+    _ = book(manager, "di", 1, 8)
+    _ = manager.delete("/flights/2027-03-04/noon")
+    expect report(manager, "cy", 2, 8).status() == 201
+    expect aboard(manager, 3) == "ann di" and aboard(manager, 4) == "ann di"
+  })
+}

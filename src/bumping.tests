@@ -58,3 +58,13 @@ test "nothing is deferred unless it's for the manager's urgent work, and makes e
     expect manager.get("/jobs").int_at("items.size") == 4 and aboard(manager, 4) == "ann bo cy di"
   })
 }
+
+test "one who holds both duties is kept, if there's no room for two others" with scenarios {
+  with_platform(manager => {
+    _ = set_duty(manager, "medic", "ann bo")
+    _ = set_duty(manager, "coxswain", "ann cy")
+    painting = book(manager, "ann bo cy", 2, 8, "low")
+    expect book_urgent(manager, "di ed flo", 4, 6, [painting]).status() == 201
+    expect aboard(manager, 4) == "ann di ed flo"
+  })
+}
