@@ -117,3 +117,9 @@ pub fn aboard(client: TestClient, day: Int) -> Text {
   list = client.get("/nights/{march(day)}")
   List.filled_by(list.int_at("aboard"), n => list.text_at("people.{n}.worker")).sorted().join(" ")
 }
+
+pub fn subsets(items: [Text]) -> List<List<Text>> {
+  var found: List<List<Text>> = [[]]
+  for item in items { found.append(found.map(others => others + [item])) }
+  found
+}
