@@ -44,8 +44,9 @@
 - A proposal goes by lowest priority, then jobs that haven't begun, then the latest request. The
   manager may send any other lower-priority jobs that run on those nights and make enough room.
 - A job that needs more nights than it booked is extended by requesting another.
-- Of several idle holders of a duty, the one whose badge sorts last is kept. A holder who is kept has
-  no job to hand over, so they're relieved by booking a job for another holder.
+- Of several idle holders of a duty, the one whose badge sorts last is kept. If that leaves too few beds
+  or seats, up to 32 choices are tried. A holder who is kept has no job to hand over, so they're
+  relieved by booking a job for another holder.
 - People keep their cabin for a whole stay, unless it goes out of use, they change shift, or moving
   someone is the only way to fit both shifts. Until they arrive, their cabin may change.
 - Seats are filled from the day's earliest flight, so passengers may be moved until theirs leaves.

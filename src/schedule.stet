@@ -22,7 +22,14 @@ pub fn replan(edit state: State, now: Moment, nights: Span) {
     keeps_nights_safe(state, old state, calendar.day_of(now), nights)
   }
 
-  Planning.new(state, now, nights).settle(edit state) catch trouble { fail trouble.error() }
+  planning = Planning.new(state, now, nights)
+  unsettled = copy state
+  planning.settle(edit state) catch trouble {
+    favored = planning.better_holders(unsettled, trouble.day) else fail trouble.error()
+    state = unsettled
+    second_try = Planning { ..planning, favored }
+    second_try.settle(edit state) catch other { fail other.error() }
+  }
 }
 
 // Those nights are safe, any other to come is as safe as it was, and the past is untouched.
@@ -42,10 +49,10 @@ pub fn replan_all(edit state: State, now: Moment) {
 }
 
 // Returns the first trouble that replanning would meet on these nights, or on their flights. Who is
-// aboard on one night doesn't depend on the others, so this can look at just part of a change.
+// aboard on one night doesn't depend on the others, so this can look at just part of a change. It
+// doesn't try keeping other holders, as `replan` would.
 pub fn trouble_in(state: State, now: Moment, nights: Span) -> Trouble? {
-  Planning.new(state, now, nights).rehearse(state) catch trouble { return trouble }
-  none
+  Planning.new(state, now, nights).trouble(state, nights)
 }
 
 // What's needed to plan the nights from `first` to just before `end`, and those on either side.
@@ -57,6 +64,7 @@ type Planning {
   housing: Housing,
   jobs: List<Job>,
   duties: Duties,
+  favored: Set<Text> = Set(),  // If they're idle, they're kept for a duty ahead of other holders.
 }
 
 spec fn Planning.describes(self, state: State) -> Bool {
@@ -145,19 +153,62 @@ fn Planning.settle_flights(self, edit state: State, day: Day) {
   }
 }
 
-fn Planning.rehearse(self, state: State) {
-  var last_night = if @first == @today {
-    state.night(@first - 1).people()
+// The first trouble on those of its nights, or on their flights.
+fn Planning.trouble(self, state: State, nights: Span) -> Trouble? {
+  @rehearse(state, max(nights.first, @first), min(nights.end, @end)) catch found { return found }
+  none
+}
+
+fn Planning.rehearse(self, state: State, first: Day, end: Day) {
+  var last_night = if first == @today {
+    state.night(first - 1).people()
   } else {
-    @crew(state, @first - 1).people
+    @crew(state, first - 1).people
   }
 
-  for day in @first..=@end {
+  for day in first..=end {
     crew = @crew(state, day)
-    if day < @end { _ = @housing.berths(state, day, crew.sleepers) }
+    if day < end { _ = @housing.berths(state, day, crew.sleepers) }
     _ = @flights(state, day, last_night, crew.people)
     last_night = crew.people
   }
+}
+
+// It's enough for every choice among five holders.
+const most_holder_choices = 32
+
+// The holders who'd be kept first may have no cabin or no seat, where others would. Returns some to
+// favor with whom there's no trouble, given the day of the trouble that's met with none.
+fn Planning.better_holders(self, state: State, troubled: Day) -> Set<Text>? {
+  var trial = copy self, choices: List<(Set<Text>, Day)> = [(Set(), troubled)]
+  for at in 0..most_holder_choices {
+    (favored, day) = try choices.get(at)
+    trial.favored = favored
+    found =
+      trial.trouble(state, Span.only(day)) else trial.trouble(state, try Span.of(@first, @end))
+    trouble = found else return favored
+    for holder in trial.passed_over(state, trouble.day - 1)
+        + trial.passed_over(state, trouble.day) {
+      var more = copy trial.favored
+      more.add(holder)
+      if choices.size < most_holder_choices and not choices.any(choice => choice.0 == more) {
+        choices.push((more, trouble.day))
+      }
+    }
+  }
+
+  none
+}
+
+// The idle who are let go on that night, though they hold a duty that someone else is kept for.
+fn Planning.passed_over(self, state: State, day: Day) -> List<Text> {
+  if not @first <= day < @end { return [] }
+  crew = @crew(state, day) catch _ { return [] }  // No choice of holders mends that.
+  working = crew.people.difference(Set.of(crew.kept_for_duty))
+  at_risk = @duties.values().filter(duty => not duty.is_filled_by(working))
+  if working.is_empty() or at_risk.is_empty() { return [] }
+  @idle_workers(state, day, state.night(day), crew.sleepers)
+    .filter(worker => at_risk.any(duty => duty.holders.has(worker)))
 }
 
 // Who is to be aboard on one night. `sleepers` has the shift of each of the `people`.
@@ -196,7 +247,7 @@ fn Planning.crew(self, state: State, day: Day) -> Crew {
 
   var sleepers = roster.needed_for_jobs(@jobs, day)
   booked = state.night(day)
-  idle = idle_workers(state, day, booked, sleepers)
+  idle = @idle_workers(state, day, booked, sleepers)
   people = roster.with_last_holders(Set.of(sleepers.keys()), idle, @duties)
   kept_for_duty = idle.filter(worker => people.has(worker))
   spec working = sleepers
@@ -226,8 +277,15 @@ spec fn Planning.is_last_holder(self, worker: Str, sleepers: Map<Text, Shift>) -
   }
 }
 
-// Those who were booked for the night, and could be aboard but have no job on it now.
-fn idle_workers(state: State, day: Day, booked: Night, working: Map<Text, Shift>) -> List<Text> {
+// Those who were booked for the night, and could be aboard but have no job on it now. The first to
+// be let go is first.
+fn Planning.idle_workers(
+  self,
+  state: State,
+  day: Day,
+  booked: Night,
+  working: Map<Text, Shift>,
+) -> List<Text> {
   claim every worker in result { booked.berths.has(worker) and not working.has(worker) }
   claim every worker in result { not is_absent(state.absences, day, worker) }
 
@@ -236,7 +294,7 @@ fn idle_workers(state: State, day: Day, booked: Night, working: Map<Text, Shift>
     if not working.has(worker) and not state.is_away(worker, Span.only(day)) { idle.push(worker) }
   }
 
-  idle.sorted()
+  idle.sorted().sorted_by(worker => @favored.has(worker))
 }
 
 // Returns the day's flights that haven't left, loaded to take everyone from where the others have
