@@ -125,3 +125,14 @@ test "a proposal is refused just when its request is, whatever job it replaces" 
     }
   })
 }
+
+test "a job is proposed if it would do alone, though not with one that was tried first"
+    with scenarios {
+  with_platform(manager => {
+    _ = book(manager, "ann", 1, 8, "low")
+    _ = book(manager, "ann bo", 1, 8, "normal")
+    _ = book(manager, "cy di", 2, 8, each("high", "urgent"))
+    _ = set_flight(manager, 4, "noon", "12:00", 1)
+    expect proposed(manager, "ed", 4, 6) == "ann bo"
+  })
+}
