@@ -1,3 +1,4 @@
+import random
 import server/scenarios { Reply, TestClient, day, wait }
 import ./scenes {
   aboard, book, job_json, new_planner, set_duty, set_flight, with_field, with_platform,
@@ -134,5 +135,43 @@ test "a job is proposed if it would do alone, though not with one that was tried
     _ = book(manager, "cy di", 2, 8, each("high", "urgent"))
     _ = set_flight(manager, 4, "noon", "12:00", 1)
     expect proposed(manager, "ed", 4, 6) == "ann bo"
+  })
+}
+
+// Some of the workers, for some of the first six nights. Many such jobs are under way at once.
+fn some_job(edit rng: random.Rng, priority: Str) -> Text {
+  var team = "ann bo cy di ed flo".words().map<Text>(badge => badge)
+  rng.shuffle(edit team)
+  arrive = if priority != "urgent" and rng.below(3) > 0 { 1 } else { 2 + rng.below(3) }
+  job_json(team[..1 + rng.below(2)].join(" "), arrive, 5 + rng.below(3), priority)
+}
+
+test "no choice of jobs works with a lower priority than a proposal's, or if there's none" (
+  seed: u32,
+) with scenarios {
+  set_time_limit(5m)
+  with_platform(manager => {
+    var rng = random.new(seed), ranks = Map<Text, Int>()
+    for date in 2..5 { _ = set_flight(manager, date, "noon", "12:00", 1) }
+    for _ in 0..20 {
+      rank = rng.below(3)
+      reply = manager.post("/jobs", some_job(edit rng, ["low", "normal", "high"][rank]))
+      if reply.status() == 201 { ranks[reply.text_at("id")] = rank }
+      if ranks.size == 5 { break }
+    }
+
+    for _ in 0..12 {
+      body = some_job(edit rng, "urgent")
+      reply = manager.post("/jobs/proposal", body)
+      var highest = 3
+      if reply.status() == 200 {
+        highest =
+          json.decode<List<Text>>(reply.json_at("defer")).map(id => ranks[id]).max() else continue
+      }
+
+      for ids in scenes.subsets(ranks.keys().filter(id => ranks[id] < highest)) {
+        expect manager.post("/jobs", with_field(body, "defer", json.encode(ids))).status() == 409
+      }
+    }
   })
 }
