@@ -19,19 +19,73 @@ pub const accept_options = http.Options { max_body: 4_000_000 }
 pub data Proposal is Json { defer: List<Text>, deferred: List<Release> }
 
 // Defers the least valuable job that bears on each trouble, until there's none. Then it spares any
-// that turn out not to matter. It fails with the trouble that it couldn't get past.
+// that turn out not to matter, and tries for a way with lower priorities. If it finds no way, it
+// fails with the trouble that it couldn't get past.
 pub fn propose(state: State, now: Moment, need: Need) -> Proposal {
   var search = Search.new(state, now, need)
+  trials = Trials.new(state, now, need, search.candidates)
 
   // allow(lost-edit): a proposal is a dry run
-  search.choose_enough() catch trouble { fail trouble.error() }
+  search.choose_enough() catch trouble {
+    return trials.lowest_of(search.candidates) else fail trouble.error()
+  }
+
   search.spare()
+  chosen = search.candidates.filter(it => it.fate is :chosen(_))
+  highest = chosen.last()?.booked.priority.rank else 0
+  better = trials.lowest_of(search.candidates.filter(it => it.booked.priority.rank < highest))
+    else trials.fewest_of(chosen)
+  better else trials.dry_run(chosen.map(it => it.id))
+}
 
-  ids = search.candidates.filter(it => it.fate is :chosen(_)).map(it => it.id)
-  var trial = copy state
+// Tries choices of jobs just as a request would. That finds ways which the search misses, as when
+// one job's team has seats home only if another job isn't deferred.
+type Trials { state: State, now: Moment, need: Need, most_choices: Int }
+
+// How much work one round of trials may do, counted roughly in nights of one person or cabin.
+const effort = 1_000_000
+
+fn Trials.new(state: State, now: Moment, need: Need, candidates: [Candidate]) -> Trials {
+  var nights = need.nights()
+  for it in candidates { nights = nights.joined(it.freed) }
+  places = state.jobs_during(nights).sum(((_, job)) => job.team.size)
+  one_trial = (nights.end - nights.first) * (1 + places + state.cabins.size())
+
+  // 256 is every choice among eight jobs.
+  Trials { state: copy state, now, need, most_choices: min(effort / one_trial, 256) }
+}
+
+fn Trials.dry_run(self, take ids: List<Text>) -> Proposal {
+  var trial = copy @state
 
   // allow(lost-edit): a proposal is a dry run
-  Proposal { deferred: bumping.make_room(edit trial, now, need, ids), defer: ids }
+  Proposal { deferred: bumping.make_room(edit trial, @now, @need, ids), defer: ids }
+}
+
+// Lets in one more priority at a time.
+fn Trials.lowest_of(self, candidates: [Candidate]) -> Proposal? {
+  for rank in Set.of(candidates.map(it => it.booked.priority.rank)) {
+    if @fewest_of(candidates.filter(it => it.booked.priority.rank <= rank)) is some(found) {
+      return found
+    }
+  }
+
+  none
+}
+
+// Tries none of the candidates, then each alone, then each pair, and so on.
+fn Trials.fewest_of(self, candidates: [Candidate]) -> Proposal? {
+  var choices: List<List<Size>> = [[]]
+  for tried in 0..@most_choices {
+    choice = try choices.get(tried)
+    for next in (choice.last() else -1) + 1..candidates.size {
+      if choices.size < @most_choices { choices.push(choice + [next]) }
+    }
+
+    return @dry_run(choice.map(at => candidates[at].id)) catch _ { continue }
+  }
+
+  none
 }
 
 // A job is `chosen` for the trouble on some day.
