@@ -13,3 +13,13 @@ test "a planner registers only their own department's workers" with scenarios {
     expect listed.int_at("items.size") == 1 and listed.text_at("items.0.department") == "wells"
   })
 }
+
+test "a past night's list keeps the name that a worker had then" with scenarios {
+  scenes.with_platform(manager => {
+    _ = scenes.book(manager, "ann", 1, 4)
+    scenarios.wait(24h)
+    expect manager.put("/workers/ann", `{"name":"Annika","department":"deck"}`).status() == 200
+    expect manager.get("/nights/2027-03-01").text_at("people.0.name") == "ANN"
+    expect manager.get("/nights/2027-03-02").text_at("people.0.name") == "Annika"
+  })
+}
