@@ -205,7 +205,7 @@ fn any_change(edit rng: Rng, manager: TestClient, today: Int) -> Reply {
   (badge, other) = (pick(edit rng, badges), pick(edit rng, badges))
   (flight, hour) =
     (pick(edit rng, ["noon", "early", "late"]), pick(edit rng, ["07:00", "12:00", "18:00"]))
-  match rng.below(14) {
+  match rng.below(15) {
     0..=3 => {
       job = some_booking(edit rng, today, is_urgent: false)
       manager.post("/jobs", job.body(edit rng))
@@ -230,6 +230,10 @@ fn any_change(edit rng: Rng, manager: TestClient, today: Int) -> Reply {
         json.object().put("beds", 1 + rng.below(3)).put("station", pick(edit rng, ["east", "west"]))
       manager.put("/cabins/{pick(edit rng, ["a", "b", "c"])}", cabin.finish())
     }
+    13 => manager.put(
+      "/workers/{badge}",
+      json.object().put("name", other).put("department", "deck").finish(),
+    )
     else => {
       jobs = manager.get("/jobs")
       if jobs.int_at("items.size") == 0 { return jobs }
@@ -247,10 +251,18 @@ test "no mix of small flights, outages, duties and passing hours breaks a rule" 
   with_platform(manager => {
     _ = manager.put("/stations/west", `{"places":2}`)
     _ = manager.put("/cabins/c", `{"beds":3,"station":"west"}`)
-    var rng = random.new(seed)
+    var rng = random.new(seed), past = Map<Text, Text>()
     for step in 0..100 {
-      status = any_change(edit rng, manager, today: 1 + (9 + step) / 24).status()
-      expect status is 200 | 201 | 409
+      today = 1 + (9 + step) / 24
+      expect any_change(edit rng, manager, today).status() is 200 | 201 | 409
+
+      // All that's shown of a day stays the same once it has passed.
+      for list in ["nights", "flights"] {
+        path = "/{list}/{march(max(today - 1 - step % 2, 1))}"
+        shown = manager.get(path).body
+        expect today == 1 or past.get_or_insert(path, shown) == shown
+      }
+
       wait(1h)
     }
   })
