@@ -33,6 +33,7 @@
 
 ## Other rules
 - A job that fits is booked at once, first come, first served. Only urgent work or an outage bumps.
+- A worker's new name shows from tonight. Past lists keep the old one, even if it was a mistake.
 - A team has at least one essential worker. Someone may be on several jobs at once, on one shift.
 - Someone whose jobs follow on without a gap stays aboard, and takes no seats between them.
 - A job that hasn't begun is deferred or canceled altogether. One that has, as from its arrival day,

@@ -36,7 +36,7 @@ fn show_night(_: SignedIn<Text>, request: Request, date: Date) -> NightView {
     night = state.night(day)
     var people = night.berths.map((worker, berth) => PersonView {
       worker,
-      name: state.worker(worker).name,
+      name: state.worker(worker).name_on(day),
       sleeps: berth.sleeps,
       cabin: berth.cabin,
       station: berth.station,

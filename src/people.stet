@@ -1,5 +1,5 @@
 // Those who plan the work, and those who do it.
-import ./calendar { Span }
+import ./calendar { Day, Span }
 import ./site { Code }
 
 pub type Name = Text
@@ -9,7 +9,23 @@ pub type Name = Text
 pub data Planner { department: Code }
 
 // Someone who can be sent offshore. Workers have no accounts, and are known by their badge.
-pub data Worker { name: Name, department: Code }
+pub data Worker { name: Name, department: Code, former_names: List<FormerName> = [] }
+
+// A name that was changed on the day `until`. A worker's are in order, earliest first.
+pub data FormerName { name: Name, until: Day }
+
+pub fn Worker.name_on(self, night: Day) -> Name {
+  @former_names.first_where(former => night < former.until)?.name else @name
+}
+
+// The lists of past nights keep the name that they had.
+pub fn Worker.rename(edit self, take name: Name, today: Day) {
+  if name != @name and not @former_names.any(former => former.until >= today) {
+    @former_names.push(FormerName { name: @name, until: today })
+  }
+
+  @name = name
+}
 
 // Nights on which a worker can't be aboard.
 pub data Absence { nights: Span }

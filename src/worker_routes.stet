@@ -3,6 +3,7 @@ import json { Json }
 import server/http { Request, Response, SignedIn }
 import server/verbs { Verbs }
 import ./access
+import ./calendar
 import ./paging { Page, Wanted }
 import ./people { Name, Worker }
 import ./site { Code }
@@ -32,11 +33,11 @@ data NewWorker is Json { name: Name, department: Code }
 fn put_worker(caller: SignedIn<Text>, request: Request, badge: Code, new: NewWorker) -> Response {
   database.write(request, caller, (state, tx) => {
     access.require_department(state, tx, new.department)
-    if state.workers.get(badge) is some(known) {
-      access.require_department(state, tx, known.department)
-    }
+    var worker = state.workers.get(badge) else Worker { name: new.name, department: new.department }
+    access.require_department(state, tx, worker.department)
 
-    worker = Worker { name: new.name, department: new.department }
+    worker.rename(new.name, calendar.day_of(tx.now))
+    worker.department = new.department
     state.workers.put(badge, worker)
     http.json_of(200, worker_view(badge, worker))
   })
