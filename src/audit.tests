@@ -196,3 +196,13 @@ test "nobody has a bed or a place that's out of use" {
   expect broken_rule(state => state.outages.put("1", Outage { ..outage, nights: Span.only(13) }))
     is none
 }
+
+test "long absences of those who are ashore don't slow the audit" {
+  var state = sound_state()
+  horizon = Span { first: 10, end: 740 }
+  for n in 0..20_000 {
+    state.absences.put(("w{n % 20}", "{n}"), Absence { nights: horizon })
+  }
+
+  for _ in 0..300 { expect keeps_absences(state, horizon) }
+}
