@@ -206,3 +206,24 @@ test "long absences of those who are ashore don't slow the audit" {
 
   for _ in 0..300 { expect keeps_absences(state, horizon) }
 }
+
+test "the audit finds any one night away, among the most absences that those aboard can have" {
+  var state = sound_state()
+  for n in 0..200 {
+    for day in [10, 12] { state.put_up(day, "w{n}", :night, "a") }
+    for id in 0..999 {
+      state.absences.put(("w{n}", "{id}"), Absence { nights: Span { first: 13, end: 740 } })
+    }
+  }
+
+  for first in 9..14 {
+    for end in first + 1..15 {
+      nights = Span { first, end }
+      state.absences.put(("w99", "last"), Absence { nights })
+      for days in [Span { first: 10, end: 740 }, Span { first: 11, end: 740 }] {
+        is_aboard = [10, 12].any(day => nights.has(day) and days.has(day))
+        expect keeps_absences(state, days) == not is_aboard
+      }
+    }
+  }
+}
