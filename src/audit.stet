@@ -252,13 +252,15 @@ fn has_doubled_place(job: Job) -> Bool {
   false
 }
 
+// It doesn't go through each absence's nights, since any number of them may overlap.
 fn keeps_absences(state: State, days: Span) -> Bool {
-  for row in state.absences.all_by(it => it.end).after(days.first) {
-    (badge, away) = (row.key().0, row.value().nights)
-    for day in max(away.first, days.first)..min(away.end, days.end) {
-      if state.nights.read(day, night => night.berths.has(badge)) == some(true) { return false }
-    }
+  var nights_aboard = Map<Text, List<Day>>()
+  for day in days.first..days.end {
+    for worker, _ in state.night(day).berths { nights_aboard.get_or_insert(worker, []).push(day) }
   }
 
-  true
+  nights_aboard.all((worker, nights) => state.absences.all().under(worker).all(row => {
+    away = row.value().nights
+    nights.partition_point(day => day < away.first) == nights.partition_point(day => day < away.end)
+  }))
 }
