@@ -16,6 +16,17 @@
   essential, since the job would be one short. Anyone else in the team may step up.
 - **Who really flew?** The spec has no check-in, so a flight counts as flown, with its listed
   passengers, once its time passes. One that's held by weather has to be moved before then.
+- **From which day is a job that's under way bumped?** From the first night of the urgent work or the
+  outage, even if room is short only later. The alternative is the first night that's short.
+- **How far may a planner reach?** They may book any department's workers, name anyone as their own
+  worker's replacement in any job, and cancel their department's urgent work. Each of those could
+  need the other department's or the manager's consent.
+- **How does a manager lose access?** They can't. Another can be added, but none can be removed, and
+  no password can be reset. That needs someone who ranks above a manager.
+- **Should each department have a quota?** There's none. One planner can use up the limits below for
+  the others, or fill the server's memory with absences and canceled jobs, which are kept.
+- **May a search give up?** Taken as yes, since other changes wait for it. Those for seats, for holders
+  to keep and for jobs to defer each have a limit, and may refuse a plan that could work.
 - **Which time zone?** Days begin at midnight UTC.
 - **How many holders does a duty need?** One. One person may fill several duties, on either shift.
 
@@ -42,8 +53,9 @@
 - A job that was canceled or rebooked from a later day is deferred afresh if it loses earlier nights.
 - A worker who isn't essential just misses the nights that they're away.
 - An outage may defer a job of any priority. Of overlapping outages, the one that leaves least counts.
-- A proposal goes by lowest priority, then jobs that haven't begun, then the latest request. The
-  manager may send any other lower-priority jobs that run on those nights and make enough room.
+- A proposal goes by lowest priority, then jobs that haven't begun, then the latest request. Where
+  that order misses a way, as when seats are short, it's the fewest jobs of the lowest priorities.
+  The manager may send any other lower-priority jobs that run on those nights and make enough room.
 - A job that needs more nights than it booked is extended by requesting another.
 - Of several idle holders of a duty, the one whose badge sorts last is kept. If that leaves too few beds
   or seats, up to 32 choices are tried. A holder who is kept has no job to hand over, so they're

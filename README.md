@@ -88,7 +88,8 @@ the end of `State.rules`). For tonight and every night to come:
   only while its worker is away, and not to another of the job's essential workers.
 - If anyone is aboard, every duty has a holder aboard.
 
-No change alters a past night's list, either. These proofs stop here:
+No change alters who was aboard on a past night, or their cabins, stations or duties. The names and
+jobs that are shown beside them are only tested. These proofs stop here:
 - They show that a new server starts that way, and that each change keeps it so. They trust the store,
   and take "today" from a clock that isn't set back.
 - They're about nights. The saved passenger lists are only checked, as below.
@@ -109,6 +110,7 @@ No change alters a past night's list, either. These proofs stop here:
   takes over the worker's places for just those nights, the worker is off the job, and nobody else is
   added or changed.
 - A job is stopped for its whole team: altogether if it hasn't begun, and otherwise from the day given.
+  One that loses nights to an absence, urgent work or an outage is marked as deferred, for that reason.
 - Making room defers just the jobs that were named. A job may be named exactly when it runs on one of
   the nights that are needed and, if the room is for work, has a lower priority.
 
@@ -132,8 +134,12 @@ To replan every day, `PUT` any duty again as it is. That reseats them, or names 
   up and refuse a day that has a way.
 - That bookings, cancellations, absences and bumps give the lists that a plain model of the spec does.
 - That a proposal works when it's accepted, needs every job in it, and starts with the lowest priority.
-  It's a greedy search: it may not be the fewest jobs, and when seats are short it may miss a way.
-- That people keep their cabins.
+  It may not be the fewest jobs. That nothing of a lower priority would do, or nothing at all if it's
+  refused, is tested against every choice among five jobs. With more than eight, or months of a large
+  platform, it may miss a way when seats are short or it matters which holder is kept.
+- That a job is stopped if some choice of holders to keep works, against every choice among four.
+- That people change cabins only on a night when they couldn't all stay, against a search of every way.
 - The replies, simultaneous requests, crashes and full disks.
 - Size. With 1,000 beds full for two years, a two-week booking takes about 0.1 s, a change to all of
-  those nights or a proposal takes one or two seconds, and the server uses about 400 MB.
+  those nights or a proposal takes one or two seconds, and the server uses about 400 MB. That's with
+  large teams. A proposal of 2,600 small jobs takes about five seconds.
