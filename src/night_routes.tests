@@ -134,3 +134,13 @@ test "someone changes cabin only on a night when they couldn't all have stayed" 
     }
   })
 }
+
+test "a past night's list keeps its order of jobs when one of them is stopped" with scenarios {
+  with_platform(manager => {
+    (first, second) = (book(manager, "ann", 1, 5), book(manager, "ann", 1, 7))
+    wait(day)
+    expect manager.post("/jobs/{second}/cancel", "").status() == 200
+    expect manager.get("/nights/2027-03-01").json_at("people.0.jobs")
+      == json.encode([first, second])
+  })
+}
