@@ -33,6 +33,7 @@ fn show_night(_: SignedIn<Text>, request: Request, date: Date) -> NightView {
   (day, today) = (date.day_number(), calendar.day_of(Clock.now()))
   database.read(request, state => {
     jobs = state.jobs_during(Span.only(day), latest_end: day + calendar.horizon)
+      .sorted_by(((id, _)) => id[..])
     night = state.night(day)
     var people = night.berths.map((worker, berth) => PersonView {
       worker,
