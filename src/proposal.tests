@@ -138,6 +138,23 @@ test "a job is proposed if it would do alone, though not with one that was tried
   })
 }
 
+test "work that fits if another holder is kept gets a proposal, though no job could be deferred"
+    with scenarios {
+  with_platform(manager => {
+    _ = set_duty(manager, "medic", "ann ed")
+    _ = set_duty(manager, "coxswain", "ann di")
+    _ = set_duty(manager, "radio", "ed di")
+    id = book(manager, "ann ed*", 1, 8)
+    _ = book(manager, "bo", 1, 8, "urgent")
+    expect manager.post("/jobs/{id}/cancel", "").status() == 200
+
+    // Once Di is aboard, either medic may go. Ed would need a cabin to himself.
+    expect ask(manager, "cy di", 3, 5).status() == 200 and proposed(manager, "cy di", 3, 5) == ""
+    _ = book(manager, "cy di", 3, 5, "urgent")
+    expect aboard(manager, 3) == "ann bo cy di"
+  })
+}
+
 // Some of the workers, for some of the first six nights. Many such jobs are under way at once.
 fn some_job(edit rng: random.Rng, priority: Str) -> Text {
   var team = "ann bo cy di ed flo".words().map<Text>(badge => badge)
