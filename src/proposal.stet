@@ -21,9 +21,9 @@ pub data Proposal is Json { defer: List<Text>, deferred: List<Release> }
 // Defers the least valuable job that bears on each trouble, until there's none. Then it spares any
 // that turn out not to matter, and tries for a way with lower priorities. If it finds no way, it
 // fails with the trouble that it couldn't get past.
-pub fn propose(state: State, now: Moment, need: Need) -> Proposal {
+pub fn propose(state: State, now: Moment, need: Need, effort: Int = usual_effort) -> Proposal {
   var search = Search.new(state, now, need)
-  trials = Trials.new(state, now, need, search.candidates)
+  trials = Trials.new(state, now, need, search.candidates, effort)
 
   // allow(lost-edit): a proposal is a dry run
   search.choose_enough() catch trouble {
@@ -43,9 +43,15 @@ pub fn propose(state: State, now: Moment, need: Need) -> Proposal {
 type Trials { state: State, now: Moment, need: Need, most_choices: Int }
 
 // How much work one round of trials may do, counted roughly in nights of one person or cabin.
-const effort = 1_000_000
+const usual_effort = 1_000_000
 
-fn Trials.new(state: State, now: Moment, need: Need, candidates: [Candidate]) -> Trials {
+fn Trials.new(
+  state: State,
+  now: Moment,
+  need: Need,
+  candidates: [Candidate],
+  effort: Int,
+) -> Trials {
   var nights = need.nights()
   for it in candidates { nights = nights.joined(it.freed) }
   places = state.jobs_during(nights).sum(((_, job)) => job.team.size)

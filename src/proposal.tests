@@ -1,8 +1,12 @@
 import random
+import time
 import server/scenarios { Reply, TestClient, day, wait }
+import ./duty
+import ./flight
 import ./scenes {
   aboard, book, job_json, new_planner, set_duty, set_flight, with_field, with_platform,
 }
+import ./site
 
 fn ask(client: TestClient, team: Str, arrive: Int, depart: Int) -> Reply {
   client.post("/jobs/proposal", job_json(team, arrive, depart, "urgent"))
@@ -191,4 +195,62 @@ test "no choice of jobs works with a lower priority than a proposal's, or if the
       }
     }
   })
+}
+
+// A job for a team such as "ann ed", of whom ed and flo sleep by day.
+fn job_for(team: Str, priority: job.Priority, nights: Span) -> Job {
+  places = team.words().map(worker => job.Place {
+    worker,
+    sleeps: if worker is "ed" | "flo" { :day } else { :night },
+    is_essential: true,
+    nights,
+  })
+
+  Job { title: "Work", department: "deck", priority, nights, team: places }
+}
+
+// Two small cabins, where Bo is at work and others are kept for some duties. It's none if they
+// don't fit.
+fn with_kept_holders(edit rng: random.Rng, now: Moment, nights: Span) -> State? {
+  var state = State {}, holders: List<Text> = ["ann", "di", "ed", "flo"]
+  state.stations.put("east", site.Station { places: 9 })
+  for name in ["a", "b"] {
+    state.cabins.put(name, site.Cabin { beds: 2 + rng.below(2), station: "east" })
+  }
+
+  for date in nights.first..=nights.end {
+    state.flights.put((date, "am"), flight.Flight { time: time.time_of_day(now), seats: 9 })
+  }
+
+  for n in 0..2 + rng.below(3) {
+    rng.shuffle(edit holders)
+    state.duties.put("{n}", duty.Duty { holders: holders[..2] })
+  }
+
+  state.jobs.put("work", job_for("bo", if rng.below(2) == 0 { :low } else { :urgent }, nights))
+  state.jobs.put("holders", job_for(holders[..3].join(" "), :low, nights))
+  schedule.replan(edit state, now, nights) catch _ { return none }
+  _ = state.jobs.update("holders", it => it.halt(nights.first, 0, :canceled))
+  schedule.replan(edit state, now, nights) catch _ { return none }
+  state
+}
+
+// With no effort to spend, a proposal is made as it is on a large platform.
+test "a proposal defers nothing just when its request works as it is" (seed: u32) {
+  set_time_limit(120s)
+  var rng = random.new(seed)
+  (now, nights) = (Moment.epoch(), Span { first: 1, end: 3 })
+  for _ in 0..100 {
+    booked = with_kept_holders(edit rng, now, nights) else continue
+    for team in ["cy", "cy ann", "cy di", "cy ed", "cy flo"] {
+      var wished = copy booked
+      wished.jobs.put("urgent", job_for(team, :urgent, nights))
+      need: Need = :work("urgent", :urgent, nights)
+      var requested = copy wished
+      works = bumping.make_room(edit requested, now, need, []).is_empty() catch _ { false }
+      for effort in [usual_effort, 0] {
+        expect works == (propose(wished, now, need, effort).defer.is_empty() catch _ { false })
+      }
+    }
+  }
 }
