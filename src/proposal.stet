@@ -25,6 +25,9 @@ pub fn propose(state: State, now: Moment, need: Need, effort: Int = usual_effort
   var search = Search.new(state, now, need)
   trials = Trials.new(state, now, need, search.candidates, effort)
 
+  // The request may work as it is by keeping other holders, which the search doesn't try.
+  if trials.attempt([]) is some(as_it_is) { return as_it_is }
+
   // allow(lost-edit): a proposal is a dry run
   search.choose_enough() catch trouble {
     return trials.lowest_of(search.candidates) else fail trouble.error()
@@ -68,6 +71,10 @@ fn Trials.dry_run(self, take ids: List<Text>) -> Proposal {
   Proposal { deferred: bumping.make_room(edit trial, @now, @need, ids), defer: ids }
 }
 
+fn Trials.attempt(self, take ids: List<Text>) -> Proposal? {
+  @dry_run(ids) catch _ { return none }
+}
+
 // Lets in one more priority at a time.
 fn Trials.lowest_of(self, candidates: [Candidate]) -> Proposal? {
   for rank in Set.of(candidates.map(it => it.booked.priority.rank)) {
@@ -88,7 +95,7 @@ fn Trials.fewest_of(self, candidates: [Candidate]) -> Proposal? {
       if choices.size < @most_choices { choices.push(choice + [next]) }
     }
 
-    return @dry_run(choice.map(at => candidates[at].id)) catch _ { continue }
+    if @attempt(choice.map(at => candidates[at].id)) is some(found) { return found }
   }
 
   none
