@@ -1,8 +1,11 @@
 // Random days on the platform, through the server's routes.
 import json
 import random { Rng }
+import time
 import server/scenarios { Reply, TestClient, wait }
+import ./people
 import ./scenes { aboard, job_json, march, set_duty, set_flight, with_platform }
+import ./site
 
 const badges = ["ann", "bo", "cy", "di", "ed", "flo"]
 const medics = ["ann", "bo", "ed"]
@@ -309,4 +312,53 @@ test "a job is stopped whenever some choice of holders to keep works" (seed: u32
     expect manager.post("/outages", deferring(outage, [id])).status()
       == if has_way { 201 } else { 409 }
   })
+}
+
+const long_stay = Span { first: 1, end: 729 }
+
+fn long_job(workers: [Text]) -> Job {
+  team = workers.map(worker => job.Place {
+    worker,
+    sleeps: :night,
+    is_essential: true,
+    nights: long_stay,
+  })
+
+  Job { title: "Work", department: "deck", priority: :low, nights: long_stay, team }
+}
+
+// Bo works for two years, and so does a team of 200. Each of those has 999 absences after that.
+fn with_many_absences(team: [Text]) -> State {
+  var state = State {}
+  state.stations.put("east", site.Station { places: 300 })
+  for n in 0..13 {
+    state.cabins.put("{n}", site.Cabin { beds: 16, station: "east" })
+  }
+
+  for day in [long_stay.first, long_stay.end] {
+    for name in ["a", "b"] {
+      state.flights.put((day, name), Flight { time: time.time_of_day(Moment.epoch()), seats: 200 })
+    }
+  }
+
+  for worker in team {
+    for id in 0..999 {
+      state.absences.put((worker, "{id}"), people.Absence { nights: Span.only(long_stay.end) })
+    }
+  }
+
+  state.jobs.put("bo", long_job(["bo"]))
+  state.jobs.put("team", long_job(team))
+  replan(edit state, Moment.epoch(), long_stay)
+  state
+}
+
+test "a team's absences don't slow stopping its job" {
+  booked = with_many_absences(List.filled_by(200, n => "w{n}"))
+  for _ in 0..20 {
+    var state = copy booked
+    _ = state.jobs.update("team", it => it.halt(1, 0, :canceled))
+    replan(edit state, Moment.epoch(), long_stay)
+    expect state.night(700).berths.keys() == ["bo"]
+  }
 }
