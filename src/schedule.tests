@@ -3,7 +3,10 @@ import json
 import random { Rng }
 import time
 import server/scenarios { Reply, TestClient, wait }
+import ./bumping
+import ./duty
 import ./people
+import ./proposal
 import ./scenes { aboard, job_json, march, set_duty, set_flight, with_platform }
 import ./site
 
@@ -360,5 +363,26 @@ test "a team's absences don't slow stopping its job" {
     _ = state.jobs.update("team", it => it.halt(1, 0, :canceled))
     replan(edit state, Moment.epoch(), long_stay)
     expect state.night(700).berths.keys() == ["bo"]
+  }
+}
+
+test "absences don't slow a lost worker, a proposal or an outage, though all hold a duty" {
+  team = List.filled_by(200, n => "w{n}")
+  var booked = with_many_absences(team)
+  booked.duties.put("medic", duty.Duty { holders: team })
+  now = Moment.epoch()
+  for _ in 0..3 {
+    var ill = copy booked
+    ill.absences.put(("w99", "ill"), people.Absence { nights: long_stay })
+    _ = ill.jobs.update("team", it => it.lose("w99", long_stay, 0))
+    replan(edit ill, now, long_stay)
+    expect ill.night(700).kept_for_duty == ["w98"]
+
+    var damaged = copy booked
+    outage = site.Outage { kind: :station, name: "east", usable: 2, nights: long_stay }
+    damaged.outages.put("1", outage)
+    need: bumping.Need = :outage("1", long_stay)
+    _ = bumping.make_room(edit damaged, now, need, proposal.propose(damaged, now, need).defer)
+    expect damaged.night(700).kept_for_duty == ["w99"]
   }
 }
