@@ -207,8 +207,10 @@ fn Planning.passed_over(self, state: State, day: Day) -> List<Text> {
   working = crew.people.difference(Set.of(crew.kept_for_duty))
   at_risk = @duties.values().filter(duty => not duty.is_filled_by(working))
   if working.is_empty() or at_risk.is_empty() { return [] }
-  @idle_workers(state, day, state.night(day), crew.sleepers)
-    .filter(worker => at_risk.any(duty => duty.holders.has(worker)))
+  @idle_workers(state.night(day), crew.sleepers).filter(
+    worker => at_risk.any(duty => duty.holders.has(worker))
+      and not state.is_away(worker, Span.only(day))
+  )
 }
 
 // Who is to be aboard on one night. `sleepers` has the shift of each of the `people`.
@@ -247,8 +249,8 @@ fn Planning.crew(self, state: State, day: Day) -> Crew {
 
   var sleepers = roster.needed_for_jobs(@jobs, day)
   booked = state.night(day)
-  idle = @idle_workers(state, day, booked, sleepers)
-  people = roster.with_last_holders(Set.of(sleepers.keys()), idle, @duties)
+  idle = @idle_workers(booked, sleepers)
+  people = @with_available_holders(state, day, Set.of(sleepers.keys()), idle)
   kept_for_duty = idle.filter(worker => people.has(worker))
   spec working = sleepers
   for done, worker in kept_for_duty {
@@ -277,24 +279,44 @@ spec fn Planning.is_last_holder(self, worker: Str, sleepers: Map<Text, Shift>) -
   }
 }
 
-// Those who were booked for the night, and could be aboard but have no job on it now. The first to
-// be let go is first.
-fn Planning.idle_workers(
+// Those who were booked for the night, but have no job on it now. The first to be let go is first.
+fn Planning.idle_workers(self, booked: Night, working: Map<Text, Shift>) -> List<Text> {
+  claim every worker: Text {
+    result.has(worker) == (booked.berths.has(worker) and not working.has(worker))
+  }
+
+  idle = booked.berths.keys().filter(worker => not working.has(worker))
+  idle.sorted().sorted_by(worker => @favored.has(worker))
+}
+
+// Adds the last holders from among the idle who aren't away. It looks only at the absences of those
+// who'd be kept, since a whole team may be idle, each with many.
+fn Planning.with_available_holders(
   self,
   state: State,
   day: Day,
-  booked: Night,
-  working: Map<Text, Shift>,
-) -> List<Text> {
-  claim every worker in result { booked.berths.has(worker) and not working.has(worker) }
-  claim every worker in result { not is_absent(state.absences, day, worker) }
-
-  var idle = List<Text>()
-  for worker, _ in booked.berths {
-    if not working.has(worker) and not state.is_away(worker, Span.only(day)) { idle.push(worker) }
+  working: Set<Text>,
+  idle: [Text],
+) -> Set<Text> {
+  claim every worker in working { result.has(worker) }
+  claim every worker in result {
+    working.has(worker)
+      or (idle.has(worker)
+        and not is_absent(state.absences, day, worker)
+        and any _, duty in @duties { duty.rests_on(worker, result) })
   }
 
-  idle.sorted().sorted_by(worker => @favored.has(worker))
+  claim if working.is_empty() { result.is_empty() }
+
+  var left: List<Text> = copy idle
+  loop {
+    invariant every worker in left { idle.has(worker) }
+
+    people = roster.with_last_holders(working, left, @duties)
+    away = left.find_where(worker => people.has(worker) and state.is_away(worker, Span.only(day)))
+      else return people
+    _ = left.remove(away)
+  }
 }
 
 // Returns the day's flights that haven't left, loaded to take everyone from where the others have
