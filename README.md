@@ -104,8 +104,8 @@ jobs that are shown beside them are only tested. These proofs stop here:
 - A day is never refused if it has enough seats and room, and every duty has a holder who isn't flying.
 - A cabin or a station keeps exactly what that night's worst outage leaves it.
 - A night is refused for `two_shifts` only if someone is wanted on both. Its duties are accepted exactly
-  when each has a holder aboard, or nobody is aboard, and a holder is named for each. Of those found to
-  be idle, a duty's last holder isn't let go while anyone is at work. Finding them all is only tested.
+  when each has a holder aboard, or nobody is aboard, and a holder is named for each. A duty gets a
+  night refused only if no holder is at work, and none who was booked for that night is free to stay.
 - An absence stops a job only if the worker is essential to it on one of those nights. A replacement
   takes over the worker's places for just those nights, the worker is off the job, and nobody else is
   added or changed.

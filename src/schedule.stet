@@ -247,6 +247,19 @@ fn Planning.crew(self, state: State, day: Day) -> Crew {
     }
   }
 
+  // A duty gets a night refused only if no holder is at work, or is booked for it and isn't away.
+  claim if fails {
+    any worker: Text {
+      roster.is_wanted(@jobs, worker, :day, day) and roster.is_wanted(@jobs, worker, :night, day)
+    }
+      or any _, duty in @duties {
+        every holder in duty.holders {
+          (every sleeps: Shift { not roster.is_wanted(@jobs, holder, sleeps, day) })
+            and (not state.berths_on(day).has(holder) or is_absent(state.absences, day, holder))
+        }
+      }
+  }
+
   var sleepers = roster.needed_for_jobs(@jobs, day)
   booked = state.night(day)
   idle = @idle_workers(booked, sleepers)
@@ -307,10 +320,18 @@ fn Planning.with_available_holders(
   }
 
   claim if working.is_empty() { result.is_empty() }
+  claim working.is_empty() or every _, duty in @duties {
+    if any worker in idle {
+      duty.holders.has(worker) and not is_absent(state.absences, day, worker)
+    } {
+      duty.is_filled_by(result)
+    }
+  }
 
   var left: List<Text> = copy idle
   loop {
     invariant every worker in left { idle.has(worker) }
+    invariant every worker in idle { left.has(worker) or is_absent(state.absences, day, worker) }
 
     people = roster.with_last_holders(working, left, @duties)
     away = left.find_where(worker => people.has(worker) and state.is_away(worker, Span.only(day)))

@@ -77,11 +77,16 @@ pub fn State.require_worker(self, badge: Str) {
 }
 
 pub fn State.is_away(self, badge: Str, nights: Span) -> Bool {
-  claim every day: Day {
-    if nights.has(day) and is_absent(@absences, day, badge) { result }
+  claim result == any day: Day { nights.has(day) and is_absent(@absences, day, badge) }
+
+  for row in @absences.all().under(badge) {
+    if row.value().nights.overlap(nights) is some(both) {
+      prove is_absent(@absences, both.first, badge)
+      return true
+    }
   }
 
-  @absences.all().under(badge).any(row => row.value().nights.overlap(nights) is not none)
+  false
 }
 
 // Checks a worker that a caller wants aboard on these nights.
