@@ -52,6 +52,7 @@
 - A deferred job isn't booked again by itself, even if its cause is removed. Its planner replaces it.
 - A job that was canceled or rebooked from a later day is deferred afresh if it loses earlier nights.
 - A worker who isn't essential just misses the nights that they're away.
+- Removing an absence lets the worker be booked again, but doesn't put them back on any job.
 - An outage may defer a job of any priority. Of overlapping outages, the one that leaves least counts.
 - A proposal goes by lowest priority, then jobs that haven't begun, then the latest request. Where
   that order misses a way, as when seats are short, it's the fewest jobs of the lowest priorities.

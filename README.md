@@ -137,6 +137,7 @@ To replan every day, `PUT` any duty again as it is. That reseats them, or names 
   It may not be the fewest jobs. That nothing of a lower priority would do, or nothing at all if it's
   refused, is tested against every choice among five jobs. With more than eight, or months of a large
   platform, it may miss a way when seats are short or it matters which holder is kept.
+- That a proposal defers nothing just when its request works as it is.
 - That a job is stopped if some choice of holders to keep works, against every choice among four.
 - That people change cabins only on a night when they couldn't all stay, against a search of every way.
 - The replies, simultaneous requests, crashes and full disks.
