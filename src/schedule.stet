@@ -282,6 +282,11 @@ fn Planning.crew(self, state: State, day: Day) -> Crew {
   prove every worker in kept_for_duty { booked.berths.has(worker) and not working.has(worker) }
   prove every worker in people { working.has(worker) or kept_for_duty.has(worker) }
   prove every worker: Text { sleepers.has(worker) == people.has(worker) }
+  prove every worker in kept_for_duty {
+    any _, duty in @duties { duty.rests_on(worker, people) }
+  }
+
+  prove every worker in kept_for_duty { @is_last_holder(worker, sleepers) }
   Crew { on_duty: roster.fill_duties(@duties, people, day), people, sleepers, kept_for_duty }
 }
 
