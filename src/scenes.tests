@@ -38,17 +38,34 @@ pub fn with_platform(scene: fn(TestClient)) {
       expect manager.put("/cabins/{cabin}", `{"beds":2,"station":"east"}`).status() == 200
     }
 
-    for badge in "ann bo cy di ed flo".words() {
-      worker = json.object().put("name", badge.upper_ascii()).put("department", "deck").finish()
-      expect manager.put("/workers/{badge}", worker).status() == 200
-    }
-
+    for badge in "ann bo cy di ed flo".words() { add_worker(manager, badge) }
     for day in 1..=10 {
       expect set_flight(manager, day, "noon", "12:00", 4).status() == 200
     }
 
     scene(manager)
   })
+}
+
+// Runs a scene on a platform that's short of nothing but beds: it has one double cabin, 20 lifeboat
+// places, and 19 seats on each of the first ten days of March. The deck department has the workers
+// ann, bo and cy.
+pub fn with_two_beds(scene: fn(TestClient)) {
+  with_server(manager => {
+    expect manager.put("/stations/east", `{"places":20}`).status() == 200
+    expect manager.put("/cabins/a", `{"beds":2,"station":"east"}`).status() == 200
+    for badge in "ann bo cy".words() { add_worker(manager, badge) }
+    for day in 1..=10 {
+      expect set_flight(manager, day, "noon", "12:00", 19).status() == 200
+    }
+
+    scene(manager)
+  })
+}
+
+fn add_worker(manager: TestClient, badge: Str) {
+  worker = json.object().put("name", badge.upper_ascii()).put("department", "deck").finish()
+  expect manager.put("/workers/{badge}", worker).status() == 200
 }
 
 pub fn set_flight(manager: TestClient, day: Int, name: Str, time: Str, seats: Int) -> Reply {
@@ -110,6 +127,24 @@ pub fn book(
   reply = request_job(client, team, arrive, depart, priority)
   expect reply.status() == 201
   reply.text_at("id")
+}
+
+// Adds `replaces` to a job's request.
+pub fn replacing(id: Str, body: Str) -> Text { with_field(body, "replaces", json.quote(id)) }
+
+// Reports that a worker is away for some days in March.
+pub fn report_away(client: TestClient, badge: Str, from: Int, until: Int) {
+  body = json.object().put("from", march(from)).put("until", march(until)).finish()
+  expect client.post("/workers/{badge}/absences", body).status() == 201
+}
+
+// A refusal's status and code, as in "409 no_beds", or else just the status.
+pub fn outcome(reply: Reply) -> Text {
+  if reply.status() < 400 {
+    "{reply.status()}"
+  } else {
+    "{reply.status()} {reply.text_at("error")}"
+  }
 }
 
 // Who is aboard on a night in March, as in "ann bo".

@@ -1,0 +1,54 @@
+// Who may cancel or rebook a job.
+import server/scenarios
+import ./scenes {
+  aboard, book, job_json, new_planner, outcome, replacing, report_away, with_field, with_two_beds,
+}
+
+test "only a manager cancels urgent work" with scenarios {
+  with_two_beds(manager => {
+    (pat, quin) = (new_planner(manager, "deck"), new_planner(manager, "drill"))
+    painting = book(pat, "ann bo", 3, 10, "low")
+    bump = with_field(job_json("cy", 3, 10, "urgent"), "defer", "[\"{painting}\"]")
+    leak = "/jobs/{manager.post("/jobs", bump).text_at("id")}"
+
+    expect outcome(pat.post("{leak}/cancel", "")) == "403 manager_only"
+    expect outcome(pat.post("{leak}/cancel?from=2027-03-06", "")) == "403 manager_only"
+    expect outcome(quin.post("{leak}/cancel", "")) == "403 other_department"
+    expect manager.get(leak).text_at("status") == "booked" and aboard(manager, 3) == "cy"
+    expect outcome(manager.post("{leak}/cancel", "")) == "200"
+  })
+}
+
+test "a planner's absence may defer urgent work, but only a manager rebooks it" with scenarios {
+  with_two_beds(manager => {
+    pat = new_planner(manager, "deck")
+    leak = book(manager, "cy", 3, 10, "urgent")
+    report_away(pat, "cy", 3, 5)
+    expect manager.get("/jobs/{leak}").text_at("status") == "deferred"
+
+    instead = replacing(leak, job_json("ann", 6, 7, "low"))
+    expect outcome(pat.post("/jobs", instead)) == "403 manager_only"
+    expect outcome(pat.post("/jobs/{leak}/cancel", "")) == "403 manager_only"
+    expect aboard(manager, 6) == ""
+    expect manager.get("/jobs?status=deferred").text_at("items.0.id") == leak
+
+    expect outcome(manager.post("/jobs", instead)) == "201"
+    expect manager.get("/jobs/{leak}").text_at("status") == "rebooked"
+  })
+}
+
+test "a planner may name a replacement for their worker on urgent work" with scenarios {
+  with_two_beds(manager => {
+    leak = book(manager, "cy", 3, 10, "urgent")
+    away = `{"from":"2027-03-03","until":"2027-03-05","replacement":"bo"}`
+    expect outcome(new_planner(manager, "deck").post("/workers/cy/absences", away)) == "201"
+    expect manager.get("/jobs/{leak}").text_at("status") == "booked" and aboard(manager, 3) == "bo"
+  })
+}
+
+test "a planner cancels their department's routine work, whoever booked it" with scenarios {
+  with_two_beds(manager => {
+    id = book(manager, "ann", 3, 10, "high")
+    expect outcome(new_planner(manager, "deck").post("/jobs/{id}/cancel", "")) == "200"
+  })
+}
