@@ -1,5 +1,6 @@
 // Who may cancel or rebook a job.
-import server/scenarios
+import server/scenarios { TestClient }
+import ./job { Priority, Status }
 import ./scenes {
   aboard, book, job_json, new_planner, outcome, replacing, report_away, with_field, with_two_beds,
 }
@@ -50,5 +51,49 @@ test "a planner cancels their department's routine work, whoever booked it" with
   with_two_beds(manager => {
     id = book(manager, "ann", 3, 10, "high")
     expect outcome(new_planner(manager, "deck").post("/jobs/{id}/cancel", "")) == "200"
+  })
+}
+
+// Books a job that's under way from the 1st of March, and brings it to that status from the 5th.
+fn job_with_status(manager: TestClient, priority: Priority, status: Status) -> Text {
+  id = book(manager, "cy", 1, 10, priority.name)
+  if status is :deferred | :rebooked { report_away(manager, "cy", 5, 6) }
+  if status is :rebooked {
+    _ = manager.post("/jobs", replacing(id, job_json("cy", 6, 10)))
+  }
+
+  if status is :canceled { _ = manager.post("/jobs/{id}/cancel?from=2027-03-05", "") }
+  expect manager.get("/jobs/{id}").text_at("status") == status.name
+  id
+}
+
+test "a planner is refused for urgent work and no other, whatever its status and the dates"
+    with scenarios {
+  with_two_beds(manager => {
+    (pat, quin) = (new_planner(manager, "deck"), new_planner(manager, "drill"))
+    priority = each(Priority.all)
+    id = job_with_status(manager, priority, each(Status.all))
+
+    // Some of these would be refused anyway, for their dates or for the job's status.
+    attempts: List<(Text, Text)> = [
+      ("/jobs", replacing(id, job_json("ann", 7, 6))),
+      ("/jobs", replacing(id, job_json("ann", 6, 7))),
+      ("/jobs/{id}/cancel?from=2027-02-01", ""),
+      ("/jobs/{id}/cancel?from=2027-03-10", ""),
+      ("/jobs/{id}/cancel?from=2027-03-03", ""),
+      ("/jobs/{id}/cancel", ""),
+    ]
+
+    plan = (manager.get("/jobs/{id}").body, aboard(manager, 6))
+    for (path, body) in attempts {
+      reply = pat.post(path, body)
+      if priority is :urgent {
+        expect outcome(reply) == "403 manager_only"
+        expect outcome(quin.post(path, body.replace("deck", "drill"))) == "403 other_department"
+        expect (manager.get("/jobs/{id}").body, aboard(manager, 6)) == plan
+      } else {
+        expect reply.status() is 200 | 201 | 400 | 409
+      }
+    }
   })
 }

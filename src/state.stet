@@ -207,6 +207,7 @@ pub State is saved_state.Stored {
     } = after
 
     guard_access(before, after, edit tx)
+    guard_urgent_work(before, after, edit tx)
     guard_links(after, edit tx)
     audit.guard_plan(before, after, edit tx)
     guard_quotas(after, edit tx)
@@ -275,6 +276,22 @@ fn guard_access(before: State, after: State, edit tx: Tx) {
   })
 
   tx.guard_rule("jobs are kept, and a planner cancels only their department's", may_cancel)
+}
+
+// A planner can stop urgent work only by reporting an absence, which leaves it to be rebooked.
+fn guard_urgent_work(before: State, after: State, edit tx: Tx) {
+  is_left_alone = after.jobs.all_changes(before.jobs, (_, was, now) => {
+    (some(job), some(edited)) = (was, now) else return true
+    job.priority is not :urgent
+      or (edited.priority is :urgent
+        and (edited.stop == job.stop or edited.stop?.reason is some(:lost_worker(_)))
+        and (edited.rebooked_as == job.rebooked_as or edited.rebooked_as is none))
+  })
+
+  tx.guard_rule(
+    "only a manager cancels or rebooks urgent work",
+    is_left_alone or access.is_manager(tx),
+  )
 }
 
 fn guard_links(state: State, edit tx: Tx) {

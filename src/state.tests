@@ -81,6 +81,49 @@ test "jobs are kept, and a planner cancels only their department's" {
     == rule
 }
 
+test "only a manager cancels or rebooks urgent work" {
+  urgent = Job {
+    title: "Work",
+    department: "deck",
+    priority: :urgent,
+    nights: Span { first: 0, end: 9 },
+    team: [],
+  }
+
+  deferred = Job { ..urgent, stop: job.Stop { from: 5, reason: :lost_worker("wes") } }
+  rebooked = Job { ..deferred, rebooked_as: "other" }
+  canceled = Job { ..urgent, stop: job.Stop { from: 5, reason: :canceled } }
+  cut_short = Job { ..urgent, stop: job.Stop { from: 2, reason: :lost_worker("wes") } }
+  (was, now, is_for_managers) = each(
+    (urgent, canceled, true),
+    (deferred, canceled, true),
+    (rebooked, Job { ..canceled, rebooked_as: "other" }, true),
+    (canceled, Job { ..urgent, stop: job.Stop { from: 2, reason: :canceled } }, true),
+    (deferred, rebooked, true),
+    (rebooked, Job { ..deferred, rebooked_as: "a third" }, true),
+    (urgent, Job { ..urgent, priority: :high }, true),
+    (urgent, deferred, false),
+    (rebooked, cut_short, false),
+    (canceled, cut_short, false),
+  )
+
+  var before = State {}
+  before.planners.put("dee", Planner { department: "deck" })
+  before.jobs.put("leak", was)
+  var after = copy before
+  after.jobs.put("leak", now)
+
+  role = each(0, access.manager_role)
+  var tx = saved_state.fake_tx("dee", Moment.epoch(), role)
+  saved_state.run_rules(before, after, edit tx)
+  expect tx.broken_rule.map(e => "{e}")
+    == if is_for_managers and role == 0 {
+      some("only a manager cancels or rebooks urgent work")
+    } else {
+      none
+    }
+}
+
 test "the plan is audited" {
   expect broken_rule(state => state.nights.put(-1, Frozen.of(Night {})))
     == "a past night's list never changes"
