@@ -18,9 +18,8 @@
   passengers, once its time passes. One that's held by weather has to be moved before then.
 - **From which day is a job that's under way bumped?** From the first night of the urgent work or the
   outage, even if room is short only later. The alternative is the first night that's short.
-- **How far may a planner reach?** They may book any department's workers, name anyone as their own
-  worker's replacement in any job, and cancel their department's urgent work. Each of those could
-  need the other department's or the manager's consent.
+- **How far may a planner reach?** They may book any department's workers, and name anyone as their
+  own worker's replacement in any job. Each of those could need the other department's consent.
 - **How does a manager lose access?** They can't. Another can be added, but none can be removed, and
   no password can be reset. That needs someone who ranks above a manager.
 - **Should each department have a quota?** There's none. One planner can use up the limits below for
@@ -41,6 +40,7 @@
    holder never leaves unreplaced.
 6. Urgent work defers only jobs of a lower priority, and only those that the manager agreed to.
 7. The list of a night that has passed, or of a flight that has left, never changes.
+8. Only a manager cancels or rebooks urgent work, by any route.
 
 ## Other rules
 - A job that fits is booked at once, first come, first served. Only urgent work or an outage bumps.
@@ -49,7 +49,10 @@
 - Someone whose jobs follow on without a gap stays aboard, and takes no seats between them.
 - A job that hasn't begun is deferred or canceled altogether. One that has, as from its arrival day,
   runs until the day that its worker is lost or its room is needed, and doesn't resume.
-- A deferred job isn't booked again by itself, even if its cause is removed. Its planner replaces it.
+- A deferred job isn't booked again by itself, even if its cause is removed. Its planner replaces it,
+  or a manager if it's urgent.
+- A planner may report their worker's absence, with or without a replacement, even if that defers
+  urgent work.
 - A job that was canceled or rebooked from a later day is deferred afresh if it loses earlier nights.
 - A worker who isn't essential just misses the nights that they're away.
 - Removing an absence lets the worker be booked again, but doesn't put them back on any job.

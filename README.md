@@ -63,7 +63,9 @@ absences and jobs. Routes marked * are for the manager, who can also act for any
 | `POST`* `/outages/proposal` | An outage. Like a job's proposal |
 | `GET /nights/:date` | Everyone aboard, with their cabin, station and jobs, and who has each duty |
 
-- A priority is `low`, `normal` (the default), `high` or `urgent`*.
+- A priority is `low`, `normal` (the default), `high` or `urgent`*. Only a manager may cancel an urgent
+  job or name it in `replaces`, whatever its status. A planner of its department gets 403
+  `manager_only`, and any other gets 403 `other_department`.
 - Each member of a `team` has `worker` and `sleeps` (`day` or `night`). They may have `essential`
   (true by default), and an `arrive` and `depart` of their own within the job's.
 - Dates and times are in UTC. The night of `depart` or `until` isn't included.
@@ -122,7 +124,7 @@ from the stored rows. It's all that covers the code that feeds the seating and s
 checks that everyone who comes or goes has a seat, that the duties are filled right now and between the
 flights to come, that no flight overfills the platform, and that a flight which has left never changes.
 src/state.stet checks who may set up the platform, register a worker, report an absence, and request or
-cancel a job.
+cancel a job, and that only a manager cancels or rebooks urgent work.
 
 A day that an earlier version saved with a duty unfilled between flights stays so until it's replanned.
 To replan every day, `PUT` any duty again as it is. That reseats them, or names a day that needs a flight.

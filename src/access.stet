@@ -1,7 +1,8 @@
 // Who may do what. Everyone who is logged in may read everything. The manager may change anything,
-// and a planner may change only their own department's workers and jobs.
+// and a planner may change only their own department's workers and routine jobs.
 import error
 import server/saved_state { Tx }
+import ./job { Job }
 import ./state { State }
 
 pub const manager_role = 1
@@ -23,4 +24,10 @@ pub fn require_manager(tx: Tx) {
   if not is_manager(tx) {
     fail error.forbidden("only the manager may do that", code: "manager_only")
   }
+}
+
+// For canceling or rebooking the job.
+pub fn require_charge_of(state: State, tx: Tx, job: Job) {
+  require_department(state, tx, job.department)
+  if job.priority is :urgent { require_manager(tx) }
 }

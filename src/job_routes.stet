@@ -177,6 +177,13 @@ fn request_job(caller: SignedIn<Text>, request: Request, new: NewJob) -> Respons
     access.require_department(state, tx, new.department)
     if new.priority is :urgent or not new.defer.is_empty() { access.require_manager(tx) }
 
+    // Naming urgent work is refused ahead of anything else that's wrong, such as its status.
+    if new.replaces is some(earlier)
+        and state.jobs.get(earlier) is some(named)
+        and named.priority is :urgent {
+      access.require_charge_of(state, tx, named)
+    }
+
     job = new.checked(state, calendar.day_of(tx.now))
     id = tx.new_id()
     spec was = state
@@ -210,7 +217,7 @@ data Cancellation is http.Query { from: Date? = none }
 fn cancel_job(caller: SignedIn<Text>, request: Request, id: Str, wanted: Cancellation) -> Response {
   database.write(request, caller, (state, tx) => {
     booked = error.found(state.jobs.get(id))
-    access.require_department(state, tx, booked.department)
+    access.require_charge_of(state, tx, booked)
     today = calendar.day_of(tx.now)
     from = if wanted.from is some(date) { calendar.day_ahead(date, today) } else { today }
     if booked.stop is none and from >= booked.nights.end {
