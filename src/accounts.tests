@@ -1,5 +1,6 @@
-import server/scenarios { anonymous }
-import ./scenes { new_planner, with_server }
+import tasks
+import server/scenarios { TestClient, anonymous, start }
+import ./scenes { book, new_planner, outcome, with_server, with_two_beds }
 
 test "only the manager adds and removes planners" with scenarios {
   with_server(manager => {
@@ -23,5 +24,64 @@ test "a planner replaces the password that the manager gave them" with scenarios
     expect new_planner(manager, "deck").post("/password", change).status() == 200
     expect anonymous().post("/login", `{"name":"deck","password":"deck password"}`).status() == 401
     expect anonymous().post("/login", `{"name":"deck","password":"one of my own"}`).status() == 200
+  })
+}
+
+// Restarts the server, which makes a manager of a name that it hasn't seen.
+fn restart_with(name: Str) {
+  start(["MANAGER_NAME={name}", "MANAGER_PASSWORD=manager password"])
+}
+
+fn try_login(name: Str) -> scenarios.Reply {
+  anonymous()
+    .post("/login", json.object().put("name", name).put("password", "manager password").finish())
+}
+
+fn new_manager(name: Str) -> TestClient {
+  restart_with(name)
+  scenarios.as_user(name).with_login(try_login(name))
+}
+
+test "a manager removes another, who stays out, though their bookings stay" with scenarios {
+  with_two_beds(first => {
+    job = book(first, "ann", 3, 10)
+    pat = new_planner(first, "deck")
+    maria = new_manager("maria")
+    expect maria.get("/managers").body == `{"managers":[{"name":"manager"},{"name":"maria"}]}`
+    expect pat.get("/managers").status() == 403
+    expect pat.delete("/managers/manager").status() == 403
+
+    expect outcome(maria.delete("/managers/maria")) == "409 own_account"
+    expect maria.delete("/managers/deck").status() == 404
+    expect maria.delete("/managers/nobody").status() == 404
+    expect scenes.log_in("deck").get("/jobs").status() == 200
+    expect maria.delete("/planners/manager").status() == 403
+
+    expect first.get("/jobs").status() == 200
+    expect maria.delete("/managers/manager").status() == 204
+    expect first.get("/jobs").status() == 401 and try_login("manager").status() == 401
+    expect maria.get("/jobs/{job}").text_at("status") == "booked"
+
+    restart_with("manager")
+    expect first.get("/jobs").status() == 401 and try_login("manager").status() == 401
+    expect maria.get("/managers").body == `{"managers":[{"name":"maria"}]}`
+  })
+}
+
+// With `only: []` there are no faults, and just the order of the server's tasks changes.
+test "when the only two managers remove each other at once, one stays" with scenarios {
+  with_server(first => {
+    (names, managers) = (["manager", "maria"], [first, new_manager("maria")])
+    statuses = simulate(
+      only: [],
+      () => tasks.map_index(2, n => managers[n].delete("/managers/{names[1 - n]}").status()),
+    )
+
+    // The other is no longer logged in, or loses their rights while their request waits.
+    stayer = statuses.find(204) else panic("neither was removed")
+    expect statuses[1 - stayer] is 401 | 403
+    expect managers[stayer].get("/managers").json_at("managers")
+      == "[\{\"name\":\"{names[stayer]}\"}]"
+    expect managers[1 - stayer].get("/managers").status() == 401
   })
 }
