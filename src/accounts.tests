@@ -85,3 +85,57 @@ test "when the only two managers remove each other at once, one stays" with scen
     expect managers[1 - stayer].get("/managers").status() == 401
   })
 }
+
+// What a path or a comparison of names might trip on.
+const name_parts = [
+  "a", "Z", "7", "-", "_", " ", ".", "..", "/", "\\", "%", "%2F", "?", "#", "+", "*", ":", ";",
+  "\"", "@", "@example.com", "é", "É", "ß", "İ", "李", "a-name-of-thirty-two-bytes-in-all",
+]
+
+type NamePart = Int where 0 <= it < name_parts.size
+type NameParts = List<NamePart> where 1 <= it.size <= 4
+
+fn manager_names(client: TestClient) -> List<Text> {
+  list = client.get("/managers")
+  List.filled_by(list.int_at("managers.size"), n => list.text_at("managers.{n}.name"))
+}
+
+// Returns the name that the server made of the setting. It refuses some, such as "a/b" and "..",
+// and takes the quotes off others.
+fn add_and_remove(manager: TestClient, setting: Str) -> Text? {
+  restart_with(setting)
+  name = try manager_names(manager).filter(other => other != "manager").first()
+  leaver = scenarios.as_user("leaver").with_login(try_login(name))
+  path = "/managers/{name.percent_encode()}"
+  expect outcome(leaver.delete(path)) == "409 own_account"
+  expect outcome(manager.delete(path)) == "204"
+  for spelling in [setting, setting.upper_ascii(), setting.lower_ascii()] {
+    scenarios.power_loss()
+    restart_with(spelling)
+    expect leaver.get("/jobs").status() == 401 and try_login(name).status() == 401
+  }
+
+  expect manager_names(manager) == ["manager"] and manager.delete(path).status() == 404
+  name
+}
+
+test "a manager of any name can be removed, and no restart brings them back" (parts: NameParts)
+    with scenarios {
+  setting = parts.map(part => name_parts[part]).join("")
+  with_server(manager => { _ = add_and_remove(manager, setting) })
+}
+
+test "a manager whose name has any one of those parts is removed" with scenarios {
+  name = "x{each(name_parts)}y"
+  with_server(manager => {
+    expect add_and_remove(manager, name) == if name.has('/') { none } else { some(name) }
+  })
+}
+
+test "managers are listed in order of name, whatever its case" with scenarios {
+  with_server(manager => {
+    for name in ["Zoe", "adam", "Maria Lopez"] { restart_with(name) }
+    _ = new_planner(manager, "deck")
+    expect manager_names(manager) == ["adam", "manager", "Maria Lopez", "Zoe"]
+  })
+}
