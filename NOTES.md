@@ -20,8 +20,6 @@
   outage, even if room is short only later. The alternative is the first night that's short.
 - **How far may a planner reach?** They may book any department's workers, and name anyone as their
   own worker's replacement in any job. Each of those could need the other department's consent.
-- **How does a manager lose access?** They can't. Another can be added, but none can be removed, and
-  no password can be reset. That needs someone who ranks above a manager.
 - **Should each department have a quota?** There's none. One planner can use up the limits below for
   the others, or fill the server's memory with absences and canceled jobs, which are kept.
 - **May a search give up?** Taken as yes, since other changes wait for it. Those for seats, for holders
@@ -41,6 +39,7 @@
 6. Urgent work defers only jobs of a lower priority, and only those that the manager agreed to.
 7. The list of a night that has passed, or of a flight that has left, never changes.
 8. Only a manager cancels or rebooks urgent work, by any route.
+9. Only a manager removes a manager, and at least one always remains.
 
 ## Other rules
 - A job that fits is booked at once, first come, first served. Only urgent work or an outage bumps.
@@ -73,6 +72,7 @@
   amount of work, and the day is then refused. Flights at the same time count in order of name.
 - A duty can't be added or changed unless someone who is aboard at that moment holds it, or nobody is.
 - A flight can be removed or shrunk only if its passengers fit on that day's other flights.
+- There's no password reset: the account is removed, and another is added.
 - Limits: 730 days ahead, 1,000 beds, 16 to a cabin, 20 stations of 1,000 places, 50 duties of 200
   holders, 50 flights a day of 200 seats, 200 in a team, 100,000 workers with 1,000 absences each,
   and 1,000 outages to come. Planners can take the jobs that aren't over up to 100,000 places, for

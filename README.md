@@ -12,6 +12,8 @@ of everyone aboard for every night. NOTES.md has the rules, and the open questio
 
 It listens on 127.0.0.1:8080 (`HOST`, `PORT`), and keeps its data in data/ (`DATA`). The manager's
 account is made the first time that its name is seen. Starting with another name adds another manager.
+Managers rank equally, and any may remove another. That ends their tokens and password at once, and
+keeps what they booked. Starting with a removed manager's name doesn't add them again.
 
 This sets up a platform of two beds, fills it, and then bumps that job for an urgent one:
 
@@ -47,6 +49,7 @@ absences and jobs. Routes marked * are for the manager, who can also act for any
 | `POST /login`, `POST /logout` | `name`, `password`. Send the `token` back as a bearer token |
 | `POST /password` | `old_password`, `new_password` |
 | `GET`*, `POST`* `/planners`, `DELETE`* `/planners/:name` | `name`, `password`, `department` |
+| `GET`* `/managers`, `DELETE`* `/managers/:name` | The list is in order of name, ignoring case. Removing yourself gets 409 `own_account` |
 | `GET /platform` | The stations and cabins |
 | `PUT`*, `DELETE`* `/stations/:name` | `places` |
 | `PUT`*, `DELETE`* `/cabins/:name` | `beds`, `station` |
@@ -70,6 +73,7 @@ absences and jobs. Routes marked * are for the manager, who can also act for any
   (true by default), and an `arrive` and `depart` of their own within the job's.
 - Dates and times are in UTC. The night of `depart` or `until` isn't included.
 - Badges, departments, and the names in paths are up to 32 lower-case letters, digits or hyphens.
+  A manager's name may have other characters, which are percent-encoded in a path.
 - Jobs, workers and planners come in pages. Pass a page's `next` as `cursor`.
 - A change that would break a rule saves nothing. It gets 409, with a `message` that names the day
   and an `error`: `no_beds`, `no_lifeboat_places`, `no_cabins_for_shifts`, `two_shifts`,
@@ -142,6 +146,7 @@ To replan every day, `PUT` any duty again as it is. That reseats them, or names 
 - That a proposal defers nothing just when its request works as it is.
 - That a job is stopped if some choice of holders to keep works, against every choice among four.
 - That people change cabins only on a night when they couldn't all stay, against a search of every way.
+- That a manager of any name can be removed, and stays out after a restart.
 - The replies, simultaneous requests, crashes and full disks.
 - Size. With 1,000 beds full for two years, a two-week booking takes about 0.1 s, a change to all of
   those nights or a proposal takes one or two seconds, and the server uses about 400 MB. That's with

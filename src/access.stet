@@ -1,6 +1,7 @@
 // Who may do what. Everyone who is logged in may read everything. The manager may change anything,
 // and a planner may change only their own department's workers and routine jobs.
 import error
+import server/members { Member, Members }
 import server/saved_state { Tx }
 import ./job { Job }
 import ./state { State }
@@ -8,6 +9,10 @@ import ./state { State }
 pub const manager_role = 1
 
 pub fn is_manager(tx: Tx) -> Bool { tx.role >= manager_role }
+
+pub fn managers(accounts: Members) -> List<Member> {
+  accounts.list().items.filter(member => member.role >= manager_role)
+}
 
 pub fn acts_for(state: State, tx: Tx, department: Str) -> Bool {
   is_manager(tx)

@@ -1,11 +1,13 @@
-// Accounts. Nobody can sign up: the manager's account comes from the server's settings, and the
-// manager adds the planners.
+// Accounts. Nobody can sign up: a manager's account comes from the server's settings, and a manager
+// adds the planners.
 import error
 import json { Json }
+import unicode
 import server/account
 import server/http { Anyone, Created, NoLimit, Reply, Request, Response, SignedIn, Staff }
 import server/members
 import server/verbs { Verbs }
+import ./access { manager_role }
 import ./paging { Page, Wanted }
 import ./people { Planner }
 import ./site { Code }
@@ -15,6 +17,8 @@ pub fn add_routes(edit router: http.Router<Text>) {
   router.write("POST /logout", log_out)
   router.read("GET /planners", list_planners)
   router.write("DELETE /planners/:name", remove_planner)
+  router.read("GET /managers", list_managers)
+  router.write("DELETE /managers/:name", remove_manager)
 
   // These hash a password, so they get a longer time limit.
   router.with(members.slow, group => {
@@ -76,6 +80,31 @@ fn remove_planner(manager: Staff<Text>, request: Request, name: Code) -> Respons
     member = error.found(tx.members.by_name(name))
     members.remove_account(edit tx, member.id, members.as_staff(manager), database)
     state.planners.remove(member.id)
+    http.empty(204)
+  })
+}
+
+data ManagerView is Json { name: Text }
+data ManagersView is Json { managers: List<ManagerView> }
+
+fn list_managers(_: Staff<Text>) -> ManagersView {
+  managers = access.managers(database.members())
+  in_order = managers.sorted_by(member => unicode.name_key(member.name))
+  ManagersView { managers: in_order.map(member => ManagerView { name: member.name }) }
+}
+
+// A manager's name comes from the settings, so it needn't be a Code.
+fn remove_manager(manager: Staff<Text>, request: Request, name: Str) -> Response {
+  database.write(request, manager, (_, tx) => {
+    access.require_manager(tx)
+    member = error.found(tx.members.by_name(name))
+    if member.role < manager_role { fail error.not_found() }
+    if member.id == tx.user_id {
+      fail error.conflict("only another manager can remove you", code: "own_account")
+    }
+
+    // Managers rank equally, and `as_staff` reaches only a lower rank.
+    members.remove_account(edit tx, member.id, members.allowed_by_app(), database)
     http.empty(204)
   })
 }

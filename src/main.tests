@@ -56,7 +56,13 @@ test "whatever fails, a bump is saved whole or not at all, and a retry doesn't r
   })
 }
 
-fn with_server(scene: fn()) { with_platform(_ => scene()) }
+// It has a second manager, for the search to remove.
+fn with_server(scene: fn()) {
+  with_platform(_ => {
+    start(["MANAGER_NAME=spare"])
+    scene()
+  })
+}
 
 // A department, which has used every route once so that the search can copy its requests.
 fn set_up_department(name: Str) -> Customer {
@@ -85,6 +91,7 @@ fn set_up_department(name: Str) -> Customer {
   _ = manager.put("/stations/west", `{"places":2}`)
   _ = manager.put("/cabins/c", `{"beds":1,"station":"east"}`)
   _ = scenes.set_flight(manager, 3, "late", "18:00", 2)
+  _ = manager.get("/managers")
   Customer { people: [manager, planner] }
 }
 
