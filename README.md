@@ -102,6 +102,8 @@ jobs that are shown beside them are only tested. These proofs stop here:
 - They don't say that a request is accepted, that what's saved is what was asked for, or that a reply
   shows what's saved. That's tested.
 
+**Proved of every route:** a request removes an account only after a check that its caller is a manager.
+
 **Proved of the functions that make each decision:**
 - Those who have to fly are just those who are aboard and not wanted, or wanted and not aboard. When a
   day is seated, each of them flies once, nobody else does, and no flight is over its seats.
@@ -128,7 +130,7 @@ from the stored rows. It's all that covers the code that feeds the seating and s
 checks that everyone who comes or goes has a seat, that the duties are filled right now and between the
 flights to come, that no flight overfills the platform, and that a flight which has left never changes.
 src/state.stet checks who may set up the platform, register a worker, report an absence, and request or
-cancel a job, and that only a manager cancels or rebooks urgent work.
+cancel a job, that only a manager cancels or rebooks urgent work, and that a manager always remains.
 
 A day that an earlier version saved with a duty unfilled between flights stays so until it's replanned.
 To replan every day, `PUT` any duty again as it is. That reseats them, or names a day that needs a flight.

@@ -26,6 +26,8 @@ pub fn require_department(state: State, tx: Tx, department: Str) {
 }
 
 pub fn require_manager(tx: Tx) {
+  claim succeeds == is_manager(tx)
+
   if not is_manager(tx) {
     fail error.forbidden("only the manager may do that", code: "manager_only")
   }

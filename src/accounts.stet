@@ -77,6 +77,7 @@ fn add_planner(manager: Staff<Text>, request: Request, new: NewPlanner) -> Respo
 // Their jobs stay, since those belong to the department.
 fn remove_planner(manager: Staff<Text>, request: Request, name: Code) -> Response {
   database.write(request, manager, (state, tx) => {
+    access.require_manager(tx)
     member = error.found(tx.members.by_name(name))
     members.remove_account(edit tx, member.id, members.as_staff(manager), database)
     state.planners.remove(member.id)

@@ -21,6 +21,11 @@ import ./site_routes
 import ./state { database }
 import ./worker_routes
 
+// Only a manager removes an account, by any route.
+claim before members.remove_account(_, _, _, _) inside http.run_route {
+  access.require_manager returned _
+}
+
 fn add_routes(edit router: http.Router<Text>) {
   accounts.add_routes(edit router)
   site_routes.add_routes(edit router)

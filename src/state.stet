@@ -208,6 +208,7 @@ pub State is saved_state.Stored {
 
     guard_access(before, after, edit tx)
     guard_urgent_work(before, after, edit tx)
+    guard_managers(edit tx)
     guard_links(after, edit tx)
     audit.guard_plan(before, after, edit tx)
     guard_quotas(after, edit tx)
@@ -292,6 +293,12 @@ fn guard_urgent_work(before: State, after: State, edit tx: Tx) {
     "only a manager cancels or rebooks urgent work",
     is_left_alone or access.is_manager(tx),
   )
+}
+
+// Only a manager's change can remove an account, as main.stet claims.
+fn guard_managers(edit tx: Tx) {
+  remains = not access.is_manager(tx) or not access.managers(tx.members).is_empty()
+  tx.guard_rule("a manager always remains", remains)
 }
 
 fn guard_links(state: State, edit tx: Tx) {

@@ -2,6 +2,7 @@
 // would notice if a rule were weakened or removed.
 
 import time
+import server/members
 import ./schedule
 
 // Returns the name of the rule that refuses this edit by the deck department's planner.
@@ -114,7 +115,7 @@ test "only a manager cancels or rebooks urgent work" {
   after.jobs.put("leak", now)
 
   role = each(0, access.manager_role)
-  var tx = saved_state.fake_tx("dee", Moment.epoch(), role)
+  var tx = tx_with_role(role)
   saved_state.run_rules(before, after, edit tx)
   expect tx.broken_rule.map(e => "{e}")
     == if is_for_managers and role == 0 {
@@ -122,6 +123,30 @@ test "only a manager cancels or rebooks urgent work" {
     } else {
       none
     }
+}
+
+// A change by dee, on a server whose only manager is max.
+fn tx_with_role(role: Int) -> Tx {
+  var tx = saved_state.fake_tx("dee", Moment.epoch(), role)
+  added = members.add_account(edit tx, "max", members.no_password(), database)
+  members.set_role(edit tx, added.id, access.manager_role, members.allowed_by_app(), database)
+  tx
+}
+
+test "a manager always remains" {
+  var tx = tx_with_role(access.manager_role)
+  saved_state.run_rules(State {}, State {}, edit tx)
+  expect tx.broken_rule is none
+
+  id = tx.members.by_name("max")?.id else panic("it was just added")
+  if each(true, false) {
+    members.remove_account(edit tx, id, members.allowed_by_app(), database)
+  } else {
+    members.set_role(edit tx, id, 0, members.allowed_by_app(), database)
+  }
+
+  saved_state.run_rules(State {}, State {}, edit tx)
+  expect tx.broken_rule.map(e => "{e}") == "a manager always remains"
 }
 
 test "the plan is audited" {
@@ -153,7 +178,7 @@ test "the limit on booked work refuses just a planner's change that adds work an
   for (was, before) in states {
     for (size, after) in states {
       for role in [0, access.manager_role] {
-        var tx = saved_state.fake_tx("dee", Moment.epoch(), role)
+        var tx = tx_with_role(role)
         saved_state.run_rules(before, after, edit tx)
         expect (tx.broken_rule is not none) == (role == 0 and size > most and size > was)
       }
