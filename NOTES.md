@@ -52,7 +52,8 @@
   or a manager if it's urgent.
 - A planner may report their worker's absence, with or without a replacement, even if that defers
   urgent work.
-- A job that was canceled or rebooked from a later day is deferred afresh if it loses earlier nights.
+- A rebooked job stays rebooked, unless it's canceled or loses more nights. A job that was canceled or
+  rebooked from a later day is deferred afresh if it loses earlier nights.
 - A worker who isn't essential just misses the nights that they're away.
 - Removing an absence lets the worker be booked again, but doesn't put them back on any job.
 - An outage may defer a job of any priority. Of overlapping outages, the one that leaves least counts.

@@ -119,6 +119,7 @@ jobs that are shown beside them are only tested. These proofs stop here:
   added or changed.
 - A job is stopped for its whole team: altogether if it hasn't begun, and otherwise from the day given.
   One that loses nights to an absence, urgent work or an outage is marked as deferred, for that reason.
+- A job that loses a worker or is stopped keeps its `rebooked_as`, unless it's deferred for more nights.
 - Making room defers just the jobs that were named. A job may be named exactly when it runs on one of
   the nights that are needed and, if the room is for work, has a lower priority.
 

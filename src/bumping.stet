@@ -51,7 +51,8 @@ pub fn Need.deferred(self, job: Job, today: Day) -> Job {
       == (job.runs_on(night) and night < @nights().first and job.nights.first <= today)
   }
 
-  claim result == Job { ..job, stop: result.stop, rebooked_as: none }
+  claim result == Job { ..job, stop: result.stop, rebooked_as: result.rebooked_as }
+  claim result.rebooked_as == if result.has_lost_nights(job) { none } else { job.rebooked_as }
   claim result.accounts_for_loss(job, @reason())
 
   var stopped = copy job

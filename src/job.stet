@@ -119,6 +119,10 @@ pub spec fn Job.accounts_for_loss(self, was: Job, reason: Reason) -> Bool {
   }
 }
 
+pub spec fn Job.has_lost_nights(self, was: Job) -> Bool {
+  any night: Day { was.runs_on(night) and not @runs_on(night) }
+}
+
 // Stops the job for its whole team. One that's under way runs until the day `from`, and one that
 // hasn't begun doesn't begin.
 pub fn Job.halt(edit self, from: Day, today: Day, take reason: Reason) {
@@ -128,11 +132,16 @@ pub fn Job.halt(edit self, from: Day, today: Day, take reason: Reason) {
 
   claim self == Job { ..old self, stop: @stop, rebooked_as: @rebooked_as }
 
+  // A rebooking is forgotten just when the job is deferred afresh.
+  claim @rebooked_as
+    == if reason is not :canceled and @has_lost_nights(old self) { none } else { old @rebooked_as }
+
   wanted = if @nights.first > today { @nights.first } else { from }
+  loses_nights = @runs_on(max(wanted, @nights.first))
   @stop = Stop { from: min(wanted, @stop?.from else wanted), reason }
 
   // An earlier rebooking didn't make up for the nights that are lost now.
-  if reason is not :canceled { @rebooked_as = none }
+  if reason is not :canceled and loses_nights { @rebooked_as = none }
 }
 
 // Takes a worker off the job for the nights that they're away. If they're essential on any of
@@ -149,6 +158,9 @@ pub fn Job.lose(edit self, worker: Str, away: Span, today: Day) {
   }
 
   claim @accounts_for_loss(old self, :lost_worker(worker))
+
+  // A rebooked job stays rebooked, unless it loses more nights.
+  claim @rebooked_as == if @has_lost_nights(old self) { none } else { old @rebooked_as }
 
   // The worker is off it, and nobody else's part has changed.
   claim every night: Day {

@@ -1,5 +1,8 @@
 import server/scenarios { TestClient, day, wait }
-import ./scenes { aboard, book, job_json, march, new_planner, set_duty, set_flight, with_platform }
+import ./scenes {
+  aboard, book, job_json, march, new_planner, outcome, replacing, report_away, set_duty, set_flight,
+  with_platform, with_two_beds,
+}
 
 test "a job is booked whole, or not at all" with scenarios {
   with_platform(manager => {
@@ -145,6 +148,22 @@ test "a job that was to stop early is deferred like any other, if it loses a wor
 
     again = job_json("ann bo", 4, 7).replace(`"title"`, "\"replaces\":\"{id}\",\"title\"")
     expect manager.post("/jobs", again).status() == 201
+  })
+}
+
+test "a rebooked job stays rebooked through a helper's day off" with scenarios {
+  with_two_beds(manager => {
+    pat = new_planner(manager, "deck")
+    id = book(pat, "ann bo?", 1, 10)
+    report_away(pat, "ann", 6, 7)
+    again = replacing(id, job_json("ann", 7, 10))
+    rebooked = pat.post("/jobs", again).text_at("id")
+
+    report_away(pat, "bo", 3, 4)
+    job = pat.get("/jobs/{id}")
+    expect job.text_at("status") == "rebooked" and job.text_at("rebooked_as") == rebooked
+    expect job.text_at("stopped_from") == "2027-03-06"
+    expect outcome(pat.post("/jobs", again)) == "409 not_deferred"
   })
 }
 
