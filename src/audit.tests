@@ -147,16 +147,22 @@ test "the first to land on an empty platform fill every duty" {
   expect broken == if is_safe { none } else { some("every duty is filled between flights") }
 }
 
-test "a gap in the duties that was saved before blocks no other change, and replanning mends it" {
-  var before = sound_state()
-  before.fly_there_and_back(Load { homebound: ["ann"] })
-  var after = copy before, tx = saved_state.fake_tx("someone", now, access.manager_role)
-  _ = after.jobs.update("job", job => job.title = "Renamed")
+fn rule_broken_by(before: State, after: State) -> Text? {
+  var tx = saved_state.fake_tx("someone", now, access.manager_role)
   guard_plan(before, after, edit tx)
-  expect tx.broken_rule is none
+  tx.broken_rule.map(e => "{e}")
+}
+
+test "a gap in the duties is refused though it was there before, until the day is reseated" {
+  var before = sound_state()
+  before.duties.put("medic", Duty { holders: ["ann"] })
+  before.fly_there_and_back(Load { homebound: ["ann"] })
+  var after = copy before
+  _ = after.jobs.update("job", job => job.title = "Renamed")
+  expect rule_broken_by(before, after) == "every duty is filled between flights"
 
   schedule.replan_all(edit after, now)
-  expect fills_duties_all_day(after, after.duties.all().values(), 11, now)
+  expect rule_broken_by(before, after) is none
 }
 
 test "a job never goes on without an essential worker" {
