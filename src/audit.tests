@@ -5,6 +5,7 @@ import ./flight { Flight }
 import ./job { Place, Priority }
 import ./night { Berth }
 import ./people { Absence }
+import ./scenes
 import ./schedule
 import ./site { Cabin, Outage, Station }
 
@@ -163,6 +164,25 @@ test "a gap in the duties is refused though it was there before, until the day i
 
   schedule.replan_all(edit after, now)
   expect rule_broken_by(before, after) is none
+}
+
+test "whether a day's duties are filled doesn't depend on how it was seated before" {
+  trips = scenes.subsets(["ann", "bo", "cy"]).map(flying => Load {
+    outbound: flying.filter(worker => worker == "cy"),
+    homebound: flying.filter(worker => worker != "cy"),
+  })
+
+  var before = sound_state()
+  before.fly_there_and_back(each(trips))
+  var after = copy before
+  trip = each(trips)
+  after.fly_there_and_back(trip)
+  _ = after.jobs.update("job", job => job.title = "Renamed")
+
+  // Ann and Cy are the medics, so only Bo can be left without one.
+  is_bo_alone = trip.homebound == ["ann"] and trip.outbound.is_empty()
+  expect rule_broken_by(before, after)
+    == if is_bo_alone { some("every duty is filled between flights") } else { none }
 }
 
 test "a job never goes on without an essential worker" {
