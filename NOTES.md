@@ -35,7 +35,7 @@
 4. A job never goes on without an essential worker. It is deferred with its whole team, except those
    who are needed for other jobs or under rule 5.
 5. While anyone is aboard, by night or between flights, every emergency duty is filled, and its last
-   holder never leaves unreplaced.
+   holder never leaves unreplaced. No change is saved that leaves one unfilled, without exception.
 6. Urgent work defers only jobs of a lower priority, and only those that the manager agreed to.
 7. The list of a night that has passed, or of a flight that has left, never changes.
 8. Only a manager cancels or rebooks urgent work, by any route.

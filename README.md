@@ -133,9 +133,6 @@ flights to come, that no flight overfills the platform, and that a flight which 
 src/state.stet checks who may set up the platform, register a worker, report an absence, and request or
 cancel a job, that only a manager cancels or rebooks urgent work, and that a manager always remains.
 
-A day that an earlier version saved with a duty unfilled between flights stays so until it's replanned.
-To replan every day, `PUT` any duty again as it is. That reseats them, or names a day that needs a flight.
-
 **Only tested:**
 - That nobody is turned away who could have been given a cabin, against a search of every way.
 - That a day is refused only if no seating keeps the duties filled, against a search of every seating

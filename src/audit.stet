@@ -59,12 +59,9 @@ pub fn guard_plan(before: State, after: State, edit tx: Tx) {
 
   for day in days.first..=days.end {
     guard_flights(after, day, edit tx)
-
-    // A day that was saved with such a gap, by an earlier version, mustn't block unrelated changes.
     tx.guard_rule(
       "every duty is filled between flights",
-      fills_duties_all_day(after, duties, day, tx.now)
-        or not fills_duties_all_day(before, before.duties.all().values(), day, tx.now),
+      fills_duties_all_day(after, duties, day, tx.now),
     )
   }
 }

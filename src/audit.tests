@@ -36,12 +36,17 @@ fn sound_state() -> State {
   state
 }
 
-fn broken_rule(role: Int = access.manager_role, make_edit: fn(edit State)) -> Text? {
-  before = sound_state()
-  var after = copy before, tx = saved_state.fake_tx("someone", now, role)
-  make_edit(edit after)
+fn rule_broken_by(before: State, after: State, role: Int = access.manager_role) -> Text? {
+  var tx = saved_state.fake_tx("someone", now, role)
   guard_plan(before, after, edit tx)
   tx.broken_rule.map(e => "{e}")
+}
+
+fn broken_rule(role: Int = access.manager_role, make_edit: fn(edit State)) -> Text? {
+  before = sound_state()
+  var after = copy before
+  make_edit(edit after)
+  rule_broken_by(before, after, role)
 }
 
 fn State.put_up(
@@ -146,12 +151,6 @@ test "the first to land on an empty platform fill every duty" {
   })
 
   expect broken == if is_safe { none } else { some("every duty is filled between flights") }
-}
-
-fn rule_broken_by(before: State, after: State) -> Text? {
-  var tx = saved_state.fake_tx("someone", now, access.manager_role)
-  guard_plan(before, after, edit tx)
-  tx.broken_rule.map(e => "{e}")
 }
 
 test "a gap in the duties is refused though it was there before, until the day is reseated" {
