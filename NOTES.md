@@ -1,31 +1,7 @@
 # Notes
 
 ## Open questions about the spec
-- **What does "by sleeping shift" mean?** Taken as: those who share a cabin sleep at the same time,
-  and nobody shares a bed. Some platforms pair opposite shifts instead.
-- **What if a deferred job's team has the last holder of a duty?** The spec says both that the whole
-  team goes and that the last holder stays. The job is deferred, and the holder stays aboard for the
-  duty alone, until another holder is booked.
-- **May the last holder leave when everyone does?** Taken as yes: an empty platform needs no duties.
-- **What if something happens that leaves no safe plan?** The spec says "never", so the change is
-  refused: the only medic falls ill, or a lifeboat is lost on a day with no flight. The refusal says
-  what's missing, and it can be recorded once that's been added, such as a replacement or a flight.
-- **When do beds and lifeboat places count?** By the night. On the day that some are lost, those who
-  are aboard may outnumber them until that day's flights take them home, but nobody is added.
-- **May one of a job's essential workers replace another?** Taken as no, on a night when both are
-  essential, since the job would be one short. Anyone else in the team may step up.
-- **Who really flew?** The spec has no check-in, so a flight counts as flown, with its listed
-  passengers, once its time passes. One that's held by weather has to be moved before then.
-- **From which day is a job that's under way bumped?** From the first night of the urgent work or the
-  outage, even if room is short only later. The alternative is the first night that's short.
-- **How far may a planner reach?** They may book any department's workers, and name anyone as their
-  own worker's replacement in any job. Each of those could need the other department's consent.
-- **Should each department have a quota?** There's none. One planner can use up the limits below for
-  the others, or fill the server's memory with absences and canceled jobs, which are kept.
-- **May a search give up?** Taken as yes, since other changes wait for it. Those for seats, for holders
-  to keep and for jobs to defer each have a limit, and may refuse a plan that could work.
-- **Which time zone?** Days begin at midnight UTC.
-- **How many holders does a duty need?** One. One person may fill several duties, on either shift.
+None.
 
 ## Rules that must always hold
 1. Everyone aboard has a usable bed of their own and a usable place in their cabin's lifeboat, so the
@@ -42,12 +18,24 @@
 9. Only a manager removes a manager, and at least one always remains.
 
 ## Other rules
+- Days begin at midnight UTC.
+- A change that leaves no safe plan is refused, even if it reports an event: the only medic falls ill,
+  or a lifeboat is lost on a day with no flight. The refusal says what's missing, and the event can be
+  recorded once that's been added, such as a replacement or a flight.
+- The searches for seats, for holders to keep and for jobs to defer each have a limit, since other
+  changes wait for them. They may give up, and refuse a plan that could work.
 - A job that fits is booked at once, first come, first served. Only urgent work or an outage bumps.
+- A planner may book any department's workers, and name anyone as their own worker's replacement in
+  any job.
 - A worker's new name shows from tonight. Past lists keep the old one, even if it was a mistake.
 - A team has at least one essential worker. Someone may be on several jobs at once, on one shift.
+- One of a job's essential workers can't replace another on a night when both are essential. Anyone
+  else in the team may step up.
 - Someone whose jobs follow on without a gap stays aboard, and takes no seats between them.
 - A job that hasn't begun is deferred or canceled altogether. One that has, as from its arrival day,
   runs until the day that its worker is lost or its room is needed, and doesn't resume.
+- A job that's under way is bumped from the first night of the urgent work or the outage, even if room
+  is short only later.
 - A deferred job isn't booked again by itself, even if its cause is removed. Its planner replaces it,
   or a manager if it's urgent.
 - A planner may report their worker's absence, with or without a replacement, even if that defers
@@ -61,9 +49,16 @@
   that order misses a way, as when seats are short, it's the fewest jobs of the lowest priorities.
   The manager may send any other lower-priority jobs that run on those nights and make enough room.
 - A job that needs more nights than it booked is extended by requesting another.
+- A duty needs one holder. One person may fill several, on either shift. An empty platform needs none,
+  so the last holder may leave when everyone does.
+- If a job's team has the last holder of a duty, the job is still deferred. The holder stays aboard for
+  the duty alone, until another holder is booked.
 - Of several idle holders of a duty, the one whose badge sorts last is kept. If that leaves too few beds
   or seats, up to 32 choices are tried. A holder who is kept has no job to hand over, so they're
   relieved by booking a job for another holder.
+- Those who share a cabin sleep at the same time, and nobody shares a bed.
+- Beds and lifeboat places count by the night. On the day that some are lost, those who are aboard may
+  outnumber them until that day's flights take them home, but nobody is added.
 - People keep their cabin for a whole stay, unless it goes out of use, they change shift, or moving
   someone is the only way to fit both shifts. Until they arrive, their cabin may change.
 - Seats are filled from the day's earliest flight, so passengers may be moved until theirs leaves.
@@ -73,8 +68,12 @@
   amount of work, and the day is then refused. Flights at the same time count in order of name.
 - A duty can't be added or changed unless someone who is aboard at that moment holds it, or nobody is.
 - A flight can be removed or shrunk only if its passengers fit on that day's other flights.
-- There's no password reset: the account is removed, and another is added.
+- There's no check-in. A flight counts as flown, with its listed passengers, once its time passes, so
+  one that's held by weather has to be moved before then.
+- There's no password reset: the account is removed, and another is added. A manager's needs a new name.
 - Limits: 730 days ahead, 1,000 beds, 16 to a cabin, 20 stations of 1,000 places, 50 duties of 200
   holders, 50 flights a day of 200 seats, 200 in a team, 100,000 workers with 1,000 absences each,
   and 1,000 outages to come. Planners can take the jobs that aren't over up to 100,000 places, for
   3,000,000 nights, and only the manager past that. An absence that splits a place adds to them.
+- Departments have no quotas. One planner can use up those limits for the others, or fill the server's
+  memory with absences and canceled jobs, which are kept.

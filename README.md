@@ -3,7 +3,7 @@
 An HTTP service that books work teams onto an offshore platform against cabins, lifeboat places and
 flights. Planners request jobs, and each is booked whole or refused with the reason. When the manager
 adds urgent work or loses a cabin or a lifeboat, the service proposes jobs to defer. It keeps a list
-of everyone aboard for every night. NOTES.md has the rules, and the open questions.
+of everyone aboard for every night. NOTES.md has the rules.
 
 ## Running it
 
@@ -42,7 +42,7 @@ api GET /nights/$out    # Cy is aboard, and so is Ann, who is kept as the only m
 ## Routes
 
 Everyone who is logged in can read the plan. A planner changes their own department's workers,
-absences and jobs. Routes marked * are for the manager, who can also act for any department.
+absences and routine jobs. Routes marked * are for managers, who can also act for any department.
 
 | Route | Body, and what it does |
 |-|-|
