@@ -7,5 +7,7 @@ limits src/main.stet
   // `including` lets an operator link a subfolder to another disk, which they name in MORE_DATA.
   may edit ($DATA or data) including $MORE_DATA
   nobody may use saved_state.Tx.skip_proof
+  // It would let a caller remove their own account, without the check that main.stet claims.
+  nobody may use members.delete_account
   // It reaches any account, even a manager's.
   only src/accounts may use members.allowed_by_app
