@@ -100,6 +100,18 @@ fn manager_names(client: TestClient) -> List<Text> {
   List.filled_by(list.int_at("managers.size"), n => list.text_at("managers.{n}.name"))
 }
 
+// A login takes each of these for the same name.
+fn spellings_of(name: Str) -> List<Text> {
+  [
+    name,
+    name.upper_ascii(),
+    name.lower_ascii(),
+    name.replace("É", "é"),
+    name.replace("é", "É"),
+    name.replace("é", "e\u{301}"),
+  ]
+}
+
 // Returns the name that the server made of the setting. It refuses some, such as "a/b" and "..",
 // and takes the quotes off others.
 fn add_and_remove(manager: TestClient, setting: Str) -> Text? {
@@ -109,7 +121,7 @@ fn add_and_remove(manager: TestClient, setting: Str) -> Text? {
   path = "/managers/{name.percent_encode()}"
   expect outcome(leaver.delete(path)) == "409 own_account"
   expect outcome(manager.delete(path)) == "204"
-  for spelling in [setting, setting.upper_ascii(), setting.lower_ascii()] {
+  for spelling in spellings_of(setting) {
     scenarios.power_loss()
     restart_with(spelling)
     expect leaver.get("/jobs").status() == 401 and try_login(name).status() == 401
@@ -129,6 +141,17 @@ test "a manager whose name has any one of those parts is removed" with scenarios
   name = "x{each(name_parts)}y"
   with_server(manager => {
     expect add_and_remove(manager, name) == if name.has('/') { none } else { some(name) }
+  })
+}
+
+test "a removed manager's name is free for a planner, and names like it for a manager"
+    with scenarios {
+  with_server(manager => {
+    (removed, similar) = each(("Strauß", "Strauss"), ("Éva", "Eva"), ("İpek", "Ipek"))
+    for name in ["maria", removed] { _ = add_and_remove(manager, name) }
+    _ = new_planner(manager, "maria")
+    restart_with(similar)
+    expect manager_names(manager).has(similar)
   })
 }
 
