@@ -85,6 +85,23 @@ fn remove_planner(manager: Staff<Text>, request: Request, name: Code) -> Respons
   })
 }
 
+// The library uses each name once, but would add a removed Éva again if the settings said éva.
+pub fn add_manager_from_settings() {
+  members.add_admin_from_env_with(
+    "MANAGER_NAME",
+    "MANAGER_PASSWORD",
+    database,
+    role: manager_role,
+    (draft, added) => {
+      for name in draft.state.former_managers.all().keys() {
+        if draft.tx.members.by_name(name)?.id == added.id {
+          fail error.conflict("that manager was removed")
+        }
+      }
+    },
+  )
+}
+
 data ManagerView is Json { name: Text }
 data ManagersView is Json { managers: List<ManagerView> }
 
@@ -96,7 +113,7 @@ fn list_managers(_: Staff<Text>) -> ManagersView {
 
 // A manager's name comes from the settings, so it needn't be a Code.
 fn remove_manager(manager: Staff<Text>, request: Request, name: Str) -> Response {
-  database.write(request, manager, (_, tx) => {
+  database.write(request, manager, (state, tx) => {
     access.require_manager(tx)
     member = error.found(tx.members.by_name(name))
     if member.role < manager_role { fail error.not_found() }
@@ -106,6 +123,7 @@ fn remove_manager(manager: Staff<Text>, request: Request, name: Str) -> Response
 
     // Managers rank equally, and `as_staff` reaches only a lower rank.
     members.remove_account(edit tx, member.id, members.allowed_by_app(), database)
+    state.former_managers.put(member.name, tx.now)
     http.empty(204)
   })
 }

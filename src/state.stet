@@ -17,8 +17,9 @@ import ./refusal
 import ./site { Cabin, Facility, Outage, Station }
 
 pub type State {
-  pub planners: store.Table<Text, Planner> = store.Table(),  // by member id
-  pub workers: store.Table<Text, Worker> = store.Table(),    // by badge
+  pub planners: store.Table<Text, Planner> = store.Table(),        // by member id
+  pub former_managers: store.Table<Text, Moment> = store.Table(),  // when each name was removed
+  pub workers: store.Table<Text, Worker> = store.Table(),          // by badge
   // by badge and id
   pub absences: store.Table<(Text, Text), Absence, store.InMemory, AbsenceIndexes> = store.Table(),
   pub stations: store.Table<Text, Station> = store.Table(),  // by name
@@ -195,6 +196,7 @@ pub State is saved_state.Stored {
     // A new table won't compile until it's listed here. Give it a rule below.
     State {
       planners: _,
+      former_managers: _,
       workers: _,
       absences: _,
       stations: _,
@@ -233,6 +235,7 @@ pub State is saved_state.Stored {
 
 fn guard_access(before: State, after: State, edit tx: Tx) {
   same_setup = after.planners.all_changes(before.planners, (_, _, _) => false)
+    and after.former_managers.all_changes(before.former_managers, (_, _, _) => false)
     and after.stations.all_changes(before.stations, (_, _, _) => false)
     and after.cabins.all_changes(before.cabins, (_, _, _) => false)
     and after.outages.all_changes(before.outages, (_, _, _) => false)

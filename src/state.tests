@@ -42,6 +42,7 @@ test "only the manager sets up the platform" {
   flight = Flight { time: time.time_of_day(Moment.epoch()), seats: 19 }
   expect broken_rule(state => state.flights.put((1, "am"), flight)) == rule
   expect broken_rule(state => state.planners.put("dee", Planner { department: "wells" })) == rule
+  expect broken_rule(state => state.former_managers.put("max", Moment.epoch())) == rule
 }
 
 test "a planner changes only their department's workers" {
