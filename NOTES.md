@@ -1,7 +1,11 @@
 # Notes
 
 ## Open questions about the spec
-None.
+- Should a worker who isn't essential just miss more nights, if an absence that's reported after a
+  grounding takes them ashore and ends on a grounded day? For now it gets 409 `grounded`, like any
+  change that needs a flight out. Reporting it until the clear day works.
+- Should the manager be able to bump a job whose team would only be stranded on the nights that are
+  needed? For now a job still has to run on one of them, so that one would have to be canceled.
 
 ## Rules that must always hold
 1. Everyone aboard has a usable bed of their own and a usable place in their cabin's lifeboat, so the
@@ -9,13 +13,16 @@ None.
 2. Nobody shares a cabin with someone who sleeps on the other shift.
 3. Nobody comes or goes without a helicopter seat, and no flight has more people than seats.
 4. A job never goes on without an essential worker. It is deferred with its whole team, except those
-   who are needed for other jobs or under rule 5.
+   who are needed for other jobs or under rule 5, or are stranded. A grounding may delay it instead.
 5. While anyone is aboard, by night or between flights, every emergency duty is filled, and its last
    holder never leaves unreplaced. No change is saved that leaves one unfilled, without exception.
 6. Urgent work defers only jobs of a lower priority, and only those that the manager agreed to.
 7. The list of a night that has passed, or of a flight that has left, never changes.
 8. Only a manager cancels or rebooks urgent work, by any route.
 9. Only a manager removes a manager, and at least one always remains.
+10. Nobody flies while flights are grounded, so each grounded night lists exactly those who were aboard
+    when they stopped. Rules 1, 2 and 5 cover the stranded, and one who is away fills no duty.
+11. No grounding changes a night before its `from`.
 
 ## Other rules
 - Days begin at midnight UTC.
@@ -25,6 +32,7 @@ None.
 - The searches for seats, for holders to keep and for jobs to defer each have a limit, since other
   changes wait for them. They may give up, and refuse a plan that could work.
 - A job that fits is booked at once, first come, first served. Only urgent work or an outage bumps.
+  A grounding defers only jobs whose essential workers it holds ashore, and never to make room.
 - A planner may book any department's workers, and name anyone as their own worker's replacement in
   any job.
 - A worker's new name shows from tonight. Past lists keep the old one, even if it was a mistake.
@@ -33,7 +41,8 @@ None.
   else in the team may step up.
 - Someone whose jobs follow on without a gap stays aboard, and takes no seats between them.
 - A job that hasn't begun is deferred or canceled altogether. One that has, as from its arrival day,
-  runs until the day that its worker is lost or its room is needed, and doesn't resume.
+  runs until the day that its worker is lost or its room is needed, and doesn't resume. Only a
+  grounding leaves a job that hasn't begun its earlier nights.
 - A job that's under way is bumped from the first night of the urgent work or the outage, even if room
   is short only later.
 - A deferred job isn't booked again by itself, even if its cause is removed. Its planner replaces it,
@@ -69,11 +78,22 @@ None.
 - A duty can't be added or changed unless someone who is aboard at that moment holds it, or nobody is.
 - A flight can be removed or shrunk only if its passengers fit on that day's other flights.
 - There's no check-in. A flight counts as flown, with its listed passengers, once its time passes, so
-  one that's held by weather has to be moved before then.
+  one that's held by weather has to be grounded or moved before then.
+- A grounding's `stranded` has everyone with no job on a night from its `from` to the clear day, even
+  if another grounding had stranded them. Its `held_ashore` has those who were still due on one.
+- A delay defers a job instead if it leaves someone none of the nights on which they were essential.
+  Only the nights that the job was still to run count.
+- The stranded keep the shift of the night before, or the one that they flew out for that day. If that
+  wasn't saved, as for someone taken off their job before groundings were added, they sleep at night.
+- When today is grounded, the stranded keep their cabins ahead of those who landed today.
+- A stranded holder who is away on the nights both before and after a day fills no duty between that
+  day's flights either.
+- After a lifting, a holder who was to be kept anyway is kept ahead of one who was due home.
 - There's no password reset: the account is removed, and another is added. A manager's needs a new name.
 - Limits: 730 days ahead, 1,000 beds, 16 to a cabin, 20 stations of 1,000 places, 50 duties of 200
   holders, 50 flights a day of 200 seats, 200 in a team, 100,000 workers with 1,000 absences each,
   and 1,000 outages to come. Planners can take the jobs that aren't over up to 100,000 places, for
   3,000,000 nights, and only the manager past that. An absence that splits a place adds to them.
+  A grounding has to end within those 730 days too.
 - Departments have no quotas. One planner can use up those limits for the others, or fill the server's
   memory with absences and canceled jobs, which are kept.
