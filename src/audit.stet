@@ -42,10 +42,18 @@ pub fn guard_plan(before: State, after: State, edit tx: Tx) {
 
   tx.guard_rule("only the manager's urgent work bumps a job, of lower priority", is_outranked)
 
+  starts_in_time = after.groundings.all_changes(before.groundings, (_, _, now) => {
+    grounding = now else return true
+    after.nights.all_changes(before.nights, (day, _, _) => day >= grounding.days.first)
+  })
+
+  tx.guard_rule("a grounding changes no night before it begins", starts_in_time)
+
   days = affected_days(before, after, today) else return
   tx.guard_rule("nobody is aboard while away", keeps_absences(after, days))
   jobs = after.jobs_during(days).map(((_, job)) => job)
   duties = after.duties.all().values()
+  grounded = grounded_days(after, days.first)
   for day in days.first..days.end {
     night = after.night(day)
     tx.guard_rule(
@@ -54,16 +62,43 @@ pub fn guard_plan(before: State, after: State, edit tx: Tx) {
     )
     tx.guard_rule("a cabin has one sleeping shift", keeps_shifts_apart(night))
     tx.guard_rule("just those who are needed are aboard", has_whole_teams(jobs, duties, day, night))
+    tx.guard_rule(
+      "nobody is stranded unless flights are grounded",
+      night.stranded.is_empty() or grounded.has(day),
+    )
     tx.guard_rule("every duty is filled", has_duties_filled(duties, night))
   }
 
   for day in days.first..=days.end {
+    tx.guard_rule(
+      "nobody flies while flights are grounded",
+      heeds_weather(after, day, grounded.has(day), tx.now),
+    )
     guard_flights(after, day, edit tx)
     tx.guard_rule(
       "every duty is filled between flights",
       fills_duties_all_day(after, duties, day, tx.now),
     )
   }
+}
+
+fn grounded_days(state: State, from: Day) -> Set<Day> {
+  var days = Set<Day>()
+  for row in state.groundings.all_by(it => it.end).after(from) {
+    for day in row.value().days.first..row.value().days.end { days.add(day) }
+  }
+
+  days
+}
+
+// Since everyone who comes or goes has a seat, this also keeps a grounded night's list to those who
+// were aboard when flights stopped.
+fn heeds_weather(state: State, day: Day, is_grounded: Bool, now: Moment) -> Bool {
+  state.flights.all().under(day).all(row => {
+    flight = row.value()
+    flight.has_left(day, now)
+      or (flight.is_grounded == is_grounded and (not is_grounded or flight.load == Load {}))
+  })
 }
 
 // Looks at who is aboard before each flight that hasn't left, which includes those aboard right
@@ -124,6 +159,12 @@ fn affected_days(before: State, after: State, today: Day) -> Span? {
 
   _ = after.outages.all_changes(before.outages, (_, _, now) => {
     if now is some(outage) { spans.push(outage.nights) }
+    true
+  })
+
+  _ = after.groundings.all_changes(before.groundings, (_, was, now) => {
+    if was is some(grounding) { spans.push(grounding.days) }
+    if now is some(grounding) { spans.push(grounding.days) }
     true
   })
 
@@ -213,10 +254,12 @@ fn has_whole_teams(jobs: [Job], duties: [Duty], day: Day, night: Night) -> Bool 
     }
   }
 
-  night.berths.all(
-    (worker, _) => working.has(worker)
-      or (not working.is_empty() and is_last_holder(duties, night, worker))
-  )
+  night.stranded.all(worker => night.berths.has(worker) and not working.has(worker))
+    and night.berths.all(
+      (worker, _) => working.has(worker)
+        or night.stranded.has(worker)
+        or (not working.is_empty() and is_last_holder(duties, night, worker))
+    )
 }
 
 fn is_last_holder(duties: [Duty], night: Night, worker: Str) -> Bool {

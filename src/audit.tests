@@ -8,6 +8,7 @@ import ./people { Absence }
 import ./scenes
 import ./schedule
 import ./site { Cabin, Outage, Station }
+import ./weather { Grounding }
 
 // It's noon on day 10. Ann sleeps by night in cabin a, and Bo by day in b, for the nights 9 to 12.
 // Ann is the medic.
@@ -251,4 +252,49 @@ test "the audit finds any one night away, among the most absences that those abo
       }
     }
   }
+}
+
+// Grounds the day on which Ann and Bo were to go home, and adds a flight for the day after.
+fn State.strand(edit self) {
+  @flights.put((14, "am"), flight_at(8h))
+  @groundings.put("fog", Grounding { days: Span.only(13) })
+  schedule.replan(edit self, now, Span.only(13))
+}
+
+test "nobody flies while flights are grounded" {
+  rule = "nobody flies while flights are grounded"
+  expect broken_rule(state => state.strand()) is none
+  expect broken_rule(state => state.groundings.put("fog", Grounding { days: Span.only(13) }))
+    == rule
+  expect broken_rule(state => {
+    state.groundings.put("fog", Grounding { days: Span.only(13) })
+    _ = state.flights.update((13, "am"), flight => flight.is_grounded = true)
+  }) == rule
+
+  expect broken_rule(state => state.flights.put((11, "am"), Flight {
+    ..flight_at(8h),
+    is_grounded: true,
+  })) == rule
+}
+
+test "a grounded night lists those who were aboard when flights stopped" {
+  expect broken_rule(state => {
+    state.strand()
+    state.nights.remove(13)
+  }) == "everyone who comes or goes has a seat"
+}
+
+test "nobody is stranded unless flights are grounded" {
+  var before = sound_state()
+  before.strand()
+  var after = copy before
+  after.groundings.remove("fog")
+  expect rule_broken_by(before, after) == "nobody is stranded unless flights are grounded"
+}
+
+test "a grounding changes no night before it begins" {
+  expect broken_rule(state => {
+    state.strand()
+    state.put_up(12, "ann", :night, "c")
+  }) == "a grounding changes no night before it begins"
 }

@@ -7,8 +7,9 @@ pub type Seats = Int where 1 <= it <= 200
 // Who a flight takes to the platform, and who it brings home.
 pub data Load { outbound: List<Text> = [], homebound: List<Text> = [] }
 
-// A round trip, with the same number of seats each way.
-pub data Flight { time: TimeOfDay, seats: Seats, load: Load = Load {} }
+// A round trip, with the same number of seats each way. One that was grounded when its time passed
+// stays so, whatever becomes of the grounding.
+pub data Flight { time: TimeOfDay, seats: Seats, load: Load = Load {}, is_grounded: Bool = false }
   where load.outbound.size <= seats and load.homebound.size <= seats
 
 pub fn Flight.has_left(self, day: Day, now: Moment) -> Bool { date_of(day).at(@time) <= now }

@@ -20,6 +20,7 @@ data FlightView is Json {
   name: Text,
   time: TimeOfDay,
   seats: Int,
+  grounded: Bool,
   outbound: List<Text>,
   homebound: List<Text>,
 }
@@ -31,6 +32,7 @@ fn flight_view(name: Str, flight: Flight) -> FlightView {
     name,
     time: flight.time,
     seats: flight.seats,
+    grounded: flight.is_grounded,
     outbound: flight.load.outbound,
     homebound: flight.load.homebound,
   }

@@ -13,6 +13,7 @@ import ./access { manager_role }
 import ./accounts
 import ./duty_routes
 import ./flight_routes
+import ./grounding_routes
 import ./job_routes
 import ./night_routes
 import ./outage_routes
@@ -35,6 +36,7 @@ fn add_routes(edit router: http.Router<Text>) {
   flight_routes.add_routes(edit router)
   job_routes.add_routes(edit router)
   outage_routes.add_routes(edit router)
+  grounding_routes.add_routes(edit router)
   night_routes.add_routes(edit router)
   router.health("/healthz", () => true)
 }

@@ -88,6 +88,7 @@ fn set_up_department(name: Str) -> Customer {
   outage = `{"kind":"cabin","name":"b","from":"2027-03-05","until":"2027-03-07"}`
   _ = manager.post("/outages/proposal", outage)
   _ = manager.post("/outages", outage)
+  _ = manager.post("/groundings", scenes.days_json(4, 5))
   _ = manager.put("/stations/west", `{"places":2}`)
   _ = manager.put("/cabins/c", `{"beds":1,"station":"east"}`)
   _ = scenes.set_flight(manager, 3, "late", "18:00", 2)
@@ -106,7 +107,7 @@ test "no sequence of requests breaks a rule, panics or gets a 500" (seed: reques
 test "a stranger can read nothing, and only the manager sets up the platform" with scenarios {
   with_platform(manager => {
     id = book(manager, "ann", 2, 4)
-    reads = "/platform /workers /workers/ann/absences /duties /outages /flights/2027-03-02 /nights/2027-03-02 /jobs /jobs/{id}"
+    reads = "/platform /workers /workers/ann/absences /duties /outages /groundings /flights/2027-03-02 /nights/2027-03-02 /jobs /jobs/{id}"
     planner = new_planner(manager, "wells")
     for path in reads.words() {
       expect anonymous().get(path).status() == 401 and planner.get(path).status() == 200
@@ -116,7 +117,7 @@ test "a stranger can read nothing, and only the manager sets up the platform" wi
       expect planner.put(path, `{}`).status() == 403 and planner.delete(path).status() == 403
     }
 
-    for path in ["/outages", "/outages/proposal"] {
+    for path in ["/outages", "/outages/proposal", "/groundings"] {
       expect planner.post(path, `{}`).status() == 403
     }
 

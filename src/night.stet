@@ -5,11 +5,13 @@ import ./cabins { Shift }
 pub data Berth { sleeps: Shift, cabin: Text, station: Text }
 
 // `berths` is by worker, so nobody has two. `on_duty` names a holder for each duty.
-// `kept_for_duty` is those who have no job that night, and are aboard as a duty's last holder.
+// `kept_for_duty` is those who have no job that night, and are aboard as a duty's last holder. On a
+// grounded night, those who have no job are `stranded` instead.
 pub data Night {
   berths: Map<Text, Berth> = Map(),
   on_duty: Map<Text, Text> = Map(),
   kept_for_duty: List<Text> = [],
+  stranded: Set<Text> = Set(),
 }
 
 pub fn Night.people(self) -> Set<Text> { Set.of(@berths.keys()) }

@@ -18,6 +18,7 @@ data PersonView is Json {
   station: Text,
   jobs: List<Text>,
   kept_for_duty: Bool,
+  stranded: Bool,
 }
 
 data NightView is Json {
@@ -47,6 +48,7 @@ fn show_night(_: SignedIn<Text>, request: Request, date: Date) -> NightView {
         none
       }),
       kept_for_duty: night.kept_for_duty.has(worker),
+      stranded: night.stranded.has(worker),
     })
 
     people.sort_by(person => (person.station[..], person.cabin[..], person.worker[..]))

@@ -25,6 +25,7 @@ test "a night's list has everyone's cabin, station and jobs" with scenarios {
       station: "east",
       jobs: [first],
       kept_for_duty: false,
+      stranded: false,
     })
 
     expect list.text_at("people.1.cabin") == "b"

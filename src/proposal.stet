@@ -200,7 +200,7 @@ fn Candidate.would_ease(self, trouble: Trouble) -> Bool {
   day = trouble.day
   match trouble.cause {
     :no_beds(_, _) | :no_lifeboat_places(_, _) | :no_cabins_for_shifts => @freed.has(day)
-    :two_shifts(worker) => @frees_any([worker], day)
+    :two_shifts(worker) | :grounded(worker) => @frees_any([worker], day)
     :no_seats_out(passengers, _) => @frees_any(passengers, day)
     :no_seats_home(passengers, _) => @frees_any(passengers, day - 1)
     :duty_unfilled(_) | :no_handover => false
@@ -221,6 +221,7 @@ fn Candidate.may_have_caused(self, trouble: Trouble) -> Bool {
       | :no_lifeboat_places(_, _)
       | :no_cabins_for_shifts
       | :two_shifts(_)
+      | :grounded(_)
       | :duty_unfilled(_) => false
   }
 }

@@ -11,6 +11,7 @@ pub data WorkerRelease is Json {
   nights_released: Int = 0,
   nights_on_other_jobs: Int = 0,
   nights_kept_for_duty: Int = 0,
+  nights_stranded: Int = 0,
 }
 
 pub data Release is Json {
@@ -34,6 +35,8 @@ pub fn describe(state: State, id: Str, booked: Job) -> Release {
       edit counts = team.get_or_insert(worker, WorkerRelease { worker })
       if night.kept_for_duty.has(worker) {
         counts.nights_kept_for_duty += 1
+      } else if night.stranded.has(worker) {
+        counts.nights_stranded += 1
       } else if night.berths.has(worker) {
         counts.nights_on_other_jobs += 1
       } else {

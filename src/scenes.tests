@@ -134,8 +134,7 @@ pub fn replacing(id: Str, body: Str) -> Text { with_field(body, "replaces", json
 
 // Reports that a worker is away for some days in March.
 pub fn report_away(client: TestClient, badge: Str, from: Int, until: Int) {
-  body = json.object().put("from", march(from)).put("until", march(until)).finish()
-  expect client.post("/workers/{badge}/absences", body).status() == 201
+  expect client.post("/workers/{badge}/absences", days_json(from, until)).status() == 201
 }
 
 // A refusal's status and code, as in "409 no_beds", or else just the status.
@@ -157,4 +156,9 @@ pub fn subsets(items: [Text]) -> List<List<Text>> {
   var found: List<List<Text>> = [[]]
   for item in items { found.append(found.map(others => others + [item])) }
   found
+}
+
+// The body of a request that's just for some days in March.
+pub fn days_json(from: Int, until: Int) -> Text {
+  json.object().put("from", march(from)).put("until", march(until)).finish()
 }

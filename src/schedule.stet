@@ -14,8 +14,10 @@ import ./state {
   Jobs, State, cabins_are_ignored, has_right_people, is_absent, is_last_holder, is_wanted,
 }
 import ./trouble { Trouble }
+import ./weather { Weather }
 
-// `nights` are those on which the people or the room for them may have changed.
+// `nights` are those on which the people or the room for them may have changed. Any grounded
+// nights that follow on from them are replanned too.
 pub fn replan(edit state: State, now: Moment, nights: Span) {
   claim if succeeds { state.has_same_plan(old state) }
   claim if succeeds {
@@ -49,18 +51,21 @@ pub fn replan_all(edit state: State, now: Moment) {
 }
 
 // Returns the first trouble that replanning would meet on these nights, or on their flights. Who is
-// aboard on one night doesn't depend on the others, so this can look at just part of a change. It
-// doesn't try keeping other holders, as `replan` would.
+// aboard on one night depends on the others only while flights are grounded, so this can look at
+// just part of a change. It doesn't try keeping other holders, as `replan` would.
 pub fn trouble_in(state: State, now: Moment, nights: Span) -> Trouble? {
-  Planning.new(state, now, nights).trouble(state, nights)
+  whole = Weather.new(state, calendar.day_of(now)).around(nights)
+  Planning.new(state, now, whole).trouble(state, whole)
 }
 
 // What's needed to plan the nights from `first` to just before `end`, and those on either side.
+// Flights aren't grounded on the day `end`.
 type Planning {
   now: Moment,
   today: Day,
   first: Day,
   end: Day,
+  weather: Weather,
   housing: Housing,
   jobs: List<Job>,
   duties: Duties,
@@ -84,17 +89,19 @@ spec fn lists_jobs(jobs: [Job], stored: Jobs, day: Day) -> Bool {
 
 fn Planning.new(state: State, now: Moment, nights: Span) -> Planning {
   claim result.describes(state) and result.today == calendar.day_of(now)
-  claim result.first == max(nights.first, result.today) and result.end == nights.end
+  claim result.first == max(nights.first, result.today) and result.end >= nights.end
 
   today = calendar.day_of(now)
+  weather = Weather.new(state, today)
+  end = weather.clear_day(nights.end)
   Planning {
     now,
     today,
     first: max(nights.first, today),
-    end: nights.end,
+    end,
+    weather,
     housing: Housing.new(state, today),
-    jobs: state.jobs_during(Span { first: nights.first - 1, end: nights.end + 1 })
-      .map(((_, job)) => job),
+    jobs: state.jobs_during(Span { first: nights.first - 1, end: end + 1 }).map(((_, job)) => job),
     duties: state.duties.all().to_map(),
   }
 }
@@ -128,7 +135,12 @@ fn Planning.night(self, state: State, day: Day) -> Night {
   proved require @describes(state) and @first <= day < @end
   claim if succeeds { state.allows(day, result.berths) }
 
-  Crew { sleepers, on_duty, kept_for_duty, .. } = @crew(state, day)
+  Crew { sleepers, on_duty, kept_for_duty, stranded, .. } = if @weather.is_grounded(day) {
+    @grounded_crew(state, day, state.night(day - 1).shifts())
+  } else {
+    @crew(state, day)
+  }
+
   berths = @housing.berths(state, day, sleepers)
   prove every worker: Text { berths.has(worker) == sleepers.has(worker) }
   prove every worker, sleeps in sleepers {
@@ -141,7 +153,7 @@ fn Planning.night(self, state: State, day: Day) -> Night {
 
   prove lists_jobs(@jobs, state.jobs, day)
   prove has_right_people(state.jobs, state.absences, state.duties, day, berths)
-  Night { berths, on_duty, kept_for_duty }
+  Night { berths, on_duty, kept_for_duty, stranded }
 }
 
 fn Planning.settle_flights(self, edit state: State, day: Day) {
@@ -155,22 +167,29 @@ fn Planning.settle_flights(self, edit state: State, day: Day) {
 
 // The first trouble on those of its nights, or on their flights.
 fn Planning.trouble(self, state: State, nights: Span) -> Trouble? {
-  @rehearse(state, max(nights.first, @first), min(nights.end, @end)) catch found { return found }
+  whole = @weather.around(nights)
+  @rehearse(state, max(whole.first, @first), min(whole.end, @end)) catch found { return found }
   none
 }
 
 fn Planning.rehearse(self, state: State, first: Day, end: Day) {
-  var last_night = if first == @today {
-    state.night(first - 1).people()
+  var last_night = if first == @today or @weather.is_grounded(first - 1) {
+    saved = state.night(first - 1)
+    Crew { people: saved.people(), sleepers: saved.shifts(), on_duty: saved.on_duty }
   } else {
-    @crew(state, first - 1).people
+    @crew(state, first - 1)
   }
 
   for day in first..=end {
-    crew = @crew(state, day)
+    crew = if @weather.is_grounded(day) {
+      @grounded_crew(state, day, last_night.sleepers)
+    } else {
+      @crew(state, day)
+    }
+
     if day < end { _ = @housing.berths(state, day, crew.sleepers) }
-    _ = @flights(state, day, last_night, crew.people)
-    last_night = crew.people
+    _ = @flights(state, day, take last_night.people, crew.people)
+    last_night = crew
   }
 }
 
@@ -187,8 +206,8 @@ fn Planning.better_holders(self, state: State, troubled: Day) -> Set<Text>? {
     found =
       trial.trouble(state, Span.only(day)) else trial.trouble(state, try Span.of(@first, @end))
     trouble = found else return favored
-    for holder in trial.passed_over(state, trouble.day - 1)
-        + trial.passed_over(state, trouble.day) {
+    for holder in trial.passed_over(state, @weather.deciding_night(trouble.day - 1))
+        + trial.passed_over(state, @weather.deciding_night(trouble.day)) {
       var more = copy trial.favored
       more.add(holder)
       if choices.size < most_holder_choices and not choices.any(choice => choice.0 == more) {
@@ -218,9 +237,11 @@ data Crew {
   people: Set<Text>,
   sleepers: Map<Text, Shift>,
   on_duty: Map<Text, Text>,
-  kept_for_duty: List<Text>,
+  kept_for_duty: List<Text> = [],
+  stranded: Set<Text> = Set(),
 }
 
+// For a day on which flights can leave.
 fn Planning.crew(self, state: State, day: Day) -> Crew {
   claim if succeeds {
     result.sleepers.is_empty() or every _, duty in @duties {
@@ -288,6 +309,23 @@ fn Planning.crew(self, state: State, day: Day) -> Crew {
 
   prove every worker in kept_for_duty { @is_last_holder(worker, sleepers) }
   Crew { on_duty: roster.fill_duties(@duties, people, day), people, sleepers, kept_for_duty }
+}
+
+// For a grounded day. `last_night` has the shifts of those who were aboard the night before.
+fn Planning.grounded_crew(self, state: State, day: Day, last_night: Map<Text, Shift>) -> Crew {
+  people = if day == @today { state.aboard_on(day, @now) } else { Set.of(last_night.keys()) }
+  var sleepers = roster.needed_for_jobs(@jobs, day)
+  for worker, _ in sleepers {
+    if not people.has(worker) { fail Trouble { day, cause: :grounded(worker) } }
+  }
+
+  stranded = people.filter(worker => not sleepers.has(worker))
+  tonight = state.night(day)
+  for worker in stranded {
+    sleepers[worker] = last_night.get(worker) else tonight.berths[worker].sleeps
+  }
+
+  Crew { on_duty: roster.fill_duties(@duties, people, day), people, sleepers, stranded }
 }
 
 spec fn Planning.is_last_holder(self, worker: Str, sleepers: Map<Text, Shift>) -> Bool {
@@ -368,8 +406,12 @@ fn Planning.flights(
   arriving = seating.in_turn(tonight, aboard, seated.flat_map(load => load.outbound))
   leaving = seating.in_turn(aboard, tonight, seated.flat_map(load => load.homebound))
   if arriving.is_empty() and leaving.is_empty() {
+    is_grounded = @weather.is_grounded(day)
     return to_come.map(
-      ((name, flight)) => (copy name, Flight { time: flight.time, seats: flight.seats })
+      ((name, flight)) => (
+        copy name,
+        Flight { time: flight.time, seats: flight.seats, is_grounded },
+      )
     )
   }
 
@@ -383,7 +425,7 @@ fn Planning.flights(
   }
 
   for at, load in seating.seat(travel, to_come.map<Size>(((_, flight)) => flight.seats)) {
-    to_come[at].1.load = load
+    to_come[at].1 = Flight { ..to_come[at].1, load, is_grounded: false }
   }
 
   to_come

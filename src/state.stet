@@ -15,6 +15,7 @@ import ./night { Berth, Night }
 import ./people { Absence, Planner, Worker }
 import ./refusal
 import ./site { Cabin, Facility, Outage, Station }
+import ./weather { Grounding }
 
 pub type State {
   pub planners: store.Table<Text, Planner> = store.Table(),        // by member id
@@ -27,6 +28,8 @@ pub type State {
   pub outages: store.Table<Text, Outage, store.InMemory, OutageIndexes> = store.Table(),  // by id
   pub duties: store.Table<Text, Duty> = store.Table(),  // by name
   pub flights: store.Table<(Day, Text), Flight> = store.Table(),  // by day and name
+  // by id
+  pub groundings: store.Table<Text, Grounding, store.InMemory, GroundingIndexes> = store.Table(),
   pub jobs: store.Table<Text, Job, store.InMemory, JobIndexes> = store.Table(),  // by id
   pub nights: store.Table<Day, Frozen<Night>> = store.Table(),  // only those with someone aboard
 }
@@ -52,6 +55,17 @@ pub data OutageIndexes { end: store.Index<Day> }
 
 pub OutageIndexes is store.Indexes<Text, Outage> {
   fn add_keys(edit self, _id: Text, outage: Outage) { @end.add(outage.nights.end) }
+}
+
+pub data GroundingIndexes { end: store.Index<Day> }
+
+pub GroundingIndexes is store.Indexes<Text, Grounding> {
+  fn add_keys(edit self, _id: Text, grounding: Grounding) { @end.add(grounding.days.end) }
+}
+
+// The groundings that aren't over by that day, with their ids.
+pub fn State.groundings_from(self, day: Day) -> List<(Text, Grounding)> {
+  @groundings.all_by(it => it.end).after(day).to_list()
 }
 
 // The outages that aren't over by that night, with their ids.
@@ -204,6 +218,7 @@ pub State is saved_state.Stored {
       outages: _,
       duties: _,
       flights: _,
+      groundings: _,
       jobs: _,
       nights: _,
     } = after
@@ -240,6 +255,7 @@ fn guard_access(before: State, after: State, edit tx: Tx) {
     and after.cabins.all_changes(before.cabins, (_, _, _) => false)
     and after.outages.all_changes(before.outages, (_, _, _) => false)
     and after.duties.all_changes(before.duties, (_, _, _) => false)
+    and after.groundings.all_changes(before.groundings, (_, _, _) => false)
     and after.flights.all_changes(
       before.flights,
       (_, was, now) => was?.time == now?.time and was?.seats == now?.seats,

@@ -39,6 +39,7 @@ test "only the manager sets up the platform" {
   expect broken_rule(state => state.duties.put("medic", Duty { holders: ["wes"] })) == rule
   outage = Outage { kind: :cabin, name: "a", usable: 0, nights: Span.only(1) }
   expect broken_rule(state => state.outages.put("1", outage)) == rule
+  expect broken_rule(state => state.groundings.put("1", Grounding { days: Span.only(1) })) == rule
   flight = Flight { time: time.time_of_day(Moment.epoch()), seats: 19 }
   expect broken_rule(state => state.flights.put((1, "am"), flight)) == rule
   expect broken_rule(state => state.planners.put("dee", Planner { department: "wells" })) == rule

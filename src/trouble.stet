@@ -14,6 +14,7 @@ pub type Cause =
   | no_seats_out(passengers: List<Text>, seats: Int)
   | no_seats_home(passengers: List<Text>, seats: Int)
   | no_handover
+  | grounded(worker: Text)
 
 pub fn Trouble.error(self) -> error.Error {
   date = date_of(@day)
@@ -41,6 +42,8 @@ pub fn Trouble.error(self) -> error.Error {
       "no_handover",
       "the flights on {date} are too small to keep every duty filled between them",
     )
+    :grounded(worker) =>
+      conflict("grounded", "{worker} would fly out on {date}, when flights are grounded")
   }
 }
 
