@@ -203,8 +203,16 @@ spec fn adds_nobody_absent(job: Job, earlier: Job, absences: Absences) -> Bool {
 fn remove_absence(caller: SignedIn<Text>, request: Request, badge: Code, id: Str) -> Response {
   database.write(request, caller, (state, tx) => {
     access.require_department(state, tx, error.found(state.workers.get(badge)).department)
-    if not state.absences.has((badge, id)) { fail error.not_found() }
+    away = error.found(state.absences.get((badge, id))).nights
     state.absences.remove((badge, id))
+
+    // If they're stranded, they can be named for a duty again.
+    for day in max(away.first, calendar.day_of(tx.now))..away.end {
+      if not state.night(day).stranded.has(badge) { continue }
+      schedule.replan(edit state, tx.now, Span { first: day, end: away.end })
+      break
+    }
+
     http.empty(204)
   })
 }

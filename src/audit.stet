@@ -66,7 +66,7 @@ pub fn guard_plan(before: State, after: State, edit tx: Tx) {
       "nobody is stranded unless flights are grounded",
       night.stranded.is_empty() or grounded.has(day),
     )
-    tx.guard_rule("every duty is filled", has_duties_filled(duties, night))
+    tx.guard_rule("every duty is filled", has_duties_filled(after, duties, day, night))
   }
 
   for day in days.first..=days.end {
@@ -107,10 +107,13 @@ fn fills_duties_all_day(state: State, duties: [Duty], day: Day, now: Moment) -> 
   flights = state.flights_on(day)
   if flights.all(((_, flight)) => flight.load == Load {}) { return true }  // The nights cover it.
 
-  var aboard = Set.of(state.night(day - 1).berths.keys())
+  last_night = state.night(day - 1)
+  off_duty =
+    last_night.stranded.filter(it => is_away(state, it, day - 1) and is_away(state, it, day))
+  var aboard = Set.of(last_night.berths.keys())
   for (_, flight) in flights {
-    is_filled =
-      aboard.is_empty() or duties.all(duty => duty.holders.any(holder => aboard.has(holder)))
+    is_filled = aboard.is_empty()
+      or duties.all(duty => duty.holders.any(it => aboard.has(it) and not off_duty.has(it)))
     if not is_filled and not flight.has_left(day, now) { return false }
     aboard.extend(flight.load.outbound)
     aboard.remove_all(Set.of(flight.load.homebound))
@@ -266,9 +269,18 @@ fn is_last_holder(duties: [Duty], night: Night, worker: Str) -> Bool {
   duties.any(duty => duty.holders.filter(holder => night.berths.has(holder)) == [worker])
 }
 
-fn has_duties_filled(duties: [Duty], night: Night) -> Bool {
+fn has_duties_filled(state: State, duties: [Duty], day: Day, night: Night) -> Bool {
   night.berths.is_empty()
-    or duties.all(duty => duty.holders.any(holder => night.berths.has(holder)))
+    or duties.all(
+      duty => duty.holders.any(
+        holder => night.berths.has(holder)
+          and not (night.stranded.has(holder) and is_away(state, holder, day))
+      )
+    )
+}
+
+fn is_away(state: State, worker: Str, day: Day) -> Bool {
+  state.absences.all().under(worker).any(row => row.value().nights.has(day))
 }
 
 fn essential_nights(job: Job) -> Int {
@@ -292,11 +304,15 @@ fn has_doubled_place(job: Job) -> Bool {
   false
 }
 
-// It doesn't go through each absence's nights, since any number of them may overlap.
+// Only the stranded may be aboard while they're away. It doesn't go through each absence's nights,
+// since any number of them may overlap.
 fn keeps_absences(state: State, days: Span) -> Bool {
   var nights_aboard = Map<Text, List<Day>>()
   for day in days.first..days.end {
-    for worker, _ in state.night(day).berths { nights_aboard.get_or_insert(worker, []).push(day) }
+    night = state.night(day)
+    for worker, _ in night.berths {
+      if not night.stranded.has(worker) { nights_aboard.get_or_insert(worker, []).push(day) }
+    }
   }
 
   nights_aboard.all((worker, nights) => state.absences.all().under(worker).all(row => {

@@ -298,3 +298,22 @@ test "a grounding changes no night before it begins" {
     state.put_up(12, "ann", :night, "c")
   }) == "a grounding changes no night before it begins"
 }
+
+test "someone who is away may be stranded, but fills no duty" {
+  away = Absence { nights: Span { first: 13, end: 15 } }
+  (worker, rule) = each(("bo", none), ("ann", some("every duty is filled")))
+  expect broken_rule(state => {
+    state.strand()
+    state.absences.put((worker, "1"), away)
+  }) == rule.map(name => copy name)
+}
+
+test "a stranded holder who is still away fills no duty between the clear day's flights" {
+  var state = sound_state()
+  state.strand()
+  state.flights.put((14, "am"), flight_at(8h, Load { homebound: ["bo"] }))
+  state.flights.put((14, "pm"), flight_at(15h, Load { homebound: ["ann"] }))
+  end = each(14, 15)
+  state.absences.put(("ann", "1"), Absence { nights: Span { first: 13, end } })
+  expect fills_duties_all_day(state, [Duty { holders: ["ann", "bo"] }], 14, now) == (end == 14)
+}

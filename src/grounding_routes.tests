@@ -1,7 +1,8 @@
 // Day 0 of the ticket's cases is the 1st of March, so each date here is one more than theirs.
 import server/scenarios { TestClient, day, wait }
 import ./scenes {
-  aboard, book, days_json, march, outcome, request_job, set_duty, set_flight, with_platform,
+  aboard, book, days_json, march, outcome, report_away, request_job, set_duty, set_flight,
+  with_platform,
 }
 
 // Two double cabins, 20 lifeboat places, and 19 seats at noon on each of the first 12 days.
@@ -157,5 +158,100 @@ test "of two idle medics, the one who is needed during a grounding is kept" with
     _ = grounded(manager, 5, 7)
     expect outcome(manager.post("/jobs/{id}/cancel", "")) == "200"
     expect muster(manager, 4) == "[ann] cy" and muster(manager, 5) == "(ann) (cy)"
+  })
+}
+
+fn medic(client: TestClient, night: Int) -> Text {
+  client.get("/nights/{march(night)}").text_at("duties.medic")
+}
+
+test "someone who is reported away is stranded too, but fills no duty" with scenarios {
+  with_ample_seats(manager => {
+    _ = set_duty(manager, "medic", "ann cy")
+    id = book(manager, "ann bo cy", 1, 10, "low")
+    expect ground(manager, 5, 7).json_at("stranded") == "[]"
+    expect outcome(request_job(manager, "di", 6, 9)) == "409 grounded"
+    outage = `{"kind":"cabin","name":"a","from":"2027-03-06","until":"2027-03-07"}`
+    expect outcome(manager.post("/outages/proposal", outage)) == "409 no_beds"
+
+    report_away(manager, "ann", 6, 8)
+    job = manager.get("/jobs/{id}")
+    expect job.text_at("status") == "deferred" and job.text_at("stopped_from") == march(6)
+    expect muster(manager, 6) == "(ann) (bo) (cy)" and medic(manager, 6) == "cy"
+    expect outcome(manager.post("/workers/cy/absences", days_json(6, 7))) == "409 duty_unfilled"
+
+    _ = book(manager, "bo", 6, 7)
+    expect muster(manager, 6) == "(ann) bo (cy)" and flights(manager, 7) == "-ann -bo -cy"
+    expect outcome(request_job(manager, "ann", 6, 7)) == "409 worker_away"
+  })
+}
+
+test "the only one aboard can't be away if the duties rest on them" with scenarios {
+  with_ample_seats(manager => {
+    _ = set_duty(manager, "medic", "ann")
+    _ = book(manager, "ann", 2, 5)
+    report_away(manager, "ann", 5, 6)
+    expect outcome(ground(manager, 5, 7)) == "409 duty_unfilled"
+  })
+}
+
+test "a stranded medic is named again once her absence is taken back" with scenarios {
+  with_ample_seats(manager => {
+    _ = set_duty(manager, "medic", "ann cy")
+    _ = book(manager, "ann cy", 2, 5)
+    _ = grounded(manager, 5, 7)
+    id = manager.post("/workers/ann/absences", days_json(6, 9)).text_at("id")
+    expect medic(manager, 5) == "ann" and medic(manager, 6) == "cy"
+    expect manager.delete("/workers/ann/absences/{id}").status() == 204
+      and medic(manager, 6) == "ann"
+  })
+}
+
+test "an absence or a replacement can't have someone fly out on a grounded day" with scenarios {
+  with_ample_seats(manager => {
+    _ = book(manager, "ann bo?", 2, 9)
+    _ = book(manager, "cy", 2, 5)
+    _ = grounded(manager, 5, 7)
+    expect outcome(manager.post("/workers/bo/absences", days_json(3, 6))) == "409 grounded"
+    report_away(manager, "bo", 3, 7)
+
+    for (other, answer) in [("di", "409 grounded"), ("cy", "201")] {
+      away = scenes.with_field(days_json(6, 7), "replacement", json.quote(other))
+      expect outcome(manager.post("/workers/ann/absences", away)) == answer
+    }
+
+    expect muster(manager, 6) == "(ann) cy" and muster(manager, 7) == "ann bo"
+  })
+}
+
+// Ann and Zoe are medics, and are stranded with Bo. They go home on the 7th, one at a time.
+fn with_single_seats_home(scene: fn(TestClient)) {
+  with_ample_seats(manager => {
+    _ = manager.put("/workers/zoe", `{"name":"Zoe","department":"deck"}`)
+    _ = set_duty(manager, "medic", "ann zoe")
+    _ = book(manager, "ann bo zoe", 2, 5)
+    for (name, hour) in [("noon", "12:00"), ("pm", "15:00"), ("late", "18:00")] {
+      _ = set_flight(manager, 7, name, hour, 1)
+    }
+
+    _ = grounded(manager, 5, 7)
+    expect flights(manager, 7) == "-ann, -bo, -zoe"
+    scene(manager)
+  })
+}
+
+test "a stranded medic who is still away isn't the last to leave" with scenarios {
+  with_single_seats_home(manager => {
+    report_away(manager, "zoe", 6, 8)
+    expect flights(manager, 7).ends_with("-ann")
+  })
+}
+
+test "she can't be reported still away once the other medic has left" with scenarios {
+  with_single_seats_home(manager => {
+    report_away(manager, "zoe", 6, 7)
+    wait(6 * day + 4h)
+    again = scenes.log_in("manager")
+    expect outcome(again.post("/workers/zoe/absences", days_json(7, 8))) == "409 duty_unfilled"
   })
 }

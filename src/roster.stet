@@ -92,19 +92,31 @@ pub fn with_last_holders(working: Set<Text>, idle: [Text], duties: Duties) -> Se
   aboard
 }
 
-// Names a holder for each duty from among those aboard. An empty platform needs none.
-pub fn fill_duties(duties: Duties, aboard: Set<Text>, night: Day) -> Map<Text, Text> {
-  claim succeeds == (aboard.is_empty() or every _, duty in duties { duty.is_filled_by(aboard) })
+// Names a holder for each duty from among those aboard who can serve. An empty platform needs none.
+pub fn fill_duties(
+  duties: Duties,
+  aboard: Set<Text>,
+  night: Day,
+  can_serve: fn(Str) -> Bool,
+) -> Map<Text, Text> {
+  claim succeeds
+    == (aboard.is_empty() or every _, duty in duties {
+      any holder in duty.holders { aboard.has(holder) and can_serve(holder) }
+    })
+
   claim if succeeds and not aboard.is_empty() {
     every name, duty in duties {
-      result.get(name) is some(holder) and duty.holders.has(holder) and aboard.has(holder)
+      result.get(name) is some(holder)
+        and duty.holders.has(holder)
+        and aboard.has(holder)
+        and can_serve(holder)
     }
   }
 
   var on_duty = Map<Text, Text>()
   if aboard.is_empty() { return on_duty }
   for name, duty in duties {
-    on_duty[name] = duty.holders.first_where(holder => aboard.has(holder))
+    on_duty[name] = duty.holders.first_where(holder => aboard.has(holder) and can_serve(holder))
       else fail Trouble { day: night, cause: :duty_unfilled(name) }
   }
 

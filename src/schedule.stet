@@ -308,7 +308,8 @@ fn Planning.crew(self, state: State, day: Day) -> Crew {
   }
 
   prove every worker in kept_for_duty { @is_last_holder(worker, sleepers) }
-  Crew { on_duty: roster.fill_duties(@duties, people, day), people, sleepers, kept_for_duty }
+  on_duty = roster.fill_duties(@duties, people, day, _ => true)
+  Crew { on_duty, people, sleepers, kept_for_duty }
 }
 
 // For a grounded day. `last_night` has the shifts of those who were aboard the night before.
@@ -325,7 +326,9 @@ fn Planning.grounded_crew(self, state: State, day: Day, last_night: Map<Text, Sh
     sleepers[worker] = last_night.get(worker) else tonight.berths[worker].sleeps
   }
 
-  Crew { on_duty: roster.fill_duties(@duties, people, day), people, sleepers, stranded }
+  on_duty =
+    roster.fill_duties(@duties, people, day, holder => not state.is_away(holder, Span.only(day)))
+  Crew { on_duty, people, sleepers, stranded }
 }
 
 spec fn Planning.is_last_holder(self, worker: Str, sleepers: Map<Text, Shift>) -> Bool {
@@ -392,6 +395,7 @@ fn Planning.flights(
   take last_night: Set<Text>,
   tonight: Set<Text>,
 ) -> List<(Text, Flight)> {
+  off_duty = @still_away(state, day, last_night, tonight)
   var aboard = last_night, to_come = List<(Text, Flight)>()
   for (name, flight) in state.flights_on(day) {
     if flight.has_left(day, @now) {
@@ -415,20 +419,38 @@ fn Planning.flights(
     )
   }
 
-  travel = Travel {
-    day,
-    aboard,
-    arriving,
-    leaving,
-    duties: @duties.values(),
-    capacity: @housing.capacity(day),
+  var duties = @duties.values()
+  if not off_duty.is_empty() {
+    // Seating looks at the flights to come, but not at this minute.
+    _ = roster.fill_duties(@duties, aboard, day, holder => not off_duty.has(holder))
+    for edit duty in duties { duty.holders.retain(holder => not off_duty.has(holder)) }
   }
+
+  travel = Travel { day, aboard, arriving, leaving, duties, capacity: @housing.capacity(day) }
 
   for at, load in seating.seat(travel, to_come.map<Size>(((_, flight)) => flight.seats)) {
     to_come[at].1 = Flight { ..to_come[at].1, load, is_grounded: false }
   }
 
   to_come
+}
+
+// Those who go home on this day after being stranded while away, and who are still away. They fill
+// no duty between its flights.
+fn Planning.still_away(
+  self,
+  state: State,
+  day: Day,
+  last_night: Set<Text>,
+  tonight: Set<Text>,
+) -> Set<Text> {
+  was_grounded = @weather.is_grounded(day - 1) or not state.night(day - 1).stranded.is_empty()
+  if not was_grounded { return Set() }
+  last_night.filter(
+    worker => not tonight.has(worker)
+      and state.is_away(worker, Span.only(day - 1))
+      and state.is_away(worker, Span.only(day))
+  )
 }
 
 // The later nights have the same people as before, but one who now arrives earlier, or has moved,
