@@ -25,7 +25,9 @@ pub fn guard_plan(before: State, after: State, edit tx: Tx) {
 
   essentials_are_kept = after.jobs.all_changes(before.jobs, (_, was, now) => {
     (some(job), some(edited)) = (was, now) else return true
-    essential_nights(job) == essential_nights(edited)
+    essential_nights(job, from: edited.nights.first)
+        == essential_nights(edited, from: job.nights.first)
+      and (edited.nights == job.nights or is_delay(after, job, edited))
       and (has_doubled_place(job) or not has_doubled_place(edited))
   })
 
@@ -283,8 +285,26 @@ fn is_away(state: State, worker: Str, day: Day) -> Bool {
   state.absences.all().under(worker).any(row => row.value().nights.has(day))
 }
 
-fn essential_nights(job: Job) -> Int {
-  job.team.sum(place => if place.is_essential { place.nights.end - place.nights.first } else { 0 })
+fn essential_nights(job: Job, from: Day) -> Int {
+  job.team.sum(place => if place.is_essential {
+    max(place.nights.end - max(place.nights.first, from), 0)
+  } else {
+    0
+  })
+}
+
+// Whether the job has only been put off past grounded days, and still needs each essential worker.
+fn is_delay(state: State, job: Job, edited: Job) -> Bool {
+  grounded = grounded_days(state, job.nights.first)
+  edited.nights.first > job.nights.first
+    and edited.nights.end == job.nights.end
+    and (every day in job.nights.first..edited.nights.first { grounded.has(day) })
+    and essential_workers(edited) == essential_workers(job)
+}
+
+fn essential_workers(job: Job) -> Set<Text> {
+  running = job.team.filter(place => place.is_essential and place.nights.first < job.end())
+  Set.of(running.map(place => place.worker))
 }
 
 // Whether one worker has two essential places on a night that the job runs.

@@ -317,3 +317,46 @@ test "a stranded holder who is still away fills no duty between the clear day's 
   state.absences.put(("ann", "1"), Absence { nights: Span { first: 13, end } })
   expect fills_duties_all_day(state, [Duty { holders: ["ann", "bo"] }], 14, now) == (end == 14)
 }
+
+// Cy is booked for the nights 13 and 14, and Di for the first `di_nights` of those. Then the job is
+// put off until day 14.
+fn rule_broken_by_delay(di_nights: Int, is_grounded: Bool) -> Text? {
+  var before = sound_state()
+  for day in [14, 15] { before.flights.put((day, "am"), flight_at(8h)) }
+  cy = Place {
+    worker: "cy",
+    sleeps: :night,
+    is_essential: true,
+    nights: Span { first: 13, end: 15 },
+  }
+
+  di = Place { ..cy, worker: "di", nights: Span { first: 13, end: 13 + di_nights } }
+  booked = Job {
+    title: "Work",
+    department: "deck",
+    priority: :low,
+    nights: cy.nights,
+    team: [cy, di],
+  }
+
+  before.jobs.put("new", booked)
+  schedule.replan(edit before, now, booked.nights)
+
+  var after = copy before
+  nights = Span.only(14)
+  team = booked.team.filter(it => it.nights.has(14)).map(it => Place { ..it, nights })
+  after.jobs.put("new", Job { ..booked, nights, team })
+  if is_grounded {
+    after.groundings.put("fog", Grounding { days: Span.only(13) })
+  }
+
+  schedule.replan(edit after, now, booked.nights)
+  rule_broken_by(before, after)
+}
+
+test "a job is delayed only past grounded days, and only with every essential worker" {
+  rule = "an essential worker is never just dropped"
+  expect rule_broken_by_delay(2, is_grounded: true) is none
+  expect rule_broken_by_delay(2, is_grounded: false) == rule
+  expect rule_broken_by_delay(1, is_grounded: true) == rule
+}

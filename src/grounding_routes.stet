@@ -7,11 +7,16 @@ import server/http { Created, Reply, Request, Response, SignedIn, Staff }
 import server/verbs { Verbs }
 import ./calendar { Day, Span, date_of }
 import ./grounding { Effects }
+import ./proposal
 import ./state { database }
 import ./weather { most_days }
 
 pub fn add_routes(edit router: http.Router<Text>) {
   router.read("GET /groundings", list_groundings)
+  router.with(
+    proposal.route_options,
+    group => group.read("POST /groundings/proposal", propose_grounding),
+  )
   router.write("POST /groundings", add_grounding)
 }
 
@@ -42,6 +47,17 @@ fn NewGrounding.checked(self, today: Day) -> Span {
     code: "bad_dates",
   )
   days
+}
+
+fn propose_grounding(_: Staff<Text>, request: Request, new: NewGrounding) -> Effects {
+  now = Clock.now()
+  days = new.checked(calendar.day_of(now))
+  database.read(request, state => {
+    var wished = copy state
+
+    // allow(lost-edit): a proposal is a dry run
+    grounding.ground(edit wished, now, "proposed", days)
+  })
 }
 
 data Added is Json { id: Text, effects: format.Flat<Effects> }

@@ -1,8 +1,9 @@
 // Day 0 of the ticket's cases is the 1st of March, so each date here is one more than theirs.
-import server/scenarios { TestClient, day, wait }
+import server/scenarios { TestClient, day, kill, start, wait }
+import ./release
 import ./scenes {
-  aboard, book, days_json, march, outcome, report_away, request_job, set_duty, set_flight,
-  with_platform,
+  aboard, book, days_json, job_json, march, new_planner, outcome, replacing, report_away,
+  request_job, set_duty, set_flight, with_platform,
 }
 
 // Two double cabins, 20 lifeboat places, and 19 seats at noon on each of the first 12 days.
@@ -27,6 +28,28 @@ fn grounded(client: TestClient, from: Int, until: Int) -> Text {
   expect reply.status() == 201
   reply.text_at("id")
 }
+
+// Who is stranded, who is held ashore, the jobs that are delayed, and those that are deferred.
+fn effects(reply: scenarios.Reply) -> List<Text> {
+  lists =
+    ["stranded", "held_ashore", "delayed"].map(name => json.decode<List<Text>>(reply.json_at(name)))
+  deferred = List.filled_by(reply.int_at("deferred.size"), n => reply.text_at("deferred.{n}.job"))
+  (lists + [deferred]).map(list => list.join(" "))
+}
+
+// Some of a job's fields, as in "booked 03-07". One that's left out is "-".
+fn job_fields(client: TestClient, id: Str, names: Str) -> Text {
+  job = json.parse(client.get("/jobs/{id}").body)
+  names.words().map(name => copy (job.at(name).opt_text() else "-").trim_prefix("2027-")).join(" ")
+}
+
+// Gives one member of a job's team dates of their own.
+fn staying(body: Str, badge: Str, arrive: Int, depart: Int) -> Text {
+  worker = "\"worker\":\"{badge}\","
+  body.replace(worker, "{worker}\"arrive\":\"{march(arrive)}\",\"depart\":\"{march(depart)}\",")
+}
+
+fn book_body(client: TestClient, body: Str) -> Text { client.post("/jobs", body).text_at("id") }
 
 data Listed is Json {
   worker: Text,
@@ -169,7 +192,7 @@ test "someone who is reported away is stranded too, but fills no duty" with scen
   with_ample_seats(manager => {
     _ = set_duty(manager, "medic", "ann cy")
     id = book(manager, "ann bo cy", 1, 10, "low")
-    expect ground(manager, 5, 7).json_at("stranded") == "[]"
+    expect effects(ground(manager, 5, 7)) == ["", "", "", ""]
     expect outcome(request_job(manager, "di", 6, 9)) == "409 grounded"
     outage = `{"kind":"cabin","name":"a","from":"2027-03-06","until":"2027-03-07"}`
     expect outcome(manager.post("/outages/proposal", outage)) == "409 no_beds"
@@ -253,5 +276,136 @@ test "she can't be reported still away once the other medic has left" with scena
     wait(6 * day + 4h)
     again = scenes.log_in("manager")
     expect outcome(again.post("/workers/zoe/absences", days_json(7, 8))) == "409 duty_unfilled"
+  })
+}
+
+// Ann and Bo are to hand over to Cy and Di on the 5th. The scene gets the id of the second job.
+fn with_crew_change(scene: fn(TestClient, Str)) {
+  with_ample_seats(manager => {
+    _ = set_duty(manager, "medic", "ann di")
+    _ = book(manager, "ann bo", 2, 5)
+    scene(manager, book(manager, "cy di", 5, 10))
+  })
+}
+
+test "fog on the day of a crew change strands the old team and delays the new" with scenarios {
+  with_crew_change((manager, new) => {
+    proposed = manager.post("/groundings/proposal", days_json(5, 7))
+    expect proposed.status() == 200 and not proposed.body.contains(`"id"`)
+    expect effects(proposed) == ["ann bo", "cy di", new, ""] and aboard(manager, 5) == "cy di"
+    expect ground(new_planner(manager, "deck"), 5, 7).status() == 403
+
+    sent = ground(manager, 5, 7)
+    expect sent.status() == 201 and effects(sent) == effects(proposed)
+    for _ in 0..2 {
+      for night in [5, 6] {
+        expect muster(manager, night) == "(ann) (bo)" and medic(manager, night) == "ann"
+        expect cabins_on(manager, night) == cabins_on(manager, 4)
+        expect flights(manager, night) == "grounded"
+      }
+
+      expect flights(manager, 7) == "+di +cy -ann -bo"
+      expect job_fields(manager, new, "status arrive depart delayed_from grounding")
+        == "booked 03-07 03-10 03-05 -"
+      expect manager.get("/jobs/{new}").text_at("team.1.arrive") == march(7)
+      kill()
+      start([])
+    }
+  })
+}
+
+test "as the fog goes on, a job is delayed again, and then deferred" with scenarios {
+  with_crew_change((manager, new) => {
+    _ = grounded(manager, 5, 7)
+    expect effects(ground(manager, 7, 8)) == ["ann bo", "cy di", new, ""]
+    expect job_fields(manager, new, "status arrive delayed_from") == "booked 03-08 03-05"
+
+    third = grounded(manager, 8, 10)
+    expect job_fields(manager, new, "status stopped_from grounding") == "deferred 03-08 {third}"
+    for night in 5..10 {
+      expect muster(manager, night) == "(ann) (bo)" and flights(manager, night) == "grounded"
+    }
+
+    expect flights(manager, 10) == "-ann -bo"
+    planner = new_planner(manager, "deck")
+    expect planner.get("/groundings").int_at("groundings.size") == 3
+    expect outcome(planner.post("/jobs", replacing(new, job_json("cy di", 10, 12)))) == "201"
+  })
+}
+
+test "a job that starts earlier goes on without a helper, but not without an essential worker"
+    with scenarios {
+  with_ample_seats(manager => {
+    a = book_body(manager, staying(job_json("ann bo?", 2, 10), "bo", 5, 10))
+    b = book_body(manager, staying(job_json("cy di", 2, 10, "urgent"), "di", 6, 10))
+    reply = ground(manager, 5, 7)
+    expect effects(reply) == ["cy", "bo di", "", b] and reply.text_at("deferred.0.from") == march(6)
+    expect reply.json_at("deferred.0.team") == json.encode([
+      release.WorkerRelease { worker: "cy", nights_stranded: 1, nights_released: 3 },
+      release.WorkerRelease { worker: "di", nights_released: 4 },
+    ])
+
+    for night in 2..=5 { expect muster(manager, night) == "ann cy" }
+    expect muster(manager, 6) == "ann (cy)" and muster(manager, 7) == "ann bo"
+    expect job_fields(manager, a, "status delayed_from") == "booked -"
+    expect job_fields(manager, b, "status grounding") == "deferred {reply.text_at("id")}"
+  })
+}
+
+test "a flight that left before the fog counts as flown" with scenarios {
+  with_ample_seats(manager => {
+    _ = set_duty(manager, "medic", "ann")
+    for (name, hour) in [("noon", "12:00"), ("late", "18:00")] {
+      _ = set_flight(manager, 1, name, hour, 1)
+    }
+
+    id = book(manager, "ann bo", 1, 4)
+    wait(4h)
+    expect effects(ground(manager, 1, 2)) == ["ann", "bo", id, ""]
+    expect job_fields(manager, id, "arrive") == "03-02" and flights(manager, 1) == "+ann, grounded"
+    expect muster(manager, 1) == "(ann)"
+    expect flights(manager, 2) == "+bo" and muster(manager, 2) == "ann bo"
+  })
+}
+
+test "a grounding that leads into another holds people until both are over" with scenarios {
+  with_crew_change((manager, new) => {
+    expect effects(ground(manager, 7, 9)) == ["", "", "", ""]
+    expect effects(ground(manager, 5, each(7, 8))) == ["ann bo", "cy di", new, ""]
+    expect job_fields(manager, new, "arrive") == "03-09" and muster(manager, 8) == "(ann) (bo)"
+    expect effects(ground(manager, 6, 7)) == ["ann bo", "", "", ""]
+  })
+}
+
+test "a delay that would take all of anyone's essential nights defers the job" with scenarios {
+  with_ample_seats(manager => {
+    _ = book(manager, "ann", 2, 5)
+    (team, status) = each(("ann cy", "deferred"), ("ann? cy", "booked"))
+    id = book_body(manager, staying(job_json(team, 5, 10), "ann", 5, 7))
+    _ = grounded(manager, 5, 7)
+    expect job_fields(manager, id, "status") == status and muster(manager, 5) == "(ann)"
+    expect aboard(manager, 7) == if status == "booked" { "cy" } else { "" }
+  })
+}
+
+test "a delayed job keeps its status, and counts only the nights that it was to run"
+    with scenarios {
+  with_ample_seats(manager => {
+    id = book_body(manager, staying(job_json("ann bo", 1, 10), "bo", 8, 10))
+    _ = manager.post("/jobs/{id}/cancel?from={march(4)}", "")
+    expect effects(ground(manager, 1, 3)) == ["", "ann", id, ""]
+    expect job_fields(manager, id, "status arrive stopped_from") == "canceled 03-03 03-04"
+    expect effects(ground(manager, 3, 4)) == ["", "ann", "", id]
+    expect job_fields(manager, id, "status stopped_from") == "deferred 03-03"
+  })
+}
+
+test "a proposal is refused just as its grounding is" with scenarios {
+  with_crew_change((manager, _) => {
+    for body in [days_json(5, 13), days_json(5, 20)] {
+      refused = manager.post("/groundings", body)
+      expect refused.status() >= 400
+        and manager.post("/groundings/proposal", body).body == refused.body
+    }
   })
 }

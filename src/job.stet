@@ -33,7 +33,12 @@ fn Place.outside(self, away: Span) -> List<Place> {
   parts
 }
 
-pub type Reason = canceled | lost_worker(badge: Text) | bumped_by(job: Text) | outage(id: Text)
+pub type Reason =
+  | canceled
+  | lost_worker(badge: Text)
+  | bumped_by(job: Text)
+  | outage(id: Text)
+  | grounding(id: Text)
 
 // The job doesn't run on the night `from` or after it. The earlier nights stay on record.
 pub data Stop { from: Day, reason: Reason }
@@ -46,6 +51,7 @@ pub data Job {
   team: List<Place>,
   stop: Stop? = none,
   rebooked_as: Text? = none,  // the id of the job that took its place, once it was deferred
+  delayed_from: Day? = none,  // the first night that was booked, if weather has put it off
 }
 
 pub type Status = booked | deferred | rebooked | canceled
@@ -136,9 +142,12 @@ pub fn Job.halt(edit self, from: Day, today: Day, take reason: Reason) {
   claim @rebooked_as
     == if reason is not :canceled and @has_lost_nights(old self) { none } else { old @rebooked_as }
 
-  wanted = if @nights.first > today { @nights.first } else { from }
-  loses_nights = @runs_on(max(wanted, @nights.first))
-  @stop = Stop { from: min(wanted, @stop?.from else wanted), reason }
+  @stop_from(if @nights.first > today { @nights.first } else { from }, reason)
+}
+
+fn Job.stop_from(edit self, from: Day, take reason: Reason) {
+  loses_nights = @runs_on(max(from, @nights.first))
+  @stop = Stop { from: min(from, @stop?.from else from), reason }
 
   // An earlier rebooking didn't make up for the nights that are lost now.
   if reason is not :canceled and loses_nights { @rebooked_as = none }
@@ -310,4 +319,60 @@ spec fn is_filled(team: [Place], place: Place, by: Str, night: Day) -> Bool {
       and other.sleeps == place.sleeps
       and other.is_essential == place.is_essential
   }
+}
+
+// Fits the job to the grounding `id`. On the nights of `fog`, which end on the clear day, only
+// those who are `aboard` can work.
+pub fn Job.wait_out(edit self, fog: Span, aboard: Set<Text>, id: Str) {
+  if @first_night_short(fog, aboard) is some(night) {
+    if @nights.first < fog.first {
+      @stop_from(night, :grounding(id))
+    } else if @can_wait_until(fog.end) {
+      @delay_until(fog.end)
+    } else {
+      @stop_from(@nights.first, :grounding(id))
+    }
+  }
+
+  missed = @running_nights(fog) else return
+  @team = @team.flat_map(place => if place.is_essential or aboard.has(place.worker) {
+    [place]
+  } else {
+    place.outside(missed)
+  })
+}
+
+// Those of the nights on which the job runs.
+fn Job.running_nights(self, nights: Span) -> Span? {
+  Span.of(max(@nights.first, nights.first), min(@end(), nights.end))
+}
+
+// The first of those nights on which the job needs an essential worker who isn't aboard.
+fn Job.first_night_short(self, nights: Span, aboard: Set<Text>) -> Day? {
+  running = try @running_nights(nights)
+  var earliest: Day? = none
+  for place in @team {
+    if not place.is_essential or aboard.has(place.worker) { continue }
+    lost = place.nights.overlap(running) else continue
+    earliest = min(lost.first, earliest else lost.first)
+  }
+
+  earliest
+}
+
+// Whether each essential worker would have a night left, if the job started on that day.
+fn Job.can_wait_until(self, day: Day) -> Bool {
+  rest = Span.of(day, @end()) else return false
+  @team.all(
+    place => not place.is_essential
+      or place.nights.first >= @end()
+      or @first_night_without(place.worker, rest) is not none
+  )
+}
+
+fn Job.delay_until(edit self, day: Day) {
+  missed = Span { first: @nights.first, end: day }
+  @delayed_from = @delayed_from else @nights.first
+  @nights = Span { first: day, end: @nights.end }
+  @team = @team.flat_map(place => place.outside(missed))
 }

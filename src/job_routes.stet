@@ -41,6 +41,8 @@ data JobView is Json {
   lost_worker: Text?,
   bumped_by: Text?,
   outage: Text?,
+  grounding: Text?,
+  delayed_from: Date?,
   rebooked_as: Text?,
 }
 
@@ -66,6 +68,8 @@ fn job_view(id: Str, job: Job) -> JobView {
     lost_worker: if job.stop?.reason is some(:lost_worker(badge)) { some(badge) } else { none },
     bumped_by: if job.stop?.reason is some(:bumped_by(other)) { some(other) } else { none },
     outage: if job.stop?.reason is some(:outage(cause)) { some(cause) } else { none },
+    grounding: if job.stop?.reason is some(:grounding(fog)) { some(fog) } else { none },
+    delayed_from: job.delayed_from.map(day => date_of(day)),
     rebooked_as: job.rebooked_as,
   }
 }

@@ -88,6 +88,7 @@ fn set_up_department(name: Str) -> Customer {
   outage = `{"kind":"cabin","name":"b","from":"2027-03-05","until":"2027-03-07"}`
   _ = manager.post("/outages/proposal", outage)
   _ = manager.post("/outages", outage)
+  _ = manager.post("/groundings/proposal", scenes.days_json(4, 5))
   _ = manager.post("/groundings", scenes.days_json(4, 5))
   _ = manager.put("/stations/west", `{"places":2}`)
   _ = manager.put("/cabins/c", `{"beds":1,"station":"east"}`)
@@ -117,7 +118,7 @@ test "a stranger can read nothing, and only the manager sets up the platform" wi
       expect planner.put(path, `{}`).status() == 403 and planner.delete(path).status() == 403
     }
 
-    for path in ["/outages", "/outages/proposal", "/groundings"] {
+    for path in ["/outages", "/outages/proposal", "/groundings", "/groundings/proposal"] {
       expect planner.post(path, `{}`).status() == 403
     }
 
