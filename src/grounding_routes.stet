@@ -8,6 +8,7 @@ import server/verbs { Verbs }
 import ./calendar { Day, Span, date_of }
 import ./grounding { Effects }
 import ./proposal
+import ./schedule
 import ./state { database }
 import ./weather { most_days }
 
@@ -18,6 +19,7 @@ pub fn add_routes(edit router: http.Router<Text>) {
     group => group.read("POST /groundings/proposal", propose_grounding),
   )
   router.write("POST /groundings", add_grounding)
+  router.write("DELETE /groundings/:id", lift_grounding)
 }
 
 data GroundingView is Json { id: Text, from: Date, until: Date }
@@ -68,5 +70,15 @@ fn add_grounding(manager: Staff<Text>, request: Request, new: NewGrounding) -> R
     id = tx.new_id()
     effects = grounding.ground(edit state, tx.now, id, days)
     Created(Added { id, effects: format.Flat(effects) }).respond()
+  })
+}
+
+// The jobs stay as they are, so nobody regains a night.
+fn lift_grounding(manager: Staff<Text>, request: Request, id: Str) -> Response {
+  database.write(request, manager, (state, tx) => {
+    days = error.found(state.groundings.get(id)).days
+    state.groundings.remove(id)
+    schedule.replan(edit state, tx.now, days)
+    http.empty(204)
   })
 }

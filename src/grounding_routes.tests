@@ -409,3 +409,73 @@ test "a proposal is refused just as its grounding is" with scenarios {
     }
   })
 }
+
+fn lift(client: TestClient, id: Str) -> Text { outcome(client.delete("/groundings/{id}")) }
+
+test "after a lifting, the stranded go home on the next flight, and the past stays as it was"
+    with scenarios {
+  with_crew_change((manager, new) => {
+    id = grounded(manager, 5, 7)
+    wait(5 * day)
+    past = (manager.get("/nights/{march(5)}").body, manager.get("/flights/{march(5)}").body)
+    expect lift(manager, id) == "204" and lift(manager, id).starts_with("404")
+    expect flights(manager, 6) == "-ann -bo" and aboard(manager, 6) == ""
+    expect job_fields(manager, new, "arrive") == "03-07" and flights(manager, 7) == "+di +cy"
+    expect muster(manager, 5) == "(ann) (bo)" and flights(manager, 5) == "grounded"
+    expect (manager.get("/nights/{march(5)}").body, manager.get("/flights/{march(5)}").body) == past
+  })
+}
+
+test "a grounding can't be lifted once the day's last flight has been missed" with scenarios {
+  with_crew_change((manager, _) => {
+    id = grounded(manager, 5, 7)
+    wait(5 * day + 4h)
+    expect lift(manager, id) == "409 no_seats_home"
+    expect manager.get("/groundings").text_at("groundings.0.id") == id
+
+    expect set_flight(manager, 6, "late", "18:00", 2).status() == 200 and lift(manager, id) == "204"
+    expect flights(manager, 6) == "grounded, -ann -bo"
+  })
+}
+
+test "a lifting leaves the days that another grounding covers" with scenarios {
+  with_crew_change((manager, _) => {
+    (first, second) = (grounded(manager, 5, 8), grounded(manager, 5, 6))
+    expect lift(manager, first) == "204"
+    expect flights(manager, 5) == "grounded" and flights(manager, 6) == "-ann -bo"
+
+    // Once Ann has gone home, she couldn't get back for this job.
+    _ = grounded(manager, 6, 8)
+    job = book(manager, "ann", 7, 8)
+    expect lift(manager, second) == "409 grounded"
+    _ = manager.post("/jobs/{job}/cancel", "")
+    expect lift(manager, second) == "204" and flights(manager, 5) == "-ann -bo"
+    expect aboard(manager, 7) == "" and flights(manager, 7) == "grounded"
+  })
+}
+
+test "after a lifting, a stranded medic is kept until her relief comes" with scenarios {
+  with_crew_change((manager, _) => {
+    _ = book(manager, "ed", 2, 10)
+    expect lift(manager, grounded(manager, 5, 7)) == "204"
+    expect muster(manager, 5) == "[ann] ed" and muster(manager, 7) == "cy di ed"
+  })
+}
+
+test "after a lifting, a medic who was due home goes, if another was to be kept" with scenarios {
+  with_ample_seats(manager => {
+    _ = set_duty(manager, "medic", "ann flo")
+    id = book(manager, "ann", 1, 10)
+    _ = book(manager, "bo", 1, 10)
+    _ = book(manager, "flo", 1, 5)
+    cancel = "/jobs/{id}/cancel?from={march(5)}"
+    is_canceled_first = each(true, false)
+    if is_canceled_first { _ = manager.post(cancel, "") }
+    fog = grounded(manager, 5, 7)
+    if not is_canceled_first { _ = manager.post(cancel, "") }
+    _ = set_duty(manager, "medic", "ann flo")  // Replanning doesn't forget who was due home.
+
+    expect muster(manager, 6) == "(ann) bo (flo)" and lift(manager, fog) == "204"
+    expect flights(manager, 5) == "-flo" and muster(manager, 6) == "[ann] bo"
+  })
+}

@@ -122,6 +122,6 @@ test "a stranger can read nothing, and only the manager sets up the platform" wi
       expect planner.post(path, `{}`).status() == 403
     }
 
-    expect planner.delete("/outages/1").status() == 403
+    for path in ["/outages/1", "/groundings/1"] { expect planner.delete(path).status() == 403 }
   })
 }

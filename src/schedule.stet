@@ -135,7 +135,9 @@ fn Planning.night(self, state: State, day: Day) -> Night {
   proved require @describes(state) and @first <= day < @end
   claim if succeeds { state.allows(day, result.berths) }
 
-  Crew { sleepers, on_duty, kept_for_duty, stranded, .. } = if @weather.is_grounded(day) {
+  Crew { sleepers, on_duty, kept_for_duty, stranded, kept_if_lifted, .. } = if @weather.is_grounded(
+    day
+  ) {
     @grounded_crew(state, day, state.night(day - 1).shifts())
   } else {
     @crew(state, day)
@@ -153,7 +155,7 @@ fn Planning.night(self, state: State, day: Day) -> Night {
 
   prove lists_jobs(@jobs, state.jobs, day)
   prove has_right_people(state.jobs, state.absences, state.duties, day, berths)
-  Night { berths, on_duty, kept_for_duty, stranded }
+  Night { berths, on_duty, kept_for_duty, stranded, kept_if_lifted }
 }
 
 fn Planning.settle_flights(self, edit state: State, day: Day) {
@@ -239,6 +241,7 @@ data Crew {
   on_duty: Map<Text, Text>,
   kept_for_duty: List<Text> = [],
   stranded: Set<Text> = Set(),
+  kept_if_lifted: List<Text> = [],
 }
 
 // For a day on which flights can leave.
@@ -322,13 +325,16 @@ fn Planning.grounded_crew(self, state: State, day: Day, last_night: Map<Text, Sh
 
   stranded = people.filter(worker => not sleepers.has(worker))
   tonight = state.night(day)
+  idle = @idle_workers(tonight, sleepers).filter(worker => people.has(worker))
+  needed = @with_available_holders(state, day, Set.of(sleepers.keys()), idle)
+  kept_if_lifted = idle.filter(worker => needed.has(worker))
   for worker in stranded {
     sleepers[worker] = last_night.get(worker) else tonight.berths[worker].sleeps
   }
 
   on_duty =
     roster.fill_duties(@duties, people, day, holder => not state.is_away(holder, Span.only(day)))
-  Crew { on_duty, people, sleepers, stranded }
+  Crew { on_duty, people, sleepers, stranded, kept_if_lifted }
 }
 
 spec fn Planning.is_last_holder(self, worker: Str, sleepers: Map<Text, Shift>) -> Bool {
@@ -345,7 +351,7 @@ fn Planning.idle_workers(self, booked: Night, working: Map<Text, Shift>) -> List
   }
 
   idle = booked.berths.keys().filter(worker => not working.has(worker))
-  idle.sorted().sorted_by(worker => @favored.has(worker))
+  idle.sorted().sorted_by(worker => (@favored.has(worker), not booked.is_due_home(worker)))
 }
 
 // Adds the last holders from among the idle who aren't away. It looks only at the absences of those
