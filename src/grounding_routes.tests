@@ -479,3 +479,36 @@ test "after a lifting, a medic who was due home goes, if another was to be kept"
     expect flights(manager, 5) == "-flo" and muster(manager, 6) == "[ann] bo"
   })
 }
+
+test "someone who landed today and was to go straight home is stranded on their own shift"
+    with scenarios {
+  with_ample_seats(manager => {
+    _ = set_flight(manager, 1, "late", "18:00", 4)
+    id = book(manager, "ann* bo", 1, 4)
+    wait(4h)
+    _ = manager.post("/jobs/{id}/cancel", "")
+    _ = set_flight(manager, 1, "late", "19:00", 4)
+    expect aboard(manager, 1) == "" and flights(manager, 1) == "+ann +bo, -ann -bo"
+
+    expect effects(ground(manager, 1, 3)) == ["ann bo", "", "", ""]
+    for night in [1, 2] {
+      expect listed(manager, night).map(it => it.sleeps) == ["day", "night"]
+    }
+  })
+}
+
+test "the stranded keep their cabin ahead of someone who landed today and was to have it"
+    with scenarios {
+  with_ample_seats(manager => {
+    _ = book(manager, "ann bo", 1, 2)
+    for (name, hour) in [("late", "18:00"), ("noon", "12:00")] {
+      expect set_flight(manager, 2, name, hour, 1).status() == 200
+    }
+
+    _ = book(manager, "cy*", 2, 4)
+    wait(day + 4h)
+    expect cabins_on(manager, 1) == "ann:a bo:a" and cabins_on(manager, 2) == "cy:a"
+    expect effects(ground(manager, 2, 3)) == ["bo", "", "", ""]
+    expect cabins_on(manager, 2) == "bo:a cy:b" and cabins_on(manager, 3) == "cy:b"
+  })
+}

@@ -6,6 +6,7 @@ import ./night { Berth, Night }
 import ./site { Cabin, Facility, Outage, Station }
 import ./state { Berths, State, applies, at_station, has_room, in_cabin, keeps_shifts_apart }
 import ./trouble { Cause, Trouble }
+import ./weather { Weather }
 
 // The platform's cabins and stations, with each cabin's position among them, and the outages to
 // come.
@@ -214,14 +215,16 @@ fn by_name(quarters: Quarters, bunks: [Bunk]) -> Berths {
 }
 
 // Last night's cabin comes before the one that was planned, so that nobody moves during a stay.
-// Tonight it's the other way round, since people have been told where they sleep.
+// Tonight it's the other way round, since people have been told where they sleep, unless that list
+// counted on the beds of some who have just been stranded.
 fn Housing.sleepers(self, state: State, day: Day, crew: Map<Text, Shift>) -> List<Sleeper> {
   claim every sleeper in result { crew.get(sleeper.worker) == some(sleeper.sleeps) }
   claim every worker, _ in crew {
     any sleeper in result { sleeper.worker == worker }
   }
 
-  (first, second) = if day == @today { (day, day - 1) } else { (day - 1, day) }
+  is_told = day == @today and not is_newly_stranded(state, day, crew)
+  (first, second) = if is_told { (day, day - 1) } else { (day - 1, day) }
   (first_choice, second_choice) = (state.night(first), state.night(second))
   var settled = List<Sleeper>(), others = List<Sleeper>()
   for worker, sleeps in crew {
@@ -233,6 +236,12 @@ fn Housing.sleepers(self, state: State, day: Day, crew: Map<Text, Shift>) -> Lis
   }
 
   settled + others
+}
+
+fn is_newly_stranded(state: State, day: Day, crew: Map<Text, Shift>) -> Bool {
+  listed = state.night(day)
+  crew.any((worker, _) => not listed.berths.has(worker))
+    and Weather.new(state, day).is_grounded(day)
 }
 
 // Someone who changes shift gives up their cabin, so that they don't turn a cabin mate out.

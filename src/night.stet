@@ -14,6 +14,8 @@ pub data Night {
   kept_for_duty: List<Text> = [],
   stranded: Set<Text> = Set(),
   kept_if_lifted: List<Text> = [],
+  // The shifts of those who landed that day and are to fly home again, in case they're stranded.
+  visitors: Map<Text, Shift> = Map(),
 }
 
 pub fn Night.people(self) -> Set<Text> { Set.of(@berths.keys()) }
@@ -21,6 +23,12 @@ pub fn Night.people(self) -> Set<Text> { Set.of(@berths.keys()) }
 // Whether the worker is aboard only because of the weather.
 pub fn Night.is_due_home(self, worker: Str) -> Bool {
   @stranded.has(worker) and not @kept_if_lifted.has(worker)
+}
+
+// The shift of someone who landed that day. Nights that were saved before there were groundings
+// have no visitors, and those are taken to sleep at night.
+pub fn Night.shift_of_arrival(self, worker: Str) -> Shift {
+  @berths.get(worker)?.sleeps else @visitors.get(worker) else :night
 }
 
 pub fn Night.shifts(self) -> Map<Text, Shift> {

@@ -155,7 +155,17 @@ fn Planning.night(self, state: State, day: Day) -> Night {
 
   prove lists_jobs(@jobs, state.jobs, day)
   prove has_right_people(state.jobs, state.absences, state.duties, day, berths)
-  Night { berths, on_duty, kept_for_duty, stranded, kept_if_lifted }
+  visitors = @visitors(state, day, sleepers)
+  Night { berths, on_duty, kept_for_duty, stranded, kept_if_lifted, visitors }
+}
+
+// Those who have landed today, but aren't among tonight's sleepers.
+fn Planning.visitors(self, state: State, day: Day, sleepers: Map<Text, Shift>) -> Map<Text, Shift> {
+  if day != @today { return Map() }
+  (last_night, tonight) = (state.night(day - 1), state.night(day))
+  landed =
+    state.aboard_on(day, @now).filter(it => not last_night.berths.has(it) and not sleepers.has(it))
+  Map.of(landed.keys(), worker => (copy worker, tonight.shift_of_arrival(worker)))
 }
 
 fn Planning.settle_flights(self, edit state: State, day: Day) {
@@ -329,7 +339,7 @@ fn Planning.grounded_crew(self, state: State, day: Day, last_night: Map<Text, Sh
   needed = @with_available_holders(state, day, Set.of(sleepers.keys()), idle)
   kept_if_lifted = idle.filter(worker => needed.has(worker))
   for worker in stranded {
-    sleepers[worker] = last_night.get(worker) else tonight.berths[worker].sleeps
+    sleepers[worker] = last_night.get(worker) else tonight.shift_of_arrival(worker)
   }
 
   on_duty =

@@ -31,7 +31,7 @@ pub type State {
   // by id
   pub groundings: store.Table<Text, Grounding, store.InMemory, GroundingIndexes> = store.Table(),
   pub jobs: store.Table<Text, Job, store.InMemory, JobIndexes> = store.Table(),  // by id
-  pub nights: store.Table<Day, Frozen<Night>> = store.Table(),  // only those with someone aboard
+  pub nights: store.Table<Day, Frozen<Night>> = store.Table(),  // only those that list someone
 }
 
 pub State is store.Tables
@@ -196,7 +196,7 @@ pub fn State.set_night(edit self, day: Day, take night: Night) -> Bool {
     return false
   }
 
-  if night.berths.is_empty() { @nights.remove(day) } else { @nights.put(day, Frozen.of(night)) }
+  if night == Night {} { @nights.remove(day) } else { @nights.put(day, Frozen.of(night)) }
   true
 }
 
