@@ -9,6 +9,7 @@ import ./release { Release }
 import ./schedule
 import ./state { State }
 import ./trouble { Trouble }
+import ./weather { Weather }
 
 // A search may replan the whole horizon several times.
 pub const route_options = http.Options { time_limit: 2m }
@@ -57,6 +58,7 @@ fn Trials.new(
 ) -> Trials {
   var nights = need.nights()
   for it in candidates { nights = nights.joined(it.freed) }
+  nights = Weather.new(state, calendar.day_of(now)).around(nights)
   places = state.jobs_during(nights).sum(((_, job)) => job.team.size)
   one_trial = (nights.end - nights.first) * (1 + places + state.cabins.size())
 
@@ -108,7 +110,7 @@ type Fate = untried | chosen(Day) | put_back
 data Candidate { id: Text, booked: Job, deferred: Job, freed: Span, fate: Fate = :untried }
 
 // `trial` has the chosen jobs deferred. `candidates` has the least valuable first.
-type Search { trial: State, now: Moment, need: Span, candidates: List<Candidate> }
+type Search { trial: State, now: Moment, weather: Weather, need: Span, candidates: List<Candidate> }
 
 // Within a priority, a job that hasn't begun goes before one that has, and then the later request.
 fn Search.new(state: State, now: Moment, need: Need) -> Search {
@@ -128,7 +130,8 @@ fn Search.new(state: State, now: Moment, need: Need) -> Search {
   candidates.sort_by(it => it.id[..])
   candidates.reverse()
   candidates.sort_by(it => (it.booked.priority.rank, it.booked.nights.first <= today))
-  Search { trial: copy state, now, need: need.nights(), candidates }
+  weather = Weather.new(state, today)
+  Search { trial: copy state, now, weather, need: need.nights(), candidates }
 }
 
 fn Search.decide(edit self, at: Size, fate: Fate) {
@@ -167,10 +170,11 @@ fn Search.choose_enough(edit self) {
   var day = @need.first, side_effect: Trouble? = none
   while @next_trouble(day) is some(trouble) {
     day = trouble.day
-    if @candidates.find_where(it => it.fate is :untried and it.would_ease(trouble)) is some(next) {
+    if @candidates.find_where(it => it.fate is :untried and it.would_ease(trouble, @weather))
+        is some(next) {
       @decide(next, :chosen(day))
     } else if @candidates.find_last_where(
-      it => it.fate is :chosen(_) and it.may_have_caused(trouble)
+      it => it.fate is :chosen(_) and it.may_have_caused(trouble, @weather)
     ) is some(culprit) {
       @decide(culprit, :put_back)
       side_effect = trouble
@@ -196,13 +200,16 @@ fn Search.spare(edit self) {
   }
 }
 
-fn Candidate.would_ease(self, trouble: Trouble) -> Bool {
+// A job frees no bed on a grounded night, unless its team is gone before flights stop.
+fn Candidate.would_ease(self, trouble: Trouble, weather: Weather) -> Bool {
   day = trouble.day
+  since_flights = Span { first: weather.deciding_night(day), end: day + 1 }
   match trouble.cause {
-    :no_beds(_, _) | :no_lifeboat_places(_, _) | :no_cabins_for_shifts => @freed.has(day)
+    :no_beds(_, _) | :no_lifeboat_places(_, _) => @freed.has(since_flights.first)
+    :no_cabins_for_shifts => @freed.overlap(since_flights) is not none
     :two_shifts(worker) | :grounded(worker) => @frees_any([worker], day)
     :no_seats_out(passengers, _) => @frees_any(passengers, day)
-    :no_seats_home(passengers, _) => @frees_any(passengers, day - 1)
+    :no_seats_home(passengers, _) => @frees_any(passengers, weather.deciding_night(day - 1))
     :duty_unfilled(_) | :no_handover => false
   }
 }
@@ -211,17 +218,16 @@ fn Candidate.frees_any(self, workers: [Text], night: Day) -> Bool {
   @freed.has(night) and workers.any(worker => @booked.needs(worker, night))
 }
 
-fn Candidate.may_have_caused(self, trouble: Trouble) -> Bool {
-  is_near = @freed.first <= trouble.day <= @freed.end
+fn Candidate.may_have_caused(self, trouble: Trouble, weather: Weather) -> Bool {
+  is_near = @freed.first <= trouble.day <= weather.clear_day(@freed.end)
   match trouble.cause {
     :no_seats_out(passengers, _) | :no_seats_home(passengers, _) =>
       is_near and @booked.team.any(place => passengers.has(place.worker))
+    :grounded(worker) => @frees_any([worker], weather.deciding_night(trouble.day))
     :no_handover => is_near
-    :no_beds(_, _)
-      | :no_lifeboat_places(_, _)
-      | :no_cabins_for_shifts
-      | :two_shifts(_)
-      | :grounded(_)
-      | :duty_unfilled(_) => false
+
+    // Otherwise a last holder is kept, and those who are idle take no cabin.
+    :duty_unfilled(_) | :no_cabins_for_shifts => is_near and weather.is_grounded(trouble.day)
+    :no_beds(_, _) | :no_lifeboat_places(_, _) | :two_shifts(_) => false
   }
 }

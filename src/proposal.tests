@@ -7,6 +7,7 @@ import ./scenes {
   aboard, book, job_json, new_planner, set_duty, set_flight, with_field, with_platform,
 }
 import ./site
+import ./weather
 
 fn ask(client: TestClient, team: Str, arrive: Int, depart: Int) -> Reply {
   client.post("/jobs/proposal", job_json(team, arrive, depart, "urgent"))
@@ -181,7 +182,12 @@ test "no choice of jobs works with a lower priority than a proposal's, or if the
       if ranks.size == 5 { break }
     }
 
-    for _ in 0..12 {
+    for round in 0..18 {
+      if round == 12 {
+        from = 3 + rng.below(3)
+        _ = manager.post("/groundings", scenes.days_json(from, from + 1 + rng.below(2)))
+      }
+
       body = some_job(edit rng, "urgent")
       reply = manager.post("/jobs/proposal", body)
       var highest = 3
@@ -253,4 +259,74 @@ test "a proposal defers nothing just when its request works as it is" (seed: u32
       }
     }
   }
+}
+
+// Four beds, and fog on the days 4 and 5. Each job is named after its team, and has its dates.
+fn in_fog(jobs: [(Str, job.Priority, Int, Int)]) -> State {
+  var state = State {}
+  state.stations.put("east", site.Station { places: 9 })
+  for name in ["a", "b"] {
+    state.cabins.put(name, site.Cabin { beds: 2, station: "east" })
+  }
+
+  for date in 1..=9 {
+    state.flights.put((date, "am"), flight.Flight {
+      time: time.time_of_day(Moment.epoch()),
+      seats: 4,
+    })
+  }
+
+  state.groundings.put("fog", weather.Grounding { days: Span { first: 4, end: 6 } })
+  for (team, priority, first, end) in jobs {
+    state.jobs.put(team, job_for(team, priority, Span { first, end }))
+  }
+
+  schedule.replan(edit state, Moment.epoch(), Span { first: 1, end: 9 })
+  state
+}
+
+// What's proposed for urgent work by Flo on the nights 2 and 3, which leaves her stranded.
+fn proposed_in_fog(state: State) -> List<Text> {
+  var wished = copy state
+  nights = Span { first: 2, end: 4 }
+  wished.jobs.put("urgent", job_for("flo", :urgent, nights))
+  propose(wished, Moment.epoch(), :work("urgent", :urgent, nights), each(usual_effort, 0)).defer
+}
+
+test "a job is proposed for the bed or the seat that its team would take once it's stranded" {
+  var state = in_fog([("ann", :low, 1, 3), ("bo", :normal, 1, 4), ("cy", :high, 1, 4)])
+  if each(true, false) {
+    outage = site.Outage { kind: :station, name: "east", usable: 2, nights: Span.only(5) }
+    state.outages.put("1", outage)
+  } else {
+    _ = state.flights.update((6, "am"), it => it.seats = 2)
+  }
+
+  expect proposed_in_fog(state) == ["bo"]
+}
+
+test "a job isn't proposed if its worker would be left ashore for other work" {
+  state = in_fog([
+    ("ann", :low, 1, 4),
+    ("ann bo", :low, 5, 6),
+    ("bo", :high, 1, 4),
+    ("cy", :normal, 1, 4),
+  ])
+  expect proposed_in_fog(state) == ["cy"]
+}
+
+test "no proposal counts on the bed of someone who'd be stranded" with scenarios {
+  with_platform(manager => {
+    _ = book(manager, "ann bo cy", 1, 9, "low")
+    expect manager.post("/groundings", scenes.days_json(4, 6)).status() == 201
+    expect proposed(manager, "ed flo", 3, 5) == "ann bo cy"
+    outage = `{"kind":"cabin","name":"a","from":"2027-03-04","until":"2027-03-05"}`
+    expect manager.post("/outages/proposal", outage).text_at("error") == "no_beds"
+    expect ask(manager, "ed", 5, 7).text_at("error") == "grounded"
+
+    // A job that hasn't begun is deferred altogether, so its team never comes.
+    _ = manager.post("/jobs/{manager.get("/jobs").text_at("items.0.id")}/cancel", "")
+    later = book(manager, "ann bo cy", 2, 9, "low")
+    expect manager.post("/outages/proposal", outage).json_at("defer") == json.encode([later])
+  })
 }
