@@ -125,3 +125,21 @@ test "a stranger can read nothing, and only the manager sets up the platform" wi
     for path in ["/outages/1", "/groundings/1"] { expect planner.delete(path).status() == 403 }
   })
 }
+
+test "when a grounding races a booking and an absence, nobody flies in the fog" with scenarios {
+  with_platform(manager => {
+    _ = book(manager, "ann", 1, 9)  // It has begun, so her absence leaves it its earlier nights.
+    requests: List<(Text, Text)> = [
+      ("/groundings", scenes.days_json(4, 6)),
+      ("/jobs", job_json("bo", 5, 8)),
+      ("/workers/ann/absences", scenes.days_json(5, 7)),
+    ]
+
+    statuses = simulate(
+      only: [],
+      () => tasks.map_index(3, n => manager.post(requests[n].0, requests[n].1).status()),
+    )
+    expect statuses is [201, 201 | 409, 201] and aboard(manager, 5) == "ann"
+    expect aboard(manager, 6) == if statuses[1] == 201 { "bo" } else { "" }
+  })
+}

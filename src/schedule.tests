@@ -30,6 +30,7 @@ data Booking {
   first: Int,
   end: Int,
   is_urgent: Bool,
+  missed: Set<(Text, Int)> = Set(),  // by those who were held ashore
 }
 
 fn some_booking(edit rng: Rng, today: Int, is_urgent: Bool) -> Booking {
@@ -85,6 +86,7 @@ data Model {
   today: Int = 1,
   jobs: List<Booking> = [],
   away: Set<(Text, Int)> = Set(),
+  groundings: Map<Text, (Int, Int)> = Map(),
   lists: List<List<Text>> = List<List<Text>>.filled(11, []),
 }
 
@@ -96,11 +98,23 @@ fn Model.stop(edit self, id: Str, from: Int) {
   }
 }
 
-// Each list that would be right for the night. There's a choice only of which idle medic stays.
-fn Model.right_lists(self, night: Int) -> List<List<Text>> {
-  teams =
-    @jobs.filter(job => job.first <= night < job.end).flat_map(job => job.essential + job.others)
+fn Model.is_grounded(self, night: Int) -> Bool {
+  @groundings.any((_, (from, until)) => from <= night < until)
+}
+
+// Each list that would be right for the night, given the one before. There's a choice only of which
+// idle medic stays.
+fn Model.right_lists(self, night: Int, last_night: List<Text>) -> List<List<Text>> {
+  teams = @jobs
+    .filter(job => job.first <= night < job.end)
+    .flat_map(job => job.essential + job.others.filter(badge => not job.missed.has((badge, night))))
   working = Set.of(teams).keys().filter(badge => not @away.has((badge, night))).sorted()
+  if @is_grounded(night) {
+    has_medic = last_night.any(badge => medics.has(badge) and not @away.has((badge, night)))
+    is_right = working.all(badge => last_night.has(badge)) and (has_medic or last_night.is_empty())
+    return if is_right { [last_night] } else { [] }
+  }
+
   if working.is_empty() or working.any(badge => medics.has(badge)) { return [working] }
   idle_medics = @lists[night].filter(badge => medics.has(badge) and not @away.has((badge, night)))
   idle_medics.map(medic => (working + [medic]).sorted())
@@ -112,7 +126,50 @@ fn fits(list: [Text]) -> Bool {
 }
 
 fn Model.works(self) -> Bool {
-  every night in @today..10 { @right_lists(night).any(list => fits(list)) }
+  var ways: List<List<Text>> = [@lists[@today - 1]]
+  for night in @today..10 {
+    ways =
+      Set.of(ways.flat_map(last => @right_lists(night, last))).keys().filter(list => fits(list))
+  }
+
+  not ways.is_empty()
+}
+
+// Grounds the flights or lifts a grounding, as `step` takes other steps.
+fn Model.change_weather(edit self, edit rng: Rng, manager: TestClient) -> Bool {
+  if rng.below(3) == 0 and rng.choice(@groundings.keys()) is some(id) {
+    _ = @groundings.swap_remove(id)
+    return manager.delete("/groundings/{id}").status() == 204
+  }
+
+  from = @today + rng.below(10 - @today)
+  until = min(from + 1 + rng.below(2), 10)
+  reply = manager.post("/groundings", scenes.days_json(from, until))
+  is_done = reply.status() == 201
+  @groundings[if is_done { reply.text_at("id") } else { "refused" }] = (from, until)
+
+  var clear_day = until, delayed = List<Text>(), deferred = List<Text>()
+  while @is_grounded(clear_day) { clear_day += 1 }
+  on_board = @lists[from - 1]
+  for edit job in @jobs {
+    if max(job.first, from) >= min(job.end, clear_day) { continue }
+    for badge in job.others.filter(it => not on_board.has(it)) {
+      for night in from..clear_day { job.missed.add((badge, night)) }
+    }
+
+    if job.essential.all(badge => on_board.has(badge)) { continue }
+    if job.end > clear_day { delayed.push(job.id) } else { deferred.push(job.id) }
+    job.first = min(clear_day, job.end)  // Any job that started earlier has its team aboard.
+  }
+
+  if not is_done { return false }
+  held =
+    Set.of(@lists[from..clear_day].flat_map(list => list)).keys().filter(it => not on_board.has(it))
+  expect reply.json_at("held_ashore") == json.encode(held.sorted())
+  expect reply.json_at("delayed") == json.encode(delayed)
+  expect List.filled_by(reply.int_at("deferred.size"), n => reply.text_at("deferred.{n}.job"))
+    == deferred
+  true
 }
 
 // Takes one step on the server and in the model, and returns whether the server agreed to it.
@@ -165,21 +222,25 @@ fn Model.step(edit self, edit rng: Rng, manager: TestClient) -> Bool {
   }
 }
 
-test "the server agrees with a plain model of the spec" (seed: u32) with scenarios {
-  set_time_limit(5m)
+fn compare_with_model(seed: u32, has_fog: Bool) {
   with_platform(manager => {
     _ = set_duty(manager, "medic", medics.join(" "))
     var rng = random.new(seed), model = Model {}
     for step in 1..=40 {
       var next = copy model
-      is_done = next.step(edit rng, manager)
+      is_done = if has_fog and rng.below(4) == 0 {
+        next.change_weather(edit rng, manager)
+      } else {
+        next.step(edit rng, manager)
+      }
+
       expect is_done == next.works()
       if is_done { model = next }
 
       for night in 1..10 {
         list = aboard(manager, night).words().map<Text>(badge => badge)
         expect if is_done and night >= model.today {
-          model.right_lists(night).has(list)
+          model.right_lists(night, model.lists[night - 1]).has(list)
         } else {
           list == model.lists[night]
         }
@@ -193,6 +254,16 @@ test "the server agrees with a plain model of the spec" (seed: u32) with scenari
       }
     }
   })
+}
+
+test "the server agrees with a plain model of the spec" (seed: u32) with scenarios {
+  set_time_limit(5m)
+  compare_with_model(seed, has_fog: false)
+}
+
+test "the server agrees with the model as groundings come and go" (seed: u32) with scenarios {
+  set_time_limit(5m)
+  compare_with_model(seed, has_fog: true)
 }
 
 fn some_outage(edit rng: Rng, from: Int, until: Int) -> Text {
@@ -249,11 +320,30 @@ fn any_change(edit rng: Rng, manager: TestClient, today: Int) -> Reply {
   }
 }
 
+// It's most often for today or soon after, when flights may have left.
+fn any_weather(edit rng: Rng, manager: TestClient, today: Int) -> Reply {
+  list = manager.get("/groundings")
+  count = list.int_at("groundings.size")
+  if rng.below(3) < count {
+    return manager.delete("/groundings/{list.text_at("groundings.{rng.below(count)}.id")}")
+  }
+
+  from = today + rng.below(1 + rng.below(4))
+  body = scenes.days_json(from, from + 1 + rng.below(2))
+  (asked, sent) = (manager.post("/groundings/proposal", body), manager.post("/groundings", body))
+  expect asked.body
+    == if sent.status() == 201 {
+      sent.body.replace("\"id\":\"{sent.text_at("id")}\",", "")
+    } else {
+      sent.body
+    }
+
+  sent
+}
+
 // A change that the audit has to stop gets a 500, so this fails if the scheduler ever breaks a
 // rule.
-test "no mix of small flights, outages, duties and passing hours breaks a rule" (seed: u32)
-    with scenarios {
-  set_time_limit(5m)
+fn make_any_changes(seed: u32, has_fog: Bool) {
   with_platform(manager => {
     _ = manager.put("/stations/west", `{"places":2}`)
     _ = manager.put("/cabins/c", `{"beds":3,"station":"west"}`)
@@ -261,6 +351,9 @@ test "no mix of small flights, outages, duties and passing hours breaks a rule" 
     for step in 0..100 {
       today = 1 + (9 + step) / 24
       expect any_change(edit rng, manager, today).status() is 200 | 201 | 409
+      if has_fog and rng.below(4) == 0 {
+        expect any_weather(edit rng, manager, today).status() is 201 | 204 | 409
+      }
 
       // All that's shown of a day stays the same once it has passed.
       for list in ["nights", "flights"] {
@@ -272,6 +365,17 @@ test "no mix of small flights, outages, duties and passing hours breaks a rule" 
       wait(1h)
     }
   })
+}
+
+test "no mix of small flights, outages, duties and passing hours breaks a rule" (seed: u32)
+    with scenarios {
+  set_time_limit(5m)
+  make_any_changes(seed, has_fog: false)
+}
+
+test "nor does any such mix with groundings and liftings" (seed: u32) with scenarios {
+  set_time_limit(5m)
+  make_any_changes(seed, has_fog: true)
 }
 
 // Whether these people could stay for the rest of the plan. `crews` is who works on each night.
