@@ -23,6 +23,8 @@ data Job is Json {
 }
 
 data Proposal is Json { defer: List<Text> }
+data Days is Json { from: time.Date, until: time.Date }
+data Grounded is Json { id: Text, stranded: List<Text>, held_ashore: List<Text> }
 data Night is Json { aboard: Int }
 
 const horizon = 730
@@ -88,7 +90,7 @@ fn Platform.set_up(self) {
     @put("/duties/d{n}", json.object().put("holders", holders).finish())
   }
 
-  for date in ["{@date(1)}", "{@date(horizon)}"] {
+  for date in ["{@date(1)}", "{@date(15)}", "{@date(16)}", "{@date(30)}", "{@date(horizon)}"] {
     for n in 0..6 { @put("/flights/{date}/f{n}", `{"time":"12:00","seats":200}`) }
   }
 
@@ -103,6 +105,23 @@ fn Platform.expect_aboard(self, count: Int) {
   if @api.get_json<Night>("/nights/{date}").aboard != count {
     panic("the list should have {count} people")
   }
+}
+
+// Grounds the flights for 14 days.
+fn Platform.ground(self, days_ahead: Int) -> Grounded {
+  body = json.encode(Days { from: @date(days_ahead), until: @date(days_ahead + 14) })
+  _ = @api.post("/groundings/proposal", :json(body))
+  @api.post_json<Grounded>("/groundings", body)
+}
+
+// Fog delays everyone, and then strands a team in the last 48 beds, until it's lifted.
+fn Platform.weather_fog(self) {
+  if @ground(1).held_ashore.size != 952 { panic("everyone should be held ashore") }
+  visit = Job { ..@job("low", 1_152, 48), arrive: @date(15), depart: @date(16) }
+  _ = @api.post("/jobs", :json(json.encode(visit)))
+  fog = @ground(16)
+  if fog.stranded.size != 48 { panic("the team should be stranded") }
+  _ = @api.request("/groundings/{fog.id}", web.Request { method: "DELETE" })
 }
 
 fn main() {
@@ -121,6 +140,7 @@ fn main() {
     json.encode(platform.job("urgent", 1_000, 152)),
   ).defer
   _ = platform.api.post("/jobs", :json(json.encode(platform.job("urgent", 1_000, 152, defer))))
+  platform.weather_fog()
 
   // It's really on the disk.
   _ = exec.stop(server, :kill, 0s)
