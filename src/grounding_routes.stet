@@ -9,7 +9,7 @@ import ./calendar { Day, Span, date_of }
 import ./grounding { Effects }
 import ./proposal
 import ./schedule
-import ./state { database }
+import ./state { database, other_days_keep_weather }
 import ./weather { most_days }
 
 pub fn add_routes(edit router: http.Router<Text>) {
@@ -77,7 +77,9 @@ fn add_grounding(manager: Staff<Text>, request: Request, new: NewGrounding) -> R
 fn lift_grounding(manager: Staff<Text>, request: Request, id: Str) -> Response {
   database.write(request, manager, (state, tx) => {
     days = error.found(state.groundings.get(id)).days
+    spec was = state
     state.groundings.remove(id)
+    proof other_days_keep_weather(state, was, days)
     schedule.replan(edit state, tx.now, days)
     http.empty(204)
   })

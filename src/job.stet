@@ -221,6 +221,11 @@ pub spec fn Job.depends_on(self, worker: Str, night: Day) -> Bool {
   }
 }
 
+// Whether the worker is essential on a night that the job runs.
+pub spec fn Job.relies_on(self, worker: Str) -> Bool {
+  any night: Day { @runs_on(night) and @depends_on(worker, night) }
+}
+
 // The first of those nights on which the worker is essential.
 fn Job.first_night_without(self, worker: Str, away: Span) -> Day? {
   claim if result is some(first) { away.has(first) and @depends_on(worker, first) }
@@ -324,6 +329,65 @@ spec fn is_filled(team: [Place], place: Place, by: Str, night: Day) -> Bool {
 // Fits the job to the grounding `id`. On the nights of `fog`, which end on the clear day, only
 // those who are `aboard` can work.
 pub fn Job.wait_out(edit self, fog: Span, aboard: Set<Text>, id: Str) {
+  // The harm: the job never runs with anyone who is held ashore.
+  claim every worker: Text {
+    every night: Day {
+      if fog.has(night) and @needs(worker, night) { aboard.has(worker) }
+    }
+  }
+
+  // Nobody is given a night.
+  claim every worker: Text {
+    every night: Day {
+      if @needs(worker, night) { (old self).needs(worker, night) }
+    }
+  }
+
+  // The nights before the fog are as they were, and so are those after it, unless it's deferred.
+  claim every night: Day {
+    if night < fog.first or (night >= fog.end and @stop == old @stop) {
+      @has_same_crew(old self, night)
+    }
+  }
+
+  // It's delayed or deferred only if it needs an essential worker who is held ashore.
+  claim (@nights == old @nights and @stop == old @stop)
+    or any night: Day { fog.has(night) and (old self).is_short(night, aboard) }
+
+  // One that starts before the fog loses no night until it's short of an essential worker.
+  claim every night: Day {
+    if (old self).nights.first < fog.first and (old self).runs_on(night) and not @runs_on(night) {
+      any short: Day {
+        short <= night and fog.has(short) and (old self).is_short(short, aboard)
+      }
+    }
+  }
+
+  // A delayed job was to start in the fog, now starts on the clear day, and keeps its status.
+  claim if @nights == old @nights {
+    @delayed_from == old @delayed_from
+  } else {
+    fog.has((old self).nights.first)
+      and @nights.first == fog.end
+      and @nights.end == (old self).nights.end
+      and @delayed_from == some((old self).delayed_from else (old self).nights.first)
+      and @stop == old @stop
+      and @rebooked_as == old @rebooked_as
+  }
+
+  claim @stop == old @stop or (@status() is :deferred and @stop?.reason == some(:grounding(id)))
+
+  // An essential worker loses nights only to a delay, and never all of them.
+  claim every worker: Text {
+    every night: Day {
+      if (old self).runs_on(night)
+          and (old self).depends_on(worker, night)
+          and not @depends_on(worker, night) {
+        fog.has(night) and night < @nights.first and @relies_on(worker)
+      }
+    }
+  }
+
   if @first_night_short(fog, aboard) is some(night) {
     if @nights.first < fog.first {
       @stop_from(night, :grounding(id))
@@ -334,7 +398,30 @@ pub fn Job.wait_out(edit self, fog: Span, aboard: Set<Text>, id: Str) {
     }
   }
 
-  missed = @running_nights(fog) else return
+  if @running_nights(fog) is some(missed) { @leave_helpers_ashore(missed, aboard) }
+}
+
+// Those who aren't essential, and aren't aboard, miss those nights.
+fn Job.leave_helpers_ashore(edit self, missed: Span, aboard: Set<Text>) {
+  claim self == Job { ..old self, team: @team }
+  claim every place in old @team {
+    every night: Day {
+      if place.nights.has(night)
+          and (place.is_essential or aboard.has(place.worker) or not missed.has(night)) {
+        is_filled(@team, place, place.worker, night)
+      }
+    }
+  }
+
+  claim every place in @team {
+    every night: Day {
+      if place.nights.has(night) {
+        is_filled(old @team, place, place.worker, night)
+          and (place.is_essential or aboard.has(place.worker) or not missed.has(night))
+      }
+    }
+  }
+
   @team = @team.flat_map(place => if place.is_essential or aboard.has(place.worker) {
     [place]
   } else {
@@ -347,8 +434,19 @@ fn Job.running_nights(self, nights: Span) -> Span? {
   Span.of(max(@nights.first, nights.first), min(@end(), nights.end))
 }
 
-// The first of those nights on which the job needs an essential worker who isn't aboard.
+// Whether the job needs an essential worker on that night who isn't aboard.
+pub spec fn Job.is_short(self, night: Day, aboard: Set<Text>) -> Bool {
+  @runs_on(night) and any place in @team {
+    place.is_essential and place.nights.has(night) and not aboard.has(place.worker)
+  }
+}
+
 fn Job.first_night_short(self, nights: Span, aboard: Set<Text>) -> Day? {
+  claim if result is some(first) { nights.has(first) and @is_short(first, aboard) }
+  claim every night: Day {
+    if nights.has(night) and @is_short(night, aboard) { result is some(first) and first <= night }
+  }
+
   running = try @running_nights(nights)
   var earliest: Day? = none
   for place in @team {
@@ -362,6 +460,14 @@ fn Job.first_night_short(self, nights: Span, aboard: Set<Text>) -> Day? {
 
 // Whether each essential worker would have a night left, if the job started on that day.
 fn Job.can_wait_until(self, day: Day) -> Bool {
+  claim if result {
+    day < @end() and every worker: Text {
+      if @relies_on(worker) {
+        any night in day..@end() { @depends_on(worker, night) }
+      }
+    }
+  }
+
   rest = Span.of(day, @end()) else return false
   @team.all(
     place => not place.is_essential
@@ -371,6 +477,22 @@ fn Job.can_wait_until(self, day: Day) -> Bool {
 }
 
 fn Job.delay_until(edit self, day: Day) {
+  require @nights.first < day < @nights.end
+  claim self == Job { ..old self, nights: @nights, team: @team, delayed_from: @delayed_from }
+  claim @nights.first == day and @nights.end == (old self).nights.end
+  claim @delayed_from == some((old self).delayed_from else (old self).nights.first)
+  claim every place in old @team {
+    every night: Day {
+      if place.nights.has(night) and night >= day { is_filled(@team, place, place.worker, night) }
+    }
+  }
+
+  claim every place in @team {
+    every night: Day {
+      if place.nights.has(night) { is_filled(old @team, place, place.worker, night) }
+    }
+  }
+
   missed = Span { first: @nights.first, end: day }
   @delayed_from = @delayed_from else @nights.first
   @nights = Span { first: day, end: @nights.end }

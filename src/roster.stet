@@ -92,16 +92,17 @@ pub fn with_last_holders(working: Set<Text>, idle: [Text], duties: Duties) -> Se
   aboard
 }
 
-// Names a holder for each duty from among those aboard who can serve. An empty platform needs none.
+// Names a holder for each duty from among those aboard who aren't off duty. An empty platform needs
+// none.
 pub fn fill_duties(
   duties: Duties,
   aboard: Set<Text>,
   night: Day,
-  can_serve: fn(Str) -> Bool,
+  off_duty: Set<Text> = Set(),
 ) -> Map<Text, Text> {
   claim succeeds
     == (aboard.is_empty() or every _, duty in duties {
-      any holder in duty.holders { aboard.has(holder) and can_serve(holder) }
+      any holder in duty.holders { aboard.has(holder) and not off_duty.has(holder) }
     })
 
   claim if succeeds and not aboard.is_empty() {
@@ -109,15 +110,16 @@ pub fn fill_duties(
       result.get(name) is some(holder)
         and duty.holders.has(holder)
         and aboard.has(holder)
-        and can_serve(holder)
+        and not off_duty.has(holder)
     }
   }
 
   var on_duty = Map<Text, Text>()
   if aboard.is_empty() { return on_duty }
   for name, duty in duties {
-    on_duty[name] = duty.holders.first_where(holder => aboard.has(holder) and can_serve(holder))
-      else fail Trouble { day: night, cause: :duty_unfilled(name) }
+    on_duty[name] = duty.holders.first_where(
+      holder => aboard.has(holder) and not off_duty.has(holder)
+    ) else fail Trouble { day: night, cause: :duty_unfilled(name) }
   }
 
   on_duty

@@ -15,12 +15,12 @@ pub spec fn State.is_safe(self, day: Day) -> Bool { @allows(day, @berths_on(day)
 pub spec fn State.allows(self, day: Day, berths: Berths) -> Bool {
   has_room(@cabins, @stations, @outages, day, berths)
     and keeps_shifts_apart(berths)
-    and fills_duties(@duties, berths)
-    and has_right_people(@jobs, @absences, @duties, day, berths)
+    and fills_duties(@duties, @absences, @groundings, day, berths)
+    and has_right_people(@jobs, @absences, @duties, @groundings, day, berths)
 }
 
 pub proof fn new_state_is_safe(day: Day) {
-  claim State {}.is_safe(day) and State {}.keeps_absences(day)
+  claim State {}.is_safe(day) and State {}.keeps_absences(day) and State {}.keeps_still(day)
 }
 
 // ## Beds and lifeboat places
@@ -166,10 +166,20 @@ proof fn order_is_ignored(state: State, day: Day, one: Berths, other: Berths) {
 
 // ## Duties
 
-pub spec fn fills_duties(duties: store.Table<Text, Duty>, berths: Berths) -> Bool {
+// Someone who is away can be aboard only on a grounded night, and then they don't count.
+pub spec fn fills_duties(
+  duties: store.Table<Text, Duty>,
+  absences: Absences,
+  groundings: Groundings,
+  day: Day,
+  berths: Berths,
+) -> Bool {
   berths.is_empty() or every name: Text {
     if duties.row(name) is some(duty) {
-      any holder in duty.holders { berths.has(holder) }
+      any holder in duty.holders {
+        berths.has(holder)
+          and not (is_grounded(groundings, day) and is_absent(absences, day, holder))
+      }
     }
   }
 }
@@ -198,11 +208,13 @@ pub spec fn is_last_holder(duties: store.Table<Text, Duty>, berths: Berths, work
 }
 
 // Every running job has its whole team, on their shifts. Anyone else is kept as a duty's last
-// holder, so the team of a job that's stopped is gone, but for them and those on other jobs.
+// holder, so the team of a job that's stopped is gone, but for them and those on other jobs. On a
+// grounded night, it's `keeps_still` that says who else is aboard.
 pub spec fn has_right_people(
   jobs: Jobs,
   absences: Absences,
   duties: store.Table<Text, Duty>,
+  groundings: Groundings,
   day: Day,
   berths: Berths,
 ) -> Bool {
@@ -213,6 +225,7 @@ pub spec fn has_right_people(
   })
     and every worker, berth in berths {
       is_wanted(jobs, day, worker, berth.sleeps)
+        or is_grounded(groundings, day)
         or (is_last_holder(duties, berths, worker)
           and not is_absent(absences, day, worker)
           and any other, theirs in berths { is_wanted(jobs, day, other, theirs.sleeps) })
@@ -221,9 +234,12 @@ pub spec fn has_right_people(
 
 pub proof fn cabins_are_ignored(state: State, day: Day, one: Berths, other: Berths) {
   require every worker: Text { one.get(worker)?.sleeps == other.get(worker)?.sleeps }
-  claim if fills_duties(state.duties, one) { fills_duties(state.duties, other) }
-  claim if has_right_people(state.jobs, state.absences, state.duties, day, one) {
-    has_right_people(state.jobs, state.absences, state.duties, day, other)
+  claim if fills_duties(state.duties, state.absences, state.groundings, day, one) {
+    fills_duties(state.duties, state.absences, state.groundings, day, other)
+  }
+
+  claim if has_right_people(state.jobs, state.absences, state.duties, state.groundings, day, one) {
+    has_right_people(state.jobs, state.absences, state.duties, state.groundings, day, other)
   }
 }
 
@@ -275,10 +291,12 @@ pub spec fn is_available(job: Job, absences: Absences, day: Day) -> Bool {
 
 // So a job that loses an essential worker has to stop, since it can't drop their place either. That
 // only passes to someone else while they're away, and not to another who was essential already.
+// Or the whole job is put off past grounded nights.
 pub spec fn State.keeps_essentials(self, was: State) -> Bool {
   every id: Text {
     if was.jobs.row(id) is some(earlier) {
-      @jobs.row(id) is some(job) and has_essentials(job, earlier, @absences)
+      @jobs.row(id) is some(job)
+        and (has_essentials(job, earlier, @absences) or only_waits(job, earlier, @groundings))
     }
   }
 }
@@ -292,6 +310,53 @@ pub spec fn has_essentials(job: Job, earlier: Job, absences: Absences) -> Bool {
         is_absent(absences, day, worker) and any other: Text {
           job.depends_on(other, day) and not earlier.depends_on(other, day)
         }
+      }
+    }
+  }
+}
+
+// ## Weather
+
+pub type Groundings = store.Table<Text, Grounding, store.InMemory, GroundingIndexes>
+
+pub spec fn is_grounded(groundings: Groundings, day: Day) -> Bool {
+  any id: Text {
+    groundings.row(id) is some(grounding) and grounding.days.has(day)
+  }
+}
+
+// A grounded night has exactly the people of the night before. That needn't hold tonight, since
+// some of today's flights may have left before the rest were grounded.
+pub spec fn State.keeps_still(self, day: Day) -> Bool {
+  day == Int.min_value() or not is_grounded(@groundings, day) or every worker: Text {
+    @berths_on(day).has(worker) == @berths_on(day - 1).has(worker)
+  }
+}
+
+// A change to the groundings leaves the other days as they were.
+pub proof fn other_days_keep_weather(state: State, was: State, changed: Span) {
+  require identical(state, State { ..was, groundings: state.groundings })
+  require every day: Day {
+    changed.has(day) or is_grounded(state.groundings, day) == is_grounded(was.groundings, day)
+  }
+
+  claim every day: Day {
+    if not changed.has(day) and was.is_safe(day) { state.is_safe(day) }
+  }
+
+  claim every day: Day {
+    if not changed.has(day) and was.keeps_still(day) { state.keeps_still(day) }
+  }
+}
+
+// An essential worker loses only grounded nights before the job now starts, and keeps a later one.
+pub spec fn only_waits(job: Job, earlier: Job, groundings: Groundings) -> Bool {
+  every worker: Text {
+    every day: Day {
+      if earlier.runs_on(day)
+          and earlier.depends_on(worker, day)
+          and not job.depends_on(worker, day) {
+        day < job.nights.first and is_grounded(groundings, day) and job.relies_on(worker)
       }
     }
   }

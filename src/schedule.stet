@@ -11,7 +11,8 @@ import ./night { Night }
 import ./roster
 import ./seating { Travel }
 import ./state {
-  Jobs, State, cabins_are_ignored, has_right_people, is_absent, is_last_holder, is_wanted,
+  Jobs, State, cabins_are_ignored, has_right_people, fills_duties, is_absent, is_grounded,
+  is_last_holder, is_wanted,
 }
 import ./trouble { Trouble }
 import ./weather { Weather }
@@ -24,6 +25,10 @@ pub fn replan(edit state: State, now: Moment, nights: Span) {
     keeps_nights_safe(state, old state, calendar.day_of(now), nights)
   }
 
+  claim if succeeds {
+    every day: Day { day >= nights.first or state.has_same_night(old state, day) }
+  }
+
   planning = Planning.new(state, now, nights)
   unsettled = copy state
   planning.settle(edit state) catch trouble {
@@ -34,13 +39,17 @@ pub fn replan(edit state: State, now: Moment, nights: Span) {
   }
 }
 
-// Those nights are safe, any other to come is as safe as it was, and the past is untouched.
+// Those nights are safe, any other to come is as safe as it was, and the past is untouched. The
+// same goes for nobody coming or going on a grounded day after today.
 pub spec fn keeps_nights_safe(state: State, was: State, today: Day, nights: Span) -> Bool {
   every day: Day {
     if day < today {
       state.has_same_night(was, day)
     } else {
-      if nights.has(day) or was.is_safe(day) { state.is_safe(day) }
+      (if nights.has(day) or was.is_safe(day) { state.is_safe(day) })
+        and (if day > today and (nights.has(day) or was.keeps_still(day)) {
+          state.keeps_still(day)
+        })
     }
   }
 }
@@ -74,6 +83,8 @@ type Planning {
 
 spec fn Planning.describes(self, state: State) -> Bool {
   @today <= @first
+    and @weather.describes(state, @today)
+    and not @weather.is_grounded(@end)
     and @housing.describes(state, @today)
     and (every name: Text { identical(@duties.get(name), state.duties.row(name)) })
     and every day in @first..@end { lists_jobs(@jobs, state.jobs, day) }
@@ -109,7 +120,7 @@ fn Planning.new(state: State, now: Moment, nights: Span) -> Planning {
 // The nights to come before `end` have been replanned.
 spec fn Planning.has_settled(self, state: State, was: State, end: Day) -> Bool {
   state.has_same_plan(was) and every day: Day {
-    if day < @today {
+    if day < @first {
       state.has_same_night(was, day)
     } else {
       if @first <= day < min(end, @end) or was.is_safe(day) { state.is_safe(day) }
@@ -117,12 +128,29 @@ spec fn Planning.has_settled(self, state: State, was: State, end: Day) -> Bool {
   }
 }
 
+// Nobody comes or goes on the grounded days before `end`, and the later nights have the same people
+// as they had.
+spec fn Planning.has_stranded(self, state: State, was: State, end: Day) -> Bool {
+  every day: Day {
+    if @first <= day < min(end, @end) {
+      day == @today or state.keeps_still(day)
+    } else {
+      every worker: Text {
+        state.berths_on(day).has(worker) == was.berths_on(day).has(worker)
+      }
+    }
+  }
+}
+
 fn Planning.settle(self, edit state: State) {
   proved require @describes(state)
-  claim if succeeds { @has_settled(state, old state, @end) }
+  claim if succeeds {
+    @has_settled(state, old state, @end) and @has_stranded(state, old state, @end)
+  }
 
   for day in @first..@end + 1 {
     invariant @has_settled(state, old state, day)
+    invariant @has_stranded(state, old state, day)
 
     if day < @end { _ = state.set_night(day, @night(state, day)) }
     @settle_flights(edit state, day)
@@ -134,15 +162,19 @@ fn Planning.settle(self, edit state: State) {
 fn Planning.night(self, state: State, day: Day) -> Night {
   proved require @describes(state) and @first <= day < @end
   claim if succeeds { state.allows(day, result.berths) }
+  claim if succeeds and day > @today and is_grounded(state.groundings, day) {
+    every worker: Text {
+      result.berths.has(worker) == state.berths_on(day - 1).has(worker)
+    }
+  }
 
-  Crew { sleepers, on_duty, kept_for_duty, stranded, kept_if_lifted, .. } = if @weather.is_grounded(
-    day
-  ) {
+  crew = if @weather.is_grounded(day) {
     @grounded_crew(state, day, state.night(day - 1).shifts())
   } else {
     @crew(state, day)
   }
 
+  Crew { sleepers, on_duty, kept_for_duty, stranded, kept_if_lifted, .. } = take crew
   berths = @housing.berths(state, day, sleepers)
   prove every worker: Text { berths.has(worker) == sleepers.has(worker) }
   prove every worker, sleeps in sleepers {
@@ -154,7 +186,8 @@ fn Planning.night(self, state: State, day: Day) -> Night {
   }
 
   prove lists_jobs(@jobs, state.jobs, day)
-  prove has_right_people(state.jobs, state.absences, state.duties, day, berths)
+  prove has_right_people(state.jobs, state.absences, state.duties, state.groundings, day, berths)
+  prove fills_duties(state.duties, state.absences, state.groundings, day, berths)
   visitors = @visitors(state, day, sleepers)
   Night { berths, on_duty, kept_for_duty, stranded, kept_if_lifted, visitors }
 }
@@ -321,12 +354,33 @@ fn Planning.crew(self, state: State, day: Day) -> Crew {
   }
 
   prove every worker in kept_for_duty { @is_last_holder(worker, sleepers) }
-  on_duty = roster.fill_duties(@duties, people, day, _ => true)
-  Crew { on_duty, people, sleepers, kept_for_duty }
+  Crew { on_duty: roster.fill_duties(@duties, people, day), people, sleepers, kept_for_duty }
 }
 
 // For a grounded day. `last_night` has the shifts of those who were aboard the night before.
 fn Planning.grounded_crew(self, state: State, day: Day, last_night: Map<Text, Shift>) -> Crew {
+  claim if succeeds and day != @today {
+    every worker: Text { result.sleepers.has(worker) == last_night.has(worker) }
+  }
+
+  claim if succeeds {
+    result.sleepers.is_empty() or every _, duty in @duties {
+      any holder in duty.holders {
+        result.sleepers.has(holder) and not is_absent(state.absences, day, holder)
+      }
+    }
+  }
+
+  claim if succeeds {
+    every worker: Text {
+      every sleeps: Shift {
+        if roster.is_wanted(@jobs, worker, sleeps, day) {
+          result.sleepers.get(worker) == some(sleeps)
+        }
+      }
+    }
+  }
+
   people = if day == @today { state.aboard_on(day, @now) } else { Set.of(last_night.keys()) }
   var sleepers = roster.needed_for_jobs(@jobs, day)
   for worker, _ in sleepers {
@@ -338,13 +392,67 @@ fn Planning.grounded_crew(self, state: State, day: Day, last_night: Map<Text, Sh
   idle = @idle_workers(tonight, sleepers).filter(worker => people.has(worker))
   needed = @with_available_holders(state, day, Set.of(sleepers.keys()), idle)
   kept_if_lifted = idle.filter(worker => needed.has(worker))
+  spec working = sleepers
   for worker in stranded {
+    invariant every anyone: Text {
+      if stranded.has(anyone) {
+        _rest.has(anyone) or sleepers.has(anyone)
+      } else {
+        sleepers.get(anyone) == working.get(anyone)
+      }
+    }
+
     sleepers[worker] = last_night.get(worker) else tonight.shift_of_arrival(worker)
   }
 
-  on_duty =
-    roster.fill_duties(@duties, people, day, holder => not state.is_away(holder, Span.only(day)))
-  Crew { on_duty, people, sleepers, stranded, kept_if_lifted }
+  prove every worker: Text { sleepers.has(worker) == people.has(worker) }
+  Crew {
+    on_duty: @name_available_holders(state, day, people),
+    people,
+    sleepers,
+    stranded,
+    kept_if_lifted,
+  }
+}
+
+// Names a holder who isn't away for each duty. It looks only at the absences of those who'd be
+// named.
+fn Planning.name_available_holders(
+  self,
+  state: State,
+  day: Day,
+  people: Set<Text>,
+) -> Map<Text, Text> {
+  claim if succeeds and not people.is_empty() {
+    every name, duty in @duties {
+      result.get(name) is some(holder)
+        and duty.holders.has(holder)
+        and people.has(holder)
+        and not is_absent(state.absences, day, holder)
+    }
+  }
+
+  // It refuses only a night on which a duty has no holder aboard, or all of those are away.
+  claim if fails {
+    any _, duty in @duties {
+      every holder in duty.holders {
+        not people.has(holder) or is_absent(state.absences, day, holder)
+      }
+    }
+  }
+
+  var away = Set<Text>(), available = Set<Text>()
+  loop {
+    invariant every worker in away { is_absent(state.absences, day, worker) }
+    invariant every worker in available { not is_absent(state.absences, day, worker) }
+
+    on_duty = roster.fill_duties(@duties, people, day, off_duty: away)
+    if on_duty.all((_, holder) => available.has(holder)) { return on_duty }
+    for _, holder in on_duty {
+      if available.has(holder) or away.has(holder) { continue }
+      if state.is_away(holder, Span.only(day)) { away.add(holder) } else { available.add(holder) }
+    }
+  }
 }
 
 spec fn Planning.is_last_holder(self, worker: Str, sleepers: Map<Text, Shift>) -> Bool {
@@ -438,7 +546,7 @@ fn Planning.flights(
   var duties = @duties.values()
   if not off_duty.is_empty() {
     // Seating looks at the flights to come, but not at this minute.
-    _ = roster.fill_duties(@duties, aboard, day, holder => not off_duty.has(holder))
+    _ = roster.fill_duties(@duties, aboard, day, off_duty)
     for edit duty in duties { duty.holders.retain(holder => not off_duty.has(holder)) }
   }
 
@@ -473,11 +581,14 @@ fn Planning.still_away(
 // should keep that cabin.
 fn Planning.carry_cabins_forward(self, edit state: State) {
   proved require @describes(state)
-  claim if succeeds { @has_settled(state, old state, @first) }
+  claim if succeeds {
+    @has_settled(state, old state, @first) and @has_stranded(state, old state, @first)
+  }
 
   var day = max(@first, @end)
   while state.nights.get(day) is some(night) {
     invariant day >= @first and @has_settled(state, old state, @first)
+    invariant @has_stranded(state, old state, @first)
 
     if not state.set_night(day, @rehoused(state, day, night)) { return }
     day += 1
@@ -487,6 +598,9 @@ fn Planning.carry_cabins_forward(self, edit state: State) {
 fn Planning.rehoused(self, state: State, day: Day, night: Night) -> Night {
   proved require @describes(state) and day >= @today
   claim if succeeds and state.allows(day, night.berths) { state.allows(day, result.berths) }
+  claim if succeeds {
+    every worker: Text { result.berths.has(worker) == night.berths.has(worker) }
+  }
 
   berths = @housing.berths(state, day, night.shifts())
   proof cabins_are_ignored(state, day, night.berths, berths)

@@ -5,6 +5,7 @@ import time
 import server/scenarios { Reply, TestClient, wait }
 import ./bumping
 import ./duty
+import ./grounding
 import ./people
 import ./proposal
 import ./scenes { aboard, job_json, march, set_duty, set_flight, with_platform }
@@ -489,4 +490,23 @@ test "absences don't slow a lost worker, a proposal or an outage, though all hol
     _ = bumping.make_room(edit damaged, now, need, proposal.propose(damaged, now, need).defer)
     expect damaged.night(700).kept_for_duty == ["w99"]
   }
+}
+
+test "absences don't slow a grounding, though all who are stranded hold every duty and most are away" {
+  team = List.filled_by(200, n => "w{n}")
+  var booked = with_many_absences(team)
+  for n in 0..50 { booked.duties.put("{n}", duty.Duty { holders: team }) }
+  fog = Span { first: long_stay.end, end: long_stay.end + 14 }
+  for worker in team[..199] {
+    booked.absences.put((worker, "ill"), people.Absence { nights: fog })
+  }
+
+  for id in 0..999 {
+    booked.absences.put(("w199", "{id}"), people.Absence { nights: Span.only(0) })
+  }
+
+  for (name, flight) in booked.flights_on(fog.first) { booked.flights.put((fog.end, name), flight) }
+
+  effects = grounding.ground(edit booked, Moment.epoch(), "fog", fog)
+  expect effects.stranded.size == 201 and booked.night(fog.end - 1).on_duty["49"] == "w199"
 }

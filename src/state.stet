@@ -65,6 +65,13 @@ pub GroundingIndexes is store.Indexes<Text, Grounding> {
 
 // The groundings that aren't over by that day, with their ids.
 pub fn State.groundings_from(self, day: Day) -> List<(Text, Grounding)> {
+  claim every (id, grounding) in result { @groundings.row(id) == some(grounding) }
+  claim every id: Text {
+    if @groundings.row(id) is some(grounding) and grounding.days.end > day {
+      result.has((id, grounding))
+    }
+  }
+
   @groundings.all_by(it => it.end).after(day).to_list()
 }
 
@@ -190,6 +197,7 @@ pub fn State.booked_nights(self, today: Day) -> Span {
 pub fn State.set_night(edit self, day: Day, take night: Night) -> Bool {
   claim @has_same_plan(old self) and if (old self).allows(day, night.berths) { @is_safe(day) }
   claim every other: Day { other == day or @has_same_night(old self, other) }
+  claim every worker: Text { @berths_on(day).has(worker) == night.berths.has(worker) }
 
   if night == @night(day).value {
     proof order_is_ignored(self, day, night.berths, @berths_on(day))
@@ -244,6 +252,9 @@ pub State is saved_state.Stored {
       }
 
       proved require after.keeps_essentials(before)
+      proved require every day: Day {
+        if day > today and before.keeps_still(day) { after.keeps_still(day) }
+      }
     }
   }
 }
