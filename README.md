@@ -2,8 +2,9 @@
 
 An HTTP service that books work teams onto an offshore platform against cabins, lifeboat places and
 flights. Planners request jobs, and each is booked whole or refused with the reason. When the manager
-adds urgent work or loses a cabin or a lifeboat, the service proposes jobs to defer. It keeps a list
-of everyone aboard for every night. NOTES.md has the rules.
+adds urgent work or loses a cabin or a lifeboat, the service proposes jobs to defer. In bad weather,
+the manager grounds the flights. It keeps a list of everyone aboard for every night. NOTES.md has the
+rules.
 
 ## Running it
 
@@ -54,7 +55,7 @@ absences and routine jobs. Routes marked * are for managers, who can also act fo
 | `PUT`*, `DELETE`* `/stations/:name` | `places` |
 | `PUT`*, `DELETE`* `/cabins/:name` | `beds`, `station` |
 | `GET /duties`, `PUT`*, `DELETE`* `/duties/:name` | `holders`, a list of badges |
-| `GET /flights/:date` | The day's flights, with who goes `outbound` and `homebound` |
+| `GET /flights/:date` | The day's flights, with who goes `outbound` and `homebound`, and whether each is `grounded` |
 | `PUT`*, `DELETE`* `/flights/:date/:name` | `time`, `seats`. A flight is a round trip, with that many seats each way |
 | `GET /workers`, `PUT /workers/:badge` | `name`, `department` |
 | `GET`, `POST /workers/:badge/absences`, `DELETE …/:id` | `from`, `until`, and optionally a `replacement` who takes over their jobs for those nights |
@@ -64,7 +65,10 @@ absences and routine jobs. Routes marked * are for managers, who can also act fo
 | `POST /jobs/:id/cancel?from=` | `from` is the day that a team at work goes home, or else today |
 | `GET /outages`, `POST`* `/outages`, `DELETE`* `/outages/:id` | `kind` (`cabin` or `station`), `name`, `from`, `until`, and optionally `usable`, the beds or places left (0), and `defer` |
 | `POST`* `/outages/proposal` | An outage. Like a job's proposal |
-| `GET /nights/:date` | Everyone aboard, with their cabin, station and jobs, and who has each duty |
+| `GET /groundings`, `POST`* `/groundings` | `from`, `until`: 1 to 14 days. Replies with who is `stranded` and `held_ashore`, and the jobs that are `delayed` and `deferred`. The list has those that aren't over, earliest first |
+| `POST`* `/groundings/proposal` | A grounding. Changes nothing, and gives the same reply but for the `id` |
+| `DELETE`* `/groundings/:id` | Lifts it |
+| `GET /nights/:date` | Everyone aboard, with their cabin, station and jobs, whether they're `kept_for_duty` or `stranded`, and who has each duty |
 
 - A priority is `low`, `normal` (the default), `high` or `urgent`*. Only a manager may cancel an urgent
   job or name it in `replaces`, whatever its status. A planner of its department gets 403
@@ -77,8 +81,28 @@ absences and routine jobs. Routes marked * are for managers, who can also act fo
 - Jobs, workers and planners come in pages. Pass a page's `next` as `cursor`.
 - A change that would break a rule saves nothing. It gets 409, with a `message` that names the day
   and an `error`: `no_beds`, `no_lifeboat_places`, `no_cabins_for_shifts`, `two_shifts`,
-  `duty_unfilled`, `no_seats_out`, `no_seats_home` or `no_handover`. A replacement who can't stand in
-  gets `worker_away` or `already_essential`.
+  `duty_unfilled`, `no_seats_out`, `no_seats_home`, `no_handover` or `grounded`. A replacement who
+  can't stand in gets `worker_away` or `already_essential`.
+
+## Bad weather
+
+A grounding stops every flight on its days that hasn't left. Groundings may overlap or adjoin, and the
+*clear day* is the first afterwards that none covers. The backlog flies then, and the grounding is
+refused like any other change if that leaves no safe plan.
+
+- Everyone aboard stays until the clear day, on their shift and in their cabin. On a night when they
+  have no job they're `stranded`, and a stopped team's reply counts those as `nights_stranded`. They can
+  be booked for jobs and fill duties, unless they're reported away.
+- Anyone else who's due aboard is held ashore. One who isn't essential just misses those nights.
+- A job that needs an essential worker who is held is delayed, if it starts on or after `from`. It then
+  starts on the clear day, ends as booked, keeps its status, and shows the date first booked as
+  `delayed_from`. If that would take all of an essential worker's nights, it's deferred altogether.
+- Such a job that starts earlier is deferred from the first night that it's short. A job that's
+  deferred either way shows the `grounding`, and can be rebooked.
+- Later changes meet the same weather. They strand anyone whom they'd send home on a grounded day, and
+  get 409 `grounded` if someone would have to fly out.
+- After a lifting, the flights still to come fly again, unless another grounding covers them. The
+  stranded go home when they were due to, or else today. No job or worker regains a night.
 
 ## What's proved, and what isn't
 
@@ -87,15 +111,19 @@ the end of `State.rules`). For tonight and every night to come:
 - The number aboard never exceeds the usable beds or lifeboat places. Everyone is in a cabin that
   exists and at its station, and neither has more people than it was built for, or than an outage leaves.
 - No cabin has people of both shifts.
-- Every running job has its whole team aboard, each on their shift. Anyone else aboard is a duty's last
-  holder, isn't away, and is kept only while someone is at work. So a deferred job's team is gone, but
-  for them and those on other jobs.
+- Every running job has its whole team aboard, each on their shift. Unless flights are grounded, anyone
+  else aboard is a duty's last holder, isn't away, and is kept only while someone is at work. So a
+  deferred job's team is gone, but for them and those on other jobs.
+- A grounded night after tonight has exactly the people of the night before. Tonight's depends on which
+  flights had left, and is only checked, as below.
 - No job runs with someone who is away. An essential place is never dropped: it passes to someone else
-  only while its worker is away, and not to another of the job's essential workers.
-- If anyone is aboard, every duty has a holder aboard.
+  only while its worker is away, and not to another of the job's essential workers. Only a delay
+  takes nights from it, which are grounded ones, and its worker keeps a later night.
+- If anyone is aboard, every duty has a holder aboard who isn't away.
 
-No change alters who was aboard on a past night, or their cabins, stations or duties. The names and
-jobs that are shown beside them are only tested. These proofs stop here:
+No change alters who was aboard on a past night, or their cabins, stations or duties. Nor does a
+grounding alter that for a night before its `from`. The names and jobs that are shown beside them are
+only tested. These proofs stop here:
 - They show that a new server starts that way, and that each change keeps it so. They trust the store,
   and take "today" from a clock that isn't set back.
 - They're about nights. The saved passenger lists are only checked, as below.
@@ -114,11 +142,17 @@ jobs that are shown beside them are only tested. These proofs stop here:
 - A night is refused for `two_shifts` only if someone is wanted on both. Its duties are accepted exactly
   when each has a holder aboard, or nobody is aboard, and a holder is named for each. A duty gets a
   night refused only if no holder is at work, and none who was booked for that night is free to stay.
+  On a grounded night, a holder counts if they're aboard and aren't away.
 - An absence stops a job only if the worker is essential to it on one of those nights. A replacement
   takes over the worker's places for just those nights, the worker is off the job, and nobody else is
   added or changed.
-- A job is stopped for its whole team: altogether if it hasn't begun, and otherwise from the day given.
-  One that loses nights to an absence, urgent work or an outage is marked as deferred, for that reason.
+- But for a grounding, a job is stopped for its whole team: altogether if it hasn't begun, and otherwise
+  from the day given. One that loses nights to an absence, urgent work or an outage is marked as
+  deferred, for that reason.
+- A grounding delays or defers a job only if it needs an essential worker who is held ashore. One that
+  starts earlier is never delayed, and runs until the first such night. A delayed job starts on the
+  clear day, ends as booked and keeps its status. Working out who is held is only tested, and so is that
+  a job is delayed, and not deferred, whenever it can be.
 - A job that loses a worker or is stopped keeps its `rebooked_as`, unless it's deferred for more nights.
 - Making room defers just the jobs that were named. A job may be named exactly when it runs on one of
   the nights that are needed and, if the room is for work, has a lower priority.
@@ -130,6 +164,7 @@ of a day's seating, every duty has a holder aboard, or nobody is aboard.
 from the stored rows. It's all that covers the code that feeds the seating and saves its answer. It
 checks that everyone who comes or goes has a seat, that the duties are filled right now and between the
 flights to come, that no flight overfills the platform, and that a flight which has left never changes.
+It checks that the flights to come are grounded on just the grounded days, and then carry nobody.
 src/state.stet checks who may set up the platform, register a worker, report an absence, and request or
 cancel a job, that only a manager cancels or rebooks urgent work, and that a manager always remains.
 
@@ -138,7 +173,9 @@ cancel a job, that only a manager cancels or rebooks urgent work, and that a man
 - That a day is refused only if no seating keeps the duties filled, against a search of every seating
   of up to six passengers. With many overlapping duties and small flights, the server's search may give
   up and refuse a day that has a way.
-- That bookings, cancellations, absences and bumps give the lists that a plain model of the spec does.
+- That bookings, cancellations, absences, bumps, groundings and liftings give the lists that a plain
+  model of the spec does.
+- That the stranded keep their shifts and cabins.
 - That a proposal works when it's accepted, needs every job in it, and starts with the lowest priority.
   It may not be the fewest jobs. That nothing of a lower priority would do, or nothing at all if it's
   refused, is tested against every choice among five jobs. With more than eight, or months of a large
@@ -150,4 +187,5 @@ cancel a job, that only a manager cancels or rebooks urgent work, and that a man
 - The replies, simultaneous requests, crashes and full disks.
 - Size. With 1,000 beds full for two years, a two-week booking takes about 0.1 s, a change to all of
   those nights or a proposal takes one or two seconds, and the server uses about 400 MB. That's with
-  large teams. A proposal of 2,600 small jobs takes about five seconds.
+  large teams. A proposal of 2,600 small jobs takes about five seconds. A grounding or a lifting
+  takes under a second, even if it joins others into two years of fog.
