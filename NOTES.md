@@ -1,11 +1,9 @@
 # Notes
 
 ## Open questions about the spec
-- Should a worker who isn't essential just miss more nights, if an absence that's reported after a
-  grounding takes them ashore and ends on a grounded day? For now it gets 409 `grounded`, like any
-  change that needs a flight out. Reporting it until the clear day works.
-- Should the manager be able to bump a job whose team would only be stranded on the nights that are
-  needed? For now a job still has to run on one of them, so that one would have to be canceled.
+- Should taking an essential worker off a job be refused? The ticket doesn't mention them. For now it
+  gets 200 and defers the job, by rule 4. Workers are essential by default, so a planner who only wants
+  fewer hands has to check the reply's `status`, and rebook the job if it was deferred.
 
 ## Rules that must always hold
 1. Everyone aboard has a usable bed of their own and a usable place in their cabin's lifeboat, so the
@@ -23,6 +21,8 @@
 10. Nobody flies while flights are grounded, so each grounded night lists exactly those who were aboard
     when they stopped. Rules 1, 2 and 5 cover the stranded, and one who is away fills no duty.
 11. No grounding changes a night before its `from`.
+12. Taking a worker off one job changes no other job.
+13. Taking a worker off a job never changes who is aboard on a night before its `from`.
 
 ## Other rules
 - Days begin at midnight UTC.
@@ -36,13 +36,21 @@
 - A planner may book any department's workers, and name anyone as their own worker's replacement in
   any job.
 - A worker's new name shows from tonight. Past lists keep the old one, even if it was a mistake.
-- A team has at least one essential worker. Someone may be on several jobs at once, on one shift.
+- A team is requested with at least one essential worker. Someone may be on several jobs at once, on
+  one shift.
 - One of a job's essential workers can't replace another on a night when both are essential. Anyone
   else in the team may step up.
 - Someone whose jobs follow on without a gap stays aboard, and takes no seats between them.
 - A job that hasn't begun is deferred or canceled altogether. One that has, as from its arrival day,
   runs until the day that its worker is lost or its room is needed, and doesn't resume. Only a
-  grounding leaves a job that hasn't begun its earlier nights.
+  grounding, or taking a worker off, leaves a job that hasn't begun its earlier nights.
+- Taking off a worker who is essential on one of the nights that they lose defers the job, even if it
+  has other essential workers. It runs until the first such night, unless it hasn't begun and starts on
+  or after `from`, when it's deferred altogether. Their stay is cut like any other, so a deferred job's
+  team may be empty.
+- The nights after a job is stopped aren't left to work, so nobody can be taken off just those.
+- A job can be bumped only if it runs on one of the nights that are needed. One whose team would only be
+  stranded on them has to be canceled.
 - A job that's under way is bumped from the first night of the urgent work or the outage, even if room
   is short only later.
 - A deferred job isn't booked again by itself, even if its cause is removed. Its planner replaces it,
@@ -52,6 +60,8 @@
 - A rebooked job stays rebooked, unless it's canceled or loses more nights. A job that was canceled or
   rebooked from a later day is deferred afresh if it loses earlier nights.
 - A worker who isn't essential just misses the nights that they're away.
+- An absence that would need a flight out on a grounded day gets 409 `grounded`, even if the worker isn't
+  essential. Reporting it until the clear day works.
 - Removing an absence lets the worker be booked again, but doesn't put them back on any job.
 - An outage may defer a job of any priority. Of overlapping outages, the one that leaves least counts.
 - A proposal goes by lowest priority, then jobs that haven't begun, then the latest request. Where
