@@ -25,8 +25,11 @@ pub fn guard_plan(before: State, after: State, edit tx: Tx) {
 
   essentials_are_kept = after.jobs.all_changes(before.jobs, (_, was, now) => {
     (some(job), some(edited)) = (was, now) else return true
-    essential_nights(job, from: edited.nights.first)
-        == essential_nights(edited, from: job.nights.first)
+
+    // The nights that the job has lost needn't keep their places, since it never gets them back.
+    (first, end) = (max(job.nights.first, edited.nights.first), edited.end())
+    end <= job.end()
+      and essential_nights(job, first, end) == essential_nights(edited, first, end)
       and (edited.nights == job.nights or is_delay(after, job, edited))
       and (has_doubled_place(job) or not has_doubled_place(edited))
   })
@@ -285,9 +288,9 @@ fn is_away(state: State, worker: Str, day: Day) -> Bool {
   state.absences.all().under(worker).any(row => row.value().nights.has(day))
 }
 
-fn essential_nights(job: Job, from: Day) -> Int {
+fn essential_nights(job: Job, first: Day, end: Day) -> Int {
   job.team.sum(place => if place.is_essential {
-    max(place.nights.end - max(place.nights.first, from), 0)
+    max(min(place.nights.end, end) - max(place.nights.first, first), 0)
   } else {
     0
   })

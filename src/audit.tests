@@ -197,6 +197,21 @@ test "a job never goes on without an essential worker" {
   }) == "an essential worker is never just dropped"
 }
 
+test "an essential place is cut only if the job stops by then, and a job never resumes" {
+  rule = "an essential worker is never just dropped"
+  before = sound_state()
+  var deferred = copy before
+  _ = deferred.jobs.update("job", job => job.take_off("bo", 11, 10))
+  deferred.flights.put((11, "am"), flight_at(8h))
+  schedule.replan(edit deferred, now, Span { first: 11, end: 13 })
+  expect rule_broken_by(before, deferred) is none
+
+  var resumed = copy deferred
+  stop = each(none, some(job.Stop { from: 12, reason: :lost_worker("bo") }))
+  _ = resumed.jobs.update("job", job => job.stop = stop)
+  expect rule_broken_by(before, resumed) == rule and rule_broken_by(deferred, resumed) == rule
+}
+
 // Adds a job for the same team, which bumps the first.
 fn State.bump(edit self, priority: Priority, bumped_priority: Priority) {
   var job = @jobs.get("job") else panic("it's in the sound state")

@@ -215,6 +215,19 @@ pub fn Job.lose(edit self, worker: Str, away: Span, today: Day) {
   })
 }
 
+// Takes a worker off the job from the night `from` to its end. If they're essential on any of those
+// that it runs, the job is deferred. The nights before `from` go ahead, even if it hasn't begun.
+pub fn Job.take_off(edit self, worker: Str, from: Day, today: Day) {
+  rest = Span.of(from, @nights.end) else return
+  if @first_night_without(worker, rest) is some(night) and night < @end() {
+    is_put_off = @nights.first > today and @nights.first >= from
+    @stop_from(if is_put_off { @nights.first } else { night }, :lost_worker(worker))
+  }
+
+  @team =
+    @team.flat_map(place => if place.worker == worker { place.outside(rest) } else { [place] })
+}
+
 pub spec fn Job.depends_on(self, worker: Str, night: Day) -> Bool {
   any place in @team {
     place.worker == worker and place.is_essential and place.nights.has(night)
