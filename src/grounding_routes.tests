@@ -2,20 +2,9 @@
 import server/scenarios { TestClient, day, kill, start, wait }
 import ./release
 import ./scenes {
-  aboard, book, days_json, job_json, march, new_planner, outcome, replacing, report_away,
-  request_job, set_duty, set_flight, with_platform,
-}
-
-// Two double cabins, 20 lifeboat places, and 19 seats at noon on each of the first 12 days.
-fn with_ample_seats(scene: fn(TestClient)) {
-  with_platform(manager => {
-    expect manager.put("/stations/east", `{"places":20}`).status() == 200
-    for date in 1..=12 {
-      expect set_flight(manager, date, "noon", "12:00", 19).status() == 200
-    }
-
-    scene(manager)
-  })
+  aboard, book, days_json, flights, job_fields, job_json, listed, march, muster, new_planner,
+  outcome, replacing, report_away, request_job, set_duty, set_flight, with_ample_seats,
+  with_platform,
 }
 
 fn ground(client: TestClient, from: Int, until: Int) -> scenarios.Reply {
@@ -37,12 +26,6 @@ fn effects(reply: scenarios.Reply) -> List<Text> {
   (lists + [deferred]).map(list => list.join(" "))
 }
 
-// Some of a job's fields, as in "booked 03-07". One that's left out is "-".
-fn job_fields(client: TestClient, id: Str, names: Str) -> Text {
-  job = json.parse(client.get("/jobs/{id}").body)
-  names.words().map(name => copy (job.at(name).opt_text() else "-").trim_prefix("2027-")).join(" ")
-}
-
 // Gives one member of a job's team dates of their own.
 fn staying(body: Str, badge: Str, arrive: Int, depart: Int) -> Text {
   worker = "\"worker\":\"{badge}\","
@@ -51,51 +34,8 @@ fn staying(body: Str, badge: Str, arrive: Int, depart: Int) -> Text {
 
 fn book_body(client: TestClient, body: Str) -> Text { client.post("/jobs", body).text_at("id") }
 
-data Listed is Json {
-  worker: Text,
-  sleeps: Text,
-  cabin: Text,
-  jobs: List<Text>,
-  kept_for_duty: Bool,
-  stranded: Bool,
-}
-
-fn listed(client: TestClient, night: Int) -> List<Listed> {
-  people = json.decode<List<Listed>>(client.get("/nights/{march(night)}").json_at("people"))
-  people.sorted_by(person => person.worker[..])
-}
-
-// A night's list, as in "ann (bo) [cy]", where Ann is at work, Bo is stranded and Cy is kept.
-fn muster(client: TestClient, night: Int) -> Text {
-  listed(client, night)
-    .map(person => {
-      expect [person.stranded, person.kept_for_duty, not person.jobs.is_empty()].count(it => it)
-        == 1
-      if person.stranded {
-        "({person.worker})"
-      } else if person.kept_for_duty {
-        "[{person.worker}]"
-      } else {
-        copy person.worker
-      }
-    })
-    .join(" ")
-}
-
 fn cabins_on(client: TestClient, night: Int) -> Text {
   listed(client, night).map(person => "{person.worker}:{person.cabin}").join(" ")
-}
-
-data Flown is Json { grounded: Bool, outbound: List<Text>, homebound: List<Text> }
-
-// A day's flights, as in "grounded, +ann -bo", where the second takes Ann out and Bo home.
-fn flights(client: TestClient, date: Int) -> Text {
-  json.decode<List<Flown>>(client.get("/flights/{march(date)}").json_at("flights"))
-    .map(flight => {
-      marks: List<Text> = if flight.grounded { ["grounded"] } else { [] }
-      (marks + flight.outbound.map(it => "+{it}") + flight.homebound.map(it => "-{it}")).join(" ")
-    })
-    .join(", ")
 }
 
 test "those who are aboard stay until the clear day, on their shifts and in their cabins"

@@ -63,6 +63,18 @@ pub fn with_two_beds(scene: fn(TestClient)) {
   })
 }
 
+// Two double cabins, 20 lifeboat places, and 19 seats at noon on each of the first 12 days.
+pub fn with_ample_seats(scene: fn(TestClient)) {
+  with_platform(manager => {
+    expect manager.put("/stations/east", `{"places":20}`).status() == 200
+    for date in 1..=12 {
+      expect set_flight(manager, date, "noon", "12:00", 19).status() == 200
+    }
+
+    scene(manager)
+  })
+}
+
 fn add_worker(manager: TestClient, badge: Str) {
   worker = json.object().put("name", badge.upper_ascii()).put("department", "deck").finish()
   expect manager.put("/workers/{badge}", worker).status() == 200
@@ -161,4 +173,53 @@ pub fn subsets(items: [Text]) -> List<List<Text>> {
 // The body of a request that's just for some days in March.
 pub fn days_json(from: Int, until: Int) -> Text {
   json.object().put("from", march(from)).put("until", march(until)).finish()
+}
+
+// Some of a job's fields, as in "booked 03-07". One that's left out is "-".
+pub fn job_fields(client: TestClient, id: Str, names: Str) -> Text {
+  job = json.parse(client.get("/jobs/{id}").body)
+  names.words().map(name => copy (job.at(name).opt_text() else "-").trim_prefix("2027-")).join(" ")
+}
+
+pub data Listed is json.Json {
+  worker: Text,
+  sleeps: Text,
+  cabin: Text,
+  jobs: List<Text>,
+  kept_for_duty: Bool,
+  stranded: Bool,
+}
+
+pub fn listed(client: TestClient, night: Int) -> List<Listed> {
+  people = json.decode<List<Listed>>(client.get("/nights/{march(night)}").json_at("people"))
+  people.sorted_by(person => person.worker[..])
+}
+
+// A night's list, as in "ann (bo) [cy]", where Ann is at work, Bo is stranded and Cy is kept.
+pub fn muster(client: TestClient, night: Int) -> Text {
+  listed(client, night)
+    .map(person => {
+      expect [person.stranded, person.kept_for_duty, not person.jobs.is_empty()].count(it => it)
+        == 1
+      if person.stranded {
+        "({person.worker})"
+      } else if person.kept_for_duty {
+        "[{person.worker}]"
+      } else {
+        copy person.worker
+      }
+    })
+    .join(" ")
+}
+
+data Flown is json.Json { grounded: Bool, outbound: List<Text>, homebound: List<Text> }
+
+// A day's flights, as in "grounded, +ann -bo", where the second takes Ann out and Bo home.
+pub fn flights(client: TestClient, date: Int) -> Text {
+  json.decode<List<Flown>>(client.get("/flights/{march(date)}").json_at("flights"))
+    .map(flight => {
+      marks: List<Text> = if flight.grounded { ["grounded"] } else { [] }
+      (marks + flight.outbound.map(it => "+{it}") + flight.homebound.map(it => "-{it}")).join(" ")
+    })
+    .join(", ")
 }
