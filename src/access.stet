@@ -33,7 +33,7 @@ pub fn require_manager(tx: Tx) {
   }
 }
 
-// For canceling or rebooking the job.
+// For canceling or rebooking the job, or taking a worker off it.
 pub fn require_charge_of(state: State, tx: Tx, job: Job) {
   require_department(state, tx, job.department)
   if job.priority is :urgent { require_manager(tx) }

@@ -1,4 +1,4 @@
-// Who may cancel or rebook a job.
+// Who may cancel or rebook a job, or take a worker off it.
 import server/scenarios { TestClient }
 import ./job { Priority, Status }
 import ./scenes {
@@ -93,6 +93,22 @@ test "a planner is refused for urgent work and no other, whatever its status and
         expect (manager.get("/jobs/{id}").body, aboard(manager, 6)) == plan
       } else {
         expect reply.status() is 200 | 201 | 400 | 409
+      }
+    }
+  })
+}
+
+test "taking a worker off gets the same 403 as canceling, whatever else is wrong" with scenarios {
+  with_two_beds(manager => {
+    priority = each(Priority.all)
+    id = job_with_status(manager, priority, each(Status.all))
+    for department in ["drill", "deck"] {
+      planner = new_planner(manager, department)
+      if department == "deck" and priority is not :urgent { continue }
+      refusal = outcome(planner.post("/jobs/{id}/cancel", ""))
+      expect refusal.starts_with("403")
+      for rest in ["cy", "zed", "cy?from=2027-02-01", "cy?from=2027-03-10"] {
+        expect outcome(planner.delete("/jobs/{id}/team/{rest}")) == refusal
       }
     }
   })

@@ -24,6 +24,7 @@ pub fn add_routes(edit router: http.Router<Text>) {
   router.with(proposal.route_options, group => group.read("POST /jobs/proposal", propose_for_job))
   router.with(proposal.accept_options, group => group.write("POST /jobs", request_job))
   router.write("POST /jobs/:id/cancel", cancel_job)
+  router.write("DELETE /jobs/:id/team/:badge", remove_from_team)
 }
 
 data PlaceView is Json { worker: Text, sleeps: Shift, essential: Bool, arrive: Date, depart: Date }
@@ -236,4 +237,37 @@ fn cancel_job(caller: SignedIn<Text>, request: Request, id: Str, wanted: Cancell
     schedule.replan(edit state, tx.now, job.nights)
     http.json_of(200, release.describe(state, id, booked))
   })
+}
+
+// `from` is the first night that the worker is off the job, which is otherwise tonight.
+data Removal is http.Query { from: Date? = none }
+
+fn remove_from_team(
+  caller: SignedIn<Text>,
+  request: Request,
+  id: Str,
+  badge: Str,
+  wanted: Removal,
+) -> Response {
+  database.write(request, caller, (state, tx) => {
+    access.require_charge_of(state, tx, error.found(state.jobs.get(id)))
+    today = calendar.day_of(tx.now)
+    from = if wanted.from is some(date) { calendar.day_ahead(date, today) } else { today }
+    http.json_of(200, job_view(id, take_off_job(edit state, tx.now, id, badge, from)))
+  })
+}
+
+// Returns the job as it then is.
+fn take_off_job(edit state: State, now: Moment, id: Str, badge: Str, from: Day) -> Job {
+  var job = copy error.found(state.jobs.get(id))
+  rest = Span.of(max(from, job.nights.first), job.end()) else fail not_on_job()
+  if job.nights_of(badge, rest).is_empty() { fail not_on_job() }
+  job.take_off(badge, from, calendar.day_of(now))
+  state.jobs.put(id, job)
+  schedule.replan(edit state, now, rest)
+  job
+}
+
+fn not_on_job() -> error.Error {
+  error.conflict("the worker has no night left on that job by then", code: "not_on_job")
 }

@@ -1,7 +1,8 @@
-import server/scenarios { TestClient, day, wait }
+import server/scenarios { TestClient, day, kill, start, wait }
 import ./scenes {
-  aboard, book, job_json, march, new_planner, outcome, replacing, report_away, set_duty, set_flight,
-  with_platform, with_two_beds,
+  aboard, book, days_json, flights, job_fields, job_json, listed, march, muster, new_planner,
+  outcome, replacing, report_away, set_duty, set_flight, take_off, with_ample_seats, with_platform,
+  with_two_beds,
 }
 
 test "a job is booked whole, or not at all" with scenarios {
@@ -205,5 +206,194 @@ test "planners can't pass the limit on booked work, and it doesn't hold up urgen
     ]
 
     expect replies.map(reply => reply.status()) == [409, 409, 201]
+  })
+}
+
+// ## Taking a worker off a job
+// Day 0 of the ticket's cases is the 1st of March, so each date here is one more than theirs.
+
+// Gives the scene the manager, the deck's planner, and a job of Ann's that Bo and Cy help with.
+fn with_job(priority: Str = "low", scene: fn(TestClient, TestClient, Str)) {
+  with_ample_seats(manager => {
+    scene(manager, new_planner(manager, "deck"), book(manager, "ann bo? cy?", 2, 10, priority))
+  })
+}
+
+// A job's team and their days in March, as in "ann 2-10, bo 2-5".
+fn stays(client: TestClient, id: Str) -> Text {
+  team = json.decode<List<PlaceView>>(client.get("/jobs/{id}").json_at("team"))
+  team.map(place => "{place.worker} {place.arrive.day}-{place.depart.day}").join(", ")
+}
+
+// The nights in March whose lists have that worker.
+fn nights_aboard(client: TestClient, badge: Str) -> List<Int> {
+  List.filled_by(12, n => n + 1).filter(night => aboard(client, night).words().has(badge))
+}
+
+fn expect_bo_gone_from_5th(client: TestClient, id: Str) {
+  expect job_fields(client, id, "status") == "booked"
+  expect stays(client, id) == "ann 2-10, bo 2-5, cy 2-10"
+  for night in 2..10 {
+    expect muster(client, night) == if night < 5 { "ann bo cy" } else { "ann cy" }
+  }
+
+  expect flights(client, 5) == "-bo" and flights(client, 10) == "-ann -cy"
+  expect client.get("/workers/bo/absences").int_at("absences.size") == 0
+}
+
+test "a helper who is taken off a job keeps the earlier nights, and then flies home"
+    with scenarios {
+  with_job((_, pat, id) => {
+    reply = take_off(pat, id, "bo", 5)
+    expect reply.status() == 200 and reply.body == pat.get("/jobs/{id}").body
+    expect_bo_gone_from_5th(pat, id)
+
+    kill()
+    start([])
+    expect_bo_gone_from_5th(pat, id)
+  })
+}
+
+test "taking a worker off frees their bed, and they can be booked again" with scenarios {
+  with_job((_, pat, id) => {
+    expect outcome(scenes.request_job(pat, "di ed", 5, 7)) == "409 no_beds"
+    expect outcome(take_off(pat, id, "bo", 5)) == "200"
+    expect outcome(scenes.request_job(pat, "di ed", 5, 7)) == "201"
+    expect outcome(scenes.request_job(pat, "bo", 7, 9)) == "201"
+  })
+}
+
+test "a worker who is taken off one job stays on their others" with scenarios {
+  with_job((_, pat, id) => {
+    other = book(pat, "bo", 7, 9)
+    booked = pat.get("/jobs/{other}").body
+    expect outcome(pat.delete("/jobs/{id}/team/bo")) == "200"
+    expect stays(pat, id) == "ann 2-10, cy 2-10" and pat.get("/jobs/{other}").body == booked
+    expect nights_aboard(pat, "bo") == [7, 8]
+    for night in [7, 8] { expect listed(pat, night)[1].jobs == [other] }
+    expect flights(pat, 7) == "+bo" and flights(pat, 9) == "-bo"
+  })
+}
+
+test "a worker with two stays comes off both" with scenarios {
+  with_job((_, pat, id) => {
+    report_away(pat, "bo", 4, 6)
+    expect stays(pat, id) == "ann 2-10, bo 2-4, bo 6-10, cy 2-10"
+    expect outcome(take_off(pat, id, "bo", 3)) == "200"
+    expect stays(pat, id) == "ann 2-10, bo 2-3, cy 2-10" and nights_aboard(pat, "bo") == [2]
+  })
+}
+
+test "the only medic is kept aboard when he's taken off his job" with scenarios {
+  with_job((manager, pat, id) => {
+    expect outcome(set_duty(manager, "medic", "cy")) == "200"
+    expect outcome(take_off(pat, id, "cy", 5)) == "200"
+    for night in 5..10 { expect muster(pat, night) == "ann bo [cy]" }
+    expect flights(pat, 10) == "-ann -bo -cy"
+  })
+}
+
+test "a worker who is taken off needs a seat home, and is stranded if flights are grounded"
+    with scenarios {
+  with_job((manager, pat, id) => {
+    expect outcome(manager.delete("/flights/{march(5)}/noon")) == "204"
+    booked = pat.get("/jobs/{id}").body
+    expect outcome(take_off(pat, id, "bo", 5)) == "409 no_seats_home"
+    expect pat.get("/jobs/{id}").body == booked and muster(pat, 5) == "ann bo cy"
+
+    expect outcome(manager.post("/groundings", days_json(6, 8))) == "201"
+    expect outcome(take_off(pat, id, "bo", 6)) == "200"
+    for night in [6, 7] { expect muster(pat, night) == "ann (bo) cy" }
+    expect flights(pat, 8) == "-bo"
+  })
+}
+
+test "taking a worker off is refused for another department, a bad date, or no night to lose"
+    with scenarios {
+  with_job((manager, pat, id) => {
+    expect outcome(take_off(new_planner(manager, "drill"), id, "bo", 5)) == "403 other_department"
+    for date in ["2027-02-28", "2029-03-01"] {
+      expect outcome(pat.delete("/jobs/{id}/team/bo?from={date}")) == "400 bad_dates"
+    }
+
+    expect take_off(pat, "unknown", "bo", 5).status() == 404
+    for badge in ["di", "zed", "Not_A_Badge"] {
+      expect outcome(take_off(pat, id, badge, 5)) == "409 not_on_job"
+    }
+
+    expect outcome(take_off(pat, id, "bo", 10)) == "409 not_on_job"
+    expect outcome(pat.delete("/jobs/{id}/team/bo?from=2029-02-28")) == "409 not_on_job"
+    expect outcome(take_off(pat, id, "bo", 5)) == "200"
+    expect outcome(take_off(pat, id, "bo", 5)) == "409 not_on_job"
+  })
+}
+
+test "only a manager takes a worker off urgent work" with scenarios {
+  with_job("urgent", (manager, pat, id) => {
+    expect outcome(take_off(pat, id, "bo", 5)) == "403 manager_only"
+    expect outcome(take_off(manager, id, "bo", 5)) == "200"
+    expect_bo_gone_from_5th(pat, id)
+  })
+}
+
+test "taking off an essential worker defers the job from then, and its team with it"
+    with scenarios {
+  with_job((manager, pat, id) => {
+    _ = set_duty(manager, "medic", "cy")
+    _ = book(pat, "bo? cy? di", 6, 8)
+    reply = take_off(pat, id, "ann", 5)
+    expect reply.status() == 200 and reply.body == pat.get("/jobs/{id}").body
+    expect job_fields(pat, id, "status stopped_from lost_worker") == "deferred 03-05 ann"
+    expect stays(pat, id) == "ann 2-5, bo 2-10, cy 2-10"
+    expect [4, 5, 6, 8].map(night => muster(pat, night)) == ["ann bo cy", "", "bo cy di", ""]
+
+    // Nobody has a night left once it has stopped, but it can be rebooked.
+    expect outcome(take_off(pat, id, "bo", 5)) == "409 not_on_job"
+    expect outcome(pat.post("/jobs", replacing(id, job_json("ann cy", 5, 10)))) == "201"
+  })
+}
+
+test "a job is deferred altogether if its only worker is taken off before it starts"
+    with scenarios {
+  with_ample_seats(manager => {
+    id = book(manager, "ann", 2, 10)
+    expect outcome(manager.delete("/jobs/{id}/team/ann")) == "200"
+    expect job_fields(manager, id, "status stopped_from") == "deferred 03-02"
+    expect stays(manager, id) == "" and nights_aboard(manager, "ann") == []
+    expect outcome(manager.post("/jobs/{id}/cancel", "")) == "200"
+  })
+}
+
+test "a helper who has stepped up for some nights is essential on those" with scenarios {
+  with_job((_, pat, id) => {
+    away = scenes.with_field(days_json(6, 8), "replacement", `"bo"`)
+    expect outcome(pat.post("/workers/ann/absences", away)) == "201"
+    expect outcome(take_off(pat, id, "bo", 8)) == "200"
+    expect job_fields(pat, id, "status") == "booked"
+    expect outcome(take_off(pat, id, "bo", 4)) == "200"
+    expect job_fields(pat, id, "status stopped_from lost_worker") == "deferred 03-06 bo"
+    expect [3, 4, 5, 6].map(night => muster(pat, night)) == ["ann bo cy", "ann cy", "ann cy", ""]
+  })
+}
+
+test "a worker can't be taken off if they couldn't get back out for another job" with scenarios {
+  with_job((manager, pat, id) => {
+    other = book(pat, "bo", 7, 9)
+    _ = manager.post("/groundings", days_json(6, 8))
+    expect outcome(take_off(pat, id, "bo", 5)) == "409 grounded"
+    expect outcome(take_off(pat, id, "bo", 6)) == "200"
+    expect job_fields(pat, other, "status arrive") == "booked 03-07"
+    expect muster(pat, 6) == "ann (bo) cy" and muster(pat, 7) == "ann bo cy"
+  })
+}
+
+test "a worker who has landed is taken off from tonight only if a flight is still to leave"
+    with scenarios {
+  with_job((manager, pat, id) => {
+    wait(2 * day + 4h)
+    expect outcome(pat.delete("/jobs/{id}/team/bo")) == "409 no_seats_home"
+    _ = set_flight(manager, 3, "late", "18:00", 1)
+    expect outcome(pat.delete("/jobs/{id}/team/bo")) == "200"
+    expect stays(pat, id) == "ann 2-10, bo 2-3, cy 2-10" and nights_aboard(pat, "bo") == [2]
   })
 }

@@ -81,6 +81,7 @@ fn set_up_department(name: Str) -> Customer {
 
   job = job_json(badge, 2, 4).replace("deck", name)
   _ = planner.post("/jobs/{planner.post("/jobs", job).text_at("id")}/cancel", "")
+  _ = scenes.take_off(planner, planner.post("/jobs", job).text_at("id"), badge, 3)
   _ = planner.post("/jobs", job)
   _ = planner.post("/workers/{badge}/absences", `{"from":"2027-03-06","until":"2027-03-08"}`)
   _ = manager.post("/jobs/proposal", job_json("cy di", 3, 5, "urgent"))

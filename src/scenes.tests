@@ -149,6 +149,11 @@ pub fn report_away(client: TestClient, badge: Str, from: Int, until: Int) {
   expect client.post("/workers/{badge}/absences", days_json(from, until)).status() == 201
 }
 
+// Takes a worker off a job from a day in March.
+pub fn take_off(client: TestClient, id: Str, badge: Str, from: Int) -> Reply {
+  client.delete("/jobs/{id}/team/{badge}?from={march(from)}")
+}
+
 // A refusal's status and code, as in "409 no_beds", or else just the status.
 pub fn outcome(reply: Reply) -> Text {
   if reply.status() < 400 {
