@@ -233,6 +233,7 @@ pub State is saved_state.Stored {
 
     guard_access(before, after, edit tx)
     guard_urgent_work(before, after, edit tx)
+    guard_teams(before, after, edit tx)
     guard_managers(edit tx)
     guard_links(after, edit tx)
     audit.guard_plan(before, after, edit tx)
@@ -323,6 +324,19 @@ fn guard_urgent_work(before: State, after: State, edit tx: Tx) {
     "only a manager cancels or rebooks urgent work",
     is_left_alone or access.is_manager(tx),
   )
+}
+
+// A worker's absence changes the team of any job that they're on, whoever is in charge of it.
+fn guard_teams(before: State, after: State, edit tx: Tx) {
+  if not after.absences.all_changes(before.absences, (_, _, now) => now is none) { return }
+  is_in_charge = after.jobs.all_changes(before.jobs, (_, was, now) => {
+    (some(job), some(edited)) = (was, now) else return true
+    edited.team == job.team
+      or (access.acts_for(before, tx, job.department)
+        and (job.priority is not :urgent or access.is_manager(tx)))
+  })
+
+  tx.guard_rule("only those who may cancel a job take a worker off it", is_in_charge)
 }
 
 // Only a manager's change can remove an account, as main.stet claims.

@@ -127,6 +127,31 @@ test "only a manager cancels or rebooks urgent work" {
     }
 }
 
+test "only those who may cancel a job take a worker off it, unless that's for an absence" {
+  (department, priority, role) =
+    (each("deck", "wells"), each(job.Priority.all), each(0, access.manager_role))
+  nights = Span { first: -9, end: -1 }  // It's over, so there are no lists to keep in step.
+  helper = job.Place { worker: "bo", sleeps: :day, is_essential: false, nights }
+  var before = State {}
+  before.planners.put("dee", Planner { department: "deck" })
+  before.workers.put("bo", Worker { name: "Bo", department: "deck" })
+  before.jobs.put("1", Job { title: "Work", department, priority, nights, team: [helper] })
+
+  var after = copy before
+  _ = after.jobs.update("1", it => it.team.clear())
+  is_absence = each(true, false)
+  if is_absence { after.absences.put(("bo", "1"), Absence { nights }) }
+
+  var tx = tx_with_role(role)
+  saved_state.run_rules(before, after, edit tx)
+  expect tx.broken_rule.map(e => "{e}")
+    == if role == 0 and not is_absence and (department == "wells" or priority is :urgent) {
+      some("only those who may cancel a job take a worker off it")
+    } else {
+      none
+    }
+}
+
 // A change by dee, on a server whose only manager is max.
 fn tx_with_role(role: Int) -> Tx {
   var tx = saved_state.fake_tx("dee", Moment.epoch(), role)
@@ -161,6 +186,7 @@ fn with_work(places: Size, nights: Int) -> State {
   span = Span { first: 1, end: 1 + nights }
   place = job.Place { worker: "wes", sleeps: :day, is_essential: false, nights: span }
   var state = State {}
+  state.planners.put("dee", Planner { department: "deck" })
   state.stations.put("east", Station { places: 1 })
   state.cabins.put("a", Cabin { beds: 1, station: "east" })
   for day in [span.first, span.end] {
