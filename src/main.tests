@@ -35,6 +35,21 @@ test "when both medics are reported away at once, one stays" with scenarios {
   })
 }
 
+test "when both medics are taken off at once, and one of them twice, one is kept" with scenarios {
+  with_platform(manager => {
+    _ = set_duty(manager, "medic", "ann bo")
+    id = book(manager, "ann? bo? cy", 2, 5)
+    medics = ["ann", "bo", "bo"]
+    statuses = simulate(
+      only: [],
+      () => tasks.map_index(3, n => scenes.take_off(manager, id, medics[n], 3).status()),
+    )
+    expect statuses is [200, 200, 409] | [200, 409, 200]
+    expect scenes.muster(manager, 2) == "ann bo cy"
+    expect ["[ann] cy", "[bo] cy"].has(scenes.muster(manager, 3))
+  })
+}
+
 // This runs many times, with a crash, a power loss or a bad disk at each write in turn.
 test "whatever fails, a bump is saved whole or not at all, and a retry doesn't repeat it"
     with scenarios {

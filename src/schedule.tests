@@ -31,7 +31,7 @@ data Booking {
   first: Int,
   end: Int,
   is_urgent: Bool,
-  missed: Set<(Text, Int)> = Set(),  // by those who were held ashore
+  missed: Set<(Text, Int)> = Set(),  // by those who were held ashore, or taken off
 }
 
 fn some_booking(edit rng: Rng, today: Int, is_urgent: Bool) -> Booking {
@@ -173,9 +173,29 @@ fn Model.change_weather(edit self, edit rng: Rng, manager: TestClient) -> Bool {
   true
 }
 
+// Takes anyone off any job, as `step` takes other steps.
+fn Model.take_off(edit self, edit rng: Rng, manager: TestClient) -> Bool {
+  if @jobs.is_empty() { return true }
+  edit job = @jobs[rng.below(@jobs.size)]
+  team = job.essential + job.others
+  badge = if rng.below(8) == 0 { pick(edit rng, badges) } else { copy team[rng.below(team.size)] }
+  from = @today + rng.below(max(job.end - @today, 0) + 1)
+  reply = scenes.take_off(manager, job.id, badge, from)
+
+  has_night = team.has(badge) and any night in max(from, job.first)..job.end {
+    not job.missed.has((badge, night)) and not @away.has((badge, night))
+  }
+
+  expect (scenes.outcome(reply) == "409 not_on_job") == not has_night
+  if not has_night { return true }
+  for night in from..job.end { job.missed.add((badge, night)) }
+  if job.essential.has(badge) { job.end = max(from, job.first) }
+  reply.status() == 200
+}
+
 // Takes one step on the server and in the model, and returns whether the server agreed to it.
 fn Model.step(edit self, edit rng: Rng, manager: TestClient) -> Bool {
-  match rng.below(8) {
+  match rng.below(10) {
     0..=5 => {
       var job = some_booking(edit rng, @today, is_urgent: rng.below(4) == 0)
       team = job.essential + job.others
@@ -209,6 +229,7 @@ fn Model.step(edit self, edit rng: Rng, manager: TestClient) -> Bool {
       @stop(job.id, @today)
       manager.post("/jobs/{job.id}/cancel", "").status() == 200
     }
+    7 | 8 => @take_off(edit rng, manager)
     else => {
       (badge, (from, until)) = (pick(edit rng, badges), some_dates(edit rng, @today))
       for night in from..until { @away.add((badge, night)) }
@@ -278,12 +299,43 @@ fn some_outage(edit rng: Rng, from: Int, until: Int) -> Text {
     .finish()
 }
 
+// Whatever the answer, no other job changes, and nor does any day before `from`.
+fn take_anyone_off(edit rng: Rng, manager: TestClient, from: Int) -> Reply {
+  jobs = manager.get("/jobs")
+  if jobs.int_at("items.size") == 0 { return jobs }
+  job = "items.{rng.below(jobs.int_at("items.size"))}"
+  badge = jobs.text_at("{job}.team.{rng.below(jobs.int_at("{job}.team.size"))}.worker")
+  id = jobs.text_at("{job}.id")
+
+  untouched = all_but(manager, id, from)
+  reply = scenes.take_off(manager, id, badge, from)
+  expect all_but(manager, id, from) == untouched
+  reply
+}
+
+// All that's shown of the other jobs, and of the days before `from`.
+fn all_but(manager: TestClient, id: Str, from: Int) -> List<Text> {
+  var shown = List<Text>()
+  for status in job.Status.all {
+    page = manager.get("/jobs?status={status.name}&limit=100")
+    for n in 0..page.int_at("items.size") {
+      if page.text_at("items.{n}.id") != id { shown.push(page.json_at("items.{n}")) }
+    }
+  }
+
+  for day in 1..from {
+    for list in ["nights", "flights"] { shown.push(manager.get("/{list}/{march(day)}").body) }
+  }
+
+  shown
+}
+
 fn any_change(edit rng: Rng, manager: TestClient, today: Int) -> Reply {
   (from, until) = some_dates(edit rng, today)
   (badge, other) = (pick(edit rng, badges), pick(edit rng, badges))
   (flight, hour) =
     (pick(edit rng, ["noon", "early", "late"]), pick(edit rng, ["07:00", "12:00", "18:00"]))
-  match rng.below(15) {
+  match rng.below(17) {
     0..=3 => {
       job = some_booking(edit rng, today, is_urgent: false)
       manager.post("/jobs", job.body(edit rng))
@@ -312,6 +364,7 @@ fn any_change(edit rng: Rng, manager: TestClient, today: Int) -> Reply {
       "/workers/{badge}",
       json.object().put("name", other).put("department", "deck").finish(),
     )
+    14 | 15 => take_anyone_off(edit rng, manager, from)
     else => {
       jobs = manager.get("/jobs")
       if jobs.int_at("items.size") == 0 { return jobs }
