@@ -25,6 +25,7 @@ data Job is Json {
 data Proposal is Json { defer: List<Text> }
 data Days is Json { from: time.Date, until: time.Date }
 data Grounded is Json { id: Text, stranded: List<Text>, held_ashore: List<Text> }
+data Booked is Json { id: Text }
 data Night is Json { aboard: Int }
 
 const horizon = 730
@@ -124,6 +125,12 @@ fn Platform.weather_fog(self) {
   _ = @api.request("/groundings/{fog.id}", web.Request { method: "DELETE" })
 }
 
+// Everyone in that job is essential, so losing one of them releases the whole team.
+fn Platform.take_off(self, id: Str) {
+  from = "{@date(30)}"
+  _ = @api.request("/jobs/{id}/team/w1000?from={from}", web.Request { method: "DELETE" })
+}
+
 fn main() {
   url = settings.url("URL") else panic("URL isn't set")
   var api = web.Client { site: web.site(url), timeout: 2m }, server = start()
@@ -139,12 +146,15 @@ fn main() {
     "/jobs/proposal",
     json.encode(platform.job("urgent", 1_000, 152)),
   ).defer
-  _ = platform.api.post("/jobs", :json(json.encode(platform.job("urgent", 1_000, 152, defer))))
+  urgent =
+    platform.api.post_json<Booked>("/jobs", json.encode(platform.job("urgent", 1_000, 152, defer)))
   platform.weather_fog()
+  platform.expect_aboard(952)
+  platform.take_off(urgent.id)
 
   // It's really on the disk.
   _ = exec.stop(server, :kill, 0s)
   server = start()
-  platform.expect_aboard(952)
+  platform.expect_aboard(800)
   if exec.stop(server, :term, 30s) is not :exited(0) { panic("the server didn't stop cleanly") }
 }
