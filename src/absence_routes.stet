@@ -116,6 +116,7 @@ fn take_off_jobs(
           and (old state).jobs.row(any_id) is some(earlier)
           and is_off(job, badge, away)
           and adds_nobody_absent(job, earlier, state.absences)
+          and job.end() <= earlier.end()
           and has_essentials(job, earlier, state.absences))
     }
 
@@ -159,6 +160,7 @@ fn without_worker(
     has_essentials(result, booked, state.absences) and result.nights == booked.nights
   }
 
+  claim if succeeds { result.end() <= booked.end() }
   claim every day: Day {
     if succeeds and result.stop == booked.stop and not away.has(day) {
       result.has_same_crew(booked, day)

@@ -85,6 +85,7 @@ fn fit_jobs(edit state: State, fog: Span, aboard: Set<Text>, grounding: Str) -> 
       state.jobs.row(any_id) == (old state).jobs.row(any_id)
         or (state.jobs.row(any_id) is some(job)
           and (old state).jobs.row(any_id) is some(earlier)
+          and job.end() <= earlier.end()
           and only_waits(job, earlier, state.groundings)
           and adds_nobody(job, earlier))
     }

@@ -218,8 +218,40 @@ pub fn Job.lose(edit self, worker: Str, away: Span, today: Day) {
 // Takes a worker off the job from the night `from` to its end. If they're essential on any of those
 // that it runs, the job is deferred. The nights before `from` go ahead, even if it hasn't begun.
 pub fn Job.take_off(edit self, worker: Str, from: Day, today: Day) {
+  claim every night: Day { night < from or not @needs(worker, night) }
+  claim every night: Day { night >= from or @has_same_crew(old self, night) }
+
+  // The harm: the job never goes on without someone essential to it, on that night or a later one.
+  claim every night: Day {
+    if night >= from and (old self).runs_on(night) and (old self).depends_on(worker, night) {
+      @end() <= night and @status() is :deferred and @stop?.reason == some(:lost_worker(worker))
+    }
+  }
+
+  // It's otherwise as it was, but for its team.
+  claim self == Job { ..old self, team: @team } or any night: Day {
+    night >= from and (old self).runs_on(night) and (old self).depends_on(worker, night)
+  }
+
+  claim self == Job { ..old self, stop: @stop, rebooked_as: @rebooked_as, team: @team }
+  claim @end() <= (old self).end()
+
+  // Nobody else's part has changed, the worker keeps their earlier nights, and nobody is added.
+  claim every place in old @team { place.worker == worker or @team.has(place) }
+  claim every place in old @team {
+    every night: Day {
+      if place.nights.has(night) and night < from { is_filled(@team, place, place.worker, night) }
+    }
+  }
+
+  claim every place in @team {
+    every night: Day {
+      if place.nights.has(night) { is_filled(old @team, place, place.worker, night) }
+    }
+  }
+
   rest = Span.of(from, @nights.end) else return
-  if @first_night_without(worker, rest) is some(night) and night < @end() {
+  if @running_nights(rest) is some(lost) and @first_night_without(worker, lost) is some(night) {
     is_put_off = @nights.first > today and @nights.first >= from
     @stop_from(if is_put_off { @nights.first } else { night }, :lost_worker(worker))
   }
@@ -350,6 +382,7 @@ pub fn Job.wait_out(edit self, fog: Span, aboard: Set<Text>, id: Str) {
   }
 
   // Nobody is given a night.
+  claim @end() <= (old self).end()
   claim every worker: Text {
     every night: Day {
       if @needs(worker, night) { (old self).needs(worker, night) }

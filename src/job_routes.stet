@@ -16,7 +16,7 @@ import ./proposal { Proposal }
 import ./release { Release }
 import ./schedule
 import ./site { Code }
-import ./state { database, State, is_available, other_nights_stay_safe }
+import ./state { database, State, is_available, other_nights_stay_safe, stops_without }
 
 pub fn add_routes(edit router: http.Router<Text>) {
   router.read("GET /jobs", list_jobs)
@@ -259,11 +259,40 @@ fn remove_from_team(
 
 // Returns the job as it then is.
 fn take_off_job(edit state: State, now: Moment, id: Str, badge: Str, from: Day) -> Job {
-  var job = copy error.found(state.jobs.get(id))
+  // No other job changes, and no absence is recorded.
+  claim every other: Text {
+    other == id or state.jobs.row(other) == (old state).jobs.row(other)
+  }
+
+  claim if succeeds {
+    identical(state, State {
+      ..old state,
+      jobs: state.jobs,
+      nights: state.nights,
+      flights: state.flights,
+    })
+  }
+
+  // Nor does the list of any night before `from`.
+  claim if succeeds {
+    every day: Day { day >= from or state.has_same_night(old state, day) }
+  }
+
+  claim if succeeds {
+    state.jobs.row(id) == some(result)
+      and every day: Day { day < from or not result.needs(badge, day) }
+  }
+
+  claim if succeeds { state.keeps_essentials(old state) }
+
+  booked = error.found(state.jobs.get(id))
+  var job = copy booked
   rest = Span.of(max(from, job.nights.first), job.end()) else fail not_on_job()
   if job.nights_of(badge, rest).is_empty() { fail not_on_job() }
   job.take_off(badge, from, calendar.day_of(now))
+  prove stops_without(job, booked)
   state.jobs.put(id, job)
+  proof other_nights_stay_safe(state, old state, rest)
   schedule.replan(edit state, now, rest)
   job
 }

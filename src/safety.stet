@@ -291,12 +291,15 @@ pub spec fn is_available(job: Job, absences: Absences, day: Day) -> Bool {
 
 // So a job that loses an essential worker has to stop, since it can't drop their place either. That
 // only passes to someone else while they're away, and not to another who was essential already.
-// Or the whole job is put off past grounded nights.
+// Or the whole job is put off past grounded nights, or deferred for losing them. It never resumes.
 pub spec fn State.keeps_essentials(self, was: State) -> Bool {
   every id: Text {
     if was.jobs.row(id) is some(earlier) {
       @jobs.row(id) is some(job)
-        and (has_essentials(job, earlier, @absences) or only_waits(job, earlier, @groundings))
+        and job.end() <= earlier.end()
+        and (has_essentials(job, earlier, @absences)
+          or only_waits(job, earlier, @groundings)
+          or stops_without(job, earlier))
     }
   }
 }
@@ -310,6 +313,21 @@ pub spec fn has_essentials(job: Job, earlier: Job, absences: Absences) -> Bool {
         is_absent(absences, day, worker) and any other: Text {
           job.depends_on(other, day) and not earlier.depends_on(other, day)
         }
+      }
+    }
+  }
+}
+
+// An essential worker loses only nights by which the job has stopped, for want of that worker.
+pub spec fn stops_without(job: Job, earlier: Job) -> Bool {
+  every worker: Text {
+    every day: Day {
+      if earlier.runs_on(day)
+          and earlier.depends_on(worker, day)
+          and not job.depends_on(worker, day) {
+        job.end() <= day
+          and job.status() is :deferred
+          and job.stop?.reason == some(:lost_worker(worker))
       }
     }
   }
