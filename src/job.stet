@@ -235,6 +235,7 @@ pub fn Job.take_off(edit self, worker: Str, from: Day, today: Day) {
 
   claim self == Job { ..old self, stop: @stop, rebooked_as: @rebooked_as, team: @team }
   claim @end() <= (old self).end()
+  claim @rebooked_as == if @has_lost_nights(old self) { none } else { old @rebooked_as }
 
   // Nobody else's part has changed, the worker keeps their earlier nights, and nobody is added.
   claim every place in old @team { place.worker == worker or @team.has(place) }
