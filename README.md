@@ -63,6 +63,7 @@ absences and routine jobs. Routes marked * are for managers, who can also act fo
 | `POST`* `/jobs/proposal` | An urgent job. Changes nothing, and replies with the ids to send as `defer` |
 | `GET /jobs/:id`, `GET /jobs?status=&department=` | The status is `booked` (the default), `deferred`, `rebooked` or `canceled` |
 | `POST /jobs/:id/cancel?from=` | `from` is the day that a team at work goes home, or else today |
+| `DELETE /jobs/:id/team/:badge?from=` | Takes the worker off that job from the night `from`, or else tonight, and replies with the job |
 | `GET /outages`, `POST`* `/outages`, `DELETE`* `/outages/:id` | `kind` (`cabin` or `station`), `name`, `from`, `until`, and optionally `usable`, the beds or places left (0), and `defer` |
 | `POST`* `/outages/proposal` | An outage. Like a job's proposal |
 | `GET /groundings`, `POST`* `/groundings` | `from`, `until`: 1 to 14 days. Replies with who is `stranded` and `held_ashore`, and the jobs that are `delayed` and `deferred`. The list has those that aren't over, earliest first |
@@ -71,10 +72,13 @@ absences and routine jobs. Routes marked * are for managers, who can also act fo
 | `GET /nights/:date` | Everyone aboard, with their cabin, station and jobs, whether they're `kept_for_duty` or `stranded`, and who has each duty |
 
 - A priority is `low`, `normal` (the default), `high` or `urgent`*. Only a manager may cancel an urgent
-  job or name it in `replaces`, whatever its status. A planner of its department gets 403
-  `manager_only`, and any other gets 403 `other_department`.
+  job, take a worker off it or name it in `replaces`, whatever its status. A planner of its department
+  gets 403 `manager_only`, and any other gets 403 `other_department`.
 - Each member of a `team` has `worker` and `sleeps` (`day` or `night`). They may have `essential`
   (true by default), and an `arrive` and `depart` of their own within the job's.
+- A worker who is taken off a job keeps their earlier nights and their other jobs, and no absence is
+  recorded. If they're essential on a night that they lose, the job is deferred, and shows them as
+  `lost_worker`. One who has no night left to work on it from `from` on gets 409 `not_on_job`.
 - Dates and times are in UTC. The night of `depart` or `until` isn't included.
 - Badges, departments, and the names in paths are up to 32 lower-case letters, digits or hyphens.
   A manager's name may have other characters, which are percent-encoded in a path.
@@ -116,9 +120,10 @@ the end of `State.rules`). For tonight and every night to come:
   deferred job's team is gone, but for them and those on other jobs.
 - A grounded night after tonight has exactly the people of the night before. Tonight's depends on which
   flights had left, and is only checked, as below.
-- No job runs with someone who is away. An essential place is never dropped: it passes to someone else
-  only while its worker is away, and not to another of the job's essential workers. Only a delay
-  takes nights from it, which are grounded ones, and its worker keeps a later night.
+- No job runs with someone who is away, or goes on without an essential place. That passes to someone
+  else only while its worker is away, and not to another of the job's essential workers. It loses nights
+  only to a delay, when they're grounded ones and its worker keeps a later night, or when the job has been
+  deferred by then for losing that worker. A job that's stopped never resumes.
 - If anyone is aboard, every duty has a holder aboard who isn't away.
 
 No change alters who was aboard on a past night, or their cabins, stations or duties. Nor does a
@@ -146,9 +151,13 @@ only tested. These proofs stop here:
 - An absence stops a job only if the worker is essential to it on one of those nights. A replacement
   takes over the worker's places for just those nights, the worker is off the job, and nobody else is
   added or changed.
-- But for a grounding, a job is stopped for its whole team: altogether if it hasn't begun, and otherwise
-  from the day given. One that loses nights to an absence, urgent work or an outage is marked as
-  deferred, for that reason.
+- Taking a worker off a job changes no other job, no absence, and no list of a night before `from`. The
+  worker is off it from then on and keeps their earlier nights, and nobody else's place changes. It's
+  deferred just when they're essential on a night that they lose, and stops by the first of those.
+  Whether it stops sooner, as NOTES.md says, is only tested, and so is reading `from` from the request.
+- But for a grounding or taking a worker off, a job is stopped for its whole team: altogether if it hasn't
+  begun, and otherwise from the day given. One that loses nights to an absence, urgent work or an outage
+  is marked as deferred, for that reason.
 - A grounding delays or defers a job only if it needs an essential worker who is held ashore. One that
   starts earlier is never delayed, and runs until the first such night. A delayed job starts on the
   clear day, ends as booked and keeps its status. Working out who is held is only tested, and so is that
@@ -165,16 +174,17 @@ from the stored rows. It's all that covers the code that feeds the seating and s
 checks that everyone who comes or goes has a seat, that the duties are filled right now and between the
 flights to come, that no flight overfills the platform, and that a flight which has left never changes.
 It checks that the flights to come are grounded on just the grounded days, and then carry nobody.
-src/state.stet checks who may set up the platform, register a worker, report an absence, and request or
-cancel a job, that only a manager cancels or rebooks urgent work, and that a manager always remains.
+src/state.stet checks who may set up the platform, register a worker, report an absence, request or
+cancel a job, and take a worker off one. It checks that only a manager cancels or rebooks urgent work,
+and that a manager always remains.
 
 **Only tested:**
 - That nobody is turned away who could have been given a cabin, against a search of every way.
 - That a day is refused only if no seating keeps the duties filled, against a search of every seating
   of up to six passengers. With many overlapping duties and small flights, the server's search may give
   up and refuse a day that has a way.
-- That bookings, cancellations, absences, bumps, groundings and liftings give the lists that a plain
-  model of the spec does.
+- That bookings, cancellations, absences, taking workers off, bumps, groundings and liftings give the
+  lists that a plain model of the spec does.
 - That the stranded keep their shifts and cabins.
 - That a proposal works when it's accepted, needs every job in it, and starts with the lowest priority.
   It may not be the fewest jobs. That nothing of a lower priority would do, or nothing at all if it's
