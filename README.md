@@ -115,68 +115,73 @@ the end of `State.rules`). For tonight and every night to come:
 - The number aboard never exceeds the usable beds or lifeboat places. Everyone is in a cabin that
   exists and at its station, and neither has more people than it was built for, or than an outage leaves.
 - No cabin has people of both shifts.
-- Every running job has its whole team aboard, each on their shift. Unless flights are grounded, anyone
-  else aboard is a duty's last holder, isn't away, and is kept only while someone is at work. So a
-  deferred job's team is gone, but for them and those on other jobs.
+- If anyone is aboard, every duty has a holder aboard who isn't away.
+- Every running job has its whole team aboard, each on their shift, and none of them is away.
+- Unless flights are grounded, anyone aboard with no job is a duty's last holder, isn't away, and is kept
+  only while someone is at work. So the rest of a deferred job's team is gone, but for those on other jobs.
 - A grounded night after tonight has exactly the people of the night before. Tonight's depends on which
   flights had left, and is only checked, as below.
-- No job runs with someone who is away, or goes on without an essential place. That passes to someone
-  else only while its worker is away, and not to another of the job's essential workers. It loses nights
-  only to a delay, when they're grounded ones and its worker keeps a later night, or when the job has been
-  deferred by then for losing that worker. A job that's stopped never resumes.
-- If anyone is aboard, every duty has a holder aboard who isn't away.
+- A job never goes on without an essential worker, unless they're away and replaced by someone who wasn't
+  already essential to it that night. A job may be delayed past grounded nights, but only if each
+  essential worker keeps a later night.
+- A job that's stopped never resumes.
 
-No change alters who was aboard on a past night, or their cabins, stations or duties. Nor does a
-grounding alter that for a night before its `from`. The names and jobs that are shown beside them are
-only tested. These proofs stop here:
+No change alters who was aboard on a past night, or their cabins, stations or duties. The names and jobs
+that are shown beside them are only tested. These proofs stop here:
 - They show that a new server starts that way, and that each change keeps it so. They trust the store,
   and take "today" from a clock that isn't set back.
+- They're about the saved plan. An event that leaves no safe plan is refused, even if it has really
+  happened, and the lists then don't show it.
 - They're about nights. The saved passenger lists are only checked, as below.
 - They don't say that a request is accepted, that what's saved is what was asked for, or that a reply
   shows what's saved. That's tested.
 
 **Proved of every route:** a request removes an account only after a check that its caller is a manager.
 
-**Proved of the functions that make each decision:**
+**Proved of the functions that make each decision.** That a route gives them the right job, worker and
+dates is only tested.
 - Those who have to fly are just those who are aboard and not wanted, or wanted and not aboard. When a
   day is seated, each of them flies once, nobody else does, and no flight is over its seats.
 - No flight takes the number aboard above the capacity, which is within the usable beds and lifeboat
   places. A platform that starts the day above it, as when an outage begins, gains nobody while it is.
-- A day is never refused if it has enough seats and room, and every duty has a holder who isn't flying.
+- A day can always be seated if it has enough seats and room, and every duty has a holder who stays
+  aboard all day and isn't away.
 - A cabin or a station keeps exactly what that night's worst outage leaves it.
-- A night is refused for `two_shifts` only if someone is wanted on both. Its duties are accepted exactly
-  when each has a holder aboard, or nobody is aboard, and a holder is named for each. A duty gets a
-  night refused only if no holder is at work, and none who was booked for that night is free to stay.
-  On a grounded night, a holder counts if they're aboard and aren't away.
-- An absence stops a job only if the worker is essential to it on one of those nights. A replacement
-  takes over the worker's places for just those nights, the worker is off the job, and nobody else is
+- A night is refused for `two_shifts` only if someone is wanted on both.
+- A night's duties are accepted exactly when each has a holder aboard, or nobody is aboard, and a holder
+  is named for each. A duty gets a night refused only if no holder is at work, and none who was booked for
+  that night is free to stay. On a grounded night, a holder counts if they're aboard and aren't away.
+- An absence stops a job only if the worker is essential to it on one of those nights, and it stops by the
+  first such night. A replacement takes over the worker's places for just those nights, and nobody else is
   added or changed.
 - Taking a worker off a job changes no other job, no absence, and no list of a night before `from`. The
-  worker is off it from then on and keeps their earlier nights, and nobody else's place changes. It's
-  deferred just when they're essential on a night that they lose, and stops by the first of those.
-  Whether it stops sooner, as NOTES.md says, is only tested, and so is reading `from` from the request.
-- But for a grounding or taking a worker off, a job is stopped for its whole team: altogether if it hasn't
-  begun, and otherwise from the day given. One that loses nights to an absence, urgent work or an outage
-  is marked as deferred, for that reason.
-- A grounding delays or defers a job only if it needs an essential worker who is held ashore. One that
-  starts earlier is never delayed, and runs until the first such night. A delayed job starts on the
-  clear day, ends as booked and keeps its status. Working out who is held is only tested, and so is that
-  a job is delayed, and not deferred, whenever it can be.
+  worker is off it from then on and keeps their earlier nights, and nobody else's place changes. The job
+  is deferred just when they're essential on a night that they lose, and stops by the first of those.
+- Making room for urgent work or an outage defers just the jobs that were named. A job may be named exactly
+  when it runs on one of the nights that are needed and, if the room is for work, has a lower priority.
+  It's deferred altogether if it hasn't begun, and otherwise from the first of those nights.
+- The exact day on which an absence, a cancellation or taking a worker off stops a job is only tested.
+- A job that loses nights to an absence, urgent work or an outage is marked as deferred, for that reason.
+- A grounding changes no list of a night before its `from`. It delays or defers a job only if that needs
+  an essential worker who is held ashore. A job that starts before the grounding is never delayed, and
+  runs until the first such night. A delayed job starts on the clear day, ends as booked and keeps its
+  status. Working out who is held is only tested, and so is that a job is delayed, and not deferred,
+  whenever it can be.
 - A job that loses a worker or is stopped keeps its `rebooked_as`, unless it's deferred for more nights.
-- Making room defers just the jobs that were named. A job may be named exactly when it runs on one of
-  the nights that are needed and, if the room is for work, has a lower priority.
+  For a grounding, that's proved only of a job that it delays.
 
 **Checked on every call,** with a proof that the check is right and is never skipped: after each flight
 of a day's seating, every duty has a holder aboard, or nobody is aboard.
 
-**Checked on every change,** before it's saved: src/audit.stet works through the rules in NOTES.md again
-from the stored rows. It's all that covers the code that feeds the seating and saves its answer. It
-checks that everyone who comes or goes has a seat, that the duties are filled right now and between the
-flights to come, that no flight overfills the platform, and that a flight which has left never changes.
-It checks that the flights to come are grounded on just the grounded days, and then carry nobody.
-src/state.stet checks who may set up the platform, register a worker, report an absence, request or
-cancel a job, and take a worker off one. It checks that only a manager cancels or rebooks urgent work,
-and that a manager always remains.
+**Checked on every change,** before it's saved: src/audit.stet goes over the plan again from the stored
+rows. It's all that covers the code that feeds the seating and saves its answer. It checks that everyone
+who comes or goes has a seat, that the duties are filled right now and between the flights to come, that
+no flight overfills the platform, and that a flight which has left never changes. It checks that the
+flights to come are grounded on just the grounded days, and then carry nobody. src/state.stet checks who
+may set up the platform, register a worker, report an absence, request or cancel a job, and take a
+worker off one. It checks that only a manager cancels or rebooks urgent work, and that a manager always
+remains. A planner who reports their worker's absence can still take them off any job, and so defer even
+urgent work.
 
 **Only tested:**
 - That nobody is turned away who could have been given a cabin, against a search of every way.
