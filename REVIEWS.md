@@ -70,3 +70,78 @@ Each was seen. All but the last two follow from README.md or NOTES.md, and could
 - Three slips were put in a copy, and `stet prove` still passed: an absence that stops a job from today, a
   cancellation that ignores `from`, and a grounding that forgets `rebooked_as`. The program has none of
   them. README.md no longer reads as if they were ruled out by proof.
+
+## 2027-01-09, second review, at 0c28083
+This one looked where the first didn't: who gets which seat and cabin, accounts, storage and upgrades. It
+found three bugs. None breaks a limit on beds, lifeboats or duties. The code hasn't changed since the first
+review, so its two bugs are still open. Day 0 is today, and everyone sleeps at night unless it says otherwise.
+
+### Bugs
+**1. Saving a flight again, or moving it by minutes, swaps its passengers with a later flight's.**
+- Input: a station of 20 places and two cabins of 2 beds. Days 1 and 9 have flights `am` at 08:30 and `pm`
+  at 16:00, of 2 seats each. Book Ann and Bo for days 1 to 9, and then Cy and Di. `am` has Ann and Bo. Send
+  day 1's `PUT /flights/:date/am` again, with the same `{"time":"08:30","seats":2}`, or with 08:40.
+- Right answer: Ann and Bo are still on `am`. NOTES.md lets passengers be moved so that the earliest flight
+  is filled first, but it was full already, and no seat, booking or duty changed. A repeated PUT should
+  leave things as they are.
+- It did: 200, with Cy and Di on `am`, and Ann and Bo on `pm`. Each repeat swaps them again. The same goes
+  for those flying home. With two full flights of 19 seats, all 38 were swapped.
+- It also happens seconds before takeoff, which is when NOTES.md says to move a flight that's held. Today's
+  `am` was put back a little and left, and the rest of the day was grounded. Tonight's list then had Cy and
+  Di aboard, and Ann and Bo held ashore. If Ann and Bo flew as first listed, the muster list names the wrong
+  people, and the flight can't be changed any more.
+
+**2. Booking one person moves nine of the ten aboard, and changes six people's lifeboat, where one move would do.**
+- Input: stations `east` and `west` of 20 places. Cabins `a` (2 beds), `b` (4) and `c` (2) are at `east`, and
+  `d` (4) is at `west`. Days 0, 3 and 9 have a flight of 19 seats. Book four jobs for days 0 to 9, in this
+  order: two people, of whom one departs on day 3; four day sleepers; two more, of whom one departs on day 3;
+  and four more. They fill `a` to `d` in turn. Once they've landed, book one day sleeper for days 3 to 9.
+- Right answer: the one who is left in `c` joins the one in `a`, and the newcomer has `c`. NOTES.md says that
+  people keep their cabin unless moving someone is the only way to fit both shifts, and the other eight
+  needn't move for that.
+- It did: 201, with no word of any move. On night 3 it makes that move, and also sends all four from `d` to
+  `b`, two from `b` to `c`, and two from `b` to `d`.
+- On 150 random platforms of three to eight cabins, 27 of the 166 nights with a move had more than were needed.
+
+**3. Someone who is aboard loses their cabin, so that someone who hasn't arrived can keep theirs.**
+- Input: a station of 20 places, and cabins `a` and `b` of 2 beds. Today has a flight of 1 seat and a later
+  one of 19, and day 9 has one of 19. Ann is the only medic. Book Bo, Cy (not essential) and Ann for days 0
+  to 9, and take Cy off. Bo has `a`, and Ann has `b`. Once Ann has landed on the first flight, and while Bo
+  is still ashore, book Di, a day sleeper, for days 0 to 9.
+- Right answer: Ann keeps `b`, Bo joins her, and Di has `a`. NOTES.md says that people keep their cabin for a
+  whole stay, and that it may change until they arrive.
+- It did: 201. Ann is moved to `a` for the rest of her stay, and Di has `b`.
+
+### For the owner to decide
+Each was seen.
+1. **A move in mid-stay is planned although nobody has arrived, and other cabins would avoid it.** With two
+   cabins of 2 beds, book Ann for days 1 to 9, Bo for 1 to 3, Cy for 1 to 9, and two day sleepers for 3 to 9.
+   Cy moves on night 3, though he could have shared with Ann from the start. README.md's test goes night
+   by night, but NOTES.md reads as if this couldn't happen.
+2. **A helper on the other shift can't step up.** Naming one as an essential worker's replacement gets 409
+   `two_shifts`, though NOTES.md says that anyone else in the team may. One on the same shift can, and is
+   then in `team` twice on those nights. Sending that team back to `POST /jobs` gets 400 `bad_team`.
+3. **One planner can stop another department from reporting an illness.** 500 one-night jobs for the same 200
+   people used up the 100,000 places in six seconds. Another planner's booking then got 409, and so did a
+   helper's absence in the middle of a stay. The manager could still report it.
+4. **One planner can fill the memory for good.** With `STET_MEMORY=256M`, booking and canceling a team of 200
+   got 507 after 10,204 rounds, in 38 s. No route removes a canceled job. Reads, a restart, an absence, a
+   grounding and a small urgent job still worked.
+5. **A planner can't be made a manager under the same name.** Starting with their name as `MANAGER_NAME` adds
+   no manager, with only a warning in the log. After that, removing the planner and starting again doesn't either.
+6. **A medic who is kept for the duty can't be replaced in their absence report.** It gets 409 `duty_unfilled`
+   though the `replacement` holds the duty, and the message doesn't say to book that holder a job first.
+
+### What was tried, and found sound
+All of it was on the program as it's committed, with the real clock. So flights left, but no night passed.
+- Accounts: odd names and passwords, a change of password, logging out, a removed planner, and one
+  idempotency key from two callers. Also odd times, dates and cursors, paging through 5,159 jobs, and
+  README.md's example.
+- Storage: data from the builds at e90e0df and 2dccaed, each data file cut short, damaged or missing, a
+  linked folder, two servers on one folder, a limit on file size, and kills during a large outage. Each time
+  it had every saved change, or refused to start.
+- Sending a cabin, station or duty again, on 120 random platforms. No passenger was moved, and 3 repeats of a
+  cabin changed which cabins some people get on later nights, without adding a move.
+- Two years of fortnightly rotas on both shifts with 19-seat flights, at 200 and 1,000 beds. Also 999
+  outages, 50 duties of 200 holders, and eight proposals at once beside reads and writes. No change took
+  over 3 s. The slowest proposal took 13 s, for a year without a station, like the first review's bug 2.
