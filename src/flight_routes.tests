@@ -1,5 +1,5 @@
-import server/scenarios { wait }
-import ./scenes { book, request_job, set_flight, with_platform, with_server }
+import server/scenarios { TestClient, wait }
+import ./scenes { aboard, book, flights, request_job, set_flight, with_platform, with_server }
 
 test "a day's flights are listed by time, and can be changed until they leave" with scenarios {
   with_server(manager => {
@@ -121,5 +121,47 @@ test "a day has at most 50 flights" with scenarios {
     }
 
     expect set_flight(manager, 2, "more", "12:00", 1).status() == 409
+  })
+}
+
+// Ann and Bo, and then Cy and Di, are booked until the 10th. Both of their days have just the
+// flights `am` and `pm`, of two seats each.
+fn with_two_full_flights(arrive: Int, am: Str, scene: fn(TestClient)) {
+  scenes.with_ample_seats(manager => {
+    for date in [arrive, 10] {
+      expect manager.delete("/flights/{scenes.march(date)}/noon").status() == 204
+      for (name, hour) in [("am", am), ("pm", "16:00")] {
+        expect set_flight(manager, date, name, hour, 2).status() == 200
+      }
+    }
+
+    for team in ["ann bo", "cy di"] { _ = book(manager, team, arrive, 10) }
+    scene(manager)
+  })
+}
+
+test "a flight that's saved again, or put back ten minutes, keeps its passengers" with scenarios {
+  with_two_full_flights(2, "08:30", manager => {
+    for (date, lists) in [(2, "+ann +bo, +cy +di"), (10, "-ann -bo, -cy -di")] {
+      for hour in ["08:30", "08:40"] {
+        expect set_flight(manager, date, "am", hour, 2).status() == 200
+        expect flights(manager, date) == lists
+      }
+    }
+
+    expect set_flight(manager, 2, "am", "08:40", 3).status() == 200
+    expect flights(manager, 2) == "+ann +bo +cy, +di"
+    expect set_flight(manager, 2, "am", "08:40", 2).status() == 200
+    expect flights(manager, 2) == "+ann +bo, +di +cy"
+  })
+}
+
+test "those who were listed on a flight that's put back are the ones aboard in the fog"
+    with scenarios {
+  with_two_full_flights(1, "09:30", manager => {
+    expect set_flight(manager, 1, "am", "09:40", 2).status() == 200
+    wait(1h)
+    fog = manager.post("/groundings", scenes.days_json(1, 4))
+    expect aboard(manager, 1) == "ann bo" and fog.json_at("held_ashore") == `["cy","di"]`
   })
 }
