@@ -1,3 +1,4 @@
+import random
 import server/scenarios { TestClient, wait }
 import ./scenes { aboard, book, flights, request_job, set_flight, with_platform, with_server }
 
@@ -163,5 +164,48 @@ test "those who were listed on a flight that's put back are the ones aboard in t
     wait(1h)
     fog = manager.post("/groundings", scenes.days_json(1, 4))
     expect aboard(manager, 1) == "ann bo" and fog.json_at("held_ashore") == `["cy","di"]`
+  })
+}
+
+// Who is on each of a day's flights, by its name and the way that they go.
+fn passenger_lists(client: TestClient, date: Int) -> Map<(Text, Text), List<Text>> {
+  var lists = Map<(Text, Text), List<Text>>()
+  for view in json.decode<FlightsView>(client.get("/flights/{scenes.march(date)}").body).flights {
+    lists[(view.name, "out")] = view.outbound
+    lists[(view.name, "home")] = view.homebound
+  }
+
+  lists
+}
+
+test "a flight loses only the passengers that it has no place for, whatever the change" (seed: u32)
+    with scenarios {
+  set_time_limit(5m)
+  scenes.with_ample_seats(manager => {
+    var rng = random.new(seed), jobs = List<Text>()
+    _ = manager.put("/cabins/a", `{"beds":4,"station":"east"}`)
+    _ = manager.delete("/flights/2027-03-03/noon")
+    for _ in 0..40 {
+      before = passenger_lists(manager, 3)
+      name = ["a", "b", "c", "d"][rng.below(4)]
+      match rng.below(8) {
+        0..=2 => _ = set_flight(manager, 3, name, "1{rng.below(3)}:00", 1 + rng.below(3))
+        3 => _ = manager.delete("/flights/2027-03-03/{name}")
+        4 => if rng.choice(jobs) is some(id) { _ = manager.post("/jobs/{id}/cancel", "") }
+        else => {
+          arrive = 2 + rng.below(2)
+          badge = ["ann", "bo", "cy", "di", "ed", "flo"][rng.below(6)]
+          reply = request_job(manager, badge, arrive, arrive + 1)
+          if reply.status() == 201 { jobs.push(reply.text_at("id")) }
+        }
+      }
+
+      after = passenger_lists(manager, 3)
+      for (flight, way), list in after {
+        earlier = before.get((flight, way)) else continue
+        flying = earlier.filter(it => after.any(((_, other), all) => other == way and all.has(it)))
+        expect flying.count(it => list.has(it)) == min(flying.size, list.size)
+      }
+    }
   })
 }

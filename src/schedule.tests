@@ -432,6 +432,44 @@ test "nor does any such mix with groundings and liftings" (seed: u32) with scena
   make_any_changes(seed, has_fog: true)
 }
 
+fn all_lists(manager: TestClient) -> List<Text> {
+  List.filled_by(
+    10,
+    n => manager.get("/nights/{march(n + 1)}").body + scenes.flights(manager, n + 1),
+  )
+}
+
+test "whatever has happened, saving a flight again or a minute later changes no list" (seed: u32)
+    with scenarios {
+  set_time_limit(5m)
+  with_platform(manager => {
+    _ = manager.put("/stations/west", `{"places":2}`)
+    _ = manager.put("/cabins/c", `{"beds":3,"station":"west"}`)
+    var rng = random.new(seed)
+    for date in 1..=10 {
+      _ = set_flight(manager, date, "noon", "12:00", 1 + rng.below(2))
+      _ = set_flight(manager, date, "last", "20:00", 3)
+    }
+
+    for _ in 0..30 { _ = any_change(edit rng, manager, 1) }
+    _ = any_weather(edit rng, manager, 1)
+    wait(1h * rng.below(10))
+
+    lists = all_lists(manager)
+    for date in 1..=10 {
+      for flight in json.parse(manager.get("/flights/{march(date)}").body).at("flights").items() {
+        (name, hour) = (flight.at("name").text(), flight.at("time").text())
+        reply = set_flight(manager, date, name, hour, flight.at("seats").int())
+        expect reply.status() == 200 or (date == 1 and scenes.outcome(reply) == "409 flight_left")
+      }
+
+      expect set_flight(manager, date, "last", "20:01", 3).status() == 200
+    }
+
+    expect all_lists(manager) == lists
+  })
+}
+
 // Whether these people could stay for the rest of the plan. `crews` is who works on each night.
 fn could_stay(people: [Text], crews: [List<Text>], duties: [List<Text>]) -> Bool {
   holders = duties.map(duty => duty.filter(badge => people.has(badge)))
