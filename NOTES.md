@@ -23,6 +23,8 @@
 11. No grounding changes a night before its `from`.
 12. Taking a worker off one job changes no other job.
 13. Taking a worker off a job never changes who is aboard on a night before its `from`.
+14. Saving a flight with the same seats, in the same place in the day's order, changes nobody's flight or
+    cabin.
 
 ## Other rules
 - Days begin at midnight UTC.
@@ -80,10 +82,12 @@
   outnumber them until that day's flights take them home, but nobody is added.
 - People keep their cabin for a whole stay, unless it goes out of use, they change shift, or moving
   someone is the only way to fit both shifts. Until they arrive, their cabin may change.
-- Seats are filled from the day's earliest flight, so passengers may be moved until theirs leaves.
-  No flight takes the number aboard above what that night's beds and lifeboats can take.
-- A duty's relief flies out first. If a duty would still be unfilled between flights, passengers are
-  moved or held back, even if a flight goes empty. The search for a way gives up after a fixed
+- Passengers keep their flight unless a move is called for by seats, by filling the day's earliest flight
+  first, by room aboard or by a duty. A seat that's freed or lost moves just one of them, and the last to
+  be listed on a flight loses theirs first. No flight takes the number aboard above what that night's
+  beds and lifeboats can take.
+- A duty's relief is booked on the first flight out. If a duty would be unfilled between flights, passengers
+  are moved or held back, even if a flight goes empty. The search for a way gives up after a fixed
   amount of work, and the day is then refused. Flights at the same time count in order of name.
 - A duty can't be added or changed unless someone who is aboard at that moment holds it, or nobody is.
 - A flight can be removed or shrunk only if its passengers fit on that day's other flights.

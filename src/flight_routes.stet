@@ -49,6 +49,11 @@ fn require_not_left(flight: Flight, day: Day, now: Moment) {
   }
 }
 
+// All that the plan depends on: the day's flights in order, with their seats.
+fn timetable(state: State, day: Day) -> List<(Text, Int)> {
+  state.flights_on(day).map(((name, flight)) => (copy name, Int(flight.seats)))
+}
+
 data NewFlight is Json { time: TimeOfDay, seats: Seats }
 
 fn put_flight(
@@ -60,13 +65,17 @@ fn put_flight(
 ) -> Response {
   database.write(request, manager, (state, tx) => {
     day = calendar.day_ahead(date, calendar.day_of(tx.now))
-    flight = Flight { time: new.time, seats: new.seats }
+    known = state.flights.get((day, name)) else Flight { time: new.time, seats: new.seats }
+    flight = known.changed(new.time, new.seats)
+    require_not_left(known, day, tx.now)
     require_not_left(flight, day, tx.now)
-    if state.flights.get((day, name)) is some(known) { require_not_left(known, day, tx.now) }
 
+    before = timetable(state, day)
     state.flights.put((day, name), flight)
     if state.flights.count_under(day) > 50 { fail error.conflict("The limit is 50 flights a day.") }
-    schedule.replan(edit state, tx.now, Span.only(day))
+
+    // Replanning might find another plan that works, and people have been told this one.
+    if timetable(state, day) != before { schedule.replan(edit state, tx.now, Span.only(day)) }
     http.json_of(200, flight_view(name, error.found(state.flights.get((day, name)))))
   })
 }

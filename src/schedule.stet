@@ -550,7 +550,8 @@ fn Planning.flights(
     for edit duty in duties { duty.holders.retain(holder => not off_duty.has(holder)) }
   }
 
-  travel = Travel { day, aboard, arriving, leaving, duties, capacity: @housing.capacity(day) }
+  capacity = @housing.capacity(day)
+  travel = Travel { day, aboard, arriving, leaving, duties, capacity, booked: seated }
 
   for at, load in seating.seat(travel, to_come.map<Size>(((_, flight)) => flight.seats)) {
     to_come[at].1 = Flight { ..to_come[at].1, load, is_grounded: false }

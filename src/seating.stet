@@ -3,10 +3,12 @@ import ./calendar { Day }
 import ./duty { Duty }
 import ./flight { Load }
 import ./handover { Gap, Pins, Search }
+import ./reseating { Seating }
 import ./trouble { Trouble }
 
 // Who is aboard before the flights, and who has to fly, in the order that they're to be seated.
-// `capacity` is how many the beds and the lifeboats can take.
+// `capacity` is how many the beds and the lifeboats can take. `booked` is the flights' loads so
+// far.
 pub data Travel {
   day: Day,
   aboard: Set<Text>,
@@ -14,6 +16,7 @@ pub data Travel {
   leaving: List<Text>,
   duties: List<Duty>,
   capacity: Int,
+  booked: List<Load> = [],
 }
 
 // Returns those of `wanted` who aren't `present`, and so have to fly. Those who have seats come
@@ -35,7 +38,7 @@ pub fn in_turn(wanted: Set<Text>, present: Set<Text>, seated: [Text]) -> List<Te
 }
 
 // Returns a load for each flight, given their seats in order of time. The earliest flights are
-// filled first, both ways, as far as the duties allow.
+// filled first, both ways, as far as the duties allow. Passengers otherwise keep their flights.
 pub fn seat(travel: Travel, seats: [Size]) -> List<Load> {
   // Each passenger flies once, nobody else flies, and no flight is over its seats.
   claim if succeeds {
@@ -61,12 +64,16 @@ pub fn seat(travel: Travel, seats: [Size]) -> List<Load> {
     fail Trouble { day, cause: :no_seats_home(travel.leaving, total) }
   }
 
-  // The other duties have a holder who isn't flying.
+  // The other duties have a holder who isn't flying. A relief who has no seat yet goes first.
   staying = travel.aboard.difference(Set.of(travel.leaving))
   at_risk = travel.duties.filter(duty => not duty.is_filled_by(staying))
-  ordered = Travel { ..travel, arriving: reliefs_first(travel.arriving, at_risk), duties: at_risk }
-  loads = find_seating(ordered, seats, can_empty: staying.is_empty())
+  seated = Set.of(travel.booked.flat_map(load => load.outbound))
+  reliefs = choose_reliefs(travel.arriving, at_risk).difference(seated)
+  arriving = travel.arriving.sorted_by(worker => not reliefs.has(worker))
+  ordered = Travel { ..travel, arriving, duties: at_risk }
+  found = find_seating(ordered, seats, can_empty: staying.is_empty())
     else fail Trouble { day, cause: :no_handover }
+  loads = keep_flights(ordered, seats, found, reliefs)
 
   prove every load in loads {
     every worker in load.homebound { travel.leaving.has(worker) }
@@ -103,6 +110,91 @@ fn find_seating(travel: Travel, seats: [Size], can_empty: Bool) -> List<Load>? {
   }
 
   none
+}
+
+// Undoes the moves that weren't called for. The reliefs keep the flights that `loads` gives them.
+fn keep_flights(travel: Travel, seats: [Size], loads: [Load], reliefs: Set<Text>) -> List<Load> {
+  proved require is_sound(travel, seats, loads) and keeps_duties_filled(travel, loads)
+  claim is_sound(travel, seats, result) and keeps_duties_filled(travel, result)
+
+  if still_works(travel, seats) and waiting(travel.booked) <= waiting(loads) {
+    return travel.booked
+  }
+
+  holders = Set.of(travel.duties.flat_map(duty => duty.holders))
+  seating = reseating.swap_back(loads, travel.booked, reliefs, holders, trial => {
+    find_gaps(travel, reload(loads, trial)).is_empty()
+  })
+
+  kept = reload(loads, seating)
+  if not find_gaps(travel, kept).is_empty() { panic("only a holder's swap can leave a gap") }
+  kept
+}
+
+// Whether the flights could be flown just as they're booked.
+fn still_works(travel: Travel, seats: [Size]) -> Bool {
+  claim if result {
+    is_sound(travel, seats, travel.booked) and keeps_duties_filled(travel, travel.booked)
+  }
+
+  loads = travel.booked
+  if loads.size != seats.size
+      or loads.flat_map(load => load.outbound) != travel.arriving
+      or loads.flat_map(load => load.homebound) != travel.leaving {
+    return false
+  }
+
+  var aboard = travel.aboard.size
+  for at, load in loads {
+    invariant aboard == head_count(travel, loads[..at])
+    invariant are_within(loads[..at], seats[..at]) and keeps_within_capacity(travel, loads[..at])
+
+    (out, home) = (load.outbound.size, load.homebound.size)
+    aboard += out - home
+    if max(out, home) > seats[at] or (out > home and aboard > travel.capacity) { return false }
+  }
+
+  find_gaps(travel, loads).is_empty()
+}
+
+// How many flights leave before their own, added up over the passengers.
+fn waiting(loads: [Load]) -> Int {
+  var total = 0
+  for at, load in loads { total += at * (load.outbound.size + load.homebound.size) }
+  total
+}
+
+// The same passengers, in the same numbers on each flight, but in the order of that seating.
+fn reload(loads: [Load], seating: Seating) -> List<Load> {
+  claim result.size == loads.size and every at, load in result {
+    load.outbound.size == loads[at].outbound.size
+      and load.homebound.size == loads[at].homebound.size
+  }
+
+  claim is_permutation(
+    result.flat_map(load => load.outbound),
+    loads.flat_map(load => load.outbound),
+  )
+  claim is_permutation(
+    result.flat_map(load => load.homebound),
+    loads.flat_map(load => load.homebound),
+  )
+
+  arriving = loads.flat_map(load => load.outbound).sorted_by(worker => seating[worker])
+  leaving = loads.flat_map(load => load.homebound).sorted_by(worker => seating[worker])
+  var reloaded = List<Load>(), landed = 0, gone = 0
+  for load in loads {
+    (out, home) = (load.outbound.size, load.homebound.size)
+    reloaded.push(Load {
+      outbound: arriving[landed..landed + out],
+      homebound: leaving[gone..gone + home],
+    })
+
+    landed += out
+    gone += home
+  }
+
+  reloaded
 }
 
 spec fn are_within(loads: [Load], seats: [Size]) -> Bool {
@@ -160,10 +252,8 @@ proof fn stays_aboard(first: Set<Text>, flown: [Load], worker: Str) {
   claim is_aboard(first, flown, worker)
 }
 
-// Puts one holder of each of these duties at the front of those arriving.
-fn reliefs_first(arriving: [Text], duties: [Duty]) -> List<Text> {
-  claim is_permutation(result, arriving)
-
+// The first holder of each of these duties among those arriving.
+fn choose_reliefs(arriving: [Text], duties: [Duty]) -> Set<Text> {
   var reliefs = Set<Text>()
   for duty in duties {
     if duty.is_filled_by(reliefs) { continue }
@@ -171,7 +261,7 @@ fn reliefs_first(arriving: [Text], duties: [Duty]) -> List<Text> {
     if arriving.first_where(worker => holders.has(worker)) is some(relief) { reliefs.add(relief) }
   }
 
-  arriving.sorted_by(worker => not reliefs.has(worker))
+  reliefs
 }
 
 // No gaps are `left` if the flights couldn't be loaded at all.

@@ -95,20 +95,24 @@ fn could_seat(day: Travel, seats: [Size]) -> Bool {
   false
 }
 
+fn flights_of(found: [Load]) -> Map<Text, Int> {
+  var flight_of = Map<Text, Int>()
+  for at, load in found {
+    for worker in load.outbound + load.homebound { flight_of[worker] = at }
+  }
+
+  flight_of
+}
+
 fn compare_with_every_seating(day: Travel, seats: [Size]) {
   found = seat(day, seats) catch _ {
     expect not could_seat(day, seats)
     return
   }
 
-  var flight_of = Map<Text, Int>()
-  for at, load in found {
-    for worker in load.outbound + load.homebound { flight_of[worker] = at }
-  }
-
   expect found.flat_map(load => load.outbound).sorted() == day.arriving.sorted()
   expect found.flat_map(load => load.homebound).sorted() == day.leaving.sorted()
-  expect is_allowed(day, seats, flight_of)
+  expect is_allowed(day, seats, flights_of(found))
 }
 
 // Two to six passengers, and up to four duties. The platform may start over its capacity, as it
@@ -143,6 +147,59 @@ test "a day is refused only if no seating at all keeps the rules" (seed: u32) {
     day = some_day(edit rng)
     flights = 2 + rng.below(if day.arriving.size + day.leaving.size > 4 { 2 } else { 3 })
     compare_with_every_seating(day, List.filled_by<Size>(flights, _ => 1 + rng.below(3)))
+  }
+}
+
+// The day as it is once those loads have been saved.
+fn booked_as(day: Travel, booked: List<Load>) -> Travel {
+  (arriving, leaving) = (Set.of(day.arriving), Set.of(day.leaving))
+  Travel {
+    ..day,
+    arriving: in_turn(arriving, Set(), booked.flat_map(load => load.outbound)),
+    leaving: in_turn(leaving, Set(), booked.flat_map(load => load.homebound)),
+    booked,
+  }
+}
+
+test "a relief who has a seat is moved only if the duty would go unfilled" {
+  booked: List<Load> = [Load { outbound: ["bo"] }, Load { outbound: ["cy"] }]
+  var day = Travel { ..travel("bo cy", "ann di", "ed", ["ann cy"]), booked }
+  expect loads(day, [1, 1]) == ["cy / ann", "bo / di"]
+  day.leaving.reverse()
+  expect loads(day, [1, 1]) == ["bo / di", "cy / ann"]
+}
+
+test "a seat that's lost moves one passenger, though a holder has to keep theirs" {
+  day = travel("", "bo cy di ed ann", duties: ["ann"])
+  booked = seat(day, [2, 2, 2])
+  expect loads(booked_as(day, booked), [1, 2, 2]) == [" / bo", " / di ed", " / cy ann"]
+  expect loads(booked_as(day, booked), [3, 2, 2]) == [" / bo cy di", " / ed ann", " / "]
+}
+
+test "a seating that works is changed only to fly people sooner, and no move could be undone" (
+  seed: u32,
+) {
+  var rng = random.new(seed)
+  for _ in 0..100 {
+    day = some_day(edit rng)
+    var seats = List.filled_by<Size>(2 + rng.below(3), _ => 1 + rng.below(3))
+    booked = seat(day, seats) catch _ { continue }
+    seats[rng.below(seats.size)] = 1 + rng.below(3)
+    again = seat(booked_as(day, booked), seats) catch _ { continue }
+    (was, now) = (flights_of(booked), flights_of(again))
+    expect is_allowed(day, seats, now)
+    if now != was and is_allowed(day, seats, was) { expect now.values().sum() < was.values().sum() }
+
+    for passengers in [day.arriving, day.leaving] {
+      moved = passengers.filter(worker => now[worker] != was[worker])
+      for worker in moved {
+        for other in moved.filter(it => now[it] == was[worker]) {
+          var undone = copy now
+          (undone[worker], undone[other]) = (now[other], now[worker])
+          expect not is_allowed(day, seats, undone)
+        }
+      }
+    }
   }
 }
 
