@@ -397,3 +397,45 @@ test "a worker who has landed is taken off from tonight only if a flight is stil
     expect stays(pat, id) == "ann 2-10, bo 2-3, cy 2-10" and nights_aboard(pat, "bo") == [2]
   })
 }
+
+// Ann and her helper Bo have landed, for a job until the 10th. The scene gets the job's path.
+fn with_landed_pair(scene: fn(TestClient, Str)) {
+  with_ample_seats(manager => {
+    id = book(manager, "ann bo?", 1, 10)
+    expect set_flight(manager, 1, "late", "20:00", 19).status() == 200
+    wait(4h)
+    scene(manager, "/jobs/{id}")
+  })
+}
+
+// All that's shown of the job, the nights and the flights.
+fn whole_plan(client: TestClient, job: Str) -> List<Text> {
+  days = List.filled_by(10, n => client.get("/nights/{march(n + 1)}").body + flights(client, n + 1))
+  days + [client.get(job).body]
+}
+
+test "a mistyped `from` is refused, and one that's left out means today" with scenarios {
+  with_landed_pair((manager, job) => {
+    plan = whole_plan(manager, job)
+    for (query, body, hint) in [
+      ("?form=2027-03-05", "", "form"),
+      ("?From=2027-03-05", "", "From"),
+      ("?from=", "", "from"),
+      ("?from=2027-03-05&x=1", "", "x"),
+      ("", `{"from":"2027-03-05"}`, "body"),
+    ] {
+      for (method, action) in [("DELETE", "team/bo"), ("POST", "cancel")] {
+        reply = manager.call(method, "{job}/{action}{query}", body)
+        expect reply.status() == 400 and reply.text_at("message").contains(hint)
+      }
+    }
+
+    expect whole_plan(manager, job) == plan
+    expect manager.call("DELETE", "{job}/team/bo?from=2027-03-05", `{}`).status() == 200
+    for night in 1..5 { expect aboard(manager, night) == "ann bo" }
+    expect aboard(manager, 5) == "ann"
+
+    expect manager.post("{job}/cancel", "").status() == 200
+    expect aboard(manager, 1) == "" and flights(manager, 1) == "+ann +bo, -ann -bo"
+  })
+}
