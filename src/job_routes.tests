@@ -1,3 +1,4 @@
+import random
 import server/scenarios { TestClient, day, kill, start, wait }
 import ./scenes {
   aboard, book, days_json, flights, job_fields, job_json, listed, march, muster, new_planner,
@@ -437,5 +438,37 @@ test "a mistyped `from` is refused, and one that's left out means today" with sc
 
     expect manager.post("{job}/cancel", "").status() == 200
     expect aboard(manager, 1) == "" and flights(manager, 1) == "+ann +bo, -ann -bo"
+  })
+}
+
+test "however a later date is sent, it's either used or refused, and never taken as today" (
+  seed: u32,
+) with scenarios {
+  (method, action) = each(("DELETE", "team/bo"), ("POST", "cancel"))
+  with_landed_pair((manager, job) => {
+    var rng = random.new(seed), plan = whole_plan(manager, job)
+    for _ in 0..30 {
+      name = ["from", "from", "From", "form", "from%20", "from[]", "until", ""][rng.below(8)]
+      pair = "{name}{["=", "=", "", ":", "=&", "%3D"][rng.below(6)]}2027-03-05"
+      var target = "{job}/{action}", body = ""
+      match rng.below(6) {
+        0 => body = pair
+        1 => body = [`{"N":"2027-03-05"}`, `["2027-03-05"]`, `{} 2027-03-05`][rng.below(3)]
+        2 => target += "?{pair}&{["from=", "from", "from=2027-03-01", "x"][rng.below(4)]}"
+        3 => target += "?{["from=", "from", "from=2027-03-01", "x"][rng.below(4)]}&{pair}"
+        else => target += "?{pair}"
+      }
+
+      format = scenarios.BodyType.all[rng.below(4)]
+      reply = manager.call(method, target, body.replace("N", name), format)
+      if target.ends_with("?from=2027-03-05") {
+        expect aboard(manager, 4) == "ann bo" and not aboard(manager, 5).contains("bo")
+        plan = whole_plan(manager, job)
+      } else {
+        expect reply.status() == 400
+      }
+    }
+
+    expect whole_plan(manager, job) == plan
   })
 }
