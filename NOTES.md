@@ -25,6 +25,7 @@
 13. Taking a worker off a job never changes who is aboard on a night before its `from`.
 14. Saving a flight with the same seats, in the same place in the day's order, changes nobody's flight or
     cabin.
+15. A date that was sent is never silently replaced by today.
 
 ## Other rules
 - Days begin at midnight UTC.

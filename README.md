@@ -79,6 +79,8 @@ absences and routine jobs. Routes marked * are for managers, who can also act fo
 - A worker who is taken off a job keeps their earlier nights and their other jobs, and no absence is
   recorded. If they're essential on a night that they lose, the job is deferred, and shows them as
   `lost_worker`. One who has no night left to work on it from `from` on gets 409 `not_on_job`.
+- Canceling a job, or taking a worker off one, gets 400 if the query has any name but `from`, if `from` is
+  empty or repeated, or if there's a body other than `{}`.
 - Dates and times are in UTC. The night of `depart` or `until` isn't included.
 - Badges, departments, and the names in paths are up to 32 lower-case letters, digits or hyphens.
   A manager's name may have other characters, which are percent-encoded in a path.

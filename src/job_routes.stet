@@ -2,6 +2,7 @@
 import error
 import json { Json }
 import time { Date }
+import url
 import server/http { Created, Reply, Request, Response, SignedIn, Staff }
 import server/saved_state { Tx }
 import server/verbs { Verbs }
@@ -13,6 +14,7 @@ import ./job { Job, Place, Priority, Status }
 import ./paging { Page, PageSize }
 import ./people { Name }
 import ./proposal { Proposal }
+import ./refusal
 import ./release { Release }
 import ./schedule
 import ./site { Code }
@@ -216,15 +218,43 @@ fn job_to_replace(state: State, id: Str) -> Job {
   job
 }
 
-// `from` is the day on which a team that's already aboard goes home, which is otherwise today.
-data Cancellation is http.Query { from: Date? = none }
+// The day from which a change applies. Leaving it out means today, and what's lost by then can't be
+// given back, so a date that's sent in any other way is refused.
+data Start { from: Date? = none }
+Start is http.Query { null_is_none = false }
 
-fn cancel_job(caller: SignedIn<Text>, request: Request, id: Str, wanted: Cancellation) -> Response {
+fn Start.checked(self, request: Request, body: http.TextBody) -> Date? {
+  (_, query) = request.target().cut('?')
+  for param in url.parse_query(query else "") {
+    if param.name != "from" {
+      fail refusal.explain(
+        error.bad_request(code: "bad_request"),
+        "the query has \"{param.name}\", but only `from` is allowed",
+      )
+    }
+  }
+
+  error.check(
+    body.text.is_empty() or json.try_decode<Map<Text, json.RawJson>>(body.text)?.size == 0,
+    "the body has to be empty or \{}, since `from` goes in the query",
+  )
+  @from
+}
+
+// `from` is the day on which a team that's already aboard goes home.
+fn cancel_job(
+  caller: SignedIn<Text>,
+  request: Request,
+  id: Str,
+  start: Start,
+  body: http.TextBody,
+) -> Response {
+  wanted = start.checked(request, body)
   database.write(request, caller, (state, tx) => {
     booked = error.found(state.jobs.get(id))
     access.require_charge_of(state, tx, booked)
     today = calendar.day_of(tx.now)
-    from = if wanted.from is some(date) { calendar.day_ahead(date, today) } else { today }
+    from = if wanted is some(date) { calendar.day_ahead(date, today) } else { today }
     if booked.stop is none and from >= booked.nights.end {
       fail error.conflict("the job is over by then", code: "job_over")
     }
@@ -239,20 +269,20 @@ fn cancel_job(caller: SignedIn<Text>, request: Request, id: Str, wanted: Cancell
   })
 }
 
-// `from` is the first night that the worker is off the job, which is otherwise tonight.
-data Removal is http.Query { from: Date? = none }
-
+// `from` is the first night that the worker is off the job.
 fn remove_from_team(
   caller: SignedIn<Text>,
   request: Request,
   id: Str,
   badge: Str,
-  wanted: Removal,
+  start: Start,
+  body: http.TextBody,
 ) -> Response {
+  wanted = start.checked(request, body)
   database.write(request, caller, (state, tx) => {
     access.require_charge_of(state, tx, error.found(state.jobs.get(id)))
     today = calendar.day_of(tx.now)
-    from = if wanted.from is some(date) { calendar.day_ahead(date, today) } else { today }
+    from = if wanted is some(date) { calendar.day_ahead(date, today) } else { today }
     http.json_of(200, job_view(id, take_off_job(edit state, tx.now, id, badge, from)))
   })
 }

@@ -427,7 +427,7 @@ test "a mistyped `from` is refused, and one that's left out means today" with sc
     ] {
       for (method, action) in [("DELETE", "team/bo"), ("POST", "cancel")] {
         reply = manager.call(method, "{job}/{action}{query}", body)
-        expect reply.status() == 400 and reply.text_at("message").contains(hint)
+        expect outcome(reply) == "400 bad_request" and reply.text_at("message").contains(hint)
       }
     }
 
