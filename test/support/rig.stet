@@ -86,6 +86,8 @@ pub fn Platform.put(self, path: Url, body: json.Whole) {
   _ = @api.request(path, web.Request { method: "PUT", body: :json(body) })
 }
 
+pub fn Platform.delete(self, path: Url) { _ = @api.request(path, web.Request { method: "DELETE" }) }
+
 // 1,000 beds in double cabins, with as many lifeboat places. All have long names.
 pub fn Platform.set_up(self, stations: Int, workers: Int) {
   for n in 0..stations {
