@@ -26,6 +26,7 @@
 14. Saving a flight with the same seats, in the same place in the day's order, changes nobody's flight or
     cabin.
 15. A date that was sent is never silently replaced by today.
+16. A change that's within the limits below, and leaves a safe plan, is saved whole, however large it is.
 
 ## Other rules
 - Days begin at midnight UTC.
@@ -109,6 +110,7 @@
   holders, 50 flights a day of 200 seats, 200 in a team, 100,000 workers with 1,000 absences each,
   and 1,000 outages to come. Planners can take the jobs that aren't over up to 100,000 places, for
   3,000,000 nights, and only the manager past that. An absence that splits a place adds to them.
-  A grounding has to end within those 730 days too.
+  A grounding has to end within those 730 days too. A `defer` list may have 900,000 jobs, which is more
+  than one for every bed on every night.
 - Departments have no quotas. One planner can use up those limits for the others, or fill the server's
   memory with absences and canceled jobs, which are kept.

@@ -45,6 +45,10 @@ fn sign_in(request: http.SignInRequest) -> auth.SignIn<Text> {
   members.identify_caller(request, database.members())
 }
 
+// One change may rewrite two years of lists, and has to be saved whole. It's the limits in NOTES.md
+// that bound its size.
+const store_options = saved_state.Options { max_change_bytes: system.no_limit }
+
 pub fn main() {
   system.private_file_modes()  // so that this machine's other users can't read what it saves
   host = settings.host("HOST") else "127.0.0.1"
@@ -53,12 +57,14 @@ pub fn main() {
     max_body: 65_536,
     staff_role: manager_role,
     cpu: 20s,  // One change may replan two years of a full platform, which takes a second or two.
+    // A change holds all that it writes, so this goes with `store_options`.
+    memory: system.no_limit,
     logged_params: ["name", "badge", "id", "date"],
   }
 
   // Check the settings first, since opening the data may upgrade it, and that can't be undone.
   http_config.validate(host)
-  with saved_state.Store = database.open() {
+  with saved_state.Store = database.open(store_options) {
     accounts.add_manager_from_settings()
     cores.each(config.core_count(port), _ => {
       http.serve(

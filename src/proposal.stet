@@ -14,8 +14,8 @@ import ./weather { Weather }
 // A search may replan the whole horizon several times.
 pub const route_options = http.Options { time_limit: 2m }
 
-// For the routes that a proposal is sent back to. It may name 100,000 jobs.
-pub const accept_options = http.Options { max_body: 4_000_000 }
+// For the routes that a proposal is sent back to. It may name a job for every bed on every night.
+pub const accept_options = http.Options { max_body: 32_000_000 }
 
 pub data Proposal is Json { defer: List<Text>, deferred: List<Release> }
 

@@ -106,10 +106,10 @@ test "there's no proposal for work that replaces a job which isn't deferred" wit
   })
 }
 
-test "a request can name as many jobs as planners can book" with scenarios {
+test "a request can name a job for every bed on every night" with scenarios {
   set_time_limit(120s)
   with_platform(manager => {
-    ids = json.encode(List.filled(100_000, book(manager, "ann", 2, 8, "low")))
+    ids = json.encode(List.filled(730_000, book(manager, "ann", 2, 8, "low")))
     outage = `{"kind":"station","name":"east","from":"2027-03-04","until":"2027-03-06"}`
     path = each("/jobs", "/outages")
     body: Text = if path == "/jobs" { job_json("ed", 4, 6, "urgent") } else { outage }

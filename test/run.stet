@@ -65,8 +65,13 @@ fn take_off(platform: Platform, id: Str) {
   platform.delete("/jobs/{id}/team/{long_name("w", 1_000)}?from={from}")
 }
 
-// Each of the other routes that can rewrite the list of every night.
+// Each of the other routes that can rewrite the list of every night. The absence defers a
+// team, which leaves room for the rest.
 fn change_every_night(platform: Platform) {
+  (from, until) = (platform.date(30), platform.date(horizon))
+  absence = json.encode(Days { from, until })
+  _ = platform.api.post("/workers/{long_name("w", 200)}/absences", :json(absence))
+
   set_duty(platform, 0, first: 1)
   platform.delete("/duties/{long_name("d", 0)}")
   platform.delete("/cabins/{long_name("c", 0)}")
@@ -74,12 +79,9 @@ fn change_every_night(platform: Platform) {
   platform.put("/cabins/{long_name("c", 1)}", cabin.finish())
   platform.put("/stations/{long_name("s", 3)}", `{"places":40}`)
 
-  (from, until) = (platform.date(30), platform.date(horizon))
   outage = json.encode(Outage { name: long_name("s", 4), from, until })
   platform.delete("/outages/{platform.api.post_json<Booked>("/outages", outage).id}")
 
-  absence = json.encode(Days { from, until })
-  _ = platform.api.post("/workers/{long_name("w", 200)}/absences", :json(absence))
   extra = platform.book(Job { ..long_job(platform, "low", 1_000, 100), arrive: from })
   _ = platform.api.request("/jobs/{extra.id}/cancel", web.Request { method: "POST" })
 }
