@@ -79,6 +79,66 @@ test "someone aboard isn't moved if the newcomers can be fitted around them" wit
   })
 }
 
+// Who is in each cabin that's in use, as in "a: ann bo, c: cy".
+fn cabins_on(client: TestClient, night: Int) -> Text {
+  var inside = Map<Text, List<Text>>()
+  for person in scenes.listed(client, night).sorted_by(it => it.cabin[..]) {
+    inside.get_or_insert(person.cabin, []).push(person.worker)
+  }
+
+  inside.map((cabin, workers) => "{cabin}: {workers.join(" ")}").join(", ")
+}
+
+fn set_cabin(manager: TestClient, name: Str, beds: Int, station: Str) {
+  cabin = json.object().put("beds", beds).put("station", station).finish()
+  expect manager.put("/cabins/{name}", cabin).status() == 200
+}
+
+fn add_workers(manager: TestClient, badges: Str) {
+  for badge in badges.words() {
+    expect manager.put("/workers/{badge}", `{"name":"A","department":"deck"}`).status() == 200
+  }
+}
+
+test "one person moves to make room for a day sleeper, and the other eight stay" with scenarios {
+  scenes.with_ample_seats(manager => {
+    expect manager.put("/stations/west", `{"places":20}`).status() == 200
+    for (name, beds, station) in [("b", 4, "east"), ("c", 2, "east"), ("d", 4, "west")] {
+      set_cabin(manager, name, beds, station)
+    }
+
+    add_workers(manager, "gus hal max d1 d2 d3 d4 n1 n2 n3 n4")
+    for team in ["ann bo", "d1* d2* d3* d4*", "gus hal", "n1 n2 n3 n4"] {
+      body = scenes.job_json(team, 1, 10)
+        .replace(`"bo",`, `"bo","depart":"2027-03-04",`)
+        .replace(`"hal",`, `"hal","depart":"2027-03-04",`)
+      expect manager.post("/jobs", body).status() == 201
+    }
+
+    expect cabins_on(manager, 1) == "a: ann bo, b: d1 d2 d3 d4, c: gus hal, d: n1 n2 n3 n4"
+    wait(4h)
+    _ = book(manager, "max*", 4, 10)
+    for night in 4..10 {
+      expect cabins_on(manager, night) == "a: ann gus, b: d1 d2 d3 d4, c: max, d: n1 n2 n3 n4"
+    }
+  })
+}
+
+test "someone who is still ashore gives up their cabin ahead of someone who has landed"
+    with scenarios {
+  scenes.with_ample_seats(manager => {
+    expect scenes.set_flight(manager, 1, "early", "10:00", 1).status() == 200
+    expect scenes.set_duty(manager, "medic", "ann").status() == 200
+    id = book(manager, "bo cy? ann", 1, 10)
+    expect scenes.take_off(manager, id, "cy", 1).status() == 200
+    expect cabins_on(manager, 1) == "a: bo, b: ann" and scenes.flights(manager, 1) == "+ann, +bo"
+
+    wait(2h)
+    _ = book(manager, "di*", 1, 10)
+    for night in 1..10 { expect cabins_on(manager, night) == "a: di, b: ann bo" }
+  })
+}
+
 // Tries every way to give each cabin a shift. The cabins are named by their positions in `beds`.
 fn could_all_stay(beds: [Int], staying: [PersonView], tonight: [PersonView]) -> Bool {
   for code in 0..1 << beds.size {
