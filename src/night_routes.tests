@@ -196,6 +196,81 @@ test "someone changes cabin only on a night when they couldn't all have stayed" 
   })
 }
 
+// Tries every number of people of either shift in every cabin from `at` on, and returns the most of
+// `staying` who could keep theirs. Cabins are named by their positions, and each is given as its
+// beds and its station.
+fn most_who_stay(
+  layout: [(Int, Size)],
+  at: Size,
+  places: [Int; 2],
+  by_day: Int,
+  by_night: Int,
+  staying: [PersonView],
+) -> Int? {
+  (beds, station) = layout.get(at) else return if by_day + by_night == 0 { 0 } else { none }
+  name = "{at}"
+  var most: Int? = none
+  for shift in Shift.all {
+    inside = staying.count(person => person.cabin == name and person.sleeps == shift)
+    wanting = if shift is :day { by_day } else { by_night }
+    for people in 0..=min(min(beds, places[station]), wanting) {
+      var left = places
+      left[station] -= people
+      (days, nights) = if shift is :day { (people, 0) } else { (0, people) }
+      rest =
+        most_who_stay(layout, at + 1, left, by_day - days, by_night - nights, staying) else continue
+      most = max(most else 0, rest + min(people, inside))
+    }
+  }
+
+  most
+}
+
+test "each night moves the fewest who are aboard, counting those who landed today" (seed: u32)
+    with scenarios {
+  set_time_limit(5m)
+  scenes.with_server(manager => {
+    var rng = random.new(seed)
+    places: [Int; 2] = [3 + rng.below(8), 3 + rng.below(8)]
+    layout = List.filled_by<(Int, Size)>(4, _ => (1 + rng.below(4), rng.below(2)))
+    for at, count in places {
+      _ = manager.put("/stations/s{at}", json.object().put("places", count).finish())
+    }
+
+    for at, (beds, station) in layout { set_cabin(manager, "{at}", beds, "s{station}") }
+    for hour in 10..18 { _ = scenes.set_flight(manager, 1, "{hour}", "{hour}:00", 1) }
+    for date in 1..=4 { _ = scenes.set_flight(manager, date, "last", "23:00", 20) }
+
+    var hour = 9
+    for n in 0..16 {
+      flown = scenes.flights(manager, 1).split(',').list().first_items(min(hour - 9, 8))
+      landed =
+        people_on(manager, 1).values().filter(it => flown.any(list => list.contains(it.worker)))
+      badge = "w{n.zero_pad(2)}"
+      add_workers(manager, badge)
+      arrive = 1 + rng.below(1 + n / 6)
+      team = "{badge}{if rng.below(2) == 0 { "*" } else { "" }}"
+      reply = scenes.request_job(manager, team, arrive, arrive + 1 + rng.below(4 - arrive))
+      if reply.status() != 201 { continue }
+
+      var before = landed
+      for night in 1..4 {
+        tonight = people_on(manager, night)
+        staying = before.filter(person => tonight.has(person.worker))
+        by_day = tonight.count((_, person) => person.sleeps is :day)
+        expect staying.count(person => tonight[person.worker].cabin == person.cabin)
+          == most_who_stay(layout, 0, places, by_day, tonight.size - by_day, staying)
+        before = tonight.values()
+      }
+
+      if rng.below(3) == 0 and hour < 20 {
+        wait(1h)
+        hour += 1
+      }
+    }
+  })
+}
+
 test "a past night's list keeps its order of jobs when one of them is stopped" with scenarios {
   with_platform(manager => {
     (first, second) = (book(manager, "ann", 1, 5), book(manager, "ann", 1, 7))
