@@ -84,6 +84,9 @@
   outnumber them until that day's flights take them home, but nobody is added.
 - People keep their cabin for a whole stay, unless it goes out of use, they change shift, or moving
   someone is the only way to fit both shifts. Until they arrive, their cabin may change.
+- On a night when someone has to move, as few as will do are moved of those who are aboard, and the cabins
+  of those who haven't arrived give way first. Tonight, anyone who has landed is aboard. On a later night
+  it's those who slept aboard the night before, and in a tie someone who is yet to land is the one to move.
 - Passengers keep their flight unless a move is called for by seats, by filling the day's earliest flight
   first, by room aboard or by a duty. A seat that's freed or lost moves just one of them, and the last to
   be listed on a flight loses theirs first. No flight takes the number aboard above what that night's
@@ -101,7 +104,8 @@
   Only the nights that the job was still to run count.
 - The stranded keep the shift of the night before, or the one that they flew out for that day. If that
   wasn't saved, as for someone taken off their job before groundings were added, they sleep at night.
-- When today is grounded, the stranded keep their cabins ahead of those who landed today.
+- When today is grounded, the stranded keep their cabins ahead of those who landed today, even if that
+  moves more people.
 - A stranded holder who is away on the nights both before and after a day fills no duty between that
   day's flights either.
 - After a lifting, a holder who was to be kept anyway is kept ahead of one who was due home.

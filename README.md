@@ -199,7 +199,13 @@ urgent work.
   platform, it may miss a way when seats are short or it matters which holder is kept.
 - That a proposal defers nothing just when its request works as it is.
 - That a job is stopped if some choice of holders to keep works, against every choice among four.
-- That people change cabins only on a night when they couldn't all stay, against a search of every way.
+- That people change cabins only on a night when they couldn't all stay, and that the fewest who are aboard
+  then move, against a search of every way. The server's search has no limit, and goes a night at a time. It
+  may miss the fewest only tonight, at a station with fewer lifeboat places than beds, if a stay is extended
+  or someone is stranded after their cabin has gone to the other shift. Nobody is turned away for that.
+- That passengers keep their flights unless a move is called for, and that saving a flight again changes no
+  flight or cabin. Where a duty calls for moves, no swap of two people would undo one, but they may not be
+  the fewest.
 - That a manager of any name can be removed, and stays out after a restart.
 - The replies, simultaneous requests, crashes and full disks.
 - Size. With 1,000 beds full for two years, a two-week booking takes about 0.1 s, a change to all of

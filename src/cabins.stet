@@ -43,14 +43,31 @@ spec fn beds_at(cabins: [UsableCabin], station: Int) -> Int {
   cabins.sum(cabin => if cabin.station == station { cabin.beds } else { 0 })
 }
 
-// `wish` is the position of the cabin that they'd best stay in. One who is settled has moved in.
-pub data Sleeper { worker: Text, sleeps: Shift, wish: Size? = none, is_settled: Bool = false }
+// How firmly someone holds the cabin that they wish for. One who is `due` hasn't moved in. One who
+// is `staying` will have by that night, and counts as aboard just as one who has `landed` does,
+// except in a tie. The steps are too large for a platform's worth of the smaller ones to make up.
+pub table Standing | weight: Int {
+  due              | 1
+  staying          | 4_000_000
+  landed           | 4_002_001
+  stranded         | 5_000_000_000
+}
+
+// `wish` is the position of the cabin that they'd best stay in, and `next_wish` of another.
+pub data Sleeper {
+  worker: Text,
+  sleeps: Shift,
+  wish: Size? = none,
+  next_wish: Size? = none,
+  standing: Standing = :due,
+}
 
 // `cabin` and `station` are positions in the Quarters.
 pub data Bunk { worker: Text, sleeps: Shift, cabin: Size, station: Size }
 
-// Returns a bunk for each sleeper, or none if they don't all fit. Where wishes clash, the earlier
-// sleeper wins.
+// Returns a bunk for each sleeper, or none if they don't all fit. It moves as few as it can of
+// those who are aboard. Where wishes clash, the higher standing wins, then someone with no other
+// wish, and then the earlier sleeper.
 pub fn assign(quarters: Quarters, sleepers: [Sleeper]) -> List<Bunk>? {
   claim if result is some(bunks) {
     bunks.size == sleepers.size
@@ -67,26 +84,15 @@ pub fn assign(quarters: Quarters, sleepers: [Sleeper]) -> List<Bunk>? {
       and sleepers.size <= quarters.stations.sum(station => station.places)
   }
 
+  in_turn = sleepers.sorted_by(sleeper => (-sleeper.standing.weight, sleeper.next_wish is not none))
   var first_try = Filling.new(quarters)
-  if first_try.place_all(sleepers) { return first_try.bunks }
-
-  wanted = Share {
-    day: sleepers.count(sleeper => sleeper.sleeps is :day),
-    night: sleepers.count(sleeper => sleeper.sleeps is :night),
+  if first_try.place_all(in_turn) and not in_turn.any(it => first_try.has_turned_out(it)) {
+    return first_try.bunks
   }
 
-  unmoved = settled_bunks(first_try.bunks, sleepers)
-  division = reshuffle.divide(quarters, wanted, first_try.bunks, fixed: unmoved)
-    else reshuffle.divide(quarters, wanted, first_try.bunks, fixed: [])
-  var second_try = Filling.divided(quarters, try division)
-  if not second_try.place_all(sleepers) { panic("a division has room for everyone") }
+  var second_try = Filling.divided(quarters, try reshuffle.divide(quarters, sleepers))
+  if not second_try.place_all(in_turn) { panic("a division has room for everyone") }
   second_try.bunks
-}
-
-// The bunks of those who are settled, and are still in their own cabin.
-fn settled_bunks(bunks: [Bunk], sleepers: [Sleeper]) -> List<Bunk> {
-  homes = Map.of(sleepers.filter(it => it.is_settled), it => (copy it.worker, it.wish))
-  bunks.filter(bunk => homes.get(bunk.worker) is some(home) and home == some(bunk.cabin))
 }
 
 spec fn has_bunk(bunks: [Bunk], sleeper: Sleeper) -> Bool {
@@ -174,6 +180,14 @@ fn Filling.has_room(self, cabin: Size, sleeps: Shift) -> Bool {
     and (@shifts[cabin] is none or @shifts[cabin] == some(sleeps))
 }
 
+// Whether they're aboard, and their cabin has gone to the other shift.
+fn Filling.has_turned_out(self, sleeper: Sleeper) -> Bool {
+  cabin = sleeper.wish else return false
+  sleeper.standing is not :due
+    and @shifts.get(cabin) is some(some(shift))
+    and shift != sleeper.sleeps
+}
+
 // Returns false if the cabin can't take them.
 fn Filling.place(edit self, sleeper: Sleeper, cabin: Size) -> Bool {
   claim @quarters == old @quarters
@@ -235,6 +249,7 @@ fn Filling.place_all(edit self, sleepers: [Sleeper]) -> Bool {
   for done, sleeper in waiting {
     invariant @bunks.size + waiting.size == (old @bunks).size + sleepers.size + done
 
+    if sleeper.next_wish is some(next) and @place(sleeper, next) { continue }
     cabin = @best_cabin(sleeper.sleeps) else return false
     if not @place(sleeper, cabin) { panic("the best cabin has room") }
   }

@@ -1,3 +1,5 @@
+import random
+
 // Each cabin is given as its beds and its station.
 fn quarters_of(cabins: [(Size, Size)], places: [Size]) -> Quarters {
   Quarters {
@@ -79,4 +81,68 @@ test "people are turned away only if there's no way to fit them" (
 
   fits = cabins_for(quarters_of(cabins, limits), some_people) is not none
   expect fits == could_fit(cabins, limits, day, some_people.size - day)
+}
+
+// Tries every number of people of either shift in every cabin from `at` on. Returns the most who
+// are aboard that could have their wish.
+fn most_kept(
+  quarters: Quarters,
+  at: Size,
+  places: [Size],
+  left: Share,
+  sleepers: [Sleeper],
+) -> Int? {
+  cabin = quarters.cabins.get(at) else return if left.day + left.night == 0 { 0 } else { none }
+  var most: Int? = none
+  for shift in Shift.all {
+    inside = sleepers.count(it => it.standing is not :due and it.sleeps == shift and it.wish == at)
+    wanting = if shift is :day { left.day } else { left.night }
+    for people in 0..=min(min(cabin.beds, places[cabin.station]), wanting) {
+      var free = copy places, rest = left
+      free[cabin.station] -= people
+      if shift is :day { rest.day -= people } else { rest.night -= people }
+      kept = most_kept(quarters, at + 1, free, rest, sleepers) else continue
+      most = max(most else 0, kept + min(people, inside))
+    }
+  }
+
+  most
+}
+
+// Cabins and lifeboats may have shrunk under those who are aboard. Both shifts are aboard with a
+// wish for one cabin only if the lifeboats are ample, since the search is otherwise not exact.
+test "the fewest who are aboard are moved, and assigning again moves nobody else" (seed: u32) {
+  var rng = random.new(seed)
+  for _ in 0..30 {
+    is_mixed = rng.below(4) == 0
+    places = List.filled_by<Size>(2, _ => if is_mixed { 20 } else { 2 + rng.below(7) })
+    cabins = List.filled_by<(Size, Size)>(3 + rng.below(3), _ => (rng.below(5), rng.below(2)))
+    quarters = quarters_of(cabins, places)
+    shifts = cabins.map(_ => Shift.all[rng.below(2)])
+    sleepers = List.filled_by(max(quarters.capacity() - rng.below(2), 0), n => {
+      (cabin, standing) = (rng.below(cabins.size), Standing.all[rng.below(3)])
+      sleeps = if is_mixed or standing is :due { Shift.all[rng.below(2)] } else { shifts[cabin] }
+      Sleeper { worker: "{n}", sleeps, wish: cabin, standing }
+    })
+
+    by_day = sleepers.count(it => it.sleeps is :day)
+    most =
+      most_kept(quarters, 0, places, Share { day: by_day, night: sleepers.size - by_day }, sleepers)
+    given = assign(quarters, sleepers).map(bunks => Map.of(bunks, it => (copy it.worker, it.cabin)))
+    expect given.map(
+      all => sleepers.count(it => it.standing is not :due and it.wish == all[it.worker])
+    ) == most
+
+    planned = given else continue
+    again = sleepers.map(it => if it.standing is :due {
+      Sleeper { ..it, wish: planned[it.worker] }
+    } else {
+      Sleeper {
+        ..it,
+        next_wish: if it.wish == planned[it.worker] { none } else { planned[it.worker] },
+      }
+    })
+
+    expect assign(quarters, again)?.all(it => it.cabin == planned[it.worker]) == true
+  }
 }

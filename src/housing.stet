@@ -1,6 +1,6 @@
 // Finds a night's people their berths, among the cabins and stations that are usable then.
 import server/store
-import ./cabins { Bunk, Quarters, Shift, Sleeper, UsableCabin, UsableStation }
+import ./cabins { Bunk, Quarters, Shift, Sleeper, Standing, UsableCabin, UsableStation }
 import ./calendar { Day }
 import ./night { Berth, Night }
 import ./site { Cabin, Facility, Outage, Station }
@@ -154,7 +154,14 @@ fn Housing.usable(self, day: Day) -> Quarters {
 // How many the platform can take on a night to come.
 pub fn Housing.capacity(self, day: Day) -> Int { @usable(day).capacity() }
 
-pub fn Housing.berths(self, state: State, day: Day, crew: Map<Text, Shift>) -> Map<Text, Berth> {
+// `landed` is everyone who is aboard right now.
+pub fn Housing.berths(
+  self,
+  state: State,
+  day: Day,
+  crew: Map<Text, Shift>,
+  landed: Set<Text>,
+) -> Map<Text, Berth> {
   claim if succeeds {
     every worker: Text { result.get(worker)?.sleeps == crew.get(worker) }
   }
@@ -166,7 +173,7 @@ pub fn Housing.berths(self, state: State, day: Day, crew: Map<Text, Shift>) -> M
 
   if crew.is_empty() { return Map() }
   quarters = @usable(day)
-  bunks = cabins.assign(quarters, @sleepers(state, day, crew))
+  bunks = cabins.assign(quarters, @sleepers(state, day, crew, landed))
     else fail Trouble { day, cause: shortage(quarters, crew.size) }
 
   berths = by_name(quarters, bunks)
@@ -217,25 +224,43 @@ fn by_name(quarters: Quarters, bunks: [Bunk]) -> Berths {
 // Last night's cabin comes before the one that was planned, so that nobody moves during a stay.
 // Tonight it's the other way round, since people have been told where they sleep, unless that list
 // counted on the beds of some who have just been stranded.
-fn Housing.sleepers(self, state: State, day: Day, crew: Map<Text, Shift>) -> List<Sleeper> {
+fn Housing.sleepers(
+  self,
+  state: State,
+  day: Day,
+  crew: Map<Text, Shift>,
+  landed: Set<Text>,
+) -> List<Sleeper> {
   claim every sleeper in result { crew.get(sleeper.worker) == some(sleeper.sleeps) }
   claim every worker, _ in crew {
     any sleeper in result { sleeper.worker == worker }
   }
 
   is_told = day == @today and not is_newly_stranded(state, day, crew)
-  (first, second) = if is_told { (day, day - 1) } else { (day - 1, day) }
-  (first_choice, second_choice) = (state.night(first), state.night(second))
-  var settled = List<Sleeper>(), others = List<Sleeper>()
+  (last_night, planned) = (state.night(day - 1), state.night(day))
+  var preferred = List<Sleeper>(), others = List<Sleeper>()
   for worker, sleeps in crew {
-    if @cabin_of(first_choice, worker, sleeps) is some(cabin) {
-      settled.push(Sleeper { worker, sleeps, wish: cabin, is_settled: true })
+    (was, is_to_be) = (@cabin_of(last_night, worker, sleeps), @cabin_of(planned, worker, sleeps))
+    (first, second) = if is_told { (is_to_be, was) } else { (was, is_to_be) }
+    standing: Standing = if day != @today {
+      if was is none { :due } else if landed.has(worker) { :landed } else { :staying }
+    } else if not landed.has(worker) {
+      :due
+    } else if is_told or planned.berths.has(worker) {
+      :landed
     } else {
-      others.push(Sleeper { worker, sleeps, wish: @cabin_of(second_choice, worker, sleeps) })
+      :stranded
+    }
+
+    if first is none {
+      others.push(Sleeper { worker, sleeps, wish: second, standing })
+    } else {
+      next_wish = if second == first { none } else { second }
+      preferred.push(Sleeper { worker, sleeps, wish: first, next_wish, standing })
     }
   }
 
-  settled + others
+  preferred + others
 }
 
 fn is_newly_stranded(state: State, day: Day, crew: Map<Text, Shift>) -> Bool {

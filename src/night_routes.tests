@@ -139,6 +139,34 @@ test "someone who is still ashore gives up their cabin ahead of someone who has 
   })
 }
 
+test "in a tie on a later night, someone who is yet to land is the one to move" with scenarios {
+  scenes.with_ample_seats(manager => {
+    _ = book(manager, "bo", 2, 10)
+    _ = book(manager, "cy", 2, 3)
+    expect manager.post(
+      "/outages",
+      `{"kind":"cabin","name":"a","from":"2027-03-01","until":"2027-03-02"}`,
+    ).status() == 201
+    _ = book(manager, "ann", 1, 10)
+    expect cabins_on(manager, 3) == "a: bo, b: ann"
+    wait(4h)
+    _ = book(manager, "di*", 3, 10)
+    expect cabins_on(manager, 3) == "a: di, b: ann bo"
+  })
+}
+
+test "someone who stays on keeps their cabin, though it was to go to someone still ashore"
+    with scenarios {
+  scenes.with_ample_seats(manager => {
+    _ = book(manager, "ann", 1, 2)
+    _ = book(manager, "bo*", 2, 5)
+    wait(day)
+    expect cabins_on(manager, 1) == "a: ann" and cabins_on(manager, 2) == "a: bo"
+    _ = book(manager, "ann", 2, 5)
+    for night in 2..5 { expect cabins_on(manager, night) == "a: ann, b: bo" }
+  })
+}
+
 // Tries every way to give each cabin a shift. The cabins are named by their positions in `beds`.
 fn could_all_stay(beds: [Int], staying: [PersonView], tonight: [PersonView]) -> Bool {
   for code in 0..1 << beds.size {

@@ -1,6 +1,6 @@
 // Divides the cabins and the lifeboat places between the two shifts, for a night on which first
 // come, first served leaves someone over. It finds a way whenever there is one.
-import ./cabins { Bunk, Quarters, Shift }
+import ./cabins { Quarters, Shift, Sleeper, Standing }
 
 // How many of a station's places each shift may use.
 pub data Share { day: Size, night: Size }
@@ -8,15 +8,16 @@ pub data Share { day: Size, night: Size }
 // A shift for each cabin, and a share for each station.
 pub data Division { shifts: List<Shift>, shares: List<Share> }
 
-// Returns a division with room for `wanted`. It stays close to `current`, so that few have to move.
-// Those of them that are `fixed` don't move at all.
-pub fn divide(quarters: Quarters, wanted: Share, current: [Bunk], fixed: [Bunk]) -> Division? {
-  blocks =
-    List.filled_by(quarters.stations.size, station => Block.new(quarters, station, current, fixed))
+// Returns a division with room for the sleepers, in which the wishes that can't be granted weigh
+// the least.
+pub fn divide(quarters: Quarters, sleepers: [Sleeper]) -> Division? {
+  rooms = rooms_of(quarters, sleepers)
+  blocks = List.filled_by(quarters.stations.size, station => Block.new(quarters, station, rooms))
   capacity = blocks.sum(block => block.capacity)
-  if wanted.day + wanted.night > capacity { return none }
+  if sleepers.size > capacity { return none }
+  by_day = sleepers.count(sleeper => sleeper.sleeps is :day)
   day_shares =
-    try choose(blocks.map(block => block.day_shares()), wanted.day, capacity - wanted.night)
+    try choose(blocks.map(block => block.day_shares()), by_day, by_day + capacity - sleepers.size)
 
   var division = Division { shifts: List<Shift>.filled(quarters.cabins.size, :night), shares: [] }
   for station, block in blocks {
@@ -28,65 +29,77 @@ pub fn divide(quarters: Quarters, wanted: Share, current: [Bunk], fixed: [Bunk])
   division
 }
 
-// `sleeps` and `occupants` are from the current bunks, and `fixed` of those have to stay.
-data Room { cabin: Size, beds: Size, sleeps: Shift, occupants: Size, fixed: Size }
+// `day` and `night` are the weights of each shift's wishes for the cabin, as far as it has beds.
+data Room { cabin: Size, beds: Size, day: List<Int> = [], night: List<Int> = [] }
 
-// One station's cabins, fullest first. They can take `capacity` people, which leaves `spare_beds`
-// that the lifeboat has no places for.
-type Block { rooms: List<Room>, capacity: Size, spare_beds: Size }
-
-fn Block.new(quarters: Quarters, station: Size, current: [Bunk], fixed: [Bunk]) -> Block {
-  bunks = current.filter(bunk => bunk.station == station)
-  var rooms = List<Room>()
-  for at, cabin in quarters.cabins {
-    if cabin.station != station { continue }
-    sleeps: Shift = bunks.first_where(bunk => bunk.cabin == at)?.sleeps else :night
-    rooms.push(Room {
-      cabin: at,
-      beds: cabin.beds,
-      sleeps,
-      occupants: bunks.count(bunk => bunk.cabin == at),
-      fixed: fixed.count(bunk => bunk.cabin == at),
-    })
+fn rooms_of(quarters: Quarters, sleepers: [Sleeper]) -> List<Room> {
+  var rooms =
+    List.filled_by(quarters.cabins.size, at => Room { cabin: at, beds: quarters.cabins[at].beds })
+  for sleeper in sleepers {
+    for (wish, standing) in [(sleeper.wish, sleeper.standing), (sleeper.next_wish, Standing.due)] {
+      edit room = rooms.get(wish else continue) else continue
+      edit weights = if sleeper.sleeps is :day { room.day } else { room.night }
+      weights.push(standing.weight)
+      weights.sort_by(weight => -weight)
+      weights.truncate(room.beds)
+    }
   }
 
-  rooms.sort_by(room => -room.occupants)
+  rooms
+}
+
+// One station's cabins. They can take `capacity` people, which leaves `spare_beds` that the
+// lifeboat has no places for.
+type Block { rooms: List<Room>, capacity: Size, spare_beds: Size }
+
+fn Block.new(quarters: Quarters, station: Size, all_rooms: [Room]) -> Block {
+  rooms = all_rooms.filter(room => quarters.cabins[room.cabin].station == station)
   beds = rooms.sum(room => room.beds)
   capacity = min(beds, quarters.stations[station].places)
   Block { rooms, capacity, spare_beds: beds - capacity }
 }
 
-// For each room, the beds that it can give the day sleepers: all or none, with what it does now
-// first.
-fn Block.day_bed_options(self) -> List<List<Size>> {
-  @rooms.map<List<Size>>(room => {
-    now: Size = if room.sleeps is :day { room.beds } else { 0 }
-    if room.fixed > 0 { [now] } else { [now, room.beds - now] }
+// Some beds or places for the day sleepers, and the weight of the wishes that are then lost.
+data Choice { amount: Size, loss: Int }
+
+// For each room, the beds that it can give the day sleepers: all or none, with the better first.
+fn Block.day_bed_choices(self) -> List<List<Choice>> {
+  @rooms.map(room => {
+    choices = [
+      Choice { amount: 0, loss: room.day.sum() },
+      Choice { amount: room.beds, loss: room.night.sum() },
+    ]
+
+    choices.sorted_by(choice => choice.loss)
   })
 }
 
 // Every share of the capacity that the day sleepers can have while the night sleepers have the
-// rest, with the least disturbing first.
-fn Block.day_shares(self) -> List<Size> {
-  day_beds = reachable_sums(@day_bed_options(), @capacity + @spare_beds)[0]
-  var shares = List<Size>()
-  for share in @fixed_on(:day)..=@capacity - @fixed_on(:night) {
-    if day_beds[share..=share + @spare_beds].has(true) { shares.push(share) }
+// rest.
+//
+// Wishes are lost to a cabin's shift, or for want of a place, and it's the greater loss that
+// counts. If a shift keeps more people than it has places for, it has beds to spare, so the best
+// choice of cabins takes none from the other shift. That holds unless both wish for one cabin.
+fn Block.day_shares(self) -> List<Choice> {
+  by_day_beds = least_losses(@day_bed_choices(), @capacity + @spare_beds)[0]
+  day = @rooms.flat_map(room => room.day).sorted_by(weight => -weight)
+  night = @rooms.flat_map(room => room.night).sorted_by(weight => -weight)
+  var shares = List<Choice>()
+  for share in 0..=@capacity {
+    to_cabins = by_day_beds[share..=share + @spare_beds].filter_map(it => it).min() else continue
+    to_places = beyond(day, share) + beyond(night, @capacity - share)
+    shares.push(Choice { amount: share, loss: max(to_cabins, to_places) })
   }
 
-  day_beds_now = @rooms.sum(room => if room.sleeps is :day { room.beds } else { 0 })
-  night_sleepers = @rooms.sum(room => if room.sleeps is :night { room.occupants } else { 0 })
-  best = min(day_beds_now, @capacity - night_sleepers)
-  shares.sorted_by(share => (share - best).abs())
+  shares
 }
 
-fn Block.fixed_on(self, shift: Shift) -> Int {
-  @rooms.sum(room => if room.sleeps == shift { room.fixed } else { 0 })
-}
+// The weight of the wishes that are left over once the places are gone.
+fn beyond(weights: [Int], places: Size) -> Int { weights[min(places, weights.size)..].sum() }
 
 fn Block.day_cabins(self, share: Size) -> List<Size> {
   day_beds =
-    choose(@day_bed_options(), share, share + @spare_beds) else panic("it's one of day_shares")
+    choose(@day_bed_choices(), share, share + @spare_beds) else panic("it's one of day_shares")
   var found = List<Size>()
   for at, room in @rooms {
     if day_beds[at] > 0 { found.push(room.cabin) }
@@ -95,35 +108,37 @@ fn Block.day_cabins(self, share: Size) -> List<Size> {
   found
 }
 
-// Picks one number from each group, so that their sum is from `low` to `high`. Each group in turn
-// gets the earliest of its numbers that still allows that.
-fn choose(groups: [List<Size>], low: Size, high: Size) -> List<Size>? {
-  reachable = reachable_sums(groups, high)
-  var chosen = List<Size>(), sum = 0
+// Picks an amount from each group, so that they add up to between `low` and `high` with the least
+// loss. Each group in turn gets the earliest of its choices that still allows that.
+fn choose(groups: [List<Choice>], low: Size, high: Size) -> List<Size>? {
+  least = least_losses(groups, high)
+  lowest = try least[0][low..].filter_map(it => it).min()
+  var chosen = List<Size>(), sum = low + (try least[0][low..].find(lowest))
   for at, group in groups {
-    number = try group.first_where(option => {
-      sum + option <= high
-        and reachable[at + 1][max(low - sum - option, 0)..=high - sum - option].has(true)
-    })
-
-    chosen.push(number)
-    sum += number
+    choice = group.first_where(
+      it => it.amount <= sum
+        and least[at + 1][sum - it.amount].map(rest => rest + it.loss) == least[at][sum]
+    ) else panic("each least loss comes from some choice")
+    chosen.push(choice.amount)
+    sum -= choice.amount
   }
 
-  if sum >= low { chosen } else { none }
+  chosen
 }
 
-// `result[at][sum]` says whether one number from each of `groups[at..]` can add up to `sum`.
-fn reachable_sums(groups: [List<Size>], high: Size) -> List<List<Bool>> {
-  var reachable = List.filled(groups.size + 1, List.filled(high + 1, false))
-  reachable[groups.size][0] = true
+// `result[at][sum]` is the least loss with which one choice from each of `groups[at..]` adds up to
+// `sum`, if any do.
+fn least_losses(groups: [List<Choice>], high: Size) -> List<List<Int?>> {
+  var least = List.filled(groups.size + 1, List<Int?>.filled(high + 1, none))
+  least[groups.size][0] = 0
   for at, group in reverse groups {
-    for option in group {
-      for sum in option..=high {
-        if reachable[at + 1][sum - option] { reachable[at][sum] = true }
+    for choice in group {
+      for sum in choice.amount..=high {
+        loss = choice.loss + (least[at + 1][sum - choice.amount] else continue)
+        least[at][sum] = min(loss, least[at][sum] else loss)
       }
     }
   }
 
-  reachable
+  least
 }

@@ -76,6 +76,7 @@ type Planning {
   end: Day,
   weather: Weather,
   housing: Housing,
+  landed: Set<Text>,  // who is aboard right now
   jobs: List<Job>,
   duties: Duties,
   favored: Set<Text> = Set(),  // If they're idle, they're kept for a duty ahead of other holders.
@@ -112,6 +113,7 @@ fn Planning.new(state: State, now: Moment, nights: Span) -> Planning {
     end,
     weather,
     housing: Housing.new(state, today),
+    landed: state.aboard_on(today, now),
     jobs: state.jobs_during(Span { first: nights.first - 1, end: end + 1 }).map(((_, job)) => job),
     duties: state.duties.all().to_map(),
   }
@@ -175,7 +177,7 @@ fn Planning.night(self, state: State, day: Day) -> Night {
   }
 
   Crew { sleepers, on_duty, kept_for_duty, stranded, kept_if_lifted, .. } = take crew
-  berths = @housing.berths(state, day, sleepers)
+  berths = @housing.berths(state, day, sleepers, @landed)
   prove every worker: Text { berths.has(worker) == sleepers.has(worker) }
   prove every worker, sleeps in sleepers {
     berths.get(worker) is some(berth) and berth.sleeps == sleeps
@@ -196,9 +198,8 @@ fn Planning.night(self, state: State, day: Day) -> Night {
 fn Planning.visitors(self, state: State, day: Day, sleepers: Map<Text, Shift>) -> Map<Text, Shift> {
   if day != @today { return Map() }
   (last_night, tonight) = (state.night(day - 1), state.night(day))
-  landed =
-    state.aboard_on(day, @now).filter(it => not last_night.berths.has(it) and not sleepers.has(it))
-  Map.of(landed.keys(), worker => (copy worker, tonight.shift_of_arrival(worker)))
+  visitors = @landed.filter(it => not last_night.berths.has(it) and not sleepers.has(it))
+  Map.of(visitors.keys(), worker => (copy worker, tonight.shift_of_arrival(worker)))
 }
 
 fn Planning.settle_flights(self, edit state: State, day: Day) {
@@ -232,7 +233,7 @@ fn Planning.rehearse(self, state: State, first: Day, end: Day) {
       @crew(state, day)
     }
 
-    if day < end { _ = @housing.berths(state, day, crew.sleepers) }
+    if day < end { _ = @housing.berths(state, day, crew.sleepers, @landed) }
     _ = @flights(state, day, take last_night.people, crew.people)
     last_night = crew
   }
@@ -603,7 +604,7 @@ fn Planning.rehoused(self, state: State, day: Day, night: Night) -> Night {
     every worker: Text { result.berths.has(worker) == night.berths.has(worker) }
   }
 
-  berths = @housing.berths(state, day, night.shifts())
+  berths = @housing.berths(state, day, night.shifts(), @landed)
   proof cabins_are_ignored(state, day, night.berths, berths)
   Night { ..night, berths }
 }

@@ -15,7 +15,13 @@ fn main() {
 
   team = List.filled_by(200, n => Place { worker: long_name("w", n), sleeps: "night" })
   for day in 1..=days {
-    job = Job { priority: "low", arrive: platform.date(day), depart: platform.date(day + 1), team }
+    job = Job {
+      priority: "low",
+      arrive: platform.date(day),
+      depart: platform.date(day + 1),
+      team: copy team,
+    }
+
     for _ in 0..10 { _ = platform.book(job) }
   }
 
