@@ -330,3 +330,64 @@ test "no proposal counts on the bed of someone who'd be stranded" with scenarios
     expect manager.post("/outages/proposal", outage).json_at("defer") == json.encode([later])
   })
 }
+
+// A platform of double cabins that's full until the day `end`, with the flights that it needs. In
+// each cabin, two pairs take turns on 14-night jobs of any priority. The first `day_cabins` sleep
+// by day, and each of the first `duties` has a duty to themselves.
+fn with_rotas(edit rng: random.Rng, cabins: Int, end: Int, day_cabins: Int, duties: Int) -> State {
+  var state = State {}
+  for n in 0..4 {
+    state.stations.put("s{n}", site.Station { places: cabins / 2 })
+  }
+
+  for date in 1..=end {
+    for n in 0..if date == end { 6 } else { 3 } {
+      state.flights.put((date, "f{n}"), flight.Flight {
+        time: time.time_of_day(Moment.epoch()),
+        seats: 200,
+      })
+    }
+  }
+
+  for n in 0..cabins {
+    state.cabins.put("c{n}", site.Cabin { beds: 2, station: "s{n % 4}" })
+    if n < duties {
+      state.duties.put("{n}", duty.Duty { holders: ["a{n}-0", "a{n}-1"] })
+    }
+
+    start = if n < duties { 1 } else { 1 + n % 14 }
+    for first in start..end by 14 {
+      (turn, nights) = (first / 14 % 2, Span { first, end: min(first + 14, end) })
+      var work = job_for("a{n}-{turn} b{n}-{turn}", job.Priority.all[rng.below(3)], nights)
+      for edit place in work.team {
+        place.sleeps = if n < day_cabins { :day } else { :night }
+      }
+
+      state.jobs.put("{rng.below(1_000_000)}-{n}-{first}", work)
+    }
+  }
+
+  schedule.replan(edit state, Moment.epoch(), Span { first: 1, end })
+  state
+}
+
+// Records the loss of a whole station from day 20 on.
+fn lose_station(edit state: State, end: Int) -> Need {
+  nights = Span { first: 20, end }
+  state.outages.put("lost", site.Outage { kind: :station, name: "s0", usable: 0, nights })
+  :outage("lost", nights)
+}
+
+test "a proposal among 26,036 small jobs takes seconds, and works" {
+  set_time_limit(120s)
+  var rng = random.new(1), state = with_rotas(edit rng, 500, 730, day_cabins: 0, duties: 0)
+  expect state.jobs.size() == 26_036
+  need = lose_station(edit state, 730)
+  _ = bumping.make_room(
+    edit state,
+    Moment.epoch(),
+    need,
+    propose(state, Moment.epoch(), need).defer,
+  )
+  for night in 20..730 { expect state.night(night).berths.size <= 750 }
+}
