@@ -331,58 +331,68 @@ test "no proposal counts on the bed of someone who'd be stranded" with scenarios
   })
 }
 
-// A platform of double cabins that's full until the day `end`, with the flights that it needs. In
-// each cabin, two pairs take turns on 14-night jobs of any priority. The first `day_cabins` sleep
-// by day, and each of the first `duties` has a duty to themselves.
-fn with_rotas(edit rng: random.Rng, cabins: Int, end: Int, day_cabins: Int, duties: Int) -> State {
+// A platform of double cabins that's full until the day `end`. In each cabin, two pairs take turns
+// on 14-night jobs of any priority. The first `day_cabins` sleep by day, and the pairs in each of
+// the first `duties` have a duty to themselves. If it's `short_of_seats`, every third cabin has one
+// pair who stay on, and there are few seats to spare for them after day 20.
+data Rotas {
+  cabins: Int = 500,
+  end: Int = 730,
+  day_cabins: Int = 0,
+  duties: Int = 0,
+  short_of_seats: Bool = false,
+}
+
+fn Rotas.booked(self, edit rng: random.Rng) -> State {
   var state = State {}
   for n in 0..4 {
-    state.stations.put("s{n}", site.Station { places: cabins / 2 })
+    state.stations.put("s{n}", site.Station { places: @cabins / 2 })
   }
 
-  for date in 1..=end {
-    for n in 0..if date == end { 6 } else { 3 } {
+  for date in 1..=@end {
+    seats = if @short_of_seats and 20 < date < @end { 1 + @cabins / 29 } else { 200 }
+    for n in 0..if date == @end { 6 } else { 3 } {
       state.flights.put((date, "f{n}"), flight.Flight {
         time: time.time_of_day(Moment.epoch()),
-        seats: 200,
+        seats,
       })
     }
   }
 
-  for n in 0..cabins {
+  for n in 0..@cabins {
     state.cabins.put("c{n}", site.Cabin { beds: 2, station: "s{n % 4}" })
-    if n < duties {
+    if n < @duties {
       state.duties.put("{n}", duty.Duty { holders: ["a{n}-0", "a{n}-1"] })
     }
 
-    start = if n < duties { 1 } else { 1 + n % 14 }
-    for first in start..end by 14 {
-      (turn, nights) = (first / 14 % 2, Span { first, end: min(first + 14, end) })
+    for first in (if n < @duties { 1 } else { 1 + n % 14 })..@end by 14 {
+      turn = if @short_of_seats and n % 3 == 0 { 0 } else { first / 14 % 2 }
+      nights = Span { first, end: min(first + 14, @end) }
       var work = job_for("a{n}-{turn} b{n}-{turn}", job.Priority.all[rng.below(3)], nights)
       for edit place in work.team {
-        place.sleeps = if n < day_cabins { :day } else { :night }
+        place.sleeps = if n < @day_cabins { :day } else { :night }
       }
 
       state.jobs.put("{rng.below(1_000_000)}-{n}-{first}", work)
     }
   }
 
-  schedule.replan(edit state, Moment.epoch(), Span { first: 1, end })
+  schedule.replan(edit state, Moment.epoch(), Span { first: 1, end: @end })
   state
 }
 
 // Records the loss of a whole station from day 20 on.
-fn lose_station(edit state: State, end: Int) -> Need {
-  nights = Span { first: 20, end }
+fn Rotas.lose_station(self, edit state: State) -> Need {
+  nights = Span { first: 20, end: @end }
   state.outages.put("lost", site.Outage { kind: :station, name: "s0", usable: 0, nights })
   :outage("lost", nights)
 }
 
 test "a proposal among 26,036 small jobs takes seconds, and works" {
   set_time_limit(120s)
-  var rng = random.new(1), state = with_rotas(edit rng, 500, 730, day_cabins: 0, duties: 0)
+  var rng = random.new(1), state = Rotas {}.booked(edit rng)
   expect state.jobs.size() == 26_036
-  need = lose_station(edit state, 730)
+  need = Rotas {}.lose_station(edit state)
   _ = bumping.make_room(
     edit state,
     Moment.epoch(),
@@ -390,4 +400,48 @@ test "a proposal among 26,036 small jobs takes seconds, and works" {
     propose(state, Moment.epoch(), need).defer,
   )
   for night in 20..730 { expect state.night(night).berths.size <= 750 }
+}
+
+// Loses the station, or else adds urgent work for a fifth of the beds on those nights.
+fn Rotas.add_need(self, edit state: State, is_outage: Bool) -> Need {
+  if is_outage { return @lose_station(edit state) }
+  nights = Span { first: 20, end: @end }
+  team = List.filled_by(@cabins * 2 / 5, n => "u{n}").join(" ")
+  state.jobs.put("urgent", job_for(team, :urgent, nights))
+  :work("urgent", :urgent, nights)
+}
+
+fn works(state: State, need: Need, ids: [Text]) -> Bool {
+  var trial = copy state
+  _ = bumping.make_room(edit trial, Moment.epoch(), need, ids) catch _ { return false }
+  true
+}
+
+test "so does one with both shifts, holders to keep or few seats, for an outage or urgent work" {
+  set_time_limit(120s)
+  rotas = each(Rotas { day_cabins: 251 }, Rotas { duties: 50 }, Rotas { short_of_seats: true })
+  var rng = random.new(2), state = rotas.booked(edit rng)
+  need = rotas.add_need(edit state, is_outage: each(true, false))
+  expect works(state, need, propose(state, Moment.epoch(), need).defer)
+}
+
+// With no effort to spend, a proposal is made as it is on a large platform.
+test "a proposal among rotas works, and needs every job in it" (seed: u32) {
+  set_time_limit(120s)
+  var rng = random.new(seed)
+  rotas = Rotas {
+    cabins: 12,
+    end: 30 + rng.below(30),
+    day_cabins: rng.below(12),
+    duties: rng.below(4),
+    short_of_seats: rng.below(2) == 0,
+  }
+
+  var state = rotas.booked(edit rng) catch _ { return }  // The seats may be too few to book it.
+  need = rotas.add_need(edit state, is_outage: rng.below(2) == 0)
+  ids = propose(state, Moment.epoch(), need, effort: 0).defer
+  expect works(state, need, ids)
+  for spared in ids {
+    expect not works(state, need, ids.filter(id => id != spared))
+  }
 }
