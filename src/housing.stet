@@ -3,6 +3,7 @@ import server/store
 import ./cabins { Bunk, Quarters, Shift, Sleeper, Standing, UsableCabin, UsableStation }
 import ./calendar { Day }
 import ./night { Berth, Night }
+import ./reshuffle { Share }
 import ./site { Cabin, Facility, Outage, Station }
 import ./state { Berths, State, applies, at_station, has_room, in_cabin, keeps_shifts_apart }
 import ./trouble { Cause, Trouble }
@@ -174,7 +175,7 @@ pub fn Housing.berths(
   if crew.is_empty() { return Map() }
   quarters = @usable(day)
   bunks = cabins.assign(quarters, @sleepers(state, day, crew, landed))
-    else fail Trouble { day, cause: shortage(quarters, crew.size) }
+    else fail Trouble { day, cause: shortage(crew.size, quarters.beds(), quarters.capacity()) }
 
   berths = by_name(quarters, bunks)
   prove keeps_shifts_apart(berths)
@@ -275,8 +276,44 @@ fn Housing.cabin_of(self, night: Night, worker: Str, sleeps: Shift) -> Size? {
   if berth.sleeps == sleeps { @positions.get(berth.cabin) } else { none }
 }
 
-fn shortage(quarters: Quarters, people: Int) -> Cause {
-  (beds, places) = (quarters.beds(), quarters.capacity())
+// How many one night can take. It tells who would fit, without finding them berths.
+pub type Space { beds: Int, capacity: Int, day_shares: List<Bool> }
+
+// By night.
+pub fn Housing.spaces(self, first: Day, end: Day) -> Map<Day, Space> {
+  var spaces = Map<Day, Space>(), last_night: Quarters? = none
+  for day in first..end {
+    quarters = @usable(day)
+    spaces[day] = if last_night == quarters {
+      copy spaces[day - 1]
+    } else {
+      Space {
+        beds: quarters.beds(),
+        capacity: quarters.capacity(),
+        day_shares: reshuffle.day_shares(quarters),
+      }
+    }
+
+    last_night = quarters
+  }
+
+  spaces
+}
+
+pub fn Space.fits(self, people: Share) -> Bool {
+  people.day + people.night <= @capacity
+    and @day_shares[people.day..=@capacity - people.night].has(true)
+}
+
+// It fails just as `Housing.berths` would.
+pub fn Space.require_berths(self, day: Day, crew: Map<Text, Shift>) {
+  by_day = crew.count((_, sleeps) => sleeps is :day)
+  if not @fits(Share { day: by_day, night: crew.size - by_day }) {
+    fail Trouble { day, cause: shortage(crew.size, @beds, @capacity) }
+  }
+}
+
+fn shortage(people: Int, beds: Int, places: Int) -> Cause {
   if people > beds {
     :no_beds(people, beds)
   } else if people > places {

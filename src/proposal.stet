@@ -6,7 +6,7 @@ import ./bumping { Need }
 import ./calendar { Day, Span }
 import ./job { Job }
 import ./release { Release }
-import ./schedule
+import ./schedule { Rehearsal }
 import ./state { State }
 import ./trouble { Trouble }
 import ./weather { Weather }
@@ -56,9 +56,7 @@ fn Trials.new(
   candidates: [Candidate],
   effort: Int,
 ) -> Trials {
-  var nights = need.nights()
-  for it in candidates { nights = nights.joined(it.freed) }
-  nights = Weather.new(state, calendar.day_of(now)).around(nights)
+  nights = Weather.new(state, calendar.day_of(now)).around(nights_at_stake(need, candidates))
   places = state.jobs_during(nights).sum(((_, job)) => job.team.size)
   one_trial = (nights.end - nights.first) * (1 + places + state.cabins.size())
 
@@ -107,10 +105,18 @@ fn Trials.fewest_of(self, candidates: [Candidate]) -> Proposal? {
 type Fate = untried | chosen(Day) | put_back
 
 // `freed` is the nights that the job gives up if it's deferred.
-data Candidate { id: Text, booked: Job, deferred: Job, freed: Span, fate: Fate = :untried }
+data Candidate { id: Text, booked: Job, freed: Span, fate: Fate = :untried }
 
-// `trial` has the chosen jobs deferred. `candidates` has the least valuable first.
-type Search { trial: State, now: Moment, weather: Weather, need: Span, candidates: List<Candidate> }
+// Every night that's needed, or that deferring one of the candidates would change.
+fn nights_at_stake(need: Need, candidates: [Candidate]) -> Span {
+  var nights = need.nights()
+  for it in candidates { nights = nights.joined(it.freed) }
+  nights
+}
+
+// `trial` has the chosen jobs deferred. `affected` has the nights that are needed, and those of any
+// job that has been tried. `candidates` has the least valuable first.
+type Search { trial: Rehearsal, weather: Weather, affected: Span, candidates: List<Candidate> }
 
 // Within a priority, a job that hasn't begun goes before one that has, and then the later request.
 fn Search.new(state: State, now: Moment, need: Need) -> Search {
@@ -118,70 +124,71 @@ fn Search.new(state: State, now: Moment, need: Need) -> Search {
   var candidates = List<Candidate>()
   for (id, booked) in state.jobs_during(need.nights()) {
     if not need.may_defer(booked) { continue }
-    deferred = need.deferred(booked, today)
-    candidates.push(Candidate {
-      id,
-      booked,
-      deferred,
-      freed: Span { first: deferred.end(), end: booked.end() },
-    })
+    freed = Span { first: need.deferred(booked, today).end(), end: booked.end() }
+    candidates.push(Candidate { id, booked, freed })
   }
 
   candidates.sort_by(it => it.id[..])
   candidates.reverse()
   candidates.sort_by(it => (it.booked.priority.rank, it.booked.nights.first <= today))
-  weather = Weather.new(state, today)
-  Search { trial: copy state, now, weather, need: need.nights(), candidates }
-}
-
-fn Search.decide(edit self, at: Size, fate: Fate) {
-  edit candidate = @candidates[at]
-  candidate.fate = fate
-  @trial.jobs.put(
-    candidate.id,
-    if fate is :chosen(_) { candidate.deferred } else { candidate.booked },
-  )
-}
-
-// Every night that the need or a chosen job has changed.
-fn Search.affected(self) -> Span {
-  var nights = @need
-  for it in @candidates {
-    if it.fate is :chosen(_) { nights = nights.joined(it.freed) }
+  Search {
+    trial: Rehearsal.new(state, now, nights_at_stake(need, candidates)),
+    weather: Weather.new(state, today),
+    affected: need.nights(),
+    candidates,
   }
+}
 
-  nights
+fn Search.choose(edit self, at: Size, day: Day) {
+  edit candidate = @candidates[at]
+  candidate.fate = :chosen(day)
+  @trial.count_team(candidate.booked, candidate.freed, -1)
+  @affected = @affected.joined(candidate.freed)
+}
+
+fn Search.put_back(edit self, at: Size) {
+  edit candidate = @candidates[at]
+  candidate.fate = :put_back
+  @trial.count_team(candidate.booked, candidate.freed, 1)
 }
 
 // The next trouble is most likely on the day of the last or after it, so it looks there first.
 fn Search.next_trouble(self, last: Day) -> Trouble? {
-  nights = @affected()
-  later = nights.overlap(Span { first: last - 1, end: max(last, nights.end) })
-  if later is some(rest) and schedule.trouble_in(@trial, @now, rest) is some(trouble) {
-    return trouble
-  }
-
-  if later == nights { none } else { schedule.trouble_in(@trial, @now, nights) }
+  later = @affected.overlap(Span { first: last - 1, end: max(last, @affected.end) })
+  if later is some(rest) and @trial.trouble_in(rest) is some(trouble) { return trouble }
+  if later == @affected { none } else { @trial.trouble_in(@affected) }
 }
 
 // A deferral can cause trouble of its own, as when its team has no flight home. That job is then
 // put back, and not tried again.
 fn Search.choose_enough(edit self) {
-  var day = @need.first, side_effect: Trouble? = none
+  var day = @affected.first, side_effect: Trouble? = none
   while @next_trouble(day) is some(trouble) {
     day = trouble.day
-    if @candidates.find_where(it => it.fate is :untried and it.would_ease(trouble, @weather))
-        is some(next) {
-      @decide(next, :chosen(day))
-    } else if @candidates.find_last_where(
+    if @ease(trouble) { continue }
+    culprit = @candidates.find_last_where(
       it => it.fate is :chosen(_) and it.may_have_caused(trouble, @weather)
-    ) is some(culprit) {
-      @decide(culprit, :put_back)
-      side_effect = trouble
-    } else {
-      fail side_effect else trouble
-    }
+    ) else fail side_effect else trouble
+    @put_back(culprit)
+    side_effect = trouble
   }
+}
+
+// Chooses the least valuable job that bears on the trouble, and more while its night is overfull.
+// Returns false if there's none left.
+fn Search.ease(edit self, trouble: Trouble) -> Bool {
+  var has_chosen = false
+  for at in 0..@candidates.size {
+    if @candidates[at].fate is not :untried or not @candidates[at].would_ease(trouble, @weather) {
+      continue
+    }
+
+    @choose(at, trouble.day)
+    has_chosen = true
+    if not @trial.is_overfull(Span.only(trouble.day)) { break }
+  }
+
+  has_chosen
 }
 
 // Puts back every job that can be, starting with the most valuable. One that's put back may bring
@@ -192,10 +199,12 @@ fn Search.spare(edit self) {
     has_spared = false
     for at in reverse 0..@candidates.size {
       :chosen(day) = @candidates[at].fate else continue
-      @decide(at, :put_back)
-      is_needed = schedule.trouble_in(@trial, @now, Span.only(day)) is not none
-        or schedule.trouble_in(@trial, @now, @candidates[at].freed) is not none
-      if is_needed { @decide(at, :chosen(day)) } else { has_spared = true }
+      freed = @candidates[at].freed
+      @put_back(at)
+      is_needed = @trial.is_overfull(freed)
+        or @trial.trouble_in(Span.only(day)) is not none
+        or @trial.trouble_in(freed) is not none
+      if is_needed { @choose(at, day) } else { has_spared = true }
     }
   }
 }

@@ -29,6 +29,14 @@ pub fn divide(quarters: Quarters, sleepers: [Sleeper]) -> Division? {
   division
 }
 
+// For each number up to the capacity, whether the day sleepers can have that much of it while the
+// night sleepers have the rest.
+pub fn day_shares(quarters: Quarters) -> List<Bool> {
+  rooms = rooms_of(quarters, [])
+  shares = List.filled_by(quarters.stations.size, at => Block.new(quarters, at, rooms).day_shares())
+  least_losses(shares, quarters.capacity())[0].map(loss => loss is not none)
+}
+
 // `day` and `night` are the weights of each shift's wishes for the cabin, as far as it has beds.
 data Room { cabin: Size, beds: Size, day: List<Int> = [], night: List<Int> = [] }
 

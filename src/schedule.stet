@@ -1,13 +1,16 @@
 // Keeps the nightly lists and the passenger lists in step with the jobs and the platform. A route
 // edits those, and then calls `replan` in the same change, which is refused as a whole if the plan
 // wouldn't work.
+part rehearsal
+
 import ./cabins { Shift }
 import ./calendar { Day, Span }
 import ./duty { Duties }
 import ./flight { Flight }
-import ./housing { Housing }
-import ./job { Job }
+import ./housing { Housing, Space }
+import ./job { Job, Place }
 import ./night { Night }
+import ./reshuffle { Share }
 import ./roster
 import ./seating { Travel }
 import ./state {
@@ -57,14 +60,6 @@ pub spec fn keeps_nights_safe(state: State, was: State, today: Day, nights: Span
 // For a change to the platform itself.
 pub fn replan_all(edit state: State, now: Moment) {
   replan(edit state, now, state.booked_nights(calendar.day_of(now)))
-}
-
-// Returns the first trouble that replanning would meet on these nights, or on their flights. Who is
-// aboard on one night depends on the others only while flights are grounded, so this can look at
-// just part of a change. It doesn't try keeping other holders, as `replan` would.
-pub fn trouble_in(state: State, now: Moment, nights: Span) -> Trouble? {
-  whole = Weather.new(state, calendar.day_of(now)).around(nights)
-  Planning.new(state, now, whole).trouble(state, whole)
 }
 
 // What's needed to plan the nights from `first` to just before `end`, and those on either side.
@@ -170,10 +165,11 @@ fn Planning.night(self, state: State, day: Day) -> Night {
     }
   }
 
+  working = roster.needed_for_jobs(@jobs, day)
   crew = if @weather.is_grounded(day) {
-    @grounded_crew(state, day, state.night(day - 1).shifts())
+    @grounded_crew(state, day, working, state.night(day - 1).shifts())
   } else {
-    @crew(state, day)
+    @crew(state, day, working)
   }
 
   Crew { sleepers, on_duty, kept_for_duty, stranded, kept_if_lifted, .. } = take crew
@@ -213,30 +209,48 @@ fn Planning.settle_flights(self, edit state: State, day: Day) {
 
 // The first trouble on those of its nights, or on their flights.
 fn Planning.trouble(self, state: State, nights: Span) -> Trouble? {
-  whole = @weather.around(nights)
-  @rehearse(state, max(whole.first, @first), min(whole.end, @end)) catch found { return found }
-  none
+  @trouble_with(
+    state,
+    nights,
+    day => roster.needed_for_jobs(@jobs, day),
+    (day, sleepers) => { _ = @housing.berths(state, day, sleepers, @landed) },
+  )
 }
 
-fn Planning.rehearse(self, state: State, first: Day, end: Day) {
-  var last_night = if first == @today or @weather.is_grounded(first - 1) {
-    saved = state.night(first - 1)
-    Crew { people: saved.people(), sleepers: saved.shifts(), on_duty: saved.on_duty }
-  } else {
-    @crew(state, first - 1)
-  }
-
-  for day in first..=end {
-    crew = if @weather.is_grounded(day) {
-      @grounded_crew(state, day, last_night.sleepers)
+// `working` says who the jobs need on a night, and `house` fails unless a night's sleepers fit.
+fn Planning.trouble_with(
+  self,
+  state: State,
+  nights: Span,
+  working: fn(Day) -> Map<Text, Shift> fails Trouble,
+  house: fn(Day, Map<Text, Shift>) fails Trouble,
+) -> Trouble? {
+  whole = @weather.around(nights)
+  (first, end) = (max(whole.first, @first), min(whole.end, @end))
+  {
+    var last_night = if first == @today or @weather.is_grounded(first - 1) {
+      saved = state.night(first - 1)
+      Crew { people: saved.people(), sleepers: saved.shifts(), on_duty: saved.on_duty }
     } else {
-      @crew(state, day)
+      @crew(state, first - 1, working(first - 1))
     }
 
-    if day < end { _ = @housing.berths(state, day, crew.sleepers, @landed) }
-    _ = @flights(state, day, take last_night.people, crew.people)
-    last_night = crew
+    for day in first..=end {
+      crew = if @weather.is_grounded(day) {
+        @grounded_crew(state, day, working(day), last_night.sleepers)
+      } else {
+        @crew(state, day, working(day))
+      }
+
+      if day < end { house(day, crew.sleepers) }
+      _ = @flights(state, day, take last_night.people, crew.people)
+      last_night = crew
+    }
+  } catch found {
+    return found
   }
+
+  none
 }
 
 // It's enough for every choice among five holders.
@@ -268,7 +282,9 @@ fn Planning.better_holders(self, state: State, troubled: Day) -> Set<Text>? {
 // The idle who are let go on that night, though they hold a duty that someone else is kept for.
 fn Planning.passed_over(self, state: State, day: Day) -> List<Text> {
   if not @first <= day < @end { return [] }
-  crew = @crew(state, day) catch _ { return [] }  // No choice of holders mends that.
+
+  // No choice of holders mends that.
+  crew = @crew(state, day, roster.needed_for_jobs(@jobs, day)) catch _ { return [] }
   working = crew.people.difference(Set.of(crew.kept_for_duty))
   at_risk = @duties.values().filter(duty => not duty.is_filled_by(working))
   if working.is_empty() or at_risk.is_empty() { return [] }
@@ -288,8 +304,8 @@ data Crew {
   kept_if_lifted: List<Text> = [],
 }
 
-// For a day on which flights can leave.
-fn Planning.crew(self, state: State, day: Day) -> Crew {
+// For a day on which flights can leave. `working` has the shifts of those whom the jobs need.
+fn Planning.crew(self, state: State, day: Day, take working: Map<Text, Shift>) -> Crew {
   claim if succeeds {
     result.sleepers.is_empty() or every _, duty in @duties {
       any holder in duty.holders { result.sleepers.has(holder) }
@@ -297,58 +313,49 @@ fn Planning.crew(self, state: State, day: Day) -> Crew {
   }
 
   claim if succeeds {
-    every worker: Text {
-      every sleeps: Shift {
-        if roster.is_wanted(@jobs, worker, sleeps, day) {
-          result.sleepers.get(worker) == some(sleeps)
-        }
-      }
-    }
+    every worker, sleeps in working { result.sleepers.get(worker) == some(sleeps) }
   }
 
   claim if succeeds {
-    every worker, sleeps in result.sleepers {
-      roster.is_wanted(@jobs, worker, sleeps, day)
+    every worker, _ in result.sleepers {
+      working.has(worker)
         or (@is_last_holder(worker, result.sleepers)
           and not is_absent(state.absences, day, worker)
-          and any other, theirs in result.sleepers { roster.is_wanted(@jobs, other, theirs, day) })
+          and not working.is_empty())
     }
   }
 
   // A duty gets a night refused only if no holder is at work, or is booked for it and isn't away.
   claim if fails {
-    any worker: Text {
-      roster.is_wanted(@jobs, worker, :day, day) and roster.is_wanted(@jobs, worker, :night, day)
-    }
-      or any _, duty in @duties {
-        every holder in duty.holders {
-          (every sleeps: Shift { not roster.is_wanted(@jobs, holder, sleeps, day) })
-            and (not state.berths_on(day).has(holder) or is_absent(state.absences, day, holder))
-        }
+    any _, duty in @duties {
+      every holder in duty.holders {
+        not working.has(holder)
+          and (not state.berths_on(day).has(holder) or is_absent(state.absences, day, holder))
       }
+    }
   }
 
-  var sleepers = roster.needed_for_jobs(@jobs, day)
+  spec at_work = working
+  var sleepers = working
   booked = state.night(day)
   idle = @idle_workers(booked, sleepers)
   people = @with_available_holders(state, day, Set.of(sleepers.keys()), idle)
   kept_for_duty = idle.filter(worker => people.has(worker))
-  spec working = sleepers
   for done, worker in kept_for_duty {
     invariant every anyone: Text {
       sleepers.get(anyone)
         == if kept_for_duty[..done].has(anyone) {
           booked.berths.get(anyone)?.sleeps
         } else {
-          working.get(anyone)
+          at_work.get(anyone)
         }
     }
 
     sleepers[worker] = booked.berths[worker].sleeps
   }
 
-  prove every worker in kept_for_duty { booked.berths.has(worker) and not working.has(worker) }
-  prove every worker in people { working.has(worker) or kept_for_duty.has(worker) }
+  prove every worker in kept_for_duty { booked.berths.has(worker) and not at_work.has(worker) }
+  prove every worker in people { at_work.has(worker) or kept_for_duty.has(worker) }
   prove every worker: Text { sleepers.has(worker) == people.has(worker) }
   prove every worker in kept_for_duty {
     any _, duty in @duties { duty.rests_on(worker, people) }
@@ -359,7 +366,13 @@ fn Planning.crew(self, state: State, day: Day) -> Crew {
 }
 
 // For a grounded day. `last_night` has the shifts of those who were aboard the night before.
-fn Planning.grounded_crew(self, state: State, day: Day, last_night: Map<Text, Shift>) -> Crew {
+fn Planning.grounded_crew(
+  self,
+  state: State,
+  day: Day,
+  take working: Map<Text, Shift>,
+  last_night: Map<Text, Shift>,
+) -> Crew {
   claim if succeeds and day != @today {
     every worker: Text { result.sleepers.has(worker) == last_night.has(worker) }
   }
@@ -373,17 +386,12 @@ fn Planning.grounded_crew(self, state: State, day: Day, last_night: Map<Text, Sh
   }
 
   claim if succeeds {
-    every worker: Text {
-      every sleeps: Shift {
-        if roster.is_wanted(@jobs, worker, sleeps, day) {
-          result.sleepers.get(worker) == some(sleeps)
-        }
-      }
-    }
+    every worker, sleeps in working { result.sleepers.get(worker) == some(sleeps) }
   }
 
   people = if day == @today { state.aboard_on(day, @now) } else { Set.of(last_night.keys()) }
-  var sleepers = roster.needed_for_jobs(@jobs, day)
+  spec at_work = working
+  var sleepers = working
   for worker, _ in sleepers {
     if not people.has(worker) { fail Trouble { day, cause: :grounded(worker) } }
   }
@@ -393,13 +401,12 @@ fn Planning.grounded_crew(self, state: State, day: Day, last_night: Map<Text, Sh
   idle = @idle_workers(tonight, sleepers).filter(worker => people.has(worker))
   needed = @with_available_holders(state, day, Set.of(sleepers.keys()), idle)
   kept_if_lifted = idle.filter(worker => needed.has(worker))
-  spec working = sleepers
   for worker in stranded {
     invariant every anyone: Text {
       if stranded.has(anyone) {
         _rest.has(anyone) or sleepers.has(anyone)
       } else {
-        sleepers.get(anyone) == working.get(anyone)
+        sleepers.get(anyone) == at_work.get(anyone)
       }
     }
 

@@ -1,0 +1,112 @@
+// Tries out many small changes to the jobs, as a proposal does. It keeps a tally of who is wanted
+// on each night, so that trying one costs the same however many other jobs there are.
+part of schedule
+
+// `tallies` and `spaces` are by night. The jobs in `state` and `planning` aren't kept up to date.
+pub type Rehearsal {
+  state: State,
+  planning: Planning,
+  holders: Set<Text>,
+  tallies: Map<Day, Tally>,
+  spaces: Map<Day, Space>,
+}
+
+const nobody = Share { day: 0, night: 0 }
+
+// `places` counts each wanted worker's places on either shift, and `people` those who have any.
+// `kept` counts the idle holders who stay for a duty, once that's been worked out.
+data Tally { places: Map<Text, Share> = Map(), people: Share = nobody, kept: Share? = none }
+
+fn Tally.count(edit self, place: Place, change: Int, is_holder: Bool) {
+  edit theirs = @places.get_or_insert(place.worker, nobody)
+  was = theirs
+  if place.sleeps is :day { theirs.day += change } else { theirs.night += change }
+  @people.day += theirs.day.sign() - was.day.sign()
+  @people.night += theirs.night.sign() - was.night.sign()
+  if theirs.day + theirs.night == 0 { _ = @places.swap_remove(place.worker) }
+
+  // Who is kept depends only on which holders are at work, and on whether anyone is.
+  if is_holder or @places.size <= 1 { @kept = none }
+}
+
+// As `roster.needed_for_jobs` would give them.
+fn Tally.working(self, night: Day) -> Map<Text, Shift> {
+  var working = Map<Text, Shift>()
+  working.reserve(@places.size)
+  for worker, theirs in @places {
+    if theirs.day > 0 and theirs.night > 0 {
+      fail Trouble { day: night, cause: :two_shifts(worker) }
+    }
+
+    working[worker] = if theirs.day > 0 { :day } else { :night }
+  }
+
+  working
+}
+
+// Jobs may be changed on these nights.
+pub fn Rehearsal.new(state: State, now: Moment, nights: Span) -> Rehearsal {
+  planning = Planning.new(state, now, Weather.new(state, calendar.day_of(now)).around(nights))
+  known = Span { first: planning.first - 1, end: planning.end + 1 }
+  var rehearsal = Rehearsal {
+    state: copy state,
+    holders: Set.of(planning.duties.values().flat_map(duty => duty.holders)),
+    tallies: Map(),
+    spaces: planning.housing.spaces(planning.first, planning.end),
+    planning,
+  }
+
+  for night in known.first..known.end { rehearsal.tallies[night] = Tally {} }
+  for (_, job) in state.jobs_during(known) { rehearsal.count_team(job, known, 1) }
+  rehearsal
+}
+
+// A `change` of -1 takes the job's team off those of its nights, and 1 puts them on.
+pub fn Rehearsal.count_team(edit self, job: Job, nights: Span, change: Int) {
+  (first, end) = (max(nights.first, job.nights.first), min(nights.end, job.end()))
+  for place in job.team {
+    is_holder = @holders.has(place.worker)
+    for night in max(first, place.nights.first)..min(end, place.nights.end) {
+      @tallies[night].count(place, change, is_holder)
+    }
+  }
+}
+
+// Whether those at work, and those kept for a duty, are too many for one of these nights. That's
+// quick to tell, and sure to be trouble.
+pub fn Rehearsal.is_overfull(edit self, nights: Span) -> Bool {
+  // It takes longer to work out who is kept, so it first looks without them.
+  for with_kept in [false, true] {
+    for night in nights.first..min(nights.end, @planning.end) {
+      kept = if with_kept { @kept_on(night) } else { nobody }
+      people = @tallies[night].people
+      all = Share { day: people.day + kept.day, night: people.night + kept.night }
+      if not @spaces[night].fits(all) { return true }
+    }
+  }
+
+  false
+}
+
+// It leaves the stranded, and a night that has some other trouble, to `trouble_in`.
+fn Rehearsal.kept_on(edit self, night: Day) -> Share {
+  if @tallies[night].kept is some(known) { return known }
+  if @holders.is_empty() or @planning.weather.is_grounded(night) { return nobody }
+  crew = @planning.crew(@state, night, @tallies[night].working(night)) catch _ { return nobody }
+  by_day = crew.kept_for_duty.count(worker => crew.sleepers[worker] is :day)
+  kept = Share { day: by_day, night: crew.kept_for_duty.size - by_day }
+  @tallies[night].kept = kept
+  kept
+}
+
+// Returns the first trouble that replanning would meet on these nights, or on their flights. Who is
+// aboard on one night depends on the others only while flights are grounded, so this can look at
+// just part of a change. It doesn't try keeping other holders, as `replan` would.
+pub fn Rehearsal.trouble_in(self, nights: Span) -> Trouble? {
+  @planning.trouble_with(
+    @state,
+    nights,
+    night => @tallies[night].working(night),
+    (night, sleepers) => @spaces[night].require_berths(night, sleepers),
+  )
+}
