@@ -166,6 +166,7 @@ fn Planning.night(self, state: State, day: Day) -> Night {
   }
 
   working = roster.needed_for_jobs(@jobs, day)
+  spec at_work = working
   crew = if @weather.is_grounded(day) {
     @grounded_crew(state, day, working, state.night(day - 1).shifts())
   } else {
@@ -184,6 +185,12 @@ fn Planning.night(self, state: State, day: Day) -> Night {
   }
 
   prove lists_jobs(@jobs, state.jobs, day)
+  prove every worker, sleeps in at_work {
+    is_wanted(state.jobs, day, worker, sleeps) and berths.get(worker)?.sleeps == some(sleeps)
+  }
+
+  prove at_work.is_empty()
+    or any worker, berth in berths { is_wanted(state.jobs, day, worker, berth.sleeps) }
   prove has_right_people(state.jobs, state.absences, state.duties, state.groundings, day, berths)
   prove fills_duties(state.duties, state.absences, state.groundings, day, berths)
   visitors = @visitors(state, day, sleepers)
@@ -414,6 +421,7 @@ fn Planning.grounded_crew(
   }
 
   prove every worker: Text { sleepers.has(worker) == people.has(worker) }
+  prove sleepers.is_empty() or not people.is_empty()
   Crew {
     on_duty: @name_available_holders(state, day, people),
     people,

@@ -183,7 +183,12 @@ fn reload(loads: [Load], seating: Seating) -> List<Load> {
   arriving = loads.flat_map(load => load.outbound).sorted_by(worker => seating[worker])
   leaving = loads.flat_map(load => load.homebound).sorted_by(worker => seating[worker])
   var reloaded = List<Load>(), landed = 0, gone = 0
-  for load in loads {
+  for done, load in loads {
+    invariant landed == loads[..done].flat_map(it => it.outbound).size
+    invariant gone == loads[..done].flat_map(it => it.homebound).size
+    invariant reloaded.flat_map(it => it.outbound) == arriving[..landed]
+    invariant reloaded.flat_map(it => it.homebound) == leaving[..gone]
+
     (out, home) = (load.outbound.size, load.homebound.size)
     reloaded.push(Load {
       outbound: arriving[landed..landed + out],
