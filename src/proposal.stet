@@ -185,7 +185,12 @@ fn Search.ease(edit self, trouble: Trouble) -> Bool {
 
     @choose(at, trouble.day)
     has_chosen = true
-    if not @trial.is_overfull(Span.only(trouble.day)) { break }
+
+    // A team that has no seats on the day before is best put back before any more are chosen.
+    if @trial.has_flyer(@candidates[at].booked, trouble.day - 1)
+        or not @trial.is_overfull(Span.only(trouble.day)) {
+      break
+    }
   }
 
   has_chosen

@@ -72,6 +72,13 @@ pub fn Rehearsal.count_team(edit self, job: Job, nights: Span, change: Int) {
   }
 }
 
+// Whether any of the job's team starts or stops work on that day, counting their other jobs too.
+pub fn Rehearsal.has_flyer(self, job: Job, day: Day) -> Bool {
+  last_night = @tallies.get(day - 1) else return false
+  tonight = @tallies[day]
+  job.team.any(place => last_night.places.has(place.worker) != tonight.places.has(place.worker))
+}
+
 // Whether those at work, and those kept for a duty, are too many for one of these nights. That's
 // quick to tell, and sure to be trouble.
 pub fn Rehearsal.is_overfull(edit self, nights: Span) -> Bool {
