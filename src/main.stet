@@ -56,7 +56,10 @@ pub fn main() {
   http_config = http.Config {
     max_body: 65_536,
     staff_role: manager_role,
-    cpu: 20s,  // One change may replan two years of a full platform, which takes a second or two.
+    // One change may replan two years of a full platform. That usually takes a second or two, but
+    // can take 15 with every limit reached at once.
+    cpu: 60s,
+    time_limit: 2m,
     // A change holds all that it writes, so this goes with `store_options`.
     memory: system.no_limit,
     logged_params: ["name", "badge", "id", "date"],

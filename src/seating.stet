@@ -127,6 +127,7 @@ fn keep_flights(travel: Travel, seats: [Size], loads: [Load], reliefs: Set<Text>
   })
 
   kept = reload(loads, seating)
+  if kept == loads { return loads }
   if not find_gaps(travel, kept).is_empty() { panic("only a holder's swap can leave a gap") }
   kept
 }
