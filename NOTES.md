@@ -1,9 +1,9 @@
 # Notes
 
 ## Open questions about the spec
-- Should taking an essential worker off a job be refused? The ticket doesn't mention them. For now it
-  gets 200 and defers the job, by rule 4. Workers are essential by default, so a planner who only wants
-  fewer hands has to check the reply's `status`, and rebook the job if it was deferred.
+- When cabins must change on a later night, who counts as "already aboard"? For now it's everyone who is
+  to sleep aboard the night before. So one person who has landed may be moved then, in place of two who
+  will have landed by that night.
 
 ## Rules that must always hold
 1. Everyone aboard has a usable bed of their own and a usable place in their cabin's lifeboat, so the

@@ -207,8 +207,20 @@ urgent work.
   flight or cabin. Where a duty calls for moves, no swap of two people would undo one, but they may not be
   the fewest.
 - That a manager of any name can be removed, and stays out after a restart.
+- That a date for canceling or taking a worker off is either used or refused, however it's sent.
 - The replies, simultaneous requests, crashes and full disks.
-- Size. With 1,000 beds full for two years, a two-week booking takes about 0.1 s, a change to all of
-  those nights or a proposal takes one or two seconds, and the server uses about 400 MB. That's with
-  large teams. A proposal of 2,600 small jobs takes about five seconds. A grounding or a lifting
-  takes under a second, even if it joins others into two years of fog.
+- Size, with 1,000 beds full for two years and names of 32 characters. The scripts in test/ save changes to
+  all of those nights. These figures were measured by hand, on four cores:
+
+  | The platform has | A change to all nights | A proposal for two years | Memory |
+  |-|-|-|-|
+  | Teams of 100 | 1 to 2 s | 1 s | 450 MB |
+  | 26,000 two-person jobs | 1 to 2 s | 2 to 3 s, or 4 s with both shifts and 20 duties | 450 MB |
+  | A whole new crew each day on 50 flights, 50 duties and 1,000 outages | 5 to 15 s | 15 s | 750 MB |
+  | 98,000 jobs, which one change defers | 4 to 9 s | 4 to 12 s | 1.1 GB |
+
+  With teams of 100, a two-week booking, a grounding or a lifting takes under 0.1 s, and two years of fog count
+  as a change to all nights. A change is stopped after a minute of work, and a proposal after two.
+
+The gate doesn't run slow/small_teams.stet, which books the 26,000 jobs through the built server in about
+seven minutes. Run it in an empty folder, with `PROGRAM` set to the build, and `PORT` and `URL` to a free port.
