@@ -197,6 +197,8 @@ urgent work.
   It may not be the fewest jobs. That nothing of a lower priority would do, or nothing at all if it's
   refused, is tested against every choice among five jobs. With more than eight, or months of a large
   platform, it may miss a way when seats are short or it matters which holder is kept.
+- That a proposal's search, which keeps its own tally of who is wanted on each night, judges a night as the
+  scheduler does. The jobs that it proposes are then put through the scheduler itself.
 - That a proposal defers nothing just when its request works as it is.
 - That a job is stopped if some choice of holders to keep works, against every choice among four.
 - That people change cabins only on a night when they couldn't all stay, and that the fewest who are aboard
