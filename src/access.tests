@@ -2,7 +2,8 @@
 import server/scenarios { TestClient }
 import ./job { Priority, Status }
 import ./scenes {
-  aboard, book, job_json, new_planner, outcome, replacing, report_away, with_field, with_two_beds,
+  aboard, book, job_json, new_planner, outcome, replacing, report_away, request_absence, with_field,
+  with_two_beds,
 }
 
 test "only a manager cancels urgent work" with scenarios {
@@ -41,8 +42,7 @@ test "a planner's absence may defer urgent work, but only a manager rebooks it" 
 test "a planner may name a replacement for their worker on urgent work" with scenarios {
   with_two_beds(manager => {
     leak = book(manager, "cy", 3, 10, "urgent")
-    away = `{"from":"2027-03-03","until":"2027-03-05","replacement":"bo"}`
-    expect outcome(new_planner(manager, "deck").post("/workers/cy/absences", away)) == "201"
+    expect outcome(request_absence(new_planner(manager, "deck"), "cy", 3, 5, "bo")) == "201"
     expect manager.get("/jobs/{leak}").text_at("status") == "booked" and aboard(manager, 3) == "bo"
   })
 }

@@ -5,7 +5,7 @@ import ./flight { Flight }
 import ./job { Place, Priority }
 import ./night { Berth }
 import ./people { Absence }
-import ./scenes
+import ./scenes { subsets }
 import ./schedule
 import ./site { Cabin, Outage, Station }
 import ./weather { Grounding }
@@ -167,7 +167,7 @@ test "a gap in the duties is refused though it was there before, until the day i
 }
 
 test "whether a day's duties are filled doesn't depend on how it was seated before" {
-  trips = scenes.subsets(["ann", "bo", "cy"]).map(flying => Load {
+  trips = subsets(["ann", "bo", "cy"]).map(flying => Load {
     outbound: flying.filter(worker => worker == "cy"),
     homebound: flying.filter(worker => worker != "cy"),
   })

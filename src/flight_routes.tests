@@ -1,6 +1,10 @@
 import random
 import server/scenarios { TestClient, wait }
-import ./scenes { aboard, book, flights, request_job, set_flight, with_platform, with_server }
+import ./bodies { march }
+import ./scenes {
+  aboard, book, flights, ground, request_job, set_duty, set_flight, with_ample_seats, with_platform,
+  with_server,
+}
 
 test "a day's flights are listed by time, and can be changed until they leave" with scenarios {
   with_server(manager => {
@@ -66,8 +70,8 @@ test "nobody is booked on a flight that has left" with scenarios {
 
 test "the last two holders can't be flown home one at a time" with scenarios {
   with_platform(manager => {
-    _ = scenes.set_duty(manager, "medic", "ann")
-    _ = scenes.set_duty(manager, "coxswain", "bo")
+    _ = set_duty(manager, "medic", "ann")
+    _ = set_duty(manager, "coxswain", "bo")
     for (name, hour) in [("noon", "12:00"), ("late", "16:00")] {
       _ = set_flight(manager, 4, name, hour, 1)
     }
@@ -78,8 +82,8 @@ test "the last two holders can't be flown home one at a time" with scenarios {
 
 test "the first two holders can't be flown out one at a time" with scenarios {
   with_platform(manager => {
-    _ = scenes.set_duty(manager, "medic", "ann")
-    _ = scenes.set_duty(manager, "coxswain", "bo")
+    _ = set_duty(manager, "medic", "ann")
+    _ = set_duty(manager, "coxswain", "bo")
     for (name, hour) in [("noon", "12:00"), ("late", "16:00")] {
       _ = set_flight(manager, 2, name, hour, 1)
     }
@@ -91,8 +95,8 @@ test "the first two holders can't be flown out one at a time" with scenarios {
 test "nobody lands on an empty platform until a flight can bring a medic and a coxswain"
     with scenarios {
   with_platform(manager => {
-    _ = scenes.set_duty(manager, "medic", "ann")
-    _ = scenes.set_duty(manager, "coxswain", "bo")
+    _ = set_duty(manager, "medic", "ann")
+    _ = set_duty(manager, "coxswain", "bo")
     _ = set_flight(manager, 11, "early", "08:00", 1)
     _ = set_flight(manager, 11, "late", "17:00", 5)
     _ = set_flight(manager, 12, "noon", "12:00", 5)
@@ -106,8 +110,8 @@ test "nobody lands on an empty platform until a flight can bring a medic and a c
 
 test "the last flight home is kept for the one who holds both duties" with scenarios {
   with_platform(manager => {
-    _ = scenes.set_duty(manager, "medic", "ann bo")
-    _ = scenes.set_duty(manager, "coxswain", "ann cy")
+    _ = set_duty(manager, "medic", "ann bo")
+    _ = set_duty(manager, "coxswain", "ann cy")
     _ = set_flight(manager, 4, "noon", "12:00", 2)
     _ = set_flight(manager, 4, "late", "16:00", 1)
     _ = book(manager, "ann bo cy", 2, 4)
@@ -128,9 +132,9 @@ test "a day has at most 50 flights" with scenarios {
 // Ann and Bo, and then Cy and Di, are booked until the 10th. Both of their days have just the
 // flights `am` and `pm`, of two seats each.
 fn with_two_full_flights(arrive: Int, am: Str, scene: fn(TestClient)) {
-  scenes.with_ample_seats(manager => {
+  with_ample_seats(manager => {
     for date in [arrive, 10] {
-      expect manager.delete("/flights/{scenes.march(date)}/noon").status() == 204
+      expect manager.delete("/flights/{march(date)}/noon").status() == 204
       for (name, hour) in [("am", am), ("pm", "16:00")] {
         expect set_flight(manager, date, name, hour, 2).status() == 200
       }
@@ -162,7 +166,7 @@ test "those who were listed on a flight that's put back are the ones aboard in t
   with_two_full_flights(1, "09:30", manager => {
     expect set_flight(manager, 1, "am", "09:40", 2).status() == 200
     wait(1h)
-    fog = manager.post("/groundings", scenes.days_json(1, 4))
+    fog = ground(manager, 1, 4)
     expect aboard(manager, 1) == "ann bo" and fog.json_at("held_ashore") == `["cy","di"]`
   })
 }
@@ -170,7 +174,7 @@ test "those who were listed on a flight that's put back are the ones aboard in t
 // Who is on each of a day's flights, by its name and the way that they go.
 fn passenger_lists(client: TestClient, date: Int) -> Map<(Text, Text), List<Text>> {
   var lists = Map<(Text, Text), List<Text>>()
-  for view in json.decode<FlightsView>(client.get("/flights/{scenes.march(date)}").body).flights {
+  for view in json.decode<FlightsView>(client.get("/flights/{march(date)}").body).flights {
     lists[(view.name, "out")] = view.outbound
     lists[(view.name, "home")] = view.homebound
   }
@@ -181,7 +185,7 @@ fn passenger_lists(client: TestClient, date: Int) -> Map<(Text, Text), List<Text
 test "a flight loses only the passengers that it has no place for, whatever the change" (seed: u32)
     with scenarios {
   set_time_limit(5m)
-  scenes.with_ample_seats(manager => {
+  with_ample_seats(manager => {
     var rng = random.new(seed), jobs = List<Text>()
     _ = manager.put("/cabins/a", `{"beds":4,"station":"east"}`)
     _ = manager.delete("/flights/2027-03-03/noon")

@@ -1,14 +1,10 @@
 // Day 0 of the ticket's cases is the 1st of March, so each date here is one more than theirs.
 import server/scenarios { TestClient, day, kill, start, wait }
+import ./bodies { grounding_json, march, outage_json }
 import ./release
 import ./scenes {
-  aboard, book, days_json, flights, job_fields, job_json, listed, march, muster, new_planner,
-  outcome, replacing, report_away, request_job, set_duty, set_flight, with_ample_seats,
-  with_platform,
-}
-
-fn ground(client: TestClient, from: Int, until: Int) -> scenarios.Reply {
-  client.post("/groundings", days_json(from, until))
+  aboard, book, flights, ground, job_fields, job_json, listed, log_in, muster, new_planner, outcome,
+  replacing, report_away, request_absence, request_job, set_duty, set_flight, with_ample_seats,
 }
 
 // Returns the grounding's id.
@@ -64,7 +60,7 @@ test "a grounding is refused if the backlog has no seats, or the stranded no lif
     expect manager.get("/groundings").body == `{"groundings":[]}`
 
     _ = set_flight(manager, 7, "late", "18:00", 19)
-    outage = `{"kind":"station","name":"east","usable":1,"from":"2027-03-06","until":"2027-03-07"}`
+    outage = outage_json("station", "east", 6, 7, usable: 1)
     outage_id = manager.post("/outages", outage).text_at("id")
     no_places = ground(manager, 5, 7)
     expect outcome(no_places) == "409 no_lifeboat_places" and no_places.contains(march(6))
@@ -72,9 +68,8 @@ test "a grounding is refused if the backlog has no seats, or the stranded no lif
     expect manager.delete("/outages/{outage_id}").status() == 204
     expect outcome(ground(manager, 5, 7)) == "201"
 
-    yesterday = `{"from":"2027-02-28","until":"2027-03-02"}`
-    for body in [yesterday, days_json(11, 11), days_json(11, 26), days_json(12, 11)] {
-      expect outcome(manager.post("/groundings", body)) == "400 bad_dates"
+    for (from, until) in [(0, 2), (11, 11), (11, 26), (12, 11)] {
+      expect outcome(ground(manager, from, until)) == "400 bad_dates"
     }
 
     expect outcome(ground(manager, 11, 25)) == "201"
@@ -134,14 +129,14 @@ test "someone who is reported away is stranded too, but fills no duty" with scen
     id = book(manager, "ann bo cy", 1, 10, "low")
     expect effects(ground(manager, 5, 7)) == ["", "", "", ""]
     expect outcome(request_job(manager, "di", 6, 9)) == "409 grounded"
-    outage = `{"kind":"cabin","name":"a","from":"2027-03-06","until":"2027-03-07"}`
+    outage = outage_json("cabin", "a", 6, 7)
     expect outcome(manager.post("/outages/proposal", outage)) == "409 no_beds"
 
     report_away(manager, "ann", 6, 8)
     job = manager.get("/jobs/{id}")
     expect job.text_at("status") == "deferred" and job.text_at("stopped_from") == march(6)
     expect muster(manager, 6) == "(ann) (bo) (cy)" and medic(manager, 6) == "cy"
-    expect outcome(manager.post("/workers/cy/absences", days_json(6, 7))) == "409 duty_unfilled"
+    expect outcome(request_absence(manager, "cy", 6, 7)) == "409 duty_unfilled"
 
     _ = book(manager, "bo", 6, 7)
     expect muster(manager, 6) == "(ann) bo (cy)" and flights(manager, 7) == "-ann -bo -cy"
@@ -163,7 +158,7 @@ test "a stranded medic is named again once her absence is taken back" with scena
     _ = set_duty(manager, "medic", "ann cy")
     _ = book(manager, "ann cy", 2, 5)
     _ = grounded(manager, 5, 7)
-    id = manager.post("/workers/ann/absences", days_json(6, 9)).text_at("id")
+    id = request_absence(manager, "ann", 6, 9).text_at("id")
     expect medic(manager, 5) == "ann" and medic(manager, 6) == "cy"
     expect manager.delete("/workers/ann/absences/{id}").status() == 204
       and medic(manager, 6) == "ann"
@@ -175,12 +170,11 @@ test "an absence or a replacement can't have someone fly out on a grounded day" 
     _ = book(manager, "ann bo?", 2, 9)
     _ = book(manager, "cy", 2, 5)
     _ = grounded(manager, 5, 7)
-    expect outcome(manager.post("/workers/bo/absences", days_json(3, 6))) == "409 grounded"
+    expect outcome(request_absence(manager, "bo", 3, 6)) == "409 grounded"
     report_away(manager, "bo", 3, 7)
 
     for (other, answer) in [("di", "409 grounded"), ("cy", "201")] {
-      away = scenes.with_field(days_json(6, 7), "replacement", json.quote(other))
-      expect outcome(manager.post("/workers/ann/absences", away)) == answer
+      expect outcome(request_absence(manager, "ann", 6, 7, other)) == answer
     }
 
     expect muster(manager, 6) == "(ann) cy" and muster(manager, 7) == "ann bo"
@@ -214,8 +208,8 @@ test "she can't be reported still away once the other medic has left" with scena
   with_single_seats_home(manager => {
     report_away(manager, "zoe", 6, 7)
     wait(6 * day + 4h)
-    again = scenes.log_in("manager")
-    expect outcome(again.post("/workers/zoe/absences", days_json(7, 8))) == "409 duty_unfilled"
+    again = log_in("manager")
+    expect outcome(request_absence(again, "zoe", 7, 8)) == "409 duty_unfilled"
   })
 }
 
@@ -230,7 +224,7 @@ fn with_crew_change(scene: fn(TestClient, Str)) {
 
 test "fog on the day of a crew change strands the old team and delays the new" with scenarios {
   with_crew_change((manager, new) => {
-    proposed = manager.post("/groundings/proposal", days_json(5, 7))
+    proposed = manager.post("/groundings/proposal", grounding_json(5, 7))
     expect proposed.status() == 200 and not proposed.body.contains(`"id"`)
     expect effects(proposed) == ["ann bo", "cy di", new, ""] and aboard(manager, 5) == "cy di"
     expect ground(new_planner(manager, "deck"), 5, 7).status() == 403
@@ -342,7 +336,7 @@ test "a delayed job keeps its status, and counts only the nights that it was to 
 
 test "a proposal is refused just as its grounding is" with scenarios {
   with_crew_change((manager, _) => {
-    for body in [days_json(5, 13), days_json(5, 20)] {
+    for body in [grounding_json(5, 13), grounding_json(5, 20)] {
       refused = manager.post("/groundings", body)
       expect refused.status() >= 400
         and manager.post("/groundings/proposal", body).body == refused.body

@@ -1,9 +1,10 @@
 import random
 import server/scenarios { TestClient, day, kill, start, wait }
+import ./bodies { march }
 import ./scenes {
-  aboard, book, days_json, flights, job_fields, job_json, listed, march, muster, new_planner,
-  outcome, replacing, report_away, set_duty, set_flight, take_off, with_ample_seats, with_platform,
-  with_two_beds,
+  aboard, book, flights, ground, job_fields, job_json, listed, muster, new_planner, outcome,
+  replacing, report_away, request_absence, set_duty, set_flight, take_off, with_ample_seats,
+  with_platform, with_two_beds,
 }
 
 test "a job is booked whole, or not at all" with scenarios {
@@ -120,7 +121,7 @@ test "a deferred job is listed until its planner rebooks it, which they can do o
     again = job_json("ann bo", 6, 9).replace(`"title"`, "\"replaces\":\"{id}\",\"title\"")
     expect deck.post("/jobs", again).text_at("error") == "not_deferred"
 
-    _ = deck.post("/workers/ann/absences", `{"from":"2027-03-02","until":"2027-03-04"}`)
+    _ = request_absence(deck, "ann", 2, 4)
     expect deck.get("/jobs?status=deferred&department=deck").text_at("items.0.id") == id
     expect deck.get("/jobs?status=deferred&department=wells").int_at("items.size") == 0
 
@@ -139,12 +140,12 @@ test "a job that was to stop early is deferred like any other, if it loses a wor
     if each(true, false) {
       expect manager.post("/jobs/{id}/cancel?from=2027-03-07", "").status() == 200
     } else {
-      _ = manager.post("/workers/bo/absences", `{"from":"2027-03-07","until":"2027-03-08"}`)
+      _ = request_absence(manager, "bo", 7, 8)
       rest = job_json("ann bo", 8, 10).replace(`"title"`, "\"replaces\":\"{id}\",\"title\"")
       expect manager.post("/jobs", rest).status() == 201
     }
 
-    _ = manager.post("/workers/ann/absences", `{"from":"2027-03-03","until":"2027-03-04"}`)
+    _ = request_absence(manager, "ann", 3, 4)
     expect manager.get("/jobs/{id}").text_at("status") == "deferred"
     expect manager.get("/jobs?status=deferred").text_at("items.0.lost_worker") == "ann"
 
@@ -199,10 +200,9 @@ test "planners can't pass the limit on booked work, and it doesn't hold up urgen
   with_platform(manager => {
     deck = new_planner(manager, "deck")
     fill_with_work(manager, deck)
-    splitting = `{"from":"2027-03-03","until":"2027-03-04","replacement":"ann"}`
     replies = [
       scenes.request_job(deck, "bo", 3, 4),
-      deck.post("/workers/w0/absences", splitting),
+      request_absence(deck, "w0", 3, 4, "ann"),  // It splits a place.
       scenes.request_job(manager, "bo", 3, 4, "urgent"),
     ]
 
@@ -302,7 +302,7 @@ test "a worker who is taken off needs a seat home, and is stranded if flights ar
     expect outcome(take_off(pat, id, "bo", 5)) == "409 no_seats_home"
     expect pat.get("/jobs/{id}").body == booked and muster(pat, 5) == "ann bo cy"
 
-    expect outcome(manager.post("/groundings", days_json(6, 8))) == "201"
+    expect outcome(ground(manager, 6, 8)) == "201"
     expect outcome(take_off(pat, id, "bo", 6)) == "200"
     for night in [6, 7] { expect muster(pat, night) == "ann (bo) cy" }
     expect flights(pat, 8) == "-bo"
@@ -367,8 +367,7 @@ test "a job is deferred altogether if its only worker is taken off before it sta
 
 test "a helper who has stepped up for some nights is essential on those" with scenarios {
   with_job((_, pat, id) => {
-    away = scenes.with_field(days_json(6, 8), "replacement", `"bo"`)
-    expect outcome(pat.post("/workers/ann/absences", away)) == "201"
+    expect outcome(request_absence(pat, "ann", 6, 8, "bo")) == "201"
     expect outcome(take_off(pat, id, "bo", 8)) == "200"
     expect job_fields(pat, id, "status") == "booked"
     expect outcome(take_off(pat, id, "bo", 4)) == "200"
@@ -380,7 +379,7 @@ test "a helper who has stepped up for some nights is essential on those" with sc
 test "a worker can't be taken off if they couldn't get back out for another job" with scenarios {
   with_job((manager, pat, id) => {
     other = book(pat, "bo", 7, 9)
-    _ = manager.post("/groundings", days_json(6, 8))
+    _ = ground(manager, 6, 8)
     expect outcome(take_off(pat, id, "bo", 5)) == "409 grounded"
     expect outcome(take_off(pat, id, "bo", 6)) == "200"
     expect job_fields(pat, other, "status arrive") == "booked 03-07"

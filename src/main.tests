@@ -4,8 +4,10 @@ import tasks
 import server/access_test { Customer }
 import server/request_search
 import server/scenarios { Reply, TestClient, anonymous, kill, start }
+import ./bodies { absence_json, grounding_json, outage_json }
 import ./scenes {
-  aboard, book, job_json, log_in, new_planner, request_job, set_duty, with_platform,
+  aboard, book, ground, job_json, log_in, muster, new_planner, request_absence, request_job,
+  set_duty, set_flight, take_off, with_platform,
 }
 
 // With `only: []` there are no faults, and just the order of the server's tasks changes.
@@ -25,10 +27,10 @@ test "when both medics are reported away at once, one stays" with scenarios {
   with_platform(manager => {
     _ = set_duty(manager, "medic", "ann bo")
     _ = book(manager, "ann? bo? cy", 2, 5)
-    (medics, away) = (["ann", "bo"], `{"from":"2027-03-02","until":"2027-03-05"}`)
+    medics = ["ann", "bo"]
     statuses = simulate(
       only: [],
-      () => tasks.map_index(2, n => manager.post("/workers/{medics[n]}/absences", away).status()),
+      () => tasks.map_index(2, n => request_absence(manager, medics[n], 2, 5).status()),
     )
     expect statuses.sorted() == [201, 409]
     expect aboard(manager, 3) == if statuses[0] == 201 { "bo cy" } else { "ann cy" }
@@ -42,11 +44,11 @@ test "when both medics are taken off at once, and one of them twice, one is kept
     medics = ["ann", "bo", "bo"]
     statuses = simulate(
       only: [],
-      () => tasks.map_index(3, n => scenes.take_off(manager, id, medics[n], 3).status()),
+      () => tasks.map_index(3, n => take_off(manager, id, medics[n], 3).status()),
     )
     expect statuses is [200, 200, 409] | [200, 409, 200]
-    expect scenes.muster(manager, 2) == "ann bo cy"
-    expect ["[ann] cy", "[bo] cy"].has(scenes.muster(manager, 3))
+    expect muster(manager, 2) == "ann bo cy"
+    expect ["[ann] cy", "[bo] cy"].has(muster(manager, 3))
   })
 }
 
@@ -96,19 +98,19 @@ fn set_up_department(name: Str) -> Customer {
 
   job = job_json(badge, 2, 4).replace("deck", name)
   _ = planner.post("/jobs/{planner.post("/jobs", job).text_at("id")}/cancel", "")
-  _ = scenes.take_off(planner, planner.post("/jobs", job).text_at("id"), badge, 3)
+  _ = take_off(planner, planner.post("/jobs", job).text_at("id"), badge, 3)
   _ = planner.post("/jobs", job)
-  _ = planner.post("/workers/{badge}/absences", `{"from":"2027-03-06","until":"2027-03-08"}`)
+  _ = request_absence(planner, badge, 6, 8)
   _ = manager.post("/jobs/proposal", job_json("cy di", 3, 5, "urgent"))
 
-  outage = `{"kind":"cabin","name":"b","from":"2027-03-05","until":"2027-03-07"}`
+  outage = outage_json("cabin", "b", 5, 7)
   _ = manager.post("/outages/proposal", outage)
   _ = manager.post("/outages", outage)
-  _ = manager.post("/groundings/proposal", scenes.days_json(4, 5))
-  _ = manager.post("/groundings", scenes.days_json(4, 5))
+  _ = manager.post("/groundings/proposal", grounding_json(4, 5))
+  _ = ground(manager, 4, 5)
   _ = manager.put("/stations/west", `{"places":2}`)
   _ = manager.put("/cabins/c", `{"beds":1,"station":"east"}`)
-  _ = scenes.set_flight(manager, 3, "late", "18:00", 2)
+  _ = set_flight(manager, 3, "late", "18:00", 2)
   _ = manager.get("/managers")
   Customer { people: [manager, planner] }
 }
@@ -146,9 +148,9 @@ test "when a grounding races a booking and an absence, nobody flies in the fog" 
   with_platform(manager => {
     _ = book(manager, "ann", 1, 9)  // It has begun, so her absence leaves it its earlier nights.
     requests: List<(Text, Text)> = [
-      ("/groundings", scenes.days_json(4, 6)),
+      ("/groundings", grounding_json(4, 6)),
       ("/jobs", job_json("bo", 5, 8)),
-      ("/workers/ann/absences", scenes.days_json(5, 7)),
+      ("/workers/ann/absences", absence_json(5, 7)),
     ]
 
     statuses = simulate(

@@ -1,6 +1,10 @@
 import random
 import server/scenarios { TestClient, day, wait }
-import ./scenes { book, march, with_platform }
+import ./bodies { march, outage_json }
+import ./scenes {
+  book, flights, job_json, listed, request_job, set_duty, set_flight, take_off, with_ample_seats,
+  with_platform, with_server,
+}
 
 fn people_on(client: TestClient, night: Int) -> Map<Text, PersonView> {
   people =
@@ -36,7 +40,7 @@ test "a night's list has everyone's cabin, station and jobs" with scenarios {
 test "the longest job is on its first night's list" with scenarios {
   with_platform(manager => {
     _ = manager.put("/flights/2029-02-28/noon", `{"time":"12:00","seats":4}`)
-    longest = scenes.job_json("ann", 1, 2).replace("2027-03-02", "2029-02-28")
+    longest = job_json("ann", 1, 2).replace("2027-03-02", "2029-02-28")
     id = manager.post("/jobs", longest).text_at("id")
     expect manager.get("/nights/2027-03-01").text_at("people.0.jobs.0") == id
   })
@@ -73,7 +77,7 @@ test "someone aboard isn't moved if the newcomers can be fitted around them" wit
     _ = manager.put("/cabins/b", `{"beds":3,"station":"east"}`)
     _ = manager.put("/cabins/c", `{"beds":2,"station":"west"}`)
     _ = book(manager, "ann", 1, 8)
-    for date in [3, 6] { _ = scenes.set_flight(manager, date, "noon", "12:00", 5) }
+    for date in [3, 6] { _ = set_flight(manager, date, "noon", "12:00", 5) }
     _ = book(manager, "bo cy di* ed* flo*", 3, 6)
     expect cabin_of(manager, "ann", 2) == "a" and cabin_of(manager, "ann", 3) == "a"
   })
@@ -82,7 +86,7 @@ test "someone aboard isn't moved if the newcomers can be fitted around them" wit
 // Who is in each cabin that's in use, as in "a: ann bo, c: cy".
 fn cabins_on(client: TestClient, night: Int) -> Text {
   var inside = Map<Text, List<Text>>()
-  for person in scenes.listed(client, night).sorted_by(it => it.cabin[..]) {
+  for person in listed(client, night).sorted_by(it => it.cabin[..]) {
     inside.get_or_insert(person.cabin, []).push(person.worker)
   }
 
@@ -101,7 +105,7 @@ fn add_workers(manager: TestClient, badges: Str) {
 }
 
 test "one person moves to make room for a day sleeper, and the other eight stay" with scenarios {
-  scenes.with_ample_seats(manager => {
+  with_ample_seats(manager => {
     expect manager.put("/stations/west", `{"places":20}`).status() == 200
     for (name, beds, station) in [("b", 4, "east"), ("c", 2, "east"), ("d", 4, "west")] {
       set_cabin(manager, name, beds, station)
@@ -109,7 +113,7 @@ test "one person moves to make room for a day sleeper, and the other eight stay"
 
     add_workers(manager, "gus hal max d1 d2 d3 d4 n1 n2 n3 n4")
     for team in ["ann bo", "d1* d2* d3* d4*", "gus hal", "n1 n2 n3 n4"] {
-      body = scenes.job_json(team, 1, 10)
+      body = job_json(team, 1, 10)
         .replace(`"bo",`, `"bo","depart":"2027-03-04",`)
         .replace(`"hal",`, `"hal","depart":"2027-03-04",`)
       expect manager.post("/jobs", body).status() == 201
@@ -126,12 +130,12 @@ test "one person moves to make room for a day sleeper, and the other eight stay"
 
 test "someone who is still ashore gives up their cabin ahead of someone who has landed"
     with scenarios {
-  scenes.with_ample_seats(manager => {
-    expect scenes.set_flight(manager, 1, "early", "10:00", 1).status() == 200
-    expect scenes.set_duty(manager, "medic", "ann").status() == 200
+  with_ample_seats(manager => {
+    expect set_flight(manager, 1, "early", "10:00", 1).status() == 200
+    expect set_duty(manager, "medic", "ann").status() == 200
     id = book(manager, "bo cy? ann", 1, 10)
-    expect scenes.take_off(manager, id, "cy", 1).status() == 200
-    expect cabins_on(manager, 1) == "a: bo, b: ann" and scenes.flights(manager, 1) == "+ann, +bo"
+    expect take_off(manager, id, "cy", 1).status() == 200
+    expect cabins_on(manager, 1) == "a: bo, b: ann" and flights(manager, 1) == "+ann, +bo"
 
     wait(2h)
     _ = book(manager, "di*", 1, 10)
@@ -140,13 +144,10 @@ test "someone who is still ashore gives up their cabin ahead of someone who has 
 }
 
 test "in a tie on a later night, someone who is yet to land is the one to move" with scenarios {
-  scenes.with_ample_seats(manager => {
+  with_ample_seats(manager => {
     _ = book(manager, "bo", 2, 10)
     _ = book(manager, "cy", 2, 3)
-    expect manager.post(
-      "/outages",
-      `{"kind":"cabin","name":"a","from":"2027-03-01","until":"2027-03-02"}`,
-    ).status() == 201
+    expect manager.post("/outages", outage_json("cabin", "a", 1, 2)).status() == 201
     _ = book(manager, "ann", 1, 10)
     expect cabins_on(manager, 3) == "a: bo, b: ann"
     wait(4h)
@@ -157,7 +158,7 @@ test "in a tie on a later night, someone who is yet to land is the one to move" 
 
 test "someone who stays on keeps their cabin, though it was to go to someone still ashore"
     with scenarios {
-  scenes.with_ample_seats(manager => {
+  with_ample_seats(manager => {
     _ = book(manager, "ann", 1, 2)
     _ = book(manager, "bo*", 2, 5)
     wait(day)
@@ -191,7 +192,7 @@ fn could_all_stay(beds: [Int], staying: [PersonView], tonight: [PersonView]) -> 
 test "someone changes cabin only on a night when they couldn't all have stayed" (seed: u32)
     with scenarios {
   set_time_limit(5m)
-  scenes.with_server(manager => {
+  with_server(manager => {
     var rng = random.new(seed)
     beds = List.filled_by<Int>(5, _ => 1 + rng.below(4))
     for name in ["s0", "s1"] { _ = manager.put("/stations/{name}", `{"places":20}`) }
@@ -200,17 +201,13 @@ test "someone changes cabin only on a night when they couldn't all have stayed" 
       _ = manager.put("/cabins/{at}", cabin.finish())
     }
 
-    for date in 1..=5 { _ = scenes.set_flight(manager, date, "noon", "12:00", 20) }
-    outage = json.object()
-      .put("kind", "cabin")
-      .put("name", "{rng.below(5)}")
-      .put("from", march(3))
-      .put("until", march(4))
-    called_off = manager.post("/outages", outage.finish()).text_at("id")
+    for date in 1..=5 { _ = set_flight(manager, date, "noon", "12:00", 20) }
+    outage = outage_json("cabin", "{rng.below(5)}", 3, 4)
+    called_off = manager.post("/outages", outage).text_at("id")
     for n in 0..20 {
       _ = manager.put("/workers/w{n}", `{"name":"A","department":"deck"}`)
       team = "w{n}{if rng.below(2) == 0 { "*" } else { "" }}"
-      _ = scenes.request_job(manager, team, 1 + rng.below(3), 4 + rng.below(2))
+      _ = request_job(manager, team, 1 + rng.below(3), 4 + rng.below(2))
       if n == 8 { _ = manager.delete("/outages/{called_off}") }
       if n != 8 and n != 19 { continue }
 
@@ -257,7 +254,7 @@ fn most_who_stay(
 test "each night moves the fewest who are aboard, counting those who landed today" (seed: u32)
     with scenarios {
   set_time_limit(5m)
-  scenes.with_server(manager => {
+  with_server(manager => {
     var rng = random.new(seed)
     places: [Int; 2] = [3 + rng.below(8), 3 + rng.below(8)]
     layout = List.filled_by<(Int, Size)>(4, _ => (1 + rng.below(4), rng.below(2)))
@@ -266,19 +263,19 @@ test "each night moves the fewest who are aboard, counting those who landed toda
     }
 
     for at, (beds, station) in layout { set_cabin(manager, "{at}", beds, "s{station}") }
-    for hour in 10..18 { _ = scenes.set_flight(manager, 1, "{hour}", "{hour}:00", 1) }
-    for date in 1..=4 { _ = scenes.set_flight(manager, date, "last", "23:00", 20) }
+    for hour in 10..18 { _ = set_flight(manager, 1, "{hour}", "{hour}:00", 1) }
+    for date in 1..=4 { _ = set_flight(manager, date, "last", "23:00", 20) }
 
     var hour = 9
     for n in 0..16 {
-      flown = scenes.flights(manager, 1).split(',').list().first_items(min(hour - 9, 8))
+      flown = flights(manager, 1).split(',').list().first_items(min(hour - 9, 8))
       landed =
         people_on(manager, 1).values().filter(it => flown.any(list => list.contains(it.worker)))
       badge = "w{n.zero_pad(2)}"
       add_workers(manager, badge)
       arrive = 1 + rng.below(1 + n / 6)
       team = "{badge}{if rng.below(2) == 0 { "*" } else { "" }}"
-      reply = scenes.request_job(manager, team, arrive, arrive + 1 + rng.below(4 - arrive))
+      reply = request_job(manager, team, arrive, arrive + 1 + rng.below(4 - arrive))
       if reply.status() != 201 { continue }
 
       var before = landed

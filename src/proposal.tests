@@ -1,10 +1,12 @@
 import random
 import time
 import server/scenarios { Reply, TestClient, day, wait }
+import ./bodies { outage_json }
 import ./duty
 import ./flight
 import ./scenes {
-  aboard, book, job_json, new_planner, set_duty, set_flight, with_field, with_platform,
+  aboard, book, ground, job_json, new_planner, request_absence, set_duty, set_flight, subsets,
+  with_field, with_platform,
 }
 import ./site
 import ./weather
@@ -93,7 +95,7 @@ test "urgent work is never proposed" with scenarios {
 test "a proposal of thousands of jobs can be sent back" with scenarios {
   with_platform(manager => {
     ids = json.encode(List.filled(2_600, book(manager, "ann", 2, 8, "low")))
-    outage = `{"kind":"station","name":"east","from":"2027-03-04","until":"2027-03-06"}`
+    outage = outage_json("station", "east", 4, 6)
     expect manager.post("/outages", with_field(outage, "defer", ids)).status() == 201
   })
 }
@@ -110,7 +112,7 @@ test "a request can name a job for every bed on every night" with scenarios {
   set_time_limit(120s)
   with_platform(manager => {
     ids = json.encode(List.filled(730_000, book(manager, "ann", 2, 8, "low")))
-    outage = `{"kind":"station","name":"east","from":"2027-03-04","until":"2027-03-06"}`
+    outage = outage_json("station", "east", 4, 6)
     path = each("/jobs", "/outages")
     body: Text = if path == "/jobs" { job_json("ed", 4, 6, "urgent") } else { outage }
     expect manager.post(path, with_field(body, "defer", ids)).status() == 201
@@ -121,7 +123,7 @@ test "a proposal is refused just when its request is, whatever job it replaces" 
   with_platform(manager => {
     ids = ["ann", "bo", "cy"].map(team => book(manager, team, 2, 8))
     _ = manager.post("/jobs/{ids[0]}/cancel", "")
-    _ = manager.post("/workers/bo/absences", `{"from":"2027-03-02","until":"2027-03-04"}`)
+    _ = request_absence(manager, "bo", 2, 4)
 
     // The deferred job has been rebooked by the second time round.
     for id in ids + ids + ["unknown"] {
@@ -185,7 +187,7 @@ test "no choice of jobs works with a lower priority than a proposal's, or if the
     for round in 0..18 {
       if round == 12 {
         from = 3 + rng.below(3)
-        _ = manager.post("/groundings", scenes.days_json(from, from + 1 + rng.below(2)))
+        _ = ground(manager, from, from + 1 + rng.below(2))
       }
 
       body = some_job(edit rng, "urgent")
@@ -196,7 +198,7 @@ test "no choice of jobs works with a lower priority than a proposal's, or if the
           json.decode<List<Text>>(reply.json_at("defer")).map(id => ranks[id]).max() else continue
       }
 
-      for ids in scenes.subsets(ranks.keys().filter(id => ranks[id] < highest)) {
+      for ids in subsets(ranks.keys().filter(id => ranks[id] < highest)) {
         expect manager.post("/jobs", with_field(body, "defer", json.encode(ids))).status() == 409
       }
     }
@@ -318,9 +320,9 @@ test "a job isn't proposed if its worker would be left ashore for other work" {
 test "no proposal counts on the bed of someone who'd be stranded" with scenarios {
   with_platform(manager => {
     _ = book(manager, "ann bo cy", 1, 9, "low")
-    expect manager.post("/groundings", scenes.days_json(4, 6)).status() == 201
+    expect ground(manager, 4, 6).status() == 201
     expect proposed(manager, "ed flo", 3, 5) == "ann bo cy"
-    outage = `{"kind":"cabin","name":"a","from":"2027-03-04","until":"2027-03-05"}`
+    outage = outage_json("cabin", "a", 4, 5)
     expect manager.post("/outages/proposal", outage).text_at("error") == "no_beds"
     expect ask(manager, "ed", 5, 7).text_at("error") == "grounded"
 

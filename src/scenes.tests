@@ -2,6 +2,7 @@
 // starts on 2027-03-01, just after 09:00 UTC.
 import json
 import server/scenarios { Reply, TestClient, anonymous, as_user }
+import ./bodies { absence_json, grounding_json, march }
 import ./main
 
 // Starts the server, and gives the scene a client that's logged in as the manager.
@@ -25,8 +26,6 @@ pub fn new_planner(manager: TestClient, department: Str) -> TestClient {
   expect manager.post("/planners", body).status() == 201
   log_in(department)
 }
-
-pub fn march(day: Int) -> Text { "2027-03-{day.zero_pad(2)}" }
 
 // Runs a scene on a platform with two double cabins, `a` and `b`, whose station `east` has four
 // places. The deck department has the workers ann, bo, cy, di, ed and flo. A flight `noon` with
@@ -144,9 +143,23 @@ pub fn book(
 // Adds `replaces` to a job's request.
 pub fn replacing(id: Str, body: Str) -> Text { with_field(body, "replaces", json.quote(id)) }
 
-// Reports that a worker is away for some days in March.
+pub fn request_absence(
+  client: TestClient,
+  badge: Str,
+  from: Int,
+  until: Int,
+  replacement: Text? = none,
+) -> Reply {
+  client.post("/workers/{badge}/absences", absence_json(from, until, replacement))
+}
+
+// Like `request_absence`, but it has to be accepted.
 pub fn report_away(client: TestClient, badge: Str, from: Int, until: Int) {
-  expect client.post("/workers/{badge}/absences", days_json(from, until)).status() == 201
+  expect request_absence(client, badge, from, until).status() == 201
+}
+
+pub fn ground(client: TestClient, from: Int, until: Int) -> Reply {
+  client.post("/groundings", grounding_json(from, until))
 }
 
 // Takes a worker off a job from a day in March.
@@ -173,11 +186,6 @@ pub fn subsets(items: [Text]) -> List<List<Text>> {
   var found: List<List<Text>> = [[]]
   for item in items { found.append(found.map(others => others + [item])) }
   found
-}
-
-// The body of a request that's just for some days in March.
-pub fn days_json(from: Int, until: Int) -> Text {
-  json.object().put("from", march(from)).put("until", march(until)).finish()
 }
 
 // Some of a job's fields, as in "booked 03-07". One that's left out is "-".

@@ -3,12 +3,16 @@ import json
 import random { Rng }
 import time
 import server/scenarios { Reply, TestClient, wait }
+import ./bodies { grounding_json, march, outage_json }
 import ./bumping
 import ./duty
 import ./grounding
 import ./people
 import ./proposal
-import ./scenes { aboard, job_json, march, set_duty, set_flight, with_platform }
+import ./scenes {
+  aboard, book, flights, ground, job_json, outcome, request_absence, set_duty, set_flight, subsets,
+  take_off, with_field, with_platform,
+}
 import ./site
 
 const badges = ["ann", "bo", "cy", "di", "ed", "flo"]
@@ -54,9 +58,7 @@ fn Booking.body(self, edit rng: Rng) -> Text {
   )
 }
 
-fn deferring(body: Str, ids: [Text]) -> Text {
-  scenes.with_field(body, "defer", json.encode(copy ids))
-}
+fn deferring(body: Str, ids: [Text]) -> Text { with_field(body, "defer", json.encode(copy ids)) }
 
 // Asks for a proposal, and accepts it. One that's given has to work, and has to need every job in
 // it.
@@ -75,10 +77,6 @@ fn accept_proposal(manager: TestClient, path: Str, body: Str) -> (List<Text>, Re
   accepted = manager.post(path, deferring(body, ids))
   expect accepted.status() == 201 and accepted.json_at("deferred") == proposal.json_at("deferred")
   (ids, accepted)
-}
-
-fn absence(from: Int, until: Int) -> Text {
-  "\{\"from\":\"{march(from)}\",\"until\":\"{march(until)}\"}"
 }
 
 // The spec, for a platform of two double cabins that always has enough seats. `lists` is who was
@@ -145,7 +143,7 @@ fn Model.change_weather(edit self, edit rng: Rng, manager: TestClient) -> Bool {
 
   from = @today + rng.below(10 - @today)
   until = min(from + 1 + rng.below(2), 10)
-  reply = manager.post("/groundings", scenes.days_json(from, until))
+  reply = ground(manager, from, until)
   is_done = reply.status() == 201
   @groundings[if is_done { reply.text_at("id") } else { "refused" }] = (from, until)
 
@@ -180,13 +178,13 @@ fn Model.take_off(edit self, edit rng: Rng, manager: TestClient) -> Bool {
   team = job.essential + job.others
   badge = if rng.below(8) == 0 { pick(edit rng, badges) } else { copy team[rng.below(team.size)] }
   from = @today + rng.below(max(job.end - @today, 0) + 1)
-  reply = scenes.take_off(manager, job.id, badge, from)
+  reply = take_off(manager, job.id, badge, from)
 
   has_night = team.has(badge) and any night in max(from, job.first)..job.end {
     not job.missed.has((badge, night)) and not @away.has((badge, night))
   }
 
-  expect (scenes.outcome(reply) == "409 not_on_job") == not has_night
+  expect (outcome(reply) == "409 not_on_job") == not has_night
   if not has_night { return true }
   for night in from..job.end { job.missed.add((badge, night)) }
   if job.essential.has(badge) { job.end = max(from, job.first) }
@@ -239,7 +237,7 @@ fn Model.step(edit self, edit rng: Rng, manager: TestClient) -> Bool {
         }
       }
 
-      manager.post("/workers/{badge}/absences", absence(from, until)).status() == 201
+      request_absence(manager, badge, from, until).status() == 201
     }
   }
 }
@@ -290,13 +288,7 @@ test "the server agrees with the model as groundings come and go" (seed: u32) wi
 
 fn some_outage(edit rng: Rng, from: Int, until: Int) -> Text {
   name = pick(edit rng, ["a", "c", "east", "west"])
-  json.object()
-    .put("kind", if name.size == 1 { "cabin" } else { "station" })
-    .put("name", name)
-    .put("usable", rng.below(3))
-    .put("from", march(from))
-    .put("until", march(until))
-    .finish()
+  outage_json(if name.size == 1 { "cabin" } else { "station" }, name, from, until, rng.below(3))
 }
 
 // Whatever the answer, no other job changes, and nor does any day before `from`.
@@ -308,7 +300,7 @@ fn take_anyone_off(edit rng: Rng, manager: TestClient, from: Int) -> Reply {
   id = jobs.text_at("{job}.id")
 
   untouched = all_but(manager, id, from)
-  reply = scenes.take_off(manager, id, badge, from)
+  reply = take_off(manager, id, badge, from)
   expect all_but(manager, id, from) == untouched
   reply
 }
@@ -345,11 +337,8 @@ fn any_change(edit rng: Rng, manager: TestClient, today: Int) -> Reply {
       accept_proposal(manager, "/jobs", job.body(edit rng)).1
     }
     6 => accept_proposal(manager, "/outages", some_outage(edit rng, from, until)).1
-    7 => manager.post("/workers/{badge}/absences", absence(from, until))
-    8 => manager.post(
-      "/workers/{badge}/absences",
-      absence(from, until).replace("\{", "\{\"replacement\":\"{other}\","),
-    )
+    7 => request_absence(manager, badge, from, until)
+    8 => request_absence(manager, badge, from, until, other)
     9 | 10 => set_flight(manager, from, flight, hour, 1 + rng.below(3))
     11 => {
       third = pick(edit rng, ["ann", "bo"])  // so that nobody need hold both duties
@@ -383,7 +372,7 @@ fn any_weather(edit rng: Rng, manager: TestClient, today: Int) -> Reply {
   }
 
   from = today + rng.below(1 + rng.below(4))
-  body = scenes.days_json(from, from + 1 + rng.below(2))
+  body = grounding_json(from, from + 1 + rng.below(2))
   (asked, sent) = (manager.post("/groundings/proposal", body), manager.post("/groundings", body))
   expect asked.body
     == if sent.status() == 201 {
@@ -433,10 +422,7 @@ test "nor does any such mix with groundings and liftings" (seed: u32) with scena
 }
 
 fn all_lists(manager: TestClient) -> List<Text> {
-  List.filled_by(
-    10,
-    n => manager.get("/nights/{march(n + 1)}").body + scenes.flights(manager, n + 1),
-  )
+  List.filled_by(10, n => manager.get("/nights/{march(n + 1)}").body + flights(manager, n + 1))
 }
 
 test "whatever has happened, saving a flight again or a minute later changes no list" (seed: u32)
@@ -460,7 +446,7 @@ test "whatever has happened, saving a flight again or a minute later changes no 
       for flight in json.parse(manager.get("/flights/{march(date)}").body).at("flights").items() {
         (name, hour) = (flight.at("name").text(), flight.at("time").text())
         reply = set_flight(manager, date, name, hour, flight.at("seats").int())
-        expect reply.status() == 200 or (date == 1 and scenes.outcome(reply) == "409 flight_left")
+        expect reply.status() == 200 or (date == 1 and outcome(reply) == "409 flight_left")
       }
 
       expect set_flight(manager, date, "last", "20:01", 3).status() == 200
@@ -497,17 +483,17 @@ test "a job is stopped whenever some choice of holders to keep works" (seed: u32
     for date in [1, 2, 8] { _ = set_flight(manager, date, "noon", "12:00", 6) }
     for date in 3..8 { _ = manager.delete("/flights/{march(date)}/noon") }
 
-    id = scenes.book(manager, "ann bo ed* flo*", 1, 8)
-    _ = scenes.book(manager, "cy di", 1, 8)
+    id = book(manager, "ann bo ed* flo*", 1, 8)
+    _ = book(manager, "cy di", 1, 8)
     var crews: List<List<Text>> = [["cy", "di"]]
     if rng.below(2) == 0 {
-      _ = scenes.book(manager, "ann", 4, 6)
+      _ = book(manager, "ann", 4, 6)
       crews.push(["ann", "cy", "di"])
     }
 
-    has_way = scenes.subsets(badges.map<Text>(badge => badge))
-      .any(people => could_stay(people, crews, duties))
-    outage = `{"kind":"cabin","name":"c","from":"2027-03-02","until":"2027-03-08"}`
+    has_way =
+      subsets(badges.map<Text>(badge => badge)).any(people => could_stay(people, crews, duties))
+    outage = outage_json("cabin", "c", 2, 8)
     expect manager.post("/outages", deferring(outage, [id])).status()
       == if has_way { 201 } else { 409 }
   })

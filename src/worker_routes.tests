@@ -1,5 +1,5 @@
 import server/scenarios
-import ./scenes { new_planner, with_server }
+import ./scenes { book, new_planner, with_platform, with_server }
 
 test "a planner registers only their own department's workers" with scenarios {
   with_server(manager => {
@@ -15,8 +15,8 @@ test "a planner registers only their own department's workers" with scenarios {
 }
 
 test "a past night's list keeps the name that a worker had then" with scenarios {
-  scenes.with_platform(manager => {
-    _ = scenes.book(manager, "ann", 1, 4)
+  with_platform(manager => {
+    _ = book(manager, "ann", 1, 4)
     scenarios.wait(24h)
     expect manager.put("/workers/ann", `{"name":"Annika","department":"deck"}`).status() == 200
     expect manager.get("/nights/2027-03-01").text_at("people.0.name") == "ANN"
