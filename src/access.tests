@@ -1,17 +1,16 @@
 // Who may cancel or rebook a job, or take a worker off it.
 import server/scenarios { TestClient }
+import ./bodies { job_json }
 import ./job { Priority, Status }
 import ./scenes {
-  aboard, book, job_json, new_planner, outcome, replacing, report_away, request_absence, with_field,
-  with_two_beds,
+  aboard, book, new_planner, outcome, report_away, request_absence, request_job, with_two_beds,
 }
 
 test "only a manager cancels urgent work" with scenarios {
   with_two_beds(manager => {
     (pat, quin) = (new_planner(manager, "deck"), new_planner(manager, "drill"))
     painting = book(pat, "ann bo", 3, 10, "low")
-    bump = with_field(job_json("cy", 3, 10, "urgent"), "defer", "[\"{painting}\"]")
-    leak = "/jobs/{manager.post("/jobs", bump).text_at("id")}"
+    leak = "/jobs/{request_job(manager, "cy", 3, 10, "urgent", defer: [painting]).text_at("id")}"
 
     expect outcome(pat.post("{leak}/cancel", "")) == "403 manager_only"
     expect outcome(pat.post("{leak}/cancel?from=2027-03-06", "")) == "403 manager_only"
@@ -28,7 +27,7 @@ test "a planner's absence may defer urgent work, but only a manager rebooks it" 
     report_away(pat, "cy", 3, 5)
     expect manager.get("/jobs/{leak}").text_at("status") == "deferred"
 
-    instead = replacing(leak, job_json("ann", 6, 7, "low"))
+    instead = job_json("ann", 6, 7, "low", replaces: leak)
     expect outcome(pat.post("/jobs", instead)) == "403 manager_only"
     expect outcome(pat.post("/jobs/{leak}/cancel", "")) == "403 manager_only"
     expect aboard(manager, 6) == ""
@@ -59,12 +58,25 @@ fn job_with_status(manager: TestClient, priority: Priority, status: Status) -> T
   id = book(manager, "cy", 1, 10, priority.name)
   if status is :deferred | :rebooked { report_away(manager, "cy", 5, 6) }
   if status is :rebooked {
-    _ = manager.post("/jobs", replacing(id, job_json("cy", 6, 10)))
+    _ = manager.post("/jobs", job_json("cy", 6, 10, replaces: id))
   }
 
   if status is :canceled { _ = manager.post("/jobs/{id}/cancel?from=2027-03-05", "") }
   expect manager.get("/jobs/{id}").text_at("status") == status.name
   id
+}
+
+// Each way to rebook or cancel the job, as a path and a body. Some would be refused anyway, for
+// their dates or for the job's status.
+fn attempts_on(id: Str, department: Str) -> List<(Text, Text)> {
+  [
+    ("/jobs", job_json("ann", 7, 6, department: department, replaces: id)),
+    ("/jobs", job_json("ann", 6, 7, department: department, replaces: id)),
+    ("/jobs/{id}/cancel?from=2027-02-01", ""),
+    ("/jobs/{id}/cancel?from=2027-03-10", ""),
+    ("/jobs/{id}/cancel?from=2027-03-03", ""),
+    ("/jobs/{id}/cancel", ""),
+  ]
 }
 
 test "a planner is refused for urgent work and no other, whatever its status and the dates"
@@ -74,22 +86,13 @@ test "a planner is refused for urgent work and no other, whatever its status and
     priority = each(Priority.all)
     id = job_with_status(manager, priority, each(Status.all))
 
-    // Some of these would be refused anyway, for their dates or for the job's status.
-    attempts: List<(Text, Text)> = [
-      ("/jobs", replacing(id, job_json("ann", 7, 6))),
-      ("/jobs", replacing(id, job_json("ann", 6, 7))),
-      ("/jobs/{id}/cancel?from=2027-02-01", ""),
-      ("/jobs/{id}/cancel?from=2027-03-10", ""),
-      ("/jobs/{id}/cancel?from=2027-03-03", ""),
-      ("/jobs/{id}/cancel", ""),
-    ]
-
     plan = (manager.get("/jobs/{id}").body, aboard(manager, 6))
-    for (path, body) in attempts {
+    others = attempts_on(id, "drill")
+    for n, (path, body) in attempts_on(id, "deck") {
       reply = pat.post(path, body)
       if priority is :urgent {
         expect outcome(reply) == "403 manager_only"
-        expect outcome(quin.post(path, body.replace("deck", "drill"))) == "403 other_department"
+        expect outcome(quin.post(path, others[n].1)) == "403 other_department"
         expect (manager.get("/jobs/{id}").body, aboard(manager, 6)) == plan
       } else {
         expect reply.status() is 200 | 201 | 400 | 409

@@ -8,6 +8,54 @@ pub fn march(day: Int) -> Text {
   "{Date.parse("2027-02-28")?.plus_days(day) else panic("that's a date")}"
 }
 
+data Member is Json { worker: Text, sleeps: Text, essential: Bool, arrive: Text?, depart: Text? }
+
+fn member(word: Str) -> Member {
+  (marked, dates) = word.cut(':')
+  (arrive, depart) = (dates else "").cut('-')
+  Member {
+    worker: marked.trim_chars(ascii_set("?*")),
+    sleeps: if marked.has('*') { "day" } else { "night" },
+    essential: not marked.has('?'),
+    arrive: arrive.to_int().map(day => march(day)),
+    depart: depart?.to_int().map(day => march(day)),
+  }
+}
+
+data JobBody is Json {
+  title: Text,
+  department: Text,
+  priority: Text,
+  arrive: Text,
+  depart: Text,
+  team: List<Member>,
+  replaces: Text?,
+  defer: List<Text>?,
+}
+
+// A job whose title is its team. In `team`, "bo?" isn't essential, "cy*" sleeps by day, and
+// "di:3-5" has dates of her own, either of which may be left out.
+pub fn job_json(
+  team: Str,
+  arrive: Int,
+  depart: Int,
+  priority: Str = "normal",
+  department: Str = "deck",
+  replaces: Text? = none,
+  defer: List<Text>? = none,
+) -> Text {
+  json.encode(JobBody {
+    title: team.first_bytes(200),
+    department,
+    priority,
+    arrive: march(arrive),
+    depart: march(depart),
+    team: team.words().map(word => member(word)),
+    replaces,
+    defer,
+  })
+}
+
 data AbsenceBody is Json { from: Text, until: Text, replacement: Text? }
 
 pub fn absence_json(from: Int, until: Int, replacement: Text? = none) -> Text {

@@ -1,29 +1,13 @@
-import json
-import server/scenarios { Reply, TestClient, day, wait }
-import ./scenes { aboard, book, job_json, new_planner, set_duty, with_platform }
-
-fn book_urgent(
-  client: TestClient,
-  team: Str,
-  arrive: Int,
-  depart: Int,
-  defer: [Text],
-  priority: Str = "urgent",
-) -> Reply {
-  client.post(
-    "/jobs",
-    job_json(team, arrive, depart, priority)
-      .replace(`"title"`, "\"defer\":{json.encode(defer)},\"title\""),
-  )
-}
+import server/scenarios { day, wait }
+import ./scenes { aboard, book, new_planner, request_job, set_duty, with_platform }
 
 test "urgent work bumps a whole job, except those who are needed for other jobs" with scenarios {
   with_platform(manager => {
     painting = book(manager, "ann bo cy", 2, 8, "low")
     _ = book(manager, "cy di", 2, 8)
-    expect book_urgent(manager, "ed", 4, 6, []).text_at("error") == "no_beds"
+    expect request_job(manager, "ed", 4, 6, "urgent", defer: []).text_at("error") == "no_beds"
 
-    booked = book_urgent(manager, "ed", 4, 6, [painting])
+    booked = request_job(manager, "ed", 4, 6, "urgent", defer: [painting])
     expect booked.int_at("deferred.0.team.2.nights_on_other_jobs") == 6
     expect aboard(manager, 2) == "cy di" and aboard(manager, 4) == "cy di ed"
     expect manager.get("/jobs/{painting}").text_at("bumped_by") == booked.text_at("id")
@@ -35,7 +19,7 @@ test "a bumped team that's at work goes home on the flight that brings the urgen
   with_platform(manager => {
     painting = book(manager, "ann bo cy di", 1, 8, "low")
     wait(day)
-    expect book_urgent(manager, "ed flo", 4, 6, [painting]).status() == 201
+    expect request_job(manager, "ed flo", 4, 6, "urgent", defer: [painting]).status() == 201
     expect aboard(manager, 3) == "ann bo cy di"
       and aboard(manager, 4) == "ed flo"
       and aboard(manager, 6) == ""
@@ -49,12 +33,19 @@ test "nothing is deferred unless it's for the manager's urgent work, and makes e
     _ = set_duty(manager, "medic", "ann")
     (medic, repair) = (book(manager, "ann", 2, 9, "low"), book(manager, "bo cy", 2, 8, "urgent"))
     (painting, later) = (book(manager, "di", 2, 8, "low"), book(manager, "di", 8, 9, "low"))
-    expect book_urgent(new_planner(manager, "deck"), "ed", 4, 6, [painting], "high").status() == 403
-    expect book_urgent(manager, "ed", 4, 6, [painting], "high").text_at("error") == "not_urgent"
-    expect book_urgent(manager, "ed", 4, 6, [repair]).text_at("error") == "cannot_defer"
-    expect book_urgent(manager, "ed", 4, 6, [painting, later]).text_at("error") == "cannot_defer"
-    expect book_urgent(manager, "ed flo", 4, 6, [painting]).text_at("error") == "no_beds"
-    expect book_urgent(manager, "ed", 4, 6, [medic]).text_at("error") == "no_beds"  // She'd stay.
+    expect request_job(new_planner(manager, "deck"), "ed", 4, 6, "high", defer: [painting]).status()
+      == 403
+    expect request_job(manager, "ed", 4, 6, "high", defer: [painting]).text_at("error")
+      == "not_urgent"
+    expect request_job(manager, "ed", 4, 6, "urgent", defer: [repair]).text_at("error")
+      == "cannot_defer"
+    expect request_job(manager, "ed", 4, 6, "urgent", defer: [painting, later]).text_at("error")
+      == "cannot_defer"
+    expect request_job(manager, "ed flo", 4, 6, "urgent", defer: [painting]).text_at("error")
+      == "no_beds"
+
+    // She'd stay.
+    expect request_job(manager, "ed", 4, 6, "urgent", defer: [medic]).text_at("error") == "no_beds"
     expect manager.get("/jobs").int_at("items.size") == 4 and aboard(manager, 4) == "ann bo cy di"
   })
 }
@@ -64,7 +55,7 @@ test "one who holds both duties is kept, if there's no room for two others" with
     _ = set_duty(manager, "medic", "ann bo")
     _ = set_duty(manager, "coxswain", "ann cy")
     painting = book(manager, "ann bo cy", 2, 8, "low")
-    expect book_urgent(manager, "di ed flo", 4, 6, [painting]).status() == 201
+    expect request_job(manager, "di ed flo", 4, 6, "urgent", defer: [painting]).status() == 201
     expect aboard(manager, 4) == "ann di ed flo"
   })
 }

@@ -1,10 +1,10 @@
 // Day 0 of the ticket's cases is the 1st of March, so each date here is one more than theirs.
 import server/scenarios { TestClient, day, kill, start, wait }
-import ./bodies { grounding_json, march, outage_json }
+import ./bodies { grounding_json, job_json, march, outage_json }
 import ./release
 import ./scenes {
-  aboard, book, flights, ground, job_fields, job_json, listed, log_in, muster, new_planner, outcome,
-  replacing, report_away, request_absence, request_job, set_duty, set_flight, with_ample_seats,
+  aboard, book, flights, ground, job_fields, listed, log_in, muster, new_planner, outcome,
+  report_away, request_absence, request_job, set_duty, set_flight, with_ample_seats,
 }
 
 // Returns the grounding's id.
@@ -21,14 +21,6 @@ fn effects(reply: scenarios.Reply) -> List<Text> {
   deferred = List.filled_by(reply.int_at("deferred.size"), n => reply.text_at("deferred.{n}.job"))
   (lists + [deferred]).map(list => list.join(" "))
 }
-
-// Gives one member of a job's team dates of their own.
-fn staying(body: Str, badge: Str, arrive: Int, depart: Int) -> Text {
-  worker = "\"worker\":\"{badge}\","
-  body.replace(worker, "{worker}\"arrive\":\"{march(arrive)}\",\"depart\":\"{march(depart)}\",")
-}
-
-fn book_body(client: TestClient, body: Str) -> Text { client.post("/jobs", body).text_at("id") }
 
 fn cabins_on(client: TestClient, night: Int) -> Text {
   listed(client, night).map(person => "{person.worker}:{person.cabin}").join(" ")
@@ -263,15 +255,15 @@ test "as the fog goes on, a job is delayed again, and then deferred" with scenar
     expect flights(manager, 10) == "-ann -bo"
     planner = new_planner(manager, "deck")
     expect planner.get("/groundings").int_at("groundings.size") == 3
-    expect outcome(planner.post("/jobs", replacing(new, job_json("cy di", 10, 12)))) == "201"
+    expect outcome(planner.post("/jobs", job_json("cy di", 10, 12, replaces: new))) == "201"
   })
 }
 
 test "a job that starts earlier goes on without a helper, but not without an essential worker"
     with scenarios {
   with_ample_seats(manager => {
-    a = book_body(manager, staying(job_json("ann bo?", 2, 10), "bo", 5, 10))
-    b = book_body(manager, staying(job_json("cy di", 2, 10, "urgent"), "di", 6, 10))
+    a = book(manager, "ann bo?:5-10", 2, 10)
+    b = book(manager, "cy di:6-10", 2, 10, "urgent")
     reply = ground(manager, 5, 7)
     expect effects(reply) == ["cy", "bo di", "", b] and reply.text_at("deferred.0.from") == march(6)
     expect reply.json_at("deferred.0.team") == json.encode([
@@ -314,8 +306,8 @@ test "a grounding that leads into another holds people until both are over" with
 test "a delay that would take all of anyone's essential nights defers the job" with scenarios {
   with_ample_seats(manager => {
     _ = book(manager, "ann", 2, 5)
-    (team, status) = each(("ann cy", "deferred"), ("ann? cy", "booked"))
-    id = book_body(manager, staying(job_json(team, 5, 10), "ann", 5, 7))
+    (team, status) = each(("ann:5-7 cy", "deferred"), ("ann?:5-7 cy", "booked"))
+    id = book(manager, team, 5, 10)
     _ = grounded(manager, 5, 7)
     expect job_fields(manager, id, "status") == status and muster(manager, 5) == "(ann)"
     expect aboard(manager, 7) == if status == "booked" { "cy" } else { "" }
@@ -325,7 +317,7 @@ test "a delay that would take all of anyone's essential nights defers the job" w
 test "a delayed job keeps its status, and counts only the nights that it was to run"
     with scenarios {
   with_ample_seats(manager => {
-    id = book_body(manager, staying(job_json("ann bo", 1, 10), "bo", 8, 10))
+    id = book(manager, "ann bo:8-10", 1, 10)
     _ = manager.post("/jobs/{id}/cancel?from={march(4)}", "")
     expect effects(ground(manager, 1, 3)) == ["", "ann", id, ""]
     expect job_fields(manager, id, "status arrive stopped_from") == "canceled 03-03 03-04"

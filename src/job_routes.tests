@@ -1,10 +1,9 @@
 import random
 import server/scenarios { TestClient, day, kill, start, wait }
-import ./bodies { march }
+import ./bodies { job_json, march }
 import ./scenes {
-  aboard, book, flights, ground, job_fields, job_json, listed, muster, new_planner, outcome,
-  replacing, report_away, request_absence, set_duty, set_flight, take_off, with_ample_seats,
-  with_platform, with_two_beds,
+  aboard, book, flights, ground, job_fields, listed, muster, new_planner, outcome, report_away,
+  request_absence, set_duty, set_flight, take_off, with_ample_seats, with_platform, with_two_beds,
 }
 
 test "a job is booked whole, or not at all" with scenarios {
@@ -34,12 +33,8 @@ test "a refusal says what is short" with scenarios {
 
 test "a worker can join for part of a job" with scenarios {
   with_platform(manager => {
-    whole = job_json("ann bo", 2, 6)
-    expect manager.post("/jobs", whole.replace(`"bo",`, `"bo","depart":"2027-03-07",`))
-        .text_at("error")
-      == "bad_dates"
-    expect manager.post("/jobs", whole.replace(`"bo",`, `"bo","arrive":"2027-03-04",`)).status()
-      == 201
+    expect scenes.request_job(manager, "ann bo:-7", 2, 6).text_at("error") == "bad_dates"
+    _ = book(manager, "ann bo:4-", 2, 6)
     expect aboard(manager, 3) == "ann" and aboard(manager, 4) == "ann bo"
   })
 }
@@ -118,7 +113,7 @@ test "a deferred job is listed until its planner rebooks it, which they can do o
   with_platform(manager => {
     deck = new_planner(manager, "deck")
     id = book(deck, "ann bo", 2, 5)
-    again = job_json("ann bo", 6, 9).replace(`"title"`, "\"replaces\":\"{id}\",\"title\"")
+    again = job_json("ann bo", 6, 9, replaces: id)
     expect deck.post("/jobs", again).text_at("error") == "not_deferred"
 
     _ = request_absence(deck, "ann", 2, 4)
@@ -141,7 +136,7 @@ test "a job that was to stop early is deferred like any other, if it loses a wor
       expect manager.post("/jobs/{id}/cancel?from=2027-03-07", "").status() == 200
     } else {
       _ = request_absence(manager, "bo", 7, 8)
-      rest = job_json("ann bo", 8, 10).replace(`"title"`, "\"replaces\":\"{id}\",\"title\"")
+      rest = job_json("ann bo", 8, 10, replaces: id)
       expect manager.post("/jobs", rest).status() == 201
     }
 
@@ -149,7 +144,7 @@ test "a job that was to stop early is deferred like any other, if it loses a wor
     expect manager.get("/jobs/{id}").text_at("status") == "deferred"
     expect manager.get("/jobs?status=deferred").text_at("items.0.lost_worker") == "ann"
 
-    again = job_json("ann bo", 4, 7).replace(`"title"`, "\"replaces\":\"{id}\",\"title\"")
+    again = job_json("ann bo", 4, 7, replaces: id)
     expect manager.post("/jobs", again).status() == 201
   })
 }
@@ -159,7 +154,7 @@ test "a rebooked job stays rebooked through a helper's day off" with scenarios {
     pat = new_planner(manager, "deck")
     id = book(pat, "ann bo?", 1, 10)
     report_away(pat, "ann", 6, 7)
-    again = replacing(id, job_json("ann", 7, 10))
+    again = job_json("ann", 7, 10, replaces: id)
     rebooked = pat.post("/jobs", again).text_at("id")
 
     report_away(pat, "bo", 3, 4)
@@ -183,13 +178,11 @@ fn fill_with_work(manager: TestClient, planner: TestClient) {
   }
 
   _ = set_flight(manager, 2, "noon", "12:00", 200)
-  body = job_json(badges.join(" "), 2, 1).replace(badges.join(" "), "Work")
-  var arrive = calendar.day_of(Clock.now()) + 1
+  var arrive = 2
   for n in 0..500 {
     depart = arrive + if n == 0 { 3 } else { 1 }
-    _ = manager.put("/flights/{date_of(depart)}/noon", `{"time":"12:00","seats":200}`)
-    dated = body.replace(march(2), "{date_of(arrive)}").replace(march(1), "{date_of(depart)}")
-    expect planner.post("/jobs", dated).status() == 201
+    _ = set_flight(manager, depart, "noon", "12:00", 200)
+    _ = book(planner, badges.join(" "), arrive, depart)
     arrive = depart
   }
 }
@@ -350,7 +343,7 @@ test "taking off an essential worker defers the job from then, and its team with
 
     // Nobody has a night left once it has stopped, but it can be rebooked.
     expect outcome(take_off(pat, id, "bo", 5)) == "409 not_on_job"
-    expect outcome(pat.post("/jobs", replacing(id, job_json("ann cy", 5, 10)))) == "201"
+    expect outcome(pat.post("/jobs", job_json("ann cy", 5, 10, replaces: id))) == "201"
   })
 }
 
@@ -452,14 +445,17 @@ test "however a later date is sent, it's either used or refused, and never taken
       var target = "{job}/{action}", body = ""
       match rng.below(6) {
         0 => body = pair
-        1 => body = [`{"N":"2027-03-05"}`, `["2027-03-05"]`, `{} 2027-03-05`][rng.below(3)]
+        1 => {
+          field = json.object().put(name, "2027-03-05").finish()
+          body = [field[..], `["2027-03-05"]`, `{} 2027-03-05`][rng.below(3)]
+        }
         2 => target += "?{pair}&{["from=", "from", "from=2027-03-01", "x"][rng.below(4)]}"
         3 => target += "?{["from=", "from", "from=2027-03-01", "x"][rng.below(4)]}&{pair}"
         else => target += "?{pair}"
       }
 
       format = scenarios.BodyType.all[rng.below(4)]
-      reply = manager.call(method, target, body.replace("N", name), format)
+      reply = manager.call(method, target, body, format)
       if target.ends_with("?from=2027-03-05") {
         expect aboard(manager, 4) == "ann bo" and not aboard(manager, 5).contains("bo")
         plan = whole_plan(manager, job)

@@ -4,10 +4,10 @@ import tasks
 import server/access_test { Customer }
 import server/request_search
 import server/scenarios { Reply, TestClient, anonymous, kill, start }
-import ./bodies { absence_json, grounding_json, outage_json }
+import ./bodies { absence_json, grounding_json, job_json, outage_json }
 import ./scenes {
-  aboard, book, ground, job_json, log_in, muster, new_planner, request_absence, request_job,
-  set_duty, set_flight, take_off, with_platform,
+  aboard, book, ground, log_in, muster, new_planner, request_absence, request_job, set_duty,
+  set_flight, take_off, with_platform,
 }
 
 // With `only: []` there are no faults, and just the order of the server's tasks changes.
@@ -57,8 +57,7 @@ test "whatever fails, a bump is saved whole or not at all, and a retry doesn't r
     with scenarios {
   with_platform(manager => {
     painting = book(manager, "ann bo cy di", 2, 5, "low")
-    urgent =
-      job_json("ed", 3, 4, "urgent").replace(`"title"`, "\"defer\":[\"{painting}\"],\"title\"")
+    urgent = job_json("ed", 3, 4, "urgent", defer: [painting])
     client = manager.with_header("idempotency-key", "bump")
     reply = simulate(() => client.post("/jobs", urgent))
 
@@ -96,7 +95,7 @@ fn set_up_department(name: Str) -> Customer {
   _ = set_duty(manager, "medic", "ann bo")
   _ = book(manager, "ann", 1, 10)
 
-  job = job_json(badge, 2, 4).replace("deck", name)
+  job = job_json(badge, 2, 4, department: name)
   _ = planner.post("/jobs/{planner.post("/jobs", job).text_at("id")}/cancel", "")
   _ = take_off(planner, planner.post("/jobs", job).text_at("id"), badge, 3)
   _ = planner.post("/jobs", job)

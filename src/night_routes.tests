@@ -2,7 +2,7 @@ import random
 import server/scenarios { TestClient, day, wait }
 import ./bodies { march, outage_json }
 import ./scenes {
-  book, flights, job_json, listed, request_job, set_duty, set_flight, take_off, with_ample_seats,
+  book, flights, listed, request_job, set_duty, set_flight, take_off, with_ample_seats,
   with_platform, with_server,
 }
 
@@ -39,9 +39,8 @@ test "a night's list has everyone's cabin, station and jobs" with scenarios {
 
 test "the longest job is on its first night's list" with scenarios {
   with_platform(manager => {
-    _ = manager.put("/flights/2029-02-28/noon", `{"time":"12:00","seats":4}`)
-    longest = job_json("ann", 1, 2).replace("2027-03-02", "2029-02-28")
-    id = manager.post("/jobs", longest).text_at("id")
+    _ = set_flight(manager, 731, "noon", "12:00", 4)
+    id = book(manager, "ann", 1, 731)
     expect manager.get("/nights/2027-03-01").text_at("people.0.jobs.0") == id
   })
 }
@@ -112,11 +111,8 @@ test "one person moves to make room for a day sleeper, and the other eight stay"
     }
 
     add_workers(manager, "gus hal max d1 d2 d3 d4 n1 n2 n3 n4")
-    for team in ["ann bo", "d1* d2* d3* d4*", "gus hal", "n1 n2 n3 n4"] {
-      body = job_json(team, 1, 10)
-        .replace(`"bo",`, `"bo","depart":"2027-03-04",`)
-        .replace(`"hal",`, `"hal","depart":"2027-03-04",`)
-      expect manager.post("/jobs", body).status() == 201
+    for team in ["ann bo:-4", "d1* d2* d3* d4*", "gus hal:-4", "n1 n2 n3 n4"] {
+      _ = book(manager, team, 1, 10)
     }
 
     expect cabins_on(manager, 1) == "a: ann bo, b: d1 d2 d3 d4, c: gus hal, d: n1 n2 n3 n4"

@@ -1,12 +1,12 @@
 import random
 import time
 import server/scenarios { Reply, TestClient, day, wait }
-import ./bodies { outage_json }
+import ./bodies { job_json, outage_json }
 import ./duty
 import ./flight
 import ./scenes {
-  aboard, book, ground, job_json, new_planner, request_absence, set_duty, set_flight, subsets,
-  with_field, with_platform,
+  aboard, book, ground, new_planner, request_absence, request_job, set_duty, set_flight, subsets,
+  with_platform,
 }
 import ./site
 import ./weather
@@ -94,16 +94,16 @@ test "urgent work is never proposed" with scenarios {
 
 test "a proposal of thousands of jobs can be sent back" with scenarios {
   with_platform(manager => {
-    ids = json.encode(List.filled(2_600, book(manager, "ann", 2, 8, "low")))
-    outage = outage_json("station", "east", 4, 6)
-    expect manager.post("/outages", with_field(outage, "defer", ids)).status() == 201
+    ids = List.filled(2_600, book(manager, "ann", 2, 8, "low"))
+    expect manager.post("/outages", outage_json("station", "east", 4, 6, defer: ids)).status()
+      == 201
   })
 }
 
 test "there's no proposal for work that replaces a job which isn't deferred" with scenarios {
   with_platform(manager => {
-    id = json.quote(book(manager, "ann", 2, 8, "low"))
-    body = with_field(job_json("ed", 4, 6, "urgent"), "replaces", id)
+    id = book(manager, "ann", 2, 8, "low")
+    body = job_json("ed", 4, 6, "urgent", replaces: id)
     expect manager.post("/jobs/proposal", body).status() == 409
   })
 }
@@ -111,11 +111,15 @@ test "there's no proposal for work that replaces a job which isn't deferred" wit
 test "a request can name a job for every bed on every night" with scenarios {
   set_time_limit(120s)
   with_platform(manager => {
-    ids = json.encode(List.filled(730_000, book(manager, "ann", 2, 8, "low")))
-    outage = outage_json("station", "east", 4, 6)
+    ids = List.filled(730_000, book(manager, "ann", 2, 8, "low"))
     path = each("/jobs", "/outages")
-    body: Text = if path == "/jobs" { job_json("ed", 4, 6, "urgent") } else { outage }
-    expect manager.post(path, with_field(body, "defer", ids)).status() == 201
+    body = if path == "/jobs" {
+      job_json("ed", 4, 6, "urgent", defer: ids)
+    } else {
+      outage_json("station", "east", 4, 6, defer: ids)
+    }
+
+    expect manager.post(path, body).status() == 201
   })
 }
 
@@ -127,7 +131,7 @@ test "a proposal is refused just when its request is, whatever job it replaces" 
 
     // The deferred job has been rebooked by the second time round.
     for id in ids + ids + ["unknown"] {
-      body = with_field(job_json("ed", 4, 6, "urgent"), "replaces", json.quote(id))
+      body = job_json("ed", 4, 6, "urgent", replaces: id)
       (asked, sent) = (manager.post("/jobs/proposal", body), manager.post("/jobs", body))
       expect if sent.status() == 201 { asked.status() == 200 } else { asked.body == sent.body }
     }
@@ -162,12 +166,13 @@ test "work that fits if another holder is kept gets a proposal, though no job co
   })
 }
 
-// Some of the workers, for some of the first six nights. Many such jobs are under way at once.
-fn some_job(edit rng: random.Rng, priority: Str) -> Text {
+// Some of the workers, with the days that they arrive and depart. They stay for some of the first
+// six nights. Many such jobs are under way at once.
+fn some_job(edit rng: random.Rng, is_urgent: Bool) -> (Text, Int, Int) {
   var team = "ann bo cy di ed flo".words().map<Text>(badge => badge)
   rng.shuffle(edit team)
-  arrive = if priority != "urgent" and rng.below(3) > 0 { 1 } else { 2 + rng.below(3) }
-  job_json(team[..1 + rng.below(2)].join(" "), arrive, 5 + rng.below(3), priority)
+  arrive = if not is_urgent and rng.below(3) > 0 { 1 } else { 2 + rng.below(3) }
+  (team[..1 + rng.below(2)].join(" "), arrive, 5 + rng.below(3))
 }
 
 test "no choice of jobs works with a lower priority than a proposal's, or if there's none" (
@@ -179,7 +184,8 @@ test "no choice of jobs works with a lower priority than a proposal's, or if the
     for date in 2..5 { _ = set_flight(manager, date, "noon", "12:00", 1) }
     for _ in 0..20 {
       rank = rng.below(3)
-      reply = manager.post("/jobs", some_job(edit rng, ["low", "normal", "high"][rank]))
+      (team, arrive, depart) = some_job(edit rng, is_urgent: false)
+      reply = request_job(manager, team, arrive, depart, ["low", "normal", "high"][rank])
       if reply.status() == 201 { ranks[reply.text_at("id")] = rank }
       if ranks.size == 5 { break }
     }
@@ -190,8 +196,8 @@ test "no choice of jobs works with a lower priority than a proposal's, or if the
         _ = ground(manager, from, from + 1 + rng.below(2))
       }
 
-      body = some_job(edit rng, "urgent")
-      reply = manager.post("/jobs/proposal", body)
+      (team, arrive, depart) = some_job(edit rng, is_urgent: true)
+      reply = ask(manager, team, arrive, depart)
       var highest = 3
       if reply.status() == 200 {
         highest =
@@ -199,7 +205,7 @@ test "no choice of jobs works with a lower priority than a proposal's, or if the
       }
 
       for ids in subsets(ranks.keys().filter(id => ranks[id] < highest)) {
-        expect manager.post("/jobs", with_field(body, "defer", json.encode(ids))).status() == 409
+        expect request_job(manager, team, arrive, depart, "urgent", defer: ids).status() == 409
       }
     }
   })

@@ -2,7 +2,7 @@
 // starts on 2027-03-01, just after 09:00 UTC.
 import json
 import server/scenarios { Reply, TestClient, anonymous, as_user }
-import ./bodies { absence_json, grounding_json, march }
+import ./bodies { absence_json, grounding_json, job_json, march }
 import ./main
 
 // Starts the server, and gives the scene a client that's logged in as the manager.
@@ -93,38 +93,17 @@ pub fn set_duty(manager: TestClient, name: Str, holders: Str) -> Reply {
   )
 }
 
-data TeamMember is json.Json { worker: Text, sleeps: Text, essential: Bool }
-
-// A deck job for days in March. In `team`, "ann bo? cy*" means that bo isn't essential, and that cy
-// sleeps by day.
-pub fn job_json(team: Str, arrive: Int, depart: Int, priority: Str = "normal") -> Text {
-  members = team.words().map(word => TeamMember {
-    worker: word.trim_chars(ascii_set("?*")),
-    sleeps: if word.has('*') { "day" } else { "night" },
-    essential: not word.has('?'),
-  })
-
-  json.object()
-    .put("title", team)
-    .put("department", "deck")
-    .put("priority", priority)
-    .put("arrive", march(arrive))
-    .put("depart", march(depart))
-    .put("team", members)
-    .finish()
-}
-
-// Adds a field to a JSON object. `value` is JSON too.
-pub fn with_field(body: Str, name: Str, value: Str) -> Text { "\{\"{name}\":{value},{body[1..]}" }
-
+// `job_json` says how a team is written.
 pub fn request_job(
   client: TestClient,
   team: Str,
   arrive: Int,
   depart: Int,
   priority: Str = "normal",
+  replaces: Text? = none,
+  defer: List<Text>? = none,
 ) -> Reply {
-  client.post("/jobs", job_json(team, arrive, depart, priority))
+  client.post("/jobs", job_json(team, arrive, depart, priority, replaces: replaces, defer: defer))
 }
 
 // Returns the job's id.
@@ -139,9 +118,6 @@ pub fn book(
   expect reply.status() == 201
   reply.text_at("id")
 }
-
-// Adds `replaces` to a job's request.
-pub fn replacing(id: Str, body: Str) -> Text { with_field(body, "replaces", json.quote(id)) }
 
 pub fn request_absence(
   client: TestClient,

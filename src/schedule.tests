@@ -3,15 +3,15 @@ import json
 import random { Rng }
 import time
 import server/scenarios { Reply, TestClient, wait }
-import ./bodies { grounding_json, march, outage_json }
+import ./bodies { grounding_json, job_json, march, outage_json }
 import ./bumping
 import ./duty
 import ./grounding
 import ./people
 import ./proposal
 import ./scenes {
-  aboard, book, flights, ground, job_json, outcome, request_absence, set_duty, set_flight, subsets,
-  take_off, with_field, with_platform,
+  aboard, book, flights, ground, outcome, request_absence, set_duty, set_flight, subsets, take_off,
+  with_platform,
 }
 import ./site
 
@@ -34,7 +34,7 @@ data Booking {
   others: List<Text>,
   first: Int,
   end: Int,
-  is_urgent: Bool,
+  priority: Text,
   missed: Set<(Text, Int)> = Set(),  // by those who were held ashore, or taken off
 }
 
@@ -42,39 +42,40 @@ fn some_booking(edit rng: Rng, today: Int, is_urgent: Bool) -> Booking {
   var team = badges.map<Text>(badge => badge)
   rng.shuffle(edit team)
   (first, end) = some_dates(edit rng, today)
-  Booking { essential: team[..1], others: team[1..1 + rng.below(3)], first, end, is_urgent }
+  others = team[1..1 + rng.below(3)]
+  priority: Text = if is_urgent { "urgent" } else { pick(edit rng, ["low", "normal", "high"]) }
+  Booking { essential: team[..1], others, first, end, priority }
 }
 
-fn Booking.body(self, edit rng: Rng) -> Text {
+fn Booking.is_urgent(self) -> Bool { @priority == "urgent" }
+
+fn Booking.body(self, defer: List<Text>? = none) -> Text {
   team = (@essential + @others).map(badge => {
     "{badge}{if @others.has(badge) { "?" } else { "" }}{if day_sleepers.has(badge) { "*" } else { "" }}"
   })
 
-  job_json(
-    team.join(" "),
-    @first,
-    @end,
-    if @is_urgent { "urgent" } else { pick(edit rng, ["low", "normal", "high"]) },
-  )
+  job_json(team.join(" "), @first, @end, @priority, defer: defer)
 }
 
-fn deferring(body: Str, ids: [Text]) -> Text { with_field(body, "defer", json.encode(copy ids)) }
-
 // Asks for a proposal, and accepts it. One that's given has to work, and has to need every job in
-// it.
-fn accept_proposal(manager: TestClient, path: Str, body: Str) -> (List<Text>, Reply) {
-  proposal = manager.post("{path}/proposal", body)
+// it. `body` makes the request, given its `defer`.
+fn accept_proposal(
+  manager: TestClient,
+  path: Str,
+  body: fn(List<Text>?) -> Text,
+) -> (List<Text>, Reply) {
+  proposal = manager.post("{path}/proposal", body(none))
   if proposal.status() != 200 {
-    expect manager.post(path, body).status() == proposal.status()
+    expect manager.post(path, body(none)).status() == proposal.status()
     return ([], proposal)
   }
 
   ids = json.decode<List<Text>>(proposal.json_at("defer"))
   for spared in ids {
-    expect manager.post(path, deferring(body, ids.filter(id => id != spared))).status() == 409
+    expect manager.post(path, body(ids.filter(id => id != spared))).status() == 409
   }
 
-  accepted = manager.post(path, deferring(body, ids))
+  accepted = manager.post(path, body(ids))
   expect accepted.status() == 201 and accepted.json_at("deferred") == proposal.json_at("deferred")
   (ids, accepted)
 }
@@ -201,18 +202,17 @@ fn Model.step(edit self, edit rng: Rng, manager: TestClient) -> Bool {
         return true
       }
 
-      body = job.body(edit rng)
-      (ids, reply) = if job.is_urgent {
-        accept_proposal(manager, "/jobs", body)
+      (ids, reply) = if job.is_urgent() {
+        accept_proposal(manager, "/jobs", defer => job.body(defer))
       } else {
-        (List<Text>(), manager.post("/jobs", body))
+        (List<Text>(), manager.post("/jobs", job.body()))
       }
 
       is_booked = reply.status() == 201
       for other in copy @jobs {
         // If there's no proposal, deferring everything that could be mustn't work either.
-        may_go = job.is_urgent
-          and not other.is_urgent
+        may_go = job.is_urgent()
+          and not other.is_urgent()
           and max(other.first, job.first) < min(other.end, job.end)
         expect may_go or not ids.has(other.id)
         if ids.has(other.id) or (may_go and not is_booked) { @stop(other.id, job.first) }
@@ -286,9 +286,14 @@ test "the server agrees with the model as groundings come and go" (seed: u32) wi
   compare_with_model(seed, has_fog: true)
 }
 
-fn some_outage(edit rng: Rng, from: Int, until: Int) -> Text {
-  name = pick(edit rng, ["a", "c", "east", "west"])
-  outage_json(if name.size == 1 { "cabin" } else { "station" }, name, from, until, rng.below(3))
+fn any_outage(edit rng: Rng, manager: TestClient, from: Int, until: Int) -> Reply {
+  (name, usable) = (pick(edit rng, ["a", "c", "east", "west"]), rng.below(3))
+  kind = if name.size == 1 { "cabin" } else { "station" }
+  accept_proposal(
+    manager,
+    "/outages",
+    defer => outage_json(kind, name, from, until, usable, defer),
+  ).1
 }
 
 // Whatever the answer, no other job changes, and nor does any day before `from`.
@@ -330,13 +335,13 @@ fn any_change(edit rng: Rng, manager: TestClient, today: Int) -> Reply {
   match rng.below(17) {
     0..=3 => {
       job = some_booking(edit rng, today, is_urgent: false)
-      manager.post("/jobs", job.body(edit rng))
+      manager.post("/jobs", job.body())
     }
     4 | 5 => {
       job = some_booking(edit rng, today, is_urgent: true)
-      accept_proposal(manager, "/jobs", job.body(edit rng)).1
+      accept_proposal(manager, "/jobs", defer => job.body(defer)).1
     }
-    6 => accept_proposal(manager, "/outages", some_outage(edit rng, from, until)).1
+    6 => any_outage(edit rng, manager, from, until)
     7 => request_absence(manager, badge, from, until)
     8 => request_absence(manager, badge, from, until, other)
     9 | 10 => set_flight(manager, from, flight, hour, 1 + rng.below(3))
@@ -374,12 +379,11 @@ fn any_weather(edit rng: Rng, manager: TestClient, today: Int) -> Reply {
   from = today + rng.below(1 + rng.below(4))
   body = grounding_json(from, from + 1 + rng.below(2))
   (asked, sent) = (manager.post("/groundings/proposal", body), manager.post("/groundings", body))
-  expect asked.body
-    == if sent.status() == 201 {
-      sent.body.replace("\"id\":\"{sent.text_at("id")}\",", "")
-    } else {
-      sent.body
-    }
+  if sent.status() == 201 {
+    expect sent.body == "\{\"id\":{sent.json_at("id")},{asked.body[1..]}"
+  } else {
+    expect sent.body == asked.body
+  }
 
   sent
 }
@@ -493,8 +497,7 @@ test "a job is stopped whenever some choice of holders to keep works" (seed: u32
 
     has_way =
       subsets(badges.map<Text>(badge => badge)).any(people => could_stay(people, crews, duties))
-    outage = outage_json("cabin", "c", 2, 8)
-    expect manager.post("/outages", deferring(outage, [id])).status()
+    expect manager.post("/outages", outage_json("cabin", "c", 2, 8, defer: [id])).status()
       == if has_way { 201 } else { 409 }
   })
 }
