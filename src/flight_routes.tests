@@ -2,8 +2,8 @@ import random
 import server/scenarios { TestClient, wait }
 import ./bodies { march }
 import ./scenes {
-  aboard, book, flights, ground, request_job, set_duty, set_flight, with_ample_seats, with_platform,
-  with_server,
+  aboard, book, flights, ground, request_job, set_cabin, set_duty, set_flight, with_ample_seats,
+  with_platform, with_server,
 }
 
 test "a day's flights are listed by time, and can be changed until they leave" with scenarios {
@@ -187,7 +187,7 @@ test "a flight loses only the passengers that it has no place for, whatever the 
   set_time_limit(5m)
   with_ample_seats(manager => {
     var rng = random.new(seed), jobs = List<Text>()
-    _ = manager.put("/cabins/a", `{"beds":4,"station":"east"}`)
+    _ = set_cabin(manager, "a", 4, "east")
     _ = manager.delete("/flights/2027-03-03/noon")
     for _ in 0..40 {
       before = passenger_lists(manager, 3)

@@ -3,8 +3,9 @@ import server/scenarios { TestClient, day, kill, start, wait }
 import ./bodies { grounding_json, job_json, march, outage_json }
 import ./release
 import ./scenes {
-  aboard, book, flights, ground, job_fields, listed, log_in, muster, new_planner, outcome,
-  report_away, request_absence, request_job, set_duty, set_flight, with_ample_seats,
+  aboard, add_workers, book, cabins_on, flights, ground, job_fields, listed, log_in, muster,
+  new_planner, outcome, report_away, request_absence, request_job, set_duty, set_flight,
+  with_ample_seats,
 }
 
 // Returns the grounding's id.
@@ -22,10 +23,6 @@ fn effects(reply: scenarios.Reply) -> List<Text> {
   (lists + [deferred]).map(list => list.join(" "))
 }
 
-fn cabins_on(client: TestClient, night: Int) -> Text {
-  listed(client, night).map(person => "{person.worker}:{person.cabin}").join(" ")
-}
-
 test "those who are aboard stay until the clear day, on their shifts and in their cabins"
     with scenarios {
   with_ample_seats(manager => {
@@ -33,7 +30,7 @@ test "those who are aboard stay until the clear day, on their shifts and in thei
     _ = book(manager, "ann", 2, 6)
     expect ground(manager, 5, 7).json_at("stranded") == `["ann","bo"]`
     expect muster(manager, 5) == "ann (bo)" and muster(manager, 6) == "(ann) (bo)"
-    expect cabins_on(manager, 6) == "ann:b bo:a" and listed(manager, 6)[1].sleeps == "day"
+    expect cabins_on(manager, 6) == "a: bo, b: ann" and listed(manager, 6)[1].sleeps == "day"
     expect flights(manager, 5) == "grounded" and flights(manager, 7) == "-ann -bo"
 
     expect set_flight(manager, 6, "late", "18:00", 4).json_at("grounded") == "true"
@@ -176,7 +173,7 @@ test "an absence or a replacement can't have someone fly out on a grounded day" 
 // Ann and Zoe are medics, and are stranded with Bo. They go home on the 7th, one at a time.
 fn with_single_seats_home(scene: fn(TestClient)) {
   with_ample_seats(manager => {
-    _ = manager.put("/workers/zoe", `{"name":"Zoe","department":"deck"}`)
+    add_workers(manager, "zoe")
     _ = set_duty(manager, "medic", "ann zoe")
     _ = book(manager, "ann bo zoe", 2, 5)
     for (name, hour) in [("noon", "12:00"), ("pm", "15:00"), ("late", "18:00")] {
@@ -433,8 +430,8 @@ test "the stranded keep their cabin ahead of someone who landed today and was to
 
     _ = book(manager, "cy*", 2, 4)
     wait(day + 4h)
-    expect cabins_on(manager, 1) == "ann:a bo:a" and cabins_on(manager, 2) == "cy:a"
+    expect cabins_on(manager, 1) == "a: ann bo" and cabins_on(manager, 2) == "a: cy"
     expect effects(ground(manager, 2, 3)) == ["bo", "", "", ""]
-    expect cabins_on(manager, 2) == "bo:a cy:b" and cabins_on(manager, 3) == "cy:b"
+    expect cabins_on(manager, 2) == "a: bo, b: cy" and cabins_on(manager, 3) == "b: cy"
   })
 }

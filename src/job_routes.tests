@@ -2,8 +2,9 @@ import random
 import server/scenarios { TestClient, day, kill, start, wait }
 import ./bodies { job_json, march }
 import ./scenes {
-  aboard, book, flights, ground, job_fields, listed, muster, new_planner, outcome, report_away,
-  request_absence, set_duty, set_flight, take_off, with_ample_seats, with_platform, with_two_beds,
+  aboard, add_workers, book, flights, ground, job_fields, listed, muster, new_planner, outcome,
+  report_away, request_absence, set_cabin, set_duty, set_flight, take_off, with_ample_seats,
+  with_platform, with_two_beds,
 }
 
 test "a job is booked whole, or not at all" with scenarios {
@@ -167,22 +168,17 @@ test "a rebooked job stays rebooked through a helper's day off" with scenarios {
 
 // Books 500 jobs of 200 places, back to back from the 2nd of March. The first has three nights.
 fn fill_with_work(manager: TestClient, planner: TestClient) {
-  badges = List.filled_by(200, n => "w{n}")
+  team = List.filled_by(200, n => "w{n}").join(" ")
   _ = manager.put("/stations/east", `{"places":300}`)
-  for n in 0..13 {
-    _ = manager.put("/cabins/{n}", `{"beds":16,"station":"east"}`)
-  }
+  for n in 0..13 { _ = set_cabin(manager, "{n}", 16, "east") }
 
-  for badge in badges {
-    _ = planner.put("/workers/{badge}", `{"name":"A","department":"deck"}`)
-  }
-
+  add_workers(planner, team)
   _ = set_flight(manager, 2, "noon", "12:00", 200)
   var arrive = 2
   for n in 0..500 {
     depart = arrive + if n == 0 { 3 } else { 1 }
     _ = set_flight(manager, depart, "noon", "12:00", 200)
-    _ = book(planner, badges.join(" "), arrive, depart)
+    _ = book(planner, team, arrive, depart)
     arrive = depart
   }
 }

@@ -6,8 +6,8 @@ import server/request_search
 import server/scenarios { Reply, TestClient, anonymous, kill, start }
 import ./bodies { absence_json, grounding_json, job_json, outage_json }
 import ./scenes {
-  aboard, book, ground, log_in, muster, new_planner, request_absence, request_job, set_duty,
-  set_flight, take_off, with_platform,
+  aboard, book, ground, log_in, muster, new_planner, request_absence, request_job, set_cabin,
+  set_duty, set_flight, take_off, with_platform,
 }
 
 // With `only: []` there are no faults, and just the order of the server's tasks changes.
@@ -108,7 +108,7 @@ fn set_up_department(name: Str) -> Customer {
   _ = manager.post("/groundings/proposal", grounding_json(4, 5))
   _ = ground(manager, 4, 5)
   _ = manager.put("/stations/west", `{"places":2}`)
-  _ = manager.put("/cabins/c", `{"beds":1,"station":"east"}`)
+  _ = set_cabin(manager, "c", 1, "east")
   _ = set_flight(manager, 3, "late", "18:00", 2)
   _ = manager.get("/managers")
   Customer { people: [manager, planner] }

@@ -2,8 +2,8 @@ import random
 import server/scenarios { TestClient, day, wait }
 import ./bodies { march, outage_json }
 import ./scenes {
-  book, flights, listed, request_job, set_duty, set_flight, take_off, with_ample_seats,
-  with_platform, with_server,
+  add_workers, book, cabins_on, flights, request_job, set_cabin, set_duty, set_flight, take_off,
+  with_ample_seats, with_platform, with_server,
 }
 
 fn people_on(client: TestClient, night: Int) -> Map<Text, PersonView> {
@@ -64,7 +64,7 @@ test "removing a cabin moves its people from tonight, unless they'd have nowhere
     expect cabin_of(manager, "ann", 1) == "a" and cabin_of(manager, "ann", 2) == "b"
 
     expect manager.delete("/cabins/b").text_at("error") == "no_beds"
-    expect manager.put("/cabins/b", `{"beds":1,"station":"east"}`).text_at("error") == "no_beds"
+    expect set_cabin(manager, "b", 1, "east").text_at("error") == "no_beds"
     expect manager.put("/stations/east", `{"places":1}`).text_at("error") == "no_lifeboat_places"
   })
 }
@@ -72,9 +72,9 @@ test "removing a cabin moves its people from tonight, unless they'd have nowhere
 test "someone aboard isn't moved if the newcomers can be fitted around them" with scenarios {
   with_platform(manager => {
     _ = manager.put("/stations/west", `{"places":9}`)
-    _ = manager.put("/cabins/a", `{"beds":1,"station":"west"}`)
-    _ = manager.put("/cabins/b", `{"beds":3,"station":"east"}`)
-    _ = manager.put("/cabins/c", `{"beds":2,"station":"west"}`)
+    _ = set_cabin(manager, "a", 1, "west")
+    _ = set_cabin(manager, "b", 3, "east")
+    _ = set_cabin(manager, "c", 2, "west")
     _ = book(manager, "ann", 1, 8)
     for date in [3, 6] { _ = set_flight(manager, date, "noon", "12:00", 5) }
     _ = book(manager, "bo cy di* ed* flo*", 3, 6)
@@ -82,32 +82,11 @@ test "someone aboard isn't moved if the newcomers can be fitted around them" wit
   })
 }
 
-// Who is in each cabin that's in use, as in "a: ann bo, c: cy".
-fn cabins_on(client: TestClient, night: Int) -> Text {
-  var inside = Map<Text, List<Text>>()
-  for person in listed(client, night).sorted_by(it => it.cabin[..]) {
-    inside.get_or_insert(person.cabin, []).push(person.worker)
-  }
-
-  inside.map((cabin, workers) => "{cabin}: {workers.join(" ")}").join(", ")
-}
-
-fn set_cabin(manager: TestClient, name: Str, beds: Int, station: Str) {
-  cabin = json.object().put("beds", beds).put("station", station).finish()
-  expect manager.put("/cabins/{name}", cabin).status() == 200
-}
-
-fn add_workers(manager: TestClient, badges: Str) {
-  for badge in badges.words() {
-    expect manager.put("/workers/{badge}", `{"name":"A","department":"deck"}`).status() == 200
-  }
-}
-
 test "one person moves to make room for a day sleeper, and the other eight stay" with scenarios {
   with_ample_seats(manager => {
     expect manager.put("/stations/west", `{"places":20}`).status() == 200
     for (name, beds, station) in [("b", 4, "east"), ("c", 2, "east"), ("d", 4, "west")] {
-      set_cabin(manager, name, beds, station)
+      expect set_cabin(manager, name, beds, station).status() == 200
     }
 
     add_workers(manager, "gus hal max d1 d2 d3 d4 n1 n2 n3 n4")
@@ -192,16 +171,13 @@ test "someone changes cabin only on a night when they couldn't all have stayed" 
     var rng = random.new(seed)
     beds = List.filled_by<Int>(5, _ => 1 + rng.below(4))
     for name in ["s0", "s1"] { _ = manager.put("/stations/{name}", `{"places":20}`) }
-    for at, count in beds {
-      cabin = json.object().put("beds", count).put("station", "s{rng.below(2)}")
-      _ = manager.put("/cabins/{at}", cabin.finish())
-    }
+    for at, count in beds { _ = set_cabin(manager, "{at}", count, "s{rng.below(2)}") }
 
     for date in 1..=5 { _ = set_flight(manager, date, "noon", "12:00", 20) }
     outage = outage_json("cabin", "{rng.below(5)}", 3, 4)
     called_off = manager.post("/outages", outage).text_at("id")
     for n in 0..20 {
-      _ = manager.put("/workers/w{n}", `{"name":"A","department":"deck"}`)
+      add_workers(manager, "w{n}")
       team = "w{n}{if rng.below(2) == 0 { "*" } else { "" }}"
       _ = request_job(manager, team, 1 + rng.below(3), 4 + rng.below(2))
       if n == 8 { _ = manager.delete("/outages/{called_off}") }
@@ -258,7 +234,10 @@ test "each night moves the fewest who are aboard, counting those who landed toda
       _ = manager.put("/stations/s{at}", json.object().put("places", count).finish())
     }
 
-    for at, (beds, station) in layout { set_cabin(manager, "{at}", beds, "s{station}") }
+    for at, (beds, station) in layout {
+      expect set_cabin(manager, "{at}", beds, "s{station}").status() == 200
+    }
+
     for hour in 10..18 { _ = set_flight(manager, 1, "{hour}", "{hour}:00", 1) }
     for date in 1..=4 { _ = set_flight(manager, date, "last", "23:00", 20) }
 

@@ -2,8 +2,10 @@ import random
 import time
 import server/scenarios { Reply, TestClient, day, wait }
 import ./bodies { job_json, outage_json }
+import ./cabins
 import ./duty
 import ./flight
+import ./samples { job_for }
 import ./scenes {
   aboard, book, ground, new_planner, request_absence, request_job, set_duty, set_flight, subsets,
   with_platform,
@@ -211,18 +213,6 @@ test "no choice of jobs works with a lower priority than a proposal's, or if the
   })
 }
 
-// A job for a team such as "ann ed", of whom ed and flo sleep by day.
-fn job_for(team: Str, priority: job.Priority, nights: Span) -> Job {
-  places = team.words().map(worker => job.Place {
-    worker,
-    sleeps: if worker is "ed" | "flo" { :day } else { :night },
-    is_essential: true,
-    nights,
-  })
-
-  Job { title: "Work", department: "deck", priority, nights, team: places }
-}
-
 // Two small cabins, where Bo is at work and others are kept for some duties. It's none if they
 // don't fit.
 fn with_kept_holders(edit rng: random.Rng, now: Moment, nights: Span) -> State? {
@@ -241,8 +231,8 @@ fn with_kept_holders(edit rng: random.Rng, now: Moment, nights: Span) -> State? 
     state.duties.put("{n}", duty.Duty { holders: holders[..2] })
   }
 
-  state.jobs.put("work", job_for("bo", if rng.below(2) == 0 { :low } else { :urgent }, nights))
-  state.jobs.put("holders", job_for(holders[..3].join(" "), :low, nights))
+  state.jobs.put("work", job_for("bo", nights, if rng.below(2) == 0 { :low } else { :urgent }))
+  state.jobs.put("holders", job_for(holders[..3].join(" "), nights))
   schedule.replan(edit state, now, nights) catch _ { return none }
   _ = state.jobs.update("holders", it => it.halt(nights.first, 0, :canceled))
   schedule.replan(edit state, now, nights) catch _ { return none }
@@ -258,7 +248,7 @@ test "a proposal defers nothing just when its request works as it is" (seed: u32
     booked = with_kept_holders(edit rng, now, nights) else continue
     for team in ["cy", "cy ann", "cy di", "cy ed", "cy flo"] {
       var wished = copy booked
-      wished.jobs.put("urgent", job_for(team, :urgent, nights))
+      wished.jobs.put("urgent", job_for(team, nights, :urgent))
       need: Need = :work("urgent", :urgent, nights)
       var requested = copy wished
       works = bumping.make_room(edit requested, now, need, []).is_empty() catch _ { false }
@@ -286,7 +276,7 @@ fn in_fog(jobs: [(Str, job.Priority, Int, Int)]) -> State {
 
   state.groundings.put("fog", weather.Grounding { days: Span { first: 4, end: 6 } })
   for (team, priority, first, end) in jobs {
-    state.jobs.put(team, job_for(team, priority, Span { first, end }))
+    state.jobs.put(team, job_for(team, Span { first, end }, priority))
   }
 
   schedule.replan(edit state, Moment.epoch(), Span { first: 1, end: 9 })
@@ -297,7 +287,7 @@ fn in_fog(jobs: [(Str, job.Priority, Int, Int)]) -> State {
 fn proposed_in_fog(state: State) -> List<Text> {
   var wished = copy state
   nights = Span { first: 2, end: 4 }
-  wished.jobs.put("urgent", job_for("flo", :urgent, nights))
+  wished.jobs.put("urgent", job_for("flo", nights, :urgent))
   propose(wished, Moment.epoch(), :work("urgent", :urgent, nights), each(usual_effort, 0)).defer
 }
 
@@ -376,11 +366,8 @@ fn Rotas.booked(self, edit rng: random.Rng) -> State {
     for first in (if n < @duties { 1 } else { 1 + n % 14 })..@end by 14 {
       turn = if @short_of_seats and n % 3 == 0 { 0 } else { first / 14 % 2 }
       nights = Span { first, end: min(first + 14, @end) }
-      var work = job_for("a{n}-{turn} b{n}-{turn}", job.Priority.all[rng.below(3)], nights)
-      for edit place in work.team {
-        place.sleeps = if n < @day_cabins { :day } else { :night }
-      }
-
+      sleeps: cabins.Shift = if n < @day_cabins { :day } else { :night }
+      work = job_for("a{n}-{turn} b{n}-{turn}", nights, job.Priority.all[rng.below(3)], sleeps)
       state.jobs.put("{rng.below(1_000_000)}-{n}-{first}", work)
     }
   }
@@ -415,7 +402,7 @@ fn Rotas.add_need(self, edit state: State, is_outage: Bool) -> Need {
   if is_outage { return @lose_station(edit state) }
   nights = Span { first: 20, end: @end }
   team = List.filled_by(@cabins * 2 / 5, n => "u{n}").join(" ")
-  state.jobs.put("urgent", job_for(team, :urgent, nights))
+  state.jobs.put("urgent", job_for(team, nights, :urgent))
   :work("urgent", :urgent, nights)
 }
 

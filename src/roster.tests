@@ -1,22 +1,19 @@
 import ./calendar { Span }
 import ./duty { Duty }
-import ./job { Place }
-
-fn job_for(workers: [Str], first: Day, end: Day, sleeps: Shift = :night) -> Job {
-  nights = Span { first, end }
-  team = workers.map(worker => Place { worker, sleeps, is_essential: true, nights })
-  Job { title: "Work", department: "deck", priority: :normal, nights, team }
-}
+import ./samples { job_for }
 
 test "someone on two jobs is counted once, and isn't aboard on the night of the day they leave" {
-  jobs = [job_for(["ann", "bo"], 1, 3), job_for(["bo", "cy"], 2, 4)]
+  jobs = [job_for("ann bo", Span { first: 1, end: 3 }), job_for("bo cy", Span { first: 2, end: 4 })]
   expect needed_for_jobs(jobs, 0).is_empty()
   expect needed_for_jobs(jobs, 2).keys() == ["ann", "bo", "cy"]
   expect needed_for_jobs(jobs, 3).keys() == ["bo", "cy"]
 }
 
 test "nobody is on both shifts in one night" {
-  jobs = [job_for(["ann"], 1, 3), job_for(["ann"], 2, 4, :day)]
+  jobs = [
+    job_for("ann", Span { first: 1, end: 3 }),
+    job_for("ann", Span { first: 2, end: 4 }, sleeps: :day),
+  ]
   expect needed_for_jobs(jobs, 2) fails Trouble { day: 2, cause: :two_shifts("ann") }
   expect needed_for_jobs(jobs, 3).get("ann") == :day
 }

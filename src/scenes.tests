@@ -33,11 +33,9 @@ pub fn new_planner(manager: TestClient, department: Str) -> TestClient {
 pub fn with_platform(scene: fn(TestClient)) {
   with_server(manager => {
     expect manager.put("/stations/east", `{"places":4}`).status() == 200
-    for cabin in ["a", "b"] {
-      expect manager.put("/cabins/{cabin}", `{"beds":2,"station":"east"}`).status() == 200
-    }
+    for cabin in ["a", "b"] { expect set_cabin(manager, cabin, 2, "east").status() == 200 }
 
-    for badge in "ann bo cy di ed flo".words() { add_worker(manager, badge) }
+    add_workers(manager, "ann bo cy di ed flo")
     for day in 1..=10 {
       expect set_flight(manager, day, "noon", "12:00", 4).status() == 200
     }
@@ -52,8 +50,8 @@ pub fn with_platform(scene: fn(TestClient)) {
 pub fn with_two_beds(scene: fn(TestClient)) {
   with_server(manager => {
     expect manager.put("/stations/east", `{"places":20}`).status() == 200
-    expect manager.put("/cabins/a", `{"beds":2,"station":"east"}`).status() == 200
-    for badge in "ann bo cy".words() { add_worker(manager, badge) }
+    expect set_cabin(manager, "a", 2, "east").status() == 200
+    add_workers(manager, "ann bo cy")
     for day in 1..=10 {
       expect set_flight(manager, day, "noon", "12:00", 19).status() == 200
     }
@@ -74,9 +72,16 @@ pub fn with_ample_seats(scene: fn(TestClient)) {
   })
 }
 
-fn add_worker(manager: TestClient, badge: Str) {
-  worker = json.object().put("name", badge.upper_ascii()).put("department", "deck").finish()
-  expect manager.put("/workers/{badge}", worker).status() == 200
+// Registers workers in the deck department. Each one's name is their badge in capitals.
+pub fn add_workers(client: TestClient, badges: Str) {
+  for badge in badges.words() {
+    worker = json.object().put("name", badge.upper_ascii()).put("department", "deck").finish()
+    expect client.put("/workers/{badge}", worker).status() == 200
+  }
+}
+
+pub fn set_cabin(manager: TestClient, name: Str, beds: Int, station: Str) -> Reply {
+  manager.put("/cabins/{name}", json.object().put("beds", beds).put("station", station).finish())
 }
 
 pub fn set_flight(manager: TestClient, day: Int, name: Str, time: Str, seats: Int) -> Reply {
@@ -182,6 +187,16 @@ pub data Listed is json.Json {
 pub fn listed(client: TestClient, night: Int) -> List<Listed> {
   people = json.decode<List<Listed>>(client.get("/nights/{march(night)}").json_at("people"))
   people.sorted_by(person => person.worker[..])
+}
+
+// Who is in each cabin that's in use, as in "a: ann bo, c: cy".
+pub fn cabins_on(client: TestClient, night: Int) -> Text {
+  var inside = Map<Text, List<Text>>()
+  for person in listed(client, night).sorted_by(it => it.cabin[..]) {
+    inside.get_or_insert(person.cabin, []).push(person.worker)
+  }
+
+  inside.map((cabin, workers) => "{cabin}: {workers.join(" ")}").join(", ")
 }
 
 // A night's list, as in "ann (bo) [cy]", where Ann is at work, Bo is stranded and Cy is kept.

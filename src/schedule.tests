@@ -9,15 +9,15 @@ import ./duty
 import ./grounding
 import ./people
 import ./proposal
+import ./samples { day_sleepers, job_for }
 import ./scenes {
-  aboard, book, flights, ground, outcome, request_absence, set_duty, set_flight, subsets, take_off,
-  with_platform,
+  aboard, book, flights, ground, outcome, request_absence, set_cabin, set_duty, set_flight, subsets,
+  take_off, with_platform,
 }
 import ./site
 
 const badges = ["ann", "bo", "cy", "di", "ed", "flo"]
 const medics = ["ann", "bo", "ed"]
-const day_sleepers = ["ed", "flo"]
 
 fn pick(edit rng: Rng, choices: [Str]) -> Text { copy choices[rng.below(choices.size)] }
 
@@ -350,9 +350,8 @@ fn any_change(edit rng: Rng, manager: TestClient, today: Int) -> Reply {
       set_duty(manager, pick(edit rng, ["medic", "coxswain"]), "{badge} {other} {third}")
     }
     12 => {
-      cabin =
-        json.object().put("beds", 1 + rng.below(3)).put("station", pick(edit rng, ["east", "west"]))
-      manager.put("/cabins/{pick(edit rng, ["a", "b", "c"])}", cabin.finish())
+      (beds, station) = (1 + rng.below(3), pick(edit rng, ["east", "west"]))
+      set_cabin(manager, pick(edit rng, ["a", "b", "c"]), beds, station)
     }
     13 => manager.put(
       "/workers/{badge}",
@@ -393,7 +392,7 @@ fn any_weather(edit rng: Rng, manager: TestClient, today: Int) -> Reply {
 fn make_any_changes(seed: u32, has_fog: Bool) {
   with_platform(manager => {
     _ = manager.put("/stations/west", `{"places":2}`)
-    _ = manager.put("/cabins/c", `{"beds":3,"station":"west"}`)
+    _ = set_cabin(manager, "c", 3, "west")
     var rng = random.new(seed), past = Map<Text, Text>()
     for step in 0..100 {
       today = 1 + (9 + step) / 24
@@ -434,7 +433,7 @@ test "whatever has happened, saving a flight again or a minute later changes no 
   set_time_limit(5m)
   with_platform(manager => {
     _ = manager.put("/stations/west", `{"places":2}`)
-    _ = manager.put("/cabins/c", `{"beds":3,"station":"west"}`)
+    _ = set_cabin(manager, "c", 3, "west")
     var rng = random.new(seed)
     for date in 1..=10 {
       _ = set_flight(manager, date, "noon", "12:00", 1 + rng.below(2))
@@ -483,7 +482,7 @@ test "a job is stopped whenever some choice of holders to keep works" (seed: u32
 
     for n, holders in duties { _ = set_duty(manager, "duty-{n}", holders.join(" ")) }
     _ = manager.put("/stations/east", `{"places":6}`)
-    _ = manager.put("/cabins/c", `{"beds":2,"station":"east"}`)
+    _ = set_cabin(manager, "c", 2, "east")
     for date in [1, 2, 8] { _ = set_flight(manager, date, "noon", "12:00", 6) }
     for date in 3..8 { _ = manager.delete("/flights/{march(date)}/noon") }
 
@@ -503,17 +502,6 @@ test "a job is stopped whenever some choice of holders to keep works" (seed: u32
 }
 
 const long_stay = Span { first: 1, end: 729 }
-
-fn long_job(workers: [Text]) -> Job {
-  team = workers.map(worker => job.Place {
-    worker,
-    sleeps: :night,
-    is_essential: true,
-    nights: long_stay,
-  })
-
-  Job { title: "Work", department: "deck", priority: :low, nights: long_stay, team }
-}
 
 // Bo works for two years, and so does a team of 200. Each of those has 999 absences after that.
 fn with_many_absences(team: [Text]) -> State {
@@ -535,8 +523,8 @@ fn with_many_absences(team: [Text]) -> State {
     }
   }
 
-  state.jobs.put("bo", long_job(["bo"]))
-  state.jobs.put("team", long_job(team))
+  state.jobs.put("bo", job_for("bo", long_stay))
+  state.jobs.put("team", job_for(team.join(" "), long_stay))
   replan(edit state, Moment.epoch(), long_stay)
   state
 }
