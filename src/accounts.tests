@@ -155,6 +155,15 @@ test "a removed manager's name is free for a planner, and names like it for a ma
   })
 }
 
+test "starting with a planner's name doesn't make them a manager" with scenarios {
+  with_server(manager => {
+    _ = new_planner(manager, "pat")
+    restart_with("pat")
+    expect scenes.log_in("pat").get("/managers").status() == 403
+    expect manager_names(manager) == ["manager"]
+  })
+}
+
 test "managers are listed in order of name, whatever its case" with scenarios {
   with_server(manager => {
     for name in ["Zoe", "adam", "Maria Lopez"] { restart_with(name) }

@@ -1,5 +1,8 @@
 import server/scenarios { day, wait }
-import ./scenes { aboard, book, new_planner, request_job, set_duty, with_platform }
+import ./bodies { job_json }
+import ./scenes {
+  aboard, book, new_planner, outcome, request_job, set_duty, with_ample_seats, with_platform,
+}
 
 test "urgent work bumps a whole job, except those who are needed for other jobs" with scenarios {
   with_platform(manager => {
@@ -47,6 +50,23 @@ test "nothing is deferred unless it's for the manager's urgent work, and makes e
     // She'd stay.
     expect request_job(manager, "ed", 4, 6, "urgent", defer: [medic]).text_at("error") == "no_beds"
     expect manager.get("/jobs").int_at("items.size") == 4 and aboard(manager, 4) == "ann bo cy di"
+  })
+}
+
+test "a proposal can't name jobs to defer, and a request can't name an unknown one" with scenarios {
+  with_ample_seats(manager => {
+    id = book(manager, "ann", 2, 10)
+    replies = [
+      manager.post("/jobs/proposal", job_json("bo", 3, 5, "urgent", defer: [id])),
+      request_job(manager, "bo", 3, 5, "urgent", defer: [id, "nothing"]),
+      request_job(manager, "bo", 3, 5, "urgent", replaces: "nothing"),
+    ]
+
+    expect replies.map(reply => outcome(reply))
+      == ["400 bad_request", "400 unknown_job", "400 unknown_job"]
+    booked = manager.get("/jobs")
+    expect booked.int_at("items.size") == 1 and booked.text_at("items.0.id") == id
+    expect aboard(manager, 3) == "ann"
   })
 }
 

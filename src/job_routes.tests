@@ -365,6 +365,22 @@ test "a helper who has stepped up for some nights is essential on those" with sc
   })
 }
 
+test "only a helper on the same shift can step up, and they're then in the team twice"
+    with scenarios {
+  with_ample_seats(manager => {
+    id = book(manager, "ann bo?* cy?", 2, 10)
+    expect outcome(request_absence(manager, "ann", 5, 7, "bo")) == "409 two_shifts"
+    expect outcome(request_absence(manager, "ann", 5, 7, "cy")) == "201"
+    expect job_fields(manager, id, "status") == "booked" and muster(manager, 5) == "bo cy"
+
+    team = json.decode<List<PlaceView>>(manager.get("/jobs/{id}").json_at("team"))
+    parts = team
+      .filter(it => it.worker == "cy")
+      .map(it => "{it.essential} {it.arrive.day}-{it.depart.day}")
+    expect parts == ["true 5-7", "false 2-10"]
+  })
+}
+
 test "a worker can't be taken off if they couldn't get back out for another job" with scenarios {
   with_job((manager, pat, id) => {
     other = book(pat, "bo", 7, 9)

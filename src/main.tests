@@ -143,6 +143,10 @@ test "a stranger can read nothing, and only the manager sets up the platform" wi
   })
 }
 
+test "the health check needs no token" with scenarios {
+  with_server(() => expect anonymous().get("/healthz").status() == 200)
+}
+
 test "when a grounding races a booking and an absence, nobody flies in the fog" with scenarios {
   with_platform(manager => {
     _ = book(manager, "ann", 1, 9)  // It has begun, so her absence leaves it its earlier nights.

@@ -131,6 +131,39 @@ test "in a tie on a later night, someone who is yet to land is the one to move" 
   })
 }
 
+test "cabins are planned a night at a time, so someone may move who could have been spared"
+    with scenarios {
+  with_ample_seats(manager => {
+    for (team, arrive, depart) in [
+      ("ann", 2, 10),
+      ("bo", 2, 4),
+      ("cy", 2, 10),
+      ("di* ed*", 4, 10),
+    ] {
+      _ = book(manager, team, arrive, depart)
+    }
+
+    for night in 2..4 { expect cabins_on(manager, night) == "a: ann bo, b: cy" }
+    for night in 4..10 { expect cabins_on(manager, night) == "a: ann cy, b: di ed" }
+  })
+}
+
+test "one who has landed moves on a later night, in place of two who will have landed by then"
+    with scenarios {
+  with_ample_seats(manager => {
+    for name in ["a", "b"] { expect set_cabin(manager, name, 3, "east").status() == 200 }
+    for (team, arrive, depart) in [("ann", 1, 10), ("ed flo", 1, 3), ("bo cy", 2, 10)] {
+      _ = book(manager, team, arrive, depart)
+    }
+
+    expect cabins_on(manager, 2) == "a: ann ed flo, b: bo cy"
+    wait(4h)
+    _ = book(manager, "di*", 4, 10)
+    expect cabins_on(manager, 3) == "a: ann, b: bo cy"
+    for night in 4..10 { expect cabins_on(manager, night) == "a: di, b: ann bo cy" }
+  })
+}
+
 test "someone who stays on keeps their cabin, though it was to go to someone still ashore"
     with scenarios {
   with_ample_seats(manager => {
