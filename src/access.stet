@@ -1,4 +1,4 @@
-// Who may do what. Everyone who is logged in may read everything. The manager may change anything,
+// Who may do what. Everyone who is logged in may read everything. A manager may change anything,
 // and a planner may change only their own department's workers and routine jobs.
 import error
 import server/members { Member, Members }

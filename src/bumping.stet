@@ -115,7 +115,7 @@ pub fn make_room(edit state: State, now: Moment, need: Need, ids: [Text]) -> Lis
   jobs.map(((id, job)) => release.describe(state, id, job))
 }
 
-// Checks the ids that the manager sent.
+// Checks the ids that a manager sent.
 fn jobs_to_defer(state: State, need: Need, ids: [Text]) -> List<(Text, Job)> {
   claim if succeeds {
     (every (id, job) in result {

@@ -1,4 +1,4 @@
-// The routes by which the manager says which duties there are, and who holds them.
+// The routes by which a manager says which duties there are, and who holds them.
 import error
 import json { Json }
 import server/http { Request, Response, SignedIn, Staff }

@@ -1,4 +1,3 @@
-// Day 0 of the ticket's cases is the 1st of March, so each date here is one more than theirs.
 import server/scenarios { TestClient, day, kill, start, wait }
 import ./bodies { grounding_json, job_json, march, outage_json }
 import ./release
@@ -193,7 +192,7 @@ test "a stranded medic who is still away isn't the last to leave" with scenarios
   })
 }
 
-test "she can't be reported still away once the other medic has left" with scenarios {
+test "a stranded medic can't be reported still away once the other medic has left" with scenarios {
   with_single_seats_home(manager => {
     report_away(manager, "zoe", 6, 7)
     wait(6 * day + 4h)

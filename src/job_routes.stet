@@ -1,4 +1,5 @@
-// The routes for requesting jobs.
+// The routes for listing, requesting and canceling jobs, for proposing which to defer for urgent
+// work, and for taking a worker off one.
 import error
 import json { Json }
 import time { Date }

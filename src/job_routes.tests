@@ -200,9 +200,8 @@ test "planners can't pass the limit on booked work, and it doesn't hold up urgen
 }
 
 // ## Taking a worker off a job
-// Day 0 of the ticket's cases is the 1st of March, so each date here is one more than theirs.
 
-// Gives the scene the manager, the deck's planner, and a job of Ann's that Bo and Cy help with.
+// Gives the scene a manager, the deck's planner, and a job of Ann's that Bo and Cy help with.
 fn with_job(priority: Str = "low", scene: fn(TestClient, TestClient, Str)) {
   with_ample_seats(manager => {
     scene(manager, new_planner(manager, "deck"), book(manager, "ann bo? cy?", 2, 10, priority))

@@ -1,4 +1,4 @@
-// Proposes which jobs to defer. A proposal changes nothing: the manager sends its jobs back with
+// Proposes which jobs to defer. A proposal changes nothing: a manager sends its jobs back with
 // the request, and they're checked again then.
 import json { Json }
 import server/http

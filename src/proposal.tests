@@ -412,7 +412,7 @@ fn works(state: State, need: Need, ids: [Text]) -> Bool {
   true
 }
 
-test "so does one with both shifts, holders to keep or few seats, for an outage or urgent work" {
+test "a large proposal takes seconds and works, with both shifts, holders to keep or few seats" {
   set_time_limit(120s)
   rotas = each(Rotas { day_cabins: 251 }, Rotas { duties: 50 }, Rotas { short_of_seats: true })
   var rng = random.new(2), state = rotas.booked(edit rng)

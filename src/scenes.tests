@@ -5,7 +5,7 @@ import server/scenarios { Reply, TestClient, anonymous, as_user }
 import ./bodies { absence_json, grounding_json, job_json, march }
 import ./main
 
-// Starts the server, and gives the scene a client that's logged in as the manager.
+// Starts the server, and gives the scene a client that's logged in as its first manager.
 pub fn with_server(scene: fn(TestClient)) {
   settings = ["MANAGER_NAME=manager", "MANAGER_PASSWORD=manager password"]
   scenarios.run(main.main, settings: settings, () => scene(log_in("manager")))

@@ -143,7 +143,8 @@ test "no mix of small flights, outages, duties and passing hours breaks a rule" 
   make_any_changes(seed, has_fog: false)
 }
 
-test "nor does any such mix with groundings and liftings" (seed: u32) with scenarios {
+test "no mix of groundings and liftings with every other kind of change breaks a rule" (seed: u32)
+    with scenarios {
   set_time_limit(5m)
   make_any_changes(seed, has_fog: true)
 }

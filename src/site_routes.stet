@@ -1,4 +1,4 @@
-// The routes by which the manager describes the platform.
+// The routes by which a manager describes the platform.
 import error
 import json { Json }
 import server/http { Request, Response, SignedIn, Staff }

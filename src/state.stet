@@ -364,7 +364,7 @@ fn guard_quotas(state: State, edit tx: Tx) {
 }
 
 // One person can be on any number of jobs, so the beds alone don't limit how long replanning takes.
-// The manager isn't held to it, or routine work could shut out urgent work.
+// A manager isn't held to it, or routine work could shut out urgent work.
 fn guard_workload(before: State, after: State, edit tx: Tx) {
   if access.is_manager(tx) or after.jobs.all_changes(before.jobs, (_, _, _) => false) { return }
   today = calendar.day_of(tx.now)

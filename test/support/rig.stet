@@ -57,7 +57,7 @@ fn start(data_folder: Str) -> exec.Child {
   server
 }
 
-// `api` is logged in as the manager, and fails unless it gets a 2xx.
+// `api` is logged in as a manager, and fails unless it gets a 2xx.
 pub type Platform { pub api: web.Client, today: time.Date, data_folder: Text, server: exec.Child }
 
 pub fn Platform.new(data_folder: Str = "data") -> Platform {
