@@ -47,12 +47,12 @@ fn Tally.working(self, night: Day) -> Map<Text, Shift> {
 // Jobs may be changed on these nights.
 pub fn Rehearsal.new(state: State, now: Moment, nights: Span) -> Rehearsal {
   planning = Planning.new(state, now, Weather.new(state, calendar.day_of(now)).around(nights))
-  known = Span { first: planning.first - 1, end: planning.end + 1 }
+  known = Span { first: planning.outlook.first - 1, end: planning.outlook.end + 1 }
   var rehearsal = Rehearsal {
     state: copy state,
-    holders: Set.of(planning.duties.values().flat_map(duty => duty.holders)),
+    holders: Set.of(planning.outlook.duties.values().flat_map(duty => duty.holders)),
     tallies: Map(),
-    spaces: planning.housing.spaces(planning.first, planning.end),
+    spaces: planning.outlook.housing.spaces(planning.outlook.first, planning.outlook.end),
     planning,
   }
 
@@ -84,7 +84,7 @@ pub fn Rehearsal.has_flyer(self, job: Job, day: Day) -> Bool {
 pub fn Rehearsal.is_overfull(edit self, nights: Span) -> Bool {
   // It takes longer to work out who is kept, so it first looks without them.
   for with_kept in [false, true] {
-    for night in nights.first..min(nights.end, @planning.end) {
+    for night in nights.first..min(nights.end, @planning.outlook.end) {
       kept = if with_kept { @kept_on(night) } else { nobody }
       people = @tallies[night].people
       all = Share { day: people.day + kept.day, night: people.night + kept.night }
@@ -98,8 +98,18 @@ pub fn Rehearsal.is_overfull(edit self, nights: Span) -> Bool {
 // It leaves the stranded, and a night that has some other trouble, to `trouble_in`.
 fn Rehearsal.kept_on(edit self, night: Day) -> Share {
   if @tallies[night].kept is some(known) { return known }
-  if @holders.is_empty() or @planning.weather.is_grounded(night) { return nobody }
-  crew = @planning.crew(@state, night, @tallies[night].working(night)) catch _ { return nobody }
+  if @holders.is_empty() or @planning.outlook.weather.is_grounded(night) { return nobody }
+  crew = Crew.choose(
+    @planning.outlook,
+    @state,
+    night,
+    @tallies[night].working(night),
+    Map(),
+    Set(),
+  ) catch _ {
+    return nobody
+  }
+
   by_day = crew.kept_for_duty.count(worker => crew.sleepers[worker] is :day)
   kept = Share { day: by_day, night: crew.kept_for_duty.size - by_day }
   @tallies[night].kept = kept
