@@ -6,14 +6,13 @@ part rehearsal
 import ./cabins { Shift }
 import ./calendar { Day, Span }
 import ./crew { Crew, idle_workers, is_only_holder }
-import ./flight { Flight }
 import ./housing { Space }
 import ./job { Job, Place }
+import ./loading
 import ./night { Night }
 import ./outlook { Outlook }
 import ./reshuffle { Share }
 import ./roster
-import ./seating { Travel }
 import ./state {
   Jobs, State, cabins_are_ignored, has_right_people, fills_duties, is_grounded, is_last_holder,
   is_wanted,
@@ -124,12 +123,15 @@ fn Planning.settle(self, edit state: State) {
     @has_settled(state, old state, @outlook.end) and @has_stranded(state, old state, @outlook.end)
   }
 
+  var last_night = state.night(@outlook.first - 1).people()
   for day in @outlook.first..@outlook.end + 1 {
     invariant @has_settled(state, old state, day)
     invariant @has_stranded(state, old state, day)
 
     if day < @outlook.end { _ = state.set_night(day, @night(state, day)) }
-    @settle_flights(edit state, day)
+    tonight = state.night(day).people()
+    state.set_flights(day, loading.flights(@outlook, state, day, last_night, tonight))
+    last_night = tonight
   }
 
   @carry_cabins_forward(edit state)
@@ -181,15 +183,6 @@ fn Planning.visitors(self, state: State, day: Day, sleepers: Map<Text, Shift>) -
   Map.of(visitors.keys(), worker => (copy worker, tonight.shift_of_arrival(worker)))
 }
 
-fn Planning.settle_flights(self, edit state: State, day: Day) {
-  claim identical(state, State { ..old state, flights: state.flights })
-
-  (last_night, tonight) = (state.night(day - 1).people(), state.night(day).people())
-  for (name, flight) in @flights(state, day, last_night, tonight) {
-    if state.flights.get((day, name)) != flight { state.flights.put((day, name), flight) }
-  }
-}
-
 // The first trouble on those of its nights, or on their flights.
 fn Planning.trouble(self, state: State, nights: Span) -> Trouble? {
   @trouble_with(
@@ -223,7 +216,7 @@ fn Planning.trouble_with(
     for day in first..=end {
       crew = Crew.choose(@outlook, state, day, working(day), last_night.sleepers, @favored)
       if day < end { house(day, crew.sleepers) }
-      _ = @flights(state, day, take last_night.people, crew.people)
+      _ = loading.flights(@outlook, state, day, take last_night.people, crew.people)
       last_night = crew
     }
   } catch found {
@@ -281,75 +274,6 @@ fn Planning.passed_over(self, state: State, day: Day) -> List<Text> {
   idle_workers(state.night(day), crew.sleepers, @favored).filter(
     worker => at_risk.any(duty => duty.holders.has(worker))
       and not state.is_away(worker, Span.only(day))
-  )
-}
-
-// Returns the day's flights that haven't left, loaded to take everyone from where the others have
-// put them to where they're to be tonight.
-fn Planning.flights(
-  self,
-  state: State,
-  day: Day,
-  take last_night: Set<Text>,
-  tonight: Set<Text>,
-) -> List<(Text, Flight)> {
-  off_duty = @still_away(state, day, last_night, tonight)
-  var aboard = last_night, to_come = List<(Text, Flight)>()
-  for (name, flight) in state.flights_on(day) {
-    if flight.has_left(day, @outlook.now) {
-      aboard.extend(flight.load.outbound)
-      for worker in flight.load.homebound { _ = aboard.swap_remove(worker) }
-    } else {
-      to_come.push((name, flight))
-    }
-  }
-
-  seated = to_come.map(((_, flight)) => flight.load)
-  arriving = seating.in_turn(tonight, aboard, seated.flat_map(load => load.outbound))
-  leaving = seating.in_turn(aboard, tonight, seated.flat_map(load => load.homebound))
-  if arriving.is_empty() and leaving.is_empty() {
-    is_grounded = @outlook.weather.is_grounded(day)
-    return to_come.map(
-      ((name, flight)) => (
-        copy name,
-        Flight { time: flight.time, seats: flight.seats, is_grounded },
-      )
-    )
-  }
-
-  var duties = @outlook.duties.values()
-  if not off_duty.is_empty() {
-    // Seating looks at the flights to come, but not at this minute.
-    _ = roster.fill_duties(@outlook.duties, aboard, day, off_duty)
-    for edit duty in duties { duty.holders.retain(holder => not off_duty.has(holder)) }
-  }
-
-  capacity = @outlook.housing.capacity(day)
-  travel = Travel { day, aboard, arriving, leaving, duties, capacity, booked: seated }
-
-  for at, load in seating.seat(travel, to_come.map<Size>(((_, flight)) => flight.seats)) {
-    to_come[at].1 = Flight { ..to_come[at].1, load, is_grounded: false }
-  }
-
-  to_come
-}
-
-// Those who go home on this day after being stranded while away, and who are still away. They fill
-// no duty between its flights.
-fn Planning.still_away(
-  self,
-  state: State,
-  day: Day,
-  last_night: Set<Text>,
-  tonight: Set<Text>,
-) -> Set<Text> {
-  was_grounded =
-    @outlook.weather.is_grounded(day - 1) or not state.night(day - 1).stranded.is_empty()
-  if not was_grounded { return Set() }
-  last_night.filter(
-    worker => not tonight.has(worker)
-      and state.is_away(worker, Span.only(day - 1))
-      and state.is_away(worker, Span.only(day))
   )
 }
 

@@ -208,6 +208,15 @@ pub fn State.set_night(edit self, day: Day, take night: Night) -> Bool {
   true
 }
 
+// Writes just the flights that have changed.
+pub fn State.set_flights(edit self, day: Day, take flights: List<(Text, Flight)>) {
+  claim identical(self, State { ..old self, flights: @flights })
+
+  for (name, flight) in take flights {
+    if @flights.get((day, name)) != flight { @flights.put((day, name), flight) }
+  }
+}
+
 pub const database = saved_state.Database<State>.new()
 
 pub State is saved_state.Stored {
