@@ -3,6 +3,7 @@
 // wouldn't work.
 part rehearsal
 
+import ./berthing
 import ./cabins { Shift }
 import ./calendar { Day, Span }
 import ./crew { Crew, idle_workers, is_only_holder }
@@ -14,8 +15,7 @@ import ./outlook { Outlook }
 import ./reshuffle { Share }
 import ./roster
 import ./state {
-  Jobs, State, cabins_are_ignored, has_right_people, fills_duties, is_grounded, is_last_holder,
-  is_wanted,
+  Jobs, State, has_right_people, fills_duties, is_grounded, is_last_holder, is_wanted,
 }
 import ./trouble { Trouble }
 import ./weather { Weather }
@@ -134,7 +134,7 @@ fn Planning.settle(self, edit state: State) {
     last_night = tonight
   }
 
-  @carry_cabins_forward(edit state)
+  berthing.carry_forward(@outlook, edit state)
 }
 
 fn Planning.night(self, state: State, day: Day) -> Night {
@@ -150,7 +150,7 @@ fn Planning.night(self, state: State, day: Day) -> Night {
   spec at_work = working
   crew = Crew.choose(@outlook, state, day, working, state.night(day - 1).shifts(), @favored)
   Crew { sleepers, on_duty, kept_for_duty, stranded, kept_if_lifted, .. } = take crew
-  berths = @outlook.housing.berths(state, day, sleepers, @outlook.landed)
+  berths = berthing.assign(@outlook, state, day, sleepers)
   prove every worker: Text { berths.has(worker) == sleepers.has(worker) }
   prove every worker, sleeps in sleepers {
     berths.get(worker) is some(berth) and berth.sleeps == sleeps
@@ -189,9 +189,7 @@ fn Planning.trouble(self, state: State, nights: Span) -> Trouble? {
     state,
     nights,
     day => roster.needed_for_jobs(@jobs, day),
-    (day, sleepers) => {
-      _ = @outlook.housing.berths(state, day, sleepers, @outlook.landed)
-    },
+    (day, sleepers) => { _ = berthing.assign(@outlook, state, day, sleepers) },
   )
 }
 
@@ -275,35 +273,4 @@ fn Planning.passed_over(self, state: State, day: Day) -> List<Text> {
     worker => at_risk.any(duty => duty.holders.has(worker))
       and not state.is_away(worker, Span.only(day))
   )
-}
-
-// The later nights have the same people as before, but one who now arrives earlier, or has moved,
-// should keep that cabin.
-fn Planning.carry_cabins_forward(self, edit state: State) {
-  proved require @describes(state)
-  claim if succeeds {
-    @has_settled(state, old state, @outlook.first)
-      and @has_stranded(state, old state, @outlook.first)
-  }
-
-  var day = max(@outlook.first, @outlook.end)
-  while state.nights.get(day) is some(night) {
-    invariant day >= @outlook.first and @has_settled(state, old state, @outlook.first)
-    invariant @has_stranded(state, old state, @outlook.first)
-
-    if not state.set_night(day, @rehoused(state, day, night)) { return }
-    day += 1
-  }
-}
-
-fn Planning.rehoused(self, state: State, day: Day, night: Night) -> Night {
-  proved require @describes(state) and day >= @outlook.today
-  claim if succeeds and state.allows(day, night.berths) { state.allows(day, result.berths) }
-  claim if succeeds {
-    every worker: Text { result.berths.has(worker) == night.berths.has(worker) }
-  }
-
-  berths = @outlook.housing.berths(state, day, night.shifts(), @outlook.landed)
-  proof cabins_are_ignored(state, day, night.berths, berths)
-  Night { ..night, berths }
 }
