@@ -27,8 +27,8 @@ pub fn Crew.choose(
   state: State,
   day: Day,
   take working: Map<Text, Shift>,
-  last_night: Map<Text, Shift> = Map(),
-  favored: Set<Text> = Set(),
+  last_night: Map<Text, Shift>,
+  favored: Set<Text>,
 ) -> Crew {
   if outlook.weather.is_grounded(day) {
     grounded_crew(outlook, state, day, working, last_night, favored)

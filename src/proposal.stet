@@ -5,8 +5,8 @@ import server/http
 import ./bumping { Need }
 import ./calendar { Day, Span }
 import ./job { Job }
+import ./rehearsal { Rehearsal }
 import ./release { Release }
-import ./schedule { Rehearsal }
 import ./state { State }
 import ./trouble { Trouble }
 import ./weather { Weather }

@@ -10,6 +10,7 @@ import ./scenes {
   aboard, book, ground, new_planner, request_absence, request_job, set_duty, set_flight, subsets,
   with_platform,
 }
+import ./schedule
 import ./site
 import ./weather
 

@@ -1,11 +1,19 @@
 // Tries out many small changes to the jobs, as a proposal does. It keeps a tally of who is wanted
 // on each night, so that trying one costs the same however many other jobs there are.
-part of schedule
+import ./cabins { Shift }
+import ./calendar { Day, Span }
+import ./dry_run { DryRun }
+import ./housing { Space }
+import ./job { Job, Place }
+import ./outlook { Outlook }
+import ./reshuffle { Share }
+import ./state { State }
+import ./trouble { Trouble }
+import ./weather { Weather }
 
-// `tallies` and `spaces` are by night. The jobs in `state` and `planning` aren't kept up to date.
+// `tallies` and `spaces` are by night.
 pub type Rehearsal {
-  state: State,
-  planning: Planning,
+  dry_run: DryRun,
   holders: Set<Text>,
   tallies: Map<Day, Tally>,
   spaces: Map<Day, Space>,
@@ -46,14 +54,13 @@ fn Tally.working(self, night: Day) -> Map<Text, Shift> {
 
 // Jobs may be changed on these nights.
 pub fn Rehearsal.new(state: State, now: Moment, nights: Span) -> Rehearsal {
-  planning = Planning.new(state, now, Weather.new(state, calendar.day_of(now)).around(nights))
-  known = Span { first: planning.outlook.first - 1, end: planning.outlook.end + 1 }
+  outlook = Outlook.new(state, now, Weather.new(state, calendar.day_of(now)).around(nights))
+  known = Span { first: outlook.first - 1, end: outlook.end + 1 }
   var rehearsal = Rehearsal {
-    state: copy state,
-    holders: Set.of(planning.outlook.duties.values().flat_map(duty => duty.holders)),
+    holders: Set.of(outlook.duties.values().flat_map(duty => duty.holders)),
     tallies: Map(),
-    spaces: planning.outlook.housing.spaces(planning.outlook.first, planning.outlook.end),
-    planning,
+    spaces: outlook.housing.spaces(outlook.first, outlook.end),
+    dry_run: DryRun.new(outlook, copy state),
   }
 
   for night in known.first..known.end { rehearsal.tallies[night] = Tally {} }
@@ -84,7 +91,7 @@ pub fn Rehearsal.has_flyer(self, job: Job, day: Day) -> Bool {
 pub fn Rehearsal.is_overfull(edit self, nights: Span) -> Bool {
   // It takes longer to work out who is kept, so it first looks without them.
   for with_kept in [false, true] {
-    for night in nights.first..min(nights.end, @planning.outlook.end) {
+    for night in nights.first..min(nights.end, @dry_run.outlook.end) {
       kept = if with_kept { @kept_on(night) } else { nobody }
       people = @tallies[night].people
       all = Share { day: people.day + kept.day, night: people.night + kept.night }
@@ -98,31 +105,20 @@ pub fn Rehearsal.is_overfull(edit self, nights: Span) -> Bool {
 // It leaves the stranded, and a night that has some other trouble, to `trouble_in`.
 fn Rehearsal.kept_on(edit self, night: Day) -> Share {
   if @tallies[night].kept is some(known) { return known }
-  if @holders.is_empty() or @planning.outlook.weather.is_grounded(night) { return nobody }
-  crew = Crew.choose(
-    @planning.outlook,
-    @state,
-    night,
-    @tallies[night].working(night),
-    Map(),
-    Set(),
-  ) catch _ {
-    return nobody
-  }
-
+  if @holders.is_empty() or @dry_run.outlook.weather.is_grounded(night) { return nobody }
+  crew = @dry_run.crew(night, @tallies[night].working(night)) catch _ { return nobody }
   by_day = crew.kept_for_duty.count(worker => crew.sleepers[worker] is :day)
   kept = Share { day: by_day, night: crew.kept_for_duty.size - by_day }
   @tallies[night].kept = kept
   kept
 }
 
-// Returns the first trouble that replanning would meet on these nights, or on their flights. Who is
-// aboard on one night depends on the others only while flights are grounded, so this can look at
-// just part of a change. It doesn't try keeping other holders, as `replan` would.
+// Returns the first trouble that replanning would meet on these nights, or on their flights. It
+// doesn't try keeping other holders, as `replan` would.
 pub fn Rehearsal.trouble_in(self, nights: Span) -> Trouble? {
-  @planning.trouble_with(
-    @state,
+  @dry_run.trouble(
     nights,
+    favored: Set(),
     night => @tallies[night].working(night),
     (night, sleepers) => @spaces[night].require_berths(night, sleepers),
   )

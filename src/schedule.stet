@@ -1,24 +1,23 @@
 // Keeps the nightly lists and the passenger lists in step with the jobs and the platform. A route
 // edits those, and then calls `replan` in the same change, which is refused as a whole if the plan
 // wouldn't work.
-part rehearsal
-
+//
+// It goes a night at a time. crew.stet says who is aboard, berthing.stet gives them their cabins,
+// and loading.stet puts those who come or go on that day's flights. If that meets trouble,
+// holder_search.stet looks for other holders to keep, and it starts again with those.
 import ./berthing
 import ./cabins { Shift }
 import ./calendar { Day, Span }
-import ./crew { Crew, idle_workers, is_only_holder }
-import ./housing { Space }
-import ./job { Job, Place }
+import ./crew { Crew, is_only_holder }
+import ./holder_search
+import ./job { Job }
 import ./loading
 import ./night { Night }
 import ./outlook { Outlook }
-import ./reshuffle { Share }
 import ./roster
 import ./state {
   Jobs, State, has_right_people, fills_duties, is_grounded, is_last_holder, is_wanted,
 }
-import ./trouble { Trouble }
-import ./weather { Weather }
 
 // `nights` are those on which the people or the room for them may have changed. Any grounded
 // nights that follow on from them are replanned too.
@@ -35,7 +34,8 @@ pub fn replan(edit state: State, now: Moment, nights: Span) {
   planning = Planning.new(state, now, nights)
   unsettled = copy state
   planning.settle(edit state) catch trouble {
-    favored = planning.better_holders(unsettled, trouble.day) else fail trouble.error()
+    favored = holder_search.better_holders(planning.outlook, unsettled, planning.jobs, trouble.day)
+      else fail trouble.error()
     state = unsettled
     second_try = Planning { ..planning, favored }
     second_try.settle(edit state) catch other { fail other.error() }
@@ -181,96 +181,4 @@ fn Planning.visitors(self, state: State, day: Day, sleepers: Map<Text, Shift>) -
   (last_night, tonight) = (state.night(day - 1), state.night(day))
   visitors = @outlook.landed.filter(it => not last_night.berths.has(it) and not sleepers.has(it))
   Map.of(visitors.keys(), worker => (copy worker, tonight.shift_of_arrival(worker)))
-}
-
-// The first trouble on those of its nights, or on their flights.
-fn Planning.trouble(self, state: State, nights: Span) -> Trouble? {
-  @trouble_with(
-    state,
-    nights,
-    day => roster.needed_for_jobs(@jobs, day),
-    (day, sleepers) => { _ = berthing.assign(@outlook, state, day, sleepers) },
-  )
-}
-
-// `working` says who the jobs need on a night, and `house` fails unless a night's sleepers fit.
-fn Planning.trouble_with(
-  self,
-  state: State,
-  nights: Span,
-  working: fn(Day) -> Map<Text, Shift> fails Trouble,
-  house: fn(Day, Map<Text, Shift>) fails Trouble,
-) -> Trouble? {
-  whole = @outlook.weather.around(nights)
-  (first, end) = (max(whole.first, @outlook.first), min(whole.end, @outlook.end))
-  {
-    var last_night = if first == @outlook.today or @outlook.weather.is_grounded(first - 1) {
-      saved = state.night(first - 1)
-      Crew { people: saved.people(), sleepers: saved.shifts(), on_duty: saved.on_duty }
-    } else {
-      Crew.choose(@outlook, state, first - 1, working(first - 1), Map(), @favored)
-    }
-
-    for day in first..=end {
-      crew = Crew.choose(@outlook, state, day, working(day), last_night.sleepers, @favored)
-      if day < end { house(day, crew.sleepers) }
-      _ = loading.flights(@outlook, state, day, take last_night.people, crew.people)
-      last_night = crew
-    }
-  } catch found {
-    return found
-  }
-
-  none
-}
-
-// It's enough for every choice among five holders.
-const most_holder_choices = 32
-
-// The holders who'd be kept first may have no cabin or no seat, where others would. Returns some to
-// favor with whom there's no trouble, given the day of the trouble that's met with none.
-fn Planning.better_holders(self, state: State, troubled: Day) -> Set<Text>? {
-  var trial = copy self, choices: List<(Set<Text>, Day)> = [(Set(), troubled)]
-  for at in 0..most_holder_choices {
-    (favored, day) = try choices.get(at)
-    trial.favored = favored
-    found = trial.trouble(state, Span.only(day))
-      else trial.trouble(state, try Span.of(@outlook.first, @outlook.end))
-    trouble = found else return favored
-    for holder in trial.passed_over(state, @outlook.weather.deciding_night(trouble.day - 1))
-        + trial.passed_over(state, @outlook.weather.deciding_night(trouble.day)) {
-      var more = copy trial.favored
-      more.add(holder)
-      if choices.size < most_holder_choices and not choices.any(choice => choice.0 == more) {
-        choices.push((more, trouble.day))
-      }
-    }
-  }
-
-  none
-}
-
-// The idle who are let go on that night, though they hold a duty that someone else is kept for.
-fn Planning.passed_over(self, state: State, day: Day) -> List<Text> {
-  if not @outlook.first <= day < @outlook.end { return [] }
-
-  // No choice of holders mends that.
-  crew = Crew.choose(
-    @outlook,
-    state,
-    day,
-    roster.needed_for_jobs(@jobs, day),
-    Map(),
-    @favored,
-  ) catch _ {
-    return []
-  }
-
-  working = crew.people.difference(Set.of(crew.kept_for_duty))
-  at_risk = @outlook.duties.values().filter(duty => not duty.is_filled_by(working))
-  if working.is_empty() or at_risk.is_empty() { return [] }
-  idle_workers(state.night(day), crew.sleepers, @favored).filter(
-    worker => at_risk.any(duty => duty.holders.has(worker))
-      and not state.is_away(worker, Span.only(day))
-  )
 }
