@@ -1,7 +1,8 @@
 // Finds a night's people their berths, and carries their cabins on to the nights that follow.
-import ./cabins { Bunk, Quarters, Shift, Sleeper, Standing }
+import ./cabin_wishes
+import ./cabins { Bunk, Quarters, Shift }
 import ./calendar { Day }
-import ./housing { Housing, shortage }
+import ./housing { shortage }
 import ./night { Berth, Night }
 import ./outlook { Outlook }
 import ./state {
@@ -22,7 +23,7 @@ pub fn assign(outlook: Outlook, state: State, day: Day, crew: Map<Text, Shift>) 
 
   if crew.is_empty() { return Map() }
   quarters = outlook.housing.usable(day)
-  bunks = cabins.assign(quarters, sleepers(outlook, state, day, crew))
+  bunks = cabins.assign(quarters, cabin_wishes.sleepers(outlook, state, day, crew))
     else fail Trouble { day, cause: shortage(crew.size, quarters.beds(), quarters.capacity()) }
 
   berths = by_name(quarters, bunks)
@@ -68,56 +69,6 @@ fn by_name(quarters: Quarters, bunks: [Bunk]) -> Berths {
   }
 
   berths
-}
-
-// Last night's cabin comes before the one that was planned, so that nobody moves during a stay.
-// Tonight it's the other way round, since people have been told where they sleep, unless that list
-// counted on the beds of some who have just been stranded.
-fn sleepers(outlook: Outlook, state: State, day: Day, crew: Map<Text, Shift>) -> List<Sleeper> {
-  claim every sleeper in result { crew.get(sleeper.worker) == some(sleeper.sleeps) }
-  claim every worker, _ in crew {
-    any sleeper in result { sleeper.worker == worker }
-  }
-
-  is_told = day == outlook.today and not is_newly_stranded(outlook, state, day, crew)
-  (last_night, planned) = (state.night(day - 1), state.night(day))
-  var preferred = List<Sleeper>(), others = List<Sleeper>()
-  for worker, sleeps in crew {
-    (was, is_to_be) = (
-      cabin_of(outlook.housing, last_night, worker, sleeps),
-      cabin_of(outlook.housing, planned, worker, sleeps),
-    )
-    (first, second) = if is_told { (is_to_be, was) } else { (was, is_to_be) }
-    standing: Standing = if day != outlook.today {
-      if was is none { :due } else if outlook.landed.has(worker) { :landed } else { :staying }
-    } else if not outlook.landed.has(worker) {
-      :due
-    } else if is_told or planned.berths.has(worker) {
-      :landed
-    } else {
-      :stranded
-    }
-
-    if first is none {
-      others.push(Sleeper { worker, sleeps, wish: second, standing })
-    } else {
-      next_wish = if second == first { none } else { second }
-      preferred.push(Sleeper { worker, sleeps, wish: first, next_wish, standing })
-    }
-  }
-
-  preferred + others
-}
-
-fn is_newly_stranded(outlook: Outlook, state: State, day: Day, crew: Map<Text, Shift>) -> Bool {
-  listed = state.night(day)
-  crew.any((worker, _) => not listed.berths.has(worker)) and outlook.weather.is_grounded(day)
-}
-
-// Someone who changes shift gives up their cabin, so that they don't turn a cabin mate out.
-fn cabin_of(housing: Housing, night: Night, worker: Str, sleeps: Shift) -> Size? {
-  berth = try night.berths.get(worker)
-  if berth.sleeps == sleeps { housing.position_of(berth.cabin) } else { none }
 }
 
 // The nights after the outlook's have the same people as before, but one who now arrives earlier,

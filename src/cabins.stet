@@ -1,4 +1,5 @@
 // Shares out one night's cabins and lifeboat places.
+import ./cabin_wishes { Sleeper }
 import ./reshuffle { Division, Share }
 
 // When someone sleeps. Those who work at night sleep by day.
@@ -41,25 +42,6 @@ pub fn Quarters.capacity(self) -> Int {
 
 spec fn beds_at(cabins: [UsableCabin], station: Int) -> Int {
   cabins.sum(cabin => if cabin.station == station { cabin.beds } else { 0 })
-}
-
-// How firmly someone holds the cabin that they wish for. One who is `due` hasn't moved in. One who
-// is `staying` will have by that night, and counts as aboard just as one who has `landed` does,
-// except in a tie. The steps are too large for a platform's worth of the smaller ones to make up.
-pub table Standing | weight: Int {
-  due              | 1
-  staying          | 4_000_000
-  landed           | 4_002_001
-  stranded         | 5_000_000_000
-}
-
-// `wish` is the position of the cabin that they'd best stay in, and `next_wish` of another.
-pub data Sleeper {
-  worker: Text,
-  sleeps: Shift,
-  wish: Size? = none,
-  next_wish: Size? = none,
-  standing: Standing = :due,
 }
 
 // `cabin` and `station` are positions in the Quarters.

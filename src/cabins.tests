@@ -1,4 +1,5 @@
 import random
+import ./cabin_wishes { Standing }
 
 // Each cabin is given as its beds and its station.
 fn quarters_of(cabins: [(Size, Size)], places: [Size]) -> Quarters {

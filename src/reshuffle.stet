@@ -1,6 +1,7 @@
 // Divides the cabins and the lifeboat places between the two shifts, for a night on which first
 // come, first served leaves someone over. It finds a way whenever there is one.
-import ./cabins { Quarters, Shift, Sleeper, Standing }
+import ./cabin_wishes { Sleeper, Standing }
+import ./cabins { Quarters, Shift }
 
 // How many of a station's places each shift may use.
 pub data Share { day: Size, night: Size }

@@ -13,6 +13,9 @@ pub type Places = Int where 1 <= it <= 1_000
 // A lifeboat station.
 pub data Station { places: Places }
 
+// On the whole platform.
+pub const most_beds = 1_000
+
 pub type Beds = Int where 1 <= it <= 16
 
 // Whoever sleeps in a cabin has their lifeboat place at its station.

@@ -14,7 +14,7 @@ import ./job { Job }
 import ./night { Berth, Night }
 import ./people { Absence, Planner, Worker }
 import ./refusal
-import ./site { Cabin, Facility, Outage, Station }
+import ./site { Cabin, Facility, Outage, Station, most_beds }
 import ./weather { Grounding }
 
 pub type State {
@@ -369,7 +369,7 @@ fn guard_quotas(state: State, edit tx: Tx) {
   tx.guard_rule("stations", state.stations.size() <= 20, message: "The limit is 20 stations.")
   tx.guard_rule("duties", state.duties.size() <= 50, message: "The limit is 50 duties.")
   beds = state.cabins.all().values().sum(cabin => Int(cabin.beds))
-  tx.guard_rule("beds", beds <= 1_000, message: "The limit is 1,000 beds.")
+  tx.guard_rule("beds", beds <= most_beds, message: "The limit is 1,000 beds.")
 }
 
 // One person can be on any number of jobs, so the beds alone don't limit how long replanning takes.
