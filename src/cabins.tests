@@ -1,5 +1,6 @@
 import random
 import ./cabin_wishes { Standing }
+import ./housing { Headcount }
 
 // Each cabin is given as its beds and its station.
 fn quarters_of(cabins: [(Size, Size)], places: [Size]) -> Quarters {
@@ -90,7 +91,7 @@ fn most_kept(
   quarters: Quarters,
   at: Size,
   places: [Size],
-  left: Share,
+  left: Headcount,
   sleepers: [Sleeper],
 ) -> Int? {
   cabin = quarters.cabins.get(at) else return if left.day + left.night == 0 { 0 } else { none }
@@ -127,8 +128,13 @@ test "the fewest who are aboard are moved, and assigning again moves nobody else
     })
 
     by_day = sleepers.count(it => it.sleeps is :day)
-    most =
-      most_kept(quarters, 0, places, Share { day: by_day, night: sleepers.size - by_day }, sleepers)
+    most = most_kept(
+      quarters,
+      0,
+      places,
+      Headcount { day: by_day, night: sleepers.size - by_day },
+      sleepers,
+    )
     given = assign(quarters, sleepers).map(bunks => Map.of(bunks, it => (copy it.worker, it.cabin)))
     expect given.map(
       all => sleepers.count(it => it.standing is not :due and it.wish == all[it.worker])

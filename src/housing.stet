@@ -2,7 +2,7 @@
 import server/store
 import ./cabins { Quarters, Shift, UsableCabin, UsableStation }
 import ./calendar { Day }
-import ./reshuffle { Share }
+import ./reshuffle
 import ./site { Cabin, Facility, Outage, Station }
 import ./state { State, applies }
 import ./trouble { Cause, Trouble }
@@ -150,6 +150,9 @@ pub fn Housing.position_of(self, cabin: Str) -> Size? { @positions.get(cabin) }
 // How many the platform can take on a night to come.
 pub fn Housing.capacity(self, day: Day) -> Int { @usable(day).capacity() }
 
+// How many people sleep by day, and how many at night.
+pub data Headcount { day: Size = 0, night: Size = 0 }
+
 // How many one night can take. It tells who would fit, without finding them berths.
 pub type Space { beds: Int, capacity: Int, day_shares: List<Bool> }
 
@@ -174,7 +177,7 @@ pub fn Housing.spaces(self, first: Day, end: Day) -> Map<Day, Space> {
   spaces
 }
 
-pub fn Space.fits(self, people: Share) -> Bool {
+pub fn Space.fits(self, people: Headcount) -> Bool {
   people.day + people.night <= @capacity
     and @day_shares[people.day..=@capacity - people.night].has(true)
 }
@@ -182,7 +185,7 @@ pub fn Space.fits(self, people: Share) -> Bool {
 // It fails just as `berthing.assign` would.
 pub fn Space.require_berths(self, day: Day, crew: Map<Text, Shift>) {
   by_day = crew.count((_, sleeps) => sleeps is :day)
-  if not @fits(Share { day: by_day, night: crew.size - by_day }) {
+  if not @fits(Headcount { day: by_day, night: crew.size - by_day }) {
     fail Trouble { day, cause: shortage(crew.size, @beds, @capacity) }
   }
 }

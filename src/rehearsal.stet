@@ -3,10 +3,9 @@
 import ./cabins { Shift }
 import ./calendar { Day, Span }
 import ./dry_run { DryRun }
-import ./housing { Space }
+import ./housing { Headcount, Space }
 import ./job { Job, Place }
 import ./outlook { Outlook }
-import ./reshuffle { Share }
 import ./state { State }
 import ./trouble { Trouble }
 import ./weather { Weather }
@@ -19,14 +18,21 @@ pub type Rehearsal {
   spaces: Map<Day, Space>,
 }
 
-const nobody = Share { day: 0, night: 0 }
+const nobody = Headcount {}
 
-// `places` counts each wanted worker's places on either shift, and `people` those who have any.
+// How many places one worker has in the teams that are at work, on either shift.
+data TeamPlaces { day: Size = 0, night: Size = 0 }
+
+// `places` is by worker, and `people` counts those who have any.
 // `kept` counts the idle holders who stay for a duty, once that's been worked out.
-data Tally { places: Map<Text, Share> = Map(), people: Share = nobody, kept: Share? = none }
+data Tally {
+  places: Map<Text, TeamPlaces> = Map(),
+  people: Headcount = nobody,
+  kept: Headcount? = none,
+}
 
 fn Tally.count(edit self, place: Place, change: Int, is_holder: Bool) {
-  edit theirs = @places.get_or_insert(place.worker, nobody)
+  edit theirs = @places.get_or_insert(place.worker, TeamPlaces {})
   was = theirs
   if place.sleeps is :day { theirs.day += change } else { theirs.night += change }
   @people.day += theirs.day.sign() - was.day.sign()
@@ -94,7 +100,7 @@ pub fn Rehearsal.is_overfull(edit self, nights: Span) -> Bool {
     for night in nights.first..min(nights.end, @dry_run.outlook.end) {
       kept = if with_kept { @kept_on(night) } else { nobody }
       people = @tallies[night].people
-      all = Share { day: people.day + kept.day, night: people.night + kept.night }
+      all = Headcount { day: people.day + kept.day, night: people.night + kept.night }
       if not @spaces[night].fits(all) { return true }
     }
   }
@@ -103,12 +109,12 @@ pub fn Rehearsal.is_overfull(edit self, nights: Span) -> Bool {
 }
 
 // It leaves the stranded, and a night that has some other trouble, to `trouble_in`.
-fn Rehearsal.kept_on(edit self, night: Day) -> Share {
+fn Rehearsal.kept_on(edit self, night: Day) -> Headcount {
   if @tallies[night].kept is some(known) { return known }
   if @holders.is_empty() or @dry_run.outlook.weather.is_grounded(night) { return nobody }
   crew = @dry_run.crew(night, @tallies[night].working(night)) catch _ { return nobody }
   by_day = crew.kept_for_duty.count(worker => crew.sleepers[worker] is :day)
-  kept = Share { day: by_day, night: crew.kept_for_duty.size - by_day }
+  kept = Headcount { day: by_day, night: crew.kept_for_duty.size - by_day }
   @tallies[night].kept = kept
   kept
 }
