@@ -62,14 +62,7 @@ pub fn Need.deferred(self, job: Job, today: Day) -> Job {
 
 // Defers just these jobs, and replans. It fails if that doesn't make enough room.
 pub fn make_room(edit state: State, now: Moment, need: Need, ids: [Text]) -> List<Release> {
-  claim if succeeds {
-    identical(state, State {
-      ..old state,
-      jobs: state.jobs,
-      nights: state.nights,
-      flights: state.flights,
-    })
-  }
+  claim if succeeds { state.differs_only_in_work(old state) }
 
   claim if succeeds {
     schedule.keeps_nights_safe(state, old state, calendar.day_of(now), need.nights())

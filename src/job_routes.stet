@@ -10,16 +10,16 @@ import server/verbs { Verbs }
 import ./access
 import ./bumping
 import ./cabins { Shift }
-import ./calendar { Day, Span, date_of }
+import ./calendar { Day, date_of }
 import ./job { Job, Place, Priority, Status }
 import ./paging { Page, PageSize }
 import ./people { Name }
 import ./proposal { Proposal }
 import ./refusal
 import ./release { Release }
-import ./schedule
 import ./site { Code }
-import ./state { database, State, is_available, other_nights_stay_safe, stops_without }
+import ./state { database, State, is_available, other_nights_stay_safe }
+import ./withdrawal
 
 pub fn add_routes(edit router: http.Router<Text>) {
   router.read("GET /jobs", list_jobs)
@@ -219,12 +219,18 @@ fn job_to_replace(state: State, id: Str) -> Job {
   job
 }
 
-// The day from which a change applies. Leaving it out means today, and what's lost by then can't be
-// given back, so a date that's sent in any other way is refused.
+// The day from which a change applies.
 data Start { from: Date? = none }
 Start is http.Query { null_is_none = false }
 
-fn Start.checked(self, request: Request, body: http.TextBody) -> Date? {
+fn Start.day(self, now: Moment) -> Day {
+  today = calendar.day_of(now)
+  if @from is some(date) { calendar.day_ahead(date, today) } else { today }
+}
+
+// Leaving `from` out means today, and what's lost by then can't be given back, so a date that's
+// sent in any other way is refused.
+fn refuse_stray_dates(request: Request, body: http.TextBody) {
   (_, query) = request.target().cut('?')
   for param in url.parse_query(query else "") {
     if param.name != "from" {
@@ -239,10 +245,8 @@ fn Start.checked(self, request: Request, body: http.TextBody) -> Date? {
     body.text.is_empty() or json.try_decode<Map<Text, json.RawJson>>(body.text)?.size == 0,
     "the body has to be empty or \{}, since `from` goes in the query",
   )
-  @from
 }
 
-// `from` is the day on which a team that's already aboard goes home.
 fn cancel_job(
   caller: SignedIn<Text>,
   request: Request,
@@ -250,27 +254,13 @@ fn cancel_job(
   start: Start,
   body: http.TextBody,
 ) -> Response {
-  wanted = start.checked(request, body)
+  refuse_stray_dates(request, body)
   database.write(request, caller, (state, tx) => {
-    booked = error.found(state.jobs.get(id))
-    access.require_charge_of(state, tx, booked)
-    today = calendar.day_of(tx.now)
-    from = if wanted is some(date) { calendar.day_ahead(date, today) } else { today }
-    if booked.stop is none and from >= booked.nights.end {
-      fail error.conflict("the job is over by then", code: "job_over")
-    }
-
-    var job = copy booked
-    job.halt(from, today, :canceled)
-    spec was = state
-    state.jobs.put(id, job)
-    proof other_nights_stay_safe(state, was, job.nights)
-    schedule.replan(edit state, tx.now, job.nights)
-    http.json_of(200, release.describe(state, id, booked))
+    access.require_charge_of(state, tx, error.found(state.jobs.get(id)))
+    http.json_of(200, withdrawal.cancel(edit state, tx.now, id, start.day(tx.now)))
   })
 }
 
-// `from` is the first night that the worker is off the job.
 fn remove_from_team(
   caller: SignedIn<Text>,
   request: Request,
@@ -279,55 +269,10 @@ fn remove_from_team(
   start: Start,
   body: http.TextBody,
 ) -> Response {
-  wanted = start.checked(request, body)
+  refuse_stray_dates(request, body)
   database.write(request, caller, (state, tx) => {
     access.require_charge_of(state, tx, error.found(state.jobs.get(id)))
-    today = calendar.day_of(tx.now)
-    from = if wanted is some(date) { calendar.day_ahead(date, today) } else { today }
-    http.json_of(200, job_view(id, take_off_job(edit state, tx.now, id, badge, from)))
+    job = withdrawal.take_off(edit state, tx.now, id, badge, start.day(tx.now))
+    http.json_of(200, job_view(id, job))
   })
-}
-
-// Returns the job as it then is.
-fn take_off_job(edit state: State, now: Moment, id: Str, badge: Str, from: Day) -> Job {
-  // No other job changes, and no absence is recorded.
-  claim every other: Text {
-    other == id or state.jobs.row(other) == (old state).jobs.row(other)
-  }
-
-  claim if succeeds {
-    identical(state, State {
-      ..old state,
-      jobs: state.jobs,
-      nights: state.nights,
-      flights: state.flights,
-    })
-  }
-
-  // Nor does the list of any night before `from`.
-  claim if succeeds {
-    every day: Day { day >= from or state.has_same_night(old state, day) }
-  }
-
-  claim if succeeds {
-    state.jobs.row(id) == some(result)
-      and every day: Day { day < from or not result.needs(badge, day) }
-  }
-
-  claim if succeeds { state.keeps_essentials(old state) }
-
-  booked = error.found(state.jobs.get(id))
-  var job = copy booked
-  rest = Span.of(max(from, job.nights.first), job.end()) else fail not_on_job()
-  if job.nights_of(badge, rest).is_empty() { fail not_on_job() }
-  job.take_off(badge, from, calendar.day_of(now))
-  prove stops_without(job, booked)
-  state.jobs.put(id, job)
-  proof other_nights_stay_safe(state, old state, rest)
-  schedule.replan(edit state, now, rest)
-  job
-}
-
-fn not_on_job() -> error.Error {
-  error.conflict("the worker has no night left on that job by then", code: "not_on_job")
 }

@@ -386,6 +386,12 @@ pub spec fn State.has_same_plan(self, was: State) -> Bool {
   identical(self, State { ..was, nights: @nights, flights: @flights })
 }
 
+// What every way of taking nights from a job may change: the jobs, and the lists that follow from
+// them.
+pub spec fn State.differs_only_in_work(self, was: State) -> Bool {
+  identical(self, State { ..was, jobs: @jobs, nights: @nights, flights: @flights })
+}
+
 pub spec fn State.has_same_night(self, was: State, day: Day) -> Bool {
   identical(@nights.row(day), was.nights.row(day))
 }
