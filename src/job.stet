@@ -129,6 +129,24 @@ pub spec fn Job.has_lost_nights(self, was: Job) -> Bool {
   any night: Day { was.runs_on(night) and not @runs_on(night) }
 }
 
+// Why a job can't go on as it was booked. A `halt` is a cancellation, a bump or an absence.
+type Setback = halt(today: Day) | worker_taken_off(today: Day, from: Day) | fog(first: Day)
+
+// Whether the job is put off altogether, instead of running until it has to stop.
+fn Job.is_put_off_by(self, setback: Setback) -> Bool {
+  match setback {
+    // Nobody is flown out to begin a job that can't be finished. It begins on its arrival day.
+    :halt(today) => @nights.first > today
+
+    // Likewise, but the nights before `from` have to stay as they are.
+    :worker_taken_off(today, from) => @nights.first > today and @nights.first >= from
+
+    // The nights before the fog have to stay too. A job that arrives today is no exception, since
+    // some of its team may be held ashore, and it can then be delayed.
+    :fog(first) => @nights.first >= first
+  }
+}
+
 // Stops the job for its whole team. One that's under way runs until the day `from`, and one that
 // hasn't begun doesn't begin.
 pub fn Job.halt(edit self, from: Day, today: Day, take reason: Reason) {
@@ -142,7 +160,7 @@ pub fn Job.halt(edit self, from: Day, today: Day, take reason: Reason) {
   claim @rebooked_as
     == if reason is not :canceled and @has_lost_nights(old self) { none } else { old @rebooked_as }
 
-  @stop_from(if @nights.first > today { @nights.first } else { from }, reason)
+  @stop_from(if @is_put_off_by(:halt(today)) { @nights.first } else { from }, reason)
 }
 
 fn Job.stop_from(edit self, from: Day, take reason: Reason) {
@@ -253,7 +271,7 @@ pub fn Job.take_off(edit self, worker: Str, from: Day, today: Day) {
 
   rest = Span.of(from, @nights.end) else return
   if @running_nights(rest) is some(lost) and @first_night_without(worker, lost) is some(night) {
-    is_put_off = @nights.first > today and @nights.first >= from
+    is_put_off = @is_put_off_by(:worker_taken_off(today, from))
     @stop_from(if is_put_off { @nights.first } else { night }, :lost_worker(worker))
   }
 
@@ -279,10 +297,15 @@ fn Job.first_night_without(self, worker: Str, away: Span) -> Day? {
     if away.has(night) and @depends_on(worker, night) { result is some(first) and first <= night }
   }
 
+  @first_night_needing(away, it => it == worker)
+}
+
+// The first of those nights on which someone is essential who `is_missing`.
+fn Job.first_night_needing(self, nights: Span, is_missing: fn(Text) -> Bool) -> Day? {
   var earliest: Day? = none
   for place in @team {
-    if place.worker != worker or not place.is_essential { continue }
-    lost = place.nights.overlap(away) else continue
+    if not place.is_essential or not is_missing(place.worker) { continue }
+    lost = place.nights.overlap(nights) else continue
     earliest = min(lost.first, earliest else lost.first)
   }
 
@@ -436,7 +459,7 @@ pub fn Job.wait_out(edit self, fog: Span, aboard: Set<Text>, id: Str) {
   }
 
   if @first_night_short(fog, aboard) is some(night) {
-    if @nights.first < fog.first {
+    if not @is_put_off_by(:fog(fog.first)) {
       @stop_from(night, :grounding(id))
     } else if @can_wait_until(fog.end) {
       @delay_until(fog.end)
@@ -494,15 +517,7 @@ fn Job.first_night_short(self, nights: Span, aboard: Set<Text>) -> Day? {
     if nights.has(night) and @is_short(night, aboard) { result is some(first) and first <= night }
   }
 
-  running = try @running_nights(nights)
-  var earliest: Day? = none
-  for place in @team {
-    if not place.is_essential or aboard.has(place.worker) { continue }
-    lost = place.nights.overlap(running) else continue
-    earliest = min(lost.first, earliest else lost.first)
-  }
-
-  earliest
+  @first_night_needing(try @running_nights(nights), it => not aboard.has(it))
 }
 
 // Whether each essential worker would have a night left, if the job started on that day.
