@@ -1,6 +1,6 @@
 // Searches for a way to keep every duty filled between a day's flights, when taking the passengers
-// in turn leaves a gap. It only suggests who should fly when. seating.stet loads the flights, and
-// decides whether that worked.
+// in turn leaves a gap. It only suggests who should fly when. seat_filling.stet loads the flights,
+// and decides whether that worked.
 //
 // A gap can only be closed if a holder has landed by then, a holder hasn't left yet, or nobody is
 // aboard. It tries each of those, so it finds a way whenever there is one, unless it runs out of
