@@ -1,6 +1,6 @@
 // Shares out one night's cabins and lifeboat places.
 import ./cabin_wishes { Sleeper }
-import ./reshuffle { Division, Share }
+import ./cabin_division { Division, Share }
 
 // When someone sleeps. Those who work at night sleep by day.
 pub type Shift = day | night
@@ -72,7 +72,7 @@ pub fn assign(quarters: Quarters, sleepers: [Sleeper]) -> List<Bunk>? {
     return first_try.bunks
   }
 
-  var second_try = Filling.divided(quarters, try reshuffle.divide(quarters, sleepers))
+  var second_try = Filling.divided(quarters, try cabin_division.divide(quarters, sleepers))
   if not second_try.place_all(in_turn) { panic("a division has room for everyone") }
   second_try.bunks
 }

@@ -2,7 +2,7 @@
 import server/store
 import ./cabins { Quarters, Shift, UsableCabin, UsableStation }
 import ./calendar { Day }
-import ./reshuffle
+import ./cabin_division
 import ./site { Cabin, Facility, Outage, Station }
 import ./state { State, applies }
 import ./trouble { Cause, Trouble }
@@ -167,7 +167,7 @@ pub fn Housing.spaces(self, first: Day, end: Day) -> Map<Day, Space> {
       Space {
         beds: quarters.beds(),
         capacity: quarters.capacity(),
-        day_shares: reshuffle.day_shares(quarters),
+        day_shares: cabin_division.day_shares(quarters),
       }
     }
 

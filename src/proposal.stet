@@ -5,7 +5,7 @@ import server/http
 import ./bumping { Need }
 import ./calendar { Day, Span }
 import ./job { Job }
-import ./rehearsal { Rehearsal }
+import ./proposal_tally { Tally }
 import ./release { Release }
 import ./state { State }
 import ./trouble { Trouble }
@@ -114,9 +114,9 @@ fn nights_at_stake(need: Need, candidates: [Candidate]) -> Span {
   nights
 }
 
-// `trial` has the chosen jobs deferred. `affected` has the nights that are needed, and those of any
+// `tally` has the chosen jobs deferred. `affected` has the nights that are needed, and those of any
 // job that has been tried. `candidates` has the least valuable first.
-type Search { trial: Rehearsal, weather: Weather, affected: Span, candidates: List<Candidate> }
+type Search { tally: Tally, weather: Weather, affected: Span, candidates: List<Candidate> }
 
 // Within a priority, a job that hasn't begun goes before one that has, and then the later request.
 fn Search.new(state: State, now: Moment, need: Need) -> Search {
@@ -132,7 +132,7 @@ fn Search.new(state: State, now: Moment, need: Need) -> Search {
   candidates.reverse()
   candidates.sort_by(it => (it.booked.priority.rank, it.booked.nights.first <= today))
   Search {
-    trial: Rehearsal.new(state, now, nights_at_stake(need, candidates)),
+    tally: Tally.new(state, now, nights_at_stake(need, candidates)),
     weather: Weather.new(state, today),
     affected: need.nights(),
     candidates,
@@ -142,21 +142,21 @@ fn Search.new(state: State, now: Moment, need: Need) -> Search {
 fn Search.choose(edit self, at: Size, day: Day) {
   edit candidate = @candidates[at]
   candidate.fate = :chosen(day)
-  @trial.count_team(candidate.booked, candidate.freed, -1)
+  @tally.count_team(candidate.booked, candidate.freed, -1)
   @affected = @affected.joined(candidate.freed)
 }
 
 fn Search.put_back(edit self, at: Size) {
   edit candidate = @candidates[at]
   candidate.fate = :put_back
-  @trial.count_team(candidate.booked, candidate.freed, 1)
+  @tally.count_team(candidate.booked, candidate.freed, 1)
 }
 
 // The next trouble is most likely on the day of the last or after it, so it looks there first.
 fn Search.next_trouble(self, last: Day) -> Trouble? {
   later = @affected.overlap(Span { first: last - 1, end: max(last, @affected.end) })
-  if later is some(rest) and @trial.trouble_in(rest) is some(trouble) { return trouble }
-  if later == @affected { none } else { @trial.trouble_in(@affected) }
+  if later is some(rest) and @tally.trouble_in(rest) is some(trouble) { return trouble }
+  if later == @affected { none } else { @tally.trouble_in(@affected) }
 }
 
 // A deferral can cause trouble of its own, as when its team has no flight home. That job is then
@@ -187,8 +187,8 @@ fn Search.ease(edit self, trouble: Trouble) -> Bool {
     has_chosen = true
 
     // A team that has no seats on the day before is best put back before any more are chosen.
-    if @trial.has_flyer(@candidates[at].booked, trouble.day - 1)
-        or not @trial.is_overfull(Span.only(trouble.day)) {
+    if @tally.has_flyer(@candidates[at].booked, trouble.day - 1)
+        or not @tally.is_overfull(Span.only(trouble.day)) {
       break
     }
   }
@@ -206,9 +206,9 @@ fn Search.spare(edit self) {
       :chosen(day) = @candidates[at].fate else continue
       freed = @candidates[at].freed
       @put_back(at)
-      is_needed = @trial.is_overfull(freed)
-        or @trial.trouble_in(Span.only(day)) is not none
-        or @trial.trouble_in(freed) is not none
+      is_needed = @tally.is_overfull(freed)
+        or @tally.trouble_in(Span.only(day)) is not none
+        or @tally.trouble_in(freed) is not none
       if is_needed { @choose(at, day) } else { has_spared = true }
     }
   }
