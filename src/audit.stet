@@ -1,7 +1,7 @@
 // Checks the plan on every change, before it's saved: the nightly lists, the flights, and what the
 // jobs lose. That's only some of the rules in NOTES.md. state.stet checks who may make a change,
-// and README.md says how the rest are checked. This works from the stored rows, and calls none of
-// the scheduler's functions, so that a slip there can't also be a slip here.
+// and the rest are proved or tested. This works from the stored rows, and calls none of the
+// scheduler's functions, so that a slip there can't also be a slip here.
 import server/saved_state { Tx }
 import ./access
 import ./cabins { Shift }

@@ -1,5 +1,5 @@
 // Beds on the Platform books work teams onto an offshore platform. NOTES.md lists what must always
-// hold, and README.md says how each of those rules is checked.
+// hold, and README.md says what's proved and what's only tested.
 import cores
 import settings
 import system
