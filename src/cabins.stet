@@ -1,6 +1,6 @@
 // Shares out one night's cabins and lifeboat places.
-import ./cabin_wishes { Sleeper }
 import ./cabin_division { Division, Share }
+import ./cabin_wishes { Sleeper }
 
 // When someone sleeps. Those who work at night sleep by day.
 pub type Shift = day | night

@@ -81,6 +81,7 @@ fn fit_jobs(edit state: State, fog: Span, aboard: Set<Text>, grounding: Str) -> 
       changes.nights.has(day) or have_same_crews(state.jobs, (old state).jobs, day)
     }
 
+    // This is why no job drops an essential worker, or gains someone who is away.
     invariant every any_id: Text {
       state.jobs.row(any_id) == (old state).jobs.row(any_id)
         or (state.jobs.row(any_id) is some(job)

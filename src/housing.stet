@@ -1,8 +1,8 @@
 // Works out which beds and lifeboat places are usable on each night.
 import server/store
+import ./cabin_division
 import ./cabins { Quarters, Shift, UsableCabin, UsableStation }
 import ./calendar { Day }
-import ./cabin_division
 import ./site { Cabin, Facility, Outage, Station }
 import ./state { State, applies }
 import ./trouble { Cause, Trouble }
